@@ -1,0 +1,10 @@
+import time
+import ./minutes { Instant }
+import ./office
+
+// Reads a time in UTC, such as "2026-03-02 09:00", which was a Monday.
+pub fn utc(text: Str) -> Instant {
+  office.from_moment(time.parse("{text.replace(" ", "T")}:00Z") else panic("that isn't a time"))
+}
+
+pub fn date(text: Str) -> time.Date { time.Date.parse(text) else panic("that isn't a date") }

@@ -1,0 +1,64 @@
+// The office as its manager describes it, and the wall clock by which all times are shown.
+import time
+import tzdata
+import zone { LocalTime }
+import ./calendar { Calendar, Era, Holiday, Shift }
+import ./minutes { Instant }
+
+pub type ZoneName = Text where tzdata.load(it) is not none, "isn't a time zone"
+
+pub data Office { zone_name: ZoneName, shifts: List<Shift>, holidays: List<Holiday> = [] }
+
+pub fn nine_to_five() -> List<Shift> {
+  List.filled_by(5, weekday => Shift {
+    weekday,
+    opens: 9 * minutes.hour,
+    closes: 17 * minutes.hour,
+  })
+}
+
+pub fn Office.wall_clock(self) -> WallClock {
+  WallClock { zone: tzdata.load(@zone_name) else panic("a ZoneName always loads") }
+}
+
+pub fn Office.calendar(self) -> Calendar {
+  Calendar { shifts: @shifts, holidays: @holidays, eras: @wall_clock().eras() }
+}
+
+pub type WallClock { zone: zone.Zone }
+
+// A replay can run a year past the last Instant, and look a year further for a deadline.
+fn WallClock.eras(self) -> List<Era> {
+  end = minutes.start_of_2100 + 3 * minutes.year
+  var eras = List<Era>(), from = minutes.start_of_2000
+  while from < end {
+    until = @zone.next_change(to_moment(from)).map(change => from_moment(change)) else end
+    eras.push(Era { until, offset: @zone.offset_at(to_moment(from)).seconds / 60 })
+    from = until
+  }
+
+  eras
+}
+
+pub fn WallClock.local(self, minute: Int) -> LocalTime { @zone.to_local(to_moment(minute)) }
+
+// A time that the clocks show twice is taken as the first, and one that they skip gives none.
+pub fn WallClock.instant(self, local: LocalTime) -> Instant? {
+  match @zone.to_moment(local) {
+    :unique(moment) | :ambiguous(moment, _) => Instant.of(from_moment(moment))
+    :skipped(_, _) => none
+  }
+}
+
+// `pattern` is as for strftime.
+pub fn WallClock.format(self, pattern: Str, minute: Int) -> Text {
+  @zone.format(pattern, to_moment(minute))
+}
+
+pub fn WallClock.text(self, minute: Int) -> Text { @format("%a %-d %b %H:%M", minute) }
+
+pub fn from_moment(moment: Moment) -> Int { moment.ms().floor_div(60_000) }
+
+fn to_moment(minute: Int) -> Moment {
+  Moment.checked_from_ms(minute * 60_000) else panic("a replay stays within years of an Instant")
+}
