@@ -1,0 +1,102 @@
+// A ticket's history, and the state that it leaves the ticket in after each event.
+import ./minutes { Instant }
+
+pub table Urgency | label: Str {
+  low             | "Low"
+  normal          | "Normal"
+  high            | "High"
+  urgent          | "Urgent"
+}
+
+// A state that may pause a clock. A ticket can be in several at once.
+pub table Hold | label: Str                 | phrase: Str {
+  customer     | "Waiting for the customer" | "waiting for the customer"
+  supplier     | "Waiting for a supplier"   | "waiting for a supplier"
+  agreed       | "On an agreed hold"        | "on an agreed hold"
+  solved       | "Marked solved"            | "marked solved"
+}
+
+pub table Action    | label: Str                 | phrase: Str {
+  customer_wrote    | "Customer wrote"           | "the customer writes"
+  auto_replied      | "Automatic reply"          | "an automatic reply is sent"
+  assigned          | "Assigned"                 | "it's assigned"
+  agent_replied     | "Agent replied"            | "an agent replies"
+  asked_customer    | "Agent asked the customer" | "an agent asks the customer"
+  sent_to_supplier  | "Sent to a supplier"       | "it's sent to a supplier"
+  supplier_answered | "Supplier answered"        | "a supplier answers"
+  hold_began        | "Agreed hold began"        | "an agreed hold begins"
+  hold_ended        | "Agreed hold ended"        | "an agreed hold ends"
+  solved            | "Solved"                   | "it's solved"
+  reopened          | "Reopened"                 | "it's reopened"
+}
+
+pub type Change = did(Action) | set_urgency(Urgency)
+
+pub fn Change.label(self) -> Text {
+  match self {
+    :did(action) => action.label
+    :set_urgency(urgency) => "Urgency set to {urgency.name}"
+  }
+}
+
+pub data Event { at: Instant, change: Change, note: Text = "" }
+
+// What a clock's conditions listen for.
+pub type Trigger = opened | did(Action) | urgency_raised | urgency_lowered
+
+pub data Standing { urgency: Urgency, holds: List<Hold> = [] }
+
+// Returns none for an event that changes nothing, so that a doubled record can't restart a clock.
+pub fn Standing.apply(edit self, change: Change) -> Trigger? {
+  match change {
+    :set_urgency(urgency) => {
+      before = replace(edit @urgency, urgency)
+      if urgency == before { return none }
+      if Int(urgency) > Int(before) { :urgency_raised } else { :urgency_lowered }
+    }
+    :did(action) => {
+      if action == :reopened and not @holds.has(:solved) { return none }
+      @holds = Hold.all.filter(hold => is_held_after(hold, action) else @holds.has(hold))
+      :did(action)
+    }
+  }
+}
+
+// Gives none if the action leaves the hold as it was.
+table is_held_after(hold: Hold, action: Action) -> Bool? {
+  :customer | :asked_customer      => true
+  :customer | :customer_wrote      => false
+  :supplier | :sent_to_supplier    => true
+  :supplier | :supplier_answered   => false
+  :agreed   | :hold_began          => true
+  :agreed   | :hold_ended          => false
+  :solved   | :solved              => true
+  _         | :solved or :reopened => false
+  _         | _                    => none
+}
+
+// `urgency` is what the ticket was opened with.
+pub data Ticket {
+  reference: Text,
+  subject: Text = "",
+  customer: Text = "",
+  plan: Text,
+  urgency: Urgency,
+  opened_at: Instant,
+  events: List<Event> = [],
+}
+
+pub table TimeProblem | message: Str {
+  before_opening      | "An event can't come before its ticket was opened."
+  too_late            | "An event has to be within a year of its ticket's opening."
+}
+
+pub fn Ticket.time_problem(self) -> TimeProblem? {
+  if @events.any(event => event.at < @opened_at) { return :before_opening }
+  if @events.any(event => event.at > @opened_at + minutes.year) { return :too_late }
+  none
+}
+
+pub fn Ticket.last_event_at(self) -> Instant {
+  @events.map(event => event.at).max() else @opened_at
+}
