@@ -1,0 +1,81 @@
+// A promise, such as "First reply", has the conditions that drive its clock, and the clauses that
+// choose its target.
+import unicode
+import ./minutes
+import ./ticket { Hold, Trigger, Urgency }
+
+pub table Hours    | label: Str {
+  office           | "office hours"
+  around_the_clock | "around the clock"
+}
+
+pub type Allowance = Int where 1 <= it <= 1000 * minutes.hour
+
+pub data Target { allowance: Allowance, hours: Hours }
+
+pub fn Target.text(self) -> Text {
+  length = minutes.length_text(@allowance)
+  match @hours {
+    :office => "{length} of office hours"
+    :around_the_clock => "{length} around the clock"
+  }
+}
+
+// An empty list of plans or of urgencies stands for all of them.
+pub data Clause {
+  key id: Int,
+  plans: List<Text> = [],
+  urgencies: List<Urgency> = [],
+  target: Target,
+}
+
+pub fn is_same_plan(a: Str, b: Str) -> Bool { a == b or unicode.lower(a) == unicode.lower(b) }
+
+pub fn Clause.fits(self, plan: Str, urgency: Urgency) -> Bool {
+  (@urgencies.is_empty() or @urgencies.has(urgency))
+    and (@plans.is_empty() or @plans.any(named => is_same_plan(named, plan)))
+}
+
+pub data Promise {
+  key id: Int,
+  name: Text,
+  starts_on: List<Trigger> = [],
+  pauses_while: List<Hold> = [],
+  stops_on: List<Trigger> = [],
+  restarts_on: List<Trigger> = [],
+  // Whether a stopped clock that's started again keeps its count, or begins a new round.
+  carries_on: Bool = false,
+  // Whether a change of urgency chooses the target afresh.
+  follows_urgency: Bool = true,
+  clauses: List<Clause> = [],
+}
+
+// Returns the position of the first clause that fits.
+pub fn Promise.clause_for(self, plan: Str, urgency: Urgency) -> Size? {
+  @clauses.find_where(clause => clause.fits(plan, urgency))
+}
+
+pub fn Promise.target_for(self, plan: Str, urgency: Urgency) -> Target? {
+  @clauses[try @clause_for(plan, urgency)].target
+}
+
+// Whether the clauses above this one take every ticket that it would.
+pub fn Promise.is_shadowed(self, clause: Clause) -> Bool {
+  // No plan has an empty name, so that stands for all those that no clause names.
+  plans: List<Text> = if clause.plans.is_empty() { [""] } else { clause.plans }
+  position = @clauses.find(clause)
+  not plans.any(plan => Urgency.all.any(urgency => @clause_for(plan, urgency) == position))
+}
+
+// Lists the ways in which the conditions are unlikely to be what was meant.
+pub fn Promise.warnings(self) -> List<Text> {
+  var found = List<Text>()
+  if @starts_on.is_empty() { found.push("Nothing starts this clock.") }
+  if @stops_on.is_empty() { found.push("Nothing stops this clock.") }
+  if @restarts_on.any(trigger => @stops_on.has(trigger)) {
+    found.push("The same event both stops and restarts this clock. A running clock will stop.")
+  }
+
+  if @clauses.is_empty() { found.push("There's no clause, so no ticket has a target.") }
+  found
+}
