@@ -33,6 +33,28 @@ pub spec fn Calendar.is_open(self, minute: Int) -> Bool {
   })
 }
 
+pub spec fn Calendar.open_minutes(self, from: Int, until: Int) -> Int {
+  range_list(from, until).count(minute => @is_open(minute))
+}
+
+pub proof fn open_minutes_grow(
+  office: Calendar,
+  from: Int,
+  middle: Int,
+  until: Int,
+  is_open: Bool,
+) {
+  require from <= middle <= until
+  require every minute in middle..until { office.is_open(minute) == is_open }
+
+  spec added = if is_open { until - middle } else { 0 }
+  claim office.open_minutes(from, until) == office.open_minutes(from, middle) + added
+
+  decreases until - middle
+
+  if middle < until { open_minutes_grow(office, from, middle, until - 1, is_open) }
+}
+
 // Lets a replay cross hours at a time, and still be right about each minute.
 pub fn Calendar.spell_at(self, minute: Int) -> Spell {
   claim result.until > minute

@@ -1,4 +1,5 @@
 import time
+import ./calendar { Calendar }
 import ./minutes { Instant }
 import ./office
 
@@ -8,3 +9,9 @@ pub fn utc(text: Str) -> Instant {
 }
 
 pub fn date(text: Str) -> time.Date { time.Date.parse(text) else panic("that isn't a date") }
+
+// A day and a time in March 2026, such as "02 09:00".
+pub fn march(text: Str) -> Instant { utc("2026-03-{text}") }
+
+// Open from nine to five in UTC, Monday to Friday.
+pub fn weekdays() -> Calendar { Calendar { shifts: office.nine_to_five() } }

@@ -1,0 +1,204 @@
+// One round of a clock, from zero until it's stopped or restarted. This is the only code that
+// counts a minute or records a miss, and its claims are the page's three rules.
+import ./calendar { Calendar, Door }
+import ./minutes { Instant }
+import ./promise { Target }
+import ./ticket { Hold, Trigger }
+
+// Minutes in a row that were all treated alike. The minute `until` isn't one of them.
+pub data Stretch {
+  from: Int,
+  until: Int,
+  door: Door,
+  pauses: List<Hold>,
+  is_stopped: Bool,
+  target: Target?,
+  is_counted: Bool,
+}
+
+pub fn Stretch.length(self) -> Int { @until - @from }
+
+pub type Cause = ran_out | target_changed
+pub data Miss { at: Int, target: Target, cause: Cause }
+pub type Ending = stopped(Trigger) | restarted(Trigger)
+
+pub type Round {
+  pub readonly started_by: Trigger,
+  pub readonly started_at: Instant,
+  pub readonly now: Int,
+  pub readonly target: Target?,
+  pub readonly stretches: List<Stretch> = [],
+  pub readonly miss: Miss? = none,
+  pub readonly ending: Ending? = none,
+  // The count is kept in two parts, so that the closed hours that an around-the-clock target
+  // counted can be set aside if an office-hours target takes its place.
+  while_open: Int = 0,
+  while_closed: Int = 0,
+}
+  // The stretches don't overlap, and together they fill the round. So each minute is in just one.
+  claim every stretch in @stretches { @started_at <= stretch.from < stretch.until <= @now }
+  claim every later in 0..@stretches.size {
+    every earlier in 0..later { @stretches[earlier].until <= @stretches[later].from }
+  }
+  claim @stretches.sum(stretch => stretch.until - stretch.from) == @now - @started_at
+  // The count is the length of the stretches that should count, each taken once.
+  claim every stretch in @stretches { stretch.is_counted == should_count(stretch) }
+  claim @while_open == @stretches.sum(stretch => counted_length(stretch, true))
+  claim @while_closed == @stretches.sum(stretch => counted_length(stretch, false))
+  claim @while_open >= 0 and @while_closed >= 0
+  claim @while_open + @while_closed <= @now - @started_at
+  // A count that's over its target never goes unreported.
+  claim if @target is some(target) and @miss is none {
+    @while_open + (if target.hours == :office { 0 } else { @while_closed }) <= target.allowance
+  }
+
+spec fn should_count(stretch: Stretch) -> Bool {
+  target = stretch.target else return false
+  if stretch.is_stopped or stretch.pauses.size > 0 { return false }
+  stretch.door is :open or target.hours != :office
+}
+
+pub spec fn counted_length(stretch: Stretch, is_open: Bool) -> Int {
+  if stretch.is_counted and (stretch.door is :open) == is_open {
+    stretch.until - stretch.from
+  } else {
+    0
+  }
+}
+
+// The round is right about when the office was open, for every one of its minutes.
+pub spec fn Round.follows(self, office: Calendar) -> Bool {
+  @while_open <= office.open_minutes(@started_at, @now) and every stretch in @stretches {
+    every minute in stretch.from..stretch.until {
+      office.is_open(minute) == (stretch.door is :open)
+    }
+  }
+}
+
+pub fn Round.new(started_by: Trigger, at: Instant, target: Target?) -> Round {
+  Round { started_by, started_at: at, now: at, target }
+}
+
+pub fn Round.is_running(self) -> Bool { @ending is none }
+
+// The minutes that count toward the present target.
+pub fn Round.counted(self) -> Int {
+  spec in_hours = @stretches.sum(stretch => counted_length(stretch, true))
+  spec out_of_hours = @stretches.sum(stretch => counted_length(stretch, false))
+  claim result == if @target?.hours == :office { in_hours } else { in_hours + out_of_hours }
+  claim 0 <= result <= @now - @started_at
+
+  if @target?.hours == :office { @while_open } else { @while_open + @while_closed }
+}
+
+// Lets time pass, with these pauses in force.
+pub fn Round.run(edit self, office: Calendar, until: Int, pauses: [Hold]) {
+  claim @now == max(old @now, until)
+  claim @started_at == old @started_at and @target == old @target and @ending == old @ending
+  claim if (old self).follows(office) { @follows(office) }
+  claim if old @miss is not none { @miss == old @miss }
+
+  // However many pauses overlap, they neither add to the count nor take from it.
+  claim if pauses.size > 0 { @counted() == (old self).counted() and @miss == old @miss }
+
+  // With no pause, a running clock leaves out no minute that its target allows.
+  claim if pauses.size == 0 and @ending is none and @target is some(target) {
+    @counted() - (old self).counted()
+      == if target.hours == :office { office.open_minutes(old @now, @now) } else { @now - old @now }
+  }
+
+  while @now < until {
+    invariant old @now <= @now <= max(old @now, until)
+    invariant if pauses.size == 0 and @ending is none and @target is some(target) {
+      @while_open - old @while_open == office.open_minutes(old @now, @now)
+        and (target.hours == :office
+          or @while_open + @while_closed - old @while_open - old @while_closed == @now - old @now)
+    }
+
+    spell = office.spell_at(@now)
+    next = min(spell.until, until)
+    proof calendar.open_minutes_grow(office, old @now, @now, next, spell.door is :open)
+    proof calendar.open_minutes_grow(office, @started_at, @now, next, spell.door is :open)
+    @pass(next, spell.door, pauses)
+  }
+}
+
+fn Round.pass(edit self, until: Int, door: Door, pauses: [Hold]) {
+  require until > @now
+
+  // Nobody is blamed early: a new miss is at the very moment when the allowance was used up.
+  claim if old @miss is none and @miss is some(miss) {
+    @target == miss.target
+      and old @now <= miss.at < until
+      and @counted() - (until - miss.at) == miss.target.allowance
+  }
+
+  is_stopped = not @is_running()
+  is_in_hours = @target is some(target) and (door is :open or target.hours == :around_the_clock)
+  is_counted = is_in_hours and pauses.is_empty() and not is_stopped
+  if is_counted {
+    if @miss is none and @target is some(target) {
+      deadline = @now + target.allowance - @counted()
+      if deadline < until { @miss = Miss { at: deadline, target, cause: :ran_out } }
+    }
+
+    if door is :open { @while_open += until - @now } else { @while_closed += until - @now }
+  }
+
+  @stretches.push(Stretch {
+    from: @now,
+    until,
+    door,
+    pauses,
+    is_stopped,
+    target: @target,
+    is_counted,
+  })
+
+  @now = until
+}
+
+// A target that has already been overrun is missed now, and not at some time before it applied.
+pub fn Round.retarget(edit self, target: Target?) {
+  claim if old @miss is not none { @miss == old @miss }
+  claim if old @miss is none and @miss is some(miss) {
+    miss.at == @now and target == miss.target and @counted() > miss.target.allowance
+  }
+
+  if @miss is none and target is some(next) {
+    carried = if next.hours == :office { @while_open } else { @while_open + @while_closed }
+    if carried > next.allowance {
+      @miss = Miss { at: @now, target: next, cause: :target_changed }
+    }
+  }
+
+  @target = target
+}
+
+pub fn Round.end(edit self, ending: Ending) { @ending = ending }
+
+// Starts a stopped round again. The time in between becomes stretches that don't count.
+pub fn Round.carry_on(edit self, office: Calendar, at: Int) {
+  @run(office, at, [])
+  @ending = none
+}
+
+// The last moment at which a stop is on time, supposing that the clock runs on with no pause. It's
+// none if there's no target, or the office won't be open for long enough within a year.
+pub fn Round.deadline(self, office: Calendar) -> Int? {
+  if @miss is some(miss) { return miss.at }
+  target = try @target
+  var at = @now, left = target.allowance - @counted()
+  if target.hours == :around_the_clock { return at + left }
+  while at < @now + minutes.year {
+    spell = office.spell_at(at)
+    if spell.door is :open {
+      if at + left < spell.until { return at + left }
+      left -= spell.until - at
+    }
+
+    at = spell.until
+  }
+
+  none
+}
