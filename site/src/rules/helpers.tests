@@ -2,6 +2,7 @@ import time
 import ./calendar { Calendar }
 import ./minutes { Instant }
 import ./office
+import ./ticket { Change, Event, Ticket, Urgency }
 
 // Reads a time in UTC, such as "2026-03-02 09:00", which was a Monday.
 pub fn utc(text: Str) -> Instant {
@@ -15,3 +16,9 @@ pub fn march(text: Str) -> Instant { utc("2026-03-{text}") }
 
 // Open from nine to five in UTC, Monday to Friday.
 pub fn weekdays() -> Calendar { Calendar { shifts: office.nine_to_five() } }
+
+// A ticket that was opened at nine on Monday 2 March. The events' times are as for `march`.
+pub fn ticket_with(history: [(Str, Change)], urgency: Urgency = :normal) -> Ticket {
+  events = history.map(((at, change)) => Event { at: march(at), change })
+  Ticket { reference: "1", plan: "Team", urgency, opened_at: march("02 09:00"), events }
+}
