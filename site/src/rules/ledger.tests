@@ -1,0 +1,43 @@
+import ./helpers { march, weekdays }
+
+test "a round is split at its pauses, at closing time and at the miss" {
+  var round = Round(:opened, march("06 14:00"), Target { allowance: 90, hours: :office })
+  round.run(weekdays(), march("06 15:00"), [:customer])
+  round.run(weekdays(), march("06 16:00"), [:customer, :supplier])
+  round.run(weekdays(), march("09 09:45"), [])
+  expect lines_of(round).map(it => "{it.kind.name} {it.length()} {it.total}: {it.reason}") == [
+    "paused 60 0: Waiting for the customer",
+    "paused 60 0: Waiting for the customer and waiting for a supplier",
+    "counted 60 60: Toward 1h 30m of office hours",
+    "closed 3840 60: Outside office hours",
+    "counted 30 90: Toward 1h 30m of office hours",
+    "late 15 105: Toward 1h 30m of office hours",
+  ]
+  expect shares_of(lines_of(round)).map(share => share.length) == [90, 15, 120, 3840]
+}
+
+type Step = run(u8) | pause(u8, Hold) | retarget(Target?) | stop_for(u8)
+
+test "the lines fill the round, and add up to its count" (first: Target, steps: List<Step>) {
+  var round = Round(:opened, march("02 09:00"), first)
+  for step in steps {
+    match step {
+      :run(length) => round.run(weekdays(), round.now + 7 * Int(length), [])
+      :pause(length, hold) => round.run(weekdays(), round.now + length, [hold])
+      :retarget(target) => round.retarget(target)
+      :stop_for(length) => {
+        round.end(:stopped(:did(:solved)))
+        round.carry_on(weekdays(), round.now + length)
+      }
+    }
+  }
+
+  var at: Int = round.started_at, total = 0
+  for line in lines_of(round) {
+    if line.kind.counts { total += line.length() }
+    expect line.from == at and line.until > at and line.total == total
+    at = line.until
+  }
+
+  expect at == round.now and total == round.counted()
+}
