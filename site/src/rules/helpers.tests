@@ -22,3 +22,7 @@ pub fn ticket_with(history: [(Str, Change)], urgency: Urgency = :normal) -> Tick
   events = history.map(((at, change)) => Event { at: march(at), change })
   Ticket { reference: "1", plan: "Team", urgency, opened_at: march("02 09:00"), events }
 }
+
+pub fn utc_wall() -> office.WallClock {
+  office.Office { zone_name: "UTC", shifts: [] }.wall_clock()
+}

@@ -18,14 +18,17 @@ pub fn nine_to_five() -> List<Shift> {
 }
 
 pub fn Office.wall_clock(self) -> WallClock {
-  WallClock { zone: tzdata.load(@zone_name) else panic("a ZoneName always loads") }
+  WallClock {
+    zone_name: @zone_name,
+    zone: tzdata.load(@zone_name) else panic("a ZoneName always loads"),
+  }
 }
 
 pub fn Office.calendar(self) -> Calendar {
   Calendar { shifts: @shifts, holidays: @holidays, eras: @wall_clock().eras() }
 }
 
-pub type WallClock { zone: zone.Zone }
+pub type WallClock { pub readonly zone_name: Text, zone: zone.Zone }
 
 // A replay can run a year past the last Instant, and look a year further for a deadline.
 fn WallClock.eras(self) -> List<Era> {

@@ -50,6 +50,10 @@ pub data Promise {
   clauses: List<Clause> = [],
 }
 
+pub fn Promise.pauses_among(self, holds: [Hold]) -> List<Hold> {
+  holds.filter(hold => @pauses_while.has(hold))
+}
+
 // Returns the position of the first clause that fits.
 pub fn Promise.clause_for(self, plan: Str, urgency: Urgency) -> Size? {
   @clauses.find_where(clause => clause.fits(plan, urgency))

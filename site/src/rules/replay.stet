@@ -64,7 +64,7 @@ fn Replay.play(edit self, terms: Terms, events: [Event], until: Int) {
 fn Replay.run(edit self, terms: Terms, until: Int) {
   require until >= @now
 
-  pauses = @standing.holds.filter(hold => terms.promise.pauses_while.has(hold))
+  pauses = terms.promise.pauses_among(@standing.holds)
   if edit @rounds.last() is some(round) and round.is_running() {
     round.run(terms.office, until, pauses)
   }

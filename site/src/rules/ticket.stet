@@ -44,6 +44,15 @@ pub data Event { at: Instant, change: Change, note: Text = "" }
 // What a clock's conditions listen for.
 pub type Trigger = opened | did(Action) | urgency_raised | urgency_lowered
 
+pub fn Trigger.label(self) -> Text {
+  match self {
+    :opened => "ticket opened"
+    :did(action) => action.label.lower_ascii()
+    :urgency_raised => "urgency raised"
+    :urgency_lowered => "urgency lowered"
+  }
+}
+
 pub data Standing { urgency: Urgency, holds: List<Hold> = [] }
 
 // Returns none for an event that changes nothing, so that a doubled record can't restart a clock.

@@ -1,0 +1,146 @@
+// The account of one promise on one ticket: its verdict, and the words that explain it.
+import ./calendar { Calendar }
+import ./ledger { Line }
+import ./minutes { length_text }
+import ./office { WallClock }
+import ./promise { Promise }
+import ./replay { replay }
+import ./round { Round }
+import ./ticket { Hold, Ticket }
+
+pub table Verdict | label: Str {
+  missed          | "Missed"
+  running         | "Running"
+  paused          | "Paused"
+  kept            | "Kept"
+  restarted       | "Restarted"
+  no_target       | "No target"
+  not_started     | "Not started"
+}
+
+// One round, as it's shown. `pauses` are those that hold it now.
+pub data Tally {
+  key number: Int,
+  round: Round,
+  pauses: List<Hold>,
+  deadline: Int?,
+  lines: List<Line>,
+}
+
+pub data Account { key promise_id: Int, name: Text, tallies: List<Tally> }
+
+pub fn account_of(ticket: Ticket, promise: Promise, hours: Calendar, until: Int) -> Account {
+  clock = replay(ticket, promise, hours, until)
+  var tallies = List<Tally>()
+  for i, round in clock.rounds {
+    tallies.push(Tally {
+      number: i + 1,
+      round,
+      pauses: if round.is_running() { promise.pauses_among(clock.standing.holds) } else { [] },
+      deadline: round.deadline(hours),
+      lines: ledger.lines_of(round),
+    })
+  }
+
+  Account { promise_id: promise.id, name: promise.name, tallies }
+}
+
+pub fn Tally.verdict(self) -> Verdict {
+  if @round.miss is not none { return :missed }
+  if @round.target is none { return :no_target }
+  match @round.ending {
+    some(:stopped(_)) => :kept
+    some(:restarted(_)) => :restarted
+    none => if @pauses.is_empty() { :running } else { :paused }
+  }
+}
+
+// The round that decides the verdict, which is the first to be missed, or else the latest.
+pub fn Account.deciding(self) -> read Tally? {
+  @tallies.first_where(tally => tally.round.miss is not none) else @tallies.last()
+}
+
+pub fn Account.verdict(self) -> Verdict {
+  // A later round that's kept doesn't make up for one that was missed.
+  claim (result == :missed) == any tally in @tallies { tally.round.miss is not none }
+
+  @deciding()?.verdict() else :not_started
+}
+
+// Such as "3h 30m of 4h".
+pub fn Tally.count_text(self) -> Text {
+  target = @round.target else return "{length_text(@round.counted())} counted"
+  "{length_text(@round.counted())} of {length_text(target.allowance)}"
+}
+
+pub fn Tally.deadline_text(self, wall: WallClock) -> Text {
+  if @verdict() == :no_target { return "No clause fits this ticket" }
+  due = wall.text(@deadline else return "No deadline within a year")
+  match @verdict() {
+    :missed => "Broken {due}"
+    :running => "Due {due}"
+    :paused => "Due {due} if resumed now"
+    else => "Was due {due}"
+  }
+}
+
+pub fn Tally.story(self, wall: WallClock) -> Text {
+  start = "The clock started on {wall.text(@round.started_at)} ({@round.started_by.label()})"
+  now = wall.text(@round.now)
+  end = match @round.ending {
+    some(:stopped(trigger)) => "stopped on {now} ({trigger.label()})"
+    some(:restarted(trigger)) => "was set back to zero on {now} ({trigger.label()})"
+    none if @pauses.is_empty() => "hadn't stopped by {now}"
+    none => "on {now} it stood paused ({ledger.pause_reason(@pauses).lower_ascii()})"
+  }
+
+  "{start}, and {end}. {@finding(wall)}"
+}
+
+fn Tally.finding(self, wall: WallClock) -> Text {
+  if @round.miss is some(miss) {
+    cause = match miss.cause {
+      :ran_out => "its {miss.target.text()} ran out"
+      :target_changed =>
+        "its target became {miss.target.text()}, and more than that had already counted"
+    }
+
+    was_paused_later = @lines.any(line => line.kind == :paused and line.until > miss.at)
+    aside = if was_paused_later {
+      " The later pause doesn't undo that."
+    } else if @round.target != miss.target {
+      " The later change of target doesn't undo that."
+    } else {
+      ""
+    }
+
+    return "The promise was broken on {wall.text(miss.at)}, when {cause}.{aside}"
+  }
+
+  target = @round.target else return "No clause fits this plan and urgency, so there's no target."
+  left = length_text(target.allowance - @round.counted())
+  if @verdict() == :kept {
+    "The promise of {target.text()} was kept, with {left} to spare."
+  } else {
+    "Of its {target.text()}, {left} was left."
+  }
+}
+
+// The whole account as plain text, to paste into a reply to the customer.
+pub fn Account.statement(self, ticket: Ticket, wall: WallClock) -> Text {
+  var text =
+    "Ticket {ticket.reference}, {@name}: {@verdict().label}\nTimes are in {wall.zone_name}.\n"
+  for tally in @tallies {
+    text.add("\n{tally.story(wall)}\n")
+    for line in tally.lines {
+      span = "{wall.text(line.from)} to {wall.text(line.until)}"
+      text.add(
+        "- {span}: {length_text(line.length())}, {line.kind.label.lower_ascii()}. {line.reason}.\n"
+      )
+    }
+
+    text.add("In all: {tally.count_text()}.\n")
+  }
+
+  text
+}

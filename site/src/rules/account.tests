@@ -1,0 +1,67 @@
+import ./helpers { march, ticket_with, utc_wall, weekdays }
+import ./promise { Clause, Target }
+import ./ticket { Change }
+
+fn at_noon(history: [(Str, Change)]) -> Account {
+  reply = Promise {
+    id: 1,
+    name: "Reply",
+    starts_on: [:did(:assigned)],
+    pauses_while: [:supplier],
+    stops_on: [:did(:agent_replied)],
+    clauses: [
+      Clause { id: 1, urgencies: [:normal], target: Target { allowance: 60, hours: :office } },
+      Clause { id: 2, urgencies: [:high], target: Target { allowance: 10, hours: :office } },
+    ],
+  }
+
+  account_of(ticket_with(history), reply, weekdays(), march("02 12:00"))
+}
+
+fn headline(history: [(Str, Change)]) -> Text {
+  found = at_noon(history)
+  tally = found.deciding() else return found.verdict().label
+  "{found.verdict().label}, {tally.count_text()}. {tally.deadline_text(utc_wall())}"
+}
+
+const assigned: (Str, Change) = ("02 11:15", :did(:assigned))
+
+expect headline([]) == "Not started"
+expect headline([assigned]) == "Running, 45m of 1h. Due Mon 2 Mar 12:15"
+
+expect headline([assigned, ("02 11:20", :did(:sent_to_supplier))])
+  == "Paused, 5m of 1h. Due Mon 2 Mar 12:55 if resumed now"
+
+expect headline([assigned, ("02 11:20", :did(:agent_replied))])
+  == "Kept, 5m of 1h. Was due Mon 2 Mar 12:15"
+
+expect headline([assigned, ("02 11:20", :set_urgency(:low))])
+  == "No target, 5m counted. No clause fits this ticket"
+
+test "a missed round decides the verdict, though a later one was kept" {
+  history: List<(Str, Change)> = [
+    ("02 09:00", :did(:assigned)),
+    ("02 10:01", :did(:agent_replied)),
+    assigned,
+    ("02 11:20", :did(:agent_replied)),
+  ]
+
+  expect headline(history) == "Missed, 1h 1m of 1h. Broken Mon 2 Mar 10:00"
+}
+
+test "the statement explains a miss that the last count doesn't show" {
+  found =
+    at_noon([assigned, ("02 11:30", :set_urgency(:high)), ("02 11:40", :set_urgency(:normal))])
+  expect found.statement(ticket_with([]), utc_wall()).lines() == [
+    "Ticket 1, Reply: Missed",
+    "Times are in UTC.",
+    "",
+    "The clock started on Mon 2 Mar 11:15 (assigned), and hadn't stopped by Mon 2 Mar 12:00. "
+      + "The promise was broken on Mon 2 Mar 11:30, when its target became 10m of office hours, "
+      + "and more than that had already counted. The later change of target doesn't undo that.",
+    "- Mon 2 Mar 11:15 to Mon 2 Mar 11:30: 15m, counted. Toward 1h of office hours.",
+    "- Mon 2 Mar 11:30 to Mon 2 Mar 11:40: 10m, counted late. Toward 10m of office hours.",
+    "- Mon 2 Mar 11:40 to Mon 2 Mar 12:00: 20m, counted late. Toward 1h of office hours.",
+    "In all: 45m of 1h.",
+  ]
+}
