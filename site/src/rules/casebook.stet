@@ -1,0 +1,94 @@
+// Everything that a manager has entered, and the ways in which it can be changed.
+import json { Json }
+import ./minutes { Instant }
+import ./office { Office }
+import ./promise { Promise }
+import ./ticket { Event, Ticket }
+
+pub data Casebook { office: Office, promises: List<Promise>, tickets: List<Ticket>, as_of: Instant }
+pub Casebook is Json
+
+// Why a change wasn't made, in words for the person who asked for it.
+pub data Refusal { message: Text }
+
+// Reads a saved casebook, which may have been edited by hand.
+pub fn read_json(text: Str) -> Casebook? {
+  book = try json.try_decode<Casebook>(text)
+  if book.is_sound() { book } else { none }
+}
+
+fn Casebook.is_sound(self) -> Bool {
+  are_distinct(@tickets.map(it => it.reference))
+    and are_distinct(@promises.map(it => it.id))
+    and are_distinct(@office.holidays.map(it => it.date))
+    and @promises.all(it => are_distinct(it.clauses.map(clause => clause.id)))
+    and @tickets.all(
+      it => it.time_problem() is none and it.events == it.events.sorted_by(event => event.at)
+    )
+}
+
+fn are_distinct<T: Key + Copy + Owned>(keys: [T]) -> Bool { Set.of(keys).size == keys.size }
+
+// The time at which open tickets are judged, which is never before something that has happened.
+pub fn Casebook.present(self) -> Instant {
+  max(@as_of, @tickets.map(it => it.last_event_at()).max() else @as_of)
+}
+
+// Every plan that a clause or a ticket names.
+pub fn Casebook.plans(self) -> List<Text> {
+  in_clauses = @promises.flat_map(it => it.clauses.flat_map(clause => clause.plans))
+  var plans = List<Text>()
+  for plan in in_clauses + @tickets.map(it => it.plan) {
+    if not plans.any(known => promise.is_same_plan(known, plan)) { plans.push(plan) }
+  }
+
+  plans.sorted()
+}
+
+fn Casebook.position_of(self, reference: Str) -> Size {
+  @tickets.find_where(it => it.reference == reference)
+    else fail Refusal { message: "That ticket has been removed." }
+}
+
+// Adds a ticket, or gives these details to the one that it's `replacing`, which keeps its events.
+pub fn Casebook.save_ticket(edit self, details: Ticket, replacing: Text?) {
+  claim if fails { identical(self, old self) }
+
+  if replacing != details.reference and @tickets.any(it => it.reference == details.reference) {
+    fail Refusal { message: "There's already a ticket {details.reference}." }
+  }
+
+  reference = replacing else return @tickets.push(details)
+  position = @position_of(reference)
+  @replace_ticket(position, Ticket { ..details, events: @tickets[position].events })
+}
+
+// An event as it was when someone began to edit it.
+pub data Listed { position: Size, event: Event }
+
+// A new event goes after any others of the same minute.
+pub fn Casebook.save_event(edit self, reference: Str, event: Event, replacing: Listed?) {
+  claim if fails { identical(self, old self) }
+
+  position = @position_of(reference)
+  var changed = @tickets[position]
+  match replacing {
+    none => changed.events.push(event)
+    some(listed) if changed.events.get(listed.position) == listed.event =>
+      changed.events[listed.position] = event
+    some(_) => fail Refusal { message: "This history has been changed in another tab." }
+  }
+
+  changed.events.sort_by(it => it.at)
+  @replace_ticket(position, changed)
+}
+
+pub fn Casebook.remove_event(edit self, reference: Str, listed: Listed) {
+  edit found = @tickets.first_where(it => it.reference == reference) else return
+  if found.events.get(listed.position) == listed.event { found.events.remove(listed.position) }
+}
+
+fn Casebook.replace_ticket(edit self, position: Size, take changed: Ticket) {
+  if changed.time_problem() is some(problem) { fail Refusal { message: problem.message } }
+  @tickets[position] = changed
+}

@@ -1,0 +1,47 @@
+import ./helpers { march, ticket_with }
+
+fn book_of_one() -> Casebook {
+  Casebook {
+    office: Office { zone_name: "UTC", shifts: office.nine_to_five() },
+    promises: [],
+    tickets: [ticket_with([("02 10:00", :did(:assigned)), ("02 12:00", :did(:solved))])],
+    as_of: march("02 11:00"),
+  }
+}
+
+fn reply_at(time: Str) -> Event { Event { at: march(time), change: :did(:agent_replied) } }
+
+expect book_of_one().present() == march("02 12:00")
+
+test "an event takes its place by time, after others of the same minute" {
+  var book = book_of_one()
+  book.save_event("1", reply_at("02 10:00"), none)
+  expect book.tickets[0].events.map(it => it.change.label())
+    == ["Assigned", "Agent replied", "Solved"]
+}
+
+test "a change that would spoil a history is refused" {
+  var book = book_of_one()
+  stale = Listed { position: 0, event: reply_at("02 10:00") }
+  expect book.save_event("1", reply_at("02 08:59"), none) fails Refusal { .. }
+  expect book.save_event("1", reply_at("02 11:00"), stale) fails Refusal { .. }
+  expect book.save_event("2", reply_at("02 11:00"), none) fails Refusal { .. }
+  expect book.save_ticket(ticket_with([]), none) fails Refusal { .. }
+  opened_later = Ticket { ..ticket_with([]), opened_at: march("02 10:01") }
+  expect book.save_ticket(opened_later, "1") fails Refusal { .. }
+}
+
+test "a renamed ticket keeps its events" {
+  var book = book_of_one()
+  book.save_ticket(Ticket { ..ticket_with([]), reference: "2" }, "1")
+  expect book.tickets == [Ticket { ..book_of_one().tickets[0], reference: "2" }]
+}
+
+test "a saved casebook reads back, unless it has been spoiled" {
+  book = book_of_one()
+  expect read_json(json.encode(book)) == book
+  expect read_json(json.encode(book).replace("UTC", "Atlantis")) is none
+  expect read_json(json.encode(Casebook { ..book, tickets: book.tickets + book.tickets })) is none
+  backward = Ticket { ..book.tickets[0], events: book.tickets[0].events.reversed() }
+  expect read_json(json.encode(Casebook { ..book, tickets: [backward] })) is none
+}
