@@ -1,0 +1,140 @@
+// Ticket histories as CSV, with a row for each opening and each event.
+import csv
+import zone
+import ./casebook { Refusal }
+import ./minutes { Instant }
+import ./office { WallClock }
+import ./ticket { Action, Change, Event, Ticket, Urgency }
+
+const columns: List<Text> = ["ticket", "time", "event", "urgency", "plan", "customer", "note"]
+
+pub const event_names: List<Text> =
+  ["opened", "urgency_changed"] + Action.all.map(it => Text(it.name))
+
+// The rows may be in any order. One bad row refuses the whole file, since a history with an event
+// left out could give the wrong verdict.
+pub fn parse(text: Str, wall: WallClock) -> List<Ticket> {
+  tickets = parse_rows(text, wall) catch csv.ParseError(problem) {
+    fail Refusal { message: "That isn't well-formed CSV: {problem}." }
+  }
+
+  if tickets.is_empty() { fail Refusal { message: "There are no tickets in that." } }
+  tickets
+}
+
+fn parse_rows(text: Str, wall: WallClock) -> List<Ticket> {
+  var rows = csv.named_reader(text, csv.guess_separator(text))
+  rows.rename_columns(name => name.trim().lower_ascii())
+  if not columns[..3].all(name => rows.names.has(name)) {
+    fail Refusal { message: "The first row has to name the columns ticket, time and event." }
+  }
+
+  var tickets = Map<Text, Ticket>(), events = Map<Text, List<Event>>()
+  while rows.next() {
+    if rows.row.all(it => it.is_blank()) { continue }
+    reference = required(rows, "ticket")
+    if event_name(rows) != "opened" {
+      event = Event { at: time_in(rows, wall), change: change_in(rows), note: cell(rows, "note") }
+      events.get_or_insert(reference, []).push(event)
+    } else if tickets.has(reference) {
+      fail refusal(rows, "ticket {reference} is opened twice")
+    } else {
+      tickets[reference] = opening_in(rows, wall)
+    }
+  }
+
+  for reference, history in events {
+    edit found = tickets.get(reference)
+      else fail Refusal { message: "Ticket {reference} has no “opened” row." }
+    found.events = history.sorted_by(event => event.at)
+    if found.time_problem() is some(problem) {
+      fail Refusal { message: "Ticket {reference}: {problem.message}" }
+    }
+  }
+
+  tickets.values()
+}
+
+fn opening_in(row: csv.Reader, wall: WallClock) -> Ticket {
+  Ticket {
+    reference: cell(row, "ticket"),
+    subject: cell(row, "note"),
+    customer: cell(row, "customer"),
+    plan: required(row, "plan"),
+    urgency: urgency_in(row),
+    opened_at: time_in(row, wall),
+  }
+}
+
+fn change_in(row: csv.Reader) -> Change {
+  name = event_name(row)
+  if name == "urgency_changed" { return :set_urgency(urgency_in(row)) }
+  :did(Action.from_name(name) else fail refusal(row, "“{name}” isn't an event"))
+}
+
+fn urgency_in(row: csv.Reader) -> Urgency {
+  Urgency.from_name(cell(row, "urgency").lower_ascii())
+    else fail refusal(row, "the urgency has to be low, normal, high or urgent")
+}
+
+fn time_in(row: csv.Reader, wall: WallClock) -> Instant {
+  text = required(row, "time")
+  parsed = zone.parse_iso8601(text) else fail refusal(row, "write the time as 2026-04-02 15:10")
+  instant = match parsed.moment() {
+    some(moment) => Instant.of(office.from_moment(moment))
+    none => wall.instant(parsed.local_time())
+  }
+
+  instant else fail refusal(row, "the office's clock doesn't show {text} between 2000 and 2099")
+}
+
+fn event_name(row: csv.Reader) -> Text { required(row, "event").lower_ascii().replace(" ", "_") }
+
+fn cell(row: csv.Reader, name: Str) -> Text { csv.unescape_formula(row.get(name) else "").trim() }
+
+fn required(row: csv.Reader, name: Str) -> Text {
+  text = cell(row, name)
+  if text.is_empty() { fail refusal(row, "the {name} is missing") }
+  text
+}
+
+fn refusal(row: csv.Reader, problem: Str) -> Refusal {
+  Refusal { message: "Row {row.row_number}: {problem}." }
+}
+
+// Times are written with their offsets, so the hour that's repeated in autumn reads back rightly.
+pub fn write(tickets: [Ticket], wall: WallClock) -> Text {
+  pattern = "%Y-%m-%d %H:%M%z"
+  var out = csv.Writer.for_people(',')
+  out.write_row(columns)
+  for it in tickets {
+    opened = wall.format(pattern, it.opened_at)
+    out.write_row([
+      it.reference,
+      opened,
+      "opened",
+      it.urgency.name,
+      it.plan,
+      it.customer,
+      it.subject,
+    ])
+    for event in it.events {
+      (name, urgency) = match event.change {
+        :did(action) => (action.name, "")
+        :set_urgency(next) => ("urgency_changed", next.name)
+      }
+
+      out.write_row([
+        it.reference,
+        wall.format(pattern, event.at),
+        name,
+        urgency,
+        "",
+        "",
+        event.note,
+      ])
+    }
+  }
+
+  out.take_text()
+}

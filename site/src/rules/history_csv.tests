@@ -1,0 +1,45 @@
+import ./helpers { ticket_with, utc, utc_wall }
+
+const opening = "ticket,time,event,urgency,plan\n1,2026-03-02 09:00,opened,normal,Team\n"
+
+fn london() -> WallClock {
+  office.Office { zone_name: "Europe/London", shifts: [] }.wall_clock()
+}
+
+fn problem_with(text: Str) -> Text {
+  _ = parse(text, london()) catch refused { return refused.message }
+  "none"
+}
+
+test "rows may be in any order, case and zone" {
+  text = """
+    Event;Ticket;Time;Urgency;Plan
+    Solved;1;2026-03-02T12:00:59+01:00;;
+    ;;;;
+    Urgency changed;1;2026-03-02 10:00;High;
+    opened;1;2026-03-02 09:00;normal;Team
+    """
+  expected = ticket_with([("02 10:00", :set_urgency(:high)), ("02 11:00", :did(:solved))])
+  expect parse(text, utc_wall()) == [expected]
+}
+
+test "a bad row is named, with what's wrong with it" {
+  (row, problem) = each(
+    ("1,2026-03-02 10:00,sulked,,", "Row 3: “sulked” isn't an event."),
+    ("1,2/3/26,solved,,", "Row 3: write the time as 2026-04-02 15:10."),
+    ("1,2026-03-02 10:00,opened,low,Team", "Row 3: ticket 1 is opened twice."),
+    ("2,2026-03-02 10:00,opened,low,", "Row 3: the plan is missing."),
+    ("2,2026-03-02 10:00,solved,,", "Ticket 2 has no “opened” row."),
+    ("1,2026-03-02 08:00,solved,,", "Ticket 1: An event can't come before its ticket was opened."),
+  )
+  expect problem_with(opening + row) == problem
+}
+
+expect problem_with("a,b\n") == "The first row has to name the columns ticket, time and event."
+expect problem_with("ticket,time,event\n") == "There are no tickets in that."
+
+test "what's written reads back, in the repeated hour too" (changes: List<Change>) {
+  events = changes.map(change => Event { at: utc("2026-10-25 01:30"), change, note: "=1, \"é\"" })
+  written = Ticket { ..ticket_with([]), reference: "007", subject: "-", customer: "Ann", events }
+  expect parse(write([written], london()), london()) == [written]
+}
