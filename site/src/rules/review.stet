@@ -1,0 +1,49 @@
+// Replays every ticket in a casebook against every promise, and adds up the verdicts.
+import ./account { Account, Verdict, account_of }
+import ./calendar { Calendar }
+import ./casebook { Casebook }
+import ./minutes
+import ./promise { Promise }
+import ./ticket { Ticket }
+
+// `until` is where the replay ends: at the last event, or at the present if a clock is still going.
+pub data Review { ticket: Ticket, until: Int, accounts: List<Account> }
+
+pub fn review_all(book: Casebook, hours: Calendar) -> List<Review> {
+  present = book.present()
+  book.tickets.map(it => review_of(it, book.promises, hours, present))
+}
+
+pub fn review_of(ticket: Ticket, promises: [Promise], hours: Calendar, present: Int) -> Review {
+  limit = present.clamp(ticket.opened_at, ticket.opened_at + minutes.year)
+  accounts = promises.map(it => account_of(ticket, it, hours, limit))
+  is_going = accounts.any(it => it.tallies.any(tally => tally.round.is_running()))
+  Review {
+    ticket,
+    until: if is_going { limit } else { min(limit, ticket.last_event_at()) },
+    accounts,
+  }
+}
+
+// How many tickets have each verdict, for one promise. An `open` one is running or paused.
+pub data Score { key promise_id: Int, name: Text, kept: Int, missed: Int, open: Int }
+
+pub fn score_of(promise: Promise, reviews: [Review]) -> Score {
+  verdicts = reviews.filter_map(it => it.verdict_on(promise.id))
+  Score {
+    promise_id: promise.id,
+    name: promise.name,
+    kept: verdicts.count(it => it == :kept),
+    missed: verdicts.count(it => it == :missed),
+    open: verdicts.count(it => it is :running | :paused),
+  }
+}
+
+// This is rounded down, so that 100% means that none was missed.
+pub fn Score.percent_kept(self) -> Int? {
+  if @kept + @missed == 0 { none } else { 100 * @kept / (@kept + @missed) }
+}
+
+fn Review.verdict_on(self, promise_id: Int) -> Verdict? {
+  @accounts.first_where(it => it.promise_id == promise_id)?.verdict()
+}
