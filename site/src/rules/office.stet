@@ -53,6 +53,12 @@ pub fn WallClock.instant(self, local: LocalTime) -> Instant? {
   }
 }
 
+// The result is after `minute`, even where the clocks go back across midnight.
+pub fn WallClock.next_midnight(self, minute: Int) -> Int {
+  tomorrow = time.Date.from_day_number(@local(minute).date.day_number() + 1)
+  max(from_moment(@zone.start_of_day(tomorrow)), minute + 1)
+}
+
 // `pattern` is as for strftime.
 pub fn WallClock.format(self, pattern: Str, minute: Int) -> Text {
   @zone.format(pattern, to_moment(minute))
