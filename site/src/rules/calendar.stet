@@ -20,6 +20,14 @@ pub data Calendar { shifts: List<Shift>, holidays: List<Holiday> = [], eras: Lis
 
 pub type Door = open | closed | holiday(name: Text)
 
+pub fn Door.label(self) -> Text {
+  match self {
+    :open => "Open"
+    :closed => "Closed"
+    :holiday(name) => name
+  }
+}
+
 // How the door stands from some minute on, until at least the minute `until`.
 pub data Spell { door: Door, until: Int }
 

@@ -25,6 +25,12 @@ pub fn review_of(ticket: Ticket, promises: [Promise], hours: Calendar, present: 
   }
 }
 
+// The end of the replay, or its last deadline if that's later.
+pub fn Review.horizon(self) -> Int {
+  deadlines = @accounts.flat_map(it => it.tallies.filter_map(tally => tally.deadline))
+  max(@until, deadlines.max() else @until)
+}
+
 // How many tickets have each verdict, for one promise. An `open` one is running or paused.
 pub data Score { key promise_id: Int, name: Text, kept: Int, missed: Int, open: Int }
 

@@ -109,3 +109,19 @@ pub fn Ticket.time_problem(self) -> TimeProblem? {
 pub fn Ticket.last_event_at(self) -> Instant {
   @events.map(event => event.at).max() else @opened_at
 }
+
+pub fn Ticket.title(self) -> Text { "#{@reference} {@subject}".trim() }
+
+// A line of a ticket's history as it's shown, where the opening is number 1.
+pub data Entry { key number: Int, at: Int, label: Text }
+
+pub fn Ticket.entries(self) -> List<Entry> {
+  var entries: List<Entry> = [
+    Entry { number: 1, at: @opened_at, label: "Opened as {@urgency.name}" },
+  ]
+  for event in @events {
+    entries.push(Entry { number: entries.size + 1, at: event.at, label: event.change.label() })
+  }
+
+  entries
+}

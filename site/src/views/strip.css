@@ -1,0 +1,23 @@
+.strip { position: absolute; inset: 0; border-radius: 5px; overflow: hidden }
+
+.span {
+  position: absolute;
+  inset-block: 0;
+  min-width: 1px;
+  display: grid;
+  align-items: center;
+  box-shadow: inset -1px 0 var(--card);
+  font-size: 0.72rem;
+  font-weight: 600;
+  text-align: center;
+}
+.span > span { overflow: hidden; padding-inline: 2px; text-overflow: ellipsis; white-space: nowrap }
+
+.deadline { position: absolute; inset-block: -1.05rem -3px; width: 2px; margin-left: -1px; background: currentColor }
+.deadline.broken { color: var(--late-text) }
+.deadline.minor { top: -4px; opacity: 0.55 }
+.deadline.off-chart { background: none }
+.deadline > span { position: absolute; top: -2px; left: 6px; font-size: 0.72rem; font-weight: 650; line-height: 1rem; white-space: nowrap }
+.deadline.flipped > span { left: auto; right: 6px }
+
+.swatch { display: inline-block; flex: none; width: 0.8rem; height: 0.8rem; margin-right: 0.4rem; border-radius: 3px; vertical-align: -1px }

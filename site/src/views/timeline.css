@@ -1,0 +1,25 @@
+.scroller { overflow-x: auto }
+.chart { --names: 9.75rem; position: relative; display: grid; gap: 4px; min-width: 46rem; padding: 0 0.75rem 0.5rem 0; user-select: none }
+
+.lane { display: grid; grid-template-columns: var(--names) 1fr; height: 1.15rem }
+.lane-name { align-self: center; overflow: hidden; padding-right: 0.5rem; color: var(--muted-foreground); font-size: 0.75rem; line-height: 1.3; text-overflow: ellipsis; white-space: nowrap }
+.track { position: relative }
+
+.clock { height: 2rem; margin-top: 1.2rem }
+.clock .lane-name { color: var(--foreground); font-size: 0.9rem; font-weight: 600 }
+.clock .track { border-radius: 5px; box-shadow: inset 0 0 0 1px var(--border) }
+
+.day { position: absolute; inset-block: 0; padding-left: 3px; border-left: 1px solid var(--input); color: var(--muted-foreground); font-size: 0.7rem; white-space: nowrap }
+.pins .lane-name { align-self: end }
+.pin { position: absolute; translate: -50% }
+
+.open { background: light-dark(#d3ebe4, #1d4039) }
+.held { inset-block: 0.3rem; border-radius: 1rem; background: var(--paused); box-shadow: none }
+.urgency-low { background: light-dark(#edf0f4, #262c35) }
+.urgency-normal { background: light-dark(#dde7f5, #25354d) }
+.urgency-high { background: light-dark(#a9c4ea, #2f538a) }
+.urgency-urgent { background: light-dark(#2f5aa0, #4273c4); color: white }
+
+.legend { display: flex; flex-wrap: wrap; gap: 0.25rem 1rem; margin: 0; padding: 0; list-style: none; color: var(--muted-foreground); font-size: 0.75rem }
+.legend li { margin-block: 0 }
+.legend .end { margin-left: auto }

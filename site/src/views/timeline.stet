@@ -1,0 +1,138 @@
+// The chart of a ticket: what happened, when the office was open, and what each clock made of it.
+import ../chart/axis { Axis }
+import ../chart/lanes
+import ../desk
+import ../rules/calendar { Door }
+import ../rules/ledger { Kind }
+import ../rules/review { Review }
+import ../rules/ticket { Hold, Ticket }
+import ./strip { Deadlines, Span, Strip, Swatch }
+
+pub view Timeline(review: Review) {
+  var is_to_scale = false
+
+  live scale = if @is_to_scale {
+    Axis.to_scale(review.ticket.opened_at, review.horizon())
+  } else {
+    Axis.squeezed(desk.hours, review.ticket.opened_at, review.until, review.horizon())
+  }
+
+  <section class="timeline sheet" aria-label="Timeline">
+    <div class="row">
+      <label class="end">
+        <input type="checkbox" role="switch" checked={edit @is_to_scale}/>"True to scale"
+      </label>
+    </div>
+    <div class="scroller">
+      <div class="chart">
+        <Days scale={@scale}/>
+        <Pins scale={@scale} history={review.ticket}/>
+        <OfficeLane scale={@scale}/>
+        <TicketLanes scale={@scale} history={review.ticket} until={review.until}/>
+        for clock in review.accounts {
+          <Lane class="clock" name={clock.name}>
+            <Strip scale={@scale} clock={clock}/>
+            <Deadlines scale={@scale} clock={clock}/>
+          </Lane>
+        }
+      </div>
+    </div>
+    <Legend review={review} is_to_scale={@is_to_scale}/>
+  </section>
+}
+
+view Lane(name: Str, children: view(), ...div) {
+  <div class="lane" ...>
+    <span class="lane-name">{name}</span>
+    <div class="track">children()</div>
+  </div>
+}
+
+// A day's name needs about this much of the chart's width, in percent.
+const day_name_width = 4.5
+
+view Days(scale: Axis) {
+  live days = lanes.days(desk.wall, scale.from(), scale.until())
+
+  // Over more than three weeks, only every few days is named.
+  step = if @days.size > 21 { @days.size.ceil_div(10) } else { 1 }
+
+  <Lane class="days" name={desk.wall.format("%B %Y", scale.from())}>
+    for i, day in @days {
+      if i % step != 0 { continue }
+      left = scale.percent_at(day.from)
+      width = scale.percent_at(@days.get(i + step)?.from else scale.until()) - left
+      <span class="day" style.left="{left}%">
+        if width >= day_name_width {
+          {if step == 1 { day.value } else { desk.wall.format("%-d %b", day.from) }}
+        }
+      </span>
+    }
+  </Lane>
+}
+
+// The pins are numbered as the ticket's history is.
+view Pins(scale: Axis, history: Ticket) {
+  live entries = history.entries().filter(entry => scale.has(entry.at))
+  live rows = scale.rows_for(@entries.map(entry => entry.at), 2.6, 3)
+
+  <Lane class="pins" name="Events" style.height="{1.6 + 1.3 * F64(@rows.max() else 0)}rem">
+    for i, entry in @entries {
+      <span
+        class="pin"
+        style.left="{scale.percent_at(entry.at)}%"
+        style.bottom="{1.3 * F64(@rows[i])}rem"
+        data-tip="{entry.label} · {desk.wall.text(entry.at)}"
+      >
+        "{entry.number}"
+      </span>
+    }
+  </Lane>
+}
+
+view OfficeLane(scale: Axis) {
+  <Lane class="office" name="Office">
+    for band in lanes.doors(desk.hours, scale.from(), scale.until()) {
+      label = band.value.label()
+      <Span class={class_of(band.value)} scale={scale} band={band} tip={label} label={label}/>
+    }
+  </Lane>
+}
+
+table class_of(door: Door) -> Literal {
+  :open       => "open"
+  :closed     => "kind-closed"
+  :holiday(_) => "kind-holiday"
+}
+
+// Each hold has a lane of its own, which shows where they overlap.
+view TicketLanes(scale: Axis, history: Ticket, until: Int) {
+  <Lane class="urgency" name="Urgency">
+    for band in lanes.trace_of(history, until, it => it.urgency) {
+      label = band.value.label
+      <Span class="urgency-{band.value.name}" scale={scale} band={band} tip={label} label={label}/>
+    }
+  </Lane>
+  for hold in Hold.all {
+    bands = lanes.trace_of(history, until, it => it.holds.has(hold)).filter(band => band.value)
+    if bands.is_empty() { continue }
+    <Lane class="hold" name={hold.label}>
+      for band in bands {
+        <Span class="held" scale={scale} band={band} tip={hold.label}/>
+      }
+    </Lane>
+  }
+}
+
+view Legend(review: Review, is_to_scale: Bool) {
+  live lines = review.accounts.flat_map(it => it.tallies.flat_map(tally => tally.lines))
+
+  <ul class="legend">
+    for kind in Kind.all {
+      if @lines.any(line => line.kind == kind) { <li><Swatch kind={kind}/>{kind.label}</li> }
+    }
+    if not is_to_scale {
+      <li class="end">"Closed hours, and the time after the replay ends, are squeezed."</li>
+    }
+  </ul>
+}
