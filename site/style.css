@@ -37,3 +37,13 @@ body { background: var(--paper) }
 
 /* An event's number, on the chart and in the history. */
 .pin { display: grid; flex: none; place-items: center; min-width: 1.2rem; height: 1.2rem; border-radius: 1rem; background: var(--foreground); color: var(--card); font-size: 0.68rem; font-weight: 700; line-height: 1 }
+
+/* The verdicts are tabs that look like cards. */
+.cards[role="tablist"] { display: grid; grid-template-columns: repeat(auto-fit, minmax(13rem, 1fr)); gap: 0.85rem; overflow: visible; border: 0; box-shadow: none }
+.cards [role="tab"] { align-items: start; height: auto; margin: 0; padding: 0.75rem 1rem; border: 1px solid var(--border); border-radius: 12px; background: var(--card); box-shadow: none }
+.cards [role="tab"][aria-selected="true"] { border-color: var(--primary); box-shadow: 0 0 0 1px var(--primary) }
+
+.details { display: flex; flex-wrap: wrap; align-items: start; gap: 0.85rem }
+.details > * { flex: 1 1 17rem; min-width: 0 }
+.details > .explanation { flex: 4 1 34rem; margin: 0 }
+.sheet h3 { margin: 0; font-size: 1rem }

@@ -1,4 +1,5 @@
 import icons { Icon }
+import widgets/toasts
 import widgets/tooltips
 import ./desk
 import ./views/replay_page { ReplayPage }
@@ -14,6 +15,7 @@ view Page() {
         <ReplayPage key={review.ticket.reference} review={review}/>
       }
     </main>
+    <toasts.ToastList/>
     <tooltips.Tooltips/>
   </div>
 }

@@ -60,6 +60,10 @@ pub fn Account.deciding(self) -> read Tally? {
   @tallies.first_where(tally => tally.round.miss is not none) else @tallies.last()
 }
 
+pub fn Account.round_or_deciding(self, number: Int?) -> read Tally? {
+  @tallies.first_where(tally => tally.number == number) else @deciding()
+}
+
 pub fn Account.verdict(self) -> Verdict {
   // A later round that's kept doesn't make up for one that was missed.
   claim (result == :missed) == any tally in @tallies { tally.round.miss is not none }

@@ -1,4 +1,5 @@
 // Sets a round's minutes out in lines that a person can check, each with its reason.
+import fields
 import ./promise { Target }
 import ./round { Round, Stretch }
 import ./ticket { Hold }
@@ -16,6 +17,7 @@ pub table Kind | label: Str     | counts: Bool {
 
 // `total` is the round's count at the end of the line.
 pub data Line { key from: Int, until: Int, kind: Kind, reason: Text, total: Int }
+pub Line is fields.Fields
 
 pub fn Line.length(self) -> Int { @until - @from }
 

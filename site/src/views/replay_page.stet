@@ -1,13 +1,59 @@
 // One ticket, replayed against every promise.
+import widgets/tabs
 import ../desk
 import ../rules/review { Review }
 import ../rules/ticket { Ticket }
+import ./explanation { Explanation }
 import ./timeline { Timeline }
+import ./verdicts { VerdictCard }
 
 pub view ReplayPage(review: Review) {
+  var promise_id: Int? = none
+  var round_number: Int? = none
+
+  live accounts = review.accounts
+  live clock = @accounts.first_where(it => it.promise_id == @promise_id) else @accounts.first()
+  live tally = @clock?.round_or_deciding(@round_number)
+
   <article class="replay">
     <Heading history={review.ticket}/>
     <Timeline review={review}/>
+    if @clock is some(clock) {
+      <tabs.Tabs
+        id="clocks"
+        class="cards"
+        aria-label="Verdicts"
+        items={@accounts.map(it => it.promise_id)}
+        selected={clock.promise_id}
+        on.select={(@promise_id, @round_number) = (value, none)}
+      >
+        view label(id) {
+          if @accounts.first_where(it => it.promise_id == id) is some(found) {
+            <VerdictCard clock={found}/>
+          }
+        }
+      </tabs.Tabs>
+    }
+    <div class="details">
+      if @clock is some(clock) {
+        <tabs.Panel id="clocks" class="sheet explanation">
+          if @tally is some(tally) {
+            <Explanation
+              history={review.ticket}
+              clock={clock}
+              shown={tally}
+              on.choose_round={@round_number = value}
+            />
+          } else {
+            <p class="empty">"Nothing in this history has started the clock for “{clock.name}”."</p>
+          }
+        </tabs.Panel>
+      } else {
+        <p class="empty explanation">
+          "There are no promises yet. Add one, and its clock appears here."
+        </p>
+      }
+    </div>
   </article>
 }
 

@@ -1,0 +1,47 @@
+import test_tabs { css, open_tab }
+import ./page_helpers { card, cards, ledger_column }
+
+with test_tabs
+
+test "the cards give each promise's verdict" {
+  expect cards(open_tab("/")) == [
+    "Kept, 3h 30m of 4h, Was due Tue 7 Apr 11:10",
+    "Kept, 5h 15m of 6h, Was due Wed 8 Apr 13:00",
+    "Missed, 9h 30m of 8h, Broken Wed 8 Apr 14:30",
+  ]
+}
+
+test "the customer's wait is set against the count" {
+  tab = open_tab("/")
+  tab.click(card("First reply"))
+  expect tab.texts(css(".sides dd")) == ["115h 30m", "3h 30m"]
+  expect tab.texts(css(".shares li")) == ["Counted 3h 30m", "Closed 64h", "Holiday 48h"]
+  expect tab.has_text(
+    css(".story"),
+    "The promise of 4h of office hours was kept, with 30m to spare.",
+  )
+}
+
+test "the ledger gives the reason for every pause" {
+  tab = open_tab("/")
+  tab.click(card("Resolution"))
+  expect ledger_column(tab, 1)[7..9] == ["Tue 7 Apr 10:40", "Tue 7 Apr 11:30"]
+  expect ledger_column(tab, 2)[7..10] == [
+    "Paused: Waiting for the customer",
+    "Paused: Waiting for the customer and waiting for a supplier",
+    "Paused: Waiting for a supplier",
+  ]
+  expect ledger_column(tab, 3)[7..] == ["50m", "3h 30m", "19h", "1h", "3h 30m", "1h 30m"]
+  expect ledger_column(tab, 4)[9..] == ["3h 30m", "4h 30m", "8h", "9h 30m"]
+}
+
+test "an earlier round can be looked at, and the copy has them all" {
+  tab = open_tab("/")
+  tab.click(card("Next reply"))
+  expect tab.texts(css(".sides dd")) == ["21h 15m", "5h 15m"]
+  tab.click("Round 1 Kept")
+  expect tab.texts(css(".sides dd")) == ["71h 10m", "1h 40m"]
+  tab.click("Copy for the customer")
+  copied = tab.copied() else ""
+  expect copied.contains("In all: 1h 40m of 6h.") and copied.contains("In all: 5h 15m of 6h.")
+}

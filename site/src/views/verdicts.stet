@@ -1,0 +1,38 @@
+// A verdict at a glance.
+import icons { Icon }
+import ../desk
+import ../rules/account { Account, Verdict }
+
+pub view Badge(verdict: Verdict) {
+  <span class="badge {tone_of(verdict)}">
+    match verdict {
+      :missed => <Icon name={icons.x}/>
+      :kept => <Icon name={icons.check}/>
+      :paused => <Icon name={icons.pause}/>
+      :running => <Icon name={icons.timer}/>
+      else => {}
+    }
+    {verdict.label}
+  </span>
+}
+
+table tone_of(verdict: Verdict) -> Literal {
+  :missed  => "danger"
+  :kept    => "success"
+  :paused  => "warning"
+  :running => "primary"
+  else     => ""
+}
+
+pub view VerdictCard(clock: Account) {
+  <span class="verdict-card">
+    <span class="row"><b>{clock.name}</b><Badge verdict={clock.verdict()}/></span>
+    if clock.deciding() is some(tally) {
+      <span class="count">{tally.count_text()}</span>
+      <small>{tally.deadline_text(desk.wall)}</small>
+    } else {
+      <span class="count muted">"–"</span>
+      <small>"Nothing has started this clock"</small>
+    }
+  </span>
+}
