@@ -10,6 +10,7 @@
   --late: light-dark(#c8372d, #cf4439);
   --late-text: light-dark(#b42b22, #ff8f85);
   --paused: light-dark(#f3bf55, #8a6516);
+  --playhead: light-dark(#2563eb, #7aa7ff);
   --closed: light-dark(#e6e2da, #35322e);
 }
 

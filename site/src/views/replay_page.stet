@@ -1,9 +1,11 @@
 // One ticket, replayed against every promise.
 import widgets/tabs
 import ../desk
+import ../rules/account { account_of }
 import ../rules/review { Review }
 import ../rules/ticket { Ticket }
 import ./explanation { Explanation }
+import ./playback { player }
 import ./timeline { Timeline }
 import ./verdicts { VerdictCard }
 
@@ -11,13 +13,15 @@ pub view ReplayPage(review: Review) {
   var promise_id: Int? = none
   var round_number: Int? = none
 
-  live accounts = review.accounts
+  live deck = player(review)
+  live accounts =
+    desk.book.promises.map(it => account_of(review.ticket, it, desk.hours, @deck.moment))
   live clock = @accounts.first_where(it => it.promise_id == @promise_id) else @accounts.first()
   live tally = @clock?.round_or_deciding(@round_number)
 
   <article class="replay">
     <Heading history={review.ticket}/>
-    <Timeline review={review}/>
+    <Timeline review={review} so_far={@accounts} deck={@deck}/>
     if @clock is some(clock) {
       <tabs.Tabs
         id="clocks"

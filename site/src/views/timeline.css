@@ -1,9 +1,10 @@
 .scroller { overflow-x: auto }
-.chart { --names: 9.75rem; position: relative; display: grid; gap: 4px; min-width: 46rem; padding: 0 0.75rem 0.5rem 0; user-select: none }
+.chart { --names: 9.75rem; position: relative; display: grid; gap: 4px; min-width: 46rem; padding: 0 0.75rem 1.4rem 0; user-select: none }
 
 .lane { display: grid; grid-template-columns: var(--names) 1fr; height: 1.15rem }
 .lane-name { align-self: center; overflow: hidden; padding-right: 0.5rem; color: var(--muted-foreground); font-size: 0.75rem; line-height: 1.3; text-overflow: ellipsis; white-space: nowrap }
-.track { position: relative }
+.track { position: relative; cursor: ew-resize }
+.to-come { opacity: 0.18 }
 
 .clock { height: 2rem; margin-top: 1.2rem }
 .clock .lane-name { color: var(--foreground); font-size: 0.9rem; font-weight: 600 }

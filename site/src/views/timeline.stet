@@ -2,13 +2,16 @@
 import ../chart/axis { Axis }
 import ../chart/lanes
 import ../desk
+import ../rules/account { Account }
 import ../rules/calendar { Door }
 import ../rules/ledger { Kind }
 import ../rules/review { Review }
 import ../rules/ticket { Hold, Ticket }
+import ./playback { Controls, Scrubber, player }
 import ./strip { Deadlines, Span, Strip, Swatch }
 
-pub view Timeline(review: Review) {
+// `so_far` has the accounts at the playhead. The rest of the replay is drawn faintly behind them.
+pub view Timeline(review: Review, so_far: [Account], deck: player) {
   var is_to_scale = false
 
   live scale = if @is_to_scale {
@@ -19,23 +22,27 @@ pub view Timeline(review: Review) {
 
   <section class="timeline sheet" aria-label="Timeline">
     <div class="row">
+      <Controls deck={deck} scale={@scale}/>
       <label class="end">
         <input type="checkbox" role="switch" checked={edit @is_to_scale}/>"True to scale"
       </label>
     </div>
     <div class="scroller">
-      <div class="chart">
+      <Scrubber class="chart" deck={deck} scale={@scale}>
         <Days scale={@scale}/>
         <Pins scale={@scale} history={review.ticket}/>
         <OfficeLane scale={@scale}/>
         <TicketLanes scale={@scale} history={review.ticket} until={review.until}/>
-        for clock in review.accounts {
+        for i, clock in so_far {
           <Lane class="clock" name={clock.name}>
+            if deck.is_rewound and review.accounts.get(i) is some(whole) {
+              <Strip class="to-come" scale={@scale} clock={whole} has_labels={false}/>
+            }
             <Strip scale={@scale} clock={clock}/>
             <Deadlines scale={@scale} clock={clock}/>
           </Lane>
         }
-      </div>
+      </Scrubber>
     </div>
     <Legend review={review} is_to_scale={@is_to_scale}/>
   </section>
