@@ -22,6 +22,7 @@ body { background: var(--paper) }
 .top-bar h1 { display: flex; align-items: center; gap: 0.5rem; margin: 0; font-size: 1.3rem; white-space: nowrap }
 .top-bar h1 svg { color: var(--primary-text) }
 .workspace { position: relative; height: 100%; padding: 0.5rem 1.25rem 3rem; overflow-y: auto }
+.screen { padding-top: 0.85rem }
 .replay, .sheet { display: grid; grid-template-columns: minmax(0, 1fr); align-content: start; gap: 0.85rem }
 .replay h2 { font-family: var(--font-heading); font-size: 1.5rem; overflow-wrap: anywhere }
 .sheet { padding: 1rem; border: 1px solid var(--border); border-radius: 12px; background: var(--card) }

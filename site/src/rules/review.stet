@@ -31,6 +31,11 @@ pub fn Review.horizon(self) -> Int {
   max(@until, deadlines.max() else @until)
 }
 
+// The verdict that most needs attention. Verdict's cases are listed in that order.
+pub fn Review.verdict(self) -> Verdict {
+  Verdict.all.first_where(verdict => @accounts.any(it => it.verdict() == verdict)) else :not_started
+}
+
 // How many tickets have each verdict, for one promise. An `open` one is running or paused.
 pub data Score { key promise_id: Int, name: Text, kept: Int, missed: Int, open: Int }
 

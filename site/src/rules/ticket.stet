@@ -110,6 +110,14 @@ pub fn Ticket.last_event_at(self) -> Instant {
   @events.map(event => event.at).max() else @opened_at
 }
 
+pub fn Ticket.latest_urgency(self) -> Urgency {
+  for event in reverse @events {
+    if event.change is :set_urgency(urgency) { return urgency }
+  }
+
+  @urgency
+}
+
 pub fn Ticket.title(self) -> Text { "#{@reference} {@subject}".trim() }
 
 // A line of a ticket's history as it's shown, where the opening is number 1.

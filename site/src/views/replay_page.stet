@@ -1,4 +1,5 @@
 // One ticket, replayed against every promise.
+import icons { Icon }
 import widgets/tabs
 import ../desk
 import ../rules/account { account_of }
@@ -10,6 +11,13 @@ import ./timeline { Timeline }
 import ./verdicts { VerdictCard }
 
 pub view ReplayPage(review: Review) {
+  <article class="replay">
+    <Heading history={review.ticket}/>
+    <Findings key={review.ticket.reference} review={review}/>
+  </article>
+}
+
+view Findings(review: Review) {
   var promise_id: Int? = none
   var round_number: Int? = none
 
@@ -19,46 +27,43 @@ pub view ReplayPage(review: Review) {
   live clock = @accounts.first_where(it => it.promise_id == @promise_id) else @accounts.first()
   live tally = @clock?.round_or_deciding(@round_number)
 
-  <article class="replay">
-    <Heading history={review.ticket}/>
-    <Timeline review={review} so_far={@accounts} deck={@deck}/>
-    if @clock is some(clock) {
-      <tabs.Tabs
-        id="clocks"
-        class="cards"
-        aria-label="Verdicts"
-        items={@accounts.map(it => it.promise_id)}
-        selected={clock.promise_id}
-        on.select={(@promise_id, @round_number) = (value, none)}
-      >
-        view label(id) {
-          if @accounts.first_where(it => it.promise_id == id) is some(found) {
-            <VerdictCard clock={found}/>
-          }
+  <Timeline review={review} so_far={@accounts} deck={@deck}/>
+  if @clock is some(clock) {
+    <tabs.Tabs
+      id="clocks"
+      class="cards"
+      aria-label="Verdicts"
+      items={@accounts.map(it => it.promise_id)}
+      selected={clock.promise_id}
+      on.select={(@promise_id, @round_number) = (value, none)}
+    >
+      view label(id) {
+        if @accounts.first_where(it => it.promise_id == id) is some(found) {
+          <VerdictCard clock={found}/>
         }
-      </tabs.Tabs>
-    }
-    <div class="details">
-      if @clock is some(clock) {
-        <tabs.Panel id="clocks" class="sheet explanation">
-          if @tally is some(tally) {
-            <Explanation
-              history={review.ticket}
-              clock={clock}
-              shown={tally}
-              on.choose_round={@round_number = value}
-            />
-          } else {
-            <p class="empty">"Nothing in this history has started the clock for “{clock.name}”."</p>
-          }
-        </tabs.Panel>
-      } else {
-        <p class="empty explanation">
-          "There are no promises yet. Add one, and its clock appears here."
-        </p>
       }
-    </div>
-  </article>
+    </tabs.Tabs>
+  }
+  <div class="details">
+    if @clock is some(clock) {
+      <tabs.Panel id="clocks" class="sheet explanation">
+        if @tally is some(tally) {
+          <Explanation
+            history={review.ticket}
+            clock={clock}
+            shown={tally}
+            on.choose_round={@round_number = value}
+          />
+        } else {
+          <p class="empty">"Nothing in this history has started the clock for “{clock.name}”."</p>
+        }
+      </tabs.Panel>
+    } else {
+      <p class="empty explanation">
+        "There are no promises yet. Add one, and its clock appears here."
+      </p>
+    }
+  </div>
 }
 
 view Heading(history: Ticket) {
@@ -73,5 +78,24 @@ view Heading(history: Ticket) {
       <h2>{history.title()}</h2>
       <p>{facts.filter(fact => not fact.is_empty()).join(" · ")}</p>
     </hgroup>
+    <Pager reference={history.reference}/>
   </header>
+}
+
+view Pager(reference: Str) {
+  live position = desk.book.tickets.find_where(it => it.reference == reference) else 0
+
+  fn turn(step: Int) {
+    desk.choose(desk.book.tickets[(@position + step).floor_mod(desk.book.tickets.size)].reference)
+  }
+
+  <div class="row end">
+    <button class="icon small" aria-label="Previous ticket" on.click={turn(-1)}>
+      <Icon name={icons.chevron_left}/>
+    </button>
+    <small class="muted">"{@position + 1} of {desk.book.tickets.size}"</small>
+    <button class="icon small" aria-label="Next ticket" on.click={turn(1)}>
+      <Icon name={icons.chevron_right}/>
+    </button>
+  </div>
 }

@@ -52,9 +52,13 @@ fn label_of(line: Line) -> Text {
 }
 
 // Only the deciding round's deadline is spelled out, so that labels can't collide.
-pub view Deadlines(scale: Axis, clock: Account) {
+pub view Deadlines(scale: Axis, clock: Account, has_labels: Bool = true) {
   for tally in clock.tallies {
-    <Deadline scale={scale} tally={tally} has_label={clock.deciding()?.number == tally.number}/>
+    <Deadline
+      scale={scale}
+      tally={tally}
+      has_label={has_labels and clock.deciding()?.number == tally.number}
+    />
   }
 }
 

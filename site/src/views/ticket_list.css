@@ -1,0 +1,14 @@
+.ticket-list { display: grid; grid-template-columns: minmax(0, 1fr); gap: 0.85rem }
+
+.scores { display: grid; grid-template-columns: repeat(auto-fit, minmax(13rem, 1fr)); gap: 0.85rem; margin: 0 }
+.scores > div { gap: 0.1rem; padding-block: 0.75rem }
+dt { color: var(--foreground); font-weight: 600 }
+dd { margin: 0 }
+.percent { font: 700 1.7rem / 1.2 var(--font-heading) }
+
+.title { display: grid; justify-items: start; min-width: 11rem }
+.title button { height: auto; font-weight: 600; text-align: start; white-space: normal; overflow-wrap: anywhere }
+
+.clocks { display: grid; grid-template-columns: 4.25rem minmax(6rem, 1fr) 6rem; align-items: center; gap: 0.2rem 0.6rem; width: 26rem; max-width: 100%; font-size: 0.75rem }
+.name { overflow: hidden; text-overflow: ellipsis; white-space: nowrap }
+.track { position: relative; height: 0.75rem }
