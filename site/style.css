@@ -22,6 +22,14 @@ body { background: var(--paper) }
 .top-bar h1 { display: flex; align-items: center; gap: 0.5rem; margin: 0; font-size: 1.3rem; white-space: nowrap }
 .top-bar h1 svg { color: var(--primary-text) }
 .workspace { position: relative; height: 100%; padding: 0.5rem 1.25rem 3rem; overflow-y: auto }
+.top-bar .tools { --gap: 0.25rem; flex-wrap: nowrap; margin-left: auto }
+.rulebook { position: relative; display: flex; flex-direction: column; height: 100%; padding: 0.5rem 1.25rem 0; overflow-y: auto; background: var(--card) }
+.rulebook > * { flex: none }
+.rulebook h2 { margin: 0; font: 700 1.15rem var(--font-heading); overflow-wrap: anywhere }
+.workspace .rulebook { padding-inline: 0.85rem; overflow: visible; border-radius: 12px }
+.rules { display: grid; flex-grow: 1; grid-template-columns: minmax(0, 1fr); align-content: start; gap: 0.85rem; padding-block: 0.85rem 1.5rem }
+.field { display: grid; gap: 0.3rem }
+.field > span { font-weight: 500 }
 .screen { padding-top: 0.85rem }
 .replay, .sheet { display: grid; grid-template-columns: minmax(0, 1fr); align-content: start; gap: 0.85rem }
 .replay h2 { font-family: var(--font-heading); font-size: 1.5rem; overflow-wrap: anywhere }

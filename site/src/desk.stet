@@ -1,10 +1,20 @@
 // The casebook that's saved in this browser, and all that's worked out from it.
 import storage
-import ./rules/casebook
+import extra/undo
+import ./rules/casebook { Casebook }
+import ./rules/promise { Promise }
 import ./rules/review
 import ./rules/sample
 
-live store = storage.slot("casebook", sample.easter(), from_text: casebook.read_json)
+var history = undo.History<Casebook>.new(max_steps: 100)
+
+// Undoing past another tab's change would erase that tab's work.
+live store = storage.slot(
+  "casebook",
+  sample.easter(),
+  from_text: casebook.read_json,
+  on.outside_change: @history.clear(),
+)
 
 pub live book = @store.value
 
@@ -13,7 +23,34 @@ pub live hours = @place.calendar()
 pub live wall = @place.wall_clock()
 pub live reviews = review.review_all(@book, @hours)
 
-pub type Screen = replay | tickets
+pub live can_undo = @history.can_undo()
+pub live can_redo = @history.can_redo()
+
+// Every change goes through here, so each is saved and can be undone.
+pub fn change<E>(make_change: pure fn(edit Casebook) fails E) fails E {
+  before = copy @book
+  @store.change(make_change)
+  if @book != before { @history.record(before) }
+}
+
+pub fn change_promise(id: Int, make_change: pure fn(edit Promise)) {
+  change(it => if edit it.promises.first_where(terms => terms.id == id) is some(found) {
+    make_change(edit found)
+  })
+}
+
+pub fn undo_change() {
+  var restored = copy @book
+  if @history.undo(edit restored) { @store.set(restored) }
+}
+
+pub fn redo_change() {
+  var restored = copy @book
+  if @history.redo(edit restored) { @store.set(restored) }
+}
+
+// The rules have a screen of their own only where there's no room for them at the side.
+pub type Screen = replay | tickets | rules
 
 pub var screen = Screen.replay
 var chosen_reference = ""

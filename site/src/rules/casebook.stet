@@ -2,7 +2,7 @@
 import json { Json }
 import ./minutes { Instant }
 import ./office { Office }
-import ./promise { Promise }
+import ./promise { Clause, Promise }
 import ./ticket { Event, Ticket }
 
 pub data Casebook { office: Office, promises: List<Promise>, tickets: List<Ticket>, as_of: Instant }
@@ -43,6 +43,18 @@ pub fn Casebook.plans(self) -> List<Text> {
   }
 
   plans.sorted()
+}
+
+// A new promise works as it stands, so that there's something to see while it's being edited.
+pub fn Casebook.add_promise(edit self) {
+  id = (@promises.map(it => it.id).max() else 0) + 1
+  @promises.push(Promise {
+    id,
+    name: "Promise {id}",
+    starts_on: [:opened],
+    stops_on: [:did(:solved)],
+    clauses: [Clause { id: 1, target: promise.usual_target }],
+  })
 }
 
 fn Casebook.position_of(self, reference: Str) -> Size {

@@ -36,6 +36,15 @@ pub fn Clause.fits(self, plan: Str, urgency: Urgency) -> Bool {
     and (@plans.is_empty() or @plans.any(named => is_same_plan(named, plan)))
 }
 
+// Such as "Business or Enterprise · urgent".
+pub fn Clause.scope_text(self) -> Text {
+  plans = if @plans.is_empty() { "Any plan" } else { @plans.join(" or ") }
+  if @urgencies.is_empty() { return plans }
+  "{plans} · {@urgencies.map(urgency => urgency.name).join(" or ")}"
+}
+
+pub const usual_target = Target { allowance: 8 * minutes.hour, hours: :office }
+
 pub data Promise {
   key id: Int,
   name: Text,

@@ -44,6 +44,20 @@ pub data Event { at: Instant, change: Change, note: Text = "" }
 // What a clock's conditions listen for.
 pub type Trigger = opened | did(Action) | urgency_raised | urgency_lowered
 
+pub const triggers: List<Trigger> = [Trigger.opened]
+  + Action.all.map(action => Trigger.did(action))
+  + [Trigger.urgency_raised, Trigger.urgency_lowered]
+
+// This finishes the sentence "The clock starts when…".
+pub fn Trigger.phrase(self) -> Text {
+  match self {
+    :opened => "the ticket is opened"
+    :did(action) => action.phrase
+    :urgency_raised => "its urgency is raised"
+    :urgency_lowered => "its urgency is lowered"
+  }
+}
+
 pub fn Trigger.label(self) -> Text {
   match self {
     :opened => "ticket opened"

@@ -1,4 +1,4 @@
-import test_tabs { BrowserTab, css }
+import test_tabs { BrowserTab, css, open_tab, role }
 
 pub fn card(name: Str) -> Text { css(".verdict-card b", text: name) }
 
@@ -11,4 +11,17 @@ pub fn cards(tab: BrowserTab) -> List<Text> {
 // Columns count from 1.
 pub fn ledger_column(tab: BrowserTab, column: Int) -> List<Text> {
   tab.texts(css(".ledger tbody td:nth-child({column})"))
+}
+
+pub fn open_ticket(title: Str) -> BrowserTab {
+  tab = open_tab("/")
+  tab.click("All tickets (8)")
+  tab.click(title)
+  tab
+}
+
+pub fn pick(tab: BrowserTab, field: Str, phrase: Str) {
+  tab.type(field, phrase)
+  tab.click(role(:option, phrase))
+  tab.press("escape")
 }

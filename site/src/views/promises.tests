@@ -1,0 +1,59 @@
+import test_tabs { css, open_tab }
+import ./page_helpers { cards, open_ticket, pick }
+
+with test_tabs
+
+test "dropping a pause brings the deadline forward, and Undo puts it back" {
+  tab = open_tab("/")
+  tab.click("Edit Resolution")
+  tab.click("Remove: waiting for a supplier")
+  expect cards(tab)[2] == "Missed, 12h 30m of 8h, Broken Wed 8 Apr 11:30"
+  tab.click("Undo")
+  expect cards(tab)[2] == "Missed, 9h 30m of 8h, Broken Wed 8 Apr 14:30" and tab.is_disabled("Undo")
+  tab.press("ctrl+shift+z")
+  tab.reload()
+  expect cards(tab)[2] == "Missed, 12h 30m of 8h, Broken Wed 8 Apr 11:30"
+  expect tab.is_visible("while waiting for the customer or on an agreed hold")
+}
+
+test "a rise in urgency can restart the clock, or leave its target alone" {
+  tab = open_tab("/")
+  tab.click("Edit Resolution")
+  tab.click("A change of urgency chooses the target afresh")
+  expect cards(tab)[2] == "Kept, 9h 30m of 16h, Was due Thu 9 Apr 14:30"
+  pick(tab, "Restarts from zero when", "its urgency is raised")
+  expect cards(tab)[2] == "Kept, 5h of 8h, Was due Thu 9 Apr 11:00"
+}
+
+test "a reopened ticket can be given a new round" {
+  tab = open_ticket("#1044 Uploads stop at 99%")
+  expect cards(tab)[2] == "Missed, 18h 30m of 16h, Broken Thu 9 Apr 13:30"
+  tab.click("Edit Resolution")
+  tab.click("A stopped clock keeps its count when it's started again")
+  expect cards(tab)[2] == "Kept, 6h of 16h, Was due Mon 13 Apr 10:00"
+}
+
+test "a promise is added, built and removed" {
+  tab = open_tab("/")
+  tab.click("Add a promise")
+  tab.type("Name", "Supplier")
+  tab.click("Remove: the ticket is opened")
+  expect tab.is_visible("Nothing starts this clock.")
+  pick(tab, "Starts when", "it's sent to a supplier")
+  pick(tab, "Stops when", "a supplier answers")
+  expect cards(tab)[3] == "Kept, 6h 30m of 8h, Was due Wed 8 Apr 11:30"
+  tab.type("Name", " ")
+  tab.press("enter")
+  expect tab.value("Name") == "Supplier"
+  tab.click("Remove this promise")
+  expect cards(tab).size == 3
+}
+
+test "two tabs see each other's changes, and neither can undo the other's" {
+  (first, second) = (open_tab("/"), open_tab("/"))
+  first.click("Add a promise")
+  second.click("Add a promise")
+  expect cards(first).size == 5 and first.is_disabled("Undo")
+  second.click("Undo")
+  expect cards(first).size == 4 and second.is_disabled("Undo")
+}
