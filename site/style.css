@@ -20,6 +20,7 @@ body { background: var(--paper) }
 .app { display: grid; grid-template: auto minmax(0, 1fr) / minmax(0, 1fr); height: 100dvh }
 .top-bar { display: flex; align-items: center; gap: 1rem; padding: 0.5rem 1.25rem; border-bottom: 1px solid var(--border); background: var(--card) }
 .top-bar h1 { display: flex; align-items: center; gap: 0.5rem; margin: 0; font-size: 1.3rem; white-space: nowrap }
+.top-bar p { margin: 0 }
 .top-bar h1 svg { color: var(--primary-text) }
 .workspace { position: relative; height: 100%; padding: 0.5rem 1.25rem 3rem; overflow-y: auto }
 .top-bar .tools { --gap: 0.25rem; flex-wrap: nowrap; margin-left: auto }
@@ -33,6 +34,7 @@ body { background: var(--paper) }
 .screen { padding-top: 0.85rem }
 .replay, .sheet { display: grid; grid-template-columns: minmax(0, 1fr); align-content: start; gap: 0.85rem }
 .replay h2 { font-family: var(--font-heading); font-size: 1.5rem; overflow-wrap: anywhere }
+.sheet, .rulebook { --background: var(--card) }
 .sheet { padding: 1rem; border: 1px solid var(--border); border-radius: 12px; background: var(--card) }
 
 /* Each kind of time has one look, in strips, bars and legends alike. */

@@ -70,10 +70,10 @@ view TwoSides(tally: Tally) {
 
 view Ledger(lines: List<Line>) {
   live columns = [
-    data_table.column("from", "From", sortable: false),
+    data_table.column("start", "From", width: 140, has_data: false),
     data_table.column("reason", "Treated as", sortable: false, cell_class: "wrap"),
-    data_table.column("length", "Length", numeric: true, has_data: false),
-    data_table.column("total", "Count", sortable: false),
+    data_table.column("length", "Length", width: 90, numeric: true, has_data: false),
+    data_table.column("total", "Count", sortable: false, width: 80),
   ]
   live table = data_table.table(lines, line => "{line.from}", @columns, is_paged: false)
 
@@ -86,7 +86,7 @@ view Ledger(lines: List<Line>) {
   >
     view cell(line, field) {
       match field {
-        "from" => "{desk.wall.text(line.from)}"
+        "start" => "{desk.wall.text(line.from)}"
         "reason" => <span><Swatch kind={line.kind}/><b>"{line.kind.label}: "</b>{line.reason}</span>
         "length" => "{length_text(line.length())}"
         else => <span class.muted={not line.kind.counts}>{length_text(line.total)}</span>

@@ -6,9 +6,10 @@ dt { color: var(--foreground); font-weight: 600 }
 dd { margin: 0 }
 .percent { font: 700 1.7rem / 1.2 var(--font-heading) }
 
-.title { display: grid; justify-items: start; min-width: 11rem }
+.title { display: grid; justify-items: start; min-width: 9rem; padding-block: 0.45rem }
+.title button:not(:hover) { text-decoration: none }
 .title button { height: auto; font-weight: 600; text-align: start; white-space: normal; overflow-wrap: anywhere }
 
-.clocks { display: grid; grid-template-columns: 4.25rem minmax(6rem, 1fr) 6rem; align-items: center; gap: 0.2rem 0.6rem; width: 26rem; max-width: 100%; font-size: 0.75rem }
+.clocks { display: grid; grid-template-columns: 4.25rem minmax(6rem, 1fr) 6rem; align-items: center; gap: 0.2rem 0.6rem; width: 23rem; padding-block: 0.45rem; max-width: 100%; font-size: 0.75rem }
 .name { overflow: hidden; text-overflow: ellipsis; white-space: nowrap }
 .track { position: relative; height: 0.75rem }

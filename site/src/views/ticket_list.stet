@@ -52,27 +52,29 @@ pub view TicketList() {
 
   <div class="ticket-list">
     <Scores/>
-    <data_table.DataTable
-      class="in-pane"
-      table={@table}
-      label="Tickets"
-      empty="There are no tickets yet. Add one, or import some from the File menu."
-    >
-      view cell(row, field) {
-        match field {
-          "title" => <div class="title">
-            <button class="link" on.click={desk.choose(row.reference)}>{row.title}</button>
-            <small class="muted">{row.customer}</small>
-          </div>
-          "plan" => "{row.plan}"
-          "urgency" => "{row.urgency.label}"
-          "verdict" => <Badge verdict={row.verdict}/>
-          else => if desk.reviews.get(row.position) is some(reviewed) {
-            <Clocks reviewed={reviewed}/>
+    <div class="sheet">
+      <data_table.DataTable
+        class="in-pane"
+        table={@table}
+        label="Tickets"
+        empty="There are no tickets yet. Add one, or import some from the File menu."
+      >
+        view cell(row, field) {
+          match field {
+            "title" => <div class="title">
+              <button class="link" on.click={desk.choose(row.reference)}>{row.title}</button>
+              <small class="muted">{row.customer}</small>
+            </div>
+            "plan" => "{row.plan}"
+            "urgency" => "{row.urgency.label}"
+            "verdict" => <Badge verdict={row.verdict}/>
+            else => if desk.reviews.get(row.position) is some(reviewed) {
+              <Clocks reviewed={reviewed}/>
+            }
           }
         }
-      }
-    </data_table.DataTable>
+      </data_table.DataTable>
+    </div>
   </div>
 }
 

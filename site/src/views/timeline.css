@@ -12,7 +12,7 @@
 
 .day { position: absolute; inset-block: 0; padding-left: 3px; border-left: 1px solid var(--input); color: var(--muted-foreground); font-size: 0.7rem; white-space: nowrap }
 .pins .lane-name { align-self: end }
-.pin { position: absolute; translate: -50% }
+.pin { position: absolute; z-index: 1; translate: -50% }
 
 .open { background: light-dark(#d3ebe4, #1d4039) }
 .held { inset-block: 0.3rem; border-radius: 1rem; background: var(--paused); box-shadow: none }
