@@ -2,7 +2,7 @@
 import storage
 import extra/undo
 import ./rules/casebook { Casebook }
-import ./rules/promise { Promise }
+import ./rules/promise { Clause, Promise }
 import ./rules/review
 import ./rules/sample
 
@@ -21,6 +21,7 @@ pub live book = @store.value
 live place = @book.office
 pub live hours = @place.calendar()
 pub live wall = @place.wall_clock()
+pub live plans = @book.plans()
 pub live reviews = review.review_all(@book, @hours)
 
 pub live can_undo = @history.can_undo()
@@ -36,6 +37,14 @@ pub fn change<E>(make_change: pure fn(edit Casebook) fails E) fails E {
 pub fn change_promise(id: Int, make_change: pure fn(edit Promise)) {
   change(it => if edit it.promises.first_where(terms => terms.id == id) is some(found) {
     make_change(edit found)
+  })
+}
+
+pub fn change_clause(promise_id: Int, id: Int, make_change: pure fn(edit Clause)) {
+  change_promise(promise_id, it => {
+    if edit it.clauses.first_where(clause => clause.id == id) is some(found) {
+      make_change(edit found)
+    }
   })
 }
 

@@ -63,6 +63,11 @@ pub fn Promise.pauses_among(self, holds: [Hold]) -> List<Hold> {
   holds.filter(hold => @pauses_while.has(hold))
 }
 
+pub fn Promise.add_clause(edit self) {
+  id = (@clauses.map(clause => clause.id).max() else 0) + 1
+  @clauses.push(Clause { id, target: usual_target })
+}
+
 // Returns the position of the first clause that fits.
 pub fn Promise.clause_for(self, plan: Str, urgency: Urgency) -> Size? {
   @clauses.find_where(clause => clause.fits(plan, urgency))

@@ -4,6 +4,7 @@ import locale
 import ../desk
 import ../rules/promise { Promise }
 import ../rules/ticket { Hold, Trigger }
+import ./clauses { Clauses }
 import ./picker { Picker }
 
 var editing_id: Int? = none
@@ -119,6 +120,7 @@ view Editor(terms: Promise) {
     />
     "A change of urgency chooses the target afresh"
   </label>
+  <Clauses terms={terms}/>
   <button
     class="ghost danger"
     on.click={desk.change(book => book.promises.retain(it => it.id != terms.id))}

@@ -1,0 +1,139 @@
+// The editor for a promise's clauses, and the grid of targets that they come to.
+import fields
+import icons { Icon }
+import extra/data_table
+import extra/sortable { Sortable }
+import ../desk
+import ../rules/minutes { length_text }
+import ../rules/promise { Allowance, Clause, Hours, Promise }
+import ../rules/ticket { Urgency }
+import ./picker { Picker }
+
+pub view Clauses(terms: Promise) {
+  <div class="field">
+    <span>"Clauses"</span>
+    <small class="muted">
+      "The first that fits a ticket sets its target. Drag them into order."
+    </small>
+  </div>
+  <Sortable
+    class="clauses"
+    items={terms.clauses}
+    id={clause => clause.id}
+    name={clause => clause.scope_text()}
+    label="Clauses"
+    by_handle_only={true}
+    on.move={desk.change_promise(terms.id, it => value.apply(edit it.clauses, clause => clause.id))}
+  >
+    view row(clause) { <ClauseEditor terms={terms} clause={clause}/> }
+  </Sortable>
+  <button on.click={desk.change_promise(terms.id, it => it.add_clause())}>
+    <Icon name={icons.plus}/>"Add a clause"
+  </button>
+  <Coverage terms={terms}/>
+}
+
+view ClauseEditor(terms: Promise, clause: Clause) {
+  live name = "clause {(terms.clauses.find(clause) else 0) + 1}"
+
+  fn set_urgencies(labels: [Text]) {
+    desk.change_clause(
+      terms.id,
+      clause.id,
+      it => it.urgencies = Urgency.all.filter(urgency => labels.has(urgency.label)),
+    )
+  }
+
+  fn remove(id: Int) {
+    desk.change_promise(terms.id, it => it.clauses.retain(other => other.id != id))
+  }
+
+  <div class="clause">
+    <Picker
+      label="Plans of {@name}"
+      chosen={clause.plans}
+      offered={desk.plans}
+      when_empty="Any plan"
+      allows_custom={true}
+      on.change={desk.change_clause(terms.id, clause.id, it => it.plans = value)}
+    />
+    <Picker
+      label="Urgencies of {@name}"
+      chosen={labels_of(clause.urgencies)}
+      offered={labels_of(Urgency.all)}
+      when_empty="Any urgency"
+      on.change={set_urgencies(value)}
+    />
+    <div class="target">
+      <AllowanceField
+        label="Target of {@name}"
+        allowance={clause.target.allowance}
+        on.change={desk.change_clause(terms.id, clause.id, it => it.target.allowance = value)}
+      />
+      <select
+        aria-label="Hours of {@name}"
+        value={clause.target.hours}
+        on.change={desk.change_clause(terms.id, clause.id, it => it.target.hours = value)}
+      >
+        for hours in Hours.all { <option value={hours.name}>{hours.label}</option> }
+      </select>
+      <button class="ghost icon" aria-label="Remove {@name}" on.click={remove(clause.id)}>
+        <Icon name={icons.trash_2}/>
+      </button>
+    </div>
+    if terms.is_shadowed(clause) {
+      <small class="warning">"No ticket reaches this clause. Move it up."</small>
+    }
+  </div>
+}
+
+fn labels_of(urgencies: [Urgency]) -> List<Text> { urgencies.map(urgency => Text(urgency.label)) }
+
+view AllowanceField(label: Str, allowance: Allowance, on.change: Allowance) {
+  var refused: Text? = none
+
+  fn enter(typed: Str) {
+    @refused = typed
+    on.change(Allowance.of(minutes.parse_length(typed) else return) else return)
+    @refused = none
+  }
+
+  <input aria-label={label} value={length_text(allowance)} on.change={enter(value)}/>
+  if @refused is some(typed) {
+    <small class="danger" role="alert">
+      "“{typed}” wasn't used. Write it like 4h or 1h 30m, from 1m to 1000h."
+    </small>
+  }
+}
+
+data PlanRow { plan: Text }
+pub PlanRow is fields.Fields
+
+view Coverage(terms: Promise) {
+  live columns = [data_table.column("plan", "Plan", sortable: false)]
+    + Urgency.all.map(urgency => data_table.column(urgency.name, urgency.label, has_data: false))
+  live rows = desk.plans.map(plan => PlanRow { plan })
+  live table = data_table.table(@rows, row => row.plan, @columns)
+
+  <data_table.Table
+    class="coverage"
+    table={@table}
+    label="Targets by plan and urgency"
+    empty="No plan has been named yet."
+    cards={false}
+  >
+    view cell(row, field) {
+      if Urgency.from_name(field) is some(urgency) {
+        if terms.target_for(row.plan, urgency) is some(target) {
+          {length_text(target.allowance)}
+          if target.hours == :around_the_clock { <small class="muted">" 24/7"</small> }
+        } else {
+          <span class="warning">"none"</span>
+        }
+      } else {
+        {row.plan}
+      }
+    }
+  </data_table.Table>
+  if @table.page_count > 1 { <data_table.Footer table={@table}/> }
+}
