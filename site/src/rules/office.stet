@@ -2,7 +2,7 @@
 import time
 import tzdata
 import zone { LocalTime }
-import ./calendar { Calendar, Era, Holiday, Shift }
+import ./calendar { Calendar, Era, Holiday, Shift, Weekday }
 import ./minutes { Instant }
 
 pub type ZoneName = Text where tzdata.load(it) is not none, "isn't a time zone"
@@ -15,6 +15,19 @@ pub fn nine_to_five() -> List<Shift> {
     opens: 9 * minutes.hour,
     closes: 17 * minutes.hour,
   })
+}
+
+pub fn Office.set_shifts(edit self, weekday: Weekday, shifts: [Shift]) {
+  @shifts.retain(shift => shift.weekday != weekday)
+  @shifts.extend(shifts)
+  @shifts.sort_by(shift => shift.weekday)
+}
+
+// This replaces any holiday on the same date.
+pub fn Office.set_holiday(edit self, holiday: Holiday) {
+  @holidays.retain(other => other.date != holiday.date)
+  @holidays.push(holiday)
+  @holidays.sort_by(other => other.date)
 }
 
 pub fn Office.wall_clock(self) -> WallClock {

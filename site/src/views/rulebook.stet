@@ -1,6 +1,31 @@
 // The side of the page where the rules are written.
+import widgets/tabs
+import ./office_hours { OfficeHours }
 import ./promises { Promises }
 
+table Chapter | label: Str {
+  promises    | "Promises"
+  office      | "Office hours"
+}
+
+var chapter = Chapter.promises
+
 pub view Rulebook() {
-  <aside class="rulebook" aria-label="Rules"><div class="rules"><Promises/></div></aside>
+  <aside class="rulebook" aria-label="Rulebook">
+    <tabs.Tabs
+      id="chapters"
+      aria-label="Chapters"
+      items={Chapter.all}
+      selected={@chapter}
+      on.select={@chapter = value}
+    >
+      view label(tab) { {tab.label} }
+    </tabs.Tabs>
+    <tabs.Panel id="chapters" class="rules">
+      match @chapter {
+        :promises => <Promises/>
+        :office => <OfficeHours/>
+      }
+    </tabs.Panel>
+  </aside>
 }
