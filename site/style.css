@@ -31,6 +31,8 @@ body { background: var(--paper) }
 .rules { display: grid; flex-grow: 1; grid-template-columns: minmax(0, 1fr); align-content: start; gap: 0.85rem; padding-block: 0.85rem 1.5rem }
 .field { display: grid; gap: 0.3rem }
 .field > span { font-weight: 500 }
+.form-dialog { width: 34rem }
+.pair { display: grid; grid-template-columns: repeat(2, minmax(0, 1fr)); align-items: end; gap: 1rem }
 .screen { padding-top: 0.85rem }
 .replay, .sheet { display: grid; grid-template-columns: minmax(0, 1fr); align-content: start; gap: 0.85rem }
 .replay h2 { font-family: var(--font-heading); font-size: 1.5rem; overflow-wrap: anywhere }

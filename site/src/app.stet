@@ -7,6 +7,7 @@ import widgets/tabs
 import widgets/toasts
 import widgets/tooltips
 import ./desk { Screen }
+import ./views/forms { TicketDialog }
 import ./views/replay_page { ReplayPage }
 import ./views/rulebook { Rulebook }
 import ./views/ticket_list { TicketList }
@@ -52,6 +53,8 @@ view Page() {
 }
 
 view TopBar() {
+  var is_adding = false
+
   <header class="top-bar">
     <h1><Icon name={icons.timer}/>"Deadline Clock"</h1>
     if @is_wide {
@@ -76,8 +79,14 @@ view TopBar() {
       >
         <Icon name={icons.redo_2}/>
       </button>
+      <button aria-label="New ticket" on.click={@is_adding = true}>
+        <Icon name={icons.plus}/><span class="wide-only">"New ticket"</span>
+      </button>
     </div>
   </header>
+  if @is_adding {
+    <TicketDialog start={desk.book.blank_ticket()} is_new={true} on.close={@is_adding = false}/>
+  }
 }
 
 view Workspace() {

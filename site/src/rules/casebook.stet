@@ -57,6 +57,13 @@ pub fn Casebook.add_promise(edit self) {
   })
 }
 
+// What the form for a new ticket starts with.
+pub fn Casebook.blank_ticket(self) -> Ticket {
+  highest = @tickets.filter_map(it => u32.of(try it.reference.to_int())).max() else 0
+  plan = @plans().first() else ""
+  Ticket { reference: "{Int(highest) + 1}", plan, urgency: :normal, opened_at: @present() }
+}
+
 fn Casebook.position_of(self, reference: Str) -> Size {
   @tickets.find_where(it => it.reference == reference)
     else fail Refusal { message: "That ticket has been removed." }

@@ -32,6 +32,9 @@ pub table Action    | label: Str                 | phrase: Str {
 
 pub type Change = did(Action) | set_urgency(Urgency)
 
+pub const changes: List<Change> = Action.all.map(action => Change.did(action))
+  + Urgency.all.map(urgency => Change.set_urgency(urgency))
+
 pub fn Change.label(self) -> Text {
   match self {
     :did(action) => action.label

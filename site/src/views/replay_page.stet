@@ -6,6 +6,7 @@ import ../rules/account { account_of }
 import ../rules/review { Review }
 import ../rules/ticket { Ticket }
 import ./explanation { Explanation }
+import ./history { History }
 import ./playback { player }
 import ./timeline { Timeline }
 import ./verdicts { VerdictCard }
@@ -63,6 +64,7 @@ view Findings(review: Review) {
         "There are no promises yet. Add one, and its clock appears here."
       </p>
     }
+    <History history={review.ticket} deck={@deck}/>
   </div>
 }
 

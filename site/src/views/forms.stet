@@ -1,0 +1,148 @@
+// The dialogs in which tickets and their events are entered.
+import text_search
+import zone { LocalTime }
+import widgets/combobox { Combobox }
+import widgets/dialog
+import ../desk
+import ../rules/casebook { Listed, Refusal }
+import ../rules/minutes { Instant }
+import ../rules/ticket { Event, Ticket, Urgency }
+
+// A stray click outside doesn't close this, so it can't lose what has been typed.
+pub view FormDialog(
+  title: Str,
+  accept: Str,
+  problem: Text?,
+  children: view(),
+  on.submit,
+  on.close,
+) {
+  <dialog.AlertDialog class="form-dialog" aria-label={title} on.close={on.close()}>
+    <form on.submit={on.submit()}>
+      <h2>{title}</h2>
+      children()
+      if problem is some(message) { <p class="alert danger problem" role="alert">{message}</p> }
+      <footer>
+        <button type="button" on.click={on.close()}>"Cancel"</button>
+        <button class="primary">{accept}</button>
+      </footer>
+    </form>
+  </dialog.AlertDialog>
+}
+
+pub view TimeField(label: Str, edit local: LocalTime?) {
+  <label>
+    {label}
+    <input type="datetime-local" aria-label={label} required value={edit @local}/>
+    <small>"In {desk.wall.zone_name}"</small>
+  </label>
+}
+
+// A time that was left alone keeps its instant, which matters in the hour that autumn repeats.
+pub fn instant_of(entered: LocalTime?, before: Instant) -> Instant {
+  local = entered else fail Refusal { message: "Enter a date and a time." }
+  if local == desk.wall.local(before) { return before }
+  desk.wall.instant(local) else fail Refusal {
+    message: "The time has to be from 2000 to 2099, and not one that the clocks skip.",
+  }
+}
+
+pub view EventDialog(history: Ticket, replacing: Listed?, on.close) {
+  var first = replacing?.event
+    else Event { at: history.last_event_at(), change: :did(:agent_replied) }
+  var kind: Int = ticket.changes.find(@first.change) else panic("every change is listed")
+  var local: LocalTime? = desk.wall.local(@first.at)
+  var note = @first.note
+  var problem: Text? = none
+
+  fn save(reference: Str, listed: Listed?) {
+    entered = Event {
+      at: instant_of(@local, @first.at),
+      change: ticket.changes[@kind],
+      note: @note.trim(),
+    }
+
+    desk.change(book => book.save_event(reference, entered, listed))
+    on.close()
+  }
+
+  <FormDialog
+    title={if replacing is none { "New event" } else { "Edit the event" }}
+    accept="Save"
+    problem={@problem}
+    on.submit={save(history.reference, replacing) catch refusal { @problem = refusal.message }}
+    on.close={on.close()}
+  >
+    <label>
+      "What happened"
+      <select value={edit @kind}>
+        for i, change in ticket.changes key i { <option value="{i}">{change.label()}</option> }
+      </select>
+    </label>
+    <TimeField label="When" local={edit @local}/>
+    <label>"Note" <input value={edit @note}/></label>
+  </FormDialog>
+}
+
+pub view TicketDialog(start: Ticket, is_new: Bool, on.close) {
+  var draft = start
+  var local: LocalTime? = desk.wall.local(start.opened_at)
+  var problem: Text? = none
+
+  fn save() {
+    details = Ticket {
+      ..@draft,
+      reference: @draft.reference.trim(),
+      plan: @draft.plan.trim(),
+      opened_at: instant_of(@local, start.opened_at),
+    }
+
+    if details.reference.is_empty() or details.plan.is_empty() {
+      fail Refusal { message: "A ticket needs a reference and a plan." }
+    }
+
+    replacing: Text? = if is_new { none } else { start.reference }
+    desk.change(book => book.save_ticket(details, replacing))
+    on.close()
+    desk.choose(details.reference)
+  }
+
+  <FormDialog
+    title={if is_new { "New ticket" } else { "Edit the ticket" }}
+    accept="Save"
+    problem={@problem}
+    on.submit={save() catch refusal { @problem = refusal.message }}
+    on.close={on.close()}
+  >
+    <label>"Subject" <input value={edit @draft.subject}/></label>
+    <div class="pair">
+      <label>"Reference" <input value={edit @draft.reference}/></label>
+      <label>"Customer" <input value={edit @draft.customer}/></label>
+      <PlanField plan={edit @draft.plan}/>
+      <label>
+        "Urgency at opening"
+        <select value={edit @draft.urgency}>
+          for urgency in Urgency.all { <option value={urgency.name}>{urgency.label}</option> }
+        </select>
+      </label>
+    </div>
+    <TimeField label="Opened" local={edit @local}/>
+  </FormDialog>
+}
+
+view PlanField(edit plan: Text) {
+  live matches = desk.plans.filter(it => desk.plans.has(@plan) or text_search.contains(it, @plan))
+
+  <div class="field">
+    <span>"Plan"</span>
+    <Combobox
+      aria-label="Plan"
+      text={@plan}
+      options={@matches}
+      on.input={@plan = value}
+      on.pick={@plan = value}
+    >
+      view row(name) { {name} }
+    </Combobox>
+  </div>
+}

@@ -1,0 +1,79 @@
+import test_tabs { BrowserTab, css, open_blank_tab, open_tab }
+import ./page_helpers { cards }
+
+with test_tabs
+
+fn add_event(tab: BrowserTab, what: Str, time: Str) {
+  tab.click("Add an event")
+  tab.type("What happened", what)
+  tab.type("When", time)
+  tab.click("Save")
+}
+
+test "a pause after the deadline doesn't erase the miss, but one in time prevents it" {
+  tab = open_blank_tab()
+  tab.set_time_zone("Asia/Tokyo")  // Times are typed in the office's zone, wherever the reader is.
+  tab.visit("/")
+  add_event(tab, "Agreed hold began", "2026-04-08T14:31")
+  expect cards(tab)[2] == "Missed, 8h 1m of 8h, Broken Wed 8 Apr 14:30"
+  tab.click(page_helpers.card("Resolution"))
+  expect tab.has_text(css(".story"), "The later pause doesn't undo that.")
+  tab.click("Edit event 9")
+  tab.type("When", "2026-04-08T14:30")
+  tab.click("Save")
+  expect cards(tab)[2].starts_with("Kept, 8h of 8h")
+}
+
+test "a time that can't be is refused, and a canceled form leaves nothing behind" {
+  tab = open_tab("/")
+  add_event(tab, "Solved", "2026-04-01T09:00")
+  expect tab.is_visible("An event can't come before its ticket was opened.")
+  tab.type("When", "2027-03-28T01:30")
+  tab.click("Save")
+  expect tab.has_text(css(".problem"), "not one that the clocks skip")
+  tab.click("Cancel")
+  expect tab.is_disabled("Undo")
+  tab.click("Add an event")
+  expect tab.value("When").starts_with("2026-04-08T16:00") and not tab.is_visible(css(".problem"))
+}
+
+test "a double click removes one event" {
+  tab = open_tab("/")
+  tab.double_click("Remove event 7")
+  expect tab.texts(css(".history b"))[5..] == ["Supplier answered", "Agent replied", "Solved"]
+  expect cards(tab)[2].starts_with("Kept, 9h 30m of 16h")
+}
+
+test "an event's time rewinds to it" {
+  tab = open_tab("/")
+  tab.click(css(".history .link", text: "Sat 4 Apr 11:30"))
+  expect cards(tab)[0] == "Running, 1h 50m of 4h, Due Tue 7 Apr 11:10"
+  expect tab.count(css(".history .to-come")) == 7
+}
+
+test "a ticket is added, edited and removed" {
+  tab = open_tab("/")
+  tab.click("New ticket")
+  expect tab.value("Reference") == "1049"
+  tab.type("Opened", "2026-04-10T11:00")
+  tab.click("Save")
+  expect cards(tab)[0] == "Running, 1h of 4h, Due Fri 10 Apr 15:00"
+  tab.click("Edit the ticket")
+  tab.type("Plan", "free")
+  tab.type("Reference", "1042")
+  tab.click("Save")
+  expect tab.is_visible("There's already a ticket 1042.")
+  tab.type("Reference", "A7")
+  tab.click("Save")
+  expect tab.is_visible("#A7") and cards(tab)[0] == "Running, 1h of 8h, Due Mon 13 Apr 11:00"
+  tab.click("Remove the ticket")
+  expect tab.is_visible("All tickets (8)")
+}
+
+test "an edit doesn't land on another event if the history has changed meanwhile" {
+  (first, second) = (open_tab("/"), open_tab("/"))
+  first.click("Edit event 3")
+  second.click("Remove event 2")
+  first.click("Save")
+  expect first.is_visible("This history has been changed in another tab.")
+}
