@@ -33,6 +33,7 @@ body { background: var(--paper) }
 .field > span { font-weight: 500 }
 .form-dialog { width: 34rem }
 .pair { display: grid; grid-template-columns: repeat(2, minmax(0, 1fr)); align-items: end; gap: 1rem }
+.csv { min-height: 8rem; max-height: 14rem; font: 0.8rem / 1.5 ui-monospace, monospace }
 .screen { padding-top: 0.85rem }
 .replay, .sheet { display: grid; grid-template-columns: minmax(0, 1fr); align-content: start; gap: 0.85rem }
 .replay h2 { font-family: var(--font-heading); font-size: 1.5rem; overflow-wrap: anywhere }

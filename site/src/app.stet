@@ -7,6 +7,7 @@ import widgets/tabs
 import widgets/toasts
 import widgets/tooltips
 import ./desk { Screen }
+import ./views/files { FileMenu }
 import ./views/forms { TicketDialog }
 import ./views/replay_page { ReplayPage }
 import ./views/rulebook { Rulebook }
@@ -79,6 +80,7 @@ view TopBar() {
       >
         <Icon name={icons.redo_2}/>
       </button>
+      <FileMenu/>
       <button aria-label="New ticket" on.click={@is_adding = true}>
         <Icon name={icons.plus}/><span class="wide-only">"New ticket"</span>
       </button>

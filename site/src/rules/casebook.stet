@@ -82,6 +82,13 @@ pub fn Casebook.save_ticket(edit self, details: Ticket, replacing: Text?) {
   @replace_ticket(position, Ticket { ..details, events: @tickets[position].events })
 }
 
+// Each takes the place of any ticket with its reference.
+pub fn Casebook.merge_tickets(edit self, incoming: [Ticket]) {
+  var merged = Map<Text, Ticket>()
+  for it in @tickets + incoming { merged[it.reference] = it }
+  @tickets = merged.values()
+}
+
 // An event as it was when someone began to edit it.
 pub data Listed { position: Size, event: Event }
 

@@ -1,0 +1,36 @@
+// The verdicts for a spreadsheet, with a row for each round of each clock.
+import csv
+import ./account { Tally }
+import ./office { WallClock }
+import ./review { Review }
+
+pub fn write(reviews: [Review], wall: WallClock) -> Text {
+  var out = csv.Writer.for_people(',')
+  out.write_row([
+    "ticket", "promise", "round", "verdict", "started", "deadline", "minutes_counted", "target",
+  ])
+  for reviewed in reviews {
+    for clock in reviewed.accounts {
+      for tally in clock.tallies {
+        out.write_row([reviewed.ticket.reference, clock.name] + cells_of(tally, wall))
+      }
+    }
+  }
+
+  out.take_text()
+}
+
+fn cells_of(tally: Tally, wall: WallClock) -> List<Text> {
+  pattern = "%Y-%m-%d %H:%M"
+
+  // A paused clock's deadline isn't fixed until it resumes.
+  deadline = if tally.verdict() == :paused { none } else { tally.deadline }
+  [
+    "{tally.number}",
+    tally.verdict().label,
+    wall.format(pattern, tally.round.started_at),
+    deadline.map(at => wall.format(pattern, at)) else "",
+    "{tally.round.counted()}",
+    tally.round.target?.text() else "",
+  ]
+}

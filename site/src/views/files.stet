@@ -1,0 +1,132 @@
+// Getting histories in, and getting them, their verdicts or the whole casebook out.
+import browser
+import icons { Icon }
+import json
+import uploads
+import widgets/menus { Menu, MenuItem }
+import widgets/toasts
+import ../desk
+import ../rules/casebook { Refusal }
+import ../rules/history_csv
+import ../rules/sample
+import ../rules/verdict_csv
+import ./forms { FormDialog }
+
+pub view FileMenu() {
+  var is_importing = false
+
+  <Menu class="ghost">
+    view label() { "File" <Icon name={icons.chevron_down}/> }
+    <MenuItem on.click={@is_importing = true}>"Import…"</MenuItem>
+    <MenuItem on.click={download("verdicts.csv", verdict_csv.write(desk.reviews, desk.wall))}>
+      "Download the verdicts (CSV)"
+    </MenuItem>
+    <MenuItem on.click={download("histories.csv", history_csv.write(desk.book.tickets, desk.wall))}>
+      "Download the histories (CSV)"
+    </MenuItem>
+    <MenuItem on.click={download("deadline-clock.json", json.encode(desk.book))}>
+      "Download a backup (JSON)"
+    </MenuItem>
+    <hr/>
+    <MenuItem on.click={remove_tickets()}>"Remove all tickets"</MenuItem>
+    <MenuItem on.click={restore_sample()}>"Go back to the sample"</MenuItem>
+  </Menu>
+  if @is_importing { <ImportDialog on.close={@is_importing = false}/> }
+}
+
+fn download(name: Str, text: Str) { Files.download(File([text], name)) }
+
+fn remove_tickets() {
+  desk.change(book => book.tickets.clear())
+  toasts.show("Removed all tickets. Undo brings them back.")
+}
+
+fn restore_sample() {
+  desk.change(book => book = sample.easter())
+  toasts.show("This is the sample again. Undo brings your work back.")
+}
+
+view ImportDialog(on.close) {
+  var text = ""
+  var keeps_others = true
+  var problem: Text? = none
+
+  action load(files: List<File>) {
+    restart if running
+
+    found = await Files.read_text(files.first() else return)
+    @problem = if found is none { "That file isn't UTF-8 text." } else { none }
+    @text = found else ""
+  }
+
+  fn submit() {
+    if @text.trim().starts_with("\{") {
+      import_backup(@text)
+    } else {
+      import_histories(@text, @keeps_others)
+    }
+
+    on.close()
+  }
+
+  <FormDialog
+    title="Import tickets"
+    accept="Import"
+    problem={@problem}
+    on.submit={submit() catch refusal { @problem = refusal.message }}
+    on.close={on.close()}
+  >
+    <uploads.DropZone class="field" on.files={load(value)}>
+      <label>
+        "Paste CSV, or drop a file here"
+        <textarea
+          class="csv"
+          rows="7"
+          spellcheck="false"
+          placeholder={example}
+          value={edit @text}
+        ></textarea>
+      </label>
+      <uploads.FileButton accept=".csv,.json" multiple={false} on.files={load(value)}>
+        "Choose a file"
+      </uploads.FileButton>
+    </uploads.DropZone>
+    <FormatHelp/>
+    <label>
+      <input type="checkbox" checked={edit @keeps_others}/>"Keep the other tickets that are here"
+    </label>
+  </FormDialog>
+}
+
+const example = """
+  ticket,time,event,urgency,plan
+  7,2026-04-07 09:30,opened,high,Business
+  7,2026-04-07 11:45,agent_replied,,
+  """
+
+view FormatHelp() {
+  <small class="muted">
+    "Each row is one of these events: {history_csv.event_names.join(", ")}. "
+    "You can add the columns customer and note. A time with no offset is in {desk.wall.zone_name}. "
+    "A ticket replaces one with the same reference, and a JSON backup replaces everything."
+  </small>
+}
+
+fn import_histories(text: Str, keeps_others: Bool) {
+  tickets = history_csv.parse(text, desk.wall)
+  desk.change(book => if keeps_others {
+    book.merge_tickets(tickets)
+  } else {
+    book.tickets = tickets
+  })
+
+  desk.show(:tickets)
+  toasts.show("Imported {tickets.size.with_noun("ticket", "tickets")}.", kind: :success)
+}
+
+fn import_backup(text: Str) {
+  restored = casebook.read_json(text)
+    else fail Refusal { message: "That isn't a backup from this page." }
+  desk.change(book => book = restored)
+  toasts.show("Restored the backup.", kind: :success)
+}

@@ -1,0 +1,61 @@
+import test_tabs { BrowserTab, css, open_tab }
+import ./page_helpers { cards }
+
+with test_tabs
+
+fn choose(tab: BrowserTab, item: Str) {
+  tab.click("File")
+  tab.click(item)
+}
+
+fn paste_and_import(tab: BrowserTab, text: Str) {
+  choose(tab, "Import…")
+  tab.paste(css("textarea"), text)
+  tab.click("Import")
+}
+
+test "the example that the dialog shows can be imported, and twice is the same as once" {
+  tab = open_tab("/")
+  for _ in 0..2 { paste_and_import(tab, example) }
+  expect tab.is_visible("All tickets (9)")
+  tab.click("#7")
+  expect cards(tab)[0] == "Missed, 2h 15m of 2h, Broken Tue 7 Apr 11:30"
+}
+
+test "a dropped file can take the place of all the tickets" {
+  tab = open_tab("/")
+  choose(tab, "Import…")
+  tab.add_file("april.csv", "text/csv", "\u{feff}{example}".bytes)
+  tab.drop_files(css("textarea"), ["april.csv"])
+  tab.click("Keep the other tickets that are here")
+  tab.click("Import")
+  expect tab.is_visible("All tickets (1)")
+}
+
+test "one bad row imports nothing" {
+  tab = open_tab("/")
+  paste_and_import(tab, example + "\n7,tomorrow,solved,,")
+  expect tab.is_visible("Row 4: write the time as 2026-04-02 15:10.")
+  tab.click("Cancel")
+  expect tab.is_visible("All tickets (8)")
+}
+
+test "the verdicts are downloaded as they're shown" {
+  tab = open_tab("/")
+  choose(tab, "Download the verdicts (CSV)")
+  rows = tab.downloads()[0].text().lines()
+  expect rows[4]
+    == "1042,Resolution,1,Missed,2026-04-02 15:10,2026-04-08 14:30,570,8h of office hours"
+  expect rows.has("1047,Resolution,1,Paused,2026-04-09 09:15,,135,16h of office hours")
+}
+
+test "either download brings back the tickets that were removed" {
+  tab = open_tab("/")
+  before = cards(tab)
+  choose(tab, each("Download the histories (CSV)", "Download a backup (JSON)"))
+  choose(tab, "Remove all tickets")
+  expect tab.has_text(css(".empty"), "There's no ticket to replay.")
+  paste_and_import(tab, tab.downloads()[0].text())
+  tab.click("Replay")
+  expect cards(tab) == before and tab.is_visible("All tickets (8)")
+}
