@@ -7,13 +7,13 @@ import ./rules/review
 import ./rules/sample
 
 var history = undo.History<Casebook>.new(max_steps: 100)
+var verdicts_before: review.Verdicts? = none
 
-// Undoing past another tab's change would erase that tab's work.
 live store = storage.slot(
   "casebook",
   sample.easter(),
   from_text: casebook.read_json,
-  on.outside_change: @history.clear(),
+  on.outside_change: forget_changes(),
 )
 
 pub live book = @store.value
@@ -24,14 +24,20 @@ pub live wall = @place.wall_clock()
 pub live plans = @book.plans()
 pub live reviews = review.review_all(@book, @hours)
 
+// The verdicts that the last change moved. It's none before any change, and after Undo or Redo.
+pub live moves = @verdicts_before.map(before => review.moves_since(before, @reviews))
+
 pub live can_undo = @history.can_undo()
 pub live can_redo = @history.can_redo()
 
 // Every change goes through here, so each is saved and can be undone.
 pub fn change<E>(make_change: pure fn(edit Casebook) fails E) fails E {
   before = copy @book
+  verdicts = review.verdicts_of(@reviews)
   @store.change(make_change)
-  if @book != before { @history.record(before) }
+  if @book == before { return }
+  @history.record(before)
+  @verdicts_before = verdicts
 }
 
 pub fn change_promise(id: Int, make_change: pure fn(edit Promise)) {
@@ -51,11 +57,19 @@ pub fn change_clause(promise_id: Int, id: Int, make_change: pure fn(edit Clause)
 pub fn undo_change() {
   var restored = copy @book
   if @history.undo(edit restored) { @store.set(restored) }
+  @verdicts_before = none
 }
 
 pub fn redo_change() {
   var restored = copy @book
   if @history.redo(edit restored) { @store.set(restored) }
+  @verdicts_before = none
+}
+
+// Undoing past another tab's change would erase that tab's work.
+fn forget_changes() {
+  @history.clear()
+  @verdicts_before = none
 }
 
 // The rules have a screen of their own only where there's no room for them at the side.

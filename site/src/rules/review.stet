@@ -58,3 +58,35 @@ pub fn Score.percent_kept(self) -> Int? {
 fn Review.verdict_on(self, promise_id: Int) -> Verdict? {
   @accounts.first_where(it => it.promise_id == promise_id)?.verdict()
 }
+
+// Each verdict, by its ticket's reference and its promise's id.
+pub type Verdicts = Map<(Text, Int), Verdict>
+
+pub fn verdicts_of(reviews: [Review]) -> Verdicts {
+  var verdicts: Verdicts = Map()
+  for it in reviews {
+    for clock in it.accounts {
+      verdicts[(it.ticket.reference, clock.promise_id)] = clock.verdict()
+    }
+  }
+
+  verdicts
+}
+
+pub data Move { reference: Text, name: Text, before: Verdict, after: Verdict }
+
+// A ticket or a promise that's new has no verdict to have moved from.
+pub fn moves_since(earlier: Verdicts, reviews: [Review]) -> List<Move> {
+  var moves = List<Move>()
+  for it in reviews {
+    for clock in it.accounts {
+      before = earlier.get((it.ticket.reference, clock.promise_id)) else continue
+      after = clock.verdict()
+      if before != after {
+        moves.push(Move { reference: it.ticket.reference, name: clock.name, before, after })
+      }
+    }
+  }
+
+  moves
+}

@@ -1,5 +1,6 @@
 // The side of the page where the rules are written.
 import widgets/tabs
+import ./impact { Impact }
 import ./office_hours { OfficeHours }
 import ./promises { Promises }
 
@@ -27,5 +28,6 @@ pub view Rulebook() {
         :office => <OfficeHours/>
       }
     </tabs.Panel>
+    <Impact/>
   </aside>
 }
