@@ -9,6 +9,7 @@ import widgets/tooltips
 import ./desk { Screen }
 import ./views/files { FileMenu }
 import ./views/forms { TicketDialog }
+import ./views/present { PresentButton }
 import ./views/replay_page { ReplayPage }
 import ./views/rulebook { Rulebook }
 import ./views/ticket_list { TicketList }
@@ -62,6 +63,7 @@ view TopBar() {
       <p class="muted">"Was the reply late? See which minutes counted."</p>
     }
     <div class="row tools">
+      <PresentButton/>
       <button
         class="ghost icon"
         aria-label="Undo"

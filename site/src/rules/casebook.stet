@@ -29,10 +29,10 @@ fn Casebook.is_sound(self) -> Bool {
 
 fn are_distinct<T: Key + Copy + Owned>(keys: [T]) -> Bool { Set.of(keys).size == keys.size }
 
+pub fn Casebook.last_event_at(self) -> Instant? { @tickets.map(it => it.last_event_at()).max() }
+
 // The time at which open tickets are judged, which is never before something that has happened.
-pub fn Casebook.present(self) -> Instant {
-  max(@as_of, @tickets.map(it => it.last_event_at()).max() else @as_of)
-}
+pub fn Casebook.present(self) -> Instant { max(@as_of, @last_event_at() else @as_of) }
 
 // Every plan that a clause or a ticket names.
 pub fn Casebook.plans(self) -> List<Text> {

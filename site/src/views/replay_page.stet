@@ -3,6 +3,7 @@ import icons { Icon }
 import widgets/tabs
 import ../desk
 import ../rules/account { account_of }
+import ../rules/minutes
 import ../rules/review { Review }
 import ../rules/ticket { Ticket }
 import ./explanation { Explanation }
@@ -14,6 +15,9 @@ import ./verdicts { VerdictCard }
 pub view ReplayPage(review: Review) {
   <article class="replay">
     <Heading history={review.ticket}/>
+    if review.until - review.ticket.opened_at >= minutes.year {
+      <p class="alert warning cut-off">"Only this ticket's first year is replayed."</p>
+    }
     <Findings key={review.ticket.reference} review={review}/>
   </article>
 }

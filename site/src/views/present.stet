@@ -1,0 +1,55 @@
+// The time at which open tickets are judged. It's a setting, and not the real time, so that an
+// exported history isn't blamed for what has happened since.
+import icons { Icon }
+import zone { LocalTime }
+import ../desk
+import ../rules/casebook { Refusal }
+import ../rules/office
+import ./forms { FormDialog, TimeField }
+
+pub view PresentButton() {
+  var is_editing = false
+
+  <button
+    class="ghost"
+    aria-label="Set the present"
+    data-tip="When open tickets are judged"
+    on.click={@is_editing = true}
+  >
+    <Icon name={icons.calendar_clock}/>
+    <span class="wide-only">
+      "As of {desk.wall.format("%-d %b %Y, %H:%M", desk.book.present())}"
+    </span>
+  </button>
+  if @is_editing { <PresentDialog on.close={@is_editing = false}/> }
+}
+
+view PresentDialog(on.close) {
+  var local: LocalTime? = desk.wall.local(desk.book.present())
+  var problem: Text? = none
+
+  fn save() {
+    as_of = forms.instant_of(@local, desk.book.present())
+    if desk.book.last_event_at() is some(last) and as_of < last {
+      fail Refusal {
+        message: "That's before the latest event, on {desk.wall.text(last)}. To look back, rewind a ticket.",
+      }
+    }
+
+    desk.change(book => book.as_of = as_of)
+    on.close()
+  }
+
+  <FormDialog
+    title="The present"
+    accept="Save"
+    problem={@problem}
+    on.submit={save() catch refusal { @problem = refusal.message }}
+    on.close={on.close()}
+  >
+    <TimeField label="Replay open tickets up to" local={edit @local}/>
+    <button type="button" on.click={@local = desk.wall.local(office.from_moment(Clock.now()))}>
+      "Use the time now"
+    </button>
+  </FormDialog>
+}

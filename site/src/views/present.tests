@@ -1,0 +1,25 @@
+import test_tabs { css }
+import ./page_helpers { cards, open_ticket }
+
+with test_tabs
+
+test "an open ticket is judged at the present, which can't be before the latest event" {
+  tab = open_ticket("#1048 How do I change my logo?")
+  tab.click("Set the present")
+  tab.type("Replay open tickets up to", "2026-04-09T09:00")
+  tab.click("Save")
+  expect tab.has_text(css(".problem"), "before the latest event, on Thu 9 Apr 16:00")
+  tab.type("Replay open tickets up to", "2026-04-11T09:00")
+  tab.click("Save")
+  expect tab.is_visible("As of 11 Apr 2026, 09:00")
+  expect cards(tab)[0] == "Missed, 10h 40m of 8h, Broken Fri 10 Apr 14:20"
+}
+
+test "the page says so when a replay is cut off after a year" {
+  tab = open_ticket("#1048 How do I change my logo?")
+  expect not tab.is_visible(css(".cut-off"))
+  tab.click("Set the present")
+  tab.type("Replay open tickets up to", "2099-01-01T09:00")
+  tab.click("Save")
+  expect tab.is_visible(css(".cut-off"))
+}
