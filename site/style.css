@@ -29,15 +29,15 @@ body { background: var(--paper) }
 .rulebook h2 { margin: 0; font: 700 1.15rem var(--font-heading); overflow-wrap: anywhere }
 .workspace .rulebook { padding-inline: 0.85rem; overflow: visible; border-radius: 12px }
 .rules { display: grid; flex-grow: 1; grid-template-columns: minmax(0, 1fr); align-content: start; gap: 0.85rem; padding-block: 0.85rem 1.5rem }
-.field { display: grid; gap: 0.3rem }
+.field { display: grid; gap: 0.375rem }
 .field > span { font-weight: 500 }
 .form-dialog { width: 34rem }
-.pair { display: grid; grid-template-columns: repeat(2, minmax(0, 1fr)); align-items: end; gap: 1rem }
+.pair { display: grid; grid-template-columns: repeat(2, minmax(0, 1fr)); align-items: start; gap: 1rem }
 .csv { min-height: 8rem; max-height: 14rem; font: 0.8rem / 1.5 ui-monospace, monospace }
 .screen { padding-top: 0.85rem }
 .replay, .sheet { display: grid; grid-template-columns: minmax(0, 1fr); align-content: start; gap: 0.85rem }
 .replay h2 { font-family: var(--font-heading); font-size: 1.5rem; overflow-wrap: anywhere }
-.sheet, .rulebook { --background: var(--card) }
+.app tr { --row-background: var(--card) }
 .sheet { padding: 1rem; border: 1px solid var(--border); border-radius: 12px; background: var(--card) }
 
 /* Each kind of time has one look, in strips, bars and legends alike. */
@@ -62,3 +62,12 @@ body { background: var(--paper) }
 .details > * { flex: 1 1 17rem; min-width: 0 }
 .details > .explanation { flex: 4 1 34rem; margin: 0 }
 .sheet h3 { margin: 0; font-size: 1rem }
+
+@media (width <= 760px) {
+  .top-bar { flex-wrap: wrap; gap: 0.25rem; padding-inline: 0.75rem }
+  .top-bar h1 { gap: 0.3rem; font-size: 1.05rem }
+  .top-bar .tools { --gap: 0 }
+  .top-bar .tools > button { padding-inline: 0.5rem }
+  .workspace { padding-inline: 0.75rem }
+  .sheet { padding: 0.75rem }
+}

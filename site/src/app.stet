@@ -26,7 +26,7 @@ const layout = [
   Pane { label: "Workspace", least: 480 },
 ]
 
-live is_wide = viewport.width >= 1000
+live is_wide = viewport.width >= 1180
 
 view Page() {
   var listener = shortcuts.Listener()

@@ -1,6 +1,6 @@
 .week { display: grid; gap: 0.35rem }
-.day { grid-template-columns: 6rem minmax(0, 1fr); align-items: center; margin: 0 }
-.day input { font-variant-numeric: tabular-nums }
+.day { display: grid; grid-template-columns: 6rem minmax(0, 1fr); align-items: center; margin: 0 }
+.day input { grid-area: 1 / 2; font-variant-numeric: tabular-nums }
 .holidays { margin: 0; outline: none }
 .new-holiday { display: grid; grid-template-columns: repeat(2, minmax(0, 1fr)); gap: 0.6rem }
 .new-holiday button { grid-column: 1 / -1; justify-self: stretch }

@@ -1,4 +1,5 @@
 // A clock's counted and uncounted time, drawn along an axis.
+import viewport
 import ../chart/axis { Axis }
 import ../chart/lanes { Band }
 import ../desk
@@ -7,7 +8,7 @@ import ../rules/ledger { Kind, Line }
 import ../rules/minutes { length_text }
 
 // A letter of a label needs about this much of the chart's width, in percent.
-const letter_width = 0.95
+pub live letter_width = if viewport.width <= 760 { 2.1 } else { 0.95 }
 
 // A longer label, such as a holiday's name, is worth showing even if it's cut short.
 const enough_letters = 7
@@ -24,7 +25,7 @@ pub view Span<T: Owned + Copy>(scale: Axis, band: Band<T>, tip: Str, label: Str 
     data-tip="{tip} · {times} · {length_text(band.until - band.from)}"
     ...
   >
-    if right - left >= letter_width * F64(min(label.char_count(), enough_letters)) {
+    if right - left >= @letter_width * F64(min(label.char_count(), enough_letters)) {
       <span>{label}</span>
     }
   </div>
@@ -76,7 +77,7 @@ view Deadline(scale: Axis, tally: Tally, has_label: Bool) {
     class.minor={not has_label}
     class.off-chart={not scale.has(at)}
     class.flipped={percent > 60.0}
-    style.left="{percent}%"
+    style.--at="{percent}%"
     data-tip="Round {tally.number}: {text}"
   >
     if has_label {

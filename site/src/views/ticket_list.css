@@ -13,3 +13,8 @@ dd { margin: 0 }
 .clocks { display: grid; grid-template-columns: 4.25rem minmax(6rem, 1fr) 6rem; align-items: center; gap: 0.2rem 0.6rem; width: 23rem; padding-block: 0.45rem; max-width: 100%; font-size: 0.75rem }
 .name { overflow: hidden; text-overflow: ellipsis; white-space: nowrap }
 .track { position: relative; height: 0.75rem }
+
+@media (width <= 760px) {
+  .clocks { grid-template-columns: 1fr auto; grid-auto-flow: dense; width: 50vw; padding-top: 0.15rem }
+  .track { grid-column: 1 / -1; margin-bottom: 0.4rem }
+}

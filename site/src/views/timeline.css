@@ -1,12 +1,12 @@
 .scroller { overflow-x: auto }
-.chart { --names: 9.75rem; position: relative; display: grid; gap: 4px; min-width: 46rem; padding: 0 0.75rem 1.4rem 0; user-select: none }
+.chart { --names: 9.75rem; position: relative; display: grid; gap: 4px; min-width: 42rem; padding: 0 0.75rem 1.4rem 0; user-select: none }
 
-.lane { display: grid; grid-template-columns: var(--names) 1fr; height: 1.15rem }
+.lane { display: grid; grid-template: var(--height, 1.15rem) / var(--names) 1fr }
 .lane-name { align-self: center; overflow: hidden; padding-right: 0.5rem; color: var(--muted-foreground); font-size: 0.75rem; line-height: 1.3; text-overflow: ellipsis; white-space: nowrap }
 .track { position: relative; cursor: ew-resize }
 .to-come { opacity: 0.18 }
 
-.clock { height: 2rem; margin-top: 1.2rem }
+.clock { --height: 2rem; margin-top: 1.2rem }
 .clock .lane-name { color: var(--foreground); font-size: 0.9rem; font-weight: 600 }
 .clock .track { border-radius: 5px; box-shadow: inset 0 0 0 1px var(--border) }
 
@@ -24,3 +24,10 @@
 .legend { display: flex; flex-wrap: wrap; gap: 0.25rem 1rem; margin: 0; padding: 0; list-style: none; color: var(--muted-foreground); font-size: 0.75rem }
 .legend li { margin-block: 0 }
 .legend .end { margin-left: auto }
+
+/* On a phone, each lane's name goes above it, so that the whole history fits. */
+@media (width <= 760px) {
+  .chart { --names: 0.75rem; min-width: 0; padding-left: var(--names); touch-action: pan-y }
+  .lane { grid-template: auto var(--height, 1.15rem) / minmax(0, 1fr) }
+  .clock { row-gap: 1.2rem; margin-top: 0.5rem }
+}

@@ -55,14 +55,11 @@ view Lane(name: Str, children: view(), ...div) {
   </div>
 }
 
-// A day's name needs about this much of the chart's width, in percent.
-const day_name_width = 4.5
-
 view Days(scale: Axis) {
   live days = lanes.days(desk.wall, scale.from(), scale.until())
 
   // Over more than three weeks, only every few days is named.
-  step = if @days.size > 21 { @days.size.ceil_div(10) } else { 1 }
+  step = if @days.size > 21 { @days.size.ceil_div(8) } else { 1 }
 
   <Lane class="days" name={desk.wall.format("%B %Y", scale.from())}>
     for i, day in @days {
@@ -70,7 +67,7 @@ view Days(scale: Axis) {
       left = scale.percent_at(day.from)
       width = scale.percent_at(@days.get(i + step)?.from else scale.until()) - left
       <span class="day" style.left="{left}%">
-        if width >= day_name_width {
+        if width >= 5.0 * strip.letter_width {
           {if step == 1 { day.value } else { desk.wall.format("%-d %b", day.from) }}
         }
       </span>
@@ -81,9 +78,9 @@ view Days(scale: Axis) {
 // The pins are numbered as the ticket's history is.
 view Pins(scale: Axis, history: Ticket) {
   live entries = history.entries().filter(entry => scale.has(entry.at))
-  live rows = scale.rows_for(@entries.map(entry => entry.at), 2.6, 3)
+  live rows = scale.rows_for(@entries.map(entry => entry.at), 2.8 * strip.letter_width, 3)
 
-  <Lane class="pins" name="Events" style.height="{1.6 + 1.3 * F64(@rows.max() else 0)}rem">
+  <Lane class="pins" name="Events" style.--height="{1.6 + 1.3 * F64(@rows.max() else 0)}rem">
     for i, entry in @entries {
       <span
         class="pin"
