@@ -95,7 +95,7 @@ pub view Controls(deck: player, scale: Axis) {
     if deck.is_rewound {
       <button class="link" on.click={deck.seek(deck.end)}>"Back to the end"</button>
     } else {
-      <small class="muted wide-only">"Drag across the chart to rewind."</small>
+      <small class="muted wide-only">"Drag the chart to rewind."</small>
     }
   </div>
 }

@@ -9,7 +9,7 @@ import ../rules/ticket { Ticket }
 import ./explanation { Explanation }
 import ./history { History }
 import ./playback { player }
-import ./timeline { Timeline }
+import ./timeline { CloseUp, Timeline }
 import ./verdicts { VerdictCard }
 
 pub view ReplayPage(review: Review) {
@@ -32,7 +32,12 @@ view Findings(review: Review) {
   live clock = @accounts.first_where(it => it.promise_id == @promise_id) else @accounts.first()
   live tally = @clock?.round_or_deciding(@round_number)
 
-  <Timeline review={review} so_far={@accounts} deck={@deck}/>
+  <Timeline
+    review={review}
+    so_far={@accounts}
+    deck={@deck}
+    close_up={close_up_of(review, @clock?.promise_id, @round_number)}
+  />
   if @clock is some(clock) {
     <tabs.Tabs
       id="clocks"
@@ -70,6 +75,18 @@ view Findings(review: Review) {
     }
     <History history={review.ticket} deck={@deck}/>
   </div>
+}
+
+// This goes by the whole replay, so that the scale holds still while the playhead moves.
+fn close_up_of(whole: Review, promise_id: Int?, round_number: Int?) -> CloseUp? {
+  clock = try whole.accounts.first_where(it => it.promise_id == promise_id)
+  tally = try clock.round_or_deciding(round_number)
+  CloseUp {
+    name: clock.name,
+    from: tally.round.started_at,
+    until: tally.round.now,
+    deadline: tally.deadline,
+  }
 }
 
 view Heading(history: Ticket) {

@@ -82,7 +82,7 @@ view Deadline(scale: Axis, tally: Tally, has_label: Bool) {
   >
     if has_label {
       <span>
-        {text} if at > scale.until() { " →" }
+        if at < scale.from() { "← " } {text} if at > scale.until() { " →" }
       </span>
     }
   </div>

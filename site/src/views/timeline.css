@@ -1,3 +1,4 @@
+.options label { align-items: center; font-size: 0.8rem }
 .scroller { overflow-x: auto }
 .chart { --names: 9.75rem; position: relative; display: grid; gap: 4px; min-width: 42rem; padding: 0 0.75rem 1.4rem 0; user-select: none }
 

@@ -10,22 +10,41 @@ import ../rules/ticket { Hold, Ticket }
 import ./playback { Controls, Scrubber, player }
 import ./strip { Deadlines, Span, Strip, Swatch }
 
-// `so_far` has the accounts at the playhead. The rest of the replay is drawn faintly behind them.
-pub view Timeline(review: Review, so_far: [Account], deck: player) {
-  var is_to_scale = false
+// The minutes of one round, which the chart can zoom in on.
+pub data CloseUp { name: Text, from: Int, until: Int, deadline: Int? }
 
-  live scale = if @is_to_scale {
-    Axis.to_scale(review.ticket.opened_at, review.horizon())
+// `so_far` has the accounts at the playhead. The rest of the replay is drawn faintly behind them.
+pub view Timeline(review: Review, so_far: [Account], deck: player, close_up: CloseUp?) {
+  var is_to_scale = false
+  var is_zoomed = false
+
+  live scale = if @is_zoomed and close_up is some(part) {
+    axis_over(part.from, part.until, max(part.until, part.deadline else part.until))
   } else {
-    Axis.squeezed(desk.hours, review.ticket.opened_at, review.until, review.horizon())
+    axis_over(review.ticket.opened_at, review.until, review.horizon())
+  }
+
+  fn axis_over(from: Int, until: Int, end: Int) -> Axis {
+    if @is_to_scale {
+      Axis.to_scale(from, end)
+    } else {
+      Axis.squeezed(desk.hours, from, until, end)
+    }
   }
 
   <section class="timeline sheet" aria-label="Timeline">
     <div class="row">
       <Controls deck={deck} scale={@scale}/>
-      <label class="end">
-        <input type="checkbox" role="switch" checked={edit @is_to_scale}/>"True to scale"
-      </label>
+      <div class="row end options">
+        if close_up is some(part) {
+          <label>
+            <input type="checkbox" role="switch" checked={edit @is_zoomed}/>"Zoom to {part.name}"
+          </label>
+        }
+        <label>
+          <input type="checkbox" role="switch" checked={edit @is_to_scale}/>"True to scale"
+        </label>
+      </div>
     </div>
     <div class="scroller">
       <Scrubber class="chart" deck={deck} scale={@scale}>

@@ -1,4 +1,5 @@
 import test_tabs { css, open_tab }
+import ./page_helpers
 
 with test_tabs
 
@@ -32,4 +33,14 @@ test "true to scale, the late time runs from the deadline to the last pin" {
   expect (late.width - track.width * 90.0 / 8690.0).abs() < 0.5
   expect (deadline.x + deadline.width / 2.0 - late.x).abs() < 1.0
   expect (pin.x + pin.width / 2.0 - late.x - late.width).abs() < 1.0
+}
+
+test "zooming to a round makes it fill the chart, as far as its deadline" {
+  tab = page_helpers.open_ticket("#1038 Reminders aren't being sent")
+  tab.click("True to scale")
+  tab.click("Zoom to First reply")
+  expect tab.texts(css(".pins .pin")) == ["1", "2"] and tab.texts(css(".day")) == ["Mon 30"]
+  track = tab.bounding_box(css(".office .track"))
+  counted = tab.bounding_boxes(css(".clock .kind-counted"))[0]
+  expect (counted.width - track.width * 45.0 / 120.0).abs() < 0.5
 }
