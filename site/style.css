@@ -29,6 +29,7 @@ body { background: var(--paper) }
 .rulebook h2 { margin: 0; font: 700 1.15rem var(--font-heading); overflow-wrap: anywhere }
 .workspace .rulebook { padding-inline: 0.85rem; overflow: visible; border-radius: 12px }
 .rules { display: grid; flex-grow: 1; grid-template-columns: minmax(0, 1fr); align-content: start; gap: 0.85rem; padding-block: 0.85rem 1.5rem }
+.rules > :is(p, ul) { margin-block: -0.4rem 0.25rem }
 .field { display: grid; gap: 0.375rem }
 .field > span { font-weight: 500 }
 .form-dialog { width: 34rem }

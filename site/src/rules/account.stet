@@ -98,7 +98,10 @@ pub fn Tally.story(self, wall: WallClock) -> Text {
     none => "on {now} it stood paused ({ledger.pause_reason(@pauses).lower_ascii()})"
   }
 
-  "{start}, and {end}. {@finding(wall)}"
+  // Without this, the times and the lengths would seem not to agree.
+  has_shifted = wall.format("%z", @round.started_at) != wall.format("%z", @round.now)
+  aside = if has_shifted { " Daylight saving began or ended in between." } else { "" }
+  "{start}, and {end}.{aside} {@finding(wall)}"
 }
 
 fn Tally.finding(self, wall: WallClock) -> Text {

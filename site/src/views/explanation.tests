@@ -45,3 +45,11 @@ test "an earlier round can be looked at, and the copy has them all" {
   copied = tab.copied() else ""
   expect copied.contains("In all: 1h 40m of 6h.") and copied.contains("In all: 5h 15m of 6h.")
 }
+
+test "a change of the office's clocks is pointed out" {
+  tab = open_tab("/")
+  expect not tab.has_text(css(".story"), "Daylight saving")
+  tab.click("Next ticket")
+  expect tab.has_text(css(".story"), "Daylight saving")
+    and tab.texts(css(".sides dd")) == ["45m", "45m"]
+}

@@ -3,10 +3,12 @@ import widgets/tabs
 import ./impact { Impact }
 import ./office_hours { OfficeHours }
 import ./promises { Promises }
+import ./small_print { SmallPrint }
 
 table Chapter | label: Str {
   promises    | "Promises"
   office      | "Office hours"
+  small_print | "Small print"
 }
 
 var chapter = Chapter.promises
@@ -26,6 +28,7 @@ pub view Rulebook() {
       match @chapter {
         :promises => <Promises/>
         :office => <OfficeHours/>
+        :small_print => <SmallPrint/>
       }
     </tabs.Panel>
     <Impact/>
