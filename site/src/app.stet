@@ -98,6 +98,11 @@ view Workspace() {
   live shown = if @screens.has(desk.screen) { desk.screen } else { Screen.replay }
 
   <main id="workspace" class="workspace">
+    if desk.is_unreadable {
+      <p class="alert warning" role="alert">
+        "Your saved work couldn't be read, so this is the sample."
+      </p>
+    }
     <tabs.Tabs
       id="screens"
       aria-label="Screens"

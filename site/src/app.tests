@@ -19,3 +19,30 @@ test "each screen fits a phone" {
       and not tab.overflows_horizontally(css("main"))
   }
 }
+
+test "saved work that can't be read is reported" {
+  tab = open_tab("/")
+  tab.store(:local, "casebook", "[1]")
+  expect tab.is_visible("Your saved work couldn't be read, so this is the sample.")
+}
+
+test "with no promises, a ticket still shows its history" {
+  tab = open_tab("/")
+  for name in ["First reply", "Next reply", "Resolution"] {
+    tab.click("Edit {name}")
+    tab.click("Remove this promise")
+  }
+
+  expect tab.has_text(css(".empty"), "There are no promises yet.")
+    and tab.count(css(".history li")) == 9
+  tab.click("File")
+  tab.click("Go back to the sample")
+  expect tab.count(css(".verdict-card")) == 3
+}
+
+test "the page survives random use" {
+  set_time_limit(120s)
+  tab = open_tab("/")
+  tab.click(each("Edit Resolution", "Office hours", "Small print"))
+  tab.run_random_steps(60)
+}

@@ -17,6 +17,7 @@ live store = storage.slot(
 )
 
 pub live book = @store.value
+pub live is_unreadable = @store.is_unreadable
 
 live place = @book.office
 pub live hours = @place.calendar()

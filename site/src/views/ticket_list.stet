@@ -34,6 +34,9 @@ fn row_of(position: Int, reviewed: Review) -> Row {
   }
 }
 
+// This outlasts the list, so that a search is still there after a look at one ticket.
+var query = data_table.Query {}
+
 pub view TicketList() {
   live rows = List.filled_by(desk.reviews.size, i => row_of(i, desk.reviews[i]))
 
@@ -48,7 +51,14 @@ pub view TicketList() {
     data_table.column("clocks", "Clocks", has_data: false),
     data_table.column("verdict", "Verdict", options: @verdicts),
   ]
-  live table = data_table.table(@rows, row => row.reference, @columns, default_sort: "title")
+  live table = data_table.table(
+    @rows,
+    row => row.reference,
+    @columns,
+    @query,
+    default_sort: "title",
+    on.query: @query = value,
+  )
 
   <div class="ticket-list">
     <Scores/>

@@ -26,6 +26,8 @@ test "a ticket is found by its customer, and opened" {
   tab.click("#1040 Single sign-on fails for some staff")
   tab.click(page_helpers.card("Resolution"))
   expect tab.texts(css(".shares li")) == ["Counted 14h", "Set aside 16h", "Closed 16h"]
+  tab.click("All tickets (8)")
+  expect tab.value("Search") == "orrery"
 }
 
 test "another ticket starts at its own end, even if the last was playing" {
