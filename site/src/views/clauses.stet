@@ -8,6 +8,7 @@ import ../rules/minutes { length_text }
 import ../rules/promise { Allowance, Clause, Hours, Promise }
 import ../rules/ticket { Urgency }
 import ./picker { Picker }
+import ./remove_button { RemoveButton }
 
 pub view Clauses(terms: Promise) {
   <div class="field">
@@ -77,9 +78,7 @@ view ClauseEditor(terms: Promise, clause: Clause) {
       >
         for hours in Hours.all { <option value={hours.name}>{hours.label}</option> }
       </select>
-      <button class="ghost icon" aria-label="Remove {@name}" on.click={remove(clause.id)}>
-        <Icon name={icons.trash_2}/>
-      </button>
+      <RemoveButton subject={@name} on.remove={remove(clause.id)}/>
     </div>
     if terms.is_shadowed(clause) {
       <small class="warning">"No ticket reaches this clause. Move it up."</small>

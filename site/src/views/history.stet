@@ -6,6 +6,7 @@ import ../rules/casebook { Listed }
 import ../rules/ticket { Entry, Ticket }
 import ./forms { EventDialog, TicketDialog }
 import ./playback { player }
+import ./remove_button { RemoveButton }
 
 type Editing = nothing | opening | event(Listed?)
 
@@ -75,15 +76,7 @@ view Item(entry: Entry, deck: player, subject: Str, note: Str = "", on.edit, on.
     >
       <Icon name={icons.pencil}/>
     </button>
-    // The second half of a double click would remove the row that has taken this one's place.
-    <button
-      class="ghost icon small"
-      aria-label="Remove {subject}"
-      data-tip="Remove {subject}"
-      on.click={if event.click_count < 2 { on.remove() }}
-    >
-      <Icon name={icons.trash_2}/>
-    </button>
+    <RemoveButton subject={subject} on.remove={on.remove()}/>
     if not note.is_empty() { <p>{note}</p> }
   </li>
 }

@@ -9,6 +9,7 @@ import ../desk
 import ../rules/calendar { Holiday, Weekday }
 import ../rules/office { ZoneName }
 import ../rules/shift_text
+import ./remove_button { RemoveButton }
 
 const weekday_names: List<Text> = [
   "Monday", "Tuesday", "Wednesday", "Thursday", "Friday", "Saturday", "Sunday",
@@ -95,13 +96,7 @@ view Holidays() {
       date = zone.format("%a %-d %b %Y", holiday.date.start_of_day())
       <li>
         <div>{holiday.name}<small>{date}</small></div>
-        <button
-          class="ghost icon"
-          aria-label="Remove {holiday.name}, {date}"
-          on.click={remove(holiday.date)}
-        >
-          <Icon name={icons.trash_2}/>
-        </button>
+        <RemoveButton subject="{holiday.name}, {date}" on.remove={remove(holiday.date)}/>
       </li>
     }
   </ul>
