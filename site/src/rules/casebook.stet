@@ -89,6 +89,12 @@ pub fn Casebook.merge_tickets(edit self, incoming: [Ticket]) {
   @tickets = merged.values()
 }
 
+// The present moves to the last of their events, since nothing is known of what came after.
+pub fn Casebook.replace_tickets(edit self, incoming: [Ticket]) {
+  @tickets = incoming
+  @as_of = @last_event_at() else @as_of
+}
+
 // An event as it was when someone began to edit it.
 pub data Listed { position: Size, event: Event }
 

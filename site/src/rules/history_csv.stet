@@ -80,6 +80,7 @@ fn urgency_in(row: csv.Reader) -> Urgency {
 fn time_in(row: csv.Reader, wall: WallClock) -> Instant {
   text = required(row, "time")
   parsed = zone.parse_iso8601(text) else fail refusal(row, "write the time as 2026-04-02 15:10")
+  if not text.has(':') and not text.has('T') { fail refusal(row, "the time of day is missing") }
   instant = match parsed.moment() {
     some(moment) => Instant.of(office.from_moment(moment))
     none => wall.instant(parsed.local_time())

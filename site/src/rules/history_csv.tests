@@ -26,6 +26,7 @@ test "rows may be in any order, case and zone" {
 test "a bad row is named, with what's wrong with it" {
   (row, problem) = each(
     ("1,2026-03-02 10:00,sulked,,", "Row 3: “sulked” isn't an event."),
+    ("1,2026-03-03,solved,,", "Row 3: the time of day is missing."),
     ("1,2/3/26,solved,,", "Row 3: write the time as 2026-04-02 15:10."),
     ("1,2026-03-02 10:00,opened,low,Team", "Row 3: ticket 1 is opened twice."),
     ("2,2026-03-02 10:00,opened,low,", "Row 3: the plan is missing."),

@@ -101,7 +101,7 @@ table is_held_after(hold: Hold, action: Action) -> Bool? {
   _         | _                    => none
 }
 
-// `urgency` is what the ticket was opened with.
+// `urgency` is what the ticket was opened with. The casebook keeps `events` in order of time.
 pub data Ticket {
   reference: Text,
   subject: Text = "",

@@ -117,7 +117,7 @@ fn import_histories(text: Str, keeps_others: Bool) {
   desk.change(book => if keeps_others {
     book.merge_tickets(tickets)
   } else {
-    book.tickets = tickets
+    book.replace_tickets(tickets)
   })
 
   desk.show(:tickets)

@@ -29,7 +29,7 @@ test "a dropped file can take the place of all the tickets" {
   tab.drop_files(css("textarea"), ["april.csv"])
   tab.click("Keep the other tickets that are here")
   tab.click("Import")
-  expect tab.is_visible("All tickets (1)")
+  expect tab.is_visible("All tickets (1)") and tab.is_visible("As of 7 Apr 2026, 11:45")
 }
 
 test "one bad row imports nothing" {
