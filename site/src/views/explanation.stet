@@ -70,10 +70,10 @@ view TwoSides(tally: Tally) {
 
 view Ledger(lines: List<Line>) {
   live columns = [
-    data_table.column("start", "From", width: 140, has_data: false),
+    data_table.column("start", "From", width: 124, has_data: false),
     data_table.column("reason", "Treated as", sortable: false, cell_class: "wrap"),
-    data_table.column("length", "Length", width: 90, numeric: true, has_data: false),
-    data_table.column("total", "Count", sortable: false, width: 80),
+    data_table.column("length", "Length", width: 84, numeric: true, has_data: false),
+    data_table.column("total", "Count", sortable: false, width: 76),
   ]
   live table = data_table.table(lines, line => "{line.from}", @columns, is_paged: false)
 

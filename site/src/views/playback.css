@@ -3,7 +3,14 @@
 .moment { min-width: 8.25rem; margin-left: 0.25rem; font-variant-numeric: tabular-nums }
 
 #tracks { position: absolute; inset: 0 0.75rem 0 var(--names); pointer-events: none }
-.playhead { position: absolute; inset-block: 1.2rem 0.5rem; width: 2px; margin-left: -1px; background: var(--playhead); outline: none }
+.playhead {
+  position: absolute;
+  inset-block: 1.2rem 0.5rem;
+  width: 2px;
+  margin-left: -1px;
+  background: var(--playhead);
+  outline: none;
+}
 .playhead::after {
   content: "";
   position: absolute;

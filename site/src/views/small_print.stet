@@ -20,7 +20,7 @@ pub view SmallPrint() {
   </p>
   <h2>"Close calls"</h2>
   <ul>
-    <li>"A reply in the deadline's own minute is on time."</li>
+    <li>"A reply in the very minute that the time runs out is on time."</li>
     <li>"A target that's used up just as the office closes is due when it next opens."</li>
     <li>"Events in the same minute happen in the order that they're listed."</li>
     <li>"A restart needs a running clock, unless the event is a reopening."</li>

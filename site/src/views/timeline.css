@@ -1,9 +1,27 @@
-.options label { align-items: center; font-size: 0.8rem }
+.options { --gap: 1.1rem }
+.options label { gap: 0.35rem; align-items: center; font-size: 0.8rem }
 .scroller { overflow-x: auto }
-.chart { --names: 9.75rem; position: relative; display: grid; gap: 4px; min-width: 42rem; padding: 0 0.75rem 1.4rem 0; user-select: none }
+.chart {
+  --names: 9.75rem;
+  position: relative;
+  display: grid;
+  gap: 4px;
+  min-width: 42rem;
+  padding: 0 0.75rem 1.4rem 0;
+  user-select: none;
+}
 
 .lane { display: grid; grid-template: var(--height, 1.15rem) / var(--names) 1fr }
-.lane-name { align-self: center; overflow: hidden; padding-right: 0.5rem; color: var(--muted-foreground); font-size: 0.75rem; line-height: 1.3; text-overflow: ellipsis; white-space: nowrap }
+.lane-name {
+  align-self: center;
+  overflow: hidden;
+  padding-right: 0.5rem;
+  color: var(--muted-foreground);
+  font-size: 0.75rem;
+  line-height: 1.3;
+  text-overflow: ellipsis;
+  white-space: nowrap;
+}
 .track { position: relative; cursor: ew-resize }
 .to-come { opacity: 0.18 }
 
@@ -11,7 +29,15 @@
 .clock .lane-name { color: var(--foreground); font-size: 0.9rem; font-weight: 600 }
 .clock .track { border-radius: 5px; box-shadow: inset 0 0 0 1px var(--border) }
 
-.day { position: absolute; inset-block: 0; padding-left: 3px; border-left: 1px solid var(--input); color: var(--muted-foreground); font-size: 0.7rem; white-space: nowrap }
+.day {
+  position: absolute;
+  inset-block: 0;
+  padding-left: 3px;
+  border-left: 1px solid var(--input);
+  color: var(--muted-foreground);
+  font-size: 0.7rem;
+  white-space: nowrap;
+}
 .pins .lane-name { align-self: end }
 .pin { position: absolute; z-index: 1; translate: -50% }
 
@@ -22,7 +48,16 @@
 .urgency-high { background: light-dark(#a9c4ea, #2f538a) }
 .urgency-urgent { background: light-dark(#2f5aa0, #4273c4); color: white }
 
-.legend { display: flex; flex-wrap: wrap; gap: 0.25rem 1rem; margin: 0; padding: 0; list-style: none; color: var(--muted-foreground); font-size: 0.75rem }
+.legend {
+  display: flex;
+  flex-wrap: wrap;
+  gap: 0.25rem 1rem;
+  margin: 0;
+  padding: 0;
+  list-style: none;
+  color: var(--muted-foreground);
+  font-size: 0.75rem;
+}
 .legend li { margin-block: 0 }
 .legend .end { margin-left: auto }
 
