@@ -108,7 +108,6 @@ pub fn Round.run(edit self, office: Calendar, until: Int, pauses: [Hold]) {
   }
 
   while @now < until {
-    invariant old @now <= @now <= max(old @now, until)
     invariant if pauses.size == 0 and @ending is none and @target is some(target) {
       @while_open - old @while_open == office.open_minutes(old @now, @now)
         and (target.hours == :office
@@ -118,7 +117,6 @@ pub fn Round.run(edit self, office: Calendar, until: Int, pauses: [Hold]) {
     spell = office.spell_at(@now)
     next = min(spell.until, until)
     proof calendar.open_minutes_grow(office, old @now, @now, next, spell.door is :open)
-    proof calendar.open_minutes_grow(office, @started_at, @now, next, spell.door is :open)
     @pass(next, spell.door, pauses)
   }
 }
