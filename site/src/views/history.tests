@@ -77,3 +77,17 @@ test "an edit doesn't land on another event if the history has changed meanwhile
   first.click("Save")
   expect first.is_visible("This history has been changed in another tab.")
 }
+
+test "saving an event as it is changes nothing, even in the hour that's repeated" {
+  tab = open_tab("/")
+  tab.click("File")
+  tab.click("Import…")
+  tab.paste(css("textarea"), """
+    ticket,time,event,urgency,plan,note
+    7,2026-10-25T00:45Z,opened,urgent,Enterprise,
+    7,2026-10-25T01:30Z,solved,,,Mended.
+    """)
+  for step in ["Import", "#7", "Edit event 2", "Save"] { tab.click(step) }
+  expect not tab.is_visible("Save") and tab.is_visible("Mended.")
+  expect cards(tab)[2].starts_with("Kept, 45m of 24h")
+}

@@ -44,3 +44,11 @@ test "zooming to a round makes it fill the chart, as far as its deadline" {
   counted = tab.bounding_boxes(css(".clock .kind-counted"))[0]
   expect (counted.width - track.width * 45.0 / 120.0).abs() < 0.5
 }
+
+test "each hold is drawn over its whole length, where they overlap too" {
+  tab = open_tab("/")
+  expect tab.attribute(css(".urgency + .hold .held"), "data-tip")
+    == "Waiting for the customer · Tue 7 Apr 10:40 to Tue 7 Apr 15:00 · 4h 20m"
+  expect tab.attribute(css(".hold + .hold .held"), "data-tip")
+    == "Waiting for a supplier · Tue 7 Apr 11:30 to Wed 8 Apr 10:00 · 22h 30m"
+}
