@@ -29,11 +29,11 @@ The brief doesn't settle these, so the page does.
 
 ## The rules, and what's proved
 
-A *round* is one run of a clock from zero. These are proved for every history, promise and calendar, whenever the replay returns. The claims are in round.stet, replay.stet, calendar.stet and account.stet, in site/src/rules.
+A *round* is one run of a clock from zero. These are proved for every history, promise and calendar, whenever the replay returns. The claims are in round.stet, replay.stet and calendar.stet, in site/src/rules.
 
 1. **A minute is counted at most once per clock.** A round is cut into stretches that fill it without overlapping, its count takes each counted stretch at most once, and no two rounds share a minute. While any number of pauses are in force, the count stands still. With none, a running clock counts every minute that its target allows. Which pauses and which target are in force is only tested.
 2. **Closed hours never count toward an office-hours target,** even after a change of target. Closed means outside the shifts, or on a holiday. Finding the time zone's offsets is only tested.
-3. **A later pause never erases a missed deadline,** and nor does any other event that the replay goes on to. A count that's over its target is always recorded as a miss, and one missed round makes the promise's verdict "Missed".
+3. **A later pause never erases a missed deadline,** and nor does any other event that the replay goes on to. A count that's over its target is always recorded as a miss. Carrying that miss through to the verdict on the page is only tested.
 
 It's also proved that a refused edit of a ticket or an event changes nothing.
 
