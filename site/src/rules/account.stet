@@ -30,6 +30,13 @@ pub data Tally {
 pub data Account { key promise_id: Int, name: Text, tallies: List<Tally> }
 
 pub fn account_of(ticket: Ticket, promise: Promise, hours: Calendar, until: Int) -> Account {
+  // Every round gets a tally, however it stands, so no miss can be lost on the way.
+  spec replayed = replay(ticket, promise, hours, until)
+  claim result.promise_id == promise.id and result.tallies.size == replayed.rounds.size
+  claim every i, tally in result.tallies {
+    tally.number == i + 1 and tally.round == replayed.rounds[i]
+  }
+
   clock = replay(ticket, promise, hours, until)
   var tallies = List<Tally>()
   for i, round in clock.rounds {
@@ -46,6 +53,18 @@ pub fn account_of(ticket: Ticket, promise: Promise, hours: Calendar, until: Int)
 }
 
 pub fn Tally.verdict(self) -> Verdict {
+  spec is_in_time = @round.miss is none and @round.target is not none
+  claim (result == :missed) == (@round.miss is not none)
+  claim (result == :kept) == (is_in_time and @round.ending is some(:stopped(_)))
+  claim (result == :restarted) == (is_in_time and @round.ending is some(:restarted(_)))
+  claim (result == :paused) == (is_in_time and @round.ending is none and @pauses.size > 0)
+  claim (result == :running) == (is_in_time and @round.ending is none and @pauses.size == 0)
+
+  // A customer who has waited past the target is never told anything but that it was missed.
+  claim if @round.target is some(target) and @round.counted() > target.allowance {
+    result == :missed
+  }
+
   if @round.miss is not none { return :missed }
   if @round.target is none { return :no_target }
   match @round.ending {
@@ -67,6 +86,7 @@ pub fn Account.round_or_deciding(self, number: Int?) -> read Tally? {
 pub fn Account.verdict(self) -> Verdict {
   // A later round that's kept doesn't make up for one that was missed.
   claim (result == :missed) == any tally in @tallies { tally.round.miss is not none }
+  claim if result != :missed { result == (@tallies.last()?.verdict() else :not_started) }
 
   @deciding()?.verdict() else :not_started
 }

@@ -9,6 +9,7 @@ fn at_noon(history: [(Str, Change)]) -> Account {
     starts_on: [:did(:assigned)],
     pauses_while: [:supplier],
     stops_on: [:did(:agent_replied)],
+    restarts_on: [:did(:customer_wrote)],
     clauses: [
       Clause { id: 1, urgencies: [:normal], target: Target { allowance: 60, hours: :office } },
       Clause { id: 2, urgencies: [:high], target: Target { allowance: 10, hours: :office } },
@@ -47,6 +48,18 @@ test "a missed round decides the verdict, though a later one was kept" {
   ]
 
   expect headline(history) == "Missed, 1h 1m of 1h. Broken Mon 2 Mar 10:00"
+}
+
+test "a round that's missed and then paused is still missed" {
+  expect headline([("02 09:00", :did(:assigned)), ("02 10:01", :did(:sent_to_supplier))])
+    == "Missed, 1h 1m of 1h. Broken Mon 2 Mar 10:00"
+}
+
+test "a restart neither keeps a promise nor undoes a miss" {
+  (restarted_at, verdict) = each(("02 11:00", Verdict.restarted), ("02 11:01", Verdict.missed))
+  found = at_noon([("02 10:00", :did(:assigned)), (restarted_at, :did(:customer_wrote))])
+  expect found.tallies.map(tally => tally.verdict()) == [verdict, :running]
+  expect not found.statement(ticket_with([]), utc_wall()).contains("kept")
 }
 
 test "the statement explains a miss that the last count doesn't show" {
