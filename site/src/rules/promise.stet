@@ -32,6 +32,9 @@ pub data Clause {
 pub fn is_same_plan(a: Str, b: Str) -> Bool { a == b or unicode.lower(a) == unicode.lower(b) }
 
 pub fn Clause.fits(self, plan: Str, urgency: Urgency) -> Bool {
+  spec is_for_plan = @plans.size == 0 or any named in @plans { is_same_plan(named, plan) }
+  claim result == (is_for_plan and (@urgencies.size == 0 or @urgencies.has(urgency)))
+
   (@urgencies.is_empty() or @urgencies.has(urgency))
     and (@plans.is_empty() or @plans.any(named => is_same_plan(named, plan)))
 }
@@ -60,6 +63,8 @@ pub data Promise {
 }
 
 pub fn Promise.pauses_among(self, holds: [Hold]) -> List<Hold> {
+  claim every hold: Hold { result.has(hold) == (holds.has(hold) and @pauses_while.has(hold)) }
+
   holds.filter(hold => @pauses_while.has(hold))
 }
 
@@ -74,6 +79,14 @@ pub fn Promise.clause_for(self, plan: Str, urgency: Urgency) -> Size? {
 }
 
 pub fn Promise.target_for(self, plan: Str, urgency: Urgency) -> Target? {
+  // The first clause that fits wins, and a ticket that any clause fits has a target.
+  claim (result is none) == every clause in @clauses { not clause.fits(plan, urgency) }
+  claim every i, clause in @clauses {
+    if clause.fits(plan, urgency) and every above in @clauses[..i] { not above.fits(plan, urgency) } {
+      result == clause.target
+    }
+  }
+
   @clauses[try @clause_for(plan, urgency)].target
 }
 

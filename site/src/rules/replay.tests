@@ -1,7 +1,7 @@
 import ./calendar { Holiday }
 import ./helpers { date, march, ticket_with, weekdays }
 import ./promise { Clause, Target }
-import ./ticket { Change }
+import ./ticket { Action, Change, Hold }
 
 fn resolution() -> Promise {
   Promise {
@@ -37,6 +37,20 @@ test "overlapping pauses take their minutes off once" {
 
   expect counts(history, resolution()) == [300]
   expect counts(history, Promise { ..resolution(), pauses_while: [:supplier] }) == [360]
+}
+
+test "each hold pauses a promise that names it, and no other" {
+  (hold, begins, ends) = each(
+    (Hold.customer, Action.asked_customer, Action.customer_wrote),
+    (Hold.supplier, Action.sent_to_supplier, Action.supplier_answered),
+    (Hold.agreed, Action.hold_began, Action.hold_ended),
+    (Hold.solved, Action.solved, Action.reopened),
+  )
+  history: List<(Str, Change)> = [("02 10:00", :did(begins)), ("02 12:00", :did(ends))]
+  naming = Promise { ..resolution(), stops_on: [], pauses_while: [hold] }
+  expect counts(history, naming) == [360]
+  expect counts(history, Promise { ..naming, pauses_while: Hold.all.filter(it => it != hold) })
+    == [480]
 }
 
 test "a reopening begins a new round, carries on, or restarts, as the promise says" {

@@ -74,6 +74,19 @@ pub data Standing { urgency: Urgency, holds: List<Hold> = [] }
 
 // Returns none for an event that changes nothing, so that a doubled record can't restart a clock.
 pub fn Standing.apply(edit self, change: Change) -> Trigger? {
+  claim @urgency == if change is :set_urgency(urgency) { urgency } else { old @urgency }
+  claim (result is none) == (change == :set_urgency(old @urgency)
+    or (change == :did(:reopened) and not (old @holds).has(:solved)))
+
+  // Each hold lasts from the event that begins it until one that ends it, whatever the others do.
+  claim every hold: Hold {
+    @holds.has(hold) == if result is some(:did(action)) {
+      action == hold.beginning() or ((old @holds).has(hold) and not hold.is_ended_by(action))
+    } else {
+      (old @holds).has(hold)
+    }
+  }
+
   match change {
     :set_urgency(urgency) => {
       before = replace(edit @urgency, urgency)
@@ -85,6 +98,24 @@ pub fn Standing.apply(edit self, change: Change) -> Trigger? {
       @holds = Hold.all.filter(hold => is_held_after(hold, action) else @holds.has(hold))
       :did(action)
     }
+  }
+}
+
+pub spec fn Hold.beginning(self) -> Action {
+  match self {
+    :customer => :asked_customer
+    :supplier => :sent_to_supplier
+    :agreed => :hold_began
+    :solved => :solved
+  }
+}
+
+pub spec fn Hold.is_ended_by(self, action: Action) -> Bool {
+  match self {
+    :customer => action is :customer_wrote | :solved | :reopened
+    :supplier => action is :supplier_answered | :solved | :reopened
+    :agreed => action is :hold_ended | :solved | :reopened
+    :solved => action is :reopened
   }
 }
 

@@ -24,6 +24,27 @@ test "a pause after the deadline doesn't erase the miss, but one in time prevent
   expect cards(tab)[2].starts_with("Kept, 8h of 8h")
 }
 
+test "a clock that starts on a solved ticket is paused until it's reopened" {
+  tab = open_tab("/")
+  add_event(tab, "Customer wrote", "2026-04-09T09:00")
+  expect cards(tab)[1] == "Paused, 0m of 6h, Due Mon 13 Apr 10:00 if resumed now"
+  add_event(tab, "Reopened", "2026-04-10T10:00")
+  expect cards(tab)[1] == "Running, 2h of 6h, Due Fri 10 Apr 16:00"
+  tab.click(page_helpers.card("Next reply"))
+  expect page_helpers.ledger_column(tab, 2)
+    == ["Paused: Marked solved", "Counted: Toward 6h of office hours"]
+}
+
+test "a missed promise that's now paused is missed on its card, in the list and in the score" {
+  tab = page_helpers.open_ticket("#1038 Reminders aren't being sent")
+  for step in ["Remove event 5", "Remove event 4"] { tab.click(step) }
+  expect tab.texts(css(".history b")).last() == "Agent asked the customer"
+  expect cards(tab)[2] == "Missed, 9h 40m of 8h, Broken Tue 31 Mar 09:20"
+  tab.click("All tickets (8)")
+  expect tab.texts(css("tbody .badge"))[1] == "Missed"
+  expect tab.texts(css(".scores .muted"))[2] == "3 kept · 3 missed · 1 still open"
+}
+
 test "a time that can't be is refused, and a canceled form leaves nothing behind" {
   tab = open_tab("/")
   add_event(tab, "Solved", "2026-04-01T09:00")
