@@ -63,7 +63,9 @@ pub data Promise {
 }
 
 pub fn Promise.pauses_among(self, holds: [Hold]) -> List<Hold> {
-  claim every hold: Hold { result.has(hold) == (holds.has(hold) and @pauses_while.has(hold)) }
+  claim every hold: Hold {
+    result.has(hold) == (holds.has(hold) and @pauses_while.has(hold))
+  }
 
   holds.filter(hold => @pauses_while.has(hold))
 }
@@ -82,7 +84,8 @@ pub fn Promise.target_for(self, plan: Str, urgency: Urgency) -> Target? {
   // The first clause that fits wins, and a ticket that any clause fits has a target.
   claim (result is none) == every clause in @clauses { not clause.fits(plan, urgency) }
   claim every i, clause in @clauses {
-    if clause.fits(plan, urgency) and every above in @clauses[..i] { not above.fits(plan, urgency) } {
+    if clause.fits(plan, urgency)
+        and every above in @clauses[..i] { not above.fits(plan, urgency) } {
       result == clause.target
     }
   }

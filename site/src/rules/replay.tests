@@ -1,6 +1,10 @@
+import ./account
 import ./calendar { Holiday }
+import ./disputes
 import ./helpers { date, march, ticket_with, weekdays }
+import ./ledger
 import ./promise { Clause, Target }
+import ./slow_model
 import ./ticket { Action, Change, Hold }
 
 fn resolution() -> Promise {
@@ -102,61 +106,56 @@ fn promise_from(options: Options) -> Promise {
   }
 }
 
-// The slow model looks at every minute by itself, and has its own idea of the office's hours.
-data SlowRound { target: Target?, all: Int = 0, in_hours: Int = 0, missed_at: Int? = none }
+// Compares all that the page shows of a clock: its rounds, their verdicts and each minute's reason.
+fn expect_agreement(history: Ticket, terms: Promise, hours: Calendar, until: Int) {
+  found = account.account_of(history, terms, hours, until)
+  expected = slow_model.slow_replay(history, terms, hours, until)
+  expect found.tallies.map(it => it.verdict()) == expected.map(it => it.verdict())
+  for i, slow in expected {
+    round = found.tallies[i].round
+    expect (round.started_by, Int(round.started_at), round.ending)
+      == (slow.started_by, slow.started_at, slow.ending)
+    expect (round.target, round.counted(), round.miss) == (slow.target, slow.counted(), slow.miss)
 
-fn SlowRound.counted(self) -> Int {
-  if @target?.hours == :office { @in_hours } else { @all }
-}
-
-fn SlowRound.judge(edit self, minute: Int) {
-  if @missed_at is none and @target is some(target) and @counted() > target.allowance {
-    @missed_at = minute
-  }
-}
-
-fn slow_replay(history: Ticket, terms: Promise, until: Int) -> List<SlowRound> {
-  monday = march("02 00:00")
-  var rounds = List<SlowRound>(), is_running = true, next = 0
-  var standing = Standing { urgency: history.urgency }
-  var current = SlowRound { target: terms.target_for(history.plan, history.urgency) }
-  for minute in history.opened_at..=until {
-    while history.events.get(next) is some(event) and event.at == minute {
-      next += 1
-      trigger = standing.apply(event.change) else continue
-      target = terms.target_for(history.plan, standing.urgency)
-      wakes = not is_running and terms.starts_on.has(trigger)
-      restarts = terms.restarts_on.has(trigger) and (is_running or trigger == :did(:reopened))
-      is_running = if is_running { not terms.stops_on.has(trigger) } else { wakes or restarts }
-      if not is_running { continue }
-      if restarts or (wakes and not terms.carries_on) {
-        rounds.push(replace(edit current, SlowRound { target }))
-      }
-
-      if terms.follows_urgency { current.target = target }
-      current.judge(minute)
+    diary = slow.minutes()
+    expect found.tallies[i].lines.sum(line => line.length()) == diary.size
+    for line in found.tallies[i].lines {
+      alike = diary[line.from - slow.started_at..line.until - slow.started_at]
+      expect line.kind == alike[0].kind and alike.all(minute => minute == alike[0])
+      expect Hold.all.filter(it => line.reason.lower_ascii().contains(it.phrase)) == alike[0].pauses
     }
-
-    if minute == until or not is_running or current.target is none { continue }
-    if standing.holds.has(:customer) or standing.holds.has(:supplier) { continue }
-    (days, hour) = ((minute - monday) / 1440, (minute - monday) / 60 % 24)
-    is_open = days % 7 < 5 and days != 2 and 9 <= hour < 17
-    if is_open { current.in_hours += 1 }
-    if is_open or current.target?.hours == :around_the_clock { current.all += 1 }
-    current.judge(minute)
   }
-
-  rounds + [current]
 }
 
 test "a replay agrees with counting one minute at a time" (steps: List<Step>, options: Options) {
   set_time_limit(120s)
-  (history, terms) = (ticket_from(steps), promise_from(options))
+  history = ticket_from(steps)
   hours = Calendar { ..weekdays(), holidays: [Holiday { date: date("2026-03-04"), name: "Fair" }] }
-  until = history.last_event_at() + 300
-  rounds = replay(history, terms, hours, until).rounds
-  expected = slow_replay(history, terms, until).map(it => (it.counted(), it.missed_at))
-  expect rounds.map(it => (it.counted(), it.miss?.at)) == expected
+  expect_agreement(history, promise_from(options), hours, history.last_event_at() + 300)
+}
+
+test "so does that of any promise in any office, at any place of the playhead" (seed: u64) {
+  set_time_limit(120s)
+  drawn = disputes.draw(seed)
+  expect_agreement(drawn.history, drawn.terms, drawn.hours, drawn.until)
+}
+
+test "the drawn disputes reach every verdict, every kind of minute and every pause" {
+  set_time_limit(120s)
+  var verdicts = Set<account.Verdict>(), kinds = Set<ledger.Kind>(), pauses = Set<Hold>()
+  for seed in 0..1000 {
+    drawn = disputes.draw(u64(seed))
+    found = account.account_of(drawn.history, drawn.terms, drawn.hours, drawn.until)
+    verdicts.add(found.verdict())
+    for tally in found.tallies {
+      verdicts.add(tally.verdict())
+      for line in tally.lines { kinds.add(line.kind) }
+      for hold in tally.pauses { pauses.add(hold) }
+    }
+  }
+
+  expect verdicts == Set.of(account.Verdict.all)
+  expect kinds == Set.of(ledger.Kind.all) and pauses == Set.of(Hold.all)
 }
 
 test "a miss in part of a history is in the whole of it" (

@@ -75,16 +75,18 @@ pub data Standing { urgency: Urgency, holds: List<Hold> = [] }
 // Returns none for an event that changes nothing, so that a doubled record can't restart a clock.
 pub fn Standing.apply(edit self, change: Change) -> Trigger? {
   claim @urgency == if change is :set_urgency(urgency) { urgency } else { old @urgency }
-  claim (result is none) == (change == :set_urgency(old @urgency)
-    or (change == :did(:reopened) and not (old @holds).has(:solved)))
+  claim (result is none)
+    == (change == :set_urgency(old @urgency)
+      or (change == :did(:reopened) and not (old @holds).has(:solved)))
 
   // Each hold lasts from the event that begins it until one that ends it, whatever the others do.
   claim every hold: Hold {
-    @holds.has(hold) == if result is some(:did(action)) {
-      action == hold.beginning() or ((old @holds).has(hold) and not hold.is_ended_by(action))
-    } else {
-      (old @holds).has(hold)
-    }
+    @holds.has(hold)
+      == if result is some(:did(action)) {
+        action == hold.beginning() or ((old @holds).has(hold) and not hold.is_ended_by(action))
+      } else {
+        (old @holds).has(hold)
+      }
   }
 
   match change {

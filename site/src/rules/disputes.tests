@@ -1,0 +1,101 @@
+// Draws a whole dispute from a seed: a ticket, a promise, an office and a time to judge it at.
+// Nearly every time is on the half hour, so events, deadlines and closing times often coincide.
+import random
+import time
+import ./calendar { Calendar, Era, Holiday, Shift }
+import ./helpers { march }
+import ./promise { Clause, Hours, Promise, Target }
+import ./ticket { Event, Hold, Ticket, Urgency }
+
+pub data Dispute { history: Ticket, terms: Promise, hours: Calendar, until: Int }
+
+type Dice { rng: random.Rng }
+
+const plans: List<Text> = ["Team", "TEAM", "Gold"]
+
+pub fn draw(seed: u64) -> Dispute {
+  var dice = Dice { rng: random.new(seed) }
+  history = dice.history()
+  end = history.last_event_at() + dice.length(48)
+  until = if dice.is_one_in(3) {
+    history.opened_at + dice.length((end - history.opened_at) / 30)
+  } else {
+    end
+  }
+
+  Dispute { history, terms: dice.terms(), hours: dice.hours(history.opened_at), until }
+}
+
+fn Dice.history(edit self) -> Ticket {
+  opened_at = march("02 00:00") + @length(7 * 48)
+  var events = List<Event>(), at = opened_at
+  for _ in 0..@rng.below(25) {
+    longest = @one_of([1, 4, 4, 30])
+    at += @length(longest)
+    events.push(Event { at, change: @one_of(ticket.changes) })
+  }
+
+  Ticket { reference: "1", plan: @one_of(plans), urgency: @one_of(Urgency.all), opened_at, events }
+}
+
+fn Dice.terms(edit self) -> Promise {
+  var clauses = List<Clause>()
+  for id in 0..@rng.below(6) {
+    target = Target { allowance: max(1, @length(16)), hours: @one_of(Hours.all) }
+    clauses.push(Clause {
+      id,
+      plans: @some_of(plans, 4),
+      urgencies: @some_of(Urgency.all, 3),
+      target,
+    })
+  }
+
+  Promise {
+    id: 1,
+    name: "Drawn",
+    starts_on: @some_of(ticket.triggers, 3),
+    pauses_while: @some_of(Hold.all, 2),
+    stops_on: @some_of(ticket.triggers, 6),
+    restarts_on: @some_of(ticket.triggers, 8),
+    carries_on: @is_one_in(2),
+    follows_urgency: not @is_one_in(4),
+    clauses,
+  }
+}
+
+// Shifts may overlap, and the clocks change within three days of `from`.
+fn Dice.hours(edit self, from: Int) -> Calendar {
+  var hours = Calendar { shifts: [] }
+  for _ in 0..@rng.below(16) {
+    opens = @length(36)
+    hours.shifts.push(Shift {
+      weekday: @rng.below(7),
+      opens,
+      closes: min(opens + 30 + @length(24), 1440),
+    })
+  }
+
+  date = time.Date.from_day_number(from / 1440 + @rng.below(6))
+  hours.holidays.push(Holiday { date, name: "Fair" })
+  offset = @one_of([0, -300, 345, 780])
+  hours.eras.push(Era { until: from + @length(3 * 48), offset })
+  hours.eras.push(Era { until: Int.max_value(), offset: offset + @one_of([60, -60]) })
+  hours
+}
+
+fn Dice.length(edit self, most_half_hours: Int) -> Int {
+  30 * @rng.below(most_half_hours + 1) + if @is_one_in(16) { 1 } else { 0 }
+}
+
+fn Dice.is_one_in(edit self, odds: Int) -> Bool { @rng.below(odds) == 0 }
+
+fn Dice.one_of<T: Copy + Owned>(edit self, choices: [T]) -> T { choices[@rng.below(choices.size)] }
+
+fn Dice.some_of<T: Copy + Owned>(edit self, choices: [T], odds: Int) -> List<T> {
+  var chosen = List<T>()
+  for choice in choices {
+    if @is_one_in(odds) { chosen.push(choice) }
+  }
+
+  chosen
+}

@@ -1,0 +1,189 @@
+// A slow model of a promise's clock, which looks at every minute by itself. It has its own idea of
+// the holds, the clause, the office's hours and the verdict, and must never call the page's.
+import ./account { Verdict }
+import ./calendar { Calendar }
+import ./helpers { march }
+import ./ledger { Kind }
+import ./promise { Promise, Target }
+import ./round { Cause, Ending, Miss }
+import ./ticket { Change, Hold, Ticket, Trigger, Urgency }
+
+// `pauses` are in the order of Hold.all.
+pub data Minute { kind: Kind, pauses: List<Hold> = [] }
+
+pub data SlowRound {
+  started_by: Trigger,
+  started_at: Int,
+  target: Target?,
+  ending: Ending? = none,
+  miss: Miss? = none,
+  all: Int = 0,
+  in_hours: Int = 0,
+  is_paused: Bool = false,
+  // How each minute was treated as it passed, and whether the office was open.
+  diary: List<(Minute, Bool)> = [],
+}
+
+pub fn SlowRound.counted(self) -> Int {
+  if @target?.hours == :office { @in_hours } else { @all }
+}
+
+pub fn SlowRound.verdict(self) -> Verdict {
+  if @miss is not none { return :missed }
+  if @target is none { return :no_target }
+  if @ending is some(ending) {
+    return if ending is :stopped(_) { :kept } else { :restarted }
+  }
+
+  if @is_paused { :paused } else { :running }
+}
+
+pub fn SlowRound.minutes(self) -> List<Minute> {
+  @diary.map(((minute, was_open)) => {
+    is_set_aside = minute.kind is :counted | :late and not was_open and @target?.hours == :office
+    if is_set_aside { Minute { kind: :set_aside } } else { minute }
+  })
+}
+
+fn SlowRound.judge(edit self, at: Int, cause: Cause) {
+  if @miss is none and @target is some(target) and @counted() > target.allowance {
+    @miss = Miss { at, target, cause }
+  }
+}
+
+fn SlowRound.spend(edit self, minute: Int, pauses: [Hold], hours: Calendar) {
+  shut = why_shut(hours, minute)
+  var kind = Kind.paused
+  if pauses.is_empty() {
+    kind = match @target?.hours {
+      none => :no_target
+      some(:office) => shut else :counted
+      some(:around_the_clock) => :counted
+    }
+  }
+
+  if kind == :counted {
+    @all += 1
+    if shut is none { @in_hours += 1 }
+    @judge(minute, :ran_out)
+    if @miss is not none { kind = :late }
+  }
+
+  @diary.push((Minute { kind, pauses }, shut is none))
+}
+
+fn why_shut(hours: Calendar, minute: Int) -> Kind? {
+  var wall = minute
+  for era in reverse hours.eras {
+    if minute < era.until { wall = minute + era.offset }
+  }
+
+  if hours.holidays.any(it => it.date.day_number() == wall / 1440) { return :holiday }
+  since_monday = (wall - a_monday).floor_mod(7 * 1440)
+  is_open = hours.shifts.any(it => it.opens <= since_monday - 1440 * it.weekday < it.closes)
+  if is_open { none } else { :closed }
+}
+
+const a_monday = march("02 00:00")
+const rising: List<Urgency> = [:low, :normal, :high, :urgent]
+
+data SlowTicket { urgency: Urgency, holds: List<Hold> = [] }
+
+fn SlowTicket.hear(edit self, change: Change) -> Trigger? {
+  match change {
+    :set_urgency(urgency) => {
+      rise = (try rising.find(urgency)) - (try rising.find(@urgency))
+      @urgency = urgency
+      if rise > 0 { :urgency_raised } else if rise < 0 { :urgency_lowered } else { none }
+    }
+    :did(action) => {
+      match action {
+        :asked_customer => @holds.push(:customer)
+        :customer_wrote => @holds.retain(it => it != :customer)
+        :sent_to_supplier => @holds.push(:supplier)
+        :supplier_answered => @holds.retain(it => it != :supplier)
+        :hold_began => @holds.push(:agreed)
+        :hold_ended => @holds.retain(it => it != :agreed)
+        :solved => @holds = [:solved]
+        :reopened => if @holds.has(:solved) { @holds = [] } else { return none }
+        :auto_replied | :assigned | :agent_replied => {}
+      }
+
+      :did(action)
+    }
+  }
+}
+
+// The tests' plans are in ASCII.
+fn slow_target(terms: Promise, plan: Str, urgency: Urgency) -> Target? {
+  for clause in terms.clauses {
+    if clause.plans.size > 0 and clause.plans.all(it => not it.equals_no_case_ascii(plan)) {
+      continue
+    }
+
+    if clause.urgencies.size > 0 and clause.urgencies.all(it => it != urgency) { continue }
+    return clause.target
+  }
+
+  none
+}
+
+fn react(edit rounds: List<SlowRound>, terms: Promise, trigger: Trigger, at: Int, target: Target?) {
+  fresh = SlowRound { started_by: trigger, started_at: at, target }
+  if rounds.is_empty() {
+    if terms.starts_on.has(trigger) { rounds.push(fresh) }
+    return
+  }
+
+  edit last = rounds[rounds.size - 1]
+  was_running = last.ending is none
+  wakes = not was_running and terms.starts_on.has(trigger)
+  restarts = terms.restarts_on.has(trigger) and (was_running or trigger == :did(:reopened))
+  is_running = if was_running { not terms.stops_on.has(trigger) } else { wakes or restarts }
+  if not is_running {
+    if was_running { last.ending = :stopped(trigger) }
+  } else if restarts or (wakes and not terms.carries_on) {
+    if was_running { last.ending = :restarted(trigger) }
+    rounds.push(fresh)
+  } else {
+    while last.started_at + last.diary.size < at {
+      last.diary.push((Minute { kind: :stopped }, false))
+    }
+
+    last.ending = none
+    if terms.follows_urgency { last.target = target }
+    last.judge(at, :target_changed)
+  }
+}
+
+pub fn slow_replay(
+  history: Ticket,
+  terms: Promise,
+  hours: Calendar,
+  until: Int,
+) -> List<SlowRound> {
+  var rounds = List<SlowRound>(), state = SlowTicket { urgency: history.urgency }
+  var pauses = List<Hold>(), next = 0
+  react(
+    edit rounds,
+    terms,
+    :opened,
+    history.opened_at,
+    slow_target(terms, history.plan, state.urgency),
+  )
+  for minute in history.opened_at..=until {
+    while history.events.get(next) is some(event) and event.at == minute {
+      next += 1
+      trigger = state.hear(event.change) else continue
+      react(edit rounds, terms, trigger, minute, slow_target(terms, history.plan, state.urgency))
+      pauses = Hold.all.filter(it => state.holds.has(it) and terms.pauses_while.has(it))
+    }
+
+    if edit rounds.last() is some(last) and last.ending is none {
+      last.is_paused = not pauses.is_empty()
+      if minute < until { last.spend(minute, pauses, hours) }
+    }
+  }
+
+  rounds
+}
