@@ -3,6 +3,7 @@
 import ./calendar { Calendar, Door }
 import ./minutes { Instant }
 import ./promise { Target }
+import ./reading { Reading }
 import ./ticket { Hold, Trigger }
 
 // Minutes in a row that were all treated alike. The minute `until` isn't one of them.
@@ -75,6 +76,17 @@ pub spec fn Round.follows(self, office: Calendar) -> Bool {
   }
 }
 
+pub spec fn Round.reading(self) -> Reading {
+  Reading {
+    started_at: @started_at,
+    target: @target,
+    ending: @ending,
+    miss: @miss,
+    while_open: @while_open,
+    while_closed: @while_closed,
+  }
+}
+
 pub fn Round.new(started_by: Trigger, at: Instant, target: Target?) -> Round {
   Round { started_by, started_at: at, now: at, target }
 }
@@ -107,7 +119,12 @@ pub fn Round.run(edit self, office: Calendar, until: Int, pauses: [Hold]) {
       == if target.hours == :office { office.open_minutes(old @now, @now) } else { @now - old @now }
   }
 
+  // It makes no difference where the time is cut into steps.
+  spec start = (old self).reading()
+  claim @reading() == start.after(office, old @now, @now, pauses.size > 0)
+
   while @now < until {
+    invariant @reading() == start.after(office, old @now, @now, pauses.size > 0)
     invariant if pauses.size == 0 and @ending is none and @target is some(target) {
       @while_open - old @while_open == office.open_minutes(old @now, @now)
         and (target.hours == :office
@@ -117,12 +134,23 @@ pub fn Round.run(edit self, office: Calendar, until: Int, pauses: [Hold]) {
     spell = office.spell_at(@now)
     next = min(spell.until, until)
     proof calendar.open_minutes_grow(office, old @now, @now, next, spell.door is :open)
+    proof reading.a_leap_is_its_ticks(
+      start,
+      office,
+      old @now,
+      @now,
+      next,
+      spell.door is :open,
+      pauses.size > 0,
+    )
     @pass(next, spell.door, pauses)
   }
 }
 
 fn Round.pass(edit self, until: Int, door: Door, pauses: [Hold]) {
   require until > @now
+
+  claim @reading() == (old self).reading().leap(old @now, until, door is :open, pauses.size > 0)
 
   // Nobody is blamed early: a new miss is at the very moment when the allowance was used up.
   claim if old @miss is none and @miss is some(miss) {
