@@ -45,6 +45,8 @@ pub spec fn Reading.after(
   until: Int,
   is_paused: Bool,
 ) -> Reading {
+  claim if @ending is not none { result == self }
+
   decreases until - from
 
   if until <= from { return self }

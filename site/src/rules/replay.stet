@@ -3,7 +3,8 @@ import ./calendar { Calendar }
 import ./minutes { Instant }
 import ./promise { Promise }
 import ./round { Round }
-import ./ticket { Event, Standing, Ticket, Trigger }
+import ./stopwatch { Stopwatch }
+import ./ticket { Event, Hold, Standing, Ticket, Trigger, in_minute }
 
 pub type Replay {
   pub readonly now: Int,
@@ -15,6 +16,10 @@ pub type Replay {
     every earlier in 0..later { @rounds[earlier].now <= @rounds[later].started_at }
   }
   claim every round in @rounds { round.now <= @now }
+  // Only the latest round can be running, and it's never left behind.
+  claim every i, round in @rounds {
+    if round.ending is none { i == @rounds.size - 1 and round.now == @now }
+  }
 
 // What stays the same all through a replay.
 type Terms { promise: read Promise, plan: Str, office: read Calendar }
@@ -22,6 +27,11 @@ type Terms { promise: read Promise, plan: Str, office: read Calendar }
 // Takes in the events up to and including the minute `until`.
 pub fn replay(ticket: Ticket, promise: Promise, office: Calendar, until: Int) -> Replay {
   claim result.follows(office)
+
+  // The counts and the misses are those that come of going one minute at a time.
+  claim if ticket.is_in_order() {
+    result.watch() == stopwatch.at(ticket, promise, office, until)
+  }
 
   // Nobody is charged with more office hours than the office was open for.
   claim every round in result.rounds {
@@ -33,12 +43,20 @@ pub fn replay(ticket: Ticket, promise: Promise, office: Calendar, until: Int) ->
   terms = Terms { promise, plan: ticket.plan, office }
   var clock = Replay { now: ticket.opened_at, standing: Standing { urgency: ticket.urgency } }
   clock.react(terms, :opened, ticket.opened_at)
-  clock.play(terms, ticket.events, until)
+  clock.play(terms, ticket, until)
   clock
 }
 
 pub spec fn Replay.follows(self, office: Calendar) -> Bool {
   every round in @rounds { round.follows(office) }
+}
+
+pub spec fn Replay.watch(self) -> Stopwatch {
+  Stopwatch {
+    urgency: @standing.urgency,
+    holds: @standing.holds,
+    readings: @rounds.map(round => round.reading()),
+  }
 }
 
 spec fn Replay.keeps_misses_of(self, earlier: Replay) -> Bool {
@@ -47,22 +65,53 @@ spec fn Replay.keeps_misses_of(self, earlier: Replay) -> Bool {
   }
 }
 
-fn Replay.play(edit self, terms: Terms, events: [Event], until: Int) {
+fn Replay.play(edit self, terms: Terms, history: Ticket, until: Int) {
   // Whatever happens later, each miss keeps its time and its target.
   claim @keeps_misses_of(old self)
   claim if (old self).follows(terms.office) { @follows(terms.office) }
 
-  for event in events {
+  claim if history.is_in_order() and (old self).has_heard(terms, history, 0) {
+    @watch() == stopwatch.at(history, terms.promise, terms.office, until)
+  }
+
+  spec is_sound = history.is_in_order() and @has_heard(terms, history, 0)
+  spec var heard = 0
+  for i, event in history.events {
+    invariant heard == i
+    invariant if is_sound { @has_heard(terms, history, i) }
+
     if event.at > until { break }
+    proof if is_sound {
+      stopwatch.reaches_next_event(@watch(), history, terms.promise, terms.office, @now, i)
+    }
+
     @run(terms, event.at)
-    if @standing.apply(event.change) is some(trigger) { @react(terms, trigger, event.at) }
+    @hear(terms, event)
+    spec heard += 1
+  }
+
+  proof if is_sound and @now <= until {
+    stopwatch.reaches_end(@watch(), history, terms.promise, terms.office, @now, heard, until)
   }
 
   @run(terms, until)
 }
 
+spec fn Replay.has_heard(self, terms: Terms, history: Ticket, count: Int) -> Bool {
+  terms.plan == history.plan
+    and @watch().has_heard(history, terms.promise, terms.office, @now, count)
+}
+
+fn Replay.hear(edit self, terms: Terms, event: Event) {
+  require event.at == @now
+  claim @watch() == (old self).watch().hear(terms.promise, terms.plan, event)
+
+  if @standing.apply(event.change) is some(trigger) { @react(terms, trigger, event.at) }
+}
+
 fn Replay.run(edit self, terms: Terms, until: Int) {
   require until >= @now
+  claim @watch() == (old self).watch().after(terms.promise, terms.office, old @now, until)
 
   pauses = terms.promise.pauses_among(@standing.holds)
   if edit @rounds.last() is some(round) and round.is_running() {
@@ -76,6 +125,7 @@ fn Replay.run(edit self, terms: Terms, until: Int) {
 // start.
 fn Replay.react(edit self, terms: Terms, trigger: Trigger, at: Instant) {
   require at == @now
+  claim @watch() == (old self).watch().react(terms.promise, terms.plan, trigger, at)
 
   promise = terms.promise
   target = promise.target_for(terms.plan, @standing.urgency)

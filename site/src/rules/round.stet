@@ -186,6 +186,7 @@ fn Round.pass(edit self, until: Int, door: Door, pauses: [Hold]) {
 
 // A target that has already been overrun is missed now, and not at some time before it applied.
 pub fn Round.retarget(edit self, target: Target?) {
+  claim @reading() == Reading { ..(old self).reading(), target }.judged(@now, :target_changed)
   claim if old @miss is not none { @miss == old @miss }
   claim if old @miss is none and @miss is some(miss) {
     miss.at == @now and target == miss.target and @counted() > miss.target.allowance
@@ -205,6 +206,9 @@ pub fn Round.end(edit self, ending: Ending) { @ending = ending }
 
 // Starts a stopped round again. The time in between becomes stretches that don't count.
 pub fn Round.carry_on(edit self, office: Calendar, at: Int) {
+  proved require @ending is not none
+  claim @reading() == Reading { ..(old self).reading(), ending: none }
+
   @run(office, at, [])
   @ending = none
 }

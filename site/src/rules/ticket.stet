@@ -145,6 +145,18 @@ pub data Ticket {
   events: List<Event> = [],
 }
 
+pub spec fn Ticket.is_in_order(self) -> Bool {
+  every later, event in @events {
+    @opened_at <= event.at and every earlier in 0..later { @events[earlier].at <= event.at }
+  }
+}
+
+pub spec fn Ticket.events_at(self, minute: Int) -> [Event] { in_minute(@events, minute) }
+
+pub spec fn in_minute(events: [Event], minute: Int) -> [Event] {
+  events.filter(event => event.at == minute)
+}
+
 pub table TimeProblem | message: Str {
   before_opening      | "An event can't come before its ticket was opened."
   too_late            | "An event has to be within a year of its ticket's opening."

@@ -1,0 +1,81 @@
+// Why a replay may jump from one event to the next, where the stopwatch visits every minute.
+part of stopwatch
+
+proof fn quiet_minutes(history: Ticket, terms: Promise, office: Calendar, from: Int, until: Int) {
+  require history.opened_at <= from < until
+  require every event in history.events { event.at <= from or until <= event.at }
+  claim as_begins(history, terms, office, until)
+    == at(history, terms, office, from).after(terms, office, from, until)
+
+  decreases until - from
+
+  if from < until - 1 {
+    quiet_minutes(history, terms, office, from, until - 1)
+    prove history.events_at(until - 1).size == 0
+  }
+}
+
+proof fn waits(
+  watch: Stopwatch,
+  history: Ticket,
+  terms: Promise,
+  office: Calendar,
+  now: Int,
+  count: Int,
+  until: Int,
+) {
+  require watch.has_heard(history, terms, office, now, count), now <= until
+  require every i in count..history.events.size { until <= history.events[i].at }
+  claim watch.after(terms, office, now, until).has_heard(history, terms, office, until, count)
+
+  if now < until {
+    quiet_minutes(history, terms, office, now, until)
+    none_to_come(history.events, count, now)
+    prove ticket.in_minute(history.events[..count], until).size == 0
+  }
+}
+
+proof fn none_to_come(events: [Event], count: Int, minute: Int) {
+  require 0 <= count <= events.size
+  require every i in count..events.size { minute < events[i].at }
+  claim ticket.in_minute(events, minute) == ticket.in_minute(events[..count], minute)
+}
+
+pub proof fn reaches_next_event(
+  watch: Stopwatch,
+  history: Ticket,
+  terms: Promise,
+  office: Calendar,
+  now: Int,
+  count: Int,
+) {
+  require history.is_in_order(),
+    watch.has_heard(history, terms, office, now, count),
+    count < history.events.size
+
+  spec event = history.events[count]
+  claim watch.after(terms, office, now, event.at)
+    .hear(terms, history.plan, event)
+    .has_heard(history, terms, office, event.at, count + 1)
+
+  waits(watch, history, terms, office, now, count, event.at)
+  prove ticket.in_minute(history.events[..count + 1], event.at)
+    == ticket.in_minute(history.events[..count], event.at) + [event]
+}
+
+pub proof fn reaches_end(
+  watch: Stopwatch,
+  history: Ticket,
+  terms: Promise,
+  office: Calendar,
+  now: Int,
+  count: Int,
+  until: Int,
+) {
+  require history.is_in_order(), watch.has_heard(history, terms, office, now, count), now <= until
+  require count == history.events.size or until < history.events[count].at
+  claim watch.after(terms, office, now, until) == at(history, terms, office, until)
+
+  waits(watch, history, terms, office, now, count, until)
+  none_to_come(history.events, count, until)
+}
