@@ -6,6 +6,7 @@ import ./office { WallClock }
 import ./promise { Promise }
 import ./replay { replay }
 import ./round { Round }
+import ./stopwatch { Stopwatch }
 import ./ticket { Hold, Ticket }
 
 pub table Verdict | label: Str {
@@ -37,9 +38,21 @@ pub fn account_of(ticket: Ticket, promise: Promise, hours: Calendar, until: Int)
     tally.number == i + 1 and tally.round == replayed.rounds[i]
   }
 
+  claim if ticket.is_in_order() {
+    result.shows(stopwatch.at(ticket, promise, hours, until), promise)
+  }
+
   clock = replay(ticket, promise, hours, until)
   var tallies = List<Tally>()
   for i, round in clock.rounds {
+    invariant tallies.size == i
+    invariant every done, tally in tallies {
+      tally.number == done + 1
+        and tally.round == clock.rounds[done]
+        and (tally.pauses.size > 0)
+          == (tally.round.ending is none and clock.watch().is_paused(promise))
+    }
+
     tallies.push(Tally {
       number: i + 1,
       round,
@@ -50,6 +63,14 @@ pub fn account_of(ticket: Ticket, promise: Promise, hours: Calendar, until: Int)
   }
 
   Account { promise_id: promise.id, name: promise.name, tallies }
+}
+
+// The account has the stopwatch's rounds, and is paused just when that is.
+pub spec fn Account.shows(self, watch: Stopwatch, terms: Promise) -> Bool {
+  @tallies.size == watch.readings.size and every i, tally in @tallies {
+    tally.round.reading() == watch.readings[i]
+      and (tally.pauses.size > 0) == (tally.round.ending is none and watch.is_paused(terms))
+  }
 }
 
 pub fn Tally.verdict(self) -> Verdict {

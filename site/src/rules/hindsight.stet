@@ -1,0 +1,94 @@
+// The page replays a ticket afresh for each place of the playhead, each "As of" time and each edit.
+// These claims compare two such replays, and say that the later one has the earlier one's misses.
+import ./account { Account, account_of }
+import ./calendar { Calendar }
+import ./promise { Promise }
+import ./round { Miss }
+import ./stopwatch { Stopwatch }
+import ./ticket { Event, Ticket }
+
+part proofs/hindsight
+
+// The round at this position is missed at the same time, of the same target and for the same
+// cause, and the verdict says so.
+pub spec fn shows_miss(found: Account, position: Int, miss: Miss) -> Bool {
+  0 <= position < found.tallies.size
+    and found.tallies[position].round.miss == miss
+    and found.verdict() == :missed
+}
+
+pub spec fn keeps_misses(earlier: Account, later: Account) -> Bool {
+  every i, tally in earlier.tallies {
+    if tally.round.miss is some(miss) { shows_miss(later, i, miss) }
+  }
+}
+
+// The two tickets open alike, and have the same events before `minute`.
+pub spec fn agree_before(first: Ticket, second: Ticket, minute: Int) -> Bool {
+  (first.opened_at, first.plan, first.urgency) == (second.opened_at, second.plan, second.urgency)
+    and every earlier in first.opened_at..minute {
+      first.events_at(earlier) == second.events_at(earlier)
+    }
+}
+
+pub proof fn time_erases_no_miss(
+  history: Ticket,
+  terms: Promise,
+  office: Calendar,
+  until: Int,
+  later: Int,
+) {
+  require history.is_in_order(), history.opened_at <= until <= later
+  claim if account_of(history, terms, office, until) returns before
+      and account_of(history, terms, office, later) returns after {
+    keeps_misses(before, after)
+  }
+
+  what_comes_next_erases_no_miss(history, history, terms, office, until, later, [])
+}
+
+// `longer` has all that the first replay took in, and then anything at all, even in the same
+// minute.
+pub proof fn what_comes_next_erases_no_miss(
+  history: Ticket,
+  longer: Ticket,
+  terms: Promise,
+  office: Calendar,
+  until: Int,
+  later: Int,
+  added: [Event],
+) {
+  require history.is_in_order(), longer.is_in_order(), history.opened_at <= until <= later
+  require agree_before(history, longer, until)
+  require longer.events_at(until) == history.events_at(until) + added
+  claim if account_of(history, terms, office, until) returns before
+      and account_of(longer, terms, office, later) returns after {
+    keeps_misses(before, after)
+  }
+
+  misses_stay(history, longer, terms, office, until, later, added)
+}
+
+// Events after a miss can be added, moved or removed, even those that the first replay took in.
+pub proof fn no_edit_after_a_miss_erases_it(
+  history: Ticket,
+  edited: Ticket,
+  terms: Promise,
+  office: Calendar,
+  until: Int,
+  other_until: Int,
+  position: Int,
+  miss: Miss,
+) {
+  require history.is_in_order(), edited.is_in_order(), history.opened_at <= until
+  require agree_before(history, edited, miss.at + 1), miss.at < other_until
+  claim if account_of(history, terms, office, until) returns before
+      and account_of(edited, terms, office, other_until) returns after
+      and shows_miss(before, position, miss) {
+    shows_miss(after, position, miss)
+  }
+
+  if has_miss(stopwatch.at(history, terms, office, until), position, miss) {
+    a_miss_is_settled(history, edited, terms, office, until, other_until, position, miss)
+  }
+}
