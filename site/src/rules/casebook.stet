@@ -11,13 +11,22 @@ pub Casebook is Json
 // Why a change wasn't made, in words for the person who asked for it.
 pub data Refusal { message: Text }
 
+// The claims about replays are for histories that are in order, so every change has to keep this.
+pub spec fn are_in_order(tickets: [Ticket]) -> Bool {
+  every it in tickets { it.is_in_order() }
+}
+
 // Reads a saved casebook, which may have been edited by hand.
 pub fn read_json(text: Str) -> Casebook? {
+  claim if result is some(found) { are_in_order(found.tickets) }
+
   book = try json.try_decode<Casebook>(text)
   if book.is_sound() { book } else { none }
 }
 
 fn Casebook.is_sound(self) -> Bool {
+  claim if result { are_in_order(@tickets) }
+
   are_distinct(@tickets.map(it => it.reference))
     and are_distinct(@promises.map(it => it.id))
     and are_distinct(@office.holidays.map(it => it.date))
@@ -69,21 +78,25 @@ fn Casebook.position_of(self, reference: Str) -> Size {
     else fail Refusal { message: "That ticket has been removed." }
 }
 
-// Adds a ticket, or gives these details to the one that it's `replacing`, which keeps its events.
+// Adds a ticket with no events, or gives these details to the one that it's `replacing`, which
+// keeps its own.
 pub fn Casebook.save_ticket(edit self, details: Ticket, replacing: Text?) {
+  claim if are_in_order(old @tickets) { are_in_order(@tickets) }
   claim if fails { identical(self, old self) }
 
   if replacing != details.reference and @tickets.any(it => it.reference == details.reference) {
     fail Refusal { message: "There's already a ticket {details.reference}." }
   }
 
-  reference = replacing else return @tickets.push(details)
+  reference = replacing else return @tickets.push(Ticket { ..details, events: [] })
   position = @position_of(reference)
   @replace_ticket(position, Ticket { ..details, events: @tickets[position].events })
 }
 
 // Each takes the place of any ticket with its reference.
 pub fn Casebook.merge_tickets(edit self, incoming: [Ticket]) {
+  claim if are_in_order(old @tickets) and are_in_order(incoming) { are_in_order(@tickets) }
+
   var merged = Map<Text, Ticket>()
   for it in @tickets + incoming { merged[it.reference] = it }
   @tickets = merged.values()
@@ -91,6 +104,8 @@ pub fn Casebook.merge_tickets(edit self, incoming: [Ticket]) {
 
 // The present moves to the last of their events, since nothing is known of what came after.
 pub fn Casebook.replace_tickets(edit self, incoming: [Ticket]) {
+  claim @tickets == incoming
+
   @tickets = incoming
   @as_of = @last_event_at() else @as_of
 }
@@ -100,6 +115,7 @@ pub data Listed { position: Size, event: Event }
 
 // A new event goes after any others of the same minute.
 pub fn Casebook.save_event(edit self, reference: Str, event: Event, replacing: Listed?) {
+  claim if are_in_order(old @tickets) { are_in_order(@tickets) }
   claim if fails { identical(self, old self) }
 
   position = @position_of(reference)
@@ -116,6 +132,8 @@ pub fn Casebook.save_event(edit self, reference: Str, event: Event, replacing: L
 }
 
 pub fn Casebook.remove_event(edit self, reference: Str, listed: Listed) {
+  claim if are_in_order(old @tickets) { are_in_order(@tickets) }
+
   edit found = @tickets.first_where(it => it.reference == reference) else return
   if found.events.get(listed.position) == listed.event { found.events.remove(listed.position) }
 }

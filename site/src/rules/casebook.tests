@@ -31,6 +31,12 @@ test "a change that would spoil a history is refused" {
   expect book.save_ticket(opened_later, "1") fails Refusal { .. }
 }
 
+test "a new ticket can't bring in events that haven't been checked" {
+  var book = book_of_one()
+  book.save_ticket(Ticket { ..ticket_with([("02 08:59", :did(:solved))]), reference: "2" }, none)
+  expect book.tickets[1] == Ticket { ..ticket_with([]), reference: "2" }
+}
+
 test "a renamed ticket keeps its events" {
   var book = book_of_one()
   book.save_ticket(Ticket { ..ticket_with([]), reference: "2" }, "1")

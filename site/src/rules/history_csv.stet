@@ -14,6 +14,8 @@ pub const event_names: List<Text> =
 // The rows may be in any order. One bad row refuses the whole file, since a history with an event
 // left out could give the wrong verdict.
 pub fn parse(text: Str, wall: WallClock) -> List<Ticket> {
+  claim if succeeds { casebook.are_in_order(result) }
+
   tickets = parse_rows(text, wall) catch csv.ParseError(problem) {
     fail Refusal { message: "That isn't well-formed CSV: {problem}." }
   }
@@ -23,6 +25,8 @@ pub fn parse(text: Str, wall: WallClock) -> List<Ticket> {
 }
 
 fn parse_rows(text: Str, wall: WallClock) -> List<Ticket> {
+  claim if succeeds { casebook.are_in_order(result) }
+
   var rows = csv.named_reader(text, csv.guess_separator(text))
   rows.rename_columns(name => name.trim().lower_ascii())
   if not columns[..3].all(name => rows.names.has(name)) {
@@ -31,6 +35,8 @@ fn parse_rows(text: Str, wall: WallClock) -> List<Ticket> {
 
   var tickets = Map<Text, Ticket>(), events = Map<Text, List<Event>>()
   while rows.next() {
+    invariant every _, it in tickets { it.is_in_order() }
+
     if rows.row.all(it => it.is_blank()) { continue }
     reference = required(rows, "ticket")
     if event_name(rows) != "opened" {
@@ -44,6 +50,8 @@ fn parse_rows(text: Str, wall: WallClock) -> List<Ticket> {
   }
 
   for reference, history in events {
+    invariant every _, it in tickets { it.is_in_order() }
+
     edit found = tickets.get(reference)
       else fail Refusal { message: "Ticket {reference} has no “opened” row." }
     found.events = history.sorted_by(event => event.at)
