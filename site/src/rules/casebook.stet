@@ -5,6 +5,8 @@ import ./office { Office }
 import ./promise { Clause, Promise }
 import ./ticket { Event, Ticket }
 
+part proofs/casebook
+
 pub data Casebook { office: Office, promises: List<Promise>, tickets: List<Ticket>, as_of: Instant }
 pub Casebook is Json
 
@@ -41,7 +43,16 @@ fn are_distinct<T: Key + Copy + Owned>(keys: [T]) -> Bool { Set.of(keys).size ==
 pub fn Casebook.last_event_at(self) -> Instant? { @tickets.map(it => it.last_event_at()).max() }
 
 // The time at which open tickets are judged, which is never before something that has happened.
-pub fn Casebook.present(self) -> Instant { max(@as_of, @last_event_at() else @as_of) }
+pub fn Casebook.present(self) -> Instant {
+  claim result >= @as_of
+  claim every it in @tickets {
+    if it.is_in_order() {
+      it.opened_at <= result and every event in it.events { event.at <= result }
+    }
+  }
+
+  max(@as_of, @last_event_at() else @as_of)
+}
 
 // Every plan that a clause or a ticket names.
 pub fn Casebook.plans(self) -> List<Text> {
@@ -118,6 +129,27 @@ pub fn Casebook.save_event(edit self, reference: Str, event: Event, replacing: L
   claim if are_in_order(old @tickets) { are_in_order(@tickets) }
   claim if fails { identical(self, old self) }
 
+  // Nothing changes but the events of that ticket, in the minutes that this one leaves and enters.
+  claim @differs_only_in_events(old self, reference)
+  claim every i, before in old @tickets {
+    every minute: Int {
+      if before.is_in_order() and minute != event.at and minute != replacing?.event.at {
+        @tickets[i].events_at(minute) == before.events_at(minute)
+      }
+    }
+  }
+
+  // A new event is accepted if its time is possible.
+  claim if replacing is none
+      and (old @tickets).find_where(it => it.reference == reference) is some(i) {
+    before = (old @tickets)[i]
+    if fails {
+      before.time_problem() is not none or not 0 <= event.at - before.opened_at <= minutes.year
+    } else if before.is_in_order() {
+      @tickets[i].events_at(event.at) == before.events_at(event.at) + [event]
+    }
+  }
+
   position = @position_of(reference)
   var changed = @tickets[position]
   match replacing {
@@ -127,15 +159,53 @@ pub fn Casebook.save_event(edit self, reference: Str, event: Event, replacing: L
     some(_) => fail Refusal { message: "This history has been changed in another tab." }
   }
 
-  changed.events.sort_by(it => it.at)
+  put_in_order(edit changed.events, proof_only(replacing?.position else (changed.events.size - 1)))
   @replace_ticket(position, changed)
+}
+
+// Sorts events that are in order but for the one at `moved`.
+fn put_in_order(edit events: List<Event>, moved: ProofOnly<Int>) {
+  proved require 0 <= moved < events.size
+  spec event = (old events)[moved]
+  spec others = (old events)[..moved] + (old events)[moved + 1..]
+  spec is_nearly_sorted = every j in 0..others.size {
+    every i in 0..j { others[i].at <= others[j].at }
+  }
+
+  claim every minute: Int {
+    if is_nearly_sorted and (minute != event.at or moved == others.size) {
+      ticket.in_minute(events, minute) == ticket.in_minute(others + [event], minute)
+    }
+  } by {
+    sort_keeps_minutes(events, others, moved, event, minute)
+  }
+
+  events.sort_by(it => it.at)
+  prove old events == with_event(others, moved, event)
+  prove keeps_ties(events, old events, is_earlier)
 }
 
 pub fn Casebook.remove_event(edit self, reference: Str, listed: Listed) {
   claim if are_in_order(old @tickets) { are_in_order(@tickets) }
 
+  claim @differs_only_in_events(old self, reference)
+  claim every i, before in old @tickets {
+    every minute: Int {
+      minute == listed.event.at or @tickets[i].events_at(minute) == before.events_at(minute)
+    }
+  }
+
   edit found = @tickets.first_where(it => it.reference == reference) else return
   if found.events.get(listed.position) == listed.event { found.events.remove(listed.position) }
+}
+
+pub spec fn Casebook.differs_only_in_events(self, other: Casebook, reference: Str) -> Bool {
+  identical(self, Casebook { ..other, tickets: @tickets })
+    and @tickets.size == other.tickets.size
+    and every i, it in other.tickets {
+      @tickets[i]
+        == if it.reference == reference { Ticket { ..it, events: @tickets[i].events } } else { it }
+    }
 }
 
 fn Casebook.replace_ticket(edit self, position: Size, take changed: Ticket) {
