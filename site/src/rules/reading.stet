@@ -45,6 +45,7 @@ pub spec fn Reading.after(
   until: Int,
   is_paused: Bool,
 ) -> Reading {
+  claim result.ending == @ending
   claim if @ending is not none { result == self }
 
   decreases until - from

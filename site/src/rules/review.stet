@@ -4,24 +4,59 @@ import ./calendar { Calendar }
 import ./casebook { Casebook }
 import ./minutes
 import ./promise { Promise }
+import ./stopwatch
 import ./ticket { Ticket }
 
 // `until` is where the replay ends: at the last event, or at the present if a clock is still going.
 pub data Review { ticket: Ticket, until: Int, accounts: List<Account> }
 
 pub fn review_all(book: Casebook, hours: Calendar) -> List<Review> {
+  claim result.size == book.tickets.size
+  claim every i, it in book.tickets {
+    if it.is_in_order() { result[i].judges(it, book.promises, hours, book.present()) }
+  }
+
   present = book.present()
   book.tickets.map(it => review_of(it, book.promises, hours, present))
 }
 
 pub fn review_of(ticket: Ticket, promises: [Promise], hours: Calendar, present: Int) -> Review {
+  claim if ticket.is_in_order() { result.judges(ticket, promises, hours, present) }
+
+  // The playhead ends at `until`, so the cards there agree with the list of tickets.
+  claim if ticket.is_in_order() { result.judges(ticket, promises, hours, result.until) }
+
   limit = present.clamp(ticket.opened_at, ticket.opened_at + minutes.year)
   accounts = promises.map(it => account_of(ticket, it, hours, limit))
   is_going = accounts.any(it => it.tallies.any(tally => tally.round.is_running()))
+  proof if ticket.is_in_order() and not is_going and ticket.last_event_at() < limit {
+    prove every it in promises {
+      stopwatch.at(ticket, it, hours, ticket.last_event_at())
+        == stopwatch.at(ticket, it, hours, limit)
+    } by {
+      stopwatch.stays_stopped(ticket, it, hours, ticket.last_event_at(), limit)
+    }
+  }
+
   Review {
     ticket,
     until: if is_going { limit } else { min(limit, ticket.last_event_at()) },
     accounts,
+  }
+}
+
+// There's an account of each promise, as it stands at `present` or at the end of the ticket's year.
+pub spec fn Review.judges(
+  self,
+  history: Ticket,
+  promises: [Promise],
+  hours: Calendar,
+  present: Int,
+) -> Bool {
+  limit = max(history.opened_at, min(present, history.opened_at + minutes.year))
+  @ticket == history and @accounts.size == promises.size and every i, it in promises {
+    @accounts[i].promise_id == it.id
+      and @accounts[i].shows(stopwatch.at(history, it, hours, limit), it)
   }
 }
 
@@ -33,6 +68,9 @@ pub fn Review.horizon(self) -> Int {
 
 // The verdict that most needs attention. Verdict's cases are listed in that order.
 pub fn Review.verdict(self) -> Verdict {
+  // No other promise hides one that was missed.
+  claim (result == :missed) == any it in @accounts { it.verdict() == :missed }
+
   Verdict.all.first_where(verdict => @accounts.any(it => it.verdict() == verdict)) else :not_started
 }
 
@@ -40,6 +78,9 @@ pub fn Review.verdict(self) -> Verdict {
 pub data Score { key promise_id: Int, name: Text, kept: Int, missed: Int, open: Int }
 
 pub fn score_of(promise: Promise, reviews: [Review]) -> Score {
+  claim result.missed == reviews.count(it => it.verdict_on(promise.id) == :missed)
+  claim result.kept == reviews.count(it => it.verdict_on(promise.id) == :kept)
+
   verdicts = reviews.filter_map(it => it.verdict_on(promise.id))
   Score {
     promise_id: promise.id,
@@ -52,10 +93,19 @@ pub fn score_of(promise: Promise, reviews: [Review]) -> Score {
 
 // This is rounded down, so that 100% means that none was missed.
 pub fn Score.percent_kept(self) -> Int? {
+  claim if @kept >= 0 and @missed > 0 { result is some(percent) and percent < 100 }
+
   if @kept + @missed == 0 { none } else { 100 * @kept / (@kept + @missed) }
 }
 
 fn Review.verdict_on(self, promise_id: Int) -> Verdict? {
+  claim every i, it in @accounts {
+    if it.promise_id == promise_id
+        and every above in @accounts[..i] { above.promise_id != promise_id } {
+      result == it.verdict()
+    }
+  }
+
   @accounts.first_where(it => it.promise_id == promise_id)?.verdict()
 }
 

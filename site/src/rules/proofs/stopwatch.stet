@@ -79,3 +79,20 @@ pub proof fn reaches_end(
   waits(watch, history, terms, office, now, count, until)
   none_to_come(history.events, count, until)
 }
+
+pub proof fn stays_stopped(
+  history: Ticket,
+  terms: Promise,
+  office: Calendar,
+  from: Int,
+  until: Int,
+) {
+  require history.opened_at <= from < until
+  require every event in history.events { event.at <= from }
+  claim if every it in at(history, terms, office, until).readings { it.ending is not none } {
+    at(history, terms, office, from) == at(history, terms, office, until)
+  }
+
+  quiet_minutes(history, terms, office, from, until)
+  prove history.events_at(until).size == 0
+}
