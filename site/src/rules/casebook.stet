@@ -128,6 +128,9 @@ pub data Listed { position: Size, event: Event }
 pub fn Casebook.save_event(edit self, reference: Str, event: Event, replacing: Listed?) {
   claim if are_in_order(old @tickets) { are_in_order(@tickets) }
   claim if fails { identical(self, old self) }
+  claim if succeeds {
+    any it in @tickets { it.reference == reference and it.events.has(event) }
+  }
 
   // Nothing changes but the events of that ticket, in the minutes that this one leaves and enters.
   claim @differs_only_in_events(old self, reference)

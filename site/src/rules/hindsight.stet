@@ -2,7 +2,9 @@
 // These claims compare two such replays, and say that the later one has the earlier one's misses.
 import ./account { Account, account_of }
 import ./calendar { Calendar }
+import ./casebook { Casebook, Listed }
 import ./promise { Promise }
+import ./review { review_all }
 import ./round { Miss }
 import ./stopwatch { Stopwatch }
 import ./ticket { Event, Ticket }
@@ -90,5 +92,50 @@ pub proof fn no_edit_after_a_miss_erases_it(
 
   if has_miss(stopwatch.at(history, terms, office, until), position, miss) {
     a_miss_is_settled(history, edited, terms, office, until, other_until, position, miss)
+  }
+}
+
+fn after_saving(take book: Casebook, reference: Str, event: Event, replacing: Listed?) -> Casebook {
+  book.save_event(reference, event, replacing)
+  book
+}
+
+// The same from end to end: from the event that's saved, which may move the present, to the verdict
+// of any promise on any ticket.
+pub proof fn saving_a_later_event_erases_no_miss(
+  book: Casebook,
+  office: Calendar,
+  reference: Str,
+  event: Event,
+  replacing: Listed?,
+  row: Size,
+  column: Size,
+  position: Int,
+  miss: Miss,
+) {
+  require casebook.are_in_order(book.tickets), row < book.tickets.size, column < book.promises.size
+  require miss.at < event.at, miss.at < (replacing?.event.at else event.at)
+  claim if after_saving(book, reference, event, replacing) returns saved
+      and review_all(book, office) returns before
+      and review_all(saved, office) returns after
+      and shows_miss(before[row].accounts[column], position, miss) {
+    shows_miss(after[row].accounts[column], position, miss)
+  }
+
+  if after_saving(book, reference, event, replacing) returns saved {
+    (history, edited, terms) = (book.tickets[row], saved.tickets[row], book.promises[column])
+    until = review.judged_at(history, book.present())
+    if has_miss(stopwatch.at(history, terms, office, until), position, miss) {
+      a_miss_is_settled(
+        history,
+        edited,
+        terms,
+        office,
+        until,
+        review.judged_at(edited, saved.present()),
+        position,
+        miss,
+      )
+    }
   }
 }

@@ -1,5 +1,7 @@
 // The claims are about replays that return. These tests see that they do.
 import ./disputes
+import ./helpers { utc }
+import ./sample
 import ./ticket { Change }
 
 test "a miss shows from the next minute on, whatever follows it" (
@@ -16,4 +18,11 @@ test "a miss shows from the next minute on, whatever follows it" (
     found = account_of(edited, drawn.terms, drawn.hours, miss.at + 1 + wait)
     expect found.tallies[i].round.miss == miss and found.verdict() == :missed
   }
+}
+
+test "a pause that's saved just after a deadline leaves the miss, and one in time prevents it" {
+  (time, verdict) = each(("08:21", "Missed"), ("08:20", "Kept"))
+  pause = Event { at: utc("2026-03-31 {time}"), change: :did(:hold_began) }
+  saved = after_saving(sample.easter(), "1038", pause, none)
+  expect review_all(saved, saved.office.calendar())[2].accounts[2].verdict().label == verdict
 }

@@ -45,7 +45,12 @@ pub fn review_of(ticket: Ticket, promises: [Promise], hours: Calendar, present: 
   }
 }
 
-// There's an account of each promise, as it stands at `present` or at the end of the ticket's year.
+// A ticket is judged at the present, or at the end of its year if that's sooner.
+pub spec fn judged_at(history: Ticket, present: Int) -> Int {
+  max(history.opened_at, min(present, history.opened_at + minutes.year))
+}
+
+// There's an account of each promise, as it stands then.
 pub spec fn Review.judges(
   self,
   history: Ticket,
@@ -53,7 +58,7 @@ pub spec fn Review.judges(
   hours: Calendar,
   present: Int,
 ) -> Bool {
-  limit = max(history.opened_at, min(present, history.opened_at + minutes.year))
+  limit = judged_at(history, present)
   @ticket == history and @accounts.size == promises.size and every i, it in promises {
     @accounts[i].promise_id == it.id
       and @accounts[i].shows(stopwatch.at(history, it, hours, limit), it)

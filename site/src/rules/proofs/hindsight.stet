@@ -162,7 +162,7 @@ proof fn a_miss_is_settled(
   position: Int,
   miss: Miss,
 ) {
-  require history.opened_at <= until, miss.at < other_until
+  require history.opened_at <= until, miss.at < other_until or until <= other_until
   require agree_before(history, edited, miss.at + 1)
   require has_miss(stopwatch.at(history, terms, office, until), position, miss)
   claim has_miss(stopwatch.at(edited, terms, office, other_until), position, miss)
