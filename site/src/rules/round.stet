@@ -42,6 +42,10 @@ pub type Round {
     every earlier in 0..later { @stretches[earlier].until <= @stretches[later].from }
   }
   claim @stretches.sum(stretch => stretch.until - stretch.from) == @now - @started_at
+  claim every i, stretch in @stretches {
+    stretch.from == if i == 0 { @started_at } else { @stretches[i - 1].until }
+  }
+  claim @now == (@stretches.last()?.until else @started_at)
   // The count is the length of the stretches that should count, each taken once.
   claim every stretch in @stretches { stretch.is_counted == should_count(stretch) }
   claim @while_open == @stretches.sum(stretch => counted_length(stretch, true))
@@ -216,12 +220,38 @@ pub fn Round.carry_on(edit self, office: Calendar, at: Int) {
 // The last moment at which a stop is on time, supposing that the clock runs on with no pause. It's
 // none if there's no target, or the office won't be open for long enough within a year.
 pub fn Round.deadline(self, office: Calendar) -> Int? {
+  claim if @miss is some(miss) {
+    result == miss.at
+  } else if @target is some(target) {
+    allowed = target.allowance - @counted()
+    match result {
+      some(due) if target.hours == :office =>
+        @now <= due and office.is_open(due) and office.open_minutes(@now, due) == allowed
+      some(due) => due == @now + allowed
+      none => target.hours == :office and office.open_minutes(@now, @now + minutes.year) <= allowed
+    }
+  } else {
+    result is none
+  }
+
   if @miss is some(miss) { return miss.at }
   target = try @target
   var at = @now, left = target.allowance - @counted()
   if target.hours == :around_the_clock { return at + left }
   while at < @now + minutes.year {
+    invariant @now <= at and 0 <= left
+    invariant office.open_minutes(@now, at) + left == target.allowance - @counted()
+    invariant office.open_minutes(@now, min(at, @now + minutes.year))
+      <= office.open_minutes(@now, at)
+
     spell = office.spell_at(at)
+    prove every end in at..=spell.until {
+      office.open_minutes(@now, end)
+        == office.open_minutes(@now, at) + if spell.door is :open { end - at } else { 0 }
+    } by {
+      calendar.open_minutes_grow(office, @now, at, end, spell.door is :open)
+    }
+
     if spell.door is :open {
       if at + left < spell.until { return at + left }
       left -= spell.until - at
