@@ -42,10 +42,15 @@ pub fn account_of(ticket: Ticket, promise: Promise, hours: Calendar, until: Int)
     result.shows(stopwatch.at(ticket, promise, hours, until), promise)
   }
 
+  // The ledger, from which the strip is drawn, has each minute once and counts no closed one toward
+  // an office-hours target.
+  claim every tally in result.tallies { tally.is_faithful(hours) }
+
   clock = replay(ticket, promise, hours, until)
   var tallies = List<Tally>()
   for i, round in clock.rounds {
     invariant tallies.size == i
+    invariant every tally in tallies { tally.is_faithful(hours) }
     invariant every done, tally in tallies {
       tally.number == done + 1
         and tally.round == clock.rounds[done]
@@ -71,6 +76,12 @@ pub spec fn Account.shows(self, watch: Stopwatch, terms: Promise) -> Bool {
     tally.round.reading() == watch.readings[i]
       and (tally.pauses.size > 0) == (tally.round.ending is none and watch.is_paused(terms))
   }
+}
+
+pub spec fn Tally.is_faithful(self, hours: Calendar) -> Bool {
+  ledger.fill(@lines, @round.started_at, @round.now)
+    and ledger.add_up_to(@lines, @round.counted())
+    and (@round.target?.hours != :office or ledger.count_only_open_minutes(@lines, hours))
 }
 
 pub fn Tally.verdict(self) -> Verdict {

@@ -1,7 +1,8 @@
 // Sets a round's minutes out in lines that a person can check, each with its reason.
 import fields
+import ./calendar { Calendar }
 import ./promise { Target }
-import ./round { Round, Stretch }
+import ./round { Round, Stretch, counted_length }
 import ./ticket { Hold }
 
 pub table Kind | label: Str     | counts: Bool {
@@ -21,9 +22,59 @@ pub Line is fields.Fields
 
 pub fn Line.length(self) -> Int { @until - @from }
 
+// The lines follow one another from `from` to `until`, so each minute is in just one.
+pub spec fn fill(lines: [Line], from: Int, until: Int) -> Bool {
+  until == (lines.last()?.until else from) and every i, line in lines {
+    line.from < line.until and line.from == if i == 0 { from } else { lines[i - 1].until }
+  }
+}
+
+// Each line's total is the one before it, plus its own minutes if they count.
+pub spec fn add_up_to(lines: [Line], total: Int) -> Bool {
+  total == (lines.last()?.total else 0) and every i, line in lines {
+    line.total
+      == (if i == 0 { 0 } else { lines[i - 1].total })
+        + if line.kind is :counted | :late { line.until - line.from } else { 0 }
+  }
+}
+
+pub spec fn count_only_open_minutes(lines: [Line], office: Calendar) -> Bool {
+  every line in lines {
+    if line.kind is :counted | :late {
+      every minute in line.from..line.until { office.is_open(minute) }
+    }
+  }
+}
+
 pub fn lines_of(round: Round) -> List<Line> {
+  claim fill(result, round.started_at, round.now)
+  claim add_up_to(result, round.counted())
+  claim every office: Calendar {
+    if round.follows(office) and round.target?.hours == :office {
+      count_only_open_minutes(result, office)
+    }
+  }
+
   var lines = List<Line>()
-  for stretch in round.stretches {
+  for i, stretch in round.stretches {
+    spec done = round.stretches[..i]
+
+    invariant fill(lines, round.started_at, done.last()?.until else round.started_at)
+    invariant add_up_to(
+      lines,
+      done.sum(it => counted_length(it, true))
+        + if round.target?.hours == :office {
+          0
+        } else {
+          done.sum(it => counted_length(it, false))
+        },
+    )
+    invariant every office: Calendar {
+      if round.follows(office) and round.target?.hours == :office {
+        count_only_open_minutes(lines, office)
+      }
+    }
+
     (kind, reason) = explain(stretch, round.target)
     late_from = if kind == :counted and round.miss is some(miss) {
       miss.at.clamp(stretch.from, stretch.until)
