@@ -184,8 +184,6 @@ fn put_in_order(edit events: List<Event>, moved: ProofOnly<Int>) {
   }
 
   events.sort_by(it => it.at)
-  prove old events == with_event(others, moved, event)
-  prove keeps_ties(events, old events, is_earlier)
 }
 
 pub fn Casebook.remove_event(edit self, reference: Str, listed: Listed) {

@@ -77,7 +77,8 @@ fn Replay.play(edit self, terms: Terms, history: Ticket, until: Int) {
   spec is_sound = history.is_in_order() and @has_heard(terms, history, 0)
   spec var heard = 0
   for i, event in history.events {
-    invariant heard == i
+    invariant heard == i and @keeps_misses_of(old self)
+    invariant if (old self).follows(terms.office) { @follows(terms.office) }
     invariant if is_sound { @has_heard(terms, history, i) }
 
     if event.at > until { break }
@@ -104,6 +105,8 @@ spec fn Replay.has_heard(self, terms: Terms, history: Ticket, count: Int) -> Boo
 
 fn Replay.hear(edit self, terms: Terms, event: Event) {
   require event.at == @now
+  claim @keeps_misses_of(old self)
+  claim if (old self).follows(terms.office) { @follows(terms.office) }
   claim @watch() == (old self).watch().hear(terms.promise, terms.plan, event)
 
   if @standing.apply(event.change) is some(trigger) { @react(terms, trigger, event.at) }
@@ -111,6 +114,8 @@ fn Replay.hear(edit self, terms: Terms, event: Event) {
 
 fn Replay.run(edit self, terms: Terms, until: Int) {
   require until >= @now
+  claim @keeps_misses_of(old self)
+  claim if (old self).follows(terms.office) { @follows(terms.office) }
   claim @watch() == (old self).watch().after(terms.promise, terms.office, old @now, until)
 
   pauses = terms.promise.pauses_among(@standing.holds)

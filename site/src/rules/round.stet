@@ -241,8 +241,6 @@ pub fn Round.deadline(self, office: Calendar) -> Int? {
   while at < @now + minutes.year {
     invariant @now <= at and 0 <= left
     invariant office.open_minutes(@now, at) + left == target.allowance - @counted()
-    invariant office.open_minutes(@now, min(at, @now + minutes.year))
-      <= office.open_minutes(@now, at)
 
     spell = office.spell_at(at)
     prove every end in at..=spell.until {

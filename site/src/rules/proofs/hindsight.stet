@@ -18,6 +18,7 @@ spec fn is_step(earlier: Stopwatch, later: Stopwatch, minute: Int) -> Bool {
   }
 }
 
+// A stop, a restart or a new target leaves every miss where it was.
 proof fn an_event_is_a_step(watch: Stopwatch, terms: Promise, plan: Str, event: Event) {
   claim is_step(watch, watch.hear(terms, plan, event), event.at)
 }
@@ -34,6 +35,8 @@ proof fn events_are_a_step(
 
   if events.last() is some(last) {
     events_are_a_step(watch, terms, plan, events[..events.size - 1], minute)
+
+    // Nor does the last event take a miss away.
     an_event_is_a_step(watch.hear_all(terms, plan, events[..events.size - 1]), terms, plan, last)
   }
 }
@@ -50,6 +53,8 @@ proof fn more_events_keep(
 
   if count < events.size and events.last() is some(last) {
     more_events_keep(watch, terms, plan, events[..events.size - 1], count)
+
+    // Nor does the last event take a miss away.
     an_event_is_a_step(watch.hear_all(terms, plan, events[..events.size - 1]), terms, plan, last)
   }
 }

@@ -9,10 +9,7 @@ proof fn quiet_minutes(history: Ticket, terms: Promise, office: Calendar, from: 
 
   decreases until - from
 
-  if from < until - 1 {
-    quiet_minutes(history, terms, office, from, until - 1)
-    prove history.events_at(until - 1).size == 0
-  }
+  if from < until - 1 { quiet_minutes(history, terms, office, from, until - 1) }
 }
 
 proof fn waits(
@@ -28,17 +25,7 @@ proof fn waits(
   require every i in count..history.events.size { until <= history.events[i].at }
   claim watch.after(terms, office, now, until).has_heard(history, terms, office, until, count)
 
-  if now < until {
-    quiet_minutes(history, terms, office, now, until)
-    none_to_come(history.events, count, now)
-    prove ticket.in_minute(history.events[..count], until).size == 0
-  }
-}
-
-proof fn none_to_come(events: [Event], count: Int, minute: Int) {
-  require 0 <= count <= events.size
-  require every i in count..events.size { minute < events[i].at }
-  claim ticket.in_minute(events, minute) == ticket.in_minute(events[..count], minute)
+  if now < until { quiet_minutes(history, terms, office, now, until) }
 }
 
 pub proof fn reaches_next_event(
@@ -59,8 +46,6 @@ pub proof fn reaches_next_event(
     .has_heard(history, terms, office, event.at, count + 1)
 
   waits(watch, history, terms, office, now, count, event.at)
-  prove ticket.in_minute(history.events[..count + 1], event.at)
-    == ticket.in_minute(history.events[..count], event.at) + [event]
 }
 
 pub proof fn reaches_end(
@@ -77,7 +62,6 @@ pub proof fn reaches_end(
   claim watch.after(terms, office, now, until) == at(history, terms, office, until)
 
   waits(watch, history, terms, office, now, count, until)
-  none_to_come(history.events, count, until)
 }
 
 pub proof fn stays_stopped(
@@ -92,7 +76,4 @@ pub proof fn stays_stopped(
   claim if every it in at(history, terms, office, until).readings { it.ending is not none } {
     at(history, terms, office, from) == at(history, terms, office, until)
   }
-
-  quiet_minutes(history, terms, office, from, until)
-  prove history.events_at(until).size == 0
 }
