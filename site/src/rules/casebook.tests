@@ -43,6 +43,13 @@ test "a renamed ticket keeps its events" {
   expect book.tickets == [Ticket { ..book_of_one().tickets[0], reference: "2" }]
 }
 
+test "an imported ticket replaces the one with its reference" {
+  var book = book_of_one()
+  incoming: List<Ticket> = [ticket_with([]), Ticket { ..ticket_with([]), reference: "2" }]
+  book.merge_tickets(incoming)
+  expect book.tickets == incoming
+}
+
 test "a saved casebook reads back, unless it has been spoiled" {
   book = book_of_one()
   expect read_json(json.encode(book)) == book

@@ -39,3 +39,29 @@ test "the calendar agrees with the time that's shown" (minute: Instant) {
   is_open = local.date.weekday() <= 5 and 9 <= local.time.hour < 17
   expect (place.calendar().spell_at(minute).door == :open) == is_open
 }
+
+test "a night shift is an hour shorter when the clocks go forward, and longer when they go back" {
+  (saturday, length) = each(("2026-03-21", 120), ("2026-03-28", 60), ("2026-10-24", 180))
+  hours = Office { ..london(), shifts: [Shift { weekday: 6, opens: 0, closes: 120 }] }.calendar()
+  noon = utc("{saturday} 12:00")
+  expect List.filled_by(minutes.day, i => hours.spell_at(noon + i).door).count(it => it == :open)
+    == length
+}
+
+test "the calendar's offset is the wall clock's at every change, and as far as a deadline can be" {
+  zone_name = each("Europe/London", "America/Sao_Paulo", "Australia/Lord_Howe", "Pacific/Apia")
+  place = Office { zone_name, shifts: [] }
+  wall = place.wall_clock()
+  var from: Int = minutes.start_of_2000
+  for era in place.calendar().eras {
+    for minute in [from, (from + era.until) / 2, era.until - 1] {
+      local = wall.local(minute)
+      expect minute + era.offset
+        == local.date.day_number() * 1440 + local.time.hour * 60 + local.time.minute
+    }
+
+    from = era.until
+  }
+
+  expect from >= minutes.start_of_2100 + 2 * minutes.year
+}

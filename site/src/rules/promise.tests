@@ -19,6 +19,8 @@ test "the first clause that fits chooses the target" {
   expect tiered().target_for("Tin", :low) is none
 }
 
+expect is_same_plan("Équipe", "éQUIPE") and not is_same_plan("Team", "Teams")
+
 test "only a clause that no ticket can reach is shadowed" {
   expect tiered().clauses.map(clause => tiered().is_shadowed(clause)) == [false, false, true, false]
 }
