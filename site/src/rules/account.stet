@@ -108,6 +108,14 @@ pub fn Tally.verdict(self) -> Verdict {
 
 // The round that decides the verdict, which is the first to be missed, or else the latest.
 pub fn Account.deciding(self) -> read Tally? {
+  // A second miss doesn't move the time at which the promise is said to have been broken.
+  claim every i, tally in @tallies {
+    if tally.round.miss is not none
+        and every earlier in @tallies[..i] { earlier.round.miss is none } {
+      result?.round.miss == tally.round.miss
+    }
+  }
+
   @tallies.first_where(tally => tally.round.miss is not none) else @tallies.last()
 }
 

@@ -50,6 +50,11 @@ test "a missed round decides the verdict, though a later one was kept" {
   expect headline(history) == "Missed, 1h 1m of 1h. Broken Mon 2 Mar 10:00"
 }
 
+test "of two missed rounds, the first decides" {
+  expect headline([("02 09:00", :did(:assigned)), ("02 10:10", :did(:customer_wrote))])
+    == "Missed, 1h 10m of 1h. Broken Mon 2 Mar 10:00"
+}
+
 test "a round that's missed and then paused is still missed" {
   expect headline([("02 09:00", :did(:assigned)), ("02 10:01", :did(:sent_to_supplier))])
     == "Missed, 1h 1m of 1h. Broken Mon 2 Mar 10:00"

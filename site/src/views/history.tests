@@ -35,14 +35,20 @@ test "a clock that starts on a solved ticket is paused until it's reopened" {
     == ["Paused: Marked solved", "Counted: Toward 6h of office hours"]
 }
 
-test "a missed promise that's now paused is missed on its card, in the list and in the score" {
+test "a missed promise that's now paused is missed wherever it's shown" {
   tab = page_helpers.open_ticket("#1038 Reminders aren't being sent")
   for step in ["Remove event 5", "Remove event 4"] { tab.click(step) }
   expect tab.texts(css(".history b")).last() == "Agent asked the customer"
   expect cards(tab)[2] == "Missed, 9h 40m of 8h, Broken Tue 31 Mar 09:20"
+  expect tab.texts(css(".clock .deadline.broken")) == ["Broken Tue 31 Mar 09:20"]
   tab.click("All tickets (8)")
   expect tab.texts(css("tbody .badge"))[1] == "Missed"
   expect tab.texts(css(".scores .muted"))[2] == "3 kept · 3 missed · 1 still open"
+  for step in ["File", "Download the verdicts (CSV)"] { tab.click(step) }
+  rows = tab.downloads()[0].text().lines()
+  expect rows.has(
+    "1038,Resolution,1,Missed,2026-03-30 09:20,2026-03-31 09:20,580,8h of office hours"
+  )
 }
 
 test "a time that can't be is refused, and a canceled form leaves nothing behind" {

@@ -23,6 +23,26 @@ test "a rise in urgency can restart the clock, or leave its target alone" {
   expect cards(tab)[2] == "Kept, 9h 30m of 16h, Was due Thu 9 Apr 14:30"
   pick(tab, "Restarts from zero when", "its urgency is raised")
   expect cards(tab)[2] == "Kept, 5h of 8h, Was due Thu 9 Apr 11:00"
+  tab.click(page_helpers.card("Resolution"))
+  expect tab.texts(css("[aria-label=Rounds] .badge")) == ["Restarted", "Kept"]
+}
+
+test "a restart after a miss leaves the miss on the card" {
+  tab = open_ticket("#1038 Reminders aren't being sent")
+  tab.click("Edit Resolution")
+  pick(tab, "Restarts from zero when", "the customer writes")
+  expect cards(tab)[2] == "Missed, 9h 40m of 8h, Broken Tue 31 Mar 09:20"
+  tab.click(page_helpers.card("Resolution"))
+  expect tab.texts(css("[aria-label=Rounds] .badge")) == ["Missed", "Kept"]
+}
+
+test "solving can pause a clock that it doesn't stop" {
+  tab = open_ticket("#1044 Uploads stop at 99%")
+  tab.click("Edit Resolution")
+  tab.click("Remove: it's solved")
+  expect cards(tab)[2] == "Missed, 26h 30m of 16h, Broken Thu 9 Apr 09:30"
+  pick(tab, "Pauses while", "marked solved")
+  expect cards(tab)[2] == "Missed, 18h 30m of 16h, Broken Thu 9 Apr 13:30"
 }
 
 test "a reopened ticket can be given a new round" {
