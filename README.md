@@ -29,21 +29,35 @@ The brief doesn't settle these, so the page does.
 
 ## The rules, and what's proved
 
-A *round* is one run of a clock from zero. These are proved for every history, promise and calendar, whenever the replay returns. The claims are in round.stet, replay.stet and calendar.stet, in site/src/rules.
+A *round* is one run of a clock from zero. These are proved for every promise, every calendar and every history that's in order of time, whenever the replay returns. The files named are in site/src/rules.
 
-1. **A minute is counted at most once per clock.** A round is cut into stretches that fill it without overlapping, its count takes each counted stretch at most once, and no two rounds share a minute. While any number of pauses are in force, the count stands still. With none, a running clock counts every minute that its target allows. Which pauses and which target are in force is only tested.
-2. **Closed hours never count toward an office-hours target,** even after a change of target. Closed means outside the shifts, or on a holiday. Finding the time zone's offsets is only tested.
-3. **A later pause never erases a missed deadline,** and nor does any other event that the replay goes on to. A count that's over its target is always recorded as a miss. Carrying that miss through to the verdict on the page is only tested.
+1. **A minute is counted at most once per clock.** Each minute of a round is in just one line of its ledger, the counted lines add up to its count, and no two rounds share a minute. While any of the holds that the promise names is in force, the count stands still. With none, a running clock counts every minute that its target allows. (round.stet, replay.stet, ledger.stet)
+2. **Closed hours never count toward an office-hours target,** in the count or in the ledger, even after a change of target. Closed means outside the shifts, or on a holiday. Finding the time zone's offsets is only tested. (calendar.stet, round.stet, ledger.stet)
+3. **A later pause never erases a missed deadline.** A count that's over its target is a miss, and one missed round makes the verdict Missed for its promise, its ticket and the score (account.stet, review.stet). Under the same promise and office hours, a fresh replay has the same miss, at the same time (hindsight.stet):
+   - at any later minute of the playhead, or any later "As of" time;
+   - after an event is saved that's later than the miss, on any ticket, whether it's new or was already later;
+   - however the events after the miss's minute are added, moved or removed, if the ticket is still judged after that minute.
 
-It's also proved that a refused edit of a ticket or an event changes nothing.
+These are proved too:
 
-Everything else is only tested: when a clock starts, stops and restarts (against a model that counts one minute at a time), the choice of clause, deadlines that are still ahead, the ledger, the scores, CSV, and all that the page draws and does. It isn't proved that the code never panics.
+- **Every replay agrees with a stopwatch that goes one minute at a time** (stopwatch.stet, reading.stet). That covers when a clock starts, pauses, stops and restarts, which holds are in force, each count and each miss. The stopwatch restates the rules below, so it would share a mistake in them.
+- A round is Kept just when it has a target and was stopped with no miss. So a restarted one never is.
+- The first clause that fits chooses the target. Matching a plan's name is only tested.
+- A round's deadline that's still ahead is the minute at which its target would run out with no pause.
+- The verdicts at the playhead's end are those in the list of tickets, and a score with a miss is under 100%.
+- Saving a ticket, saving or removing an event, importing CSV and reading a backup all leave histories in order. New code that wrote a ticket's events in another way wouldn't be covered.
+- A refused edit of a ticket or an event changes nothing.
+
+The proofs stop at the values that the views are given. **Only tested:** that the views pass the right ticket, promise and time, all that the page draws and does, the words of each reason and statement, which kind of uncounted time a line is, which counted minutes are called late, and what CSV reads and writes. A slow model (slow_model.tests) checks the verdicts and each minute's kind and pauses, on generated promises, offices and histories. It calls none of the code that it checks.
+
+**Checked at run time:** that a replay never steps back in time, and the limits on times, shifts and targets. It isn't proved that the code never panics, or that it always ends.
 
 ## Smaller rules
 
 - Time is in whole minutes, from 2000 to 2099, and imported seconds are dropped. Events in the same minute happen in the order listed.
 - Times are shown and typed in the office's zone. One that the clocks skip is refused, and one that they repeat is the first, unless a CSV gives its offset.
 - An event does one thing to a clock at most: a stop comes before a restart, and that before a start. A restart needs a running clock, unless the event is a reopening. Reopening a ticket that isn't solved does nothing.
+- A pause that begins in the very minute when the time runs out is in time, as a reply then is.
 - Solving a ticket ends its other holds. Time doesn't count while no clause fits.
 - Open tickets are judged at the "As of" time, which is never before the latest event. An import that replaces all the tickets moves it to their last event.
 - A ticket is replayed for 366 days at most, and its events have to fall within them. A target is from 1 minute to 1,000 hours.
@@ -52,6 +66,6 @@ Everything else is only tested: when a clock starts, stops and restarts (against
 
 ## The code
 
-In site/src, rules/ has the clocks and chart/ has the axis, both without any state. desk.stet holds what's saved, and views/ draws it.
+In site/src, rules/ has the clocks and chart/ has the axis, both without any state. rules/proofs/ has the lemmas. desk.stet holds what's saved, and views/ draws it.
 
 The page uses Stet's look, data_table, sortable, panes, undo, uploads and icons, and its dialogs, toasts, tabs, menus, tooltips, shortcuts and comboboxes. It leaves out extra/zoomable, which enlarges a picture in both directions and pans on a drag. The chart has to stretch only its time, and a drag there moves the playhead.
