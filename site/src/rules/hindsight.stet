@@ -122,20 +122,18 @@ pub proof fn saving_a_later_event_erases_no_miss(
     shows_miss(after[row].accounts[column], position, miss)
   }
 
-  if after_saving(book, reference, event, replacing) returns saved {
+  if after_saving(book, reference, event, replacing) returns saved
+      and review_all(book, office) returns before
+      and review_all(saved, office) returns after {
     (history, edited, terms) = (book.tickets[row], saved.tickets[row], book.promises[column])
     until = review.judged_at(history, book.present())
-    if has_miss(stopwatch.at(history, terms, office, until), position, miss) {
-      a_miss_is_settled(
-        history,
-        edited,
-        terms,
-        office,
-        until,
-        review.judged_at(edited, saved.present()),
-        position,
-        miss,
-      )
+    later = review.judged_at(edited, saved.present())
+    first = stopwatch.at(history, terms, office, until)
+    second = stopwatch.at(edited, terms, office, later)
+    shows_its_misses(before[row].accounts[column], first, terms, position, miss)
+    shows_its_misses(after[row].accounts[column], second, terms, position, miss)
+    if has_miss(first, position, miss) {
+      a_miss_is_settled(history, edited, terms, office, until, later, position, miss)
     }
   }
 }

@@ -5,6 +5,17 @@ spec fn has_miss(watch: Stopwatch, position: Int, miss: Miss) -> Bool {
   0 <= position < watch.readings.size and watch.readings[position].miss == miss
 }
 
+proof fn shows_its_misses(
+  found: Account,
+  watch: Stopwatch,
+  terms: Promise,
+  position: Int,
+  miss: Miss,
+) {
+  require found.shows(watch, terms)
+  claim shows_miss(found, position, miss) == has_miss(watch, position, miss)
+}
+
 spec fn keeps(earlier: Stopwatch, later: Stopwatch) -> Bool {
   every i, reading in earlier.readings {
     if reading.miss is some(miss) { has_miss(later, i, miss) }
