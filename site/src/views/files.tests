@@ -59,3 +59,16 @@ test "either download brings back the tickets that were removed" {
   tab.click("Replay")
   expect cards(tab) == before and tab.is_visible("All tickets (8)")
 }
+
+test "an export that's newest first keeps the order of two events in one minute" {
+  tab = open_tab("/")
+  paste_and_import(tab, """
+    ticket,time,event,urgency,plan
+    7,2026-04-09 16:00:00,solved,,
+    7,2026-04-07 10:00:50,customer_wrote,,
+    7,2026-04-07 10:00:10,asked_customer,,
+    7,2026-04-07 09:30:00,opened,high,Business
+    """)
+  tab.click("#7")
+  expect cards(tab)[2] == "Missed, 22h 30m of 8h, Broken Wed 8 Apr 09:30"
+}
