@@ -44,3 +44,20 @@ test "what's written reads back, in the repeated hour too" (changes: List<Change
   written = Ticket { ..ticket_with([]), reference: "007", subject: "-", customer: "Ann", events }
   expect parse(write([written], london()), london()) == [written]
 }
+
+// Each row's note is its place in the file. The gaps are small, so many rows share a minute.
+test "events come out in the order of their full times, and ties in the order listed" (
+  rows: List<(u8, u8)>,
+) {
+  times = rows.map(((seconds, micros)) => (Int(seconds) % 150, Int(micros) % 3 * 600))
+  var text = "ticket,time,event,urgency,plan,note\n1,2026-07-01 09:00,opened,low,Team,\n"
+  for i, (seconds, micros) in times {
+    past = "{(seconds / 60).zero_pad(2)}:{(seconds % 60).zero_pad(2)}.{micros.zero_pad(6)}"
+    written = ["10:{past}", "09:{past}Z", "05:{past}-04:00"][i % 3]
+    text.add("1,2026-07-01 {written},assigned,,,{i}\n")
+  }
+
+  expected = List.filled_by(times.size, i => (times[i], i)).sorted()
+  expect parse(text, london())[0].events.map(event => (Int(event.at), event.note))
+    == expected.map((((seconds, _), i)) => (utc("2026-07-01 09:00") + seconds / 60, "{i}"))
+}
