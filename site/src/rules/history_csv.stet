@@ -11,6 +11,9 @@ const columns: List<Text> = ["ticket", "time", "event", "urgency", "plan", "cust
 pub const event_names: List<Text> =
   ["opened", "urgency_changed"] + Action.all.map(it => Text(it.name))
 
+// The page keeps only the minute, but the rest of a row's time still says which event came first.
+data Stamp { minute: Instant, nanos_past: Int }
+
 // The rows may be in any order. One bad row refuses the whole file, since a history with an event
 // left out could give the wrong verdict.
 pub fn parse(text: Str, wall: WallClock) -> List<Ticket> {
@@ -33,15 +36,16 @@ fn parse_rows(text: Str, wall: WallClock) -> List<Ticket> {
     fail Refusal { message: "The first row has to name the columns ticket, time and event." }
   }
 
-  var tickets = Map<Text, Ticket>(), events = Map<Text, List<Event>>()
+  var tickets = Map<Text, Ticket>(), events = Map<Text, List<(Event, Int)>>()
   while rows.next() {
     invariant every _, it in tickets { it.is_in_order() }
 
     if rows.row.all(it => it.is_blank()) { continue }
     reference = required(rows, "ticket")
     if event_name(rows) != "opened" {
-      event = Event { at: time_in(rows, wall), change: change_in(rows), note: cell(rows, "note") }
-      events.get_or_insert(reference, []).push(event)
+      stamp = time_in(rows, wall)
+      event = Event { at: stamp.minute, change: change_in(rows), note: cell(rows, "note") }
+      events.get_or_insert(reference, []).push((event, stamp.nanos_past))
     } else if tickets.has(reference) {
       fail refusal(rows, "ticket {reference} is opened twice")
     } else {
@@ -54,7 +58,8 @@ fn parse_rows(text: Str, wall: WallClock) -> List<Ticket> {
 
     edit found = tickets.get(reference)
       else fail Refusal { message: "Ticket {reference} has no “opened” row." }
-    found.events = history.sorted_by(event => event.at)
+    found.events =
+      history.sorted_by(((event, nanos_past)) => (event.at, nanos_past)).map(it => it.0)
     if found.time_problem() is some(problem) {
       fail Refusal { message: "Ticket {reference}: {problem.message}" }
     }
@@ -70,7 +75,7 @@ fn opening_in(row: csv.Reader, wall: WallClock) -> Ticket {
     customer: cell(row, "customer"),
     plan: required(row, "plan"),
     urgency: urgency_in(row),
-    opened_at: time_in(row, wall),
+    opened_at: time_in(row, wall).minute,
   }
 }
 
@@ -85,7 +90,7 @@ fn urgency_in(row: csv.Reader) -> Urgency {
     else fail refusal(row, "the urgency has to be low, normal, high or urgent")
 }
 
-fn time_in(row: csv.Reader, wall: WallClock) -> Instant {
+fn time_in(row: csv.Reader, wall: WallClock) -> Stamp {
   text = required(row, "time")
   parsed = zone.parse_iso8601(text) else fail refusal(row, "write the time as 2026-04-02 15:10")
   if not text.has(':') and not text.has('T') { fail refusal(row, "the time of day is missing") }
@@ -94,7 +99,10 @@ fn time_in(row: csv.Reader, wall: WallClock) -> Instant {
     none => wall.instant(parsed.local_time())
   }
 
-  instant else fail refusal(row, "the office's clock doesn't show {text} between 2000 and 2099")
+  minute =
+    instant else fail refusal(row, "the office's clock doesn't show {text} between 2000 and 2099")
+  ms_past = parsed.local_time().time.ms_since_midnight() % 60_000
+  Stamp { minute, nanos_past: ms_past * 1_000_000 + parsed.extra_nanos }
 }
 
 fn event_name(row: csv.Reader) -> Text { required(row, "event").lower_ascii().replace(" ", "_") }
