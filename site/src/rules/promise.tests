@@ -29,3 +29,9 @@ test "a clock that can't start or stop gets a warning" {
   expect tiered().warnings() == ["Nothing starts this clock.", "Nothing stops this clock."]
   expect Promise { ..tiered(), starts_on: [:opened], stops_on: [:did(:solved)] }.warnings() == []
 }
+
+test "a plan is the same however its accents, capitals and outer spaces were typed" {
+  (named, typed) =
+    each(("Équipe", "E\u{301}quipe"), ("Business", "Business\u{a0}"), ("Groß", "GROSS"))
+  expect is_same_plan(named, typed) and is_same_plan(typed, named)
+}

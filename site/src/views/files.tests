@@ -72,3 +72,14 @@ test "an export that's newest first keeps the order of two events in one minute"
   tab.click("#7")
   expect cards(tab)[2] == "Missed, 22h 30m of 8h, Broken Wed 8 Apr 09:30"
 }
+
+test "a no-break space from a spreadsheet changes neither a ticket's plan nor its reference" {
+  tab = open_tab("/")
+  for text in [example, example.replace("7,", "7\u{a0},").replace("Business", "Business\u{a0}")] {
+    paste_and_import(tab, text)
+  }
+
+  expect tab.is_visible("All tickets (9)")
+  tab.click("#7")
+  expect cards(tab)[0] == "Missed, 2h 15m of 2h, Broken Tue 7 Apr 11:30"
+}

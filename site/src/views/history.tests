@@ -118,3 +118,11 @@ test "saving an event as it is changes nothing, even in the hour that's repeated
   expect not tab.is_visible("Save") and tab.is_visible("Mended.")
   expect cards(tab)[2].starts_with("Kept, 45m of 24h")
 }
+
+test "a no-break space doesn't make a reference a new one" {
+  tab = open_tab("/")
+  tab.click("New ticket")
+  tab.type("Reference", "1042\u{a0}")
+  tab.click("Save")
+  expect tab.is_visible("There's already a ticket 1042.")
+}
