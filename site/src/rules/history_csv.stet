@@ -1,5 +1,6 @@
 // Ticket histories as CSV, with a row for each opening and each event.
 import csv
+import unicode
 import zone
 import ./casebook { Refusal }
 import ./minutes { Instant }
@@ -107,7 +108,9 @@ fn time_in(row: csv.Reader, wall: WallClock) -> Stamp {
 
 fn event_name(row: csv.Reader) -> Text { required(row, "event").lower_ascii().replace(" ", "_") }
 
-fn cell(row: csv.Reader, name: Str) -> Text { csv.unescape_formula(row.get(name) else "").trim() }
+fn cell(row: csv.Reader, name: Str) -> Text {
+  unicode.trim(csv.unescape_formula(row.get(name) else ""))
+}
 
 fn required(row: csv.Reader, name: Str) -> Text {
   text = cell(row, name)

@@ -29,7 +29,7 @@ pub data Clause {
   target: Target,
 }
 
-pub fn is_same_plan(a: Str, b: Str) -> Bool { a == b or unicode.lower(a) == unicode.lower(b) }
+pub fn is_same_plan(a: Str, b: Str) -> Bool { a == b or unicode.name_key(a) == unicode.name_key(b) }
 
 pub fn Clause.fits(self, plan: Str, urgency: Urgency) -> Bool {
   spec is_for_plan = @plans.size == 0 or any named in @plans { is_same_plan(named, plan) }

@@ -1,5 +1,6 @@
 // The dialogs in which tickets and their events are entered.
 import text_search
+import unicode
 import zone { LocalTime }
 import widgets/combobox { Combobox }
 import widgets/dialog
@@ -92,8 +93,8 @@ pub view TicketDialog(start: Ticket, is_new: Bool, on.close) {
   fn save() {
     details = Ticket {
       ..@draft,
-      reference: @draft.reference.trim(),
-      plan: @draft.plan.trim(),
+      reference: unicode.trim(@draft.reference),
+      plan: unicode.trim(@draft.plan),
       opened_at: instant_of(@local, start.opened_at),
     }
 
