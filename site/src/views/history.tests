@@ -126,3 +126,17 @@ test "a no-break space doesn't make a reference a new one" {
   tab.click("Save")
   expect tab.is_visible("There's already a ticket 1042.")
 }
+
+test "making a late reply a minute later, in the hour that's repeated, leaves it late" {
+  tab = open_tab("/")
+  for step in ["File", "Import…"] { tab.click(step) }
+  tab.paste(css("textarea"), """
+    ticket,time,event,urgency,plan
+    7,2026-10-25T00:10Z,opened,urgent,Enterprise
+    7,2026-10-25T01:30Z,agent_replied,,
+    """)
+  for step in ["Import", "#7", "Edit event 2"] { tab.click(step) }
+  tab.type("When", "2026-10-25T01:31")
+  tab.click("Save")
+  expect cards(tab)[0] == "Missed, 1h 21m of 1h, Broken Sun 25 Oct 01:10"
+}
