@@ -66,6 +66,11 @@ pub fn WallClock.instant(self, local: LocalTime) -> Instant? {
   }
 }
 
+// What's meant by a time that's typed over the one shown for `before`.
+pub fn WallClock.retyped(self, local: LocalTime, before: Instant) -> Instant? {
+  if local == @local(before) { before } else { @instant(local) }
+}
+
 // The result is after `minute`, even where the clocks go back across midnight.
 pub fn WallClock.next_midnight(self, minute: Int) -> Int {
   tomorrow = time.Date.from_day_number(@local(minute).date.day_number() + 1)

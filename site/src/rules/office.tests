@@ -65,3 +65,15 @@ test "the calendar's offset is the wall clock's at every change, and as far as a
 
   expect from >= minutes.start_of_2100 + 2 * minutes.year
 }
+
+test "a retyped time moves by as much as was typed, on either side of a change of the clocks" (
+  number: u8,
+  shown: u8,
+  typed: u8,
+) {
+  zone_name = each("Europe/London", "America/Havana", "Australia/Lord_Howe", "Antarctica/Troll")
+  wall = Office { zone_name, shifts: [] }.wall_clock()
+  change = wall.eras()[Int(number) % 100].until
+  (before, meant) = each((change + shown, change + typed), (change - 1 - shown, change - 1 - typed))
+  expect wall.retyped(wall.local(meant), before) == Instant.of(meant)
+}

@@ -39,11 +39,9 @@ pub view TimeField(label: Str, edit local: LocalTime?) {
   </label>
 }
 
-// A time that was left alone keeps its instant, which matters in the hour that autumn repeats.
 pub fn instant_of(entered: LocalTime?, before: Instant) -> Instant {
   local = entered else fail Refusal { message: "Enter a date and a time." }
-  if local == desk.wall.local(before) { return before }
-  desk.wall.instant(local) else fail Refusal {
+  desk.wall.retyped(local, before) else fail Refusal {
     message: "The time has to be from 2000 to 2099, and not one that the clocks skip.",
   }
 }
