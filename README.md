@@ -55,7 +55,7 @@ The proofs stop at the values that the views are given. **Only tested:** that th
 ## Smaller rules
 
 - Time is in whole minutes, from 2000 to 2099, and events in the same minute happen in the order listed. An import lists them by their seconds, or else as its rows are, and then drops the seconds.
-- Times are shown and typed in the office's zone. One that the clocks skip is refused, and one that they repeat is the first, unless a CSV gives its offset.
+- Times are shown and typed in the office's zone. One that the clocks skip is refused. One that they repeat stays on the same side of their change as the time that it's typed over. In a CSV it's the first, unless it has an offset.
 - An event does one thing to a clock at most: a stop comes before a restart, and that before a start. A restart needs a running clock, unless the event is a reopening. Reopening a ticket that isn't solved does nothing.
 - A pause that begins in the very minute when the time runs out is in time, as a reply then is.
 - Solving a ticket ends its other holds. Time doesn't count while no clause fits.

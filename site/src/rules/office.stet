@@ -66,9 +66,16 @@ pub fn WallClock.instant(self, local: LocalTime) -> Instant? {
   }
 }
 
-// What's meant by a time that's typed over the one shown for `before`.
+// What's meant by a time that's typed over the one shown for `before`. One that the clocks show
+// twice stays on the same side of their change, so that a small edit can't jump by an hour.
 pub fn WallClock.retyped(self, local: LocalTime, before: Instant) -> Instant? {
-  if local == @local(before) { before } else { @instant(local) }
+  if @zone.to_moment(local) is :ambiguous(first, second)
+      and @zone.next_change(first) is some(change)
+      and from_moment(change) <= before {
+    return Instant.of(from_moment(second))
+  }
+
+  @instant(local)
 }
 
 // The result is after `minute`, even where the clocks go back across midnight.
