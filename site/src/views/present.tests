@@ -1,4 +1,4 @@
-import test_tabs { css }
+import test_tabs { css, open_tab }
 import ./page_helpers { cards, open_ticket }
 
 with test_tabs
@@ -22,4 +22,15 @@ test "the page says so when a replay is cut off after a year" {
   tab.type("Replay open tickets up to", "2099-01-01T09:00")
   tab.click("Save")
   expect tab.is_visible(css(".cut-off"))
+}
+
+test "taking away one ticket's latest event erases no miss on another" {
+  tab = open_tab("/")
+  tab.click("Add an event")
+  tab.type("When", "2026-04-14T09:30")
+  tab.click("Save")
+  tab.click(each("Remove event 10", "Remove the ticket"))
+  tab.click("Previous ticket")
+  expect tab.texts(css(".replay h2")) == ["#1048 How do I change my logo?"]
+  expect cards(tab)[0] == "Missed, 19h 10m of 8h, Broken Fri 10 Apr 14:20"
 }
