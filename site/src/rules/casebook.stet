@@ -7,7 +7,14 @@ import ./ticket { Event, Ticket }
 
 part proofs/casebook
 
-pub data Casebook { office: Office, promises: List<Promise>, tickets: List<Ticket>, as_of: Instant }
+// Only this file can change the tickets, so its claims cover every edit of them.
+pub type Casebook {
+  pub office: Office,
+  pub promises: List<Promise>,
+  pub readonly tickets: List<Ticket>,
+  pub as_of: Instant,
+}
+
 pub Casebook is Json
 
 // Why a change wasn't made, in words for the person who asked for it.
@@ -16,6 +23,17 @@ pub data Refusal { message: Text }
 // The claims about replays are for histories that are in order, so every change has to keep this.
 pub spec fn are_in_order(tickets: [Ticket]) -> Bool {
   every it in tickets { it.is_in_order() }
+}
+
+pub fn Casebook.new(
+  take place: Office,
+  take promises: List<Promise>,
+  take tickets: List<Ticket>,
+  as_of: Instant,
+) -> Casebook {
+  proved require are_in_order(tickets)
+
+  Casebook { office: place, promises, tickets, as_of }
 }
 
 // Reads a saved casebook, which may have been edited by hand.
@@ -92,6 +110,7 @@ fn Casebook.position_of(self, reference: Str) -> Size {
 // Adds a ticket with no events, or gives these details to the one that it's `replacing`, which
 // keeps its own.
 pub fn Casebook.save_ticket(edit self, details: Ticket, replacing: Text?) {
+  claim @present() >= (old self).present()
   claim if are_in_order(old @tickets) { are_in_order(@tickets) }
   claim if fails { identical(self, old self) }
 
@@ -104,8 +123,22 @@ pub fn Casebook.save_ticket(edit self, details: Ticket, replacing: Text?) {
   @replace_ticket(position, Ticket { ..details, events: @tickets[position].events })
 }
 
+pub fn Casebook.remove_ticket(edit self, reference: Str) {
+  claim @present() >= (old self).present()
+  claim @tickets == (old @tickets).filter(it => it.reference != reference)
+
+  @tickets.retain(it => it.reference != reference)
+}
+
+pub fn Casebook.remove_all_tickets(edit self) {
+  claim @present() >= (old self).present()
+
+  @tickets.clear()
+}
+
 // Each takes the place of any ticket with its reference.
 pub fn Casebook.merge_tickets(edit self, incoming: [Ticket]) {
+  claim @present() >= (old self).present()
   claim if are_in_order(old @tickets) and are_in_order(incoming) { are_in_order(@tickets) }
 
   var merged = Map<Text, Ticket>()
@@ -126,6 +159,7 @@ pub data Listed { position: Size, event: Event }
 
 // A new event goes after any others of the same minute.
 pub fn Casebook.save_event(edit self, reference: Str, event: Event, replacing: Listed?) {
+  claim @present() >= (old self).present()
   claim if are_in_order(old @tickets) { are_in_order(@tickets) }
   claim if fails { identical(self, old self) }
   claim if succeeds {
@@ -187,6 +221,7 @@ fn put_in_order(edit events: List<Event>, moved: ProofOnly<Int>) {
 }
 
 pub fn Casebook.remove_event(edit self, reference: Str, listed: Listed) {
+  claim @present() >= (old self).present()
   claim if are_in_order(old @tickets) { are_in_order(@tickets) }
 
   claim @differs_only_in_events(old self, reference)

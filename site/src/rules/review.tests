@@ -24,7 +24,8 @@ test "the sample's verdicts are those worked out by hand" {
 }
 
 test "an open ticket is replayed for a year at most" {
-  book = Casebook { ..sample.easter(), as_of: minutes.start_of_2100 - 1 }
+  var book = sample.easter()
+  book.as_of = minutes.start_of_2100 - 1
   open = review_all(book, book.office.calendar())[7]
   expect open.until == open.ticket.opened_at + minutes.year
 }

@@ -28,7 +28,7 @@ pub fn easter() -> Casebook {
   }
 
   as_of = office.from_moment(april(10).start_of_day() + 11h)
-  Casebook { office: london, promises: [first_reply(), next_reply(), resolution()], tickets, as_of }
+  Casebook(london, [first_reply(), next_reply(), resolution()], tickets, as_of)
 }
 
 fn first_reply() -> Promise {

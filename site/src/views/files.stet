@@ -37,7 +37,7 @@ pub view FileMenu() {
 fn download(name: Str, text: Str) { Files.download(File([text], name)) }
 
 fn remove_tickets() {
-  desk.change(book => book.tickets.clear())
+  desk.change(book => book.remove_all_tickets())
   toasts.show("Removed all tickets. Undo brings them back.")
 }
 

@@ -16,7 +16,7 @@ pub view History(history: Ticket, deck: player) {
 
   fn remove_ticket(reference: Text) {
     toasts.show("Removed ticket {reference}. Undo brings it back.")
-    desk.change(book => book.tickets.retain(it => it.reference != reference))
+    desk.change(book => book.remove_ticket(reference))
   }
 
   <section class="sheet history" aria-label="History">
