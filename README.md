@@ -36,7 +36,8 @@ A *round* is one run of a clock from zero. These are proved for every promise, e
 3. **A later pause never erases a missed deadline.** A count that's over its target is a miss, and one missed round makes the verdict Missed for its promise, its ticket and the score (account.stet, review.stet). Under the same promise and office hours, a fresh replay has the same miss, at the same time (hindsight.stet):
    - at any later minute of the playhead, or any later "As of" time;
    - after an event is saved that's later than the miss, on any ticket, whether it's new or was already later;
-   - however the events after the miss's minute are added, moved or removed, if the ticket is still judged after that minute.
+   - however the events after the miss's minute are added, moved or removed, if the ticket is still judged after that minute;
+   - after any other ticket is added, edited, removed or imported beside it, since no such edit turns the present back.
 
 These are proved too:
 
@@ -59,7 +60,7 @@ The proofs stop at the values that the views are given. **Only tested:** that th
 - An event does one thing to a clock at most: a stop comes before a restart, and that before a start. A restart needs a running clock, unless the event is a reopening. Reopening a ticket that isn't solved does nothing.
 - A pause that begins in the very minute when the time runs out is in time, as a reply then is.
 - Solving a ticket ends its other holds. Time doesn't count while no clause fits.
-- Open tickets are judged at the "As of" time, which is never before the latest event. An import that replaces all the tickets moves it to their last event.
+- Open tickets are judged at the "As of" time, which is never before the latest event, and stays where it is if that event goes. It goes back only when you set it, undo, restore a backup or the sample, or replace all the tickets by an import, which moves it to their last event.
 - A ticket is replayed for 366 days at most, and its events have to fall within them. A target is from 1 minute to 1,000 hours.
 - Plans are matched without regard to case, to spaces at their ends, or to how an accent was typed. One bad row refuses a whole import.
 - A score counts tickets and not rounds, and is rounded down.

@@ -72,6 +72,11 @@ pub fn Casebook.present(self) -> Instant {
   max(@as_of, @last_event_at() else @as_of)
 }
 
+// The present hasn't gone back, and only an event can have moved it on.
+pub spec fn Casebook.keeps_time_with(self, earlier: Casebook) -> Bool {
+  @as_of <= earlier.present() <= @present()
+}
+
 // Every plan that a clause or a ticket names.
 pub fn Casebook.plans(self) -> List<Text> {
   in_clauses = @promises.flat_map(it => it.clauses.flat_map(clause => clause.plans))
@@ -110,7 +115,7 @@ fn Casebook.position_of(self, reference: Str) -> Size {
 // Adds a ticket with no events, or gives these details to the one that it's `replacing`, which
 // keeps its own.
 pub fn Casebook.save_ticket(edit self, details: Ticket, replacing: Text?) {
-  claim @present() >= (old self).present()
+  claim @keeps_time_with(old self)
   claim if are_in_order(old @tickets) { are_in_order(@tickets) }
   claim if fails { identical(self, old self) }
 
@@ -118,32 +123,32 @@ pub fn Casebook.save_ticket(edit self, details: Ticket, replacing: Text?) {
     fail Refusal { message: "There's already a ticket {details.reference}." }
   }
 
-  reference = replacing else return @tickets.push(Ticket { ..details, events: [] })
+  reference = replacing else return @set_tickets(@tickets + [Ticket { ..details, events: [] }])
   position = @position_of(reference)
   @replace_ticket(position, Ticket { ..details, events: @tickets[position].events })
 }
 
 pub fn Casebook.remove_ticket(edit self, reference: Str) {
-  claim @present() >= (old self).present()
+  claim @keeps_time_with(old self)
   claim @tickets == (old @tickets).filter(it => it.reference != reference)
 
-  @tickets.retain(it => it.reference != reference)
+  @set_tickets(@tickets.filter(it => it.reference != reference))
 }
 
 pub fn Casebook.remove_all_tickets(edit self) {
-  claim @present() >= (old self).present()
+  claim @keeps_time_with(old self)
 
-  @tickets.clear()
+  @set_tickets([])
 }
 
 // Each takes the place of any ticket with its reference.
 pub fn Casebook.merge_tickets(edit self, incoming: [Ticket]) {
-  claim @present() >= (old self).present()
+  claim @keeps_time_with(old self)
   claim if are_in_order(old @tickets) and are_in_order(incoming) { are_in_order(@tickets) }
 
   var merged = Map<Text, Ticket>()
   for it in @tickets + incoming { merged[it.reference] = it }
-  @tickets = merged.values()
+  @set_tickets(merged.values())
 }
 
 // The present moves to the last of their events, since nothing is known of what came after.
@@ -159,14 +164,14 @@ pub data Listed { position: Size, event: Event }
 
 // A new event goes after any others of the same minute.
 pub fn Casebook.save_event(edit self, reference: Str, event: Event, replacing: Listed?) {
-  claim @present() >= (old self).present()
+  claim @keeps_time_with(old self)
   claim if are_in_order(old @tickets) { are_in_order(@tickets) }
   claim if fails { identical(self, old self) }
   claim if succeeds {
     any it in @tickets { it.reference == reference and it.events.has(event) }
   }
 
-  // Nothing changes but the events of that ticket, in the minutes that this one leaves and enters.
+  // No history changes but that ticket's, in the minutes that this event leaves and enters.
   claim @differs_only_in_events(old self, reference)
   claim every i, before in old @tickets {
     every minute: Int {
@@ -221,7 +226,7 @@ fn put_in_order(edit events: List<Event>, moved: ProofOnly<Int>) {
 }
 
 pub fn Casebook.remove_event(edit self, reference: Str, listed: Listed) {
-  claim @present() >= (old self).present()
+  claim @keeps_time_with(old self)
   claim if are_in_order(old @tickets) { are_in_order(@tickets) }
 
   claim @differs_only_in_events(old self, reference)
@@ -231,12 +236,14 @@ pub fn Casebook.remove_event(edit self, reference: Str, listed: Listed) {
     }
   }
 
-  edit found = @tickets.first_where(it => it.reference == reference) else return
+  var tickets = @tickets
+  edit found = tickets.first_where(it => it.reference == reference) else return
   if found.events.get(listed.position) == listed.event { found.events.remove(listed.position) }
+  @set_tickets(tickets)
 }
 
 pub spec fn Casebook.differs_only_in_events(self, other: Casebook, reference: Str) -> Bool {
-  identical(self, Casebook { ..other, tickets: @tickets })
+  identical(self, Casebook { ..other, tickets: @tickets, as_of: @as_of })
     and @tickets.size == other.tickets.size
     and every i, it in other.tickets {
       @tickets[i]
@@ -246,5 +253,17 @@ pub spec fn Casebook.differs_only_in_events(self, other: Casebook, reference: St
 
 fn Casebook.replace_ticket(edit self, position: Size, take changed: Ticket) {
   if changed.time_problem() is some(problem) { fail Refusal { message: problem.message } }
-  @tickets[position] = changed
+  var tickets = @tickets
+  tickets[position] = changed
+  @set_tickets(tickets)
+}
+
+// The present stays when the event that it rested on goes, or other tickets would lose misses.
+fn Casebook.set_tickets(edit self, take tickets: List<Ticket>) {
+  claim @keeps_time_with(old self)
+  claim identical(self, Casebook { ..old self, tickets, as_of: @as_of })
+
+  present = @present()
+  @tickets = tickets
+  if @present() < present { @as_of = present }
 }

@@ -137,3 +137,35 @@ pub proof fn saving_a_later_event_erases_no_miss(
     }
   }
 }
+
+// Every edit of the tickets keeps time, so none erases a miss on a ticket that it leaves alone.
+pub proof fn editing_other_tickets_erases_no_miss(
+  book: Casebook,
+  edited: Casebook,
+  office: Calendar,
+  row: Size,
+  new_row: Size,
+  column: Size,
+  position: Int,
+  miss: Miss,
+) {
+  require edited.keeps_time_with(book), edited.promises == book.promises
+  require row < book.tickets.size, new_row < edited.tickets.size, column < book.promises.size
+  require book.tickets[row].is_in_order(), edited.tickets[new_row] == book.tickets[row]
+  claim if review_all(book, office) returns before
+      and review_all(edited, office) returns after
+      and shows_miss(before[row].accounts[column], position, miss) {
+    shows_miss(after[new_row].accounts[column], position, miss)
+  }
+
+  if review_all(book, office) returns before and review_all(edited, office) returns after {
+    (history, terms) = (book.tickets[row], book.promises[column])
+    until = review.judged_at(history, book.present())
+    later = review.judged_at(history, edited.present())
+    first = stopwatch.at(history, terms, office, until)
+    second = stopwatch.at(history, terms, office, later)
+    shows_its_misses(before[row].accounts[column], first, terms, position, miss)
+    shows_its_misses(after[new_row].accounts[column], second, terms, position, miss)
+    time_keeps(history, terms, office, until, later)
+  }
+}

@@ -34,3 +34,15 @@ test "taking away one ticket's latest event erases no miss on another" {
   expect tab.texts(css(".replay h2")) == ["#1048 How do I change my logo?"]
   expect cards(tab)[0] == "Missed, 19h 10m of 8h, Broken Fri 10 Apr 14:20"
 }
+
+test "a present that a mistyped event moved on can be put back" {
+  tab = open_tab("/")
+  tab.click("Add an event")
+  tab.type("When", "2026-05-14T09:30")
+  for step in ["Save", "Remove event 10"] { tab.click(step) }
+  expect tab.is_visible("As of 14 May 2026, 09:30")
+  tab.click("Set the present")
+  tab.type("Replay open tickets up to", "2026-04-10T12:00")
+  tab.click("Save")
+  expect tab.is_visible("As of 10 Apr 2026, 12:00")
+}
