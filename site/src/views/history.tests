@@ -140,3 +140,15 @@ test "making a late reply a minute later, in the hour that's repeated, leaves it
   tab.click("Save")
   expect cards(tab)[0] == "Missed, 1h 21m of 1h, Broken Sun 25 Oct 01:10"
 }
+
+test "saving a ticket doesn't take back what another tab changed while it was being edited" {
+  (first, second) = (open_tab("/"), open_tab("/"))
+  first.click("Edit the ticket")
+  second.click("Edit the ticket")
+  second.type("Urgency at opening", "Urgent")
+  second.click("Save")
+  first.type("Subject", "Tax")
+  first.click("Save")
+  expect cards(second)[0] == "Missed, 3h 30m of 2h, Broken Tue 7 Apr 09:10"
+  expect first.is_visible("This ticket has been changed in another tab.")
+}
