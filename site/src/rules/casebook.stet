@@ -113,18 +113,32 @@ fn Casebook.position_of(self, reference: Str) -> Size {
 }
 
 // Adds a ticket with no events, or gives these details to the one that it's `replacing`, which
-// keeps its own.
-pub fn Casebook.save_ticket(edit self, details: Ticket, replacing: Text?) {
+// keeps its own. `replacing` is that ticket as it was when someone began to edit it.
+pub fn Casebook.save_ticket(edit self, details: Ticket, replacing: Ticket?) {
   claim @keeps_time_with(old self)
   claim if are_in_order(old @tickets) { are_in_order(@tickets) }
   claim if fails { identical(self, old self) }
 
-  if replacing != details.reference and @tickets.any(it => it.reference == details.reference) {
+  // Nothing is lost but the details that the editor saw.
+  claim if succeeds {
+    if replacing is some(seen) {
+      @tickets.size == (old @tickets).size and every i, before in old @tickets {
+        @tickets[i] == before
+          or (before == Ticket { ..seen, events: before.events }
+            and @tickets[i] == Ticket { ..details, events: before.events })
+      }
+    } else {
+      @tickets == old @tickets + [Ticket { ..details, events: [] }]
+    }
+  }
+
+  if replacing?.reference != details.reference
+      and @tickets.any(it => it.reference == details.reference) {
     fail Refusal { message: "There's already a ticket {details.reference}." }
   }
 
-  reference = replacing else return @set_tickets(@tickets + [Ticket { ..details, events: [] }])
-  position = @position_of(reference)
+  seen = replacing else return @set_tickets(@tickets + [Ticket { ..details, events: [] }])
+  position = @position_of(seen.reference)
   @replace_ticket(position, Ticket { ..details, events: @tickets[position].events })
 }
 

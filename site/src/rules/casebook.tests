@@ -28,7 +28,7 @@ test "a change that would spoil a history is refused" {
   expect book.save_event("2", reply_at("02 11:00"), none) fails Refusal { .. }
   expect book.save_ticket(ticket_with([]), none) fails Refusal { .. }
   opened_later = Ticket { ..ticket_with([]), opened_at: march("02 10:01") }
-  expect book.save_ticket(opened_later, "1") fails Refusal { .. }
+  expect book.save_ticket(opened_later, ticket_with([])) fails Refusal { .. }
 }
 
 test "a new ticket can't bring in events that haven't been checked" {
@@ -39,7 +39,7 @@ test "a new ticket can't bring in events that haven't been checked" {
 
 test "a renamed ticket keeps its events" {
   var book = book_of_one()
-  book.save_ticket(Ticket { ..ticket_with([]), reference: "2" }, "1")
+  book.save_ticket(Ticket { ..ticket_with([]), reference: "2" }, ticket_with([]))
   expect book.tickets == [Ticket { ..book_of_one().tickets[0], reference: "2" }]
 }
 

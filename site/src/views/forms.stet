@@ -84,6 +84,7 @@ pub view EventDialog(history: Ticket, replacing: Listed?, on.close) {
 }
 
 pub view TicketDialog(start: Ticket, is_new: Bool, on.close) {
+  var first = start
   var draft = start
   var local: LocalTime? = desk.wall.local(start.opened_at)
   var problem: Text? = none
@@ -93,14 +94,14 @@ pub view TicketDialog(start: Ticket, is_new: Bool, on.close) {
       ..@draft,
       reference: unicode.trim(@draft.reference),
       plan: unicode.trim(@draft.plan),
-      opened_at: instant_of(@local, start.opened_at),
+      opened_at: instant_of(@local, @first.opened_at),
     }
 
     if details.reference.is_empty() or details.plan.is_empty() {
       fail Refusal { message: "A ticket needs a reference and a plan." }
     }
 
-    replacing: Text? = if is_new { none } else { start.reference }
+    replacing: Ticket? = if is_new { none } else { @first }
     desk.change(book => book.save_ticket(details, replacing))
     on.close()
     desk.choose(details.reference)
