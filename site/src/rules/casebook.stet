@@ -119,6 +119,10 @@ pub fn Casebook.save_ticket(edit self, details: Ticket, replacing: Ticket?) {
   claim if are_in_order(old @tickets) { are_in_order(@tickets) }
   claim if fails { identical(self, old self) }
 
+  claim if succeeds {
+    any it in @tickets { it == Ticket { ..details, events: it.events } }
+  }
+
   // Nothing is lost but the details that the editor saw.
   claim if succeeds {
     if replacing is some(seen) {
@@ -139,7 +143,12 @@ pub fn Casebook.save_ticket(edit self, details: Ticket, replacing: Ticket?) {
 
   seen = replacing else return @set_tickets(@tickets + [Ticket { ..details, events: [] }])
   position = @position_of(seen.reference)
-  @replace_ticket(position, Ticket { ..details, events: @tickets[position].events })
+  events = @tickets[position].events
+  if @tickets[position] != (Ticket { ..seen, events }) {
+    fail Refusal { message: "This ticket has been changed in another tab." }
+  }
+
+  @replace_ticket(position, Ticket { ..details, events })
 }
 
 pub fn Casebook.remove_ticket(edit self, reference: Str) {
