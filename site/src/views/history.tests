@@ -152,3 +152,14 @@ test "saving a ticket doesn't take back what another tab changed while it was be
   expect cards(second)[0] == "Missed, 3h 30m of 2h, Broken Tue 7 Apr 09:10"
   expect first.is_visible("This ticket has been changed in another tab.")
 }
+
+test "turning a tablet doesn't lose the event that's being typed" {
+  tab = open_tab("/")
+  tab.resize(1180, 820)
+  tab.click("Add an event")
+  tab.type("Note", "They rang to ask.")
+  tab.resize(820, 1180)
+  expect tab.is_visible("Save")
+  tab.click("Save")
+  expect tab.texts(css(".history li p")).last() == "They rang to ask."
+}
