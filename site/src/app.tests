@@ -46,3 +46,27 @@ test "the page survives random use" {
   tab.click(each("Edit Resolution", "Office hours", "Small print"))
   tab.run_random_steps(60)
 }
+
+// For each form: the clicks that open it, one of its fields, and something to type there.
+const fillings: List<(List<Text>, Text, Text)> = [
+  (["Add an event"], "Note", "Typed"),
+  (["Edit event 2"], "Note", "Typed"),
+  (["Edit the ticket"], "Subject", "Typed"),
+  (["New ticket"], "Subject", "Typed"),
+  (["Set the present"], "Replay open tickets up to", "2026-05-01T09:00"),
+  (["File", "Import…"], "Paste CSV, or drop a file here", "Typed"),
+  (["Office hours"], "Occasion", "Typed"),
+]
+
+test "every form keeps what's typed while the layout changes, or another tab removes the ticket" {
+  set_time_limit(120s)
+  (steps, field, typed) = fillings[each(0..fillings.size)]
+  tab = open_tab("/")
+  tab.resize(1400, 900)
+  for step in steps { tab.click(step) }
+  tab.type(field, typed)
+  for width in [820, 1400] { tab.resize(width, 900) }
+  expect tab.is_visible(field) and tab.value(field).starts_with(typed)
+  open_tab("/").click("Remove the ticket")
+  expect tab.is_visible(field) and tab.value(field).starts_with(typed)
+}
