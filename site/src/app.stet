@@ -8,7 +8,7 @@ import widgets/toasts
 import widgets/tooltips
 import ./desk { Screen }
 import ./views/files { FileMenu }
-import ./views/forms { TicketDialog }
+import ./views/forms { OpenForm }
 import ./views/present { PresentButton }
 import ./views/replay_page { ReplayPage }
 import ./views/rulebook { Rulebook }
@@ -49,14 +49,13 @@ view Page() {
     } else {
       <Workspace/>
     }
+    <OpenForm/>
     <toasts.ToastList/>
     <tooltips.Tooltips/>
   </div>
 }
 
 view TopBar() {
-  var is_adding = false
-
   <header class="top-bar">
     <h1><Icon name={icons.timer}/>"Deadline Clock"</h1>
     if @is_wide {
@@ -83,14 +82,11 @@ view TopBar() {
         <Icon name={icons.redo_2}/>
       </button>
       <FileMenu/>
-      <button aria-label="New ticket" on.click={@is_adding = true}>
+      <button aria-label="New ticket" on.click={forms.open(:new_ticket(desk.book.blank_ticket()))}>
         <Icon name={icons.plus}/><span class="wide-only">"New ticket"</span>
       </button>
     </div>
   </header>
-  if @is_adding {
-    <TicketDialog start={desk.book.blank_ticket()} is_new={true} on.close={@is_adding = false}/>
-  }
 }
 
 view Workspace() {

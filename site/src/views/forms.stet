@@ -9,6 +9,30 @@ import ../rules/casebook { Listed, Refusal }
 import ../rules/minutes { Instant }
 import ../rules/ticket { Event, Ticket, Urgency }
 
+// Each holds the ticket or the event as it was when the dialog opened.
+pub type Form = new_ticket(Ticket) | details(Ticket) | event(Ticket, Listed?)
+
+var open_form: Form? = none
+
+pub fn open(take form: Form) { @open_form = form }
+
+// The page draws this outside its layout, so that what's typed outlasts any change behind it.
+pub view OpenForm() {
+  fn close() { @open_form = none }
+
+  form = @open_form else return
+
+  match form {
+    :new_ticket(blank) => <TicketDialog start={blank} is_new={true} on.close={close()}/>
+    :details(history) => <TicketDialog start={history} is_new={false} on.close={close()}/>
+    :event(history, listed) => <EventDialog
+      history={history}
+      replacing={listed}
+      on.close={close()}
+    />
+  }
+}
+
 // A stray click outside doesn't close this, so it can't lose what has been typed.
 pub view FormDialog(
   title: Str,
@@ -46,7 +70,7 @@ pub fn instant_of(entered: LocalTime?, before: Instant) -> Instant {
   }
 }
 
-pub view EventDialog(history: Ticket, replacing: Listed?, on.close) {
+view EventDialog(history: Ticket, replacing: Listed?, on.close) {
   var first = replacing?.event
     else Event { at: history.last_event_at(), change: :did(:agent_replied) }
   var kind: Int = ticket.changes.find(@first.change) else panic("every change is listed")
@@ -83,8 +107,7 @@ pub view EventDialog(history: Ticket, replacing: Listed?, on.close) {
   </FormDialog>
 }
 
-pub view TicketDialog(start: Ticket, is_new: Bool, on.close) {
-  var first = start
+view TicketDialog(start: Ticket, is_new: Bool, on.close) {
   var draft = start
   var local: LocalTime? = desk.wall.local(start.opened_at)
   var problem: Text? = none
@@ -94,14 +117,14 @@ pub view TicketDialog(start: Ticket, is_new: Bool, on.close) {
       ..@draft,
       reference: unicode.trim(@draft.reference),
       plan: unicode.trim(@draft.plan),
-      opened_at: instant_of(@local, @first.opened_at),
+      opened_at: instant_of(@local, start.opened_at),
     }
 
     if details.reference.is_empty() or details.plan.is_empty() {
       fail Refusal { message: "A ticket needs a reference and a plan." }
     }
 
-    replacing: Ticket? = if is_new { none } else { @first }
+    replacing: Ticket? = if is_new { none } else { start }
     desk.change(book => book.save_ticket(details, replacing))
     on.close()
     desk.choose(details.reference)

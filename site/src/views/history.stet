@@ -4,14 +4,11 @@ import widgets/toasts
 import ../desk
 import ../rules/casebook { Listed }
 import ../rules/ticket { Entry, Ticket }
-import ./forms { EventDialog, TicketDialog }
+import ./forms
 import ./playback { player }
 import ./remove_button { RemoveButton }
 
-type Editing = nothing | opening | event(Listed?)
-
 pub view History(history: Ticket, deck: player) {
-  var editing = Editing.nothing
   live entries = history.entries()
 
   fn remove_ticket(reference: Text) {
@@ -22,7 +19,7 @@ pub view History(history: Ticket, deck: player) {
   <section class="sheet history" aria-label="History">
     <header class="row">
       <h3>"History"</h3>
-      <button class="small end" on.click={@editing = :event(none)}>
+      <button class="small end" on.click={forms.open(:event(history, none))}>
         <Icon name={icons.plus}/>"Add an event"
       </button>
     </header>
@@ -31,7 +28,7 @@ pub view History(history: Ticket, deck: player) {
         entry={@entries[0]}
         deck={deck}
         subject="the ticket"
-        on.edit={@editing = :opening}
+        on.edit={forms.open(:details(history))}
         on.remove={remove_ticket(history.reference)}
       />
       for position, happened in history.events key position {
@@ -42,20 +39,11 @@ pub view History(history: Ticket, deck: player) {
           note={happened.note}
           deck={deck}
           subject="event {entry.number}"
-          on.edit={@editing = :event(listed)}
+          on.edit={forms.open(:event(history, listed))}
           on.remove={desk.change(book => book.remove_event(history.reference, listed))}
         />
       }
     </ol>
-    match @editing {
-      :nothing => {}
-      :opening => <TicketDialog start={history} is_new={false} on.close={@editing = :nothing}/>
-      :event(listed) => <EventDialog
-        history={history}
-        replacing={listed}
-        on.close={@editing = :nothing}
-      />
-    }
   </section>
 }
 

@@ -163,3 +163,14 @@ test "turning a tablet doesn't lose the event that's being typed" {
   tab.click("Save")
   expect tab.texts(css(".history li p")).last() == "They rang to ask."
 }
+
+test "a dialog gives the focus back, and says so if its ticket has gone" {
+  (first, second) = (open_tab("/"), open_tab("/"))
+  first.click("Edit event 3")
+  first.press("escape")
+  expect first.is_focused("Edit event 3")
+  first.click(each("Add an event", "Edit the ticket"))
+  second.click("Remove the ticket")
+  first.click("Save")
+  expect first.is_visible("That ticket has been removed.")
+}

@@ -102,23 +102,24 @@ view Holidays() {
   </ul>
 }
 
-view NewHoliday() {
-  var day: time.Date? = none
-  var name = ""
+// These outlast the form, which is drawn afresh when the layout changes.
+var new_date: time.Date? = none
+var new_name = ""
 
+view NewHoliday() {
   fn add() {
     holiday = Holiday {
-      date: @day else return,
-      name: if @name.is_blank() { "Holiday" } else { @name.trim() },
+      date: @new_date else return,
+      name: if @new_name.is_blank() { "Holiday" } else { @new_name.trim() },
     }
 
     desk.change(book => book.office.set_holiday(holiday))
-    (@day, @name) = (none, "")
+    (@new_date, @new_name) = (none, "")
   }
 
   <form class="new-holiday" on.submit={add()}>
-    <label>"Date" <input type="date" required value={edit @day}/></label>
-    <label>"Occasion" <input value={edit @name}/></label>
+    <label>"Date" <input type="date" required value={edit @new_date}/></label>
+    <label>"Occasion" <input value={edit @new_name}/></label>
     <button><Icon name={icons.plus}/>"Add the holiday"</button>
   </form>
 }
