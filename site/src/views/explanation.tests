@@ -59,3 +59,13 @@ test "the bar's parts are in proportion to their hours" {
   whole = parts[0].width + parts[1].width + parts[2].width
   expect parts.map(part => (115.5 * part.width / whole).to_fixed(1)) == ["3.5", "64.0", "48.0"]
 }
+
+test "a copy that's made while rewound doesn't pass for the final verdict" {
+  tab = page_helpers.open_ticket("#1044 Uploads stop at 99%")
+  tab.click(card("Resolution"))
+  expect cards(tab)[2].starts_with("Missed")
+  tab.click(css(".history .link", text: "Wed 8 Apr 14:00"))
+  tab.click("Copy for the customer")
+  expect (tab.copied() else "").lines()[0]
+    == "Ticket 1044, Resolution: Kept, as of Wed 8 Apr 2026, 14:00"
+}
