@@ -69,3 +69,18 @@ test "a copy that's made while rewound doesn't pass for the final verdict" {
   expect (tab.copied() else "").lines()[0]
     == "Ticket 1044, Resolution: Kept, as of Wed 8 Apr 2026, 14:00"
 }
+
+test "every copy gives the verdict that's shown, and the minute that it's for" {
+  set_time_limit(120s)
+  tab = open_tab("/")
+  for _ in 0..each(0..8) { tab.click("Next ticket") }
+  tab.click(card("Resolution"))
+  loop {
+    tab.click("Copy for the customer")
+    heading = (tab.copied() else "").lines()[0]
+    (verdict, moment) = (tab.texts(css(".verdict-card .badge"))[2], tab.texts(css(".moment"))[0])
+    expect heading.replace(" 2026,", "").ends_with("Resolution: {verdict}, as of {moment}")
+    if tab.is_disabled("Previous event") { break }
+    tab.click("Previous event")
+  }
+}
