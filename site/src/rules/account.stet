@@ -28,7 +28,8 @@ pub data Tally {
   lines: List<Line>,
 }
 
-pub data Account { key promise_id: Int, name: Text, tallies: List<Tally> }
+// It takes in nothing after the minute `until`.
+pub data Account { key promise_id: Int, name: Text, until: Int, tallies: List<Tally> }
 
 pub fn account_of(ticket: Ticket, promise: Promise, hours: Calendar, until: Int) -> Account {
   // Every round gets a tally, however it stands, so no miss can be lost on the way.
@@ -67,7 +68,7 @@ pub fn account_of(ticket: Ticket, promise: Promise, hours: Calendar, until: Int)
     })
   }
 
-  Account { promise_id: promise.id, name: promise.name, tallies }
+  Account { promise_id: promise.id, name: promise.name, until, tallies }
 }
 
 // The account has the stopwatch's rounds, and is paused just when that is.
@@ -193,10 +194,12 @@ fn Tally.finding(self, wall: WallClock) -> Text {
   }
 }
 
-// The whole account as plain text, to paste into a reply to the customer.
+// The whole account as plain text, to paste into a reply to the customer. It's dated, because a
+// verdict at the playhead may not be the final one.
 pub fn Account.statement(self, ticket: Ticket, wall: WallClock) -> Text {
-  var text =
-    "Ticket {ticket.reference}, {@name}: {@verdict().label}\nTimes are in {wall.zone_name}.\n"
+  as_of = wall.format("%a %-d %b %Y, %H:%M", @until)
+  var text = "Ticket {ticket.reference}, {@name}: {@verdict().label}, as of {as_of}\n"
+  text.add("Times are in {wall.zone_name}.\n")
   for tally in @tallies {
     text.add("\n{tally.story(wall)}\n")
     for line in tally.lines {

@@ -71,7 +71,7 @@ test "the statement explains a miss that the last count doesn't show" {
   found =
     at_noon([assigned, ("02 11:30", :set_urgency(:high)), ("02 11:40", :set_urgency(:normal))])
   expect found.statement(ticket_with([]), utc_wall()).lines() == [
-    "Ticket 1, Reply: Missed",
+    "Ticket 1, Reply: Missed, as of Mon 2 Mar 2026, 12:00",
     "Times are in UTC.",
     "",
     "The clock started on Mon 2 Mar 11:15 (assigned), and hadn't stopped by Mon 2 Mar 12:00. "
