@@ -46,3 +46,16 @@ test "a present that a mistyped event moved on can be put back" {
   tab.click("Save")
   expect tab.is_visible("As of 10 Apr 2026, 12:00")
 }
+
+test "a deadline that falls just after a ticket's first year is missed like any other" {
+  tab = open_tab("/")
+  for step in ["File", "Import…"] { tab.click(step) }
+  tab.paste(css("textarea"), """
+    ticket,time,event,urgency,plan
+    7,2025-01-07 09:30,opened,normal,Business
+    7,2025-01-07 10:00,asked_customer,,
+    7,2026-01-07 14:00,customer_wrote,,
+    """)
+  for step in ["Import", "#7"] { tab.click(step) }
+  expect cards(tab)[2].starts_with("Missed") and cards(tab)[2].ends_with("Broken Fri 9 Jan 13:30")
+}
