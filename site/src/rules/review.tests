@@ -1,3 +1,4 @@
+import ./disputes
 import ./sample
 
 fn summary(found: Account) -> Text {
@@ -28,4 +29,20 @@ test "an open ticket is replayed for a year at most" {
   book.as_of = minutes.start_of_2100 - 1
   open = review_all(book, book.office.calendar())[7]
   expect open.until == open.ticket.opened_at + minutes.year
+}
+
+test "ending a replay early changes no verdict, however late in its year the events are" (
+  seed: u64,
+) {
+  set_time_limit(120s)
+  drawn = disputes.draw(seed)
+  var history = copy drawn.history
+  delay = history.opened_at + minutes.year - history.last_event_at()
+  for edit event in history.events { event.at += delay }
+
+  present = history.opened_at + 3 * minutes.year
+  found = review_of(history, [drawn.terms], drawn.hours, present).accounts[0]
+  expected = account_of(history, drawn.terms, drawn.hours, present)
+  expect found.tallies.map(it => (it.verdict(), it.round.miss))
+    == expected.tallies.map(it => (it.verdict(), it.round.miss))
 }
