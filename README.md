@@ -61,7 +61,7 @@ The proofs stop at the values that the views are given. **Only tested:** that th
 - A pause that begins in the very minute when the time runs out is in time, as a reply then is.
 - Solving a ticket ends its other holds. Time doesn't count while no clause fits.
 - Open tickets are judged at the "As of" time, which is never before the latest event, and stays where it is if that event goes. It goes back only when you set it, undo, restore a backup or the sample, or replace all the tickets by an import, which moves it to their last event.
-- A ticket is replayed for 366 days at most, and its events have to fall within them. A target is from 1 minute to 1,000 hours.
+- A ticket's events have to fall within 366 days of its opening, and it's replayed for twice that at most. A target is from 1 minute to 1,000 hours.
 - Plans are matched without regard to case, to spaces at their ends, or to how an accent was typed. One bad row refuses a whole import.
 - A score counts tickets and not rounds, and is rounded down.
 

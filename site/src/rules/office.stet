@@ -43,7 +43,7 @@ pub fn Office.calendar(self) -> Calendar {
 
 pub type WallClock { pub readonly zone_name: Text, zone: zone.Zone }
 
-// A replay can run a year past the last Instant, and look a year further for a deadline.
+// The eras go well past the last Instant, since a replay looks a year ahead for a deadline.
 fn WallClock.eras(self) -> List<Era> {
   end = minutes.start_of_2100 + 3 * minutes.year
   var eras = List<Era>(), from = minutes.start_of_2000

@@ -7,6 +7,9 @@ import ./promise { Promise }
 import ./stopwatch
 import ./ticket { Ticket }
 
+// A year for the ticket's events, and another for the deadline that the last of them may bring.
+pub const longest_replay = 2 * minutes.year
+
 // `until` is where the replay ends: at the last event, or at the present if a clock is still going.
 pub data Review { ticket: Ticket, until: Int, accounts: List<Account> }
 
@@ -26,7 +29,7 @@ pub fn review_of(ticket: Ticket, promises: [Promise], hours: Calendar, present: 
   // The playhead ends at `until`, so the cards there agree with the list of tickets.
   claim if ticket.is_in_order() { result.judges(ticket, promises, hours, result.until) }
 
-  limit = present.clamp(ticket.opened_at, ticket.opened_at + minutes.year)
+  limit = present.clamp(ticket.opened_at, ticket.opened_at + longest_replay)
   accounts = promises.map(it => account_of(ticket, it, hours, limit))
   is_going = accounts.any(it => it.tallies.any(tally => tally.round.is_running()))
   proof if ticket.is_in_order() and not is_going and ticket.last_event_at() < limit {
@@ -45,9 +48,9 @@ pub fn review_of(ticket: Ticket, promises: [Promise], hours: Calendar, present: 
   }
 }
 
-// A ticket is judged at the present, or at the end of its year if that's sooner.
+// A ticket is judged at the present, or at the end of its second year if that's sooner.
 pub spec fn judged_at(history: Ticket, present: Int) -> Int {
-  max(history.opened_at, min(present, history.opened_at + minutes.year))
+  max(history.opened_at, min(present, history.opened_at + 2 * minutes.year))
 }
 
 // There's an account of each promise, as it stands then.

@@ -24,11 +24,11 @@ test "the sample's verdicts are those worked out by hand" {
   expect (score.kept, score.missed, score.open) == (6, 1, 1) and score.percent_kept() == 85
 }
 
-test "an open ticket is replayed for a year at most" {
+test "an open ticket is replayed for two years at most" {
   var book = sample.easter()
   book.as_of = minutes.start_of_2100 - 1
   open = review_all(book, book.office.calendar())[7]
-  expect open.until == open.ticket.opened_at + minutes.year
+  expect open.until == open.ticket.opened_at + 2 * minutes.year
 }
 
 test "ending a replay early changes no verdict, however late in its year the events are" (

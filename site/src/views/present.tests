@@ -15,7 +15,7 @@ test "an open ticket is judged at the present, which can't be before the latest 
   expect cards(tab)[0] == "Missed, 10h 40m of 8h, Broken Fri 10 Apr 14:20"
 }
 
-test "the page says so when a replay is cut off after a year" {
+test "the page says so when a replay is cut off after two years" {
   tab = open_ticket("#1048 How do I change my logo?")
   expect not tab.is_visible(css(".cut-off"))
   tab.click("Set the present")

@@ -3,8 +3,7 @@ import icons { Icon }
 import widgets/tabs
 import ../desk
 import ../rules/account { account_of }
-import ../rules/minutes
-import ../rules/review { Review }
+import ../rules/review { Review, longest_replay }
 import ../rules/ticket { Ticket }
 import ./explanation { Explanation }
 import ./history { History }
@@ -15,8 +14,8 @@ import ./verdicts { VerdictCard }
 pub view ReplayPage(review: Review) {
   <article class="replay">
     <Heading history={review.ticket}/>
-    if review.until - review.ticket.opened_at >= minutes.year {
-      <p class="alert warning cut-off">"Only this ticket's first year is replayed."</p>
+    if review.until - review.ticket.opened_at >= longest_replay {
+      <p class="alert warning cut-off">"Only this ticket's first two years are replayed."</p>
     }
     <Findings key={review.ticket.reference} review={review}/>
   </article>
