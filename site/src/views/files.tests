@@ -83,3 +83,12 @@ test "a no-break space from a spreadsheet changes neither a ticket's plan nor it
   tab.click("#7")
   expect cards(tab)[0] == "Missed, 2h 15m of 2h, Broken Tue 7 Apr 11:30"
 }
+
+test "a backup says that it replaces everything, and doesn't offer to keep the other tickets" {
+  tab = open_tab("/")
+  for item in ["Download a backup (JSON)", "Import…"] { choose(tab, item) }
+  expect tab.is_checked("Keep the other tickets that are here")
+  tab.paste(css("textarea"), tab.downloads()[0].text())
+  expect not tab.is_visible("Keep the other tickets that are here")
+  expect tab.is_visible("Replace everything")
+}
