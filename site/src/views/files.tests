@@ -92,3 +92,17 @@ test "a backup says that it replaces everything, and doesn't offer to keep the o
   expect not tab.is_visible("Keep the other tickets that are here")
   expect tab.is_visible("Replace everything")
 }
+
+test "whatever is imported, the other tickets stay just when the dialog says that they will" {
+  keep = "Keep the other tickets that are here"
+  tab = open_tab("/")
+  choose(tab, each("Download the histories (CSV)", "Download a backup (JSON)"))
+  paste_and_import(tab, example)
+  choose(tab, "Import…")
+  if each(false, true) { tab.click(keep) }
+  tab.add_file("mine.txt", "text/plain", tab.downloads()[0].text().bytes)
+  tab.drop_files(css("textarea"), ["mine.txt"])
+  says_they_stay = tab.is_visible(keep) and tab.is_checked(keep)
+  tab.click(css("dialog .primary"))
+  expect not tab.is_visible(css("dialog")) and tab.is_visible("#7") == says_they_stay
+}
