@@ -50,6 +50,7 @@ view ImportDialog(on.close) {
   var text = ""
   var keeps_others = true
   var problem: Text? = none
+  live is_backup = @text.trim().starts_with("\{")
 
   action load(files: List<File>) {
     restart if running
@@ -60,18 +61,14 @@ view ImportDialog(on.close) {
   }
 
   fn submit() {
-    if @text.trim().starts_with("\{") {
-      import_backup(@text)
-    } else {
-      import_histories(@text, @keeps_others)
-    }
+    if @is_backup { import_backup(@text) } else { import_histories(@text, @keeps_others) }
 
     on.close()
   }
 
   <FormDialog
     title="Import tickets"
-    accept="Import"
+    accept={if @is_backup { "Replace everything" } else { "Import" }}
     problem={@problem}
     on.submit={submit() catch refusal { @problem = refusal.message }}
     on.close={on.close()}
@@ -92,9 +89,15 @@ view ImportDialog(on.close) {
       </uploads.FileButton>
     </uploads.DropZone>
     <FormatHelp/>
-    <label>
-      <input type="checkbox" checked={edit @keeps_others}/>"Keep the other tickets that are here"
-    </label>
+    if @is_backup {
+      <p class="alert warning" role="status">
+        "This backup will take the place of all the tickets, promises and office hours here."
+      </p>
+    } else {
+      <label>
+        <input type="checkbox" checked={edit @keeps_others}/>"Keep the other tickets that are here"
+      </label>
+    }
   </FormDialog>
 }
 

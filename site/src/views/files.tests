@@ -11,7 +11,7 @@ fn choose(tab: BrowserTab, item: Str) {
 fn paste_and_import(tab: BrowserTab, text: Str) {
   choose(tab, "Import…")
   tab.paste(css("textarea"), text)
-  tab.click("Import")
+  tab.click(css("dialog .primary"))
 }
 
 test "the example that the dialog shows can be imported, and twice is the same as once" {
