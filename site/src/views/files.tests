@@ -106,3 +106,9 @@ test "whatever is imported, the other tickets stay just when the dialog says tha
   tab.click(css("dialog .primary"))
   expect not tab.is_visible(css("dialog")) and tab.is_visible("#7") == says_they_stay
 }
+
+test "a CSV download begins with the mark that tells a spreadsheet it's UTF-8" {
+  tab = open_tab("/")
+  choose(tab, each("Download the verdicts (CSV)", "Download the histories (CSV)"))
+  expect tab.downloads()[0].body.starts_with("\u{feff}ticket,")
+}
