@@ -18,10 +18,12 @@ pub view FileMenu() {
   <Menu class="ghost">
     view label() { "File" <Icon name={icons.chevron_down}/> }
     <MenuItem on.click={@is_importing = true}>"Import…"</MenuItem>
-    <MenuItem on.click={download("verdicts.csv", verdict_csv.write(desk.reviews, desk.wall))}>
+    <MenuItem on.click={download_csv("verdicts.csv", verdict_csv.write(desk.reviews, desk.wall))}>
       "Download the verdicts (CSV)"
     </MenuItem>
-    <MenuItem on.click={download("histories.csv", history_csv.write(desk.book.tickets, desk.wall))}>
+    <MenuItem
+      on.click={download_csv("histories.csv", history_csv.write(desk.book.tickets, desk.wall))}
+    >
       "Download the histories (CSV)"
     </MenuItem>
     <MenuItem on.click={download("deadline-clock.json", json.encode(desk.book))}>
@@ -35,6 +37,9 @@ pub view FileMenu() {
 }
 
 fn download(name: Str, text: Str) { Files.download(File([text], name)) }
+
+// Without the byte-order mark, Excel doesn't read it as UTF-8.
+fn download_csv(name: Str, text: Str) { download(name, "\u{feff}{text}") }
 
 fn remove_tickets() {
   desk.change(book => book.remove_all_tickets())
