@@ -46,7 +46,7 @@ These are proved too:
 - The first clause that fits chooses the target. Matching a plan's name is only tested.
 - A round's deadline that's still ahead is the minute at which its target would run out with no pause.
 - The verdicts at the playhead's end are those in the list of tickets, and a score with a miss is under 100%.
-- Saving a ticket, saving or removing an event, importing CSV and reading a backup all leave histories in order. New code that wrote a ticket's events in another way wouldn't be covered.
+- Every edit of the tickets, importing CSV and reading a backup all leave histories in order. Only the casebook's methods can change a ticket, and a new one has to prove this too.
 - A refused edit of a ticket or an event changes nothing.
 
 The proofs stop at the values that the views are given. **Only tested:** that the views pass the right ticket, promise and time, all that the page draws and does, the words of each reason and statement, which kind of uncounted time a line is, which counted minutes are called late, and what CSV reads and writes. A slow model (slow_model.tests) checks the verdicts and each minute's kind and pauses, on generated promises, offices and histories. It calls none of the code that it checks.

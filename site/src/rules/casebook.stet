@@ -14,6 +14,9 @@ pub type Casebook {
   pub readonly tickets: List<Ticket>,
   pub as_of: Instant,
 }
+  claim every pub method {
+    if are_in_order(old @tickets) { are_in_order(@tickets) }
+  }
 
 pub Casebook is Json
 
@@ -116,7 +119,6 @@ fn Casebook.position_of(self, reference: Str) -> Size {
 // keeps its own. `replacing` is that ticket as it was when someone began to edit it.
 pub fn Casebook.save_ticket(edit self, details: Ticket, replacing: Ticket?) {
   claim @keeps_time_with(old self)
-  claim if are_in_order(old @tickets) { are_in_order(@tickets) }
   claim if fails { identical(self, old self) }
 
   claim if succeeds {
@@ -166,8 +168,8 @@ pub fn Casebook.remove_all_tickets(edit self) {
 
 // Each takes the place of any ticket with its reference.
 pub fn Casebook.merge_tickets(edit self, incoming: [Ticket]) {
+  proved require are_in_order(incoming)
   claim @keeps_time_with(old self)
-  claim if are_in_order(old @tickets) and are_in_order(incoming) { are_in_order(@tickets) }
 
   var merged = Map<Text, Ticket>()
   for it in @tickets + incoming { merged[it.reference] = it }
@@ -176,6 +178,7 @@ pub fn Casebook.merge_tickets(edit self, incoming: [Ticket]) {
 
 // The present moves to the last of their events, since nothing is known of what came after.
 pub fn Casebook.replace_tickets(edit self, incoming: [Ticket]) {
+  proved require are_in_order(incoming)
   claim @tickets == incoming
 
   @tickets = incoming
@@ -188,7 +191,6 @@ pub data Listed { position: Size, event: Event }
 // A new event goes after any others of the same minute.
 pub fn Casebook.save_event(edit self, reference: Str, event: Event, replacing: Listed?) {
   claim @keeps_time_with(old self)
-  claim if are_in_order(old @tickets) { are_in_order(@tickets) }
   claim if fails { identical(self, old self) }
   claim if succeeds {
     any it in @tickets { it.reference == reference and it.events.has(event) }
@@ -250,7 +252,6 @@ fn put_in_order(edit events: List<Event>, moved: ProofOnly<Int>) {
 
 pub fn Casebook.remove_event(edit self, reference: Str, listed: Listed) {
   claim @keeps_time_with(old self)
-  claim if are_in_order(old @tickets) { are_in_order(@tickets) }
 
   claim @differs_only_in_events(old self, reference)
   claim every i, before in old @tickets {
