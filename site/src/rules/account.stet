@@ -47,11 +47,24 @@ pub fn account_of(ticket: Ticket, promise: Promise, hours: Calendar, until: Int)
   // an office-hours target.
   claim every tally in result.tallies { tally.is_faithful(hours) }
 
+  // The deadline that's shown is the round's own, and the pauses that are named are those in force.
+  claim every tally in result.tallies {
+    tally.deadline == tally.round.deadline(hours)
+      and (tally.round.ending is not none
+        or tally.pauses == promise.pauses_among(replayed.standing.holds))
+  }
+
   clock = replay(ticket, promise, hours, until)
   var tallies = List<Tally>()
   for i, round in clock.rounds {
     invariant tallies.size == i
     invariant every tally in tallies { tally.is_faithful(hours) }
+    invariant every tally in tallies {
+      tally.deadline == tally.round.deadline(hours)
+        and (tally.round.ending is not none
+          or tally.pauses == promise.pauses_among(clock.standing.holds))
+    }
+
     invariant every done, tally in tallies {
       tally.number == done + 1
         and tally.round == clock.rounds[done]

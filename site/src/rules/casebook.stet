@@ -171,8 +171,20 @@ pub fn Casebook.merge_tickets(edit self, incoming: [Ticket]) {
   proved require are_in_order(incoming)
   claim @keeps_time_with(old self)
 
+  // No ticket is dropped, whether it was here or is coming in.
+  claim every given in old @tickets + incoming {
+    any it in @tickets { it.reference == given.reference }
+  }
+
   var merged = Map<Text, Ticket>()
-  for it in @tickets + incoming { merged[it.reference] = it }
+  all = @tickets + incoming
+  for i, it in all {
+    invariant every done in all[..i] { merged.has(done.reference) }
+    invariant every reference, kept in merged { kept.reference == reference and all.has(kept) }
+
+    merged[it.reference] = it
+  }
+
   @set_tickets(merged.values())
 }
 
@@ -204,6 +216,11 @@ pub fn Casebook.save_event(edit self, reference: Str, event: Event, replacing: L
         @tickets[i].events_at(minute) == before.events_at(minute)
       }
     }
+  }
+
+  // An edit neither doubles an event nor drops another of its minute.
+  claim if succeeds and (old @tickets).find_where(it => it.reference == reference) is some(i) {
+    @tickets[i].events.size == (old @tickets)[i].events.size + if replacing is none { 1 } else { 0 }
   }
 
   // A new event is accepted if its time is possible.
@@ -258,6 +275,17 @@ pub fn Casebook.remove_event(edit self, reference: Str, listed: Listed) {
     every minute: Int {
       minute == listed.event.at or @tickets[i].events_at(minute) == before.events_at(minute)
     }
+  }
+
+  // Just that event goes, and not the others of its minute.
+  claim if (old @tickets).find_where(it => it.reference == reference) is some(i) {
+    before = (old @tickets)[i].events
+    @tickets[i].events
+      == if before.get(listed.position) == listed.event {
+        before[..listed.position] + before[listed.position + 1..]
+      } else {
+        before
+      }
   }
 
   var tickets = @tickets

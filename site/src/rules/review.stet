@@ -88,6 +88,7 @@ pub data Score { key promise_id: Int, name: Text, kept: Int, missed: Int, open: 
 pub fn score_of(promise: Promise, reviews: [Review]) -> Score {
   claim result.missed == reviews.count(it => it.verdict_on(promise.id) == :missed)
   claim result.kept == reviews.count(it => it.verdict_on(promise.id) == :kept)
+  claim result.open == reviews.count(it => it.verdict_on(promise.id) is some(:running | :paused))
 
   verdicts = reviews.filter_map(it => it.verdict_on(promise.id))
   Score {
@@ -102,6 +103,7 @@ pub fn score_of(promise: Promise, reviews: [Review]) -> Score {
 // This is rounded down, so that 100% means that none was missed.
 pub fn Score.percent_kept(self) -> Int? {
   claim if @kept >= 0 and @missed > 0 { result is some(percent) and percent < 100 }
+  claim if @kept > 0 and @missed == 0 { result == 100 }
 
   if @kept + @missed == 0 { none } else { 100 * @kept / (@kept + @missed) }
 }
