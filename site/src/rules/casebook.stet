@@ -244,6 +244,7 @@ pub fn Casebook.save_event(edit self, reference: Str, event: Event, replacing: L
   }
 
   put_in_order(edit changed.events, proof_only(replacing?.position else (changed.events.size - 1)))
+  prove if changed.time_problem() is none { changed.is_in_order() }
   @replace_ticket(position, changed)
 }
 
@@ -304,6 +305,10 @@ pub spec fn Casebook.differs_only_in_events(self, other: Casebook, reference: St
 }
 
 fn Casebook.replace_ticket(edit self, position: Size, take changed: Ticket) {
+  claim if succeeds and are_in_order(old @tickets) and changed.is_in_order() {
+    are_in_order(@tickets)
+  }
+
   if changed.time_problem() is some(problem) { fail Refusal { message: problem.message } }
   var tickets = @tickets
   tickets[position] = changed
