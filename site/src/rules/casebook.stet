@@ -244,6 +244,8 @@ pub fn Casebook.save_event(edit self, reference: Str, event: Event, replacing: L
   }
 
   put_in_order(edit changed.events, proof_only(replacing?.position else (changed.events.size - 1)))
+
+  // The events are sorted, and one that comes before the opening is refused.
   prove if changed.time_problem() is none { changed.is_in_order() }
   @replace_ticket(position, changed)
 }

@@ -77,8 +77,13 @@ fn Replay.play(edit self, terms: Terms, history: Ticket, until: Int) {
   spec is_sound = history.is_in_order() and @has_heard(terms, history, 0)
   spec var heard = 0
   for i, event in history.events {
+    // No miss is lost along the way.
     invariant heard == i and @keeps_misses_of(old self)
+
+    // Nor does a round go wrong about the office.
     invariant if (old self).follows(terms.office) { @follows(terms.office) }
+
+    // The replay is where the stopwatch is after as many events.
     invariant if is_sound { @has_heard(terms, history, i) }
 
     if event.at > until { break }
