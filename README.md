@@ -13,7 +13,7 @@ It runs in the browser with no server, and saves your work there. It's written i
 
 The first visit shows a London office at Easter, with eight tickets to argue about.
 
-- **Replay** draws a strip for each promise. Press Play or drag the chart to see the verdicts as they stood at any minute. Pick a verdict to read its ledger, or to copy it for the customer. Edit the history to ask "what if".
+- **Replay** draws a strip for each promise. Press Play or drag the chart to see the verdicts as they stood at any minute. Pick a verdict to read its ledger, or to copy it for the customer, dated by the playhead. Edit the history to ask "what if".
 - **Promises** says when each clock starts, pauses, stops and restarts. Its clauses choose a target by plan and urgency, and the first that fits wins. After each change, the page lists the verdicts that moved. Undo takes it back.
 - **Office hours** has the week, the holidays and the time zone.
 - **All tickets** scores each promise, and lists every ticket's strips.
@@ -26,6 +26,12 @@ The brief doesn't settle these, so the page does.
 - **Is a target that's used up exactly at closing time missed overnight?** No. A promise breaks only when more than its target has counted, so that one is due when the office next opens.
 - **What if a ticket moves from an around-the-clock target to an office-hours one?** The closed hours that had counted are set aside, since they may never count toward such a target. They count again if it moves back.
 - **What if a change of urgency brings a target that's already overrun?** The promise breaks at the change, and not before.
+- **Is a pause in the deadline's own minute in time?** Yes, as a reply then is. Imported seconds are dropped, so one that was up to 59 seconds late prevents the miss. The alternative is to count seconds.
+- **Should the present go back when the latest event is removed?** No, since other tickets would lose misses. So a mistyped date leaves the present late, and open tickets perhaps Missed, until Undo or "As of" puts it back.
+- **Should it go back when an import replaces all the tickets?** It moves to their last event, even an earlier one, and so an open ticket's miss may no longer show. The alternative is to keep it, and blame an old export for the time since.
+- **Does a doubled record count twice?** Yes, unless it's a change of urgency or a reopening. So a second "Agreed hold ended" restarts a clock that restarts on that, which can prevent a miss. The alternative is to ignore it when no hold was in force.
+- **What if an import's times don't give the order?** Rows of one minute with no seconds are taken as listed, even in a file that's newest first, and a repeated hour with no offset is the first. Either can swap a pause's start and end. The alternative is to refuse such a file.
+- **What if a deadline is more than two years after the opening?** The replay ends first, so the ticket stays Running, and only its own page says why. That takes an office that's open for no more than the target in a whole year.
 
 ## The rules, and what's proved
 
@@ -37,19 +43,20 @@ A *round* is one run of a clock from zero. These are proved for every promise, e
    - at any later minute of the playhead, or any later "As of" time;
    - after an event is saved that's later than the miss, on any ticket, whether it's new or was already later;
    - however the events after the miss's minute are added, moved or removed, if the ticket is still judged after that minute;
-   - after any other ticket is added, edited, removed or imported beside it, since no such edit turns the present back.
+   - after any other ticket is added, edited, removed or imported beside it, since none of those edits turns the present back.
 
 These are proved too:
 
 - **Every replay agrees with a stopwatch that goes one minute at a time** (stopwatch.stet, reading.stet). That covers when a clock starts, pauses, stops and restarts, which holds are in force, each count and each miss. The stopwatch restates the rules below, so it would share a mistake in them.
 - A round is Kept just when it has a target and was stopped with no miss. So a restarted one never is.
 - The first clause that fits chooses the target. Matching a plan's name is only tested.
-- A round's deadline that's still ahead is the minute at which its target would run out with no pause.
-- The verdicts at the playhead's end are those in the list of tickets, and a score with a miss is under 100%.
+- A round's deadline that's still ahead, and within a year, is the minute at which its target would run out with no pause.
+- The verdicts at the playhead's end are those in the list of tickets, and a score counts its kept, missed and open tickets rightly. It's under 100% if one was missed, and 100% if all that are decided were kept.
 - Every edit of the tickets, importing CSV and reading a backup all leave histories in order. Only the casebook's methods can change a ticket, and a new one has to prove this too.
-- A refused edit of a ticket or an event changes nothing.
+- A refused edit of a ticket or an event changes nothing. That a fair edit is accepted is proved only for a new event, and otherwise tested.
+- Saving a ticket keeps its events, and overwrites no details but those that its editor saw. Removing an event takes no other with it. An import that keeps the other tickets drops no reference, though which history each then has is only tested.
 
-The proofs stop at the values that the views are given. **Only tested:** that the views pass the right ticket, promise and time, all that the page draws and does, the words of each reason and statement, which kind of uncounted time a line is, which counted minutes are called late, and what CSV reads and writes. A slow model (slow_model.tests) checks the verdicts and each minute's kind and pauses, on generated promises, offices and histories. It calls none of the code that it checks.
+The proofs stop at the values that the views are given. **Only tested:** that the views pass the right ticket, promise and time, all that the page draws and does, the words of each reason and statement, which kind of uncounted time a line is, which counted minutes are called late, what CSV reads and writes, which instant a typed time means, and that two years is long enough for a replay. A slow model (slow_model.tests) checks the verdicts and each minute's kind and pauses, on generated promises, offices and histories. It calls none of the code that it checks.
 
 **Checked at run time:** that a replay never steps back in time, and the limits on times, shifts and targets. It isn't proved that the code never panics, or that it always ends.
 
@@ -57,12 +64,12 @@ The proofs stop at the values that the views are given. **Only tested:** that th
 
 - Time is in whole minutes, from 2000 to 2099, and events in the same minute happen in the order listed. An import lists them by their seconds, or else as its rows are, and then drops the seconds.
 - Times are shown and typed in the office's zone. One that the clocks skip is refused. One that they repeat stays on the same side of their change as the time that it's typed over. In a CSV it's the first, unless it has an offset.
-- An event does one thing to a clock at most: a stop comes before a restart, and that before a start. A restart needs a running clock, unless the event is a reopening. Reopening a ticket that isn't solved does nothing.
-- A pause that begins in the very minute when the time runs out is in time, as a reply then is.
+- An event does one thing to a clock at most: a stop comes before a restart, and that before a start. A restart needs a running clock, though a reopening also restarts a stopped one. Reopening a ticket that isn't solved does nothing.
 - Solving a ticket ends its other holds. Time doesn't count while no clause fits.
 - Open tickets are judged at the "As of" time, which is never before the latest event, and stays where it is if that event goes. It goes back only when you set it, undo, restore a backup or the sample, or replace all the tickets by an import, which moves it to their last event.
 - A ticket's events have to fall within 366 days of its opening, and it's replayed for twice that at most. A target is from 1 minute to 1,000 hours.
 - Plans are matched without regard to case, to spaces at their ends, or to how an accent was typed. One bad row refuses a whole import.
+- An edit of a ticket or an event that another tab has changed meanwhile is refused.
 - A score counts tickets and not rounds, and is rounded down.
 
 ## The code

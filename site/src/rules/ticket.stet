@@ -72,7 +72,8 @@ pub fn Trigger.label(self) -> Text {
 
 pub data Standing { urgency: Urgency, holds: List<Hold> = [] }
 
-// Returns none for an event that changes nothing, so that a doubled record can't restart a clock.
+// Returns none for an urgency that's set to what it was, or a reopening of a ticket that isn't
+// solved. Any other event is a trigger each time, even if it's a doubled record.
 pub fn Standing.apply(edit self, change: Change) -> Trigger? {
   claim @urgency == if change is :set_urgency(urgency) { urgency } else { old @urgency }
   claim (result is none)

@@ -20,7 +20,7 @@ test "solving ends every other hold, and a reopened ticket has none" {
   expect holds_after([:solved, :asked_customer, :reopened]) == []
 }
 
-test "an event that changes nothing triggers nothing" {
+test "an unchanged urgency, or reopening an unsolved ticket, triggers nothing" {
   var standing = Standing { urgency: :normal }
   expect standing.apply(:did(:reopened)) is none
   expect standing.apply(:set_urgency(:normal)) is none
