@@ -43,7 +43,7 @@ A *round* is one run of a clock from zero. These are proved for every promise, e
    - at any later minute of the playhead, or any later "As of" time;
    - after an event is saved that's later than the miss, on any ticket, whether it's new or was already later;
    - however the events after the miss's minute are added, moved or removed, if the ticket is still judged after that minute;
-   - after any other ticket is added, edited, removed or imported beside it, since none of those edits turns the present back.
+   - after any edit or import of other tickets that leaves this one as it was, since none turns the present back. A new kind of edit would need that claim too.
 
 These are proved too:
 

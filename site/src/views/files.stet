@@ -67,7 +67,6 @@ view ImportDialog(on.close) {
 
   fn submit() {
     if @is_backup { import_backup(@text) } else { import_histories(@text, @keeps_others) }
-
     on.close()
   }
 
