@@ -1,18 +1,7 @@
-import test_tabs { BrowserTab, css, open_tab }
-import ./page_helpers { cards }
+import test_tabs { css, open_tab }
+import ./page_helpers { cards, choose, paste_and_import, rounds }
 
 with test_tabs
-
-fn choose(tab: BrowserTab, item: Str) {
-  tab.click("File")
-  tab.click(item)
-}
-
-fn paste_and_import(tab: BrowserTab, text: Str) {
-  choose(tab, "Import…")
-  tab.paste(css("textarea"), text)
-  tab.click(css("dialog .primary"))
-}
 
 test "the example that the dialog shows can be imported, and twice is the same as once" {
   tab = open_tab("/")
@@ -111,4 +100,50 @@ test "a CSV download begins with the mark that tells a spreadsheet it's UTF-8" {
   tab = open_tab("/")
   choose(tab, each("Download the verdicts (CSV)", "Download the histories (CSV)"))
   expect tab.downloads()[0].body.starts_with("\u{feff}ticket,")
+}
+
+test "an export that's newest first, with no seconds, doesn't hide a miss" {
+  tab = open_tab("/")
+  paste_and_import(tab, """
+    ticket,time,event,urgency,plan
+    7,2026-04-09 16:00,solved,,
+    7,2026-04-07 10:00,customer_wrote,,
+    7,2026-04-07 10:00,asked_customer,,
+    7,2026-04-07 09:00,opened,normal,Business
+    """)
+  expect rounds(tab, "7,Resolution") == ["Missed, 2026-04-07 09:00, 2026-04-09 09:00, 1380"]
+  expect rounds(tab, "7,Next reply") == ["Missed, 2026-04-07 10:00, 2026-04-07 16:00, 1320"]
+}
+
+test "nor does it invent one, where the question came second" {
+  tab = open_tab("/")
+  paste_and_import(tab, """
+    ticket,time,event,urgency,plan
+    7,2026-04-09 16:00,solved,,
+    7,2026-04-07 10:00,asked_customer,,
+    7,2026-04-07 10:00,customer_wrote,,
+    7,2026-04-07 09:00,opened,normal,Business
+    """)
+  expect rounds(tab, "7,Resolution") == ["Kept, 2026-04-07 09:00, 2026-04-13 15:00, 60"]
+  expect rounds(tab, "7,Next reply") == ["Kept, 2026-04-07 10:00, 2026-04-07 16:00, 0"]
+}
+
+test "a ticket whose times rise is read as listed, even among the rows of one that's newest first" {
+  missed = "Missed, 2026-04-07 09:00, 2026-04-09 09:00, 1380"
+  mixed = """
+    ticket,time,event,urgency,plan
+    8,2026-04-09 16:00,solved,,
+    7,2026-04-07 10:00,asked_customer,,
+    8,2026-04-07 10:00,customer_wrote,,
+    7,2026-04-07 10:00,customer_wrote,,
+    7,2026-04-09 16:00,solved,,
+    8,2026-04-07 10:00,asked_customer,,
+    8,2026-04-07 09:00,opened,normal,Business
+    7,2026-04-07 09:00,opened,normal,Business
+    """
+  tab = open_tab("/")
+  paste_and_import(tab, mixed.lines().filter(row => not row.starts_with("8")).join("\n"))
+  expect rounds(tab, "7,Resolution") == [missed]
+  paste_and_import(tab, mixed)
+  expect rounds(tab, "7,Resolution") == [missed] and rounds(tab, "8,Resolution") == [missed]
 }

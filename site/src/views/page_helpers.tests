@@ -25,3 +25,22 @@ pub fn pick(tab: BrowserTab, field: Str, phrase: Str) {
   tab.click(role(:option, phrase))
   tab.press("escape")
 }
+
+pub fn choose(tab: BrowserTab, item: Str) {
+  tab.click("File")
+  tab.click(item)
+}
+
+pub fn paste_and_import(tab: BrowserTab, text: Str) {
+  choose(tab, "Import…")
+  tab.paste(css("textarea"), text)
+  tab.click(css("dialog .primary"))
+}
+
+// Downloads the verdicts. For each round of a clock such as "7,Resolution", this gives its verdict,
+// start, deadline and count.
+pub fn rounds(tab: BrowserTab, clock: Str) -> List<Text> {
+  choose(tab, "Download the verdicts (CSV)")
+  rows = (tab.downloads().last()?.text() else "").lines().filter(row => row.starts_with("{clock},"))
+  rows.map(row => row.split(',').list()[3..7].join(", "))
+}
