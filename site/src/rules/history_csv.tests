@@ -1,3 +1,4 @@
+import ./disputes
 import ./helpers { ticket_with, utc, utc_wall }
 
 const opening = "ticket,time,event,urgency,plan\n1,2026-03-02 09:00,opened,normal,Team\n"
@@ -60,4 +61,38 @@ test "events come out in the order of their full times, and ties in the order li
   expected = List.filled_by(times.size, i => (times[i], i)).sorted()
   expect parse(text, london())[0].events.map(event => (Int(event.at), event.note))
     == expected.map((((seconds, _), i)) => (utc("2026-07-01 09:00") + seconds / 60, "{i}"))
+}
+
+// The same history gets the same verdicts. Drawn events often share a minute, with each other and
+// with the opening.
+test "a history reads the same from a file that's oldest first, and from its reverse" (seed: u64) {
+  history = disputes.draw(seed).history
+  rows = write([history], london()).lines()
+  expect parse(rows.join("\n"), london()) == [history]
+  expect parse((rows[..1] + rows[1..].reversed()).join("\n"), london()) == [history]
+}
+
+// This tries every way to list an opening and three events, each at one of three times, of which
+// two share a minute. Another ticket's rows, which are newest first, come between them.
+test "ties are read from the bottom up just if the opening is last and no time rises" {
+  times = ["09:00:00", "09:00:30", "09:01:00"]
+  for opened_row in 0..4 {
+    for choice in 0..81 {
+      ranks = [choice % 3, choice / 3 % 3, choice / 9 % 3, choice / 27]
+      if ranks[opened_row] == 2 and ranks.any(rank => rank < 2) { continue }  // That's refused.
+      var text = "ticket,time,event,urgency,plan,note\n"
+      for i, rank in ranks {
+        name = if i == opened_row { "opened" } else { "assigned" }
+        text.add("1,2026-07-01 {times[rank]},{name},low,Team,{i}\n")
+        text.add("2,2026-07-01 12:00,{if i == 3 { "opened" } else { "assigned" }},low,Team,{i}\n")
+      }
+
+      is_upward = opened_row == 3 and ranks[0] >= ranks[1] >= ranks[2] >= ranks[3]
+      expected = [0, 1, 2, 3]
+        .filter(i => i != opened_row)
+        .sorted_by(i => (ranks[i], if is_upward { -i } else { i }))
+      notes = parse(text, london()).map(it => it.events.map(event => event.note))
+      expect notes == [expected.map(i => "{i}"), ["2", "1", "0"]]
+    }
+  }
 }
