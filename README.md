@@ -30,7 +30,6 @@ The brief doesn't settle these, so the page does.
 - **Should the present go back when the latest event is removed?** No, since other tickets would lose misses. So a mistyped date leaves the present late, and open tickets perhaps Missed, until Undo or "As of" puts it back.
 - **Should it go back when an import replaces all the tickets?** It moves to their last event, even an earlier one, and so an open ticket's miss may no longer show. The alternative is to keep it, and blame an old export for the time since.
 - **Does a doubled record count twice?** Yes, unless it's a change of urgency or a reopening. So a second "Agreed hold ended" restarts a clock that restarts on that, which can prevent a miss. The alternative is to ignore it when no hold was in force.
-- **What if an import's times don't give the order?** Rows of one minute with no seconds are taken as listed, even in a file that's newest first, and a repeated hour with no offset is the first. Either can swap a pause's start and end. The alternative is to refuse such a file.
 - **What if a deadline is more than two years after the opening?** The replay ends first, so the ticket stays Running, and only its own page says why. That takes an office that's open for no more than the target in a whole year.
 
 ## The rules, and what's proved
@@ -53,6 +52,7 @@ These are proved too:
 - A round's deadline that's still ahead, and within a year, is the minute at which its target would run out with no pause.
 - The verdicts at the playhead's end are those in the list of tickets, and a score counts its kept, missed and open tickets rightly. It's under 100% if one was missed, and 100% if all that are decided were kept.
 - Every edit of the tickets, importing CSV and reading a backup all leave histories in order. Only the casebook's methods can change a ticket, and a new one has to prove this too.
+- A ticket's rows give the same events whether they're oldest first, from `opened` on, or exactly in reverse. Reading the rows from the file is only tested.
 - A refused edit of a ticket or an event changes nothing. That a fair edit is accepted is proved only for a new event, and otherwise tested.
 - Saving a ticket keeps its events, and overwrites no details but those that its editor saw. Removing an event takes no other with it. An import that keeps the other tickets drops no reference, though which history each then has is only tested.
 
@@ -62,8 +62,10 @@ The proofs stop at the values that the views are given. **Only tested:** that th
 
 ## Smaller rules
 
-- Time is in whole minutes, from 2000 to 2099, and events in the same minute happen in the order listed. An import lists them by their seconds, or else as its rows are, and then drops the seconds.
-- Times are shown and typed in the office's zone. One that the clocks skip is refused. One that they repeat stays on the same side of their change as the time that it's typed over. In a CSV it's the first, unless it has an offset.
+- Time is in whole minutes, from 2000 to 2099, and events in the same minute happen in the order listed. An import lists them by their seconds, and then drops the seconds.
+- When a ticket's `opened` row is the last of its rows, and its times never rise from one row to the next, its rows with equal times are read from the bottom up. Otherwise they're read as listed. Each ticket is decided by itself, even where tickets' rows are mixed.
+- That can't tell a file that was sorted newest first with its ties left oldest first, as a spreadsheet's sort leaves them. Nor does it see that a ticket is newest first if one row is out of place, or is below `opened` in the same minute. Then a pause's start and end can be swapped, so export the seconds if you can.
+- Times are shown and typed in the office's zone. One that the clocks skip is refused. One that they repeat stays on the same side of their change as the time that it's typed over. In a CSV it's the first, unless it has an offset, so rows in that hour need offsets to keep their order.
 - An event does one thing to a clock at most: a stop comes before a restart, and that before a start. A restart needs a running clock, though a reopening also restarts a stopped one. Reopening a ticket that isn't solved does nothing.
 - Solving a ticket ends its other holds. Time doesn't count while no clause fits.
 - Open tickets are judged at the "As of" time, which is never before the latest event, and stays where it is if that event goes. It goes back only when you set it, undo, restore a backup or the sample, or replace all the tickets by an import, which moves it to their last event.

@@ -14,6 +14,10 @@ pub const event_names: List<Text> =
 
 // The page keeps only the minute, but the rest of a row's time still says which event came first.
 data Stamp { minute: Instant, nanos_past: Int }
+Stamp is Ordered
+
+// A ticket's opening is its one row with no event.
+data Row { stamp: Stamp, event: Event? }
 
 // The rows may be in any order. One bad row refuses the whole file, since a history with an event
 // left out could give the wrong verdict.
@@ -37,30 +41,32 @@ fn parse_rows(text: Str, wall: WallClock) -> List<Ticket> {
     fail Refusal { message: "The first row has to name the columns ticket, time and event." }
   }
 
-  var tickets = Map<Text, Ticket>(), events = Map<Text, List<(Event, Int)>>()
+  var tickets = Map<Text, Ticket>(), listed = Map<Text, List<Row>>()
   while rows.next() {
     invariant every _, it in tickets { it.is_in_order() }
 
     if rows.row.all(it => it.is_blank()) { continue }
     reference = required(rows, "ticket")
-    if event_name(rows) != "opened" {
-      stamp = time_in(rows, wall)
+    is_opening = event_name(rows) == "opened"
+    stamp = time_in(rows, wall)
+    var event: Event? = none
+    if not is_opening {
       event = Event { at: stamp.minute, change: change_in(rows), note: cell(rows, "note") }
-      events.get_or_insert(reference, []).push((event, stamp.nanos_past))
     } else if tickets.has(reference) {
       fail refusal(rows, "ticket {reference} is opened twice")
     } else {
-      tickets[reference] = opening_in(rows, wall)
+      tickets[reference] = opening_in(rows, stamp.minute)
     }
+
+    listed.get_or_insert(reference, []).push(Row { stamp, event })
   }
 
-  for reference, history in events {
+  for reference, history in listed {
     invariant every _, it in tickets { it.is_in_order() }
 
     edit found = tickets.get(reference)
       else fail Refusal { message: "Ticket {reference} has no “opened” row." }
-    found.events =
-      history.sorted_by(((event, nanos_past)) => (event.at, nanos_past)).map(it => it.0)
+    found.events = events_in(history)
     if found.time_problem() is some(problem) {
       fail Refusal { message: "Ticket {reference}: {problem.message}" }
     }
@@ -69,14 +75,34 @@ fn parse_rows(text: Str, wall: WallClock) -> List<Ticket> {
   tickets.values()
 }
 
-fn opening_in(row: csv.Reader, wall: WallClock) -> Ticket {
+// Rows with equal times are read as listed, or from the bottom up if the ticket's are newest first.
+fn events_in(rows: [Row]) -> List<Event> {
+  is_newest_first = rows.last() is some(last)
+    and last.event is none
+    and every i in 1..rows.size { rows[i].stamp <= rows[i - 1].stamp }
+  read_order = if is_newest_first { rows.reversed() } else { copy rows }
+  events = read_order.filter_map(row => (try row.event, row.stamp.nanos_past))
+  events.sorted_by(((event, nanos_past)) => (event.at, nanos_past)).map(it => it.0)
+}
+
+// A ticket's rows give the same events whether they're oldest first or exactly in reverse.
+pub proof fn reversing_changes_nothing(rows: [Row]) {
+  require every i, row in rows { (row.event is none) == (i == 0) }
+  require every later, row in rows {
+    every earlier in rows[..later] { earlier.stamp <= row.stamp }
+  }
+
+  claim events_in(rows.reversed()) == events_in(rows)
+}
+
+fn opening_in(row: csv.Reader, opened_at: Instant) -> Ticket {
   Ticket {
     reference: cell(row, "ticket"),
     subject: cell(row, "note"),
     customer: cell(row, "customer"),
     plan: required(row, "plan"),
     urgency: urgency_in(row),
-    opened_at: time_in(row, wall).minute,
+    opened_at,
   }
 }
 
