@@ -147,3 +147,43 @@ test "a ticket whose times rise is read as listed, even among the rows of one th
   paste_and_import(tab, mixed)
   expect rounds(tab, "7,Resolution") == [missed] and rounds(tab, "8,Resolution") == [missed]
 }
+
+test "removing all the tickets asks first, and its backup brings them back from the sample" {
+  tab = open_tab("/")
+  paste_and_import(tab, example)
+  choose(tab, "Remove all tickets")
+  expect tab.texts(css("dialog p")).first() == "9 tickets will go."
+  for step in ["Download a backup", "Cancel"] { tab.click(step) }
+  backup = tab.downloads()[0].text()
+  tab.reload()
+  expect tab.is_visible("All tickets (9)")
+  choose(tab, "Go back to the sample")
+  expect tab.texts(css("dialog p")).first()
+    == "9 tickets will go, and your promises and office hours will go too."
+  tab.click(css("dialog .primary"))
+  expect tab.is_visible("All tickets (8)")
+  paste_and_import(tab, backup)
+  expect tab.is_visible("All tickets (9)")
+}
+
+test "Escape changes nothing, and Undo takes back what was agreed to" {
+  (item, left) = each(("Remove all tickets", 0), ("Go back to the sample", 8))
+  tab = open_tab("/")
+  tab.click("Remove the ticket")
+  saved = tab.stored(:local, "casebook")
+  choose(tab, item)
+  tab.press("escape")
+  expect not tab.is_visible(css("dialog")) and tab.stored(:local, "casebook") == saved
+  choose(tab, item)
+  tab.click(css("dialog .primary"))
+  expect tab.is_visible("All tickets ({left})")
+  tab.click("Undo")
+  expect tab.stored(:local, "casebook") == saved
+}
+
+test "the question counts a ticket that another tab adds while it's being asked" {
+  (first, second) = (open_tab("/"), open_tab("/"))
+  choose(first, "Remove all tickets")
+  for step in ["New ticket", "Save"] { second.click(step) }
+  expect first.texts(css("dialog p")).first() == "9 tickets will go."
+}
