@@ -1,4 +1,4 @@
-import test_tabs { css, open_tab }
+import test_tabs { css, open_tab, role }
 import ./page_helpers { cards, choose, paste_and_import, rounds }
 
 with test_tabs
@@ -186,4 +186,22 @@ test "the question counts a ticket that another tab adds while it's being asked"
   choose(first, "Remove all tickets")
   for step in ["New ticket", "Save"] { second.click(step) }
   expect first.texts(css("dialog p")).first() == "9 tickets will go."
+}
+
+// The items are read from the menu, so this covers any that's added. A hasty Enter follows each.
+test "no item of the File menu changes what's saved without an answer" {
+  set_time_limit(120s)
+  tab = open_tab("/")
+  paste_and_import(tab, example)
+  saved = tab.stored(:local, "casebook")
+  tab.click("File")
+  items = tab.texts(role(:menuitem))
+  expect items.has("Remove all tickets") and saved is not none
+  for item in items {
+    tab.reload()
+    choose(tab, item)
+    tab.press("enter")
+    changed_by: Text? = if tab.stored(:local, "casebook") == saved { none } else { item }
+    expect changed_by == none
+  }
 }
