@@ -17,7 +17,7 @@ The first visit shows a London office at Easter, with eight tickets to argue abo
 - **Promises** says when each clock starts, pauses, stops and restarts. Its clauses choose a target by plan and urgency, and the first that fits wins. After each change, the page lists the verdicts that moved. Undo takes it back.
 - **Office hours** has the week, the holidays and the time zone.
 - **All tickets** scores each promise, and lists every ticket's strips.
-- **File** imports histories as CSV ([an example](site/src/rules/sample.csv)), and downloads the verdicts, the histories or a backup.
+- **File** imports histories as CSV ([an example](site/src/rules/sample.csv)), and downloads the verdicts, the histories or a backup. "Remove all tickets" and "Go back to the sample" each ask first, say what will go, and offer a backup, since Undo doesn't outlast a reload.
 
 ## Open questions
 

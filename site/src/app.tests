@@ -35,8 +35,7 @@ test "with no promises, a ticket still shows its history" {
 
   expect tab.has_text(css(".empty"), "There are no promises yet.")
     and tab.count(css(".history li")) == 9
-  tab.click("File")
-  tab.click("Go back to the sample")
+  for step in ["File", "Go back to the sample", "Replace everything"] { tab.click(step) }
   expect tab.count(css(".verdict-card")) == 3
 }
 

@@ -12,8 +12,15 @@ import ../rules/sample
 import ../rules/verdict_csv
 import ./forms { FormDialog }
 
+// These lose work, and Undo doesn't outlast a reload, so each is asked about first.
+table Wipe | question: Str            | accept: Str {
+  tickets  | "Remove all tickets?"    | "Remove them"
+  work     | "Go back to the sample?" | "Replace everything"
+}
+
 pub view FileMenu() {
   var is_importing = false
+  var asking: Wipe? = none
 
   <Menu class="ghost">
     view label() { "File" <Icon name={icons.chevron_down}/> }
@@ -26,20 +33,51 @@ pub view FileMenu() {
     >
       "Download the histories (CSV)"
     </MenuItem>
-    <MenuItem on.click={download("deadline-clock.json", json.encode(desk.book))}>
-      "Download a backup (JSON)"
-    </MenuItem>
+    <MenuItem on.click={download_backup()}>"Download a backup (JSON)"</MenuItem>
     <hr/>
-    <MenuItem on.click={remove_tickets()}>"Remove all tickets"</MenuItem>
-    <MenuItem on.click={restore_sample()}>"Go back to the sample"</MenuItem>
+    <MenuItem on.click={@asking = :tickets}>"Remove all tickets"</MenuItem>
+    <MenuItem on.click={@asking = :work}>"Go back to the sample"</MenuItem>
   </Menu>
   if @is_importing { <ImportDialog on.close={@is_importing = false}/> }
+  if @asking is some(wipe) { <WipeDialog wipe={wipe} on.close={@asking = none}/> }
 }
 
 fn download(name: Str, text: Str) { Files.download(File([text], name)) }
 
 // Without the byte-order mark, Excel doesn't read it as UTF-8.
 fn download_csv(name: Str, text: Str) { download(name, "\u{feff}{text}") }
+
+fn download_backup() { download("deadline-clock.json", json.encode(desk.book)) }
+
+view WipeDialog(wipe: Wipe, on.close) {
+  fn agree() {
+    match wipe {
+      :tickets => remove_tickets()
+      :work => restore_sample()
+    }
+
+    on.close()
+  }
+
+  <FormDialog
+    title={wipe.question}
+    accept={wipe.accept}
+    problem={none}
+    on.submit={agree()}
+    on.close={on.close()}
+  >
+    <p>
+      "{desk.book.tickets.size.with_noun("ticket", "tickets")} will go"
+      if wipe == :work { ", and your promises and office hours will go too." } else { "." }
+    </p>
+    <p class="muted">"Undo works only until you reload or close this page."</p>
+    <div>
+      <button type="button" on.click={download_backup()}>
+        <Icon name={icons.download}/>"Download a backup"
+      </button>
+    </div>
+  </FormDialog>
+}
 
 fn remove_tickets() {
   desk.change(book => book.remove_all_tickets())

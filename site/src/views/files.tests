@@ -43,6 +43,7 @@ test "either download brings back the tickets that were removed" {
   before = cards(tab)
   choose(tab, each("Download the histories (CSV)", "Download a backup (JSON)"))
   choose(tab, "Remove all tickets")
+  tab.click("Remove them")
   expect tab.has_text(css(".empty"), "There's no ticket to replay.")
   paste_and_import(tab, tab.downloads()[0].text())
   tab.click("Replay")
