@@ -1,5 +1,5 @@
 import test_tabs { css, open_tab }
-import ./page_helpers { cards, open_ticket, pick }
+import ./page_helpers { cards, open_ticket, paste_and_import, pick, rounds }
 
 with test_tabs
 
@@ -76,4 +76,41 @@ test "two tabs see each other's changes, and neither can undo the other's" {
   expect cards(first).size == 5 and first.is_disabled("Undo")
   second.click("Undo")
   expect cards(first).size == 4 and second.is_disabled("Undo")
+}
+
+test "a second end of an agreed hold doesn't restart the clock" {
+  tab = open_tab("/")
+  tab.click("Edit First reply")
+  pick(tab, "Restarts from zero when", "an agreed hold ends")
+  paste_and_import(tab, """
+    ticket,time,event,urgency,plan
+    7,2026-04-07 09:00,opened,normal,Business
+    7,2026-04-07 09:30,hold_began,,
+    7,2026-04-07 10:00,hold_ended,,
+    7,2026-04-07 13:00,hold_ended,,
+    7,2026-04-07 16:00,agent_replied,,
+    """)
+  expect rounds(tab, "7,First reply") == [
+    "Restarted, 2026-04-07 09:00, 2026-04-07 13:00, 60",
+    "Missed, 2026-04-07 10:00, 2026-04-07 14:00, 360",
+  ]
+  tab.click("#7")
+  expect tab.texts(css(".history b")).count(label => label == "Agreed hold ended") == 2
+}
+
+test "nor does a second start of one" {
+  tab = open_tab("/")
+  tab.click("Edit First reply")
+  pick(tab, "Restarts from zero when", "an agreed hold begins")
+  paste_and_import(tab, """
+    ticket,time,event,urgency,plan
+    7,2026-04-07 09:00,opened,normal,Business
+    7,2026-04-07 09:30,hold_began,,
+    7,2026-04-07 12:00,hold_began,,
+    7,2026-04-07 15:00,agent_replied,,
+    """)
+  expect rounds(tab, "7,First reply") == [
+    "Restarted, 2026-04-07 09:00, 2026-04-07 13:00, 30",
+    "Missed, 2026-04-07 09:30, 2026-04-07 13:30, 330",
+  ]
 }
