@@ -102,8 +102,8 @@ fn SlowTicket.hear(edit self, change: Change) -> Trigger? {
         :customer_wrote => @holds.retain(it => it != :customer)
         :sent_to_supplier => @holds.push(:supplier)
         :supplier_answered => @holds.retain(it => it != :supplier)
-        :hold_began => @holds.push(:agreed)
-        :hold_ended => @holds.retain(it => it != :agreed)
+        :hold_began => if @holds.has(:agreed) { return none } else { @holds.push(:agreed) }
+        :hold_ended => @holds.remove(try @holds.find(:agreed))
         :solved => @holds = [:solved]
         :reopened => if @holds.has(:solved) { @holds = [] } else { return none }
         :auto_replied | :assigned | :agent_replied => {}

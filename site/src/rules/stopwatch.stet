@@ -65,6 +65,8 @@ pub spec fn Stopwatch.hear(self, terms: Promise, plan: Str, event: Event) -> Sto
     }
     :did(action) => {
       if action == :reopened and not @holds.has(:solved) { return self }
+      if action == :hold_began and @holds.has(:agreed) { return self }
+      if action == :hold_ended and not @holds.has(:agreed) { return self }
       holds = Hold.all.filter(
         hold => action == hold.beginning() or (@holds.has(hold) and not hold.is_ended_by(action))
       )

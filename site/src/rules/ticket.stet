@@ -78,7 +78,9 @@ pub fn Standing.apply(edit self, change: Change) -> Trigger? {
   claim @urgency == if change is :set_urgency(urgency) { urgency } else { old @urgency }
   claim (result is none)
     == (change == :set_urgency(old @urgency)
-      or (change == :did(:reopened) and not (old @holds).has(:solved)))
+      or (change == :did(:reopened) and not (old @holds).has(:solved))
+      or (change == :did(:hold_began) and (old @holds).has(:agreed))
+      or (change == :did(:hold_ended) and not (old @holds).has(:agreed)))
 
   // Each hold lasts from the event that begins it until one that ends it, whatever the others do.
   claim every hold: Hold {

@@ -12,7 +12,7 @@ proof fn quiet_minutes(history: Ticket, terms: Promise, office: Calendar, from: 
   if from < until - 1 { quiet_minutes(history, terms, office, from, until - 1) }
 }
 
-proof fn waits(
+pub proof fn waits(
   watch: Stopwatch,
   history: Ticket,
   terms: Promise,

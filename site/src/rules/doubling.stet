@@ -1,0 +1,55 @@
+// A help desk may record the start or the end of an agreed hold twice. This claim compares a replay
+// that has the second record with one that doesn't.
+import ./account { Account, account_of }
+import ./calendar { Calendar }
+import ./promise { Promise }
+import ./stopwatch { Stopwatch }
+import ./ticket { Event, Ticket, in_minute }
+
+part proofs/doubling
+
+// An event that's put in at `position` repeats the one at `first`, which began or ended an agreed
+// hold. Anything may come between them that doesn't begin or end one.
+pub spec fn repeats(events: [Event], first: Int, position: Int, again: Event) -> Bool {
+  0 <= first < position <= events.size
+    and again.change is :did(:hold_began | :hold_ended)
+    and events[first].change == again.change
+    and every i in first + 1..position {
+      events[i].change is not :did(:hold_began | :hold_ended | :solved | :reopened)
+    }
+}
+
+pub spec fn is_with(longer: Ticket, history: Ticket, position: Int, added: Event) -> Bool {
+  0 <= position <= history.events.size
+    and (longer.opened_at, longer.plan, longer.urgency)
+      == (history.opened_at, history.plan, history.urgency)
+    and longer.events == history.events[..position] + [added] + history.events[position..]
+}
+
+pub proof fn a_doubled_hold_changes_no_verdict_or_count(
+  history: Ticket,
+  doubled: Ticket,
+  terms: Promise,
+  office: Calendar,
+  until: Int,
+  first: Size,
+  position: Size,
+  again: Event,
+) {
+  require history.is_in_order(), doubled.is_in_order(), history.opened_at <= until
+  require repeats(history.events, first, position, again),
+    is_with(doubled, history, position, again)
+  claim if account_of(history, terms, office, until) returns once
+      and account_of(doubled, terms, office, until) returns twice {
+    twice.verdict() == once.verdict()
+      and twice.tallies.size == once.tallies.size
+      and every i, tally in once.tallies {
+        twice.tallies[i].verdict() == tally.verdict()
+          and twice.tallies[i].round.counted() == tally.round.counted()
+          and twice.tallies[i].round.miss == tally.round.miss
+      }
+  }
+
+  a_repeat_is_idle(history, doubled, terms, office, first, position, again)
+  an_idle_event_leaves_no_trace(history, doubled, terms, office, position, again, until)
+}
