@@ -29,7 +29,6 @@ The brief doesn't settle these, so the page does.
 - **Is a pause in the deadline's own minute in time?** Yes, as a reply then is. Imported seconds are dropped, so one that was up to 59 seconds late prevents the miss. The alternative is to count seconds.
 - **Should the present go back when the latest event is removed?** No, since other tickets would lose misses. So a mistyped date leaves the present late, and open tickets perhaps Missed, until Undo or "As of" puts it back.
 - **Should it go back when an import replaces all the tickets?** It moves to their last event, even an earlier one, and so an open ticket's miss may no longer show. The alternative is to keep it, and blame an old export for the time since.
-- **Does a doubled record count twice?** Yes, unless it's a change of urgency or a reopening. So a second "Agreed hold ended" restarts a clock that restarts on that, which can prevent a miss. The alternative is to ignore it when no hold was in force.
 - **What if a deadline is more than two years after the opening?** The replay ends first, so the ticket stays Running, and only its own page says why. That takes an office that's open for no more than the target in a whole year.
 
 ## The rules, and what's proved
@@ -48,6 +47,7 @@ These are proved too:
 
 - **Every replay agrees with a stopwatch that goes one minute at a time** (stopwatch.stet, reading.stet). That covers when a clock starts, pauses, stops and restarts, which holds are in force, each count and each miss. The stopwatch restates the rules below, so it would share a mistake in them.
 - A round is Kept just when it has a target and was stopped with no miss. So a restarted one never is.
+- Recording the start or the end of an agreed hold a second time changes no verdict, count or miss, at any one time of judging (doubling.stet).
 - The first clause that fits chooses the target. Matching a plan's name is only tested.
 - A round's deadline that's still ahead, and within a year, is the minute at which its target would run out with no pause.
 - The verdicts at the playhead's end are those in the list of tickets, and a score counts its kept, missed and open tickets rightly. It's under 100% if one was missed, and 100% if all that are decided were kept.
@@ -67,6 +67,7 @@ The proofs stop at the values that the views are given. **Only tested:** that th
 - That can't tell a file that was sorted newest first with its ties left oldest first, as a spreadsheet's sort leaves them. Nor does it see that a ticket is newest first if one row is out of place, or is below `opened` in the same minute. Then a pause's start and end can be swapped, so export the seconds if you can.
 - Times are shown and typed in the office's zone. One that the clocks skip is refused. One that they repeat stays on the same side of their change as the time that it's typed over. In a CSV it's the first, unless it has an offset, so rows in that hour need offsets to keep their order.
 - An event does one thing to a clock at most: a stop comes before a restart, and that before a start. A restart needs a running clock, though a reopening also restarts a stopped one. Reopening a ticket that isn't solved does nothing.
+- An agreed hold that ends when none is in force, or begins when one already is, does nothing to any clock, though it stays in the history. Messages and the other events count each time, but for an urgency that's set to what it was.
 - Solving a ticket ends its other holds. Time doesn't count while no clause fits.
 - Open tickets are judged at the "As of" time, which is never before the latest event, and stays where it is if that event goes. It goes back only when you set it, undo, restore a backup or the sample, or replace all the tickets by an import, which moves it to their last event.
 - A ticket's events have to fall within 366 days of its opening, and it's replayed for twice that at most. A target is from 1 minute to 1,000 hours.

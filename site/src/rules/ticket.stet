@@ -72,8 +72,9 @@ pub fn Trigger.label(self) -> Text {
 
 pub data Standing { urgency: Urgency, holds: List<Hold> = [] }
 
-// Returns none for an urgency that's set to what it was, or a reopening of a ticket that isn't
-// solved. Any other event is a trigger each time, even if it's a doubled record.
+// Returns none for an urgency that's set to what it was, a reopening of a ticket that isn't solved,
+// and an agreed hold that begins while one is in force or ends while none is. Any other event is a
+// trigger each time, even if it's a doubled record.
 pub fn Standing.apply(edit self, change: Change) -> Trigger? {
   claim @urgency == if change is :set_urgency(urgency) { urgency } else { old @urgency }
   claim (result is none)
@@ -100,6 +101,8 @@ pub fn Standing.apply(edit self, change: Change) -> Trigger? {
     }
     :did(action) => {
       if action == :reopened and not @holds.has(:solved) { return none }
+      if action == :hold_began and @holds.has(:agreed) { return none }
+      if action == :hold_ended and not @holds.has(:agreed) { return none }
       @holds = Hold.all.filter(hold => is_held_after(hold, action) else @holds.has(hold))
       :did(action)
     }

@@ -24,6 +24,7 @@ pub view SmallPrint() {
     <li>"A target that's used up just as the office closes is due when it next opens."</li>
     <li>"Events in the same minute happen in the order that they're listed."</li>
     <li>"A restart needs a running clock, though a reopening also restarts a stopped one."</li>
+    <li>"Beginning an agreed hold during one, or ending one when there's none, does nothing."</li>
     <li>"Solving a ticket ends any wait for the customer or a supplier, and any agreed hold."</li>
   </ul>
 }
