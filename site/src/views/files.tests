@@ -206,3 +206,22 @@ test "no item of the File menu changes what's saved without an answer" {
     expect changed_by == none
   }
 }
+
+test "saved work that can't be read is offered as it was stored, before an edit and after" {
+  item = "Download the unreadable work"
+  tab = open_tab("/")
+  tab.click("File")
+  expect not tab.is_visible(item)
+  tab.click("Download a backup (JSON)")
+  backup = tab.downloads()[0].text()
+  damaged = backup[..backup.size - 5]
+  tab.store(:local, "casebook", damaged)
+  tab.reload()
+  expect tab.has_text(css(".alert"), "You can download it from the File menu.")
+  choose(tab, item)
+  tab.click("Remove the ticket")
+  choose(tab, item)
+  tab.reload()
+  choose(tab, item)
+  expect tab.downloads()[1..].map(file => file.body) == List.filled(3, concat([damaged]))
+}
