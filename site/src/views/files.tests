@@ -225,3 +225,36 @@ test "saved work that can't be read is offered as it was stored, before an edit 
   choose(tab, item)
   expect tab.downloads()[1..].map(file => file.body) == List.filled(3, concat([damaged]))
 }
+
+type Mishap = damage | edit_it | undo_it | reload | fill_storage
+
+// Damage arrives as another tab's write, and can come again after the first was set aside.
+test "the File menu offers every unreadable text that the browser holds, and no other" {
+  set_time_limit(120s)
+  mishaps: List<Mishap> = each(
+    [:edit_it, :damage, :edit_it, :undo_it, :damage, :reload, :edit_it, :damage, :edit_it],
+    [:damage, :fill_storage, :edit_it, :reload],
+  )
+  tab = open_tab("/")
+  var held = List<Text>()
+  for mishap in mishaps {
+    match mishap {
+      :damage => {
+        text = ["\u{feff} \{\"é\":\r\n", "", "[1]"][held.size]
+        tab.store(:local, "casebook", text)
+        held.push(text)
+      }
+      :edit_it => tab.click("Add a promise")
+      :undo_it => tab.click("Undo")
+      :reload => tab.reload()
+      :fill_storage => tab.set_storage_full(true)
+    }
+
+    tab.click("File")
+    items = tab.texts(role(:menuitem)).filter(item => item.contains("unreadable"))
+    tab.press("escape")
+    before = tab.downloads().size
+    for item in items { choose(tab, item) }
+    expect tab.downloads()[before..].map(file => file.body) == held.map(text => concat([text]))
+  }
+}
