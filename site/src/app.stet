@@ -96,7 +96,8 @@ view Workspace() {
   <main id="workspace" class="workspace">
     if desk.is_unreadable {
       <p class="alert warning" role="alert">
-        "Your saved work couldn't be read, so this is the sample."
+        "Your saved work couldn't be read, so this is the sample. "
+        "The File menu offers your work as a download, now or later."
       </p>
     }
     <tabs.Tabs

@@ -23,7 +23,10 @@ test "each screen fits a phone" {
 test "saved work that can't be read is reported" {
   tab = open_tab("/")
   tab.store(:local, "casebook", "[1]")
-  expect tab.is_visible("Your saved work couldn't be read, so this is the sample.")
+  expect tab.texts(css(".alert")) == [
+    "Your saved work couldn't be read, so this is the sample. "
+      + "The File menu offers your work as a download, now or later.",
+  ]
 }
 
 test "with no promises, a ticket still shows its history" {

@@ -6,11 +6,13 @@ import ./rules/promise { Clause, Promise }
 import ./rules/review
 import ./rules/sample
 
+const storage_key = "casebook"
+
 var history = undo.History<Casebook>.new(max_steps: 100)
 var verdicts_before: review.Verdicts? = none
 
 live store = storage.slot(
-  "casebook",
+  storage_key,
   sample.easter(),
   from_text: casebook.read_json,
   on.outside_change: forget_changes(),
@@ -18,6 +20,14 @@ live store = storage.slot(
 
 pub live book = @store.value
 pub live is_unreadable = @store.is_unreadable
+
+// Each saved text that couldn't be read. One stays in its slot until the next save, which copies it
+// to "casebook.unread", or to "casebook.unread.2" and so on if that's taken.
+pub fn unreadable_texts() -> List<Text> {
+  var keys = Storage.keys(:local).filter(key => key.starts_with("{storage_key}.unread"))
+  if @is_unreadable { keys.push(storage_key) }
+  keys.filter_map(key => Storage.get(:local, key))
+}
 
 live place = @book.office
 pub live hours = @place.calendar()

@@ -34,12 +34,24 @@ pub view FileMenu() {
       "Download the histories (CSV)"
     </MenuItem>
     <MenuItem on.click={download_backup()}>"Download a backup (JSON)"</MenuItem>
+    <UnreadableItems/>
     <hr/>
     <MenuItem on.click={@asking = :tickets}>"Remove all tickets"</MenuItem>
     <MenuItem on.click={@asking = :work}>"Go back to the sample"</MenuItem>
   </Menu>
   if @is_importing { <ImportDialog on.close={@is_importing = false}/> }
   if @asking is some(wipe) { <WipeDialog wipe={wipe} on.close={@asking = none}/> }
+}
+
+// This is drawn afresh, and so looks again, each time that the menu opens.
+view UnreadableItems() {
+  var texts = desk.unreadable_texts()
+
+  for i, text in @texts key i {
+    <MenuItem on.click={download("deadline-clock-unreadable.json", text)}>
+      "Download the unreadable work" if @texts.size > 1 { " ({i + 1} of {@texts.size})" }
+    </MenuItem>
+  }
 }
 
 fn download(name: Str, text: Str) { Files.download(File([text], name)) }

@@ -217,7 +217,7 @@ test "saved work that can't be read is offered as it was stored, before an edit 
   damaged = backup[..backup.size - 5]
   tab.store(:local, "casebook", damaged)
   tab.reload()
-  expect tab.has_text(css(".alert"), "You can download it from the File menu.")
+  expect tab.has_text(css(".alert"), "The File menu offers your work as a download")
   choose(tab, item)
   tab.click("Remove the ticket")
   choose(tab, item)
