@@ -84,3 +84,24 @@ test "every copy gives the verdict that's shown, and the minute that it's for" {
     tab.click("Previous event")
   }
 }
+
+test "each kept round says when it was due, in its explanation and in the copy" {
+  (first, second) = ("It was due on Tue 7 Apr 15:00.", "It was due on Wed 8 Apr 13:00.")
+  tab = open_tab("/")
+  tab.click(card("Next reply"))
+  expect tab.has_text(css(".story"), second)
+  tab.click("Round 1 Kept")
+  expect tab.has_text(css(".story"), first) and not tab.has_text(css(".story"), second)
+  tab.click("Copy for the customer")
+  copied = tab.copied() else ""
+  expect copied.contains(first) and copied.contains(second)
+}
+
+test "a paused round gives no deadline" {
+  tab = page_helpers.open_ticket("#1047 Move our data to the EU region")
+  tab.click(card("Resolution"))
+  tab.click("Copy for the customer")
+  for text in [tab.texts(css(".story"))[0], tab.copied() else ""] {
+    expect text.contains("stood paused") and not text.contains("due")
+  }
+}
