@@ -1,6 +1,9 @@
-import ./helpers { march, ticket_with, utc_wall, weekdays }
+import ./disputes
+import ./helpers { march, ticket_with, utc, utc_wall, weekdays }
 import ./promise { Clause, Target }
+import ./review { Review }
 import ./ticket { Change }
+import ./verdict_csv
 
 fn at_noon(history: [(Str, Change)]) -> Account {
   reply = Promise {
@@ -82,4 +85,24 @@ test "the statement explains a miss that the last count doesn't show" {
     "- Mon 2 Mar 11:40 to Mon 2 Mar 12:00: 20m, counted late. Toward 1h of office hours.",
     "In all: 45m of 1h.",
   ]
+}
+
+test "a round's story, and the copy, give just the deadline that the download has" (seed: u64) {
+  drawn = disputes.draw(seed)
+  wall = utc_wall()
+  found = account_of(drawn.history, drawn.terms, drawn.hours, drawn.until)
+  reviewed = Review { ticket: drawn.history, until: drawn.until, accounts: [found] }
+  rows = verdict_csv.write([reviewed], wall).lines()
+  for tally in found.tallies {
+    cell = rows[tally.number].split(',').list()[5]
+    story = tally.story(wall)
+    wording = if tally.verdict() == :missed { "broken on " } else { "due on " }
+    if cell.is_empty() {
+      expect not story.contains(wording)
+    } else {
+      expect story.contains("{wording}{wall.text(utc(cell))}")
+    }
+
+    expect found.statement(drawn.history, wall).contains(story)
+  }
 }
