@@ -74,6 +74,7 @@ The proofs stop at the values that the views are given. **Only tested:** that th
 - Plans are matched without regard to case, to spaces at their ends, or to how an accent was typed. One bad row refuses a whole import.
 - If saved work can't be read, the page shows the sample and a warning. For as long as the browser holds that work, the File menu offers it as a download, exactly as it was stored. If that has happened more than once, each has an item.
 - An edit of a ticket or an event that another tab has changed meanwhile is refused.
+- A round's explanation, and the copy for the customer, give the deadline that the verdicts' download has. A missed round's is when it was broken, and a paused one gives none.
 - A score counts tickets and not rounds, and is rounded down.
 
 ## The code

@@ -151,6 +151,11 @@ pub fn Tally.count_text(self) -> Text {
   "{length_text(@round.counted())} of {length_text(target.allowance)}"
 }
 
+// A paused clock's deadline isn't fixed until it resumes.
+pub fn Tally.fixed_deadline(self) -> Int? {
+  if @verdict() == :paused { none } else { @deadline }
+}
+
 pub fn Tally.deadline_text(self, wall: WallClock) -> Text {
   if @verdict() == :no_target { return "No clause fits this ticket" }
   due = wall.text(@deadline else return "No deadline within a year")
@@ -200,11 +205,14 @@ fn Tally.finding(self, wall: WallClock) -> Text {
 
   target = @round.target else return "No clause fits this plan and urgency, so there's no target."
   left = length_text(target.allowance - @round.counted())
-  if @verdict() == :kept {
+  outcome = if @verdict() == :kept {
     "The promise of {target.text()} was kept, with {left} to spare."
   } else {
     "Of its {target.text()}, {left} was left."
   }
+
+  due = wall.text(@fixed_deadline() else return outcome)
+  "{outcome} It {if @round.is_running() { "is" } else { "was" }} due on {due}."
 }
 
 // The whole account as plain text, to paste into a reply to the customer. It's dated, because a

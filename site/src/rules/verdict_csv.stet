@@ -22,14 +22,11 @@ pub fn write(reviews: [Review], wall: WallClock) -> Text {
 
 fn cells_of(tally: Tally, wall: WallClock) -> List<Text> {
   pattern = "%Y-%m-%d %H:%M"
-
-  // A paused clock's deadline isn't fixed until it resumes.
-  deadline = if tally.verdict() == :paused { none } else { tally.deadline }
   [
     "{tally.number}",
     tally.verdict().label,
     wall.format(pattern, tally.round.started_at),
-    deadline.map(at => wall.format(pattern, at)) else "",
+    tally.fixed_deadline().map(at => wall.format(pattern, at)) else "",
     "{tally.round.counted()}",
     tally.round.target?.text() else "",
   ]
