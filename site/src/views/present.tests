@@ -1,4 +1,4 @@
-import test_tabs { css, open_tab }
+import test_tabs { css, open_tab, wait }
 import ./page_helpers { cards, open_ticket }
 
 with test_tabs
@@ -58,4 +58,23 @@ test "a deadline that falls just after a ticket's first year is missed like any 
     """)
   for step in ["Import", "#7"] { tab.click(step) }
   expect cards(tab)[2].starts_with("Missed") and cards(tab)[2].ends_with("Broken Fri 9 Jan 13:30")
+}
+
+test "an event that moves the present says so, and Undo puts it back" {
+  tab = open_tab("/")
+  tab.click("Add an event")
+  tab.type("When", "2026-05-14T09:30")
+  tab.click("Save")
+  expect tab.is_visible(
+    "The present has moved to 14 May 2026, 09:30. Undo or “As of” puts it back."
+  )
+  tab.click("Undo")
+  tab.click("Previous ticket")
+  expect tab.is_visible("As of 10 Apr 2026, 12:00") and cards(tab)[0].starts_with("Running")
+  wait(30s)
+  tab.click("Next ticket")
+  tab.click("Add an event")
+  tab.type("When", "2026-04-09T09:30")
+  tab.click("Save")
+  expect tab.count(css(".history li")) == 10 and not tab.is_visible(css(".toast"))
 }
