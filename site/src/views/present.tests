@@ -78,3 +78,30 @@ test "an event that moves the present says so, and Undo puts it back" {
   tab.click("Save")
   expect tab.count(css(".history li")) == 10 and not tab.is_visible(css(".toast"))
 }
+
+// For each way to save an event or a ticket: the clicks that open its form, and its field of time.
+const saves: List<(List<Text>, Text)> = [
+  (["Add an event"], "When"),
+  (["Edit event 9"], "When"),
+  (["New ticket"], "Opened"),
+  (["New ticket", "Save", "Edit the ticket"], "Opened"),
+]
+
+// The present starts at noon. The times are before it, at it, after it, and then back again.
+test "any save says where the present has gone, just when it has moved" {
+  set_time_limit(120s)
+  (steps, field) = saves[each(0..saves.size)]
+  tab = open_tab("/")
+  for (time, has_moved) in [("11:59", false), ("12:00", false), ("12:01", true), ("11:00", false)] {
+    for step in steps { tab.click(step) }
+    tab.type(field, "2026-04-10T{time}")
+    tab.click("Save")
+    expect not tab.is_visible(css("dialog"))
+    expect tab.count(css(".toast")) == if has_moved { 1 } else { 0 }
+    if has_moved {
+      expect tab.has_text(css(".toast"), "The present has moved to 10 Apr 2026, {time}.")
+      expect tab.is_visible("As of 10 Apr 2026, {time}")
+      wait(30s)
+    }
+  }
+}
