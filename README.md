@@ -27,8 +27,7 @@ The brief doesn't settle these, so the page does.
 - **What if a ticket moves from an around-the-clock target to an office-hours one?** The closed hours that had counted are set aside, since they may never count toward such a target. They count again if it moves back.
 - **What if a change of urgency brings a target that's already overrun?** The promise breaks at the change, and not before.
 - **Is a pause in the deadline's own minute in time?** Yes, as a reply then is. Imported seconds are dropped, so one that was up to 59 seconds late prevents the miss. The alternative is to count seconds.
-- **Should the present go back when the latest event is removed?** No, since other tickets would lose misses. So a mistyped date leaves the present late, and open tickets perhaps Missed, until Undo or "As of" puts it back.
-- **Should it go back when an import replaces all the tickets?** It moves to their last event, even an earlier one, and so an open ticket's miss may no longer show. The alternative is to keep it, and blame an old export for the time since.
+- **Should the present go back when an import replaces all the tickets?** It moves to their last event, even an earlier one, and so an open ticket's miss may no longer show. The alternative is to keep it, and blame an old export for the time since.
 - **What if a deadline is more than two years after the opening?** The replay ends first, so the ticket stays Running, and only its own page says why. That takes an office that's open for no more than the target in a whole year.
 
 ## The rules, and what's proved
@@ -70,6 +69,7 @@ The proofs stop at the values that the views are given. **Only tested:** that th
 - An agreed hold that ends when none is in force, or begins when one already is, does nothing to any clock, though it stays in the history. Messages and the other events count each time, but for an urgency that's set to what it was.
 - Solving a ticket ends its other holds. Time doesn't count while no clause fits.
 - Open tickets are judged at the "As of" time, which is never before the latest event, and stays where it is if that event goes. It goes back only when you set it, undo, restore a backup or the sample, or replace all the tickets by an import, which moves it to their last event.
+- When saving an event or a ticket moves the present forward, the page gives the new time. Undo puts it back, and so does "As of" once the late date has been mended or removed.
 - A ticket's events have to fall within 366 days of its opening, and it's replayed for twice that at most. A target is from 1 minute to 1,000 hours.
 - Plans are matched without regard to case, to spaces at their ends, or to how an accent was typed. One bad row refuses a whole import.
 - If saved work can't be read, the page shows the sample and a warning. For as long as the browser holds that work, the File menu offers it as a download, exactly as it was stored. If that has happened more than once, each has an item.

@@ -32,6 +32,7 @@ pub fn unreadable_texts() -> List<Text> {
 live place = @book.office
 pub live hours = @place.calendar()
 pub live wall = @place.wall_clock()
+pub live present_text = @wall.format("%-d %b %Y, %H:%M", @book.present())
 pub live plans = @book.plans()
 pub live reviews = review.review_all(@book, @hours)
 

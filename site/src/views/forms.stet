@@ -4,8 +4,9 @@ import unicode
 import zone { LocalTime }
 import widgets/combobox { Combobox }
 import widgets/dialog
+import widgets/toasts
 import ../desk
-import ../rules/casebook { Listed, Refusal }
+import ../rules/casebook { Casebook, Listed, Refusal }
 import ../rules/minutes { Instant }
 import ../rules/ticket { Event, Ticket, Urgency }
 
@@ -70,6 +71,19 @@ pub fn instant_of(entered: LocalTime?, before: Instant) -> Instant {
   }
 }
 
+// A mistyped date can move the present, which then stays there even if the date is mended.
+fn save_and_warn<E>(make_change: pure fn(edit Casebook) fails E) fails E {
+  before = desk.book.present()
+  desk.change(make_change)
+  if desk.book.present() > before {
+    toasts.show(
+      "The present has moved to {desk.present_text}. Undo or “As of” puts it back.",
+      kind: :warning,
+      duration: 15s,
+    )
+  }
+}
+
 view EventDialog(history: Ticket, replacing: Listed?, on.close) {
   var first = replacing?.event
     else Event { at: history.last_event_at(), change: :did(:agent_replied) }
@@ -85,7 +99,7 @@ view EventDialog(history: Ticket, replacing: Listed?, on.close) {
       note: @note.trim(),
     }
 
-    desk.change(book => book.save_event(reference, entered, listed))
+    save_and_warn(book => book.save_event(reference, entered, listed))
     on.close()
   }
 
@@ -125,7 +139,7 @@ view TicketDialog(start: Ticket, is_new: Bool, on.close) {
     }
 
     replacing: Ticket? = if is_new { none } else { start }
-    desk.change(book => book.save_ticket(details, replacing))
+    save_and_warn(book => book.save_ticket(details, replacing))
     on.close()
     desk.choose(details.reference)
   }

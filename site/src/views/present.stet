@@ -17,9 +17,7 @@ pub view PresentButton() {
     on.click={@is_editing = true}
   >
     <Icon name={icons.calendar_clock}/>
-    <span class="wide-only">
-      "As of {desk.wall.format("%-d %b %Y, %H:%M", desk.book.present())}"
-    </span>
+    <span class="wide-only">"As of {desk.present_text}"</span>
   </button>
   if @is_editing { <PresentDialog on.close={@is_editing = false}/> }
 }
