@@ -72,3 +72,16 @@ test "every form keeps what's typed while the layout changes, or another tab rem
   open_tab("/").click("Remove the ticket")
   expect tab.is_visible(field) and tab.value(field).starts_with(typed)
 }
+
+test "a promise's name that's half typed survives turning a tablet, and turning it back" {
+  tab = open_tab("/")
+  tab.resize(1400, 900)
+  for step in ["All tickets (8)", "Edit Resolution"] { tab.click(step) }
+  tab.press_in("Name", "end")
+  tab.press("x")
+  for width in [820, 1400] { tab.resize(width, 900) }
+  expect tab.value("Name") == "Resolutionx" and tab.is_visible(css(".scores"))
+  tab.click("Done with Resolution")
+  tab.reload()
+  expect tab.is_visible("Edit Resolutionx")
+}
