@@ -85,3 +85,57 @@ test "a promise's name that's half typed survives turning a tablet, and turning 
   tab.reload()
   expect tab.is_visible("Edit Resolutionx")
 }
+
+// For each editor of the rules: the click that opens it, and all of its fields for text.
+const rule_fields: List<(Text, List<Text>)> = [
+  (
+    "Add a promise",
+    [
+      "Name", "Starts when", "Pauses while", "Stops when", "Restarts from zero when",
+      "Plans of clause 1", "Urgencies of clause 1", "Target of clause 1",
+    ],
+  ),
+  (
+    "Office hours",
+    [
+      "Monday", "Tuesday", "Wednesday", "Thursday", "Friday", "Saturday", "Sunday", "Time zone",
+      "Occasion",
+    ],
+  ),
+]
+
+// "9-" is no target, shift or zone yet, so it can only survive in its field.
+test "typing goes on in every field of the rules while the layout changes, either way" {
+  set_time_limit(120s)
+  (editor, fields) = rule_fields[each(0..rule_fields.size)]
+  (width, other_width) = each((1180, 1179), (820, 1400))
+  tab = open_tab("/")
+  tab.resize(width, 900)
+  if width < 1180 { tab.click("Rules") }
+  tab.click(editor)
+  expect tab.count(css(".rulebook input:not([type=checkbox], [type=date])")) == fields.size
+  for field in fields {
+    tab.type(field, "9")
+    tab.resize(other_width, 900)
+    tab.press("-")
+    tab.resize(width, 900)
+    expect tab.is_focused(field) and tab.value(field) == "9-"
+    tab.press("escape")
+  }
+}
+
+// No handler hears of a date until it's whole.
+test "half a holiday's date survives too, even once the focus has left the rules" {
+  tab = open_tab("/")
+  tab.resize(1400, 900)
+  tab.click("Office hours")
+  tab.focus("Date")
+  for key in ["0", "5", "0", "5"] { tab.press(key) }
+  tab.focus("File")
+  tab.resize(820, 900)
+  expect tab.is_visible(css(".replay")) and not tab.is_visible("Date")
+  tab.resize(1400, 900)
+  tab.focus("Date")
+  for key in ["right", "right", "2", "0", "2", "6"] { tab.press(key) }
+  expect tab.value("Date") == "2026-05-05"
+}
