@@ -73,6 +73,7 @@ The proofs stop at the values that the views are given. **Only tested:** that th
 - A ticket's events have to fall within 366 days of its opening, and it's replayed for twice that at most. A target is from 1 minute to 1,000 hours.
 - Plans are matched without regard to case, to spaces at their ends, or to how an accent was typed. One bad row refuses a whole import.
 - If saved work can't be read, the page shows the sample and a warning. For as long as the browser holds that work, the File menu offers it as a download, exactly as it was stored. If that has happened more than once, each has an item.
+- Below 1180 pixels, the rules are on a screen of their own. What's typed in them stays in its field as the window crosses that width, and if you're in a field, the rules stay in sight.
 - An edit of a ticket or an event that another tab has changed meanwhile is refused.
 - A round's explanation, and the copy for the customer, give the deadline that the verdicts' download has. A missed round's is when it was broken, and a paused one gives none.
 - A score counts tickets and not rounds, and is rounded down.

@@ -49,7 +49,14 @@ body { background: var(--paper) }
 }
 .rulebook > * { flex: none }
 .rulebook h2 { margin: 0; font: 700 1.15rem var(--font-heading); overflow-wrap: anywhere }
-.workspace .rulebook { padding-inline: 0.85rem; overflow: visible; border-radius: 12px }
+.rulebook[hidden] { display: none }
+.first-pane { display: flex; flex-direction: column; height: 100% }
+.rules-screen .workspace { flex: none; height: auto; padding-bottom: 0 }
+.rules-screen .rulebook {
+  margin-inline: 1.25rem;
+  padding-inline: 0.85rem;
+  border-radius: 12px 12px 0 0;
+}
 .rules {
   display: grid;
   flex-grow: 1;
@@ -152,5 +159,6 @@ body { background: var(--paper) }
   .top-bar .tools { --gap: 0 }
   .top-bar .tools > button { padding-inline: 0.5rem }
   .workspace { padding-inline: 0.75rem }
+  .rules-screen .rulebook { margin-inline: 0.75rem }
   .sheet { padding: 0.75rem }
 }

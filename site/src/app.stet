@@ -21,12 +21,36 @@ const commands = [
   Command { id: Shortcut.redo, label: "Redo", keys: "mod+shift+z" },
 ]
 
-const layout = [
+const wide_layout = [
   Pane { label: "Rulebook", size: 400, least: 340, most: 640, collapses: true },
   Pane { label: "Workspace", least: 480 },
 ]
 
-live is_wide = viewport.width >= 1180
+const narrow_layout = [Pane { label: "Workspace" }]
+
+live has_room = viewport.width >= 1180
+var is_wide = @has_room
+var pane_sizes = List<Int>()
+
+// What was beside the rules when the window was last wide.
+var beside_rules = Screen.replay
+
+live screens = Screen.all.filter(screen => screen != :rules or not @is_wide)
+live shown = if @screens.has(desk.screen) { desk.screen } else { @beside_rules }
+
+// A field that's hidden loses the focus, and perhaps its text. So the layout changes only here,
+// along with whatever keeps a rule that's being typed in sight.
+task follow_width {
+  restart on @has_room
+
+  if @is_wide and not @has_room {
+    @beside_rules = @shown
+    @pane_sizes = []  // The rulebook may have been shut.
+    if Window.find(".rulebook input", "").any(((_, has_focus)) => has_focus) { desk.show(:rules) }
+  }
+
+  @is_wide = @has_room
+}
 
 view Page() {
   var listener = shortcuts.Listener()
@@ -40,18 +64,22 @@ view Page() {
 
   <div class="app" on.keydown={press(event)}>
     <TopBar/>
-    if @is_wide {
-      <Panes panes={layout}>
-        view pane(index) {
-          if index == 0 { <Rulebook/> } else { <Workspace/> }
-        }
-      </Panes>
-    } else {
-      <Workspace/>
-    }
+    <Panes panes={if @is_wide { wide_layout } else { narrow_layout }} sizes={edit @pane_sizes}>
+      view pane(index) {
+        if index == 0 { <FirstPane/> } else { <Workspace/> }
+      }
+    </Panes>
     <OpenForm/>
     <toasts.ToastList/>
     <tooltips.Tooltips/>
+  </div>
+}
+
+// The rulebook is drawn here in either layout, so that its fields outlast a change between them.
+view FirstPane() {
+  <div class="first-pane" class.rules-screen={@shown == :rules}>
+    if not @is_wide { <Workspace/> }
+    <Rulebook hidden={not @is_wide and @shown != :rules}/>
   </div>
 }
 
@@ -90,9 +118,6 @@ view TopBar() {
 }
 
 view Workspace() {
-  live screens = Screen.all.filter(screen => screen != :rules or not @is_wide)
-  live shown = if @screens.has(desk.screen) { desk.screen } else { Screen.replay }
-
   <main id="workspace" class="workspace">
     if desk.is_unreadable {
       <p class="alert warning" role="alert">
@@ -115,9 +140,13 @@ view Workspace() {
         }
       }
     </tabs.Tabs>
-    <tabs.Panel id="screens" class="screen">
+    <tabs.Panel
+      id="screens"
+      class="screen"
+      aria-owns={if @shown == :rules { "rulebook" } else { none }}
+    >
       match @shown {
-        :rules => <Rulebook/>
+        :rules => {}  // The rulebook comes next, in FirstPane.
         :tickets => <TicketList/>
         :replay => if desk.chosen is some(review) {
           <ReplayPage review={review}/>

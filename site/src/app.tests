@@ -17,6 +17,7 @@ test "each screen fits a phone" {
     tab.click(step)
     expect not tab.overflows_horizontally(css("html"))
       and not tab.overflows_horizontally(css("main"))
+    if tab.is_visible(css(".rulebook")) { expect not tab.overflows_horizontally(css(".rulebook")) }
   }
 }
 
@@ -138,4 +139,16 @@ test "half a holiday's date survives too, even once the focus has left the rules
   tab.focus("Date")
   for key in ["right", "right", "2", "0", "2", "6"] { tab.press(key) }
   expect tab.value("Date") == "2026-05-05"
+}
+
+test "a rulebook that was shut in a wide window doesn't shut again on what's being typed" {
+  tab = open_tab("/")
+  tab.resize(1400, 900)
+  tab.press_in(css("[role=separator][aria-label=Rulebook]"), "enter")
+  expect not tab.is_visible("Office hours")
+  tab.resize(820, 900)
+  for step in ["Rules", "Office hours"] { tab.click(step) }
+  tab.type("Monday", "9-")
+  tab.resize(1400, 900)
+  expect tab.is_visible("Monday") and tab.value("Monday") == "9-"
 }

@@ -102,7 +102,7 @@ view Holidays() {
   </ul>
 }
 
-// These outlast the form, which is drawn afresh when the layout changes.
+// These outlast the form, which is drawn afresh after a look at another chapter.
 var new_date: time.Date? = none
 var new_name = ""
 

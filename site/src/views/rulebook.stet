@@ -13,8 +13,8 @@ table Chapter | label: Str {
 
 var chapter = Chapter.promises
 
-pub view Rulebook() {
-  <aside class="rulebook" aria-label="Rulebook">
+pub view Rulebook(...aside) {
+  <aside id="rulebook" class="rulebook" aria-label="Rulebook" ...>
     <tabs.Tabs
       id="chapters"
       aria-label="Chapters"
