@@ -19,16 +19,12 @@ The first visit shows a London office at Easter, with eight tickets to argue abo
 - **All tickets** scores each promise, and lists every ticket's strips.
 - **File** imports histories as CSV ([an example](site/src/rules/sample.csv)), and downloads the verdicts, the histories or a backup. "Remove all tickets" and "Go back to the sample" each ask first, say what will go, and offer a backup, since Undo doesn't outlast a reload.
 
+The browser has room for about 5 MB of work. With seven rows to a ticket, 8,000 tickets were saved, and 12,000 weren't, and long notes leave room for fewer. The page says when it can't save, and a backup can still be downloaded.
+
 ## Open questions
 
-The brief doesn't settle these, so the page does.
-
-- **Is a target that's used up exactly at closing time missed overnight?** No. A promise breaks only when more than its target has counted, so that one is due when the office next opens.
-- **What if a ticket moves from an around-the-clock target to an office-hours one?** The closed hours that had counted are set aside, since they may never count toward such a target. They count again if it moves back.
-- **What if a change of urgency brings a target that's already overrun?** The promise breaks at the change, and not before.
-- **Is a pause in the deadline's own minute in time?** Yes, as a reply then is. Imported seconds are dropped, so one that was up to 59 seconds late prevents the miss. The alternative is to count seconds.
-- **Should the present go back when an import replaces all the tickets?** It moves to their last event, even an earlier one, and so an open ticket's miss may no longer show. The alternative is to keep it, and blame an old export for the time since.
-- **What if a deadline is more than two years after the opening?** The replay ends first, so the ticket stays Running, and only its own page says why. That takes an office that's open for no more than the target in a whole year.
+- **Should an import that keeps the other tickets say when it moves the present?** It doesn't, since only saving an event or a ticket was asked for. A mistyped date in a file moves it just the same.
+- **Should there be a way to discard unreadable work?** There's none, so that it can't be lost. But it takes up room, and if it's over half of what the browser allows, it can't be set aside, and no change is saved until the site's data is cleared.
 
 ## The rules, and what's proved
 
@@ -55,7 +51,7 @@ These are proved too:
 - A refused edit of a ticket or an event changes nothing. That a fair edit is accepted is proved only for a new event, and otherwise tested.
 - Saving a ticket keeps its events, and overwrites no details but those that its editor saw. Removing an event takes no other with it. An import that keeps the other tickets drops no reference, though which history each then has is only tested.
 
-The proofs stop at the values that the views are given. **Only tested:** that the views pass the right ticket, promise and time, all that the page draws and does, the words of each reason and statement, which kind of uncounted time a line is, which counted minutes are called late, what CSV reads and writes, which instant a typed time means, and that two years is long enough for a replay. A slow model (slow_model.tests) checks the verdicts and each minute's kind and pauses, on generated promises, offices and histories. It calls none of the code that it checks.
+The proofs stop at the values that the views are given. **Only tested:** that the views pass the right ticket, promise and time, all that the page draws and does, the words of each reason and statement, which kind of uncounted time a line is, which counted minutes are called late, what CSV reads and writes, that the File menu asks before it removes tickets, which instant a typed time means, and that two years is long enough for a replay. A slow model (slow_model.tests) checks the verdicts and each minute's kind and pauses, on generated promises, offices and histories. It calls none of the code that it checks.
 
 **Checked at run time:** that a replay never steps back in time, and the limits on times, shifts and targets. It isn't proved that the code never panics, or that it always ends.
 
@@ -64,13 +60,19 @@ The proofs stop at the values that the views are given. **Only tested:** that th
 - Time is in whole minutes, from 2000 to 2099, and events in the same minute happen in the order listed. An import lists them by their seconds, and then drops the seconds.
 - When a ticket's `opened` row is the last of its rows, and its times never rise from one row to the next, its rows with equal times are read from the bottom up. Otherwise they're read as listed. Each ticket is decided by itself, even where tickets' rows are mixed.
 - That can't tell a file that was sorted newest first with its ties left oldest first, as a spreadsheet's sort leaves them. Nor does it see that a ticket is newest first if one row is out of place, or is below `opened` in the same minute. Then a pause's start and end can be swapped, so export the seconds if you can.
-- Times are shown and typed in the office's zone. One that the clocks skip is refused. One that they repeat stays on the same side of their change as the time that it's typed over. In a CSV it's the first, unless it has an offset, so rows in that hour need offsets to keep their order.
+- A reply or a pause in the deadline's own minute is in time, even if an import's seconds put it up to 59 seconds later.
+- A promise breaks only when more than its target has counted, so a target that's used up exactly at closing time is due when the office next opens.
+- If a change of urgency brings a target that's already overrun, the promise breaks at the change, and not before.
+- If a ticket moves from an around-the-clock target to an office-hours one, the closed hours that had counted are set aside. They count again if it moves back.
+- Times are shown and typed in the office's zone. One that the clocks skip is refused. One that they repeat stays on the same side of their change as the time that it's typed over. In a CSV, a repeated hour with no offset is the first, so rows in that hour need offsets to keep their order.
 - An event does one thing to a clock at most: a stop comes before a restart, and that before a start. A restart needs a running clock, though a reopening also restarts a stopped one. Reopening a ticket that isn't solved does nothing.
 - An agreed hold that ends when none is in force, or begins when one already is, does nothing to any clock, though it stays in the history. Messages and the other events count each time, but for an urgency that's set to what it was.
 - Solving a ticket ends its other holds. Time doesn't count while no clause fits.
-- Open tickets are judged at the "As of" time, which is never before the latest event, and stays where it is if that event goes. It goes back only when you set it, undo, restore a backup or the sample, or replace all the tickets by an import, which moves it to their last event.
+- Open tickets are judged at the "As of" time, which is never before the latest event, and stays where it is if that event goes. It goes back only when you set it, undo, restore a backup or the sample, or replace all the tickets by an import.
+- An import that replaces all the tickets moves the present to their last event, even an earlier one, so an open ticket's miss may no longer show.
 - When saving an event or a ticket moves the present forward, the page gives the new time. Undo puts it back, and so does "As of" once the late date has been mended or removed.
-- A ticket's events have to fall within 366 days of its opening, and it's replayed for twice that at most. A target is from 1 minute to 1,000 hours.
+- A ticket's events have to fall within 366 days of its opening. A target is from 1 minute to 1,000 hours.
+- A replay ends at two years from the opening. A ticket whose deadline is later stays Running, and only its own page says why. That takes an office that's open for no more than the target in a whole year.
 - Plans are matched without regard to case, to spaces at their ends, or to how an accent was typed. One bad row refuses a whole import.
 - If saved work can't be read, the page shows the sample and a warning. For as long as the browser holds that work, the File menu offers it as a download, exactly as it was stored. If that has happened more than once, each has an item.
 - Below 1180 pixels, the rules are on a screen of their own. What's typed in them stays in its field as the window crosses that width, and if you're in a field, the rules stay in sight.
@@ -82,4 +84,4 @@ The proofs stop at the values that the views are given. **Only tested:** that th
 
 In site/src, rules/ has the clocks and chart/ has the axis, both without any state. rules/proofs/ has the lemmas. desk.stet holds what's saved, and views/ draws it.
 
-The page uses Stet's look, data_table, sortable, panes, undo, uploads and icons, and its dialogs, toasts, tabs, menus, tooltips, shortcuts and comboboxes. It leaves out extra/zoomable, which enlarges a picture in both directions and pans on a drag. The chart has to stretch only its time, and a drag there moves the playhead.
+The page uses Stet's look, data_table, sortable, panes, undo, uploads and icons, and its dialogs, toasts, tabs, menus, tooltips, shortcuts and comboboxes. Its questions use the dialog and not `confirm`, which has no room for a backup's button. It leaves out extra/zoomable, which enlarges a picture in both directions and pans on a drag. The chart has to stretch only its time, and a drag there moves the playhead.
