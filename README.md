@@ -23,8 +23,7 @@ The browser has room for about 5 MB of work. With seven rows to a ticket, 8,000 
 
 ## Open questions
 
-- **Should an import that keeps the other tickets say when it moves the present?** It doesn't, since only saving an event or a ticket was asked for. A mistyped date in a file moves it just the same.
-- **Should there be a way to discard unreadable work?** There's none, so that it can't be lost. But it takes up room, and if it's over half of what the browser allows, it can't be set aside, and no change is saved until the site's data is cleared.
+- **When a handover itself stops or restarts a clock, whose hours give the ended round's deadline?** Those of the office that gave the ticket up, since that's the deadline that the handover beat. The receiving office's would change no verdict or count.
 
 ## The rules, and what's proved
 
@@ -55,6 +54,28 @@ The proofs stop at the values that the views are given. **Only tested:** that th
 
 **Checked at run time:** that a replay never steps back in time, and the limits on times, shifts and targets. It isn't proved that the code never panics, or that it always ends.
 
+## Offices and handovers
+
+These must always hold:
+
+- Each minute of a ticket belongs to exactly one office, and counts toward an office-hours target only if that office is open. The offices' shares add up to the round's count.
+- A handover changes no count or miss from before it.
+- Changing an office changes no verdict of a ticket that was never there.
+
+And in detail:
+
+- Each office has its own week, holidays and time zone, and all have the same promises. The main one can be renamed but not removed. A new one is open 09:00-17:00 from Monday to Friday, in the main zone, with no holidays.
+- Names can't be blank or repeat, and are matched as plans are. Tickets follow a rename. An office can't be removed while a ticket opens in it or is handed to it.
+- A ticket opens in the main office unless another is chosen. A handover gives it to an office from that minute on, even during a pause or while it's solved. Counts, targets and pauses carry across, unless the promise starts, stops or restarts when "it's handed over".
+- A handover to the office that has the ticket does nothing, though it stays in the history. Of several handovers in one minute, the last gets the minute.
+- A minute is open, closed or a holiday by the office that had the ticket then, and that decides which minutes are set aside too.
+- A deadline that's still ahead assumes that the ticket stays where it is at the playhead. An ended round's goes by the office that had the ticket as it ended, so the order of events in that minute matters.
+- A miss belongs to the office that had the first late minute or, if a change of target broke the promise, the one that had the ticket at that event.
+- Offices are named only once there are two. No ledger line spans a handover, and a round gives the share of each office that had the ticket during it, even a share of 0m.
+- The copy for the customer uses, and names, the zone of the office where the ticket opened. Every other time of a ticket is in the main zone, as is a CSV's time with no offset.
+- In a CSV, `handed_over` needs the column `office`. On an `opened` row a blank there means the main office, and other rows ignore it. An unknown office refuses the whole file.
+- A backup that names an office which it lacks is refused. Work and backups from before there were offices open with one, "Main office".
+
 ## Smaller rules
 
 - Time is in whole minutes, from 2000 to 2099, and events in the same minute happen in the order listed. An import lists them by their seconds, and then drops the seconds.
@@ -64,17 +85,18 @@ The proofs stop at the values that the views are given. **Only tested:** that th
 - A promise breaks only when more than its target has counted, so a target that's used up exactly at closing time is due when the office next opens.
 - If a change of urgency brings a target that's already overrun, the promise breaks at the change, and not before.
 - If a ticket moves from an around-the-clock target to an office-hours one, the closed hours that had counted are set aside. They count again if it moves back.
-- Times are shown and typed in the office's zone. One that the clocks skip is refused. One that they repeat stays on the same side of their change as the time that it's typed over. In a CSV, a repeated hour with no offset is the first, so rows in that hour need offsets to keep their order.
+- Times are shown and typed in the main office's zone. One that the clocks skip is refused. One that they repeat stays on the same side of their change as the time that it's typed over. In a CSV, a repeated hour with no offset is the first, so rows in that hour need offsets to keep their order.
 - An event does one thing to a clock at most: a stop comes before a restart, and that before a start. A restart needs a running clock, though a reopening also restarts a stopped one. Reopening a ticket that isn't solved does nothing.
 - An agreed hold that ends when none is in force, or begins when one already is, does nothing to any clock, though it stays in the history. Messages and the other events count each time, but for an urgency that's set to what it was.
 - Solving a ticket ends its other holds. Time doesn't count while no clause fits.
 - Open tickets are judged at the "As of" time, which is never before the latest event, and stays where it is if that event goes. It goes back only when you set it, undo, restore a backup or the sample, or replace all the tickets by an import.
 - An import that replaces all the tickets moves the present to their last event, even an earlier one, so an open ticket's miss may no longer show.
-- When saving an event or a ticket moves the present forward, the page gives the new time. Undo puts it back, and so does "As of" once the late date has been mended or removed.
+- When saving an event or a ticket, or an import that keeps the other tickets, moves the present forward, the page gives the new time. Undo puts it back, and so does "As of" once the late date has been mended or removed.
 - A ticket's events have to fall within 366 days of its opening. A target is from 1 minute to 1,000 hours.
 - A replay ends at two years from the opening. A ticket whose deadline is later stays Running, and only its own page says why. That takes an office that's open for no more than the target in a whole year.
 - Plans are matched without regard to case, to spaces at their ends, or to how an accent was typed. One bad row refuses a whole import.
 - If saved work can't be read, the page shows the sample and a warning. For as long as the browser holds that work, the File menu offers it as a download, exactly as it was stored. If that has happened more than once, each has an item.
+- Unreadable work can't be discarded, so that it can't be lost. If it's over half of what the browser allows, it can't be set aside, and no change is saved until the site's data is cleared.
 - Below 1180 pixels, the rules are on a screen of their own. What's typed in them stays in its field as the window crosses that width, and if you're in a field, the rules stay in sight.
 - An edit of a ticket or an event that another tab has changed meanwhile is refused.
 - A round's explanation, and the copy for the customer, give the deadline that the verdicts' download has. A missed round's is when it was broken, and a paused one gives none.
