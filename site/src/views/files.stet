@@ -171,11 +171,11 @@ view FormatHelp() {
 
 fn import_histories(text: Str, keeps_others: Bool) {
   tickets = history_csv.parse(text, desk.wall)
-  desk.change(book => if keeps_others {
-    book.merge_tickets(tickets)
+  if keeps_others {
+    forms.save_and_warn(book => book.merge_tickets(tickets))
   } else {
-    book.replace_tickets(tickets)
-  })
+    desk.change(book => book.replace_tickets(tickets))
+  }
 
   desk.show(:tickets)
   toasts.show("Imported {tickets.size.with_noun("ticket", "tickets")}.", kind: :success)

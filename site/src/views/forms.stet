@@ -72,7 +72,7 @@ pub fn instant_of(entered: LocalTime?, before: Instant) -> Instant {
 }
 
 // A mistyped date can move the present, which then stays there even if the date is mended.
-fn save_and_warn<E>(make_change: pure fn(edit Casebook) fails E) fails E {
+pub fn save_and_warn<E>(make_change: pure fn(edit Casebook) fails E) fails E {
   before = desk.book.present()
   desk.change(make_change)
   if desk.book.present() > before {

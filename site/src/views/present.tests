@@ -1,5 +1,5 @@
 import test_tabs { css, open_tab, wait }
-import ./page_helpers { cards, open_ticket }
+import ./page_helpers { cards, open_ticket, paste_and_import }
 
 with test_tabs
 
@@ -104,4 +104,14 @@ test "any save says where the present has gone, just when it has moved" {
       wait(30s)
     }
   }
+}
+
+test "an import that keeps the other tickets says where the present has gone, if it has moved" {
+  (time, has_moved) = each(("2026-05-14 09:30", true), ("2026-04-10 12:00", false))
+  tab = open_tab("/")
+  paste_and_import(tab, "ticket,time,event,urgency,plan\n7,{time},opened,normal,Business")
+  expect tab.is_visible("Imported 1 ticket.")
+  expect tab.count(css(".toast")) == if has_moved { 2 } else { 1 }
+  expect has_moved
+    == tab.is_visible("The present has moved to 14 May 2026, 09:30. Undo or “As of” puts it back.")
 }
