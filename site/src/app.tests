@@ -59,6 +59,7 @@ const fillings: List<(List<Text>, Text, Text)> = [
   (["Set the present"], "Replay open tickets up to", "2026-05-01T09:00"),
   (["File", "Import…"], "Paste CSV, or drop a file here", "Typed"),
   (["Office hours"], "Occasion", "Typed"),
+  (["Office hours"], "New office", "Typed"),
 ]
 
 test "every form keeps what's typed while the layout changes, or another tab removes the ticket" {
@@ -99,8 +100,8 @@ const rule_fields: List<(Text, List<Text>)> = [
   (
     "Office hours",
     [
-      "Monday", "Tuesday", "Wednesday", "Thursday", "Friday", "Saturday", "Sunday", "Time zone",
-      "Occasion",
+      "New office", "Office's name", "Monday", "Tuesday", "Wednesday", "Thursday", "Friday",
+      "Saturday", "Sunday", "Time zone", "Occasion",
     ],
   ),
 ]

@@ -2,6 +2,7 @@
 import storage
 import extra/undo
 import ./rules/casebook { Casebook }
+import ./rules/office { Office, OfficeId }
 import ./rules/promise { Clause, Promise }
 import ./rules/review
 import ./rules/sample
@@ -29,6 +30,8 @@ pub fn unreadable_texts() -> List<Text> {
   keys.filter_map(key => Storage.get(:local, key))
 }
 
+pub live offices = @book.offices()
+pub live has_several_offices = @offices.size > 1
 live place = @book.office
 pub live hours = @place.calendar()
 pub live wall = @place.wall_clock()
@@ -63,6 +66,14 @@ pub fn change_clause(promise_id: Int, id: Int, make_change: pure fn(edit Clause)
     if edit it.clauses.first_where(clause => clause.id == id) is some(found) {
       make_change(edit found)
     }
+  })
+}
+
+pub fn change_hours(id: OfficeId, make_change: pure fn(edit Office)) {
+  change(it => {
+    var changed = copy it.offices().first_where(other => other.id == id) else return
+    make_change(edit changed)
+    it.set_hours(changed)
   })
 }
 

@@ -1,15 +1,18 @@
 // Everything that a manager has entered, and the ways in which it can be changed.
 import json { Json }
+import unicode
 import ./minutes { Instant }
-import ./office { Office }
+import ./office { Office, OfficeId, main_office }
 import ./promise { Clause, Promise }
 import ./ticket { Event, Ticket }
 
 part proofs/casebook
 
-// Only this file can change the tickets, so its claims cover every edit of them.
+// Only this file can change the tickets and the offices, so its claims cover every edit of them.
+// `office` is the main one.
 pub type Casebook {
-  pub office: Office,
+  pub readonly office: Office,
+  pub readonly other_offices: List<Office> = [],
   pub promises: List<Promise>,
   pub readonly tickets: List<Ticket>,
   pub as_of: Instant,
@@ -52,7 +55,11 @@ fn Casebook.is_sound(self) -> Bool {
 
   are_distinct(@tickets.map(it => it.reference))
     and are_distinct(@promises.map(it => it.id))
-    and are_distinct(@office.holidays.map(it => it.date))
+    and @office.id == main_office
+    and are_distinct(@offices().map(it => it.id))
+    and are_distinct(@offices().map(it => unicode.name_key(it.name)))
+    and @offices().all(it => not unicode.trim(it.name).is_empty())
+    and @offices().all(it => are_distinct(it.holidays.map(holiday => holiday.date)))
     and @promises.all(it => are_distinct(it.clauses.map(clause => clause.id)))
     and @tickets.all(
       it => it.time_problem() is none and it.events == it.events.sorted_by(event => event.at)
@@ -101,6 +108,48 @@ pub fn Casebook.add_promise(edit self) {
     stops_on: [:did(:solved)],
     clauses: [Clause { id: 1, target: promise.usual_target }],
   })
+}
+
+// The main office comes first.
+pub fn Casebook.offices(self) -> List<Office> { [@office] + @other_offices }
+
+pub fn Casebook.add_office(edit self, name: Str) {
+  id = (@offices().map(it => it.id).max() else main_office) + 1
+  @other_offices.push(Office {
+    id,
+    name: @checked_name(id, name),
+    zone_name: @office.zone_name,
+    shifts: office.nine_to_five(),
+  })
+}
+
+pub fn Casebook.rename_office(edit self, id: OfficeId, name: Str) {
+  checked = @checked_name(id, name)
+  if edit @office_with(id) is some(found) { found.name = checked }
+}
+
+// Gives the office that has `place`'s id its week, holidays and zone.
+pub fn Casebook.set_hours(edit self, place: Office) {
+  edit found = @office_with(place.id) else return
+  found = Office { ..place, name: found.name }
+}
+
+// The main office always stays.
+pub fn Casebook.remove_office(edit self, id: OfficeId) { @other_offices.retain(it => it.id != id) }
+
+fn Casebook.office_with(self, id: OfficeId) -> edit Office? {
+  if @office.id == id { return @office }
+  @other_offices.first_where(it => it.id == id)
+}
+
+fn Casebook.checked_name(self, id: OfficeId, typed: Str) -> Text {
+  name = unicode.trim(typed)
+  if name.is_empty() { fail Refusal { message: "An office needs a name." } }
+  if office.named(@offices().filter(it => it.id != id), name) is some(other) {
+    fail Refusal { message: "There's already an office called {other.name}." }
+  }
+
+  name
 }
 
 // What the form for a new ticket starts with.

@@ -1,4 +1,5 @@
 import ./helpers { march, ticket_with }
+import ./sample
 
 fn book_of_one() -> Casebook {
   Casebook {
@@ -57,4 +58,43 @@ test "a saved casebook reads back, unless it has been spoiled" {
   expect read_json(json.encode(Casebook { ..book, tickets: book.tickets + book.tickets })) is none
   backward = Ticket { ..book.tickets[0], events: book.tickets[0].events.reversed() }
   expect read_json(json.encode(Casebook { ..book, tickets: [backward] })) is none
+}
+
+fn book_of_two_offices() -> Casebook {
+  var book = book_of_one()
+  book.add_office(" Zürich\u{a0}")
+  book
+}
+
+test "a new office is open from nine to five in the main zone, with no holidays" {
+  var book = sample.easter()
+  book.set_hours(Office { ..book.office, shifts: [] })
+  book.add_office("Leeds")
+  expect book.other_offices
+    == [Office { id: 1, name: "Leeds", zone_name: "Europe/London", shifts: office.nine_to_five() }]
+}
+
+test "an office's name can't be blank, or another's" {
+  var book = book_of_two_offices()
+  name = each("", " \u{a0}", "Zürich", " ZU\u{308}RICH ")
+  expect book.add_office(name) fails Refusal { .. }
+  expect book.rename_office(main_office, name) fails Refusal { .. }
+  expect book == book_of_two_offices()
+}
+
+test "any office can be renamed, even just in its capitals, but the main one can't be removed" {
+  var book = book_of_two_offices()
+  book.rename_office(main_office, "London")
+  book.rename_office(1, "ZÜRICH")
+  expect book.offices().map(it => it.name) == ["London", "ZÜRICH"]
+  for id in [main_office, 1] { book.remove_office(id) }
+  expect book.offices().map(it => it.name) == ["London"]
+}
+
+test "a backup keeps the offices, and is refused if it confuses them" {
+  text = json.encode(book_of_two_offices())
+  expect read_json(text) == book_of_two_offices()
+  (good, bad) =
+    each(("Zürich", "main office"), ("Zürich", " "), (`"id":1`, `"id":0`), (`"id":0`, `"id":2`))
+  expect read_json(text.replace(good, bad)) is none
 }

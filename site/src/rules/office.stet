@@ -1,13 +1,30 @@
-// The office as its manager describes it, and the wall clock by which all times are shown.
+// An office as its manager describes it, and the wall clock by which its times are shown.
 import time
 import tzdata
 import zone { LocalTime }
 import ./calendar { Calendar, Era, Holiday, Shift, Weekday }
 import ./minutes { Instant }
+import ./promise
 
 pub type ZoneName = Text where tzdata.load(it) is not none, "isn't a time zone"
 
-pub data Office { zone_name: ZoneName, shifts: List<Shift>, holidays: List<Holiday> = [] }
+// Tickets refer to an office by this, and so follow a change of its name.
+pub type OfficeId = Int
+pub const main_office: OfficeId = 0
+
+// The defaults are for work that was saved when there was only one office.
+pub data Office {
+  key id: OfficeId = main_office,
+  name: Text = "Main office",
+  zone_name: ZoneName,
+  shifts: List<Shift>,
+  holidays: List<Holiday> = [],
+}
+
+// Names are matched as plans are.
+pub fn named(offices: [Office], name: Str) -> read Office? {
+  offices.first_where(it => promise.is_same_plan(it.name, name))
+}
 
 pub fn nine_to_five() -> List<Shift> {
   List.filled_by(5, weekday => Shift {

@@ -1,5 +1,5 @@
 import test_tabs { BrowserTab, css, open_tab }
-import ./page_helpers { cards, ledger_column, pick }
+import ./page_helpers { add_office, cards, ledger_column, open_with_new_york, pick, rename_office }
 
 with test_tabs
 
@@ -49,4 +49,48 @@ test "in New York, the same ticket came in the morning" {
   tab = open_hours()
   pick(tab, "Time zone", "America/New_York")
   expect cards(tab)[0] == "Missed, 6h 50m of 4h, Broken Thu 2 Apr 14:10"
+}
+
+test "each office has its own week, holidays and zone, which outlast a reload" {
+  tab = open_with_new_york()
+  expect tab.value("Friday") == "09:00-17:00" and tab.is_visible("There are no holidays.")
+  tab.type("Friday", "8-12")
+  tab.type("Date", "2026-07-03")
+  tab.click("Add the holiday")
+  tab.reload()
+  tab.click("Office hours")
+  expect (tab.value("Friday"), tab.value("Time zone")) == ("09:00-17:00", "Europe/London")
+  expect tab.texts(css(".holidays small")) == ["Fri 3 Apr 2026", "Mon 6 Apr 2026"]
+  tab.type("Office to edit", "New York")
+  expect (tab.value("Friday"), tab.value("Time zone")) == ("08:00-12:00", "America/New_York")
+  expect tab.texts(css(".holidays small")) == ["Fri 3 Jul 2026"]
+}
+
+test "a blank or repeated name is turned down" {
+  (name, problem) = each(
+    (" ", "An office needs a name."),
+    ("main office", "There's already an office called Main office."),
+  )
+  tab = open_with_new_york()
+  rename_office(tab, name)
+  expect tab.texts(css(".rulebook [role=alert]")) == [problem]
+  expect tab.value("Office's name") == "New York"
+  add_office(tab, name)
+  expect tab.texts(css("form + [role=alert]")) == [problem]
+  expect tab.count(css(".rulebook option")) == 2
+}
+
+test "Undo takes back the adding, renaming and removing of an office" {
+  tab = open_hours()
+  expect not tab.is_visible("Remove Main office")
+  rename_office(tab, "London")
+  add_office(tab, "Leeds")
+  tab.click("Remove Leeds")
+  for name in ["London", "Leeds", "London"] {
+    expect tab.value("Office's name") == name
+    expect tab.is_visible("Office to edit") == (name == "Leeds")
+    tab.click("Undo")
+  }
+
+  expect tab.value("Office's name") == "Main office"
 }

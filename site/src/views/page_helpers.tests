@@ -44,3 +44,23 @@ pub fn rounds(tab: BrowserTab, clock: Str) -> List<Text> {
   rows = (tab.downloads().last()?.text() else "").lines().filter(row => row.starts_with("{clock},"))
   rows.map(row => row.split(',').list()[3..7].join(", "))
 }
+
+pub fn add_office(tab: BrowserTab, name: Str) {
+  tab.click("Office hours")
+  tab.type("New office", name)
+  tab.click("Add the office")
+}
+
+// The sample, with a second office that's open from 14:00 to 22:00 by London's clock in April.
+pub fn open_with_new_york() -> BrowserTab {
+  tab = open_tab("/")
+  add_office(tab, "New York")
+  pick(tab, "Time zone", "America/New_York")
+  tab
+}
+
+// Renames the office that's being edited.
+pub fn rename_office(tab: BrowserTab, name: Str) {
+  tab.type("Office's name", name)
+  tab.press("enter")
+}
