@@ -44,7 +44,7 @@ pub fn trace_of<T: Equal + Owned>(
   fact: fn(Standing) -> T,
 ) -> List<Band<T>> {
   var bands = List<Band<T>>(), at: Int = history.opened_at
-  var standing = Standing { urgency: history.urgency }
+  var standing = history.opening()
   for event in history.events {
     add_band(edit bands, at, min(event.at, until), fact(standing))
     _ = standing.apply(event.change)

@@ -61,6 +61,7 @@ fn Casebook.is_sound(self) -> Bool {
     and @offices().all(it => not unicode.trim(it.name).is_empty())
     and @offices().all(it => are_distinct(it.holidays.map(holiday => holiday.date)))
     and @promises.all(it => are_distinct(it.clauses.map(clause => clause.id)))
+    and @has_offices_of(@tickets)
     and @tickets.all(
       it => it.time_problem() is none and it.events == it.events.sorted_by(event => event.at)
     )
@@ -134,8 +135,35 @@ pub fn Casebook.set_hours(edit self, place: Office) {
   found = Office { ..place, name: found.name }
 }
 
-// The main office always stays.
-pub fn Casebook.remove_office(edit self, id: OfficeId) { @other_offices.retain(it => it.id != id) }
+pub fn Casebook.remove_office(edit self, id: OfficeId) {
+  if id == @office.id {
+    fail Refusal { message: "The main office can't be removed." }
+  }
+
+  naming = @tickets.count(it => it.names(id))
+  if naming > 0 {
+    fail Refusal {
+      message: "This office can't be removed, since {naming.with_noun("ticket names", "tickets name")} it.",
+    }
+  }
+
+  @other_offices.retain(it => it.id != id)
+}
+
+pub fn Casebook.has_office(self, id: OfficeId) -> Bool {
+  @office.id == id or @other_offices.any(it => it.id == id)
+}
+
+fn Casebook.has_offices_of(self, tickets: [Ticket]) -> Bool {
+  tickets.all(
+    it => @has_office(it.office) and it.events.all(event => {
+      if event.change is :handed_over(id) { @has_office(id) } else { true }
+    })
+  )
+}
+
+// Another tab can remove an office after it has been chosen here.
+const office_is_gone = Refusal { message: "That office has been removed." }
 
 fn Casebook.office_with(self, id: OfficeId) -> edit Office? {
   if @office.id == id { return @office }
@@ -192,6 +220,7 @@ pub fn Casebook.save_ticket(edit self, details: Ticket, replacing: Ticket?) {
     fail Refusal { message: "There's already a ticket {details.reference}." }
   }
 
+  if not @has_office(details.office) { fail office_is_gone }
   seen = replacing else return @set_tickets(@tickets + [Ticket { ..details, events: [] }])
   position = @position_of(seen.reference)
   events = @tickets[position].events
@@ -221,10 +250,16 @@ pub fn Casebook.merge_tickets(edit self, incoming: [Ticket]) {
   claim @keeps_time_with(old self)
 
   // No ticket is dropped, whether it was here or is coming in.
-  claim every given in old @tickets + incoming {
-    any it in @tickets { it.reference == given.reference }
+  claim if succeeds {
+    every given in old @tickets + incoming {
+      any it in @tickets { it.reference == given.reference }
+    }
   }
 
+  claim fails == not (old self).has_offices_of(incoming)
+  claim if fails { identical(self, old self) }
+
+  if not @has_offices_of(incoming) { fail office_is_gone }
   var merged = Map<Text, Ticket>()
   all = @tickets + incoming
   for i, it in all {
@@ -240,8 +275,10 @@ pub fn Casebook.merge_tickets(edit self, incoming: [Ticket]) {
 // The present moves to the last of their events, since nothing is known of what came after.
 pub fn Casebook.replace_tickets(edit self, incoming: [Ticket]) {
   proved require are_in_order(incoming)
-  claim @tickets == incoming
+  claim fails == not (old self).has_offices_of(incoming)
+  claim if fails { identical(self, old self) } else { @tickets == incoming }
 
+  if not @has_offices_of(incoming) { fail office_is_gone }
   @tickets = incoming
   @as_of = @last_event_at() else @as_of
 }
@@ -272,17 +309,20 @@ pub fn Casebook.save_event(edit self, reference: Str, event: Event, replacing: L
     @tickets[i].events.size == (old @tickets)[i].events.size + if replacing is none { 1 } else { 0 }
   }
 
-  // A new event is accepted if its time is possible.
+  // A new event is accepted if its time is possible, and any office that it names is there.
   claim if replacing is none
       and (old @tickets).find_where(it => it.reference == reference) is some(i) {
     before = (old @tickets)[i]
     if fails {
-      before.time_problem() is not none or not 0 <= event.at - before.opened_at <= minutes.year
+      before.time_problem() is not none
+        or not 0 <= event.at - before.opened_at <= minutes.year
+        or (event.change is :handed_over(id) and not @has_office(id))
     } else if before.is_in_order() {
       @tickets[i].events_at(event.at) == before.events_at(event.at) + [event]
     }
   }
 
+  if event.change is :handed_over(id) and not @has_office(id) { fail office_is_gone }
   position = @position_of(reference)
   var changed = @tickets[position]
   match replacing {

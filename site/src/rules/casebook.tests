@@ -87,8 +87,10 @@ test "any office can be renamed, even just in its capitals, but the main one can
   book.rename_office(main_office, "London")
   book.rename_office(1, "ZÜRICH")
   expect book.offices().map(it => it.name) == ["London", "ZÜRICH"]
-  for id in [main_office, 1] { book.remove_office(id) }
+  book.remove_all_tickets()
+  book.remove_office(1)
   expect book.offices().map(it => it.name) == ["London"]
+  expect book.remove_office(main_office) fails Refusal { .. }
 }
 
 test "a backup keeps the offices, and is refused if it confuses them" {
@@ -97,4 +99,38 @@ test "a backup keeps the offices, and is refused if it confuses them" {
   (good, bad) =
     each(("Zürich", "main office"), ("Zürich", " "), (`"id":1`, `"id":0`), (`"id":0`, `"id":2`))
   expect read_json(text.replace(good, bad)) is none
+}
+
+fn handover_to(id: OfficeId) -> Event { Event { at: march("02 13:00"), change: :handed_over(id) } }
+
+test "an office can't be removed while a ticket opens in it, or is handed to it" {
+  var book = book_of_two_offices()
+  for id in [1, main_office, 1] { book.save_event("1", handover_to(id), none) }
+  book.save_ticket(Ticket { ..ticket_with([]), reference: "2", office: 1 }, none)
+  for (reference, count) in [("1", "2 tickets name"), ("2", "1 ticket names")] {
+    _ = book.remove_office(1) catch refused {
+      expect refused.message == "This office can't be removed, since {count} it."
+    }
+
+    expect book.has_office(1)
+    book.remove_ticket(reference)
+  }
+
+  book.remove_office(1)
+  expect not book.has_office(1)
+}
+
+test "no edit, import or backup brings in an office that isn't there" {
+  var book = book_of_one()
+  stray = each(
+    Ticket { ..ticket_with([]), office: 1 },
+    Ticket { ..ticket_with([]), events: [handover_to(1)] },
+  )
+  expect book.merge_tickets([stray]) fails Refusal { .. }
+  expect book.replace_tickets([stray]) fails Refusal { .. }
+  expect book.save_event("1", handover_to(1), none) fails Refusal { .. }
+  expect book.save_ticket(Ticket { ..stray, office: 1 }, ticket_with([])) fails Refusal { .. }
+  expect read_json(json.encode(Casebook { ..book, tickets: [stray] })) is none
+  sound = Casebook { ..book_of_two_offices(), tickets: [stray] }
+  expect read_json(json.encode(sound)) == sound
 }

@@ -26,3 +26,8 @@ pub fn ticket_with(history: [(Str, Change)], urgency: Urgency = :normal) -> Tick
 pub fn utc_wall() -> office.WallClock {
   office.Office { zone_name: "UTC", shifts: [] }.wall_clock()
 }
+
+// A generated handover may name any office, and a casebook refuses one that it doesn't have.
+pub fn in_three_offices(change: Change) -> Change {
+  if change is :handed_over(id) { :handed_over(id.floor_mod(3)) } else { change }
+}

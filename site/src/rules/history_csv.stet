@@ -4,13 +4,15 @@ import unicode
 import zone
 import ./casebook { Refusal }
 import ./minutes { Instant }
-import ./office { WallClock }
+import ./office { Office, OfficeId, WallClock, main_office }
 import ./ticket { Action, Change, Event, Ticket, Urgency }
 
-const columns: List<Text> = ["ticket", "time", "event", "urgency", "plan", "customer", "note"]
+const columns: List<Text> = [
+  "ticket", "time", "event", "urgency", "plan", "customer", "note", "office",
+]
 
 pub const event_names: List<Text> =
-  ["opened", "urgency_changed"] + Action.all.map(it => Text(it.name))
+  ["opened", "urgency_changed", "handed_over"] + Action.all.map(it => Text(it.name))
 
 // The page keeps only the minute, but the rest of a row's time still says which event came first.
 data Stamp { minute: Instant, nanos_past: Int }
@@ -21,10 +23,10 @@ data Row { stamp: Stamp, event: Event? }
 
 // The rows may be in any order. One bad row refuses the whole file, since a history with an event
 // left out could give the wrong verdict.
-pub fn parse(text: Str, wall: WallClock) -> List<Ticket> {
+pub fn parse(text: Str, wall: WallClock, offices: [Office]) -> List<Ticket> {
   claim if succeeds { casebook.are_in_order(result) }
 
-  tickets = parse_rows(text, wall) catch csv.ParseError(problem) {
+  tickets = parse_rows(text, wall, offices) catch csv.ParseError(problem) {
     fail Refusal { message: "That isn't well-formed CSV: {problem}." }
   }
 
@@ -32,7 +34,7 @@ pub fn parse(text: Str, wall: WallClock) -> List<Ticket> {
   tickets
 }
 
-fn parse_rows(text: Str, wall: WallClock) -> List<Ticket> {
+fn parse_rows(text: Str, wall: WallClock, offices: [Office]) -> List<Ticket> {
   claim if succeeds { casebook.are_in_order(result) }
 
   var rows = csv.named_reader(text, csv.guess_separator(text))
@@ -51,11 +53,11 @@ fn parse_rows(text: Str, wall: WallClock) -> List<Ticket> {
     stamp = time_in(rows, wall)
     var event: Event? = none
     if not is_opening {
-      event = Event { at: stamp.minute, change: change_in(rows), note: cell(rows, "note") }
+      event = Event { at: stamp.minute, change: change_in(rows, offices), note: cell(rows, "note") }
     } else if tickets.has(reference) {
       fail refusal(rows, "ticket {reference} is opened twice")
     } else {
-      tickets[reference] = opening_in(rows, stamp.minute)
+      tickets[reference] = opening_in(rows, stamp.minute, offices)
     }
 
     listed.get_or_insert(reference, []).push(Row { stamp, event })
@@ -95,21 +97,28 @@ pub proof fn reversing_changes_nothing(rows: [Row]) {
   claim events_in(rows.reversed()) == events_in(rows)
 }
 
-fn opening_in(row: csv.Reader, opened_at: Instant) -> Ticket {
+fn opening_in(row: csv.Reader, opened_at: Instant, offices: [Office]) -> Ticket {
   Ticket {
     reference: cell(row, "ticket"),
     subject: cell(row, "note"),
     customer: cell(row, "customer"),
     plan: required(row, "plan"),
     urgency: urgency_in(row),
+    office: if cell(row, "office").is_empty() { main_office } else { office_in(row, offices) },
     opened_at,
   }
 }
 
-fn change_in(row: csv.Reader) -> Change {
+fn change_in(row: csv.Reader, offices: [Office]) -> Change {
   name = event_name(row)
   if name == "urgency_changed" { return :set_urgency(urgency_in(row)) }
+  if name == "handed_over" { return :handed_over(office_in(row, offices)) }
   :did(Action.from_name(name) else fail refusal(row, "“{name}” isn't an event"))
+}
+
+fn office_in(row: csv.Reader, offices: [Office]) -> OfficeId {
+  name = required(row, "office")
+  office.named(offices, name)?.id else fail refusal(row, "there's no office called “{name}”")
 }
 
 fn urgency_in(row: csv.Reader) -> Urgency {
@@ -149,7 +158,7 @@ fn refusal(row: csv.Reader, problem: Str) -> Refusal {
 }
 
 // Times are written with their offsets, so the hour that's repeated in autumn reads back rightly.
-pub fn write(tickets: [Ticket], wall: WallClock) -> Text {
+pub fn write(tickets: [Ticket], wall: WallClock, offices: [Office]) -> Text {
   pattern = "%Y-%m-%d %H:%M%z"
   var out = csv.Writer.for_people(',')
   out.write_row(columns)
@@ -163,11 +172,13 @@ pub fn write(tickets: [Ticket], wall: WallClock) -> Text {
       it.plan,
       it.customer,
       it.subject,
+      if it.office == main_office { "" } else { office.with_id(offices, it.office).name },
     ])
     for event in it.events {
-      (name, urgency) = match event.change {
-        :did(action) => (action.name, "")
-        :set_urgency(next) => ("urgency_changed", next.name)
+      (name, urgency, place) = match event.change {
+        :did(action) => (action.name, "", "")
+        :set_urgency(next) => ("urgency_changed", next.name, "")
+        :handed_over(id) => ("handed_over", "", office.with_id(offices, id).name[..])
       }
 
       out.write_row([
@@ -178,6 +189,7 @@ pub fn write(tickets: [Ticket], wall: WallClock) -> Text {
         "",
         "",
         event.note,
+        place,
       ])
     }
   }

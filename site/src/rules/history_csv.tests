@@ -7,8 +7,14 @@ fn london() -> WallClock {
   office.Office { zone_name: "Europe/London", shifts: [] }.wall_clock()
 }
 
+// A spreadsheet would take the last one's name for a formula.
+fn offices() -> List<Office> {
+  names = ["London", "New York", "=Köln, \"Süd\""]
+  List.filled_by(3, id => Office { id, name: names[id], zone_name: "Asia/Tokyo", shifts: [] })
+}
+
 fn problem_with(text: Str) -> Text {
-  _ = parse(text, london()) catch refused { return refused.message }
+  _ = parse(text, london(), offices()) catch refused { return refused.message }
   "none"
 }
 
@@ -21,7 +27,7 @@ test "rows may be in any order, case and zone" {
     opened;1;2026-03-02 09:00;normal;Team
     """
   expected = ticket_with([("02 10:00", :set_urgency(:high)), ("02 11:00", :did(:solved))])
-  expect parse(text, utc_wall()) == [expected]
+  expect parse(text, utc_wall(), offices()) == [expected]
 }
 
 test "a bad row is named, with what's wrong with it" {
@@ -40,10 +46,23 @@ test "a bad row is named, with what's wrong with it" {
 expect problem_with("a,b\n") == "The first row has to name the columns ticket, time and event."
 expect problem_with("ticket,time,event\n") == "There are no tickets in that."
 
-test "what's written reads back, in the repeated hour too" (changes: List<Change>) {
-  events = changes.map(change => Event { at: utc("2026-10-25 01:30"), change, note: "=1, \"é\"" })
-  written = Ticket { ..ticket_with([]), reference: "007", subject: "-", customer: "Ann", events }
-  expect parse(write([written], london()), london()) == [written]
+test "what's written reads back, in the repeated hour too" (changes: List<Change>, first: u8) {
+  events = changes.map(change => Event {
+    at: utc("2026-10-25 01:30"),
+    change: helpers.in_three_offices(change),
+    note: "=1, \"é\"",
+  })
+
+  written = Ticket {
+    ..ticket_with([]),
+    reference: "007",
+    subject: "-",
+    customer: "Ann",
+    office: first % 3,
+    events,
+  }
+
+  expect parse(write([written], london(), offices()), london(), offices()) == [written]
 }
 
 // Each row's note is its place in the file. The gaps are small, so many rows share a minute.
@@ -59,7 +78,7 @@ test "events come out in the order of their full times, and ties in the order li
   }
 
   expected = List.filled_by(times.size, i => (times[i], i)).sorted()
-  expect parse(text, london())[0].events.map(event => (Int(event.at), event.note))
+  expect parse(text, london(), offices())[0].events.map(event => (Int(event.at), event.note))
     == expected.map((((seconds, _), i)) => (utc("2026-07-01 09:00") + seconds / 60, "{i}"))
 }
 
@@ -67,9 +86,9 @@ test "events come out in the order of their full times, and ties in the order li
 // with the opening.
 test "a history reads the same from a file that's oldest first, and from its reverse" (seed: u64) {
   history = disputes.draw(seed).history
-  rows = write([history], london()).lines()
-  expect parse(rows.join("\n"), london()) == [history]
-  expect parse((rows[..1] + rows[1..].reversed()).join("\n"), london()) == [history]
+  rows = write([history], london(), offices()).lines()
+  expect parse(rows.join("\n"), london(), offices()) == [history]
+  expect parse((rows[..1] + rows[1..].reversed()).join("\n"), london(), offices()) == [history]
 }
 
 // This tries every way to list an opening and three events, each at one of three times, of which
@@ -91,8 +110,33 @@ test "ties are read from the bottom up just if the opening is last and no time r
       expected = [0, 1, 2, 3]
         .filter(i => i != opened_row)
         .sorted_by(i => (ranks[i], if is_upward { -i } else { i }))
-      notes = parse(text, london()).map(it => it.events.map(event => event.note))
+      notes = parse(text, london(), offices()).map(it => it.events.map(event => event.note))
       expect notes == [expected.map(i => "{i}"), ["2", "1", "0"]]
     }
   }
 }
+
+test "an opening and a handover name their offices as plans are named, and other rows don't" {
+  text = """
+    ticket,time,event,urgency,plan,Office
+    1,2026-03-02 09:00,opened,normal,Team, new york\u{a0}
+    1,2026-03-02 10:00,assigned,,,Sydney
+    1,2026-03-02 11:00,Handed over,,,LONDON
+    2,2026-03-02 09:00,opened,normal,Team,
+    """
+  handed = ticket_with([("02 10:00", :did(:assigned)), ("02 11:00", :handed_over(main_office))])
+  expect parse(text, london(), offices())
+    == [Ticket { ..handed, office: 1 }, Ticket { ..ticket_with([]), reference: "2" }]
+}
+
+test "an unknown office, or a handover to none, refuses the file" {
+  (row, problem) = each(
+    ("1,2026-03-02 10:00,handed_over,,,Sydney", "Row 3: there's no office called “Sydney”."),
+    ("2,2026-03-02 10:00,opened,low,Team,Sydney", "Row 3: there's no office called “Sydney”."),
+    ("1,2026-03-02 10:00,handed_over,,, ", "Row 3: the office is missing."),
+  )
+  expect problem_with(opening.replace("plan", "plan,office").replace("Team", "Team,") + row)
+    == problem
+}
+
+expect problem_with(opening + "1,2026-03-02 10:00,handed_over,,") == "Row 3: the office is missing."

@@ -26,6 +26,10 @@ pub fn named(offices: [Office], name: Str) -> read Office? {
   offices.first_where(it => promise.is_same_plan(it.name, name))
 }
 
+pub fn with_id(offices: [Office], id: OfficeId) -> read Office {
+  offices.first_where(it => it.id == id) else panic("a ticket names only offices that exist")
+}
+
 pub fn nine_to_five() -> List<Shift> {
   List.filled_by(5, weekday => Shift {
     weekday,

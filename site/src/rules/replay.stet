@@ -41,7 +41,7 @@ pub fn replay(ticket: Ticket, promise: Promise, office: Calendar, until: Int) ->
   }
 
   terms = Terms { promise, plan: ticket.plan, office }
-  var clock = Replay { now: ticket.opened_at, standing: Standing { urgency: ticket.urgency } }
+  var clock = Replay { now: ticket.opened_at, standing: ticket.opening() }
   clock.react(terms, :opened, ticket.opened_at)
   clock.play(terms, ticket, until)
   clock
@@ -54,6 +54,7 @@ pub spec fn Replay.follows(self, office: Calendar) -> Bool {
 pub spec fn Replay.watch(self) -> Stopwatch {
   Stopwatch {
     urgency: @standing.urgency,
+    office: @standing.office,
     holds: @standing.holds,
     readings: @rounds.map(round => round.reading()),
   }

@@ -23,7 +23,7 @@ pub fn easter() -> Casebook {
     ],
   }
 
-  tickets = history_csv.parse(histories, london.wall_clock()) catch _ {
+  tickets = history_csv.parse(histories, london.wall_clock(), [london]) catch _ {
     panic("the sample is well formed")
   }
 

@@ -87,7 +87,7 @@ fn why_shut(hours: Calendar, minute: Int) -> Kind? {
 const a_monday = march("02 00:00")
 const rising: List<Urgency> = [:low, :normal, :high, :urgent]
 
-data SlowTicket { urgency: Urgency, holds: List<Hold> = [] }
+data SlowTicket { urgency: Urgency, office: Int, holds: List<Hold> = [] }
 
 fn SlowTicket.hear(edit self, change: Change) -> Trigger? {
   match change {
@@ -95,6 +95,11 @@ fn SlowTicket.hear(edit self, change: Change) -> Trigger? {
       rise = (try rising.find(urgency)) - (try rising.find(@urgency))
       @urgency = urgency
       if rise > 0 { :urgency_raised } else if rise < 0 { :urgency_lowered } else { none }
+    }
+    :handed_over(office) => {
+      if office == @office { return none }
+      @office = office
+      :handed_over
     }
     :did(action) => {
       match action {
@@ -162,7 +167,8 @@ pub fn slow_replay(
   hours: Calendar,
   until: Int,
 ) -> List<SlowRound> {
-  var rounds = List<SlowRound>(), state = SlowTicket { urgency: history.urgency }
+  var rounds = List<SlowRound>()
+  var state = SlowTicket { urgency: history.urgency, office: history.office }
   var pauses = List<Hold>(), next = 0
   react(
     edit rounds,

@@ -1,6 +1,7 @@
 // What a promise's clock shows at each minute, worked out from the minute before. Only proofs use
 // this. Every replay is proved to agree with it, which is what lets two replays be compared.
 import ./calendar { Calendar }
+import ./office { OfficeId }
 import ./promise { Promise, Target }
 import ./reading { Reading }
 import ./ticket { Change, Event, Hold, Ticket, Trigger, Urgency }
@@ -8,7 +9,12 @@ import ./ticket { Change, Event, Hold, Ticket, Trigger, Urgency }
 part proofs/stopwatch
 
 // There's a reading for each round so far.
-pub spec data Stopwatch { urgency: Urgency, holds: List<Hold> = [], readings: List<Reading> = [] }
+pub spec data Stopwatch {
+  urgency: Urgency,
+  office: OfficeId,
+  holds: List<Hold> = [],
+  readings: List<Reading> = [],
+}
 
 // As it stands once the events of this minute have happened.
 pub spec fn at(history: Ticket, terms: Promise, office: Calendar, minute: Int) -> Stopwatch {
@@ -22,7 +28,7 @@ pub spec fn as_begins(history: Ticket, terms: Promise, office: Calendar, minute:
   decreases (minute - history.opened_at, 0)
 
   if minute <= history.opened_at {
-    return Stopwatch { urgency: history.urgency }.react(
+    return Stopwatch { urgency: history.urgency, office: history.office }.react(
       terms, history.plan, :opened, history.opened_at,
     )
   }
@@ -62,6 +68,10 @@ pub spec fn Stopwatch.hear(self, terms: Promise, plan: Str, event: Event) -> Sto
       }
 
       Stopwatch { ..self, urgency }.react(terms, plan, trigger, event.at)
+    }
+    :handed_over(next) => {
+      if next == @office { return self }
+      Stopwatch { ..self, office: next }.react(terms, plan, :handed_over, event.at)
     }
     :did(action) => {
       if action == :reopened and not @holds.has(:solved) { return self }

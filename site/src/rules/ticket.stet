@@ -1,5 +1,6 @@
 // A ticket's history, and the state that it leaves the ticket in after each event.
 import ./minutes { Instant }
+import ./office { Office, OfficeId, main_office, with_id }
 
 pub table Urgency | label: Str {
   low             | "Low"
@@ -30,8 +31,9 @@ pub table Action    | label: Str                 | phrase: Str {
   reopened          | "Reopened"                 | "it's reopened"
 }
 
-pub type Change = did(Action) | set_urgency(Urgency)
+pub type Change = did(Action) | set_urgency(Urgency) | handed_over(OfficeId)
 
+// Every change but the handovers, which depend on the offices.
 pub const changes: List<Change> = Action.all.map(action => Change.did(action))
   + Urgency.all.map(urgency => Change.set_urgency(urgency))
 
@@ -39,17 +41,18 @@ pub fn Change.label(self) -> Text {
   match self {
     :did(action) => action.label
     :set_urgency(urgency) => "Urgency set to {urgency.name}"
+    :handed_over(_) => "Handed over"
   }
 }
 
 pub data Event { at: Instant, change: Change, note: Text = "" }
 
 // What a clock's conditions listen for.
-pub type Trigger = opened | did(Action) | urgency_raised | urgency_lowered
+pub type Trigger = opened | did(Action) | urgency_raised | urgency_lowered | handed_over
 
 pub const triggers: List<Trigger> = [Trigger.opened]
   + Action.all.map(action => Trigger.did(action))
-  + [Trigger.urgency_raised, Trigger.urgency_lowered]
+  + [Trigger.urgency_raised, Trigger.urgency_lowered, Trigger.handed_over]
 
 // This finishes the sentence "The clock starts when…".
 pub fn Trigger.phrase(self) -> Text {
@@ -58,6 +61,7 @@ pub fn Trigger.phrase(self) -> Text {
     :did(action) => action.phrase
     :urgency_raised => "its urgency is raised"
     :urgency_lowered => "its urgency is lowered"
+    :handed_over => "it's handed over"
   }
 }
 
@@ -67,18 +71,22 @@ pub fn Trigger.label(self) -> Text {
     :did(action) => action.label.lower_ascii()
     :urgency_raised => "urgency raised"
     :urgency_lowered => "urgency lowered"
+    :handed_over => "handed over"
   }
 }
 
-pub data Standing { urgency: Urgency, holds: List<Hold> = [] }
+pub data Standing { urgency: Urgency, office: OfficeId, holds: List<Hold> = [] }
 
-// Returns none for an urgency that's set to what it was, a reopening of a ticket that isn't solved,
-// and an agreed hold that begins while one is in force or ends while none is. Any other event is a
-// trigger each time, even if it's a doubled record.
+// Returns none for an urgency that's set to what it was, a handover to the office that has the
+// ticket, a reopening of a ticket that isn't solved, and an agreed hold that begins while one is in
+// force or ends while none is. Any other event is a trigger each time, even if it's a doubled
+// record.
 pub fn Standing.apply(edit self, change: Change) -> Trigger? {
   claim @urgency == if change is :set_urgency(urgency) { urgency } else { old @urgency }
+  claim @office == if change is :handed_over(next) { next } else { old @office }
   claim (result is none)
     == (change == :set_urgency(old @urgency)
+      or change == :handed_over(old @office)
       or (change == :did(:reopened) and not (old @holds).has(:solved))
       or (change == :did(:hold_began) and (old @holds).has(:agreed))
       or (change == :did(:hold_ended) and not (old @holds).has(:agreed)))
@@ -99,6 +107,7 @@ pub fn Standing.apply(edit self, change: Change) -> Trigger? {
       if urgency == before { return none }
       if Int(urgency) > Int(before) { :urgency_raised } else { :urgency_lowered }
     }
+    :handed_over(next) => if replace(edit @office, next) == next { none } else { :handed_over }
     :did(action) => {
       if action == :reopened and not @holds.has(:solved) { return none }
       if action == :hold_began and @holds.has(:agreed) { return none }
@@ -140,15 +149,24 @@ table is_held_after(hold: Hold, action: Action) -> Bool? {
   _         | _                    => none
 }
 
-// `urgency` is what the ticket was opened with. The casebook keeps `events` in order of time.
+// `urgency` and `office` are what the ticket was opened with. The casebook keeps `events` in order
+// of time.
 pub data Ticket {
   reference: Text,
   subject: Text = "",
   customer: Text = "",
   plan: Text,
   urgency: Urgency,
+  office: OfficeId = main_office,
   opened_at: Instant,
   events: List<Event> = [],
+}
+
+pub fn Ticket.opening(self) -> Standing { Standing { urgency: @urgency, office: @office } }
+
+// Whether the ticket opens in this office, or is ever handed to it.
+pub fn Ticket.names(self, id: OfficeId) -> Bool {
+  @office == id or @events.any(event => event.change == :handed_over(id))
 }
 
 pub spec fn Ticket.is_in_order(self) -> Bool {
@@ -191,12 +209,15 @@ pub fn Ticket.title(self) -> Text { "#{@reference} {@subject}".trim() }
 // A line of a ticket's history as it's shown, where the opening is number 1.
 pub data Entry { key number: Int, at: Int, label: Text }
 
-pub fn Ticket.entries(self) -> List<Entry> {
+pub fn Ticket.entries(self, offices: [Office]) -> List<Entry> {
+  place = if offices.size > 1 { " in {with_id(offices, @office).name}" } else { "" }
   var entries: List<Entry> = [
-    Entry { number: 1, at: @opened_at, label: "Opened as {@urgency.name}" },
+    Entry { number: 1, at: @opened_at, label: "Opened as {@urgency.name}{place}" },
   ]
   for event in @events {
-    entries.push(Entry { number: entries.size + 1, at: event.at, label: event.change.label() })
+    var label = event.change.label()
+    if event.change is :handed_over(id) { label.add(" to {with_id(offices, id).name}") }
+    entries.push(Entry { number: entries.size + 1, at: event.at, label })
   }
 
   entries

@@ -1,5 +1,5 @@
 fn holds_after(actions: [Action]) -> List<Hold> {
-  var standing = Standing { urgency: :normal }
+  var standing = Standing { urgency: :normal, office: main_office }
   for action in actions { _ = standing.apply(:did(action)) }
   standing.holds
 }
@@ -21,7 +21,7 @@ test "solving ends every other hold, and a reopened ticket has none" {
 }
 
 test "an unchanged urgency, or reopening an unsolved ticket, triggers nothing" {
-  var standing = Standing { urgency: :normal }
+  var standing = Standing { urgency: :normal, office: main_office }
   expect standing.apply(:did(:reopened)) is none
   expect standing.apply(:set_urgency(:normal)) is none
   expect standing.apply(:set_urgency(:urgent)) == :urgency_raised
@@ -37,4 +37,11 @@ test "events belong in the year from the opening" {
   expect ticket.time_problem() == :before_opening
   ticket.events[0].at = opened_at + minutes.year + 1
   expect ticket.time_problem() == :too_late
+}
+
+test "a handover ends no hold, and triggers nothing if the office has the ticket already" {
+  var standing = Standing { urgency: :normal, office: main_office, holds: [:customer, :solved] }
+  expect standing.apply(:handed_over(main_office)) is none
+  expect standing.apply(:handed_over(1)) == :handed_over
+  expect standing == Standing { urgency: :normal, office: 1, holds: [:customer, :solved] }
 }

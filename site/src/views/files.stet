@@ -28,11 +28,7 @@ pub view FileMenu() {
     <MenuItem on.click={download_csv("verdicts.csv", verdict_csv.write(desk.reviews, desk.wall))}>
       "Download the verdicts (CSV)"
     </MenuItem>
-    <MenuItem
-      on.click={download_csv("histories.csv", history_csv.write(desk.book.tickets, desk.wall))}
-    >
-      "Download the histories (CSV)"
-    </MenuItem>
+    <MenuItem on.click={download_histories()}>"Download the histories (CSV)"</MenuItem>
     <MenuItem on.click={download_backup()}>"Download a backup (JSON)"</MenuItem>
     <UnreadableItems/>
     <hr/>
@@ -58,6 +54,10 @@ fn download(name: Str, text: Str) { Files.download(File([text], name)) }
 
 // Without the byte-order mark, Excel doesn't read it as UTF-8.
 fn download_csv(name: Str, text: Str) { download(name, "\u{feff}{text}") }
+
+fn download_histories() {
+  download_csv("histories.csv", history_csv.write(desk.book.tickets, desk.wall, desk.offices))
+}
 
 fn download_backup() { download("deadline-clock.json", json.encode(desk.book)) }
 
@@ -164,13 +164,14 @@ const example = """
 view FormatHelp() {
   <small class="muted">
     "Each row is one of these events: {history_csv.event_names.join(", ")}. "
-    "You can add the columns customer and note. A time with no offset is in {desk.wall.zone_name}. "
+    "You can add the columns customer, note and office, which says where a ticket is opened or handed over to. "
+    "A time with no offset is in {desk.wall.zone_name}. "
     "A ticket replaces one with the same reference, and a JSON backup replaces everything."
   </small>
 }
 
 fn import_histories(text: Str, keeps_others: Bool) {
-  tickets = history_csv.parse(text, desk.wall)
+  tickets = history_csv.parse(text, desk.wall, desk.offices)
   if keeps_others {
     forms.save_and_warn(book => book.merge_tickets(tickets))
   } else {

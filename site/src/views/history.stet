@@ -9,7 +9,7 @@ import ./playback { player }
 import ./remove_button { RemoveButton }
 
 pub view History(history: Ticket, deck: player) {
-  live entries = history.entries()
+  live entries = history.entries(desk.offices)
 
   fn remove_ticket(reference: Text) {
     toasts.show("Removed ticket {reference}. Undo brings it back.")

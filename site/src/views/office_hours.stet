@@ -85,7 +85,10 @@ view Name(place: Office) {
       />
     </label>
     if place.id != main_office {
-      <RemoveButton subject={place.name} on.remove={remove(place.id)}/>
+      <RemoveButton
+        subject={place.name}
+        on.remove={remove(place.id) catch refusal { @problem = refusal.message }}
+      />
     }
   </div>
   if @problem is some(message) { <small class="danger" role="alert">{message}</small> }

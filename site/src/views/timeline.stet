@@ -96,7 +96,7 @@ view Days(scale: Axis) {
 
 // The pins are numbered as the ticket's history is.
 view Pins(scale: Axis, history: Ticket) {
-  live entries = history.entries().filter(entry => scale.has(entry.at))
+  live entries = history.entries(desk.offices).filter(entry => scale.has(entry.at))
   live rows = scale.rows_for(@entries.map(entry => entry.at), 2.8 * strip.letter_width, 3)
 
   <Lane class="pins" name="Events" style.--height="{1.6 + 1.3 * F64(@rows.max() else 0)}rem">
