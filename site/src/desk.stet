@@ -33,7 +33,7 @@ pub fn unreadable_texts() -> List<Text> {
 pub live offices = @book.offices()
 pub live has_several_offices = @offices.size > 1
 live place = @book.office
-pub live hours = @place.calendar()
+pub live hours = office.calendars_of(@offices)
 pub live wall = @place.wall_clock()
 pub live present_text = @wall.format("%-d %b %Y, %H:%M", @book.present())
 pub live plans = @book.plans()

@@ -1,5 +1,5 @@
 // Places minutes across a chart, as percentages of its width.
-import ../rules/calendar { Calendar }
+import ../rules/rota { Rota }
 import ./lanes
 
 // The scale is even between each two neighboring knots.
@@ -16,7 +16,7 @@ pub fn Axis.to_scale(from: Int, until: Int) -> Axis {
 }
 
 // Draws office hours to scale up to `until`, and squeezes closed hours and what follows.
-pub fn Axis.squeezed(hours: Calendar, from: Int, until: Int, end: Int) -> Axis {
+pub fn Axis.squeezed(hours: Rota, from: Int, until: Int, end: Int) -> Axis {
   if until <= from { return Axis.to_scale(from, end) }
   var knots: List<Knot> = [Knot { minute: from, distance: 0.0 }]
   knots.extend(knots_between(hours, from, until))
@@ -32,13 +32,13 @@ pub fn Axis.squeezed(hours: Calendar, from: Int, until: Int, end: Int) -> Axis {
   Axis { knots }
 }
 
-fn knots_between(hours: Calendar, from: Int, until: Int) -> List<Knot> {
+fn knots_between(hours: Rota, from: Int, until: Int) -> List<Knot> {
   var knots = List<Knot>(), distance = 0.0
   for band in lanes.doors(hours, from, until) {
     length = F64(band.until - band.from)
 
     // By the square root, a night is as wide as an hour and a half, and a weekend as three hours.
-    distance += if band.value == :open { length } else { min(length, 3.0 * length.sqrt()) }
+    distance += if band.value.1 == :open { length } else { min(length, 3.0 * length.sqrt()) }
     knots.push(Knot { minute: band.until, distance })
   }
 

@@ -1,6 +1,7 @@
-// What's drawn above a ticket's clocks: its days, the office's hours, its urgency and its holds.
-import ../rules/calendar { Calendar, Door }
-import ../rules/office { WallClock }
+// What's drawn above a ticket's clocks: its days, its offices' hours, its urgency and its holds.
+import ../rules/calendar { Door }
+import ../rules/office { OfficeId, WallClock }
+import ../rules/rota { Rota }
 import ../rules/ticket { Standing, Ticket }
 
 pub data Band<T> { key from: Int, until: Int, value: T }
@@ -14,12 +15,13 @@ fn add_band<T: Equal + Owned>(edit bands: List<Band<T>>, from: Int, until: Int, 
   }
 }
 
-pub fn doors(hours: Calendar, from: Int, until: Int) -> List<Band<Door>> {
-  var bands = List<Band<Door>>(), at = from
+// The office that has the ticket, and how its door stands.
+pub fn doors(hours: Rota, from: Int, until: Int) -> List<Band<(OfficeId, Door)>> {
+  var bands = List<Band<(OfficeId, Door)>>(), at = from
   while at < until {
-    spell = hours.spell_at(at)
-    add_band(edit bands, at, min(spell.until, until), spell.door)
-    at = spell.until
+    duty = hours.duty_at(at)
+    add_band(edit bands, at, min(duty.until, until), (duty.office, duty.door))
+    at = duty.until
   }
 
   bands

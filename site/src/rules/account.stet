@@ -1,5 +1,5 @@
 // The account of one promise on one ticket: its verdict, and the words that explain it.
-import ./calendar { Calendar }
+import ./calendar { Calendars }
 import ./ledger { Line }
 import ./minutes { length_text }
 import ./office { WallClock }
@@ -31,36 +31,36 @@ pub data Tally {
 // It takes in nothing after the minute `until`.
 pub data Account { key promise_id: Int, name: Text, until: Int, tallies: List<Tally> }
 
-pub fn account_of(ticket: Ticket, promise: Promise, hours: Calendar, until: Int) -> Account {
+pub fn account_of(ticket: Ticket, promise: Promise, offices: Calendars, until: Int) -> Account {
   // Every round gets a tally, however it stands, so no miss can be lost on the way.
-  spec replayed = replay(ticket, promise, hours, until)
+  spec replayed = replay(ticket, promise, offices, until)
   claim result.promise_id == promise.id and result.tallies.size == replayed.rounds.size
   claim every i, tally in result.tallies {
     tally.number == i + 1 and tally.round == replayed.rounds[i]
   }
 
   claim if ticket.is_in_order() {
-    result.shows(stopwatch.at(ticket, promise, hours, until), promise)
+    result.shows(stopwatch.at(ticket, promise, offices, until), promise)
   }
 
-  // The ledger, from which the strip is drawn, has each minute once and counts no closed one toward
-  // an office-hours target.
-  claim every tally in result.tallies { tally.is_faithful(hours) }
+  // The ledger, from which the strip is drawn, has each minute once and under the right office, and
+  // counts no closed one toward an office-hours target.
+  claim every tally in result.tallies { tally.is_faithful(ticket, offices) }
 
   // The deadline that's shown is the round's own, and the pauses that are named are those in force.
   claim every tally in result.tallies {
-    tally.deadline == tally.round.deadline(hours)
+    tally.deadline == tally.round.deadline(calendar.of(offices, tally.round.office))
       and (tally.round.ending is not none
         or tally.pauses == promise.pauses_among(replayed.standing.holds))
   }
 
-  clock = replay(ticket, promise, hours, until)
+  clock = replay(ticket, promise, offices, until)
   var tallies = List<Tally>()
   for i, round in clock.rounds {
     invariant tallies.size == i
-    invariant every tally in tallies { tally.is_faithful(hours) }
+    invariant every tally in tallies { tally.is_faithful(ticket, offices) }
     invariant every tally in tallies {
-      tally.deadline == tally.round.deadline(hours)
+      tally.deadline == tally.round.deadline(calendar.of(offices, tally.round.office))
         and (tally.round.ending is not none
           or tally.pauses == promise.pauses_among(clock.standing.holds))
     }
@@ -76,7 +76,7 @@ pub fn account_of(ticket: Ticket, promise: Promise, hours: Calendar, until: Int)
       number: i + 1,
       round,
       pauses: if round.is_running() { promise.pauses_among(clock.standing.holds) } else { [] },
-      deadline: round.deadline(hours),
+      deadline: round.deadline(calendar.of(offices, round.office)),
       lines: ledger.lines_of(round),
     })
   }
@@ -92,10 +92,12 @@ pub spec fn Account.shows(self, watch: Stopwatch, terms: Promise) -> Bool {
   }
 }
 
-pub spec fn Tally.is_faithful(self, hours: Calendar) -> Bool {
+pub spec fn Tally.is_faithful(self, history: Ticket, offices: Calendars) -> Bool {
   ledger.fill(@lines, @round.started_at, @round.now)
     and ledger.add_up_to(@lines, @round.counted())
-    and (@round.target?.hours != :office or ledger.count_only_open_minutes(@lines, hours))
+    and ledger.name_their_offices(@lines, history)
+    and (@round.target?.hours != :office
+      or ledger.count_only_open_minutes(@lines, history, offices))
 }
 
 pub fn Tally.verdict(self) -> Verdict {

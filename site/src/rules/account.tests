@@ -1,5 +1,5 @@
 import ./disputes
-import ./helpers { march, ticket_with, utc, utc_wall, weekdays }
+import ./helpers { march, three_offices, ticket_with, utc, utc_wall }
 import ./promise { Clause, Target }
 import ./review { Review }
 import ./ticket { Change }
@@ -19,7 +19,7 @@ fn at_noon(history: [(Str, Change)]) -> Account {
     ],
   }
 
-  account_of(ticket_with(history), reply, weekdays(), march("02 12:00"))
+  account_of(ticket_with(history), reply, three_offices, march("02 12:00"))
 }
 
 fn headline(history: [(Str, Change)]) -> Text {

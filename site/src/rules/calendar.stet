@@ -1,6 +1,7 @@
-// Says when the office is open.
+// Says when an office is open.
 import time
 import ./minutes { day }
+import ./office { OfficeId }
 
 // Monday is 0.
 pub type Weekday = Int where 0 <= it < 7
@@ -17,6 +18,12 @@ pub data Holiday { date: time.Date, name: Text }
 pub data Era { until: Int, offset: Int }
 
 pub data Calendar { shifts: List<Shift>, holidays: List<Holiday> = [], eras: List<Era> = [] }
+
+pub type Calendars = Map<OfficeId, Calendar>
+
+pub fn of(offices: Calendars, office: OfficeId) -> read Calendar {
+  offices.get(office) else panic("a ticket names only offices that exist")
+}
 
 pub type Door = open | closed | holiday(name: Text)
 

@@ -1,13 +1,13 @@
-// Draws a whole dispute from a seed: a ticket, a promise, an office and a time to judge it at.
+// Draws a whole dispute from a seed: a ticket, a promise, three offices and a time to judge it at.
 // Nearly every time is on the half hour, so events, deadlines and closing times often coincide.
 import random
 import time
-import ./calendar { Calendar, Era, Holiday, Shift }
+import ./calendar { Calendar, Calendars, Era, Holiday, Shift }
 import ./helpers { march }
 import ./promise { Clause, Hours, Promise, Target }
-import ./ticket { Event, Hold, Ticket, Urgency }
+import ./ticket { Change, Event, Hold, Ticket, Urgency }
 
-pub data Dispute { history: Ticket, terms: Promise, hours: Calendar, until: Int }
+pub data Dispute { history: Ticket, terms: Promise, hours: Calendars, until: Int }
 
 type Dice { rng: random.Rng }
 
@@ -23,19 +23,31 @@ pub fn draw(seed: u64) -> Dispute {
     end
   }
 
-  Dispute { history, terms: dice.terms(), hours: dice.hours(history.opened_at), until }
+  var hours: Calendars = Map()
+  for office in 0..3 { hours[office] = dice.hours(history.opened_at) }
+  Dispute { history, terms: dice.terms(), hours, until }
 }
 
 fn Dice.history(edit self) -> Ticket {
   opened_at = march("02 00:00") + @length(7 * 48)
   var events = List<Event>(), at = opened_at
-  for _ in 0..@rng.below(25) {
+  is_shared = @is_one_in(2)
+  for _ in 0..@rng.below(if is_shared { 37 } else { 25 }) {
     longest = @one_of([1, 4, 4, 30])
     at += @length(longest)
-    events.push(Event { at, change: @one_of(ticket.changes) })
+    is_handover = is_shared and @is_one_in(3)
+    change: Change = if is_handover { :handed_over(@rng.below(3)) } else { @one_of(ticket.changes) }
+    events.push(Event { at, change })
   }
 
-  Ticket { reference: "1", plan: @one_of(plans), urgency: @one_of(Urgency.all), opened_at, events }
+  Ticket {
+    reference: "1",
+    plan: @one_of(plans),
+    urgency: @one_of(Urgency.all),
+    office: @rng.below(3),
+    opened_at,
+    events,
+  }
 }
 
 fn Dice.terms(edit self) -> Promise {

@@ -1,7 +1,7 @@
 // A help desk may record the start or the end of an agreed hold twice. This claim compares a replay
 // that has the second record with one that doesn't.
 import ./account { Account, account_of }
-import ./calendar { Calendar }
+import ./calendar { Calendars }
 import ./promise { Promise }
 import ./stopwatch { Stopwatch }
 import ./ticket { Event, Ticket, in_minute }
@@ -21,8 +21,8 @@ pub spec fn repeats(events: [Event], first: Int, position: Int, again: Event) ->
 
 pub spec fn is_with(longer: Ticket, history: Ticket, position: Int, added: Event) -> Bool {
   0 <= position <= history.events.size
-    and (longer.opened_at, longer.plan, longer.urgency)
-      == (history.opened_at, history.plan, history.urgency)
+    and (longer.opened_at, longer.plan, longer.urgency, longer.office)
+      == (history.opened_at, history.plan, history.urgency, history.office)
     and longer.events == history.events[..position] + [added] + history.events[position..]
 }
 
@@ -30,7 +30,7 @@ pub proof fn a_doubled_hold_changes_no_verdict_or_count(
   history: Ticket,
   doubled: Ticket,
   terms: Promise,
-  office: Calendar,
+  offices: Calendars,
   until: Int,
   first: Size,
   position: Size,
@@ -39,8 +39,8 @@ pub proof fn a_doubled_hold_changes_no_verdict_or_count(
   require history.is_in_order(), doubled.is_in_order(), history.opened_at <= until
   require repeats(history.events, first, position, again),
     is_with(doubled, history, position, again)
-  claim if account_of(history, terms, office, until) returns once
-      and account_of(doubled, terms, office, until) returns twice {
+  claim if account_of(history, terms, offices, until) returns once
+      and account_of(doubled, terms, offices, until) returns twice {
     twice.verdict() == once.verdict()
       and twice.tallies.size == once.tallies.size
       and every i, tally in once.tallies {
@@ -50,6 +50,6 @@ pub proof fn a_doubled_hold_changes_no_verdict_or_count(
       }
   }
 
-  a_repeat_is_idle(history, doubled, terms, office, first, position, again)
-  an_idle_event_leaves_no_trace(history, doubled, terms, office, position, again, until)
+  a_repeat_is_idle(history, doubled, terms, offices, first, position, again)
+  an_idle_event_leaves_no_trace(history, doubled, terms, offices, position, again, until)
 }

@@ -1,7 +1,7 @@
 // The page replays a ticket afresh for each place of the playhead, each "As of" time and each edit.
 // These claims compare two such replays, and say that the later one has the earlier one's misses.
 import ./account { Account, account_of }
-import ./calendar { Calendar }
+import ./calendar { Calendars }
 import ./casebook { Casebook, Listed }
 import ./promise { Promise }
 import ./review { review_all }
@@ -27,7 +27,8 @@ pub spec fn keeps_misses(earlier: Account, later: Account) -> Bool {
 
 // The two tickets open alike, and have the same events before `minute`.
 pub spec fn agree_before(first: Ticket, second: Ticket, minute: Int) -> Bool {
-  (first.opened_at, first.plan, first.urgency) == (second.opened_at, second.plan, second.urgency)
+  (first.opened_at, first.plan, first.urgency, first.office)
+      == (second.opened_at, second.plan, second.urgency, second.office)
     and every earlier in first.opened_at..minute {
       first.events_at(earlier) == second.events_at(earlier)
     }
@@ -36,17 +37,17 @@ pub spec fn agree_before(first: Ticket, second: Ticket, minute: Int) -> Bool {
 pub proof fn time_erases_no_miss(
   history: Ticket,
   terms: Promise,
-  office: Calendar,
+  offices: Calendars,
   until: Int,
   later: Int,
 ) {
   require history.is_in_order(), history.opened_at <= until <= later
-  claim if account_of(history, terms, office, until) returns before
-      and account_of(history, terms, office, later) returns after {
+  claim if account_of(history, terms, offices, until) returns before
+      and account_of(history, terms, offices, later) returns after {
     keeps_misses(before, after)
   }
 
-  what_comes_next_erases_no_miss(history, history, terms, office, until, later, [])
+  what_comes_next_erases_no_miss(history, history, terms, offices, until, later, [])
 }
 
 // `longer` has all that the first replay took in, and then anything at all, even in the same
@@ -55,7 +56,7 @@ pub proof fn what_comes_next_erases_no_miss(
   history: Ticket,
   longer: Ticket,
   terms: Promise,
-  office: Calendar,
+  offices: Calendars,
   until: Int,
   later: Int,
   added: [Event],
@@ -63,12 +64,12 @@ pub proof fn what_comes_next_erases_no_miss(
   require history.is_in_order(), longer.is_in_order(), history.opened_at <= until <= later
   require agree_before(history, longer, until)
   require longer.events_at(until) == history.events_at(until) + added
-  claim if account_of(history, terms, office, until) returns before
-      and account_of(longer, terms, office, later) returns after {
+  claim if account_of(history, terms, offices, until) returns before
+      and account_of(longer, terms, offices, later) returns after {
     keeps_misses(before, after)
   }
 
-  misses_stay(history, longer, terms, office, until, later, added)
+  misses_stay(history, longer, terms, offices, until, later, added)
 }
 
 // Events after a miss can be added, moved or removed, even those that the first replay took in.
@@ -76,7 +77,7 @@ pub proof fn no_edit_after_a_miss_erases_it(
   history: Ticket,
   edited: Ticket,
   terms: Promise,
-  office: Calendar,
+  offices: Calendars,
   until: Int,
   other_until: Int,
   position: Int,
@@ -84,14 +85,14 @@ pub proof fn no_edit_after_a_miss_erases_it(
 ) {
   require history.is_in_order(), edited.is_in_order(), history.opened_at <= until
   require agree_before(history, edited, miss.at + 1), miss.at < other_until
-  claim if account_of(history, terms, office, until) returns before
-      and account_of(edited, terms, office, other_until) returns after
+  claim if account_of(history, terms, offices, until) returns before
+      and account_of(edited, terms, offices, other_until) returns after
       and shows_miss(before, position, miss) {
     shows_miss(after, position, miss)
   }
 
-  if has_miss(stopwatch.at(history, terms, office, until), position, miss) {
-    a_miss_is_settled(history, edited, terms, office, until, other_until, position, miss)
+  if has_miss(stopwatch.at(history, terms, offices, until), position, miss) {
+    a_miss_is_settled(history, edited, terms, offices, until, other_until, position, miss)
   }
 }
 
@@ -104,7 +105,7 @@ fn after_saving(take book: Casebook, reference: Str, event: Event, replacing: Li
 // of any promise on any ticket.
 pub proof fn saving_a_later_event_erases_no_miss(
   book: Casebook,
-  office: Calendar,
+  offices: Calendars,
   reference: Str,
   event: Event,
   replacing: Listed?,
@@ -116,24 +117,24 @@ pub proof fn saving_a_later_event_erases_no_miss(
   require casebook.are_in_order(book.tickets), row < book.tickets.size, column < book.promises.size
   require miss.at < event.at, miss.at < (replacing?.event.at else event.at)
   claim if after_saving(book, reference, event, replacing) returns saved
-      and review_all(book, office) returns before
-      and review_all(saved, office) returns after
+      and review_all(book, offices) returns before
+      and review_all(saved, offices) returns after
       and shows_miss(before[row].accounts[column], position, miss) {
     shows_miss(after[row].accounts[column], position, miss)
   }
 
   if after_saving(book, reference, event, replacing) returns saved
-      and review_all(book, office) returns before
-      and review_all(saved, office) returns after {
+      and review_all(book, offices) returns before
+      and review_all(saved, offices) returns after {
     (history, edited, terms) = (book.tickets[row], saved.tickets[row], book.promises[column])
     until = review.judged_at(history, book.present())
     later = review.judged_at(edited, saved.present())
-    first = stopwatch.at(history, terms, office, until)
-    second = stopwatch.at(edited, terms, office, later)
+    first = stopwatch.at(history, terms, offices, until)
+    second = stopwatch.at(edited, terms, offices, later)
     shows_its_misses(before[row].accounts[column], first, terms, position, miss)
     shows_its_misses(after[row].accounts[column], second, terms, position, miss)
     if has_miss(first, position, miss) {
-      a_miss_is_settled(history, edited, terms, office, until, later, position, miss)
+      a_miss_is_settled(history, edited, terms, offices, until, later, position, miss)
     }
   }
 }
@@ -142,7 +143,7 @@ pub proof fn saving_a_later_event_erases_no_miss(
 pub proof fn editing_other_tickets_erases_no_miss(
   book: Casebook,
   edited: Casebook,
-  office: Calendar,
+  offices: Calendars,
   row: Size,
   new_row: Size,
   column: Size,
@@ -152,20 +153,20 @@ pub proof fn editing_other_tickets_erases_no_miss(
   require edited.keeps_time_with(book), edited.promises == book.promises
   require row < book.tickets.size, new_row < edited.tickets.size, column < book.promises.size
   require book.tickets[row].is_in_order(), edited.tickets[new_row] == book.tickets[row]
-  claim if review_all(book, office) returns before
-      and review_all(edited, office) returns after
+  claim if review_all(book, offices) returns before
+      and review_all(edited, offices) returns after
       and shows_miss(before[row].accounts[column], position, miss) {
     shows_miss(after[new_row].accounts[column], position, miss)
   }
 
-  if review_all(book, office) returns before and review_all(edited, office) returns after {
+  if review_all(book, offices) returns before and review_all(edited, offices) returns after {
     (history, terms) = (book.tickets[row], book.promises[column])
     until = review.judged_at(history, book.present())
     later = review.judged_at(history, edited.present())
-    first = stopwatch.at(history, terms, office, until)
-    second = stopwatch.at(history, terms, office, later)
+    first = stopwatch.at(history, terms, offices, until)
+    second = stopwatch.at(history, terms, offices, later)
     shows_its_misses(before[row].accounts[column], first, terms, position, miss)
     shows_its_misses(after[new_row].accounts[column], second, terms, position, miss)
-    time_keeps(history, terms, office, until, later)
+    time_keeps(history, terms, offices, until, later)
   }
 }

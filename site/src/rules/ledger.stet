@@ -1,9 +1,11 @@
 // Sets a round's minutes out in lines that a person can check, each with its reason.
 import fields
-import ./calendar { Calendar }
+import ./calendar { Calendars }
+import ./office { OfficeId }
 import ./promise { Target }
+import ./rota
 import ./round { Round, Stretch, counted_length }
-import ./ticket { Hold }
+import ./ticket { Hold, Ticket }
 
 pub table Kind | label: Str     | counts: Bool {
   counted      | "Counted"      | true
@@ -17,7 +19,7 @@ pub table Kind | label: Str     | counts: Bool {
 }
 
 // `total` is the round's count at the end of the line.
-pub data Line { key from: Int, until: Int, kind: Kind, reason: Text, total: Int }
+pub data Line { key from: Int, until: Int, office: OfficeId, kind: Kind, reason: Text, total: Int }
 pub Line is fields.Fields
 
 pub fn Line.length(self) -> Int { @until - @from }
@@ -38,10 +40,17 @@ pub spec fn add_up_to(lines: [Line], total: Int) -> Bool {
   }
 }
 
-pub spec fn count_only_open_minutes(lines: [Line], office: Calendar) -> Bool {
+// Each line names the office that had the ticket in every one of its minutes.
+pub spec fn name_their_offices(lines: [Line], history: Ticket) -> Bool {
+  every line in lines {
+    every minute in line.from..line.until { history.office_at(minute) == line.office }
+  }
+}
+
+pub spec fn count_only_open_minutes(lines: [Line], history: Ticket, offices: Calendars) -> Bool {
   every line in lines {
     if line.kind is :counted | :late {
-      every minute in line.from..line.until { office.is_open(minute) }
+      every minute in line.from..line.until { rota.is_open(history, offices, minute) }
     }
   }
 }
@@ -49,9 +58,12 @@ pub spec fn count_only_open_minutes(lines: [Line], office: Calendar) -> Bool {
 pub fn lines_of(round: Round) -> List<Line> {
   claim fill(result, round.started_at, round.now)
   claim add_up_to(result, round.counted())
-  claim every office: Calendar {
-    if round.follows(office) and round.target?.hours == :office {
-      count_only_open_minutes(result, office)
+  claim every history: Ticket {
+    every offices: Calendars {
+      if round.follows(history, offices) {
+        name_their_offices(result, history)
+          and (round.target?.hours != :office or count_only_open_minutes(result, history, offices))
+      }
     }
   }
 
@@ -69,9 +81,12 @@ pub fn lines_of(round: Round) -> List<Line> {
           done.sum(it => counted_length(it, false))
         },
     )
-    invariant every office: Calendar {
-      if round.follows(office) and round.target?.hours == :office {
-        count_only_open_minutes(lines, office)
+    invariant every history: Ticket {
+      every offices: Calendars {
+        if round.follows(history, offices) {
+          name_their_offices(lines, history)
+            and (round.target?.hours != :office or count_only_open_minutes(lines, history, offices))
+        }
       }
     }
 
@@ -82,21 +97,33 @@ pub fn lines_of(round: Round) -> List<Line> {
       stretch.until
     }
 
-    add_line(edit lines, stretch.from, late_from, kind, reason)
-    add_line(edit lines, late_from, stretch.until, :late, reason)
+    add_line(edit lines, stretch, stretch.from, late_from, kind, reason)
+    add_line(edit lines, stretch, late_from, stretch.until, :late, reason)
   }
 
   lines
 }
 
-// A line that says the same as the one before it is joined to that, as a night is over midnight.
-fn add_line(edit lines: List<Line>, from: Int, until: Int, kind: Kind, reason: Str) {
+// A line that says the same as the one before it is joined to that, as a night is over midnight,
+// unless there's a handover between them.
+fn add_line(
+  edit lines: List<Line>,
+  stretch: Stretch,
+  from: Int,
+  until: Int,
+  kind: Kind,
+  reason: Str,
+) {
   if from == until { return }
   total = (lines.last()?.total else 0) + if kind.counts { until - from } else { 0 }
-  if edit lines.last() is some(last) and last.kind == kind and last.reason == reason {
+  is_handed_over = from == stretch.from and stretch.begins_with_handover
+  if not is_handed_over
+      and edit lines.last() is some(last)
+      and (last.office, last.kind) == (stretch.office, kind)
+      and last.reason == reason {
     (last.until, last.total) = (until, total)
   } else {
-    lines.push(Line { from, until, kind, reason, total })
+    lines.push(Line { from, until, office: stretch.office, kind, reason, total })
   }
 }
 

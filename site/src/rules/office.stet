@@ -2,7 +2,7 @@
 import time
 import tzdata
 import zone { LocalTime }
-import ./calendar { Calendar, Era, Holiday, Shift, Weekday }
+import ./calendar { Calendar, Calendars, Era, Holiday, Shift, Weekday }
 import ./minutes { Instant }
 import ./promise
 
@@ -60,6 +60,10 @@ pub fn Office.wall_clock(self) -> WallClock {
 
 pub fn Office.calendar(self) -> Calendar {
   Calendar { shifts: @shifts, holidays: @holidays, eras: @wall_clock().eras() }
+}
+
+pub fn calendars_of(offices: [Office]) -> Calendars {
+  Map.of(offices, it => (it.id, it.calendar()))
 }
 
 pub type WallClock { pub readonly zone_name: Text, zone: zone.Zone }

@@ -1,12 +1,16 @@
 // What a round would show if its minutes were counted one at a time. Only proofs use this. It
 // stays apart from Round, which crosses hours at a step and is proved to agree with it.
-import ./calendar { Calendar }
+import ./calendar { Calendars }
+import ./office { OfficeId }
 import ./promise { Target }
+import ./rota
 import ./round { Cause, Ending, Miss }
+import ./ticket { Ticket }
 
 pub spec data Reading {
   started_at: Int,
   target: Target?,
+  office: OfficeId,
   ending: Ending? = none,
   miss: Miss? = none,
   while_open: Int = 0,
@@ -18,29 +22,36 @@ pub spec fn Reading.counted(self) -> Int {
 }
 
 // A promise is broken, once, when more than its target has counted.
-pub spec fn Reading.judged(self, at: Int, cause: Cause) -> Reading {
+pub spec fn Reading.judged(self, at: Int, cause: Cause, office: OfficeId) -> Reading {
   if @miss is none and @target is some(target) and @counted() > target.allowance {
-    Reading { ..self, miss: Miss { at, target, cause } }
+    Reading { ..self, miss: Miss { at, target, cause, office } }
   } else {
     self
   }
 }
 
-// One minute passes.
-pub spec fn Reading.tick(self, minute: Int, is_open: Bool, is_paused: Bool) -> Reading {
+// One minute passes, in this office.
+pub spec fn Reading.tick(
+  self,
+  minute: Int,
+  office: OfficeId,
+  is_open: Bool,
+  is_paused: Bool,
+) -> Reading {
   target = @target else return self
   if is_paused or @ending is not none { return self }
   if is_open {
-    return Reading { ..self, while_open: @while_open + 1 }.judged(minute, :ran_out)
+    return Reading { ..self, while_open: @while_open + 1 }.judged(minute, :ran_out, office)
   }
 
   if target.hours == :office { return self }
-  Reading { ..self, while_closed: @while_closed + 1 }.judged(minute, :ran_out)
+  Reading { ..self, while_closed: @while_closed + 1 }.judged(minute, :ran_out, office)
 }
 
 pub spec fn Reading.after(
   self,
-  office: Calendar,
+  history: Ticket,
+  offices: Calendars,
   from: Int,
   until: Int,
   is_paused: Bool,
@@ -51,11 +62,20 @@ pub spec fn Reading.after(
   decreases until - from
 
   if until <= from { return self }
-  @after(office, from, until - 1, is_paused).tick(until - 1, office.is_open(until - 1), is_paused)
+  last = until - 1
+  @after(history, offices, from, last, is_paused)
+    .tick(last, history.office_at(last), rota.is_open(history, offices, last), is_paused)
 }
 
-// The minutes from `from` to `until` all pass at once, while the door stays as it is.
-pub spec fn Reading.leap(self, from: Int, until: Int, is_open: Bool, is_paused: Bool) -> Reading {
+// The minutes from `from` to `until` all pass at once, while the office and its door stay the same.
+pub spec fn Reading.leap(
+  self,
+  from: Int,
+  until: Int,
+  office: OfficeId,
+  is_open: Bool,
+  is_paused: Bool,
+) -> Reading {
   require Int.min_value() <= from <= until <= Int.max_value()
 
   target = @target else return self
@@ -64,7 +84,7 @@ pub spec fn Reading.leap(self, from: Int, until: Int, is_open: Bool, is_paused: 
   Reading {
     ..self,
     miss: if @miss is none and from <= due < until {
-      Miss { at: due, target, cause: :ran_out }
+      Miss { at: due, target, cause: :ran_out, office }
     } else {
       @miss
     },
@@ -75,25 +95,40 @@ pub spec fn Reading.leap(self, from: Int, until: Int, is_open: Bool, is_paused: 
 
 pub proof fn a_leap_is_its_ticks(
   start: Reading,
-  office: Calendar,
+  history: Ticket,
+  offices: Calendars,
   from: Int,
   middle: Int,
   until: Int,
+  office: OfficeId,
   is_open: Bool,
   is_paused: Bool,
 ) {
-  spec midway = start.after(office, from, middle, is_paused)
+  spec midway = start.after(history, offices, from, middle, is_paused)
 
   require Int.min_value() <= from <= middle <= until <= Int.max_value()
-  require every minute in middle..until { office.is_open(minute) == is_open }
-  require midway.judged(middle, :ran_out) == midway
+  require every minute in middle..until {
+    history.office_at(minute) == office and rota.is_open(history, offices, minute) == is_open
+  }
 
-  claim start.after(office, from, until, is_paused)
-    == midway.leap(middle, until, is_open, is_paused)
+  require midway.judged(middle, :ran_out, office) == midway
+
+  claim start.after(history, offices, from, until, is_paused)
+    == midway.leap(middle, until, office, is_open, is_paused)
 
   decreases until - middle
 
   if middle < until {
-    a_leap_is_its_ticks(start, office, from, middle, until - 1, is_open, is_paused)
+    a_leap_is_its_ticks(
+      start,
+      history,
+      offices,
+      from,
+      middle,
+      until - 1,
+      office,
+      is_open,
+      is_paused,
+    )
   }
 }

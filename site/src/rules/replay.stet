@@ -1,7 +1,8 @@
 // Replays a ticket's history against one promise, which gives the rounds that its clock ran.
-import ./calendar { Calendar }
+import ./calendar { Calendars }
 import ./minutes { Instant }
 import ./promise { Promise }
+import ./rota { Rota }
 import ./round { Round }
 import ./stopwatch { Stopwatch }
 import ./ticket { Event, Hold, Standing, Ticket, Trigger, in_minute }
@@ -22,34 +23,36 @@ pub type Replay {
   }
 
 // What stays the same all through a replay.
-type Terms { promise: read Promise, plan: Str, office: read Calendar }
+type Terms { promise: read Promise, plan: Str, hours: Rota }
 
 // Takes in the events up to and including the minute `until`.
-pub fn replay(ticket: Ticket, promise: Promise, office: Calendar, until: Int) -> Replay {
-  claim result.follows(office)
+pub fn replay(ticket: Ticket, promise: Promise, offices: Calendars, until: Int) -> Replay {
+  claim result.follows(ticket, offices)
 
   // The counts and the misses are those that come of going one minute at a time.
   claim if ticket.is_in_order() {
-    result.watch() == stopwatch.at(ticket, promise, office, until)
+    result.watch() == stopwatch.at(ticket, promise, offices, until)
   }
 
-  // Nobody is charged with more office hours than the office was open for.
+  // Nobody is charged with more office hours than the ticket spent in an open office.
   claim every round in result.rounds {
     if round.target?.hours == :office {
-      round.counted() <= office.open_minutes(round.started_at, round.now)
+      round.counted() <= rota.open_minutes(ticket, offices, round.started_at, round.now)
     }
   }
 
-  terms = Terms { promise, plan: ticket.plan, office }
+  terms = Terms { promise, plan: ticket.plan, hours: Rota(ticket, offices) }
   var clock = Replay { now: ticket.opened_at, standing: ticket.opening() }
   clock.react(terms, :opened, ticket.opened_at)
-  clock.play(terms, ticket, until)
+  clock.play(terms, until)
   clock
 }
 
-pub spec fn Replay.follows(self, office: Calendar) -> Bool {
-  every round in @rounds { round.follows(office) }
+pub spec fn Replay.follows(self, history: Ticket, offices: Calendars) -> Bool {
+  every round in @rounds { round.follows(history, offices) }
 }
+
+spec fn Replay.keeps_to(self, hours: Rota) -> Bool { @follows(hours.history, hours.offices) }
 
 pub spec fn Replay.watch(self) -> Stopwatch {
   Stopwatch {
@@ -66,30 +69,33 @@ spec fn Replay.keeps_misses_of(self, earlier: Replay) -> Bool {
   }
 }
 
-fn Replay.play(edit self, terms: Terms, history: Ticket, until: Int) {
+fn Replay.play(edit self, terms: Terms, until: Int) {
+  spec history = terms.hours.history
+  spec offices = terms.hours.offices
+
   // Whatever happens later, each miss keeps its time and its target.
   claim @keeps_misses_of(old self)
-  claim if (old self).follows(terms.office) { @follows(terms.office) }
+  claim if (old self).keeps_to(terms.hours) { @keeps_to(terms.hours) }
 
-  claim if history.is_in_order() and (old self).has_heard(terms, history, 0) {
-    @watch() == stopwatch.at(history, terms.promise, terms.office, until)
+  claim if history.is_in_order() and (old self).has_heard(terms, 0) {
+    @watch() == stopwatch.at(history, terms.promise, offices, until)
   }
 
-  spec is_sound = history.is_in_order() and @has_heard(terms, history, 0)
+  spec is_sound = history.is_in_order() and @has_heard(terms, 0)
   spec var heard = 0
-  for i, event in history.events {
+  for i, event in terms.hours.history.events {
     // No miss is lost along the way.
     invariant heard == i and @keeps_misses_of(old self)
 
-    // Nor does a round go wrong about the office.
-    invariant if (old self).follows(terms.office) { @follows(terms.office) }
+    // Nor does a round go wrong about the offices.
+    invariant if (old self).keeps_to(terms.hours) { @keeps_to(terms.hours) }
 
     // The replay is where the stopwatch is after as many events.
-    invariant if is_sound { @has_heard(terms, history, i) }
+    invariant if is_sound { @has_heard(terms, i) }
 
     if event.at > until { break }
     proof if is_sound {
-      stopwatch.reaches_next_event(@watch(), history, terms.promise, terms.office, @now, i)
+      stopwatch.reaches_next_event(@watch(), history, terms.promise, offices, @now, i)
     }
 
     @run(terms, event.at)
@@ -98,21 +104,21 @@ fn Replay.play(edit self, terms: Terms, history: Ticket, until: Int) {
   }
 
   proof if is_sound and @now <= until {
-    stopwatch.reaches_end(@watch(), history, terms.promise, terms.office, @now, heard, until)
+    stopwatch.reaches_end(@watch(), history, terms.promise, offices, @now, heard, until)
   }
 
   @run(terms, until)
 }
 
-spec fn Replay.has_heard(self, terms: Terms, history: Ticket, count: Int) -> Bool {
-  terms.plan == history.plan
-    and @watch().has_heard(history, terms.promise, terms.office, @now, count)
+spec fn Replay.has_heard(self, terms: Terms, count: Int) -> Bool {
+  terms.plan == terms.hours.history.plan
+    and @watch().has_heard(terms.hours.history, terms.promise, terms.hours.offices, @now, count)
 }
 
 fn Replay.hear(edit self, terms: Terms, event: Event) {
   require event.at == @now
   claim @keeps_misses_of(old self)
-  claim if (old self).follows(terms.office) { @follows(terms.office) }
+  claim if (old self).keeps_to(terms.hours) { @keeps_to(terms.hours) }
   claim @watch() == (old self).watch().hear(terms.promise, terms.plan, event)
 
   if @standing.apply(event.change) is some(trigger) { @react(terms, trigger, event.at) }
@@ -121,19 +127,20 @@ fn Replay.hear(edit self, terms: Terms, event: Event) {
 fn Replay.run(edit self, terms: Terms, until: Int) {
   require until >= @now
   claim @keeps_misses_of(old self)
-  claim if (old self).follows(terms.office) { @follows(terms.office) }
-  claim @watch() == (old self).watch().after(terms.promise, terms.office, old @now, until)
+  claim if (old self).keeps_to(terms.hours) { @keeps_to(terms.hours) }
+  claim @watch() == (old self).watch()
+    .after(terms.hours.history, terms.promise, terms.hours.offices, old @now, until)
 
   pauses = terms.promise.pauses_among(@standing.holds)
   if edit @rounds.last() is some(round) and round.is_running() {
-    round.run(terms.office, until, pauses)
+    round.run(terms.hours, until, pauses)
   }
 
   @now = until
 }
 
 // An event does at most one thing to a clock. A stop comes before a restart, and that before a
-// start.
+// start. A round that a handover ends stays with the office that gave the ticket up.
 fn Replay.react(edit self, terms: Terms, trigger: Trigger, at: Instant) {
   require at == @now
   claim @watch() == (old self).watch().react(terms.promise, terms.plan, trigger, at)
@@ -142,7 +149,7 @@ fn Replay.react(edit self, terms: Terms, trigger: Trigger, at: Instant) {
   target = promise.target_for(terms.plan, @standing.urgency)
   (starts, restarts) = (promise.starts_on.has(trigger), promise.restarts_on.has(trigger))
   if @rounds.is_empty() {
-    if starts { @rounds.push(Round(trigger, at, target)) }
+    if starts { @rounds.push(Round(trigger, at, target, @standing.office)) }
     return
   }
 
@@ -152,14 +159,16 @@ fn Replay.react(edit self, terms: Terms, trigger: Trigger, at: Instant) {
       round.end(:stopped(trigger))
     } else if restarts {
       round.end(:restarted(trigger))
-      @rounds.push(Round(trigger, at, target))
-    } else if promise.follows_urgency {
-      round.retarget(target)
+      @rounds.push(Round(trigger, at, target, @standing.office))
+    } else {
+      round.move_to(@standing.office)
+      if promise.follows_urgency { round.retarget(target) }
     }
   } else if (restarts and trigger == :did(:reopened)) or (starts and not promise.carries_on) {
-    @rounds.push(Round(trigger, at, target))
+    @rounds.push(Round(trigger, at, target, @standing.office))
   } else if starts {
-    round.carry_on(terms.office, at)
+    round.carry_on(terms.hours, at)
+    round.move_to(@standing.office)
     if promise.follows_urgency { round.retarget(target) }
   }
 }

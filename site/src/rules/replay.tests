@@ -1,7 +1,7 @@
 import ./account
 import ./calendar { Holiday }
 import ./disputes
-import ./helpers { date, march, ticket_with, weekdays }
+import ./helpers { date, in_three_offices, march, three_offices, ticket_with }
 import ./ledger
 import ./promise { Clause, Target }
 import ./slow_model
@@ -28,7 +28,8 @@ fn resolution() -> Promise {
 
 // The count of each round at the end of the Monday.
 fn counts(history: [(Str, Change)], terms: Promise) -> List<Int> {
-  replay(ticket_with(history), terms, weekdays(), march("02 17:00")).rounds.map(it => it.counted())
+  replay(ticket_with(history), terms, three_offices, march("02 17:00")).rounds
+    .map(it => it.counted())
 }
 
 test "overlapping pauses take their minutes off once" {
@@ -80,7 +81,7 @@ fn ticket_from(steps: [Step]) -> Ticket {
   var made = ticket_with([])
   for step in steps[..min(steps.size, 30)] {
     at = made.last_event_at() + 10 * Int(step.tens_of_minutes)
-    made.events.push(Event { at, change: step.change })
+    made.events.push(Event { at, change: in_three_offices(step.change) })
   }
 
   made
@@ -106,8 +107,9 @@ fn promise_from(options: Options) -> Promise {
   }
 }
 
-// Compares all that the page shows of a clock: its rounds, their verdicts and each minute's reason.
-fn expect_agreement(history: Ticket, terms: Promise, hours: Calendar, until: Int) {
+// Compares all that the page shows of a clock: its rounds, their verdicts and deadlines, and each
+// minute's office and reason.
+fn expect_agreement(history: Ticket, terms: Promise, hours: Calendars, until: Int) {
   found = account.account_of(history, terms, hours, until)
   expected = slow_model.slow_replay(history, terms, hours, until)
   expect found.tallies.map(it => it.verdict()) == expected.map(it => it.verdict())
@@ -116,12 +118,17 @@ fn expect_agreement(history: Ticket, terms: Promise, hours: Calendar, until: Int
     expect (round.started_by, Int(round.started_at), round.ending)
       == (slow.started_by, slow.started_at, slow.ending)
     expect (round.target, round.counted(), round.miss) == (slow.target, slow.counted(), slow.miss)
+    limit = round.now + 3 * minutes.day
+    deadline = found.tallies[i].deadline
+    expect slow.deadline(hours, limit)
+      == if (deadline else limit) < limit { deadline } else { none }
 
     diary = slow.minutes()
     expect found.tallies[i].lines.sum(line => line.length()) == diary.size
     for line in found.tallies[i].lines {
       alike = diary[line.from - slow.started_at..line.until - slow.started_at]
-      expect line.kind == alike[0].kind and alike.all(minute => minute == alike[0])
+      expect (line.kind, line.office) == (alike[0].kind, alike[0].office)
+        and alike.all(minute => minute == alike[0])
       expect Hold.all.filter(it => line.reason.lower_ascii().contains(it.phrase)) == alike[0].pauses
     }
   }
@@ -130,7 +137,8 @@ fn expect_agreement(history: Ticket, terms: Promise, hours: Calendar, until: Int
 test "a replay agrees with counting one minute at a time" (steps: List<Step>, options: Options) {
   set_time_limit(120s)
   history = ticket_from(steps)
-  hours = Calendar { ..weekdays(), holidays: [Holiday { date: date("2026-03-04"), name: "Fair" }] }
+  var hours = three_offices
+  hours[0].holidays.push(Holiday { date: date("2026-03-04"), name: "Fair" })
   expect_agreement(history, promise_from(options), hours, history.last_event_at() + 300)
 }
 
@@ -164,9 +172,27 @@ test "a miss in part of a history is in the whole of it" (
   options: Options,
 ) {
   (part, whole) = (ticket_from(before), ticket_from(before + after))
-  earlier = replay(part, promise_from(options), weekdays(), part.last_event_at())
-  later = replay(whole, promise_from(options), weekdays(), whole.last_event_at())
+  earlier = replay(part, promise_from(options), three_offices, part.last_event_at())
+  later = replay(whole, promise_from(options), three_offices, whole.last_event_at())
   for i, round in earlier.rounds {
     expect round.miss is none or later.rounds[i].miss == round.miss
   }
+}
+
+test "a round that a handover ends was due by the hours of the office that gave the ticket up" {
+  terms = each(
+    Promise { ..resolution(), starts_on: [:did(:assigned)], stops_on: [:handed_over] },
+    Promise { ..resolution(), starts_on: [:did(:assigned)], restarts_on: [:handed_over] },
+  )
+  history = ticket_with([("02 15:00", :did(:assigned)), ("02 16:00", :handed_over(1))])
+  found = account.account_of(history, terms, three_offices, march("02 16:30"))
+  expect found.tallies[0].deadline == march("03 11:00")
+}
+
+test "a miss by a change of target is the office's that had the ticket at that event" {
+  raised: (Str, Change) = ("02 11:00", :set_urgency(:high))
+  handed: (Str, Change) = ("02 11:00", :handed_over(1))
+  (history, office) = each(([raised, handed], 0), ([handed, raised], 1))
+  found = replay(ticket_with(history), resolution(), three_offices, march("02 12:00"))
+  expect found.rounds[0].miss?.office == office
 }

@@ -1,6 +1,6 @@
 // Replays every ticket in a casebook against every promise, and adds up the verdicts.
 import ./account { Account, Verdict, account_of }
-import ./calendar { Calendar }
+import ./calendar { Calendars }
 import ./casebook { Casebook }
 import ./minutes
 import ./promise { Promise }
@@ -13,7 +13,7 @@ pub const longest_replay = 2 * minutes.year
 // `until` is where the replay ends: at the last event, or at the present if a clock is still going.
 pub data Review { ticket: Ticket, until: Int, accounts: List<Account> }
 
-pub fn review_all(book: Casebook, hours: Calendar) -> List<Review> {
+pub fn review_all(book: Casebook, hours: Calendars) -> List<Review> {
   claim result.size == book.tickets.size
   claim every i, it in book.tickets {
     if it.is_in_order() { result[i].judges(it, book.promises, hours, book.present()) }
@@ -23,7 +23,7 @@ pub fn review_all(book: Casebook, hours: Calendar) -> List<Review> {
   book.tickets.map(it => review_of(it, book.promises, hours, present))
 }
 
-pub fn review_of(ticket: Ticket, promises: [Promise], hours: Calendar, present: Int) -> Review {
+pub fn review_of(ticket: Ticket, promises: [Promise], hours: Calendars, present: Int) -> Review {
   claim if ticket.is_in_order() { result.judges(ticket, promises, hours, present) }
 
   // The playhead ends at `until`, so the cards there agree with the list of tickets.
@@ -58,7 +58,7 @@ pub spec fn Review.judges(
   self,
   history: Ticket,
   promises: [Promise],
-  hours: Calendar,
+  hours: Calendars,
   present: Int,
 ) -> Bool {
   limit = judged_at(history, present)

@@ -1,4 +1,5 @@
 import ./disputes
+import ./office
 import ./sample
 
 fn summary(found: Account) -> Text {
@@ -8,7 +9,7 @@ fn summary(found: Account) -> Text {
 
 test "the sample's verdicts are those worked out by hand" {
   book = sample.easter()
-  reviews = review_all(book, book.office.calendar())
+  reviews = review_all(book, office.calendars_of(book.offices()))
   expect reviews.map(it => "{it.ticket.reference}: {it.accounts.map(summary).join(", ")}") == [
     "1042: Kept 3h 30m of 4h, Kept 5h 15m of 6h, Missed 9h 30m of 8h",
     "1035: Kept 45m of 1h, -, Kept 4h 30m of 24h",
@@ -27,7 +28,7 @@ test "the sample's verdicts are those worked out by hand" {
 test "an open ticket is replayed for two years at most" {
   var book = sample.easter()
   book.as_of = minutes.start_of_2100 - 1
-  open = review_all(book, book.office.calendar())[7]
+  open = review_all(book, office.calendars_of(book.offices()))[7]
   expect open.until == open.ticket.opened_at + 2 * minutes.year
 }
 

@@ -1,15 +1,19 @@
 // One round of a clock, from zero until it's stopped or restarted. This is the only code that
 // counts a minute or records a miss, and its claims are the page's three rules.
-import ./calendar { Calendar, Door }
+import ./calendar { Calendar, Calendars, Door }
 import ./minutes { Instant }
+import ./office { OfficeId }
 import ./promise { Target }
 import ./reading { Reading }
-import ./ticket { Hold, Trigger }
+import ./rota { Duty, Rota }
+import ./ticket { Hold, Ticket, Trigger }
 
 // Minutes in a row that were all treated alike. The minute `until` isn't one of them.
 pub data Stretch {
   from: Int,
   until: Int,
+  office: OfficeId,
+  begins_with_handover: Bool,
   door: Door,
   pauses: List<Hold>,
   is_stopped: Bool,
@@ -20,7 +24,10 @@ pub data Stretch {
 pub fn Stretch.length(self) -> Int { @until - @from }
 
 pub type Cause = ran_out | target_changed
-pub data Miss { at: Int, target: Target, cause: Cause }
+
+// `office` had the ticket as the promise broke.
+pub data Miss { at: Int, target: Target, cause: Cause, office: OfficeId }
+
 pub type Ending = stopped(Trigger) | restarted(Trigger)
 
 pub type Round {
@@ -28,6 +35,8 @@ pub type Round {
   pub readonly started_at: Instant,
   pub readonly now: Int,
   pub readonly target: Target?,
+  // The office that has the ticket, or that had it as the round ended.
+  pub readonly office: OfficeId,
   pub readonly stretches: List<Stretch> = [],
   pub readonly miss: Miss? = none,
   pub readonly ending: Ending? = none,
@@ -71,19 +80,23 @@ pub spec fn counted_length(stretch: Stretch, is_open: Bool) -> Int {
   }
 }
 
-// The round is right about when the office was open, for every one of its minutes.
-pub spec fn Round.follows(self, office: Calendar) -> Bool {
-  @while_open <= office.open_minutes(@started_at, @now) and every stretch in @stretches {
-    every minute in stretch.from..stretch.until {
-      office.is_open(minute) == (stretch.door is :open)
+// For every one of its minutes, the round is right about which office had the ticket, and whether
+// that was open.
+pub spec fn Round.follows(self, history: Ticket, offices: Calendars) -> Bool {
+  @while_open <= rota.open_minutes(history, offices, @started_at, @now)
+    and every stretch in @stretches {
+      every minute in stretch.from..stretch.until {
+        history.office_at(minute) == stretch.office
+          and rota.is_open(history, offices, minute) == (stretch.door is :open)
+      }
     }
-  }
 }
 
 pub spec fn Round.reading(self) -> Reading {
   Reading {
     started_at: @started_at,
     target: @target,
+    office: @office,
     ending: @ending,
     miss: @miss,
     while_open: @while_open,
@@ -91,8 +104,8 @@ pub spec fn Round.reading(self) -> Reading {
   }
 }
 
-pub fn Round.new(started_by: Trigger, at: Instant, target: Target?) -> Round {
-  Round { started_by, started_at: at, now: at, target }
+pub fn Round.new(started_by: Trigger, at: Instant, target: Target?, office: OfficeId) -> Round {
+  Round { started_by, started_at: at, now: at, target, office }
 }
 
 pub fn Round.is_running(self) -> Bool { @ending is none }
@@ -108,10 +121,12 @@ pub fn Round.counted(self) -> Int {
 }
 
 // Lets time pass, with these pauses in force.
-pub fn Round.run(edit self, office: Calendar, until: Int, pauses: [Hold]) {
+pub fn Round.run(edit self, hours: Rota, until: Int, pauses: [Hold]) {
+  spec history = hours.history
+  spec offices = hours.offices
   claim @now == max(old @now, until)
   claim @started_at == old @started_at and @target == old @target and @ending == old @ending
-  claim if (old self).follows(office) { @follows(office) }
+  claim if (old self).follows(history, offices) { @follows(history, offices) }
   claim if old @miss is not none { @miss == old @miss }
 
   // However many pauses overlap, they neither add to the count nor take from it.
@@ -120,41 +135,48 @@ pub fn Round.run(edit self, office: Calendar, until: Int, pauses: [Hold]) {
   // With no pause, a running clock leaves out no minute that its target allows.
   claim if pauses.size == 0 and @ending is none and @target is some(target) {
     @counted() - (old self).counted()
-      == if target.hours == :office { office.open_minutes(old @now, @now) } else { @now - old @now }
+      == if target.hours == :office {
+        rota.open_minutes(history, offices, old @now, @now)
+      } else {
+        @now - old @now
+      }
   }
 
   // It makes no difference where the time is cut into steps.
   spec start = (old self).reading()
-  claim @reading() == start.after(office, old @now, @now, pauses.size > 0)
+  claim @reading() == start.after(history, offices, old @now, @now, pauses.size > 0)
 
   while @now < until {
-    invariant @reading() == start.after(office, old @now, @now, pauses.size > 0)
+    invariant @reading() == start.after(history, offices, old @now, @now, pauses.size > 0)
     invariant if pauses.size == 0 and @ending is none and @target is some(target) {
-      @while_open - old @while_open == office.open_minutes(old @now, @now)
+      @while_open - old @while_open == rota.open_minutes(history, offices, old @now, @now)
         and (target.hours == :office
           or @while_open + @while_closed - old @while_open - old @while_closed == @now - old @now)
     }
 
-    spell = office.spell_at(@now)
-    next = min(spell.until, until)
-    proof calendar.open_minutes_grow(office, old @now, @now, next, spell.door is :open)
+    duty = hours.duty_at(@now)
+    next = min(duty.until, until)
+    proof rota.open_minutes_grow(history, offices, old @now, @now, next, duty.door is :open)
     proof reading.a_leap_is_its_ticks(
       start,
-      office,
+      history,
+      offices,
       old @now,
       @now,
       next,
-      spell.door is :open,
+      duty.office,
+      duty.door is :open,
       pauses.size > 0,
     )
-    @pass(next, spell.door, pauses)
+    @pass(next, duty, pauses)
   }
 }
 
-fn Round.pass(edit self, until: Int, door: Door, pauses: [Hold]) {
+fn Round.pass(edit self, until: Int, duty: Duty, pauses: [Hold]) {
   require until > @now
 
-  claim @reading() == (old self).reading().leap(old @now, until, door is :open, pauses.size > 0)
+  claim @reading()
+    == (old self).reading().leap(old @now, until, duty.office, duty.door is :open, pauses.size > 0)
 
   // Nobody is blamed early: a new miss is at the very moment when the allowance was used up.
   claim if old @miss is none and @miss is some(miss) {
@@ -164,21 +186,26 @@ fn Round.pass(edit self, until: Int, door: Door, pauses: [Hold]) {
   }
 
   is_stopped = not @is_running()
-  is_in_hours = @target is some(target) and (door is :open or target.hours == :around_the_clock)
+  is_in_hours =
+    @target is some(target) and (duty.door is :open or target.hours == :around_the_clock)
   is_counted = is_in_hours and pauses.is_empty() and not is_stopped
   if is_counted {
     if @miss is none and @target is some(target) {
       deadline = @now + target.allowance - @counted()
-      if deadline < until { @miss = Miss { at: deadline, target, cause: :ran_out } }
+      if deadline < until {
+        @miss = Miss { at: deadline, target, cause: :ran_out, office: duty.office }
+      }
     }
 
-    if door is :open { @while_open += until - @now } else { @while_closed += until - @now }
+    if duty.door is :open { @while_open += until - @now } else { @while_closed += until - @now }
   }
 
   @stretches.push(Stretch {
     from: @now,
     until,
-    door,
+    office: duty.office,
+    begins_with_handover: duty.begins_with_handover,
+    door: duty.door,
     pauses,
     is_stopped,
     target: @target,
@@ -190,7 +217,8 @@ fn Round.pass(edit self, until: Int, door: Door, pauses: [Hold]) {
 
 // A target that has already been overrun is missed now, and not at some time before it applied.
 pub fn Round.retarget(edit self, target: Target?) {
-  claim @reading() == Reading { ..(old self).reading(), target }.judged(@now, :target_changed)
+  claim @reading()
+    == Reading { ..(old self).reading(), target }.judged(@now, :target_changed, @office)
   claim if old @miss is not none { @miss == old @miss }
   claim if old @miss is none and @miss is some(miss) {
     miss.at == @now and target == miss.target and @counted() > miss.target.allowance
@@ -199,26 +227,29 @@ pub fn Round.retarget(edit self, target: Target?) {
   if @miss is none and target is some(next) {
     carried = if next.hours == :office { @while_open } else { @while_open + @while_closed }
     if carried > next.allowance {
-      @miss = Miss { at: @now, target: next, cause: :target_changed }
+      @miss = Miss { at: @now, target: next, cause: :target_changed, office: @office }
     }
   }
 
   @target = target
 }
 
+pub fn Round.move_to(edit self, office: OfficeId) { @office = office }
+
 pub fn Round.end(edit self, ending: Ending) { @ending = ending }
 
 // Starts a stopped round again. The time in between becomes stretches that don't count.
-pub fn Round.carry_on(edit self, office: Calendar, at: Int) {
+pub fn Round.carry_on(edit self, hours: Rota, at: Int) {
   proved require @ending is not none
   claim @reading() == Reading { ..(old self).reading(), ending: none }
 
-  @run(office, at, [])
+  @run(hours, at, [])
   @ending = none
 }
 
-// The last moment at which a stop is on time, supposing that the clock runs on with no pause. It's
-// none if there's no target, or the office won't be open for long enough within a year.
+// The last moment at which a stop is on time, supposing that the clock runs on in this office with
+// no pause. It's none if there's no target, or the office won't be open for long enough within a
+// year.
 pub fn Round.deadline(self, office: Calendar) -> Int? {
   claim if @miss is some(miss) {
     result == miss.at

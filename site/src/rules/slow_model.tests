@@ -1,7 +1,8 @@
 // A slow model of a promise's clock, which looks at every minute by itself. It has its own idea of
-// the holds, the clause, the office's hours and the verdict, and must never call the page's.
+// the holds, the clause, who has the ticket, their hours and the verdict, and must never call the
+// page's.
 import ./account { Verdict }
-import ./calendar { Calendar }
+import ./calendar { Calendar, Calendars }
 import ./helpers { march }
 import ./ledger { Kind }
 import ./promise { Promise, Target }
@@ -9,12 +10,14 @@ import ./round { Cause, Ending, Miss }
 import ./ticket { Change, Hold, Ticket, Trigger, Urgency }
 
 // `pauses` are in the order of Hold.all.
-pub data Minute { kind: Kind, pauses: List<Hold> = [] }
+pub data Minute { kind: Kind, office: Int, pauses: List<Hold> = [] }
 
 pub data SlowRound {
   started_by: Trigger,
   started_at: Int,
   target: Target?,
+  // Where the ticket was as the latest minute or event came, while the round was running.
+  office: Int,
   ending: Ending? = none,
   miss: Miss? = none,
   all: Int = 0,
@@ -41,18 +44,18 @@ pub fn SlowRound.verdict(self) -> Verdict {
 pub fn SlowRound.minutes(self) -> List<Minute> {
   @diary.map(((minute, was_open)) => {
     is_set_aside = minute.kind is :counted | :late and not was_open and @target?.hours == :office
-    if is_set_aside { Minute { kind: :set_aside } } else { minute }
+    if is_set_aside { Minute { ..minute, kind: :set_aside } } else { minute }
   })
 }
 
 fn SlowRound.judge(edit self, at: Int, cause: Cause) {
   if @miss is none and @target is some(target) and @counted() > target.allowance {
-    @miss = Miss { at, target, cause }
+    @miss = Miss { at, target, cause, office: @office }
   }
 }
 
-fn SlowRound.spend(edit self, minute: Int, pauses: [Hold], hours: Calendar) {
-  shut = why_shut(hours, minute)
+fn SlowRound.spend(edit self, minute: Int, pauses: [Hold], offices: Calendars) {
+  shut = why_shut(offices[@office], minute)
   var kind = Kind.paused
   if pauses.is_empty() {
     kind = match @target?.hours {
@@ -69,7 +72,21 @@ fn SlowRound.spend(edit self, minute: Int, pauses: [Hold], hours: Calendar) {
     if @miss is not none { kind = :late }
   }
 
-  @diary.push((Minute { kind, pauses }, shut is none))
+  @diary.push((Minute { kind, office: @office, pauses }, shut is none))
+}
+
+// The first minute that would count past the target, if the ticket stayed where it was from `now`.
+// This looks no further than `limit`.
+pub fn SlowRound.deadline(self, offices: Calendars, limit: Int) -> Int? {
+  if @miss is some(miss) { return miss.at }
+  target = try @target
+  var count = @counted()
+  for minute in @started_at + @diary.size..limit {
+    if target.hours != :office or why_shut(offices[@office], minute) is none { count += 1 }
+    if count > target.allowance { return minute }
+  }
+
+  none
 }
 
 fn why_shut(hours: Calendar, minute: Int) -> Kind? {
@@ -133,8 +150,16 @@ fn slow_target(terms: Promise, plan: Str, urgency: Urgency) -> Target? {
   none
 }
 
-fn react(edit rounds: List<SlowRound>, terms: Promise, trigger: Trigger, at: Int, target: Target?) {
-  fresh = SlowRound { started_by: trigger, started_at: at, target }
+fn react(
+  edit rounds: List<SlowRound>,
+  terms: Promise,
+  trigger: Trigger,
+  at: Int,
+  target: Target?,
+  office: Int,
+  owners: Map<Int, Int>,
+) {
+  fresh = SlowRound { started_by: trigger, started_at: at, target, office }
   if rounds.is_empty() {
     if terms.starts_on.has(trigger) { rounds.push(fresh) }
     return
@@ -152,10 +177,12 @@ fn react(edit rounds: List<SlowRound>, terms: Promise, trigger: Trigger, at: Int
     rounds.push(fresh)
   } else {
     while last.started_at + last.diary.size < at {
-      last.diary.push((Minute { kind: :stopped }, false))
+      last.diary.push(
+        (Minute { kind: :stopped, office: owners[last.started_at + last.diary.size] }, false)
+      )
     }
 
-    last.ending = none
+    (last.ending, last.office) = (none, office)
     if terms.follows_urgency { last.target = target }
     last.judge(at, :target_changed)
   }
@@ -164,27 +191,38 @@ fn react(edit rounds: List<SlowRound>, terms: Promise, trigger: Trigger, at: Int
 pub fn slow_replay(
   history: Ticket,
   terms: Promise,
-  hours: Calendar,
+  hours: Calendars,
   until: Int,
 ) -> List<SlowRound> {
   var rounds = List<SlowRound>()
   var state = SlowTicket { urgency: history.urgency, office: history.office }
-  var pauses = List<Hold>(), next = 0
+  var pauses = List<Hold>(), next = 0, owners = Map<Int, Int>()
   react(
     edit rounds,
     terms,
     :opened,
     history.opened_at,
     slow_target(terms, history.plan, state.urgency),
+    state.office,
+    owners,
   )
   for minute in history.opened_at..=until {
     while history.events.get(next) is some(event) and event.at == minute {
       next += 1
       trigger = state.hear(event.change) else continue
-      react(edit rounds, terms, trigger, minute, slow_target(terms, history.plan, state.urgency))
+      react(
+        edit rounds,
+        terms,
+        trigger,
+        minute,
+        slow_target(terms, history.plan, state.urgency),
+        state.office,
+        owners,
+      )
       pauses = Hold.all.filter(it => state.holds.has(it) and terms.pauses_while.has(it))
     }
 
+    owners[minute] = state.office
     if edit rounds.last() is some(last) and last.ending is none {
       last.is_paused = not pauses.is_empty()
       if minute < until { last.spend(minute, pauses, hours) }

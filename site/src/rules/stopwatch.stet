@@ -1,6 +1,6 @@
 // What a promise's clock shows at each minute, worked out from the minute before. Only proofs use
 // this. Every replay is proved to agree with it, which is what lets two replays be compared.
-import ./calendar { Calendar }
+import ./calendar { Calendars }
 import ./office { OfficeId }
 import ./promise { Promise, Target }
 import ./reading { Reading }
@@ -17,14 +17,20 @@ pub spec data Stopwatch {
 }
 
 // As it stands once the events of this minute have happened.
-pub spec fn at(history: Ticket, terms: Promise, office: Calendar, minute: Int) -> Stopwatch {
+pub spec fn at(history: Ticket, terms: Promise, offices: Calendars, minute: Int) -> Stopwatch {
   decreases (minute - history.opened_at, 1)
 
-  as_begins(history, terms, office, minute).hear_all(terms, history.plan, history.events_at(minute))
+  as_begins(history, terms, offices, minute)
+    .hear_all(terms, history.plan, history.events_at(minute))
 }
 
 // As it stands before them.
-pub spec fn as_begins(history: Ticket, terms: Promise, office: Calendar, minute: Int) -> Stopwatch {
+pub spec fn as_begins(
+  history: Ticket,
+  terms: Promise,
+  offices: Calendars,
+  minute: Int,
+) -> Stopwatch {
   decreases (minute - history.opened_at, 0)
 
   if minute <= history.opened_at {
@@ -33,7 +39,7 @@ pub spec fn as_begins(history: Ticket, terms: Promise, office: Calendar, minute:
     )
   }
 
-  at(history, terms, office, minute - 1).after(terms, office, minute - 1, minute)
+  at(history, terms, offices, minute - 1).after(history, terms, offices, minute - 1, minute)
 }
 
 pub spec fn Stopwatch.is_paused(self, terms: Promise) -> Bool {
@@ -43,13 +49,14 @@ pub spec fn Stopwatch.is_paused(self, terms: Promise) -> Bool {
 // Time passes with no event.
 pub spec fn Stopwatch.after(
   self,
+  history: Ticket,
   terms: Promise,
-  office: Calendar,
+  offices: Calendars,
   from: Int,
   until: Int,
 ) -> Stopwatch {
   latest = @readings.last() else return self
-  @with_latest(latest.after(office, from, until, @is_paused(terms)))
+  @with_latest(latest.after(history, offices, from, until, @is_paused(terms)))
 }
 
 pub spec fn Stopwatch.hear_all(self, terms: Promise, plan: Str, events: [Event]) -> Stopwatch {
@@ -92,7 +99,7 @@ pub spec fn Stopwatch.react(
   trigger: Trigger,
   minute: Int,
 ) -> Stopwatch {
-  fresh = Reading { started_at: minute, target: terms.target_for(plan, @urgency) }
+  fresh = Reading { started_at: minute, target: terms.target_for(plan, @urgency), office: @office }
   latest = @readings.last()
     else return if terms.starts_on.has(trigger) { @with_next(fresh) } else { self }
   if latest.ending is none {
@@ -109,9 +116,9 @@ pub spec fn Stopwatch.react(
     if not terms.carries_on { return @with_next(fresh) }
   }
 
-  running = Reading { ..latest, ending: none }
+  running = Reading { ..latest, ending: none, office: @office }
   if not terms.follows_urgency { return @with_latest(running) }
-  @with_latest(Reading { ..running, target: fresh.target }.judged(minute, :target_changed))
+  @with_latest(Reading { ..running, target: fresh.target }.judged(minute, :target_changed, @office))
 }
 
 spec fn Stopwatch.with_latest(self, latest: Reading) -> Stopwatch {
@@ -131,7 +138,7 @@ pub spec fn Stopwatch.has_heard(
   self,
   history: Ticket,
   terms: Promise,
-  office: Calendar,
+  offices: Calendars,
   now: Int,
   count: Int,
 ) -> Bool {
@@ -140,6 +147,6 @@ pub spec fn Stopwatch.has_heard(
     and (every i, event in history.events {
       if i < count { event.at <= now } else { now <= event.at }
     })
-    and self == as_begins(history, terms, office, now)
+    and self == as_begins(history, terms, offices, now)
       .hear_all(terms, history.plan, ticket.in_minute(history.events[..count], now))
 }

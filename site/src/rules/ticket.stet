@@ -175,6 +175,17 @@ pub spec fn Ticket.is_in_order(self) -> Bool {
   }
 }
 
+// A minute belongs to the office of the last handover in or before it, or else to the first office.
+pub spec fn Ticket.office_at(self, minute: Int) -> OfficeId {
+  office_after(@office, @events, minute)
+}
+
+pub spec fn office_after(first: OfficeId, events: [Event], minute: Int) -> OfficeId {
+  last = events.last() else return first
+  if last.at <= minute and last.change is :handed_over(to) { return to }
+  office_after(first, events[..events.size - 1], minute)
+}
+
 pub spec fn Ticket.events_at(self, minute: Int) -> [Event] { in_minute(@events, minute) }
 
 pub spec fn in_minute(events: [Event], minute: Int) -> [Event] {

@@ -5,6 +5,7 @@ import ../chart/axis { Axis }
 import ../desk
 import ../rules/account { Verdict }
 import ../rules/review { Review }
+import ../rules/rota { Rota }
 import ../rules/ticket { Urgency }
 import ./strip { Deadlines, Strip }
 import ./verdicts { Badge }
@@ -105,8 +106,12 @@ view Scores() {
 }
 
 view Clocks(reviewed: Review) {
-  live scale =
-    Axis.squeezed(desk.hours, reviewed.ticket.opened_at, reviewed.until, reviewed.horizon())
+  live scale = Axis.squeezed(
+    Rota(reviewed.ticket, desk.hours),
+    reviewed.ticket.opened_at,
+    reviewed.until,
+    reviewed.horizon(),
+  )
 
   <div class="clocks">
     for clock in reviewed.accounts {

@@ -6,6 +6,7 @@ import ../rules/account { Account }
 import ../rules/calendar { Door }
 import ../rules/ledger { Kind }
 import ../rules/review { Review }
+import ../rules/rota { Rota }
 import ../rules/ticket { Hold, Ticket }
 import ./playback { Controls, Scrubber, player }
 import ./strip { Deadlines, Span, Strip, Swatch }
@@ -28,7 +29,7 @@ pub view Timeline(review: Review, so_far: [Account], deck: player, close_up: Clo
     if @is_to_scale {
       Axis.to_scale(from, end)
     } else {
-      Axis.squeezed(desk.hours, from, until, end)
+      Axis.squeezed(Rota(review.ticket, desk.hours), from, until, end)
     }
   }
 
@@ -50,7 +51,7 @@ pub view Timeline(review: Review, so_far: [Account], deck: player, close_up: Clo
       <Scrubber class="chart" deck={deck} scale={@scale}>
         <Days scale={@scale}/>
         <Pins scale={@scale} history={review.ticket}/>
-        <OfficeLane scale={@scale}/>
+        <OfficeLane scale={@scale} history={review.ticket}/>
         <TicketLanes scale={@scale} history={review.ticket} until={review.until}/>
         for i, clock in so_far {
           <Lane class="clock" name={clock.name}>
@@ -113,11 +114,11 @@ view Pins(scale: Axis, history: Ticket) {
   </Lane>
 }
 
-view OfficeLane(scale: Axis) {
+view OfficeLane(scale: Axis, history: Ticket) {
   <Lane class="office" name="Office">
-    for band in lanes.doors(desk.hours, scale.from(), scale.until()) {
-      label = band.value.label()
-      <Span class={class_of(band.value)} scale={scale} band={band} tip={label} label={label}/>
+    for band in lanes.doors(Rota(history, desk.hours), scale.from(), scale.until()) {
+      label = band.value.1.label()
+      <Span class={class_of(band.value.1)} scale={scale} band={band} tip={label} label={label}/>
     }
   </Lane>
 }

@@ -5,36 +5,36 @@ part of doubling
 spec fn partway(
   history: Ticket,
   terms: Promise,
-  office: Calendar,
+  offices: Calendars,
   now: Int,
   count: Int,
 ) -> Stopwatch {
   require 0 <= count <= history.events.size
 
-  stopwatch.as_begins(history, terms, office, now)
+  stopwatch.as_begins(history, terms, offices, now)
     .hear_all(terms, history.plan, in_minute(history.events[..count], now))
 }
 
 proof fn the_hold_stays(
   history: Ticket,
   terms: Promise,
-  office: Calendar,
+  offices: Calendars,
   first: Int,
   position: Int,
   again: Event,
 ) {
   require history.is_in_order(), repeats(history.events, first, position, again)
-  claim partway(history, terms, office, history.events[position - 1].at, position).holds
+  claim partway(history, terms, offices, history.events[position - 1].at, position).holds
       .has(:agreed)
     == (again.change == :did(:hold_began))
 
   decreases position
 
   if first < position - 1 {
-    the_hold_stays(history, terms, office, first, position - 1, again)
+    the_hold_stays(history, terms, offices, first, position - 1, again)
     now = history.events[position - 2].at
-    watch = partway(history, terms, office, now, position - 1)
-    stopwatch.reaches_next_event(watch, history, terms, office, now, position - 1)
+    watch = partway(history, terms, offices, now, position - 1)
+    stopwatch.reaches_next_event(watch, history, terms, offices, now, position - 1)
   }
 }
 
@@ -42,7 +42,7 @@ proof fn a_repeat_is_idle(
   history: Ticket,
   doubled: Ticket,
   terms: Promise,
-  office: Calendar,
+  offices: Calendars,
   first: Int,
   position: Int,
   again: Event,
@@ -51,13 +51,13 @@ proof fn a_repeat_is_idle(
   require repeats(history.events, first, position, again),
     is_with(doubled, history, position, again)
 
-  spec before = partway(history, terms, office, again.at, position)
+  spec before = partway(history, terms, offices, again.at, position)
   claim before.hear(terms, history.plan, again) == before
 
-  the_hold_stays(history, terms, office, first, position, again)
+  the_hold_stays(history, terms, offices, first, position, again)
   now = history.events[position - 1].at
-  watch = partway(history, terms, office, now, position)
-  stopwatch.waits(watch, history, terms, office, now, position, again.at)
+  watch = partway(history, terms, offices, now, position)
+  stopwatch.waits(watch, history, terms, offices, now, position, again.at)
 }
 
 proof fn the_rest_is_heard_alike(
@@ -80,27 +80,28 @@ proof fn an_idle_event_leaves_no_trace(
   history: Ticket,
   longer: Ticket,
   terms: Promise,
-  office: Calendar,
+  offices: Calendars,
   position: Int,
   idle: Event,
   minute: Int,
 ) {
   require is_with(longer, history, position, idle)
 
-  spec before = partway(history, terms, office, idle.at, position)
+  spec before = partway(history, terms, offices, idle.at, position)
 
   require before.hear(terms, history.plan, idle) == before
 
-  claim stopwatch.at(longer, terms, office, minute) == stopwatch.at(history, terms, office, minute)
+  claim stopwatch.at(longer, terms, offices, minute)
+    == stopwatch.at(history, terms, offices, minute)
 
   decreases minute - history.opened_at
 
   if minute > history.opened_at {
-    an_idle_event_leaves_no_trace(history, longer, terms, office, position, idle, minute - 1)
+    an_idle_event_leaves_no_trace(history, longer, terms, offices, position, idle, minute - 1)
   }
 
   if minute == idle.at {
-    begun = stopwatch.as_begins(history, terms, office, minute)
+    begun = stopwatch.as_begins(history, terms, offices, minute)
     earlier = in_minute(history.events[..position], minute)
     later = in_minute(history.events[position..], minute)
     the_rest_is_heard_alike(begun, terms, history.plan, earlier, earlier + [idle], later)

@@ -70,32 +70,32 @@ proof fn more_events_keep(
   }
 }
 
-proof fn a_minute_is_two_steps(history: Ticket, terms: Promise, office: Calendar, minute: Int) {
-  spec watch = stopwatch.at(history, terms, office, minute)
-  spec begun = stopwatch.as_begins(history, terms, office, minute)
+proof fn a_minute_is_two_steps(history: Ticket, terms: Promise, offices: Calendars, minute: Int) {
+  spec watch = stopwatch.at(history, terms, offices, minute)
+  spec begun = stopwatch.as_begins(history, terms, offices, minute)
 
   require history.opened_at <= minute
 
   claim is_step(begun, watch, minute)
   claim if minute > history.opened_at {
-    is_step(stopwatch.at(history, terms, office, minute - 1), begun, minute - 1)
+    is_step(stopwatch.at(history, terms, offices, minute - 1), begun, minute - 1)
   }
 
   events_are_a_step(begun, terms, history.plan, history.events_at(minute), minute)
 }
 
-proof fn time_keeps(history: Ticket, terms: Promise, office: Calendar, from: Int, until: Int) {
+proof fn time_keeps(history: Ticket, terms: Promise, offices: Calendars, from: Int, until: Int) {
   require history.opened_at <= from <= until
   claim keeps(
-    stopwatch.at(history, terms, office, from),
-    stopwatch.at(history, terms, office, until),
+    stopwatch.at(history, terms, offices, from),
+    stopwatch.at(history, terms, offices, until),
   )
 
   decreases until - from
 
   if from < until {
-    time_keeps(history, terms, office, from, until - 1)
-    a_minute_is_two_steps(history, terms, office, until)
+    time_keeps(history, terms, offices, from, until - 1)
+    a_minute_is_two_steps(history, terms, offices, until)
   }
 }
 
@@ -103,23 +103,23 @@ proof fn never_looks_ahead(
   first: Ticket,
   second: Ticket,
   terms: Promise,
-  office: Calendar,
+  offices: Calendars,
   minute: Int,
 ) {
   require agree_before(first, second, minute)
-  claim stopwatch.as_begins(first, terms, office, minute)
-    == stopwatch.as_begins(second, terms, office, minute)
+  claim stopwatch.as_begins(first, terms, offices, minute)
+    == stopwatch.as_begins(second, terms, offices, minute)
 
   decreases minute - first.opened_at
 
-  if minute > first.opened_at { never_looks_ahead(first, second, terms, office, minute - 1) }
+  if minute > first.opened_at { never_looks_ahead(first, second, terms, offices, minute - 1) }
 }
 
 proof fn misses_stay(
   history: Ticket,
   longer: Ticket,
   terms: Promise,
-  office: Calendar,
+  offices: Calendars,
   until: Int,
   later: Int,
   added: [Event],
@@ -127,12 +127,12 @@ proof fn misses_stay(
   require history.opened_at <= until <= later, agree_before(history, longer, until)
   require longer.events_at(until) == history.events_at(until) + added
   claim keeps(
-    stopwatch.at(history, terms, office, until),
-    stopwatch.at(longer, terms, office, later),
+    stopwatch.at(history, terms, offices, until),
+    stopwatch.at(longer, terms, offices, later),
   )
 
-  never_looks_ahead(history, longer, terms, office, until)
-  begun = stopwatch.as_begins(history, terms, office, until)
+  never_looks_ahead(history, longer, terms, offices, until)
+  begun = stopwatch.as_begins(history, terms, offices, until)
   more_events_keep(
     begun,
     terms,
@@ -140,31 +140,31 @@ proof fn misses_stay(
     longer.events_at(until),
     history.events_at(until).size,
   )
-  time_keeps(longer, terms, office, until, later)
+  time_keeps(longer, terms, offices, until, later)
 }
 
 // A miss is never backdated: it's there as soon as its minute is over.
 proof fn a_miss_shows_at_once(
   history: Ticket,
   terms: Promise,
-  office: Calendar,
+  offices: Calendars,
   until: Int,
   position: Int,
   miss: Miss,
 ) {
   require history.opened_at <= until
-  require has_miss(stopwatch.at(history, terms, office, until), position, miss)
+  require has_miss(stopwatch.at(history, terms, offices, until), position, miss)
   claim history.opened_at <= miss.at <= until
   claim if miss.at < until {
-    has_miss(stopwatch.as_begins(history, terms, office, miss.at + 1), position, miss)
+    has_miss(stopwatch.as_begins(history, terms, offices, miss.at + 1), position, miss)
   }
 
   decreases until - history.opened_at
 
-  a_minute_is_two_steps(history, terms, office, until)
+  a_minute_is_two_steps(history, terms, offices, until)
   if until > history.opened_at
-      and has_miss(stopwatch.at(history, terms, office, until - 1), position, miss) {
-    a_miss_shows_at_once(history, terms, office, until - 1, position, miss)
+      and has_miss(stopwatch.at(history, terms, offices, until - 1), position, miss) {
+    a_miss_shows_at_once(history, terms, offices, until - 1, position, miss)
   }
 }
 
@@ -172,7 +172,7 @@ proof fn a_miss_is_settled(
   history: Ticket,
   edited: Ticket,
   terms: Promise,
-  office: Calendar,
+  offices: Calendars,
   until: Int,
   other_until: Int,
   position: Int,
@@ -180,15 +180,15 @@ proof fn a_miss_is_settled(
 ) {
   require history.opened_at <= until, miss.at < other_until or until <= other_until
   require agree_before(history, edited, miss.at + 1)
-  require has_miss(stopwatch.at(history, terms, office, until), position, miss)
-  claim has_miss(stopwatch.at(edited, terms, office, other_until), position, miss)
+  require has_miss(stopwatch.at(history, terms, offices, until), position, miss)
+  claim has_miss(stopwatch.at(edited, terms, offices, other_until), position, miss)
 
-  a_miss_shows_at_once(history, terms, office, until, position, miss)
+  a_miss_shows_at_once(history, terms, offices, until, position, miss)
   if miss.at == until {
-    misses_stay(history, edited, terms, office, until, other_until, [])
+    misses_stay(history, edited, terms, offices, until, other_until, [])
   } else {
-    never_looks_ahead(history, edited, terms, office, miss.at + 1)
-    a_minute_is_two_steps(edited, terms, office, miss.at + 1)
-    time_keeps(edited, terms, office, miss.at + 1, other_until)
+    never_looks_ahead(history, edited, terms, offices, miss.at + 1)
+    a_minute_is_two_steps(edited, terms, offices, miss.at + 1)
+    time_keeps(edited, terms, offices, miss.at + 1, other_until)
   }
 }

@@ -1,0 +1,79 @@
+// Says which office has a ticket at each minute, and whether that office is open.
+import ./calendar { Calendars, Door }
+import ./office { OfficeId }
+import ./ticket { Ticket }
+
+// This is what "open" means for a ticket in every claim: the office that has it then is open.
+pub spec fn is_open(history: Ticket, offices: Calendars, minute: Int) -> Bool {
+  offices.get(history.office_at(minute)) is some(hours) and hours.is_open(minute)
+}
+
+pub spec fn open_minutes(history: Ticket, offices: Calendars, from: Int, until: Int) -> Int {
+  range_list(from, until).count(minute => is_open(history, offices, minute))
+}
+
+pub proof fn open_minutes_grow(
+  history: Ticket,
+  offices: Calendars,
+  from: Int,
+  middle: Int,
+  until: Int,
+  are_open: Bool,
+) {
+  require from <= middle <= until
+  require every minute in middle..until { is_open(history, offices, minute) == are_open }
+
+  spec added = if are_open { until - middle } else { 0 }
+  claim open_minutes(history, offices, from, until)
+    == open_minutes(history, offices, from, middle) + added
+
+  decreases until - middle
+
+  if middle < until {
+    open_minutes_grow(history, offices, from, middle, until - 1, are_open)
+  }
+}
+
+data Handover { at: Int, to: OfficeId }
+
+// `handovers` leaves out those to the office that had the ticket already.
+pub type Rota {
+  pub readonly history: read Ticket,
+  pub readonly offices: read Calendars,
+  handovers: List<Handover>,
+}
+
+pub fn Rota.new(history: Ticket, offices: Calendars) -> Rota {
+  var handovers = List<Handover>()
+  for event in history.events {
+    :handed_over(to) = event.change else continue
+    if handovers.last() is some(last) and event.at < last.at { panic("a history is in order") }
+    if to != (handovers.last()?.to else history.office) {
+      handovers.push(Handover { at: event.at, to })
+    }
+  }
+
+  Rota { history, offices, handovers }
+}
+
+// Who has the ticket from some minute on, and how their door stands, until at least `until`.
+pub data Duty { office: OfficeId, door: Door, until: Int, begins_with_handover: Bool }
+
+pub fn Rota.duty_at(self, minute: Int) -> Duty {
+  claim result.until > minute
+  claim every other in minute..result.until {
+    @history.office_at(other) == result.office
+      and is_open(@history, @offices, other) == (result.door is :open)
+  }
+
+  next = @handovers.partition_point(it => it.at <= minute)
+  latest = @handovers[..next].last()
+  office = latest?.to else @history.office
+  spell = calendar.of(@offices, office).spell_at(minute)
+  Duty {
+    office,
+    door: spell.door,
+    until: min(spell.until, @handovers.get(next)?.at else spell.until),
+    begins_with_handover: latest?.at == minute,
+  }
+}
