@@ -215,6 +215,14 @@ pub fn Ticket.latest_urgency(self) -> Urgency {
   @urgency
 }
 
+pub fn Ticket.latest_office(self) -> OfficeId {
+  for event in reverse @events {
+    if event.change is :handed_over(id) { return id }
+  }
+
+  @office
+}
+
 pub fn Ticket.title(self) -> Text { "#{@reference} {@subject}".trim() }
 
 // A line of a ticket's history as it's shown, where the opening is number 1.

@@ -8,7 +8,8 @@ import widgets/toasts
 import ../desk
 import ../rules/casebook { Casebook, Listed, Refusal }
 import ../rules/minutes { Instant }
-import ../rules/ticket { Event, Ticket, Urgency }
+import ../rules/office { OfficeId, main_office }
+import ../rules/ticket { Change, Event, Ticket, Urgency }
 
 // Each holds the ticket or the event as it was when the dialog opened.
 pub type Form = new_ticket(Ticket) | details(Ticket) | event(Ticket, Listed?)
@@ -84,10 +85,30 @@ pub fn save_and_warn<E>(make_change: pure fn(edit Casebook) fails E) fails E {
   }
 }
 
+// A handover is listed after the other changes.
+const handover_kind = ticket.changes.size
+
+// A new handover starts out as one that would move the ticket.
+fn receiver_in(history: Ticket, change: Change) -> OfficeId {
+  if change is :handed_over(id) { return id }
+  desk.offices.first_where(it => it.id != history.latest_office())?.id else main_office
+}
+
+view OfficeField(label: Str, edit id: OfficeId) {
+  <label>
+    {label}
+    <select value={edit @id}>
+      for place in desk.offices { <option value="{place.id}">{place.name}</option> }
+      if not desk.book.has_office(@id) { <option value="{@id}">"(removed)"</option> }
+    </select>
+  </label>
+}
+
 view EventDialog(history: Ticket, replacing: Listed?, on.close) {
   var first = replacing?.event
     else Event { at: history.last_event_at(), change: :did(:agent_replied) }
-  var kind: Int = ticket.changes.find(@first.change) else panic("every change is listed")
+  var kind: Int = ticket.changes.find(@first.change) else handover_kind
+  var receiver = receiver_in(history, @first.change)
   var local: LocalTime? = desk.wall.local(@first.at)
   var note = @first.note
   var problem: Text? = none
@@ -95,7 +116,7 @@ view EventDialog(history: Ticket, replacing: Listed?, on.close) {
   fn save(reference: Str, listed: Listed?) {
     entered = Event {
       at: instant_of(@local, @first.at),
-      change: ticket.changes[@kind],
+      change: if @kind == handover_kind { :handed_over(@receiver) } else { ticket.changes[@kind] },
       note: @note.trim(),
     }
 
@@ -114,8 +135,12 @@ view EventDialog(history: Ticket, replacing: Listed?, on.close) {
       "What happened"
       <select value={edit @kind}>
         for i, change in ticket.changes key i { <option value="{i}">{change.label()}</option> }
+        if desk.has_several_offices or @kind == handover_kind {
+          <option value="{handover_kind}">{Change.handed_over(@receiver).label()}</option>
+        }
       </select>
     </label>
+    if @kind == handover_kind { <OfficeField label="To" id={edit @receiver}/> }
     <TimeField label="When" local={edit @local}/>
     <label>"Note" <input value={edit @note}/></label>
   </FormDialog>
@@ -163,6 +188,9 @@ view TicketDialog(start: Ticket, is_new: Bool, on.close) {
         </select>
       </label>
     </div>
+    if desk.has_several_offices or @draft.office != main_office {
+      <OfficeField label="Opens in" id={edit @draft.office}/>
+    }
     <TimeField label="Opened" local={edit @local}/>
   </FormDialog>
 }

@@ -1,4 +1,5 @@
 // The rules that no promise can change, for whoever disputes a verdict.
+import ../desk
 
 pub view SmallPrint() {
   <h2>"A minute counts once"</h2>
@@ -18,6 +19,14 @@ pub view SmallPrint() {
     "No later pause, restart or change of urgency undoes that (#1038). "
     "If a new target has already been overrun, it's broken at the change, and not before (#1046)."
   </p>
+  if desk.has_several_offices {
+    <h2>"One office at a time"</h2>
+    <p>
+      "Each minute is open or closed by the office that had the ticket then, "
+      "and a handover changes nothing that came before it. "
+      "A deadline that's still ahead assumes that the ticket stays where it is."
+    </p>
+  }
   <h2>"Close calls"</h2>
   <ul>
     <li>"A reply in the very minute that the time runs out is on time."</li>

@@ -1,0 +1,189 @@
+// Ticket 7, between the sample's office and one in New York. Times are London's, in 2026.
+import test_tabs { BrowserTab, css, open_tab }
+import ./page_helpers {
+  cards, choose, open_with_new_york, paste_and_import, pick, rename_office, rounds,
+}
+
+with test_tabs
+
+// Each row is a time such as "04-07 15:00", an event and an office.
+fn ticket_7(rows: [(Str, Str, Str)], plan: Str = "Business", urgency: Str = "normal") -> Text {
+  lines = rows.map(((time, event, office)) => {
+    "7,2026-{time},{event},{if event == "opened" { urgency } else { "normal" }},{plan},{office}"
+  })
+
+  "ticket,time,event,urgency,plan,office\n{lines.join("\n")}"
+}
+
+fn replaying(text: Str) -> BrowserTab {
+  tab = open_with_new_york()
+  paste_and_import(tab, text)
+  tab.click("#7")
+  tab
+}
+
+fn hand_over(tab: BrowserTab, time: Str, office: Str) {
+  tab.click("Add an event")
+  tab.type("What happened", "Handed over")
+  tab.type("To", office)
+  tab.type("When", time)
+  tab.click("Save")
+}
+
+fn labels(tab: BrowserTab) -> List<Text> { tab.texts(css(".history li b")) }
+
+test "Easter Monday counts in New York, and not in the main office" {
+  tab = open_with_new_york()
+  tab.click("New ticket")
+  for (field, typed) in [
+    ("Reference", "7"), ("Opens in", "New York"), ("Opened", "2026-04-06T15:00"),
+  ] {
+    tab.type(field, typed)
+  }
+
+  for step in ["Save", "Add an event"] { tab.click(step) }
+  tab.type("When", "2026-04-06T20:00")
+  tab.click("Save")
+  expect labels(tab) == ["Opened as normal in New York", "Agent replied"]
+  expect rounds(tab, "7,First reply") == ["Missed, 2026-04-06 15:00, 2026-04-06 19:00, 300"]
+  tab.click("Edit the ticket")
+  tab.type("Opens in", "Main office")
+  tab.click("Save")
+  expect cards(tab)[0] == "Kept, 0m of 4h, Was due Tue 7 Apr 13:00"
+}
+
+test "New York opens an hour sooner by London's clock while only its own has gone forward" {
+  (day, expected) = each(
+    ("03-16", "Missed, 2026-03-16 12:00, 2026-03-16 17:00, 270"),
+    ("03-30", "Kept, 2026-03-30 12:00, 2026-03-30 18:00, 210"),
+  )
+  tab = replaying(ticket_7([
+    ("{day} 12:00", "opened", "New York"),
+    ("{day} 17:30", "agent_replied", ""),
+  ]))
+  expect rounds(tab, "7,First reply") == [expected]
+}
+
+const there_and_back: List<(Str, Str, Str)> = [
+  ("04-07 15:00", "opened", ""),
+  ("04-07 16:00", "handed_over", "New York"),
+  ("04-07 18:30", "agent_replied", ""),
+  ("04-07 18:30", "handed_over", "Main office"),
+]
+
+test "a deadline goes by the office that has the ticket at the playhead, or had it at the end" {
+  tab = replaying(ticket_7(there_and_back))
+  expect cards(tab)[0] == "Kept, 3h 30m of 4h, Was due Tue 7 Apr 19:00"
+  tab.press_in("Replay time", "home")
+  for _ in 0..30 { tab.press("right") }
+  expect cards(tab)[0] == "Running, 30m of 4h, Due Wed 8 Apr 11:00"
+  tab.click("Next event")
+  expect cards(tab)[0] == "Running, 1h of 4h, Due Tue 7 Apr 19:00"
+  paste_and_import(tab, ticket_7(there_and_back[..2] + there_and_back[2..].reversed()))
+  expect rounds(tab, "7,First reply") == ["Kept, 2026-04-07 15:00, 2026-04-08 09:30, 210"]
+}
+
+test "a handover to an open office breaks a promise that was used up at closing time" {
+  tab = replaying(ticket_7([("04-07 13:00", "opened", ""), ("04-07 17:40", "agent_replied", "")]))
+  expect cards(tab)[0] == "Kept, 4h of 4h, Was due Wed 8 Apr 09:00"
+  hand_over(tab, "2026-04-07T17:30", "New York")
+  expect labels(tab)[1] == "Handed over to New York"
+  expect rounds(tab, "7,First reply") == ["Missed, 2026-04-07 13:00, 2026-04-07 17:30, 250"]
+  expect tab.has_text(css(".impact"), "#7 First reply")
+  tab.click("Edit event 2")
+  tab.type("To", "Main office")
+  tab.click("Save")
+  expect labels(tab)[1] == "Handed over to Main office" and cards(tab)[0].starts_with("Kept")
+}
+
+test "a handover to a closed office doesn't undo a miss" {
+  tab = replaying(ticket_7([
+    ("04-07 17:00", "opened", "New York"),
+    ("04-07 21:30", "handed_over", "Main office"),
+    ("04-08 09:00", "agent_replied", ""),
+  ]))
+  expect rounds(tab, "7,First reply") == ["Missed, 2026-04-07 17:00, 2026-04-07 21:00, 270"]
+}
+
+const handed_twice: List<(Str, Str, Str)> = [
+  ("04-07 09:00", "opened", ""),
+  ("04-07 10:00", "asked_customer", ""),
+  ("04-07 11:00", "handed_over", " new york "),
+  ("04-07 15:00", "handed_over", " new york "),
+  ("04-07 20:00", "customer_wrote", ""),
+  ("04-07 21:00", "solved", ""),
+]
+
+test "a handover starts a clock, and a second to the same office doesn't restart it" {
+  tab = replaying(ticket_7(handed_twice))
+  for step in ["Promises", "Add a promise"] { tab.click(step) }
+  tab.type("Name", "Pick-up")
+  tab.press_in("Starts when", "backspace")
+  for field in ["Starts when", "Restarts from zero when"] { pick(tab, field, "it's handed over") }
+  expect rounds(tab, "7,Pick-up") == ["Kept, 2026-04-07 11:00, 2026-04-08 14:00, 420"]
+  expect cards(tab)[2].starts_with("Kept, 2h of 16h")
+  expect labels(tab)[2..4] == ["Handed over to New York", "Handed over to New York"]
+}
+
+fn download(tab: BrowserTab, item: Str) -> Text {
+  choose(tab, item)
+  tab.downloads().last()?.text() else ""
+}
+
+fn verdicts(tab: BrowserTab) -> Text { download(tab, "Download the verdicts (CSV)") }
+
+test "an office that a ticket names stays, and either download follows its new name" {
+  tab = replaying(ticket_7(handed_twice))
+  before = verdicts(tab)
+  tab.click("Remove New York")
+  expect tab.is_visible("This office can't be removed, since 1 ticket names it.")
+  rename_office(tab, "Americas")
+  saved = download(tab, each("Download the histories (CSV)", "Download a backup (JSON)"))
+  expect saved.contains("Americas") and labels(tab)[2] == "Handed over to Americas"
+  tab.click("Remove the ticket")
+  paste_and_import(tab, saved)
+  expect verdicts(tab) == before
+}
+
+test "a handover to an unknown office, or to none, imports nothing" {
+  (office, problem) =
+    each(("Sydney", "there's no office called “Sydney”"), ("", "the office is missing"))
+  tab = open_with_new_york()
+  before = tab.stored(:local, "casebook")
+  paste_and_import(tab, ticket_7(handed_twice[..2] + [("04-07 11:00", "handed_over", office)]))
+  expect tab.is_visible("Row 4: {problem}.") and tab.stored(:local, "casebook") == before
+}
+
+test "closing an office moves the verdicts of its own tickets, and no others" {
+  tab = replaying(ticket_7([("04-07 15:00", "opened", "New York"), ("04-07 20:00", "solved", "")]))
+  before = verdicts(tab).lines()
+  for day in ["Monday", "Wednesday", "Thursday", "Friday", "Tuesday"] { tab.type(day, "") }
+  tab.press("enter")
+  expect tab.texts(css(".impact .link")) == ["#7 First reply"]
+  expect verdicts(tab).lines().filter(row => not before.has(row)).all(row => row.starts_with("7,"))
+  for _ in 0..5 { tab.click("Undo") }
+  expect verdicts(tab).lines() == before
+}
+
+test "a ticket can't be given to an office that another tab has removed meanwhile" {
+  (form, field) = each(("Add an event", "To"), ("Edit the ticket", "Opens in"))
+  tab = open_with_new_york()
+  tab.click(form)
+  if field == "To" { tab.type("What happened", "Handed over") }
+  tab.type(field, "New York")
+  other = open_tab("/")
+  other.click("Office hours")
+  other.type("Office to edit", "New York")
+  other.click("Remove New York")
+  tab.click("Save")
+  expect tab.is_visible("That office has been removed.")
+  tab.type(field, "Main office")
+  tab.click("Save")
+  expect not tab.is_visible(css("dialog"))
+}
+
+test "with one office, the forms ask about none" {
+  tab = open_tab("/")
+  tab.click(each("Add an event", "New ticket"))
+  expect not tab.screen().contains("Handed over") and not tab.is_visible("Opens in")
+}
