@@ -2,7 +2,7 @@
 import ./calendar { Calendars }
 import ./ledger { Line }
 import ./minutes { length_text }
-import ./office { WallClock }
+import ./office { Office, WallClock, shown_name, with_id }
 import ./promise { Promise }
 import ./replay { replay }
 import ./round { Round }
@@ -169,7 +169,7 @@ pub fn Tally.deadline_text(self, wall: WallClock) -> Text {
   }
 }
 
-pub fn Tally.story(self, wall: WallClock) -> Text {
+pub fn Tally.story(self, wall: WallClock, offices: [Office]) -> Text {
   start = "The clock started on {wall.text(@round.started_at)} ({@round.started_by.label()})"
   now = wall.text(@round.now)
   end = match @round.ending {
@@ -182,10 +182,17 @@ pub fn Tally.story(self, wall: WallClock) -> Text {
   // Without this, the times and the lengths would seem not to agree.
   has_shifted = wall.format("%z", @round.started_at) != wall.format("%z", @round.now)
   aside = if has_shifted { " Daylight saving began or ended in between." } else { "" }
-  "{start}, and {end}.{aside} {@finding(wall)}"
+  "{start}, and {end}.{aside} {@finding(wall, offices)}{@shares_text(offices)}"
 }
 
-fn Tally.finding(self, wall: WallClock) -> Text {
+fn Tally.shares_text(self, offices: [Office]) -> Text {
+  if offices.size == 1 or @lines.is_empty() { return "" }
+  shares = ledger.counts_by_office(@lines)
+    .map((id, count) => "{length_text(count)} in {with_id(offices, id).name}")
+  " Counted by office: {shares.join(", ")}."
+}
+
+fn Tally.finding(self, wall: WallClock, offices: [Office]) -> Text {
   if @round.miss is some(miss) {
     cause = match miss.cause {
       :ran_out => "its {miss.target.text()} ran out"
@@ -202,7 +209,8 @@ fn Tally.finding(self, wall: WallClock) -> Text {
       ""
     }
 
-    return "The promise was broken on {wall.text(miss.at)}, when {cause}.{aside}"
+    holder = shown_name(offices, miss.office).map(name => ", while {name} had the ticket") else ""
+    return "The promise was broken on {wall.text(miss.at)}{holder}, when {cause}.{aside}"
   }
 
   target = @round.target else return "No clause fits this plan and urgency, so there's no target."
@@ -218,15 +226,18 @@ fn Tally.finding(self, wall: WallClock) -> Text {
 }
 
 // The whole account as plain text, to paste into a reply to the customer. It's dated, because a
-// verdict at the playhead may not be the final one.
-pub fn Account.statement(self, ticket: Ticket, wall: WallClock) -> Text {
+// verdict at the playhead may not be the final one. Its times are those of the office where the
+// ticket opened, which is likely to be the customer's.
+pub fn Account.statement(self, ticket: Ticket, offices: [Office]) -> Text {
+  wall = with_id(offices, ticket.office).wall_clock()
   as_of = wall.format("%a %-d %b %Y, %H:%M", @until)
   var text = "Ticket {ticket.reference}, {@name}: {@verdict().label}, as of {as_of}\n"
   text.add("Times are in {wall.zone_name}.\n")
   for tally in @tallies {
-    text.add("\n{tally.story(wall)}\n")
+    text.add("\n{tally.story(wall, offices)}\n")
     for line in tally.lines {
-      span = "{wall.text(line.from)} to {wall.text(line.until)}"
+      place = shown_name(offices, line.office).map(name => ", with {name}") else ""
+      span = "{wall.text(line.from)} to {wall.text(line.until)}{place}"
       text.add(
         "- {span}: {length_text(line.length())}, {line.kind.label.lower_ascii()}. {line.reason}.\n"
       )

@@ -2,8 +2,12 @@ import ./disputes
 import ./helpers { march, three_offices, ticket_with, utc, utc_wall }
 import ./promise { Clause, Target }
 import ./review { Review }
+import ./slow_model
 import ./ticket { Change }
 import ./verdict_csv
+
+const offices: List<Office> =
+  List.filled_by(3, id => Office { id, name: "Desk {id}", zone_name: "UTC", shifts: [] })
 
 fn at_noon(history: [(Str, Change)]) -> Account {
   reply = Promise {
@@ -67,13 +71,13 @@ test "a restart neither keeps a promise nor undoes a miss" {
   (restarted_at, verdict) = each(("02 11:00", Verdict.restarted), ("02 11:01", Verdict.missed))
   found = at_noon([("02 10:00", :did(:assigned)), (restarted_at, :did(:customer_wrote))])
   expect found.tallies.map(tally => tally.verdict()) == [verdict, :running]
-  expect not found.statement(ticket_with([]), utc_wall()).contains("kept")
+  expect not found.statement(ticket_with([]), offices[..1]).contains("kept")
 }
 
 test "the statement explains a miss that the last count doesn't show" {
   found =
     at_noon([assigned, ("02 11:30", :set_urgency(:high)), ("02 11:40", :set_urgency(:normal))])
-  expect found.statement(ticket_with([]), utc_wall()).lines() == [
+  expect found.statement(ticket_with([]), offices[..1]).lines() == [
     "Ticket 1, Reply: Missed, as of Mon 2 Mar 2026, 12:00",
     "Times are in UTC.",
     "",
@@ -95,7 +99,7 @@ test "a round's story, and the copy, give just the deadline that the download ha
   rows = verdict_csv.write([reviewed], wall).lines()
   for tally in found.tallies {
     cell = rows[tally.number].split(',').list()[5]
-    story = tally.story(wall)
+    story = tally.story(wall, offices)
     wording = if tally.verdict() == :missed { "broken on " } else { "due on " }
     if cell.is_empty() {
       expect not story.contains(wording)
@@ -103,6 +107,26 @@ test "a round's story, and the copy, give just the deadline that the download ha
       expect story.contains("{wording}{wall.text(utc(cell))}")
     }
 
-    expect found.statement(drawn.history, wall).contains(story)
+    expect found.statement(drawn.history, offices).contains(story)
+  }
+}
+
+test "the offices' shares add up to the count, and each is the minutes that it counted" (
+  seed: u64,
+) {
+  drawn = disputes.draw(seed)
+  found = account_of(drawn.history, drawn.terms, drawn.hours, drawn.until)
+  for i, slow in slow_model.slow_replay(drawn.history, drawn.terms, drawn.hours, drawn.until) {
+    var expected = Map<Int, Int>()
+    for minute in slow.minutes() {
+      expected.get_or_insert(minute.office, 0) += if minute.kind is :counted | :late {
+        1
+      } else {
+        0
+      }
+    }
+
+    shares = ledger.counts_by_office(found.tallies[i].lines)
+    expect shares == expected and shares.values().sum() == found.tallies[i].round.counted()
   }
 }

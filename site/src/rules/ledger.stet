@@ -163,3 +163,13 @@ pub fn shares_of(lines: [Line]) -> List<Share> {
     .map(kind => Share { kind, length: lines.filter(it => it.kind == kind).sum(it => it.length()) })
     .filter(share => share.length > 0)
 }
+
+// Each office's share of the count, in the order in which they first had the ticket.
+pub fn counts_by_office(lines: [Line]) -> Map<OfficeId, Int> {
+  var counts = Map<OfficeId, Int>()
+  for line in lines {
+    counts.get_or_insert(line.office, 0) += if line.kind.counts { line.length() } else { 0 }
+  }
+
+  counts
+}

@@ -30,6 +30,11 @@ pub fn with_id(offices: [Office], id: OfficeId) -> read Office {
   offices.first_where(it => it.id == id) else panic("a ticket names only offices that exist")
 }
 
+// An office is named only where there's another to tell it from.
+pub fn shown_name(offices: [Office], id: OfficeId) -> Text? {
+  if offices.size > 1 { with_id(offices, id).name } else { none }
+}
+
 pub fn nine_to_five() -> List<Shift> {
   List.filled_by(5, weekday => Shift {
     weekday,

@@ -1,6 +1,6 @@
 // A ticket's history, and the state that it leaves the ticket in after each event.
 import ./minutes { Instant }
-import ./office { Office, OfficeId, main_office, with_id }
+import ./office { Office, OfficeId, main_office, shown_name, with_id }
 
 pub table Urgency | label: Str {
   low             | "Low"
@@ -229,7 +229,7 @@ pub fn Ticket.title(self) -> Text { "#{@reference} {@subject}".trim() }
 pub data Entry { key number: Int, at: Int, label: Text }
 
 pub fn Ticket.entries(self, offices: [Office]) -> List<Entry> {
-  place = if offices.size > 1 { " in {with_id(offices, @office).name}" } else { "" }
+  place = shown_name(offices, @office).map(name => " in {name}") else ""
   var entries: List<Entry> = [
     Entry { number: 1, at: @opened_at, label: "Opened as {@urgency.name}{place}" },
   ]

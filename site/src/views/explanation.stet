@@ -7,6 +7,7 @@ import ../desk
 import ../rules/account { Account, Tally }
 import ../rules/ledger { Line }
 import ../rules/minutes { length_text }
+import ../rules/office { with_id }
 import ../rules/ticket { Ticket }
 import ./strip { Swatch }
 import ./verdicts { Badge }
@@ -15,7 +16,7 @@ pub view Explanation(history: Ticket, clock: Account, shown: Tally, on.choose_ro
   action copy_statement() {
     skip if running
 
-    if await Clipboard.write(clock.statement(history, desk.wall)) {
+    if await Clipboard.write(clock.statement(history, desk.offices)) {
       toasts.show("Copied, ready to paste into a reply.", kind: :success)
     } else {
       toasts.show("This browser wouldn't copy it.", kind: :error)
@@ -42,7 +43,7 @@ pub view Explanation(history: Ticket, clock: Account, shown: Tally, on.choose_ro
     </div>
   }
   <TwoSides tally={shown}/>
-  <p class="story">{shown.story(desk.wall)}</p>
+  <p class="story">{shown.story(desk.wall, desk.offices)}</p>
   <Ledger lines={shown.lines}/>
 }
 
@@ -71,10 +72,11 @@ view TwoSides(tally: Tally) {
 view Ledger(lines: List<Line>) {
   live columns = [
     data_table.column("start", "From", width: 124, has_data: false),
+    data_table.column("holder", "Office", width: 104, cell_class: "wrap", has_data: false),
     data_table.column("reason", "Treated as", sortable: false, cell_class: "wrap"),
     data_table.column("length", "Length", width: 84, numeric: true, has_data: false),
     data_table.column("total", "Count", sortable: false, width: 76),
-  ]
+  ].filter(column => column.field != "holder" or desk.has_several_offices)
   live table = data_table.table(lines, line => "{line.from}", @columns, is_paged: false)
 
   <data_table.Table
@@ -87,6 +89,7 @@ view Ledger(lines: List<Line>) {
     view cell(line, field) {
       match field {
         "start" => "{desk.wall.text(line.from)}"
+        "holder" => "{with_id(desk.offices, line.office).name}"
         "reason" => <span><Swatch kind={line.kind}/><b>"{line.kind.label}: "</b>{line.reason}</span>
         "length" => "{length_text(line.length())}"
         else => <span class.muted={not line.kind.counts}>{length_text(line.total)}</span>

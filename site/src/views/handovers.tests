@@ -1,7 +1,8 @@
 // Ticket 7, between the sample's office and one in New York. Times are London's, in 2026.
 import test_tabs { BrowserTab, css, open_tab }
 import ./page_helpers {
-  cards, choose, open_with_new_york, paste_and_import, pick, rename_office, rounds,
+  card, cards, choose, ledger_column, open_with_new_york, paste_and_import, pick, rename_office,
+  rounds,
 }
 
 with test_tabs
@@ -30,6 +31,13 @@ fn hand_over(tab: BrowserTab, time: Str, office: Str) {
   tab.click("Save")
 }
 
+fn story(tab: BrowserTab) -> Text { tab.texts(css(".story"))[0] }
+
+fn copied(tab: BrowserTab) -> List<Text> {
+  tab.click("Copy for the customer")
+  (tab.copied() else "").lines().map(line => copy line)
+}
+
 fn labels(tab: BrowserTab) -> List<Text> { tab.texts(css(".history li b")) }
 
 test "Easter Monday counts in New York, and not in the main office" {
@@ -46,6 +54,18 @@ test "Easter Monday counts in New York, and not in the main office" {
   tab.click("Save")
   expect labels(tab) == ["Opened as normal in New York", "Agent replied"]
   expect rounds(tab, "7,First reply") == ["Missed, 2026-04-06 15:00, 2026-04-06 19:00, 300"]
+  expect cards(tab)[0] == "Missed, 5h of 4h, Broken Mon 6 Apr 19:00, while New York had it"
+  expect copied(tab) == [
+    "Ticket 7, First reply: Missed, as of Fri 10 Apr 2026, 07:00",
+    "Times are in America/New_York.",
+    "",
+    "The clock started on Mon 6 Apr 10:00 (ticket opened), and stopped on Mon 6 Apr 15:00 (agent replied). "
+      + "The promise was broken on Mon 6 Apr 14:00, while New York had the ticket, "
+      + "when its 4h of office hours ran out. Counted by office: 5h in New York.",
+    "- Mon 6 Apr 10:00 to Mon 6 Apr 14:00, with New York: 4h, counted. Toward 4h of office hours.",
+    "- Mon 6 Apr 14:00 to Mon 6 Apr 15:00, with New York: 1h, counted late. Toward 4h of office hours.",
+    "In all: 5h of 4h.",
+  ]
   tab.click("Edit the ticket")
   tab.type("Opens in", "Main office")
   tab.click("Save")
@@ -74,6 +94,10 @@ const there_and_back: List<(Str, Str, Str)> = [
 test "a deadline goes by the office that has the ticket at the playhead, or had it at the end" {
   tab = replaying(ticket_7(there_and_back))
   expect cards(tab)[0] == "Kept, 3h 30m of 4h, Was due Tue 7 Apr 19:00"
+  expect story(tab).ends_with("Counted by office: 1h in Main office, 2h 30m in New York.")
+  expect ledger_column(tab, 2) == ["Main office", "New York"]
+  expect ledger_column(tab, 4) == ["1h", "2h 30m"]
+  expect copied(tab)[1] == "Times are in Europe/London."
   tab.press_in("Replay time", "home")
   for _ in 0..30 { tab.press("right") }
   expect cards(tab)[0] == "Running, 30m of 4h, Due Wed 8 Apr 11:00"
@@ -89,6 +113,8 @@ test "a handover to an open office breaks a promise that was used up at closing 
   hand_over(tab, "2026-04-07T17:30", "New York")
   expect labels(tab)[1] == "Handed over to New York"
   expect rounds(tab, "7,First reply") == ["Missed, 2026-04-07 13:00, 2026-04-07 17:30, 250"]
+  expect story(tab).contains("broken on Tue 7 Apr 17:30, while New York had the ticket")
+  expect story(tab).ends_with("4h in Main office, 10m in New York.")
   expect tab.has_text(css(".impact"), "#7 First reply")
   tab.click("Edit event 2")
   tab.type("To", "Main office")
@@ -103,6 +129,27 @@ test "a handover to a closed office doesn't undo a miss" {
     ("04-08 09:00", "agent_replied", ""),
   ]))
   expect rounds(tab, "7,First reply") == ["Missed, 2026-04-07 17:00, 2026-04-07 21:00, 270"]
+  expect story(tab).contains("broken on Tue 7 Apr 21:00, while New York had the ticket")
+  expect story(tab).ends_with("4h 30m in New York, 0m in Main office.")
+}
+
+test "the minutes that are set aside are those when the office that had the ticket was closed" {
+  rows: List<(Str, Str, Str)> = [
+    ("04-07 16:00", "opened", ""),
+    ("04-07 20:00", "handed_over", "New York"),
+    ("04-07 23:00", "urgency_changed", ""),
+    ("04-08 15:00", "solved", ""),
+  ]
+
+  tab = replaying(ticket_7(rows, plan: "Enterprise", urgency: "urgent"))
+  expect story(tab).contains("broken on Tue 7 Apr 17:00, while Main office had the ticket")
+  tab.click(card("Resolution"))
+  expect cards(tab)[2].starts_with("Kept, 4h of 16h")
+  expect story(tab).ends_with("1h in Main office, 3h in New York.")
+  tab.click("Previous event")
+  for _ in 0..30 { tab.press_in("Replay time", "left") }
+  expect cards(tab)[2].starts_with("Running, 6h 30m of 24h")
+  expect story(tab).ends_with("4h in Main office, 2h 30m in New York.")
 }
 
 const handed_twice: List<(Str, Str, Str)> = [
@@ -121,7 +168,10 @@ test "a handover starts a clock, and a second to the same office doesn't restart
   tab.press_in("Starts when", "backspace")
   for field in ["Starts when", "Restarts from zero when"] { pick(tab, field, "it's handed over") }
   expect rounds(tab, "7,Pick-up") == ["Kept, 2026-04-07 11:00, 2026-04-08 14:00, 420"]
+  tab.click(card("Resolution"))
   expect cards(tab)[2].starts_with("Kept, 2h of 16h")
+  expect story(tab).ends_with("1h in Main office, 1h in New York.")
+  expect ledger_column(tab, 1).map(time => time[10..]) == ["09:00", "10:00", "11:00", "20:00"]
   expect labels(tab)[2..4] == ["Handed over to New York", "Handed over to New York"]
 }
 

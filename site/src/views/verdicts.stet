@@ -2,6 +2,7 @@
 import icons { Icon }
 import ../desk
 import ../rules/account { Account, Verdict }
+import ../rules/office { shown_name }
 
 pub view Badge(verdict: Verdict) {
   <span class="badge {tone_of(verdict)}">
@@ -29,7 +30,12 @@ pub view VerdictCard(clock: Account) {
     <span class="row"><b>{clock.name}</b><Badge verdict={clock.verdict()}/></span>
     if clock.deciding() is some(tally) {
       <span class="count">{tally.count_text()}</span>
-      <small>{tally.deadline_text(desk.wall)}</small>
+      <small>
+        {tally.deadline_text(desk.wall)}
+        if tally.round.miss is some(miss) and shown_name(desk.offices, miss.office) is some(name) {
+          ", while {name} had it"
+        }
+      </small>
     } else {
       <span class="count muted">"–"</span>
       <small>"Nothing has started this clock"</small>
