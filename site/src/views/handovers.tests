@@ -232,8 +232,23 @@ test "a ticket can't be given to an office that another tab has removed meanwhil
   expect not tab.is_visible(css("dialog"))
 }
 
-test "with one office, the forms ask about none" {
+test "with one office, neither a ticket nor its forms name it" {
   tab = open_tab("/")
+  expect not tab.screen().contains("Main office")
+    and not copied(tab).join(" ").contains("Main office")
   tab.click(each("Add an event", "New ticket"))
   expect not tab.screen().contains("Handed over") and not tab.is_visible("Opens in")
+}
+
+test "the chart shows which office had the ticket when, and that office's hours" {
+  tab = replaying(ticket_7(handed_twice))
+  expect tab.texts(css(".holder .span")) == ["Main office", "New York"]
+  expect tab.attribute(css(".holder .span:first-child"), "data-tip")
+    == "With Main office · Tue 7 Apr 09:00 to Tue 7 Apr 11:00 · 2h"
+  expect [1, 2, 3].map(i => tab.attribute(css(".office .span:nth-child({i})"), "data-tip") else "")
+    == [
+      "Main office: Open · Tue 7 Apr 09:00 to Tue 7 Apr 11:00 · 2h",
+      "New York: Closed · Tue 7 Apr 11:00 to Tue 7 Apr 14:00 · 3h",
+      "New York: Open · Tue 7 Apr 14:00 to Tue 7 Apr 22:00 · 8h",
+    ]
 }

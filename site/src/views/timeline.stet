@@ -1,10 +1,12 @@
-// The chart of a ticket: what happened, when the office was open, and what each clock made of it.
+// The chart of a ticket: what happened, who had it and when they were open, and what each clock
+// made of it.
 import ../chart/axis { Axis }
 import ../chart/lanes
 import ../desk
 import ../rules/account { Account }
 import ../rules/calendar { Door }
 import ../rules/ledger { Kind }
+import ../rules/office { shown_name, with_id }
 import ../rules/review { Review }
 import ../rules/rota { Rota }
 import ../rules/ticket { Hold, Ticket }
@@ -51,6 +53,7 @@ pub view Timeline(review: Review, so_far: [Account], deck: player, close_up: Clo
       <Scrubber class="chart" deck={deck} scale={@scale}>
         <Days scale={@scale}/>
         <Pins scale={@scale} history={review.ticket}/>
+        if desk.has_several_offices { <HolderLane scale={@scale} history={review.ticket}/> }
         <OfficeLane scale={@scale} history={review.ticket}/>
         <TicketLanes scale={@scale} history={review.ticket} until={review.until}/>
         for i, clock in so_far {
@@ -114,11 +117,23 @@ view Pins(scale: Axis, history: Ticket) {
   </Lane>
 }
 
+// Past the last event, the ticket is taken to stay where it is.
+view HolderLane(scale: Axis, history: Ticket) {
+  <Lane class="holder" name="Office">
+    for band in lanes.trace_of(history, scale.until(), it => it.office) {
+      name = with_id(desk.offices, band.value).name
+      shade = (desk.offices.find_where(it => it.id == band.value) else 0) % 4
+      <Span class="shade-{shade}" scale={scale} band={band} tip="With {name}" label={name}/>
+    }
+  </Lane>
+}
+
 view OfficeLane(scale: Axis, history: Ticket) {
-  <Lane class="office" name="Office">
+  <Lane class="office" name={if desk.has_several_offices { "Its hours" } else { "Office" }}>
     for band in lanes.doors(Rota(history, desk.hours), scale.from(), scale.until()) {
-      label = band.value.1.label()
-      <Span class={class_of(band.value.1)} scale={scale} band={band} tip={label} label={label}/>
+      (id, door) = band.value
+      tip = shown_name(desk.offices, id).map(name => "{name}: {door.label()}") else door.label()
+      <Span class={class_of(door)} scale={scale} band={band} tip={tip} label={door.label()}/>
     }
   </Lane>
 }
