@@ -63,6 +63,7 @@
   font-size: 0.75rem;
 }
 .legend li { margin-block: 0 }
+.key { display: inline-block; width: 1.4rem; height: 0.6rem; margin-right: 0.4rem }
 .legend .end { margin-left: auto }
 
 /* On a phone, each lane's name goes above it, so that the whole history fits. */

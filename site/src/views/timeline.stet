@@ -6,7 +6,7 @@ import ../desk
 import ../rules/account { Account }
 import ../rules/calendar { Door }
 import ../rules/ledger { Kind }
-import ../rules/office { shown_name, with_id }
+import ../rules/office { OfficeId, shown_name, with_id }
 import ../rules/review { Review }
 import ../rules/rota { Rota }
 import ../rules/ticket { Hold, Ticket }
@@ -122,11 +122,18 @@ view HolderLane(scale: Axis, history: Ticket) {
   <Lane class="holder" name="Office">
     for band in lanes.trace_of(history, scale.until(), it => it.office) {
       name = with_id(desk.offices, band.value).name
-      shade = (desk.offices.find_where(it => it.id == band.value) else 0) % 4
-      <Span class="shade-{shade}" scale={scale} band={band} tip="With {name}" label={name}/>
+      <Span
+        class="shade-{shade_of(band.value)}"
+        scale={scale}
+        band={band}
+        tip="With {name}"
+        label={name}
+      />
     }
   </Lane>
 }
+
+fn shade_of(id: OfficeId) -> Int { id.floor_mod(4) }
 
 view OfficeLane(scale: Axis, history: Ticket) {
   <Lane class="office" name={if desk.has_several_offices { "Its hours" } else { "Office" }}>
@@ -169,6 +176,11 @@ view Legend(review: Review, is_to_scale: Bool) {
   <ul class="legend">
     for kind in Kind.all {
       if @lines.any(line => line.kind == kind) { <li><Swatch kind={kind}/>{kind.label}</li> }
+    }
+    for place in desk.offices {
+      if desk.has_several_offices and review.ticket.names(place.id) {
+        <li><span class="key shade-{shade_of(place.id)}"></span>{place.name}</li>
+      }
     }
     if not is_to_scale {
       <li class="end">"Closed hours, and the time after the replay ends, are squeezed."</li>
