@@ -21,6 +21,8 @@ dd { margin: 0 }
   overflow-wrap: anywhere;
 }
 
+.office { display: block; white-space: normal }
+
 .clocks {
   display: grid;
   grid-template-columns: 4.25rem minmax(6rem, 1fr) 6rem;
@@ -31,6 +33,7 @@ dd { margin: 0 }
   max-width: 100%;
   font-size: 0.75rem;
 }
+.narrow { width: 17.5rem }  /* This makes room for the column of offices. */
 .name { overflow: hidden; text-overflow: ellipsis; white-space: nowrap }
 .track { position: relative; height: 0.75rem }
 

@@ -1,9 +1,10 @@
 // Every ticket with its strips, and the score for each promise.
 import fields
-import extra/data_table { FilterOption }
+import extra/data_table { FilterOption, Query }
 import ../chart/axis { Axis }
 import ../desk
 import ../rules/account { Verdict }
+import ../rules/office { OfficeId }
 import ../rules/review { Review }
 import ../rules/rota { Rota }
 import ../rules/ticket { Urgency }
@@ -17,6 +18,7 @@ data Row {
   customer: Text,
   plan: Text,
   urgency: Urgency,
+  office: Text,
   verdict: Verdict,
 }
 
@@ -31,12 +33,31 @@ fn row_of(position: Int, reviewed: Review) -> Row {
     customer: history.customer,
     plan: history.plan,
     urgency: history.latest_urgency(),
+    office: office.with_id(desk.offices, history.latest_office()).name,
     verdict: reviewed.verdict(),
   }
 }
 
 // This outlasts the list, so that a search is still there after a look at one ticket.
-var query = data_table.Query {}
+var query = Query {}
+
+// The table filters by name. The offices are kept apart, so that the filter follows a rename.
+var filtered_offices = List<OfficeId>()
+
+fn whole_query() -> Query {
+  var whole = copy @query
+  for place in desk.offices {
+    if @filtered_offices.has(place.id) { whole = whole.with_filter("office", place.name, true) }
+  }
+
+  whole.with_page(@query.page)
+}
+
+fn set_query(whole: Query) {
+  names = whole.filter_values("office")
+  @filtered_offices = names.filter_map(name => office.named(desk.offices, name)?.id)
+  @query = whole.with_filter_value("office", "").with_page(whole.page)
+}
 
 pub view TicketList() {
   live rows = List.filled_by(desk.reviews.size, i => row_of(i, desk.reviews[i]))
@@ -45,20 +66,22 @@ pub view TicketList() {
   live verdicts = Verdict.all
     .filter(it => it != :restarted)
     .map(it => FilterOption { value: it.name, label: it.label })
+  live offices = desk.offices.map(it => FilterOption { value: it.name, label: it.name })
   live columns = [
     data_table.column("title", "Ticket", cell_class: "wrap", also_shows: ["customer"]),
     data_table.column("plan", "Plan", filter: true),
     data_table.column("urgency", "Urgency", filter: true),
+    data_table.column("office", "Office", options: @offices),
     data_table.column("clocks", "Clocks", has_data: false),
     data_table.column("verdict", "Verdict", options: @verdicts),
-  ]
+  ].filter(column => column.field != "office" or desk.has_several_offices)
   live table = data_table.table(
     @rows,
     row => row.reference,
     @columns,
-    @query,
+    whole_query(),
     default_sort: "title",
-    on.query: @query = value,
+    on.query: set_query(value),
   )
 
   <div class="ticket-list">
@@ -78,6 +101,7 @@ pub view TicketList() {
             </div>
             "plan" => "{row.plan}"
             "urgency" => "{row.urgency.label}"
+            "office" => <span class="office">{row.office}</span>
             "verdict" => <Badge verdict={row.verdict}/>
             else => if desk.reviews.get(row.position) is some(reviewed) {
               <Clocks reviewed={reviewed}/>
@@ -113,7 +137,7 @@ view Clocks(reviewed: Review) {
     reviewed.horizon(),
   )
 
-  <div class="clocks">
+  <div class="clocks" class.narrow={desk.has_several_offices}>
     for clock in reviewed.accounts {
       tally = clock.deciding() else continue
       <span class="name muted">{clock.name}</span>

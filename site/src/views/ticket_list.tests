@@ -1,5 +1,5 @@
-import test_tabs { css, open_tab, wait }
-import ./page_helpers { cards }
+import test_tabs { css, open_tab, role, wait }
+import ./page_helpers { cards, open_with_new_york, paste_and_import, rename_office }
 
 with test_tabs
 
@@ -41,4 +41,28 @@ test "another ticket starts at its own end, even if the last was playing" {
   tab.click("Previous ticket")
   tab.click("Previous ticket")
   expect cards(tab)[0] == "Running, 5h 40m of 8h, Due Fri 10 Apr 14:20"
+}
+
+test "tickets are listed and filtered by the office that has them now, whatever it's called" {
+  tab = open_with_new_york()
+  paste_and_import(tab, """
+    ticket,time,event,urgency,plan,office
+    7,2026-04-07 09:00,opened,normal,Business,
+    7,2026-04-07 11:00,handed_over,,, new york 
+    8,2026-04-07 09:00,opened,normal,Business,New York
+    8,2026-04-07 11:00,handed_over,,,Main office
+    """)
+  offices = css("tbody td:nth-child(4)")
+  expect tab.texts(offices) == ["New York"] + List.filled(9, Text("Main office"))
+  (sheet, badge) =
+    (tab.bounding_box(css(".ticket-list > .sheet")), tab.bounding_boxes(css("tbody .badge"))[0])
+  expect badge.x + badge.width < sheet.x + sheet.width
+  tab.click(css(".ticket-list button:not(th *)", text: "Office"))
+  tab.click("New York")
+  tab.press("escape")
+  expect tab.texts(css("tbody .link")) == ["#7"]
+  rename_office(tab, "Americas, 100%")
+  expect tab.texts(css("tbody .link")) == ["#7"] and tab.texts(offices) == ["Americas, 100%"]
+  tab.click("Reset")
+  expect tab.count(offices) == 10
 }
