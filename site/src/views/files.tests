@@ -258,3 +258,60 @@ test "the File menu offers every unreadable text that the browser holds, and no 
     expect tab.downloads()[before..].map(file => file.body) == held.map(text => concat([text]))
   }
 }
+
+// The sample with only its first ticket, as the page saved it before there were several offices.
+const one_office_work: List<Text> = [
+  `{"office":{"zone_name":"Europe/London","shifts":[{"weekday":0,"opens":540,"closes":1020},`,
+  `{"weekday":1,"opens":540,"closes":1020},{"weekday":2,"opens":540,"closes":1020},`,
+  `{"weekday":3,"opens":540,"closes":1020},{"weekday":4,"opens":540,"closes":1020}],`,
+  `"holidays":[{"date":"2026-04-03","name":"Good Friday"},{"date":"2026-04-06",`,
+  `"name":"Easter Monday"}]},"promises":[{"id":1,"name":"First reply","starts_on":["opened"],`,
+  `"pauses_while":[],"stops_on":[{"did":"agent_replied"},{"did":"asked_customer"},`,
+  `{"did":"solved"}],"restarts_on":[],"carries_on":false,"follows_urgency":true,`,
+  `"clauses":[{"id":1,"plans":["Enterprise"],"urgencies":["urgent"],"target":{"allowance":60,`,
+  `"hours":"around_the_clock"}},{"id":2,"plans":["Business","Enterprise"],"urgencies":["high",`,
+  `"urgent"],"target":{"allowance":120,"hours":"office"}},{"id":3,"plans":["Business",`,
+  `"Enterprise"],"urgencies":[],"target":{"allowance":240,"hours":"office"}},{"id":4,`,
+  `"plans":[],"urgencies":[],"target":{"allowance":480,"hours":"office"}}]},{"id":2,`,
+  `"name":"Next reply","starts_on":[{"did":"customer_wrote"},{"did":"reopened"}],`,
+  `"pauses_while":["agreed","solved"],"stops_on":[{"did":"agent_replied"},`,
+  `{"did":"asked_customer"},{"did":"solved"}],"restarts_on":[],"carries_on":false,`,
+  `"follows_urgency":true,"clauses":[{"id":1,"plans":["Enterprise"],"urgencies":["urgent"],`,
+  `"target":{"allowance":120,"hours":"around_the_clock"}},{"id":2,"plans":["Business",`,
+  `"Enterprise"],"urgencies":[],"target":{"allowance":360,"hours":"office"}}]},{"id":3,`,
+  `"name":"Resolution","starts_on":["opened",{"did":"reopened"}],"pauses_while":["customer",`,
+  `"supplier","agreed"],"stops_on":[{"did":"solved"}],"restarts_on":[],"carries_on":true,`,
+  `"follows_urgency":true,"clauses":[{"id":1,"plans":["Enterprise"],"urgencies":["urgent"],`,
+  `"target":{"allowance":1440,"hours":"around_the_clock"}},{"id":2,"plans":["Business",`,
+  `"Enterprise"],"urgencies":["high","urgent"],"target":{"allowance":480,"hours":"office"}},`,
+  `{"id":3,"plans":["Business","Enterprise"],"urgencies":[],"target":{"allowance":960,`,
+  `"hours":"office"}}]}],"tickets":[{"reference":"1042",`,
+  `"subject":"Invoices export with the wrong tax rate","customer":"Harbor & Finch",`,
+  `"plan":"Business","urgency":"normal","opened_at":29585650,"events":[{"at":29588310,`,
+  `"change":{"did":"customer_wrote"},"note":""},{"at":29592580,`,
+  `"change":{"did":"asked_customer"},"note":""},{"at":29592630,`,
+  `"change":{"did":"sent_to_supplier"},"note":""},{"at":29592840,`,
+  `"change":{"did":"customer_wrote"},"note":""},{"at":29593980,`,
+  `"change":{"did":"supplier_answered"},"note":""},{"at":29594040,`,
+  `"change":{"set_urgency":"high"},"note":""},{"at":29594115,"change":{"did":"agent_replied"},`,
+  `"note":""},{"at":29594340,"change":{"did":"solved"},"note":""}]}],"as_of":29596980}`,
+]
+
+test "work from before there were several offices opens with one, and the same verdicts" {
+  tab = open_tab("/")
+  if each(true, false) {
+    tab.store(:local, "casebook", one_office_work.join(""))
+    tab.reload()
+  } else {
+    paste_and_import(tab, one_office_work.join(""))
+  }
+
+  expect tab.is_visible("All tickets (1)")
+    and cards(tab) == [
+      "Kept, 3h 30m of 4h, Was due Tue 7 Apr 11:10",
+      "Kept, 5h 15m of 6h, Was due Wed 8 Apr 13:00",
+      "Missed, 9h 30m of 8h, Broken Wed 8 Apr 14:30",
+    ]
+  tab.click("Office hours")
+  expect tab.value("Office's name") == "Main office" and not tab.is_visible("Office to edit")
+}
