@@ -117,7 +117,7 @@ test "the offices' shares add up to the count, and each is the minutes that it c
   drawn = disputes.draw(seed)
   found = account_of(drawn.history, drawn.terms, drawn.hours, drawn.until)
   for i, slow in slow_model.slow_replay(drawn.history, drawn.terms, drawn.hours, drawn.until) {
-    var expected = Map<Int, Int>()
+    var expected = Map<Size, Int>()
     for minute in slow.minutes() {
       expected.get_or_insert(minute.office, 0) += if minute.kind is :counted | :late {
         1

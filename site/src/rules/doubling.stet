@@ -2,9 +2,10 @@
 // that has the second record with one that doesn't.
 import ./account { Account, account_of }
 import ./calendar { Calendars }
+import ./office { OfficeId }
 import ./promise { Promise }
 import ./stopwatch { Stopwatch }
-import ./ticket { Event, Ticket, in_minute }
+import ./ticket { Event, Ticket, in_minute, office_after }
 
 part proofs/doubling
 

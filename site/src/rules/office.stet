@@ -9,7 +9,7 @@ import ./promise
 pub type ZoneName = Text where tzdata.load(it) is not none, "isn't a time zone"
 
 // Tickets refer to an office by this, and so follow a change of its name.
-pub type OfficeId = Int
+pub type OfficeId = Size
 pub const main_office: OfficeId = 0
 
 // The defaults are for work that was saved when there was only one office.

@@ -42,10 +42,30 @@ pub type Rota {
   pub readonly offices: read Calendars,
   handovers: List<Handover>,
 }
+  claim are_in_order(@handovers)
+  claim every minute: Int {
+    @history.office_at(minute) == holder(@history.office, @handovers, minute)
+  }
+
+spec fn are_in_order(handovers: [Handover]) -> Bool {
+  every later in 0..handovers.size {
+    every earlier in 0..later { handovers[earlier].at <= handovers[later].at }
+  }
+}
+
+spec fn holder(first: OfficeId, handovers: [Handover], minute: Int) -> OfficeId {
+  handovers.last_where(it => it.at <= minute)?.to else first
+}
 
 pub fn Rota.new(history: Ticket, offices: Calendars) -> Rota {
   var handovers = List<Handover>()
-  for event in history.events {
+  for i, event in history.events {
+    invariant are_in_order(handovers)
+    invariant every minute: Int {
+      ticket.office_after(history.office, history.events[..i], minute)
+        == holder(history.office, handovers, minute)
+    }
+
     :handed_over(to) = event.change else continue
     if handovers.last() is some(last) and event.at < last.at { panic("a history is in order") }
     if to != (handovers.last()?.to else history.office) {

@@ -2,6 +2,8 @@
 import ./minutes { Instant }
 import ./office { Office, OfficeId, main_office, shown_name, with_id }
 
+part proofs/ticket
+
 pub table Urgency | label: Str {
   low             | "Low"
   normal          | "Normal"

@@ -76,6 +76,21 @@ proof fn the_rest_is_heard_alike(
   }
 }
 
+proof fn the_rest_moves_alike(
+  first: OfficeId,
+  one: [Event],
+  other: [Event],
+  rest: [Event],
+  minute: Int,
+) {
+  require office_after(first, one, minute) == office_after(first, other, minute)
+  claim office_after(first, one + rest, minute) == office_after(first, other + rest, minute)
+
+  if rest.size > 0 {
+    the_rest_moves_alike(first, one, other, rest[..rest.size - 1], minute)
+  }
+}
+
 proof fn an_idle_event_leaves_no_trace(
   history: Ticket,
   longer: Ticket,
@@ -90,6 +105,10 @@ proof fn an_idle_event_leaves_no_trace(
   spec before = partway(history, terms, offices, idle.at, position)
 
   require before.hear(terms, history.plan, idle) == before
+  require every other: Int {
+    office_after(history.office, history.events[..position] + [idle], other)
+      == office_after(history.office, history.events[..position], other)
+  }
 
   claim stopwatch.at(longer, terms, offices, minute)
     == stopwatch.at(history, terms, offices, minute)
@@ -98,12 +117,19 @@ proof fn an_idle_event_leaves_no_trace(
 
   if minute > history.opened_at {
     an_idle_event_leaves_no_trace(history, longer, terms, offices, position, idle, minute - 1)
+    (head, tail) = (history.events[..position], history.events[position..])
+    the_rest_moves_alike(history.office, head, head + [idle], tail, minute - 1)
+    prove longer.office_at(minute - 1) == history.office_at(minute - 1)
   }
 
+  prove stopwatch.as_begins(longer, terms, offices, minute)
+    == stopwatch.as_begins(history, terms, offices, minute)
   if minute == idle.at {
     begun = stopwatch.as_begins(history, terms, offices, minute)
     earlier = in_minute(history.events[..position], minute)
     later = in_minute(history.events[position..], minute)
     the_rest_is_heard_alike(begun, terms, history.plan, earlier, earlier + [idle], later)
+    prove history.events_at(minute) == earlier + later
+    prove longer.events_at(minute) == earlier + [idle] + later
   }
 }

@@ -99,19 +99,36 @@ proof fn time_keeps(history: Ticket, terms: Promise, offices: Calendars, from: I
   }
 }
 
-proof fn never_looks_ahead(
+proof fn offices_agree(first: Ticket, second: Ticket, minute: Int) {
+  require first.is_in_order(), second.is_in_order(), agree_before(first, second, minute)
+  claim first.office_at(minute - 1) == second.office_at(minute - 1)
+
+  decreases minute - first.opened_at
+
+  if minute > first.opened_at {
+    offices_agree(first, second, minute - 1)
+    ticket.office_by_minute(first, minute - 1)
+    ticket.office_by_minute(second, minute - 1)
+  } else {
+    ticket.office_by_minute(first, minute)
+    ticket.office_by_minute(second, minute)
+  }
+}
+
+pub proof fn never_looks_ahead(
   first: Ticket,
   second: Ticket,
   terms: Promise,
   offices: Calendars,
   minute: Int,
 ) {
-  require agree_before(first, second, minute)
+  require first.is_in_order(), second.is_in_order(), agree_before(first, second, minute)
   claim stopwatch.as_begins(first, terms, offices, minute)
     == stopwatch.as_begins(second, terms, offices, minute)
 
   decreases minute - first.opened_at
 
+  offices_agree(first, second, minute)
   if minute > first.opened_at { never_looks_ahead(first, second, terms, offices, minute - 1) }
 }
 
@@ -124,6 +141,7 @@ proof fn misses_stay(
   later: Int,
   added: [Event],
 ) {
+  require history.is_in_order(), longer.is_in_order()
   require history.opened_at <= until <= later, agree_before(history, longer, until)
   require longer.events_at(until) == history.events_at(until) + added
   claim keeps(
@@ -178,6 +196,7 @@ proof fn a_miss_is_settled(
   position: Int,
   miss: Miss,
 ) {
+  require history.is_in_order(), edited.is_in_order()
   require history.opened_at <= until, miss.at < other_until or until <= other_until
   require agree_before(history, edited, miss.at + 1)
   require has_miss(stopwatch.at(history, terms, offices, until), position, miss)
