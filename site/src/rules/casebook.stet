@@ -20,6 +20,12 @@ pub type Casebook {
   claim every pub method {
     if are_in_order(old @tickets) { are_in_order(@tickets) }
   }
+  // No ticket is left naming an office that isn't there.
+  claim every pub method {
+    if stay_within(old @tickets, old @office, old @other_offices) {
+      stay_within(@tickets, @office, @other_offices)
+    }
+  }
 
 pub Casebook is Json
 
@@ -29,6 +35,19 @@ pub data Refusal { message: Text }
 // The claims about replays are for histories that are in order, so every change has to keep this.
 pub spec fn are_in_order(tickets: [Ticket]) -> Bool {
   every it in tickets { it.is_in_order() }
+}
+
+// The tickets open in these offices, and are handed to no other.
+pub spec fn stay_within(tickets: [Ticket], main: Office, others: [Office]) -> Bool {
+  every it in tickets {
+    is_among(it.office, main, others) and every event in it.events {
+      if event.change is :handed_over(id) { is_among(id, main, others) }
+    }
+  }
+}
+
+spec fn is_among(id: OfficeId, main: Office, others: [Office]) -> Bool {
+  main.id == id or any it in others { it.id == id }
 }
 
 pub fn Casebook.new(
@@ -44,14 +63,18 @@ pub fn Casebook.new(
 
 // Reads a saved casebook, which may have been edited by hand.
 pub fn read_json(text: Str) -> Casebook? {
-  claim if result is some(found) { are_in_order(found.tickets) }
+  claim if result is some(found) {
+    are_in_order(found.tickets) and stay_within(found.tickets, found.office, found.other_offices)
+  }
 
   book = try json.try_decode<Casebook>(text)
   if book.is_sound() { book } else { none }
 }
 
 fn Casebook.is_sound(self) -> Bool {
-  claim if result { are_in_order(@tickets) }
+  claim if result {
+    are_in_order(@tickets) and stay_within(@tickets, @office, @other_offices)
+  }
 
   are_distinct(@tickets.map(it => it.reference))
     and are_distinct(@promises.map(it => it.id))
@@ -125,17 +148,24 @@ pub fn Casebook.add_office(edit self, name: Str) {
 }
 
 pub fn Casebook.rename_office(edit self, id: OfficeId, name: Str) {
+  claim @differs_only_in_office(old self, id)
+
   checked = @checked_name(id, name)
   if edit @office_with(id) is some(found) { found.name = checked }
 }
 
 // Gives the office that has `place`'s id its week, holidays and zone.
 pub fn Casebook.set_hours(edit self, place: Office) {
+  claim @differs_only_in_office(old self, place.id)
+
   edit found = @office_with(place.id) else return
   found = Office { ..place, name: found.name }
 }
 
 pub fn Casebook.remove_office(edit self, id: OfficeId) {
+  claim fails == (id == (old @office).id or any it in old @tickets { it.names(id) })
+  claim if fails { identical(self, old self) } else { not @has_office(id) }
+
   if id == @office.id {
     fail Refusal { message: "The main office can't be removed." }
   }
@@ -155,6 +185,8 @@ pub fn Casebook.has_office(self, id: OfficeId) -> Bool {
 }
 
 fn Casebook.has_offices_of(self, tickets: [Ticket]) -> Bool {
+  claim result == stay_within(tickets, @office, @other_offices)
+
   tickets.all(
     it => @has_office(it.office) and it.events.all(event => {
       if event.change is :handed_over(id) { @has_office(id) } else { true }
@@ -164,6 +196,11 @@ fn Casebook.has_offices_of(self, tickets: [Ticket]) -> Bool {
 
 // Another tab can remove an office after it has been chosen here.
 const office_is_gone = Refusal { message: "That office has been removed." }
+
+pub spec fn Casebook.differs_only_in_office(self, other: Casebook, id: OfficeId) -> Bool {
+  identical(self, Casebook { ..other, office: @office, other_offices: @other_offices })
+    and office.differ_only_in(@offices(), other.offices(), id)
+}
 
 fn Casebook.office_with(self, id: OfficeId) -> edit Office? {
   if @office.id == id { return @office }
@@ -256,7 +293,7 @@ pub fn Casebook.merge_tickets(edit self, incoming: [Ticket]) {
     }
   }
 
-  claim fails == not (old self).has_offices_of(incoming)
+  claim fails == not stay_within(incoming, @office, @other_offices)
   claim if fails { identical(self, old self) }
 
   if not @has_offices_of(incoming) { fail office_is_gone }
@@ -275,7 +312,7 @@ pub fn Casebook.merge_tickets(edit self, incoming: [Ticket]) {
 // The present moves to the last of their events, since nothing is known of what came after.
 pub fn Casebook.replace_tickets(edit self, incoming: [Ticket]) {
   proved require are_in_order(incoming)
-  claim fails == not (old self).has_offices_of(incoming)
+  claim fails == not stay_within(incoming, @office, @other_offices)
   claim if fails { identical(self, old self) } else { @tickets == incoming }
 
   if not @has_offices_of(incoming) { fail office_is_gone }

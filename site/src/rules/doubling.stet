@@ -1,5 +1,5 @@
-// A help desk may record the start or the end of an agreed hold twice. This claim compares a replay
-// that has the second record with one that doesn't.
+// A help desk may record a handover, or the start or the end of an agreed hold, twice. These claims
+// compare a replay that has the second record with one that doesn't.
 import ./account { Account, account_of }
 import ./calendar { Calendars }
 import ./office { OfficeId }
@@ -27,6 +27,17 @@ pub spec fn is_with(longer: Ticket, history: Ticket, position: Int, added: Event
     and longer.events == history.events[..position] + [added] + history.events[position..]
 }
 
+// The same verdicts, counts and misses, round by round.
+pub spec fn are_alike(one: Account, other: Account) -> Bool {
+  other.verdict() == one.verdict()
+    and other.tallies.size == one.tallies.size
+    and every i, tally in one.tallies {
+      other.tallies[i].verdict() == tally.verdict()
+        and other.tallies[i].round.counted() == tally.round.counted()
+        and other.tallies[i].round.miss == tally.round.miss
+    }
+}
+
 pub proof fn a_doubled_hold_changes_no_verdict_or_count(
   history: Ticket,
   doubled: Ticket,
@@ -42,15 +53,40 @@ pub proof fn a_doubled_hold_changes_no_verdict_or_count(
     is_with(doubled, history, position, again)
   claim if account_of(history, terms, offices, until) returns once
       and account_of(doubled, terms, offices, until) returns twice {
-    twice.verdict() == once.verdict()
-      and twice.tallies.size == once.tallies.size
-      and every i, tally in once.tallies {
-        twice.tallies[i].verdict() == tally.verdict()
-          and twice.tallies[i].round.counted() == tally.round.counted()
-          and twice.tallies[i].round.miss == tally.round.miss
-      }
+    are_alike(once, twice)
   }
 
   a_repeat_is_idle(history, doubled, terms, offices, first, position, again)
+  an_idle_event_leaves_no_trace(history, doubled, terms, offices, position, again, until)
+}
+
+pub proof fn a_handover_to_the_same_office_does_nothing(
+  history: Ticket,
+  doubled: Ticket,
+  terms: Promise,
+  offices: Calendars,
+  until: Int,
+  position: Size,
+  again: Event,
+) {
+  require history.is_in_order(), doubled.is_in_order(), history.opened_at <= until
+  require is_with(doubled, history, position, again)
+  require again.change
+    == :handed_over(office_after(history.office, history.events[..position], again.at))
+  claim if account_of(history, terms, offices, until) returns once
+      and account_of(doubled, terms, offices, until) returns twice {
+    are_alike(once, twice)
+  }
+
+  the_office_is_followed(history, terms, offices, again.at, position)
+  prove every other: Int {
+    office_after(history.office, history.events[..position] + [again], other)
+      == office_after(history.office, history.events[..position], other)
+  } by {
+    if again.at <= other {
+      ticket.none_since(history.office, history.events[..position], again.at, other)
+    }
+  }
+
   an_idle_event_leaves_no_trace(history, doubled, terms, offices, position, again, until)
 }

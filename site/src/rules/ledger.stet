@@ -164,10 +164,33 @@ pub fn shares_of(lines: [Line]) -> List<Share> {
     .filter(share => share.length > 0)
 }
 
+spec fn counted_in(lines: [Line], office: OfficeId) -> Int {
+  lines.sum(line => {
+    if line.office == office and line.kind is :counted | :late { line.until - line.from } else { 0 }
+  })
+}
+
 // Each office's share of the count, in the order in which they first had the ticket.
 pub fn counts_by_office(lines: [Line]) -> Map<OfficeId, Int> {
+  claim every office: OfficeId { (result.get(office) else 0) == counted_in(lines, office) }
+  claim every line in lines { result.has(line.office) }
+
+  // No minute is in two shares, or in none.
+  claim every total: Int {
+    if add_up_to(lines, total) { result.values().sum() == total }
+  }
+
   var counts = Map<OfficeId, Int>()
-  for line in lines {
+  for i, line in lines {
+    invariant every office: OfficeId {
+      (counts.get(office) else 0) == counted_in(lines[..i], office)
+    }
+
+    invariant every done in lines[..i] { counts.has(done.office) }
+    invariant every total: Int {
+      if add_up_to(lines, total) { counts.values().sum() == (lines[..i].last()?.total else 0) }
+    }
+
     counts.get_or_insert(line.office, 0) += if line.kind.counts { line.length() } else { 0 }
   }
 

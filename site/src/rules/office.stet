@@ -67,8 +67,33 @@ pub fn Office.calendar(self) -> Calendar {
   Calendar { shifts: @shifts, holidays: @holidays, eras: @wall_clock().eras() }
 }
 
+pub spec fn differ_only_in(offices: [Office], others: [Office], id: OfficeId) -> Bool {
+  offices.size == others.size and every i, it in offices {
+    it.id == others[i].id and (it.id == id or identical(it, others[i]))
+  }
+}
+
+spec fn are_calendars_of(calendars: Calendars, offices: [Office]) -> Bool {
+  every id: OfficeId {
+    if offices.find_last_where(it => it.id == id) is some(i) {
+      offices[i].calendar() returns _ and calendars.get(id) == offices[i].calendar()
+    } else {
+      not calendars.has(id)
+    }
+  }
+}
+
 pub fn calendars_of(offices: [Office]) -> Calendars {
-  Map.of(offices, it => (it.id, it.calendar()))
+  claim are_calendars_of(result, offices)
+
+  var calendars: Calendars = Map()
+  for i, place in offices {
+    invariant are_calendars_of(calendars, offices[..i])
+
+    calendars[place.id] = place.calendar()
+  }
+
+  calendars
 }
 
 pub type WallClock { pub readonly zone_name: Text, zone: zone.Zone }

@@ -133,3 +133,47 @@ proof fn an_idle_event_leaves_no_trace(
     prove longer.events_at(minute) == earlier + [idle] + later
   }
 }
+
+pub proof fn the_office_is_followed(
+  history: Ticket,
+  terms: Promise,
+  offices: Calendars,
+  now: Int,
+  count: Int,
+) {
+  require history.is_in_order(), history.opened_at <= now, 0 <= count <= history.events.size
+  require every i, event in history.events {
+    if i < count { event.at <= now } else { now <= event.at }
+  }
+
+  claim partway(history, terms, offices, now, count).office
+    == office_after(history.office, history.events[..count], now)
+
+  decreases count
+
+  if count == 0 {
+    start = partway(history, terms, offices, history.opened_at, 0)
+    stopwatch.waits(start, history, terms, offices, history.opened_at, 0, now)
+  } else {
+    at = history.events[count - 1].at
+    the_office_is_followed(history, terms, offices, at, count - 1)
+    stopwatch.reaches_next_event(
+      partway(history, terms, offices, at, count - 1),
+      history,
+      terms,
+      offices,
+      at,
+      count - 1,
+    )
+    stopwatch.waits(
+      partway(history, terms, offices, at, count),
+      history,
+      terms,
+      offices,
+      at,
+      count,
+      now,
+    )
+    ticket.none_since(history.office, history.events[..count], at, now)
+  }
+}

@@ -211,3 +211,28 @@ proof fn a_miss_is_settled(
     time_keeps(edited, terms, offices, miss.at + 1, other_until)
   }
 }
+
+pub proof fn has_the_same_earlier_misses(
+  history: Ticket,
+  edited: Ticket,
+  terms: Promise,
+  offices: Calendars,
+  until: Int,
+  position: Int,
+  miss: Miss,
+) {
+  require history.is_in_order(), edited.is_in_order(), history.opened_at <= until
+  require agree_before(history, edited, miss.at + 1)
+  claim if account_of(history, terms, offices, until) returns before
+      and account_of(edited, terms, offices, until) returns after {
+    shows_miss(after, position, miss) == shows_miss(before, position, miss)
+  }
+
+  if has_miss(stopwatch.at(history, terms, offices, until), position, miss) {
+    a_miss_is_settled(history, edited, terms, offices, until, until, position, miss)
+  }
+
+  if has_miss(stopwatch.at(edited, terms, offices, until), position, miss) {
+    a_miss_is_settled(edited, history, terms, offices, until, until, position, miss)
+  }
+}

@@ -26,3 +26,8 @@ pub proof fn office_by_minute(history: Ticket, minute: Int) {
   minute_by_minute(history.office, history.events, minute)
   if minute <= history.opened_at { none_yet(history.office, history.events, minute - 1) }
 }
+
+pub proof fn none_since(first: OfficeId, events: [Event], minute: Int, later: Int) {
+  require minute <= later, every event in events { event.at <= minute }
+  claim office_after(first, events, later) == office_after(first, events, minute)
+}
