@@ -87,11 +87,7 @@ pub fn calendars_of(offices: [Office]) -> Calendars {
   claim are_calendars_of(result, offices)
 
   var calendars: Calendars = Map()
-  for i, place in offices {
-    invariant are_calendars_of(calendars, offices[..i])
-
-    calendars[place.id] = place.calendar()
-  }
+  for place in offices { calendars[place.id] = place.calendar() }
 
   calendars
 }

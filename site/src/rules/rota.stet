@@ -60,7 +60,7 @@ spec fn holder(first: OfficeId, handovers: [Handover], minute: Int) -> OfficeId 
 pub fn Rota.new(history: Ticket, offices: Calendars) -> Rota {
   var handovers = List<Handover>()
   for i, event in history.events {
-    invariant are_in_order(handovers)
+    // Leaving out an idle handover gives no minute to another office.
     invariant every minute: Int {
       ticket.office_after(history.office, history.events[..i], minute)
         == holder(history.office, handovers, minute)

@@ -148,6 +148,8 @@ pub fn Round.run(edit self, hours: Rota, until: Int, pauses: [Hold]) {
 
   while @now < until {
     invariant @reading() == start.after(history, offices, old @now, @now, pauses.size > 0)
+
+    // With no pause, every open minute so far has counted, and around the clock so has every other.
     invariant if pauses.size == 0 and @ending is none and @target is some(target) {
       @while_open - old @while_open == rota.open_minutes(history, offices, old @now, @now)
         and (target.hours == :office

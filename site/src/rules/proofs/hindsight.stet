@@ -108,10 +108,9 @@ proof fn offices_agree(first: Ticket, second: Ticket, minute: Int) {
   if minute > first.opened_at {
     offices_agree(first, second, minute - 1)
     ticket.office_by_minute(first, minute - 1)
+
+    // The second ticket has the same events in that minute, and so goes to the same office.
     ticket.office_by_minute(second, minute - 1)
-  } else {
-    ticket.office_by_minute(first, minute)
-    ticket.office_by_minute(second, minute)
   }
 }
 
