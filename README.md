@@ -13,10 +13,10 @@ It runs in the browser with no server, and saves your work there. It's written i
 
 The first visit shows a London office at Easter, with eight tickets to argue about.
 
-- **Replay** draws a strip for each promise. Press Play or drag the chart to see the verdicts as they stood at any minute. Pick a verdict to read its ledger, or to copy it for the customer, dated by the playhead. Edit the history to ask "what if".
+- **Replay** draws a strip for each promise. Press Play or drag the chart to see the verdicts as they stood at any minute. Pick a verdict to read its ledger, or to copy it for the customer, dated by the playhead. Edit the history to ask "what if", or to hand the ticket to another office.
 - **Promises** says when each clock starts, pauses, stops and restarts. Its clauses choose a target by plan and urgency, and the first that fits wins. After each change, the page lists the verdicts that moved. Undo takes it back.
-- **Office hours** has the week, the holidays and the time zone.
-- **All tickets** scores each promise, and lists every ticket's strips.
+- **Office hours** adds, renames and removes offices, and has each one's week, holidays and time zone.
+- **All tickets** scores each promise, and lists every ticket's strips, and the office that has it now if there are several.
 - **File** imports histories as CSV ([an example](site/src/rules/sample.csv)), and downloads the verdicts, the histories or a backup. "Remove all tickets" and "Go back to the sample" each ask first, say what will go, and offer a backup, since Undo doesn't outlast a reload.
 
 The browser has room for about 5 MB of work. With seven rows to a ticket, 8,000 tickets were saved, and 12,000 weren't, and long notes leave room for fewer. The page says when it can't save, and a backup can still be downloaded.
@@ -27,32 +27,36 @@ The browser has room for about 5 MB of work. With seven rows to a ticket, 8,000 
 
 ## The rules, and what's proved
 
-A *round* is one run of a clock from zero. These are proved for every promise, every calendar and every history that's in order of time, whenever the replay returns. The files named are in site/src/rules.
+A *round* is one run of a clock from zero. These are proved for every promise, any offices and every history that's in order of time, whenever the replay returns. The files named are in site/src/rules.
 
 1. **A minute is counted at most once per clock.** Each minute of a round is in just one line of its ledger, the counted lines add up to its count, and no two rounds share a minute. While any of the holds that the promise names is in force, the count stands still. With none, a running clock counts every minute that its target allows. (round.stet, replay.stet, ledger.stet)
-2. **Closed hours never count toward an office-hours target,** in the count or in the ledger, even after a change of target. Closed means outside the shifts, or on a holiday. Finding the time zone's offsets is only tested. (calendar.stet, round.stet, ledger.stet)
+2. **Closed hours never count toward an office-hours target,** in the count or in the ledger, even after a change of target. Closed means outside the shifts, or on a holiday, of the office that had the ticket in that minute. Finding the time zone's offsets is only tested. (calendar.stet, rota.stet, round.stet, ledger.stet)
 3. **A later pause never erases a missed deadline.** A count that's over its target is a miss, and one missed round makes the verdict Missed for its promise, its ticket and the score (account.stet, review.stet). Under the same promise and office hours, a fresh replay has the same miss, at the same time (hindsight.stet):
    - at any later minute of the playhead, or any later "As of" time;
    - after an event is saved that's later than the miss, on any ticket, whether it's new or was already later;
    - however the events after the miss's minute are added, moved or removed, if the ticket is still judged after that minute;
    - after any edit or import of other tickets that leaves this one as it was, since none turns the present back. A new kind of edit would need that claim too.
+4. **Each minute belongs to one office, and the shares add up.** Each ledger line has the office that had the ticket in every one of its minutes. An office's share is its counted lines, and the shares add up to the round's count. (rota.stet, ledger.stet)
+5. **A handover changes no count or miss from before it.** With it and without it, the verdicts, counts and misses are the same at every earlier place of the playhead. However late the ticket is judged, the misses of earlier minutes are the same, with the same office. (handovers.stet)
+6. **Changing an office changes no verdict, count or miss of a ticket that was never there,** whether it's a change of its name, week, holidays or zone (handovers.stet). That adding or removing an office moves no verdict is only tested.
 
 These are proved too:
 
-- **Every replay agrees with a stopwatch that goes one minute at a time** (stopwatch.stet, reading.stet). That covers when a clock starts, pauses, stops and restarts, which holds are in force, each count and each miss. The stopwatch restates the rules below, so it would share a mistake in them.
+- **Every replay agrees with a stopwatch that goes one minute at a time** (stopwatch.stet, reading.stet). That covers when a clock starts, pauses, stops and restarts, which holds are in force, each count, each miss and its office, and the office in which a round ended. The stopwatch restates the rules below, so it would share a mistake in them.
 - A round is Kept just when it has a target and was stopped with no miss. So a restarted one never is.
-- Recording the start or the end of an agreed hold a second time changes no verdict, count or miss, at any one time of judging (doubling.stet).
+- Recording the start or the end of an agreed hold a second time changes no verdict, count or miss, at any one time of judging. Nor does a handover to the office that has the ticket (doubling.stet).
 - The first clause that fits chooses the target. Matching a plan's name is only tested.
-- A round's deadline that's still ahead, and within a year, is the minute at which its target would run out with no pause.
+- A round's deadline that's still ahead, and within a year, is the minute at which its target would run out with no pause, in the office that has the ticket at the playhead. An ended round's is worked out in the same way, from its end and in the office where it ended.
 - The verdicts at the playhead's end are those in the list of tickets, and a score counts its kept, missed and open tickets rightly. It's under 100% if one was missed, and 100% if all that are decided were kept.
 - Every edit of the tickets, importing CSV and reading a backup all leave histories in order. Only the casebook's methods can change a ticket, and a new one has to prove this too.
+- No edit, import or backup leaves a ticket naming an office that isn't there. Removing an office is refused just when it's the main one, or a ticket names it.
 - A ticket's rows give the same events whether they're oldest first, from `opened` on, or exactly in reverse. Reading the rows from the file is only tested.
 - A refused edit of a ticket or an event changes nothing. That a fair edit is accepted is proved only for a new event, and otherwise tested.
 - Saving a ticket keeps its events, and overwrites no details but those that its editor saw. Removing an event takes no other with it. An import that keeps the other tickets drops no reference, though which history each then has is only tested.
 
-The proofs stop at the values that the views are given. **Only tested:** that the views pass the right ticket, promise and time, all that the page draws and does, the words of each reason and statement, which kind of uncounted time a line is, which counted minutes are called late, what CSV reads and writes, that the File menu asks before it removes tickets, which instant a typed time means, and that two years is long enough for a replay. A slow model (slow_model.tests) checks the verdicts and each minute's kind and pauses, on generated promises, offices and histories. It calls none of the code that it checks.
+The proofs stop at the values that the views are given. **Only tested:** that the views pass the right ticket, promise and time, all that the page draws and does, the words of each reason and statement, which kind of uncounted time a line is, which counted minutes are called late, that a line ends at a handover that's taken back in the same minute, the rules for offices' names, which zone the copy uses, that older work still opens, what CSV reads and writes, that the File menu asks before it removes tickets, which instant a typed time means, and that two years is long enough for a replay. A slow model (slow_model.tests) checks the verdicts, the shares, the deadlines up to three days ahead, and each minute's office, kind and pauses, on generated promises, offices and histories. It calls none of the code that it checks.
 
-**Checked at run time:** that a replay never steps back in time, and the limits on times, shifts and targets. It isn't proved that the code never panics, or that it always ends.
+**Checked at run time:** that a replay never steps back in time, that it's given the hours of each office that it needs, and the limits on times, shifts and targets. It isn't proved that the code never panics, or that it always ends.
 
 ## Offices and handovers
 
@@ -71,9 +75,9 @@ And in detail:
 - A minute is open, closed or a holiday by the office that had the ticket then, and that decides which minutes are set aside too.
 - A deadline that's still ahead assumes that the ticket stays where it is at the playhead. An ended round's goes by the office that had the ticket as it ended, so the order of events in that minute matters.
 - A miss belongs to the office that had the first late minute or, if a change of target broke the promise, the one that had the ticket at that event.
-- Offices are named only once there are two. No ledger line spans a handover, and a round gives the share of each office that had the ticket during it, even a share of 0m.
+- The form offers a handover, and the page says which office had the ticket, only once there are two offices. No ledger line spans a handover, and a round gives the share of each office that had the ticket during it, even a share of 0m.
 - The copy for the customer uses, and names, the zone of the office where the ticket opened. Every other time of a ticket is in the main zone, as is a CSV's time with no offset.
-- In a CSV, `handed_over` needs the column `office`. On an `opened` row a blank there means the main office, and other rows ignore it. An unknown office refuses the whole file.
+- In a CSV, `handed_over` needs the column `office`. On an `opened` row a blank there means the main office, and other rows ignore it. An unknown office refuses the whole file. The histories' download always has the column, and leaves it blank for a ticket that opens in the main office.
 - A backup that names an office which it lacks is refused. Work and backups from before there were offices open with one, "Main office".
 
 ## Smaller rules

@@ -94,3 +94,13 @@ test "Undo takes back the adding, renaming and removing of an office" {
 
   expect tab.value("Office's name") == "Main office"
 }
+
+test "adding an office, or removing one, moves no verdict" {
+  tab = open_hours()
+  add_office(tab, "Leeds")
+  expect tab.is_visible("Your last change moved no verdict.")
+  tab.type("Thursday", "")
+  tab.click("Remove Leeds")
+  expect tab.is_visible("Your last change moved no verdict.")
+    and not tab.is_visible("Office to edit")
+}
