@@ -23,7 +23,7 @@ The browser has room for about 5 MB of work. With seven rows to a ticket, 8,000 
 
 ## Open questions
 
-- **When a handover itself stops or restarts a clock, whose hours give the ended round's deadline?** Those of the office that gave the ticket up, since that's the deadline that the handover beat. The receiving office's would change no verdict or count.
+- **Does a round that's already missed get extra time when a pause ends?** No. Read to the letter, it would get some "every time" and then be Kept, but a later pause never erases a missed deadline. So it stays Missed, against the target that it had. Giving it the time and leaving it Missed would change only the target that's shown, as in "Missed, 9h of 9h 30m".
 
 ## The rules, and what's proved
 
@@ -73,12 +73,31 @@ And in detail:
 - A ticket opens in the main office unless another is chosen. A handover gives it to an office from that minute on, even during a pause or while it's solved. Counts, targets and pauses carry across, unless the promise starts, stops or restarts when "it's handed over".
 - A handover to the office that has the ticket does nothing, though it stays in the history. Of several handovers in one minute, the last gets the minute.
 - A minute is open, closed or a holiday by the office that had the ticket then, and that decides which minutes are set aside too.
-- A deadline that's still ahead assumes that the ticket stays where it is at the playhead. An ended round's goes by the office that had the ticket as it ended, so the order of events in that minute matters.
+- A deadline that's still ahead assumes that the ticket stays where it is at the playhead. An ended round's goes by the office that had the ticket as it ended, so the order of events in that minute matters. When a handover itself ends a round, that's the office that gave the ticket up.
 - A miss belongs to the office that had the first late minute or, if a change of target broke the promise, the one that had the ticket at that event.
 - The form offers a handover, and the page says which office had the ticket, only once there are two offices. No ledger line spans a handover, and a round gives the share of each office that had the ticket during it, even a share of 0m.
 - The copy for the customer uses, and names, the zone of the office where the ticket opened. Every other time of a ticket is in the main zone, as is a CSV's time with no offset.
 - In a CSV, `handed_over` needs the column `office`. On an `opened` row a blank there means the main office, and other rows ignore it. An unknown office refuses the whole file. The histories' download always has the column, and leaves it blank for a ticket that opens in the main office.
 - A backup that names an office which it lacks is refused. Work and backups from before there were offices open with one, "Main office".
+
+## Extra time after a pause
+
+These must always hold:
+
+- With the length blank, every verdict and deadline is as it was before there was extra time.
+- Extra time changes no round's count.
+- Extra time is given only as a pause ends, and only enough to leave the promise's length.
+
+And in detail:
+
+- A promise may have a length, "After a pause, leave at least", which is typed and limited as a target's is. It's blank in the sample, in a new promise, and in work and backups from before there was one.
+- When a round's last pause ends with less than that left, the round gets just enough extra time to leave that much. That happens every time, even if the pause began in the same minute.
+- None is given if the same event stops or restarts the clock, if the round has no target, or if it's already missed. Starting a stopped clock again isn't the end of a pause.
+- A round is judged against its target plus all its extra time, which together may be over 1,000 hours. Extra time counts as the target does, in office hours or around the clock.
+- Extra time stays with its round, on top of any new target, and through a stop after which the clock carries on. A new round begins with none.
+- Wherever a round's target is shown, it includes the extra time given by then. So a ledger line has the target of its own minutes.
+- A paused round's "if resumed now" allows for the extra time that it would get, supposing that the event which resumes it neither stops nor restarts it.
+- The explanation and the copy for the customer say when each extra was given, and how much.
 
 ## Smaller rules
 
