@@ -108,8 +108,9 @@ pub fn Tally.verdict(self) -> Verdict {
   claim (result == :paused) == (is_in_time and @round.ending is none and @pauses.size > 0)
   claim (result == :running) == (is_in_time and @round.ending is none and @pauses.size == 0)
 
-  // A customer who has waited past the target is never told anything but that it was missed.
-  claim if @round.target is some(target) and @round.counted() > target.allowance {
+  // A customer who has waited past the target and its extra time is never told anything but that it
+  // was missed.
+  claim if @round.target is some(target) and @round.counted() > target.allowance + @round.extra {
     result == :missed
   }
 
@@ -214,7 +215,7 @@ fn Tally.finding(self, wall: WallClock, offices: [Office]) -> Text {
   }
 
   target = @round.target else return "No clause fits this plan and urgency, so there's no target."
-  left = length_text(target.allowance - @round.counted())
+  left = length_text(target.allowance + @round.extra - @round.counted())
   outcome = if @verdict() == :kept {
     "The promise of {target.text()} was kept, with {left} to spare."
   } else {

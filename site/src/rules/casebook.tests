@@ -60,6 +60,13 @@ test "a saved casebook reads back, unless it has been spoiled" {
   expect read_json(json.encode(Casebook { ..book, tickets: [backward] })) is none
 }
 
+test "a backup keeps a promise's length after a pause, and is refused if that's out of range" {
+  var book = book_of_one()
+  book.promises.push(Promise { id: 1, name: "Reply", least_after_pause: 77 })
+  expect read_json(json.encode(book)) == book
+  expect read_json(json.encode(book).replace(":77,", each(":0,", ":60001,"))) is none
+}
+
 fn book_of_two_offices() -> Casebook {
   var book = book_of_one()
   book.add_office(" Zürich\u{a0}")

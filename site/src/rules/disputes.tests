@@ -28,6 +28,23 @@ pub fn draw(seed: u64) -> Dispute {
   Dispute { history, terms: dice.terms(), hours, until }
 }
 
+// The promise has long rounds that pause for the customer, and a length to leave afterward. Most of
+// the events begin or end that pause.
+pub fn draw_with_pauses(seed: u64) -> Dispute {
+  var drawn = draw(seed), dice = Dice { rng: random.new(~seed) }
+  for i in 1..drawn.history.events.size by 3 {
+    drawn.history.events[i - 1].change = :did(:asked_customer)
+    drawn.history.events[i].change = :did(:customer_wrote)
+  }
+
+  if not drawn.terms.pauses_while.has(:customer) { drawn.terms.pauses_while.push(:customer) }
+  if not drawn.terms.starts_on.has(:opened) { drawn.terms.starts_on.push(:opened) }
+  drawn.terms.stops_on.truncate(1 + dice.rng.below(2))
+  drawn.terms.restarts_on.truncate(dice.rng.below(2))
+  drawn.terms.least_after_pause = max(1, dice.length(32))
+  drawn
+}
+
 fn Dice.history(edit self) -> Ticket {
   opened_at = march("02 00:00") + @length(7 * 48)
   var events = List<Event>(), at = opened_at
@@ -71,6 +88,7 @@ fn Dice.terms(edit self) -> Promise {
     restarts_on: @some_of(ticket.triggers, 8),
     carries_on: @is_one_in(2),
     follows_urgency: not @is_one_in(4),
+    least_after_pause: if @is_one_in(3) { none } else { max(1, @length(16)) },
     clauses,
   }
 }

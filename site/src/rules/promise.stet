@@ -59,6 +59,8 @@ pub data Promise {
   carries_on: Bool = false,
   // Whether a change of urgency chooses the target afresh.
   follows_urgency: Bool = true,
+  // A round that has less than this left as its last pause ends gets extra time.
+  least_after_pause: Allowance? = none,
   clauses: List<Clause> = [],
 }
 
@@ -68,6 +70,10 @@ pub fn Promise.pauses_among(self, holds: [Hold]) -> List<Hold> {
   }
 
   holds.filter(hold => @pauses_while.has(hold))
+}
+
+pub fn Promise.is_paused_by(self, holds: [Hold]) -> Bool {
+  holds.any(hold => @pauses_while.has(hold))
 }
 
 pub fn Promise.add_clause(edit self) {

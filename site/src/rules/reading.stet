@@ -10,6 +10,7 @@ import ./ticket { Ticket }
 pub spec data Reading {
   started_at: Int,
   target: Target?,
+  extra: Int = 0,
   office: OfficeId,
   ending: Ending? = none,
   miss: Miss? = none,
@@ -21,13 +22,20 @@ pub spec fn Reading.counted(self) -> Int {
   if @target?.hours == :office { @while_open } else { @while_open + @while_closed }
 }
 
-// A promise is broken, once, when more than its target has counted.
+// A promise is broken, once, when more than its target and its extra time has counted.
 pub spec fn Reading.judged(self, at: Int, cause: Cause, office: OfficeId) -> Reading {
-  if @miss is none and @target is some(target) and @counted() > target.allowance {
+  if @miss is none and @target is some(target) and @counted() > target.allowance + @extra {
     Reading { ..self, miss: Miss { at, target, cause, office } }
   } else {
     self
   }
+}
+
+// The last pause ends. A round that has a target and hasn't missed it is left with `least` or more.
+pub spec fn Reading.topped_up(self, least: Int) -> Reading {
+  target = @target else return self
+  if @miss is not none { return self }
+  Reading { ..self, extra: max(@extra, @counted() + least - target.allowance) }
 }
 
 // One minute passes, in this office.
@@ -80,7 +88,7 @@ pub spec fn Reading.leap(
 
   target = @target else return self
   if is_paused or @ending is not none or (target.hours == :office and not is_open) { return self }
-  due = from + target.allowance - @counted()
+  due = from + target.allowance + @extra - @counted()
   Reading {
     ..self,
     miss: if @miss is none and from <= due < until {

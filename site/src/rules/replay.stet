@@ -121,7 +121,10 @@ fn Replay.hear(edit self, terms: Terms, event: Event) {
   claim if (old self).keeps_to(terms.hours) { @keeps_to(terms.hours) }
   claim @watch() == (old self).watch().hear(terms.promise, terms.plan, event)
 
-  if @standing.apply(event.change) is some(trigger) { @react(terms, trigger, event.at) }
+  was_paused = terms.promise.is_paused_by(@standing.holds)
+  trigger = @standing.apply(event.change) else return
+  ends_pause = was_paused and not terms.promise.is_paused_by(@standing.holds)
+  @react(terms, trigger, event.at, ends_pause: ends_pause)
 }
 
 fn Replay.run(edit self, terms: Terms, until: Int) {
@@ -140,10 +143,11 @@ fn Replay.run(edit self, terms: Terms, until: Int) {
 }
 
 // An event does at most one thing to a clock. A stop comes before a restart, and that before a
-// start. A round that a handover ends stays with the office that gave the ticket up.
-fn Replay.react(edit self, terms: Terms, trigger: Trigger, at: Instant) {
+// start. A round that a handover ends stays with the office that gave the ticket up. Only a
+// round that runs on through the event can get extra time.
+fn Replay.react(edit self, terms: Terms, trigger: Trigger, at: Instant, ends_pause: Bool = false) {
   require at == @now
-  claim @watch() == (old self).watch().react(terms.promise, terms.plan, trigger, at)
+  claim @watch() == (old self).watch().react(terms.promise, terms.plan, trigger, at, ends_pause)
 
   promise = terms.promise
   target = promise.target_for(terms.plan, @standing.urgency)
@@ -163,6 +167,7 @@ fn Replay.react(edit self, terms: Terms, trigger: Trigger, at: Instant) {
     } else {
       round.move_to(@standing.office)
       if promise.follows_urgency { round.retarget(target) }
+      if ends_pause and promise.least_after_pause is some(least) { round.top_up(least) }
     }
   } else if (restarts and trigger == :did(:reopened)) or (starts and not promise.carries_on) {
     @rounds.push(Round(trigger, at, target, @standing.office))

@@ -3,7 +3,8 @@ import ./calendar { Holiday }
 import ./disputes
 import ./helpers { date, in_three_offices, march, three_offices, ticket_with }
 import ./ledger
-import ./promise { Clause, Target }
+import ./promise { Allowance, Clause, Target }
+import ./round { Cause }
 import ./slow_model
 import ./ticket { Action, Change, Hold }
 
@@ -93,6 +94,7 @@ data Options {
   restarts: Trigger,
   carries_on: Bool,
   follows_urgency: Bool,
+  least_after_pause: Allowance?,
 }
 
 fn promise_from(options: Options) -> Promise {
@@ -104,6 +106,7 @@ fn promise_from(options: Options) -> Promise {
     restarts_on: [options.restarts],
     carries_on: options.carries_on,
     follows_urgency: options.follows_urgency,
+    least_after_pause: options.least_after_pause,
   }
 }
 
@@ -118,6 +121,7 @@ fn expect_agreement(history: Ticket, terms: Promise, hours: Calendars, until: In
     expect (round.started_by, Int(round.started_at), round.ending)
       == (slow.started_by, slow.started_at, slow.ending)
     expect (round.target, round.counted(), round.miss) == (slow.target, slow.counted(), slow.miss)
+    expect round.extras.flat_map(it => List.filled(it.length, it.at)) == slow.spare_minutes
     limit = round.now + 3 * minutes.day
     deadline = found.tallies[i].deadline
     expect slow.deadline(hours, limit)
@@ -195,4 +199,88 @@ test "a miss by a change of target is the office's that had the ticket at that e
   (history, office) = each(([raised, handed], 0), ([handed, raised], 1))
   found = replay(ticket_with(history), resolution(), three_offices, march("02 12:00"))
   expect found.rounds[0].miss?.office == office
+}
+
+// A normal ticket has 4h, so this leaves it 10m.
+const asked: (Str, Change) = ("02 12:50", :did(:asked_customer))
+const answered: (Str, Change) = ("02 14:00", :did(:customer_wrote))
+
+fn leaving_an_hour() -> Promise { Promise { ..resolution(), least_after_pause: 60 } }
+
+// The extra time of each round at the end of the Monday.
+fn extras(history: [(Str, Change)], terms: Promise = leaving_an_hour()) -> List<Int> {
+  replay(ticket_with(history), terms, three_offices, march("02 17:00")).rounds.map(it => it.extra)
+}
+
+test "a pause's end leaves just the promise's length, however short the pause" {
+  (time, extra) = each(("02 11:59", 0), ("02 12:00", 0), ("02 12:01", 1), ("02 13:00", 60))
+  expect extras([(time, :did(:asked_customer)), (time, :did(:customer_wrote))]) == [extra]
+}
+
+test "a round that's already missed gets no extra time, and stays missed" {
+  history =
+    ticket_with([("02 13:01", :did(:asked_customer)), answered, ("02 14:10", :did(:solved))])
+  round = replay(history, leaving_an_hour(), three_offices, march("02 17:00")).rounds[0]
+  expect round.extras.is_empty() and round.miss?.at == march("02 13:00")
+}
+
+test "no extra time comes of an event that stops, restarts or starts the clock" {
+  usual = leaving_an_hour()
+  wrote: List<Trigger> = [:did(:customer_wrote)]
+  expect extras([asked, answered]) == [50]
+  expect extras([asked, answered], Promise { ..usual, stops_on: wrote }) == [0]
+  expect extras([asked, answered], Promise { ..usual, restarts_on: wrote }) == [0, 0]
+  expect extras([asked, answered], Promise { ..usual, starts_on: wrote, least_after_pause: 600 })
+    == [0]
+}
+
+test "a reopening ends a pause only if solving didn't stop the clock" {
+  history: List<(Str, Change)> = [("02 12:50", :did(:solved)), ("02 14:00", :did(:reopened))]
+  pausing = Promise { ..leaving_an_hour(), pauses_while: [:solved], carries_on: true }
+  expect extras(history, pausing) == [0]
+  expect extras(history, Promise { ..pausing, stops_on: [] }) == [50]
+}
+
+test "no extra time is given while no clause fits, but what was given is kept" {
+  (lowered, raised) = (Change.set_urgency(:low), Change.set_urgency(:normal))
+  expect extras([asked, ("02 13:00", lowered), answered, ("02 14:00", raised)]) == [0]
+  expect extras([asked, answered, ("02 14:05", lowered), ("02 14:10", raised)]) == [50]
+}
+
+test "extra time stays with a round that carries on, and a new round has none" {
+  history = [asked, answered, ("02 14:30", :did(:solved)), ("02 15:00", :did(:reopened))]
+  expect extras(history) == [50, 0]
+  expect extras(history, Promise { ..leaving_an_hour(), carries_on: true }) == [50]
+}
+
+test "a tighter target is overrun only once the extra time on top of it is too" {
+  terms = Promise { ..resolution(), least_after_pause: 400 }
+  (time, cause) = each(("02 19:00", Cause.target_changed), ("02 15:00", Cause.ran_out))
+  history = ticket_with([
+    ("02 09:00", :did(:asked_customer)),
+    ("02 11:20", :did(:customer_wrote)),
+    (time, :set_urgency(:high)),
+  ])
+  miss = replay(history, terms, three_offices, march("02 20:00")).rounds[0].miss
+  expect miss?.at == march(time) and miss?.cause == cause
+}
+
+// Random events seldom end a pause with time running short, so these histories are mostly pauses.
+test "a replay with many pauses agrees with counting one minute at a time" (seed: u64) {
+  set_time_limit(120s)
+  drawn = disputes.draw_with_pauses(seed)
+  expect_agreement(drawn.history, drawn.terms, drawn.hours, drawn.until)
+}
+
+test "those disputes often give extra time, more than once and to rounds of every verdict" {
+  var verdicts = Set<account.Verdict>(), repeats = 0
+  for seed in 0..300 {
+    drawn = disputes.draw_with_pauses(u64(seed))
+    for tally in account.account_of(drawn.history, drawn.terms, drawn.hours, drawn.until).tallies {
+      if tally.round.extra > 0 { verdicts.add(tally.verdict()) }
+      if tally.round.extras.size > 1 { repeats += 1 }
+    }
+  }
+
+  expect verdicts == Set.of(account.Verdict.all.filter(it => it != :not_started)) and repeats >= 20
 }

@@ -1,9 +1,9 @@
 // One round of a clock, from zero until it's stopped or restarted. This is the only code that
-// counts a minute or records a miss, and its claims are the page's three rules.
+// counts a minute, gives extra time or records a miss, and its claims are the page's three rules.
 import ./calendar { Calendar, Calendars, Door }
 import ./minutes { Instant }
 import ./office { OfficeId }
-import ./promise { Target }
+import ./promise { Allowance, Target }
 import ./reading { Reading }
 import ./rota { Duty, Rota }
 import ./ticket { Hold, Ticket, Trigger }
@@ -25,16 +25,23 @@ pub fn Stretch.length(self) -> Int { @until - @from }
 
 pub type Cause = ran_out | target_changed
 
-// `office` had the ticket as the promise broke.
+// `office` had the ticket as the promise broke. `target` leaves out the round's extra time, which
+// never changes after a miss.
 pub data Miss { at: Int, target: Target, cause: Cause, office: OfficeId }
 
 pub type Ending = stopped(Trigger) | restarted(Trigger)
+
+// Time that was added to a round's target as a pause ended.
+pub data Extra { at: Int, length: Int }
 
 pub type Round {
   pub readonly started_by: Trigger,
   pub readonly started_at: Instant,
   pub readonly now: Int,
+  // This is the clause's target. The round is judged against that plus `extra`.
   pub readonly target: Target?,
+  pub readonly extra: Int = 0,
+  pub readonly extras: List<Extra> = [],
   // The office that has the ticket, or that had it as the round ended.
   pub readonly office: OfficeId,
   pub readonly stretches: List<Stretch> = [],
@@ -61,9 +68,12 @@ pub type Round {
   claim @while_closed == @stretches.sum(stretch => counted_length(stretch, false))
   claim @while_open >= 0 and @while_closed >= 0
   claim @while_open + @while_closed <= @now - @started_at
-  // A count that's over its target never goes unreported.
+  // All the extra time is on record.
+  claim @extra >= 0 and @extra == @extras.sum(given => given.length)
+  // A count that's over its target and its extra time never goes unreported.
   claim if @target is some(target) and @miss is none {
-    @while_open + (if target.hours == :office { 0 } else { @while_closed }) <= target.allowance
+    @while_open + (if target.hours == :office { 0 } else { @while_closed })
+      <= target.allowance + @extra
   }
 
 spec fn should_count(stretch: Stretch) -> Bool {
@@ -96,6 +106,7 @@ pub spec fn Round.reading(self) -> Reading {
   Reading {
     started_at: @started_at,
     target: @target,
+    extra: @extra,
     office: @office,
     ending: @ending,
     miss: @miss,
@@ -126,6 +137,7 @@ pub fn Round.run(edit self, hours: Rota, until: Int, pauses: [Hold]) {
   spec offices = hours.offices
   claim @now == max(old @now, until)
   claim @started_at == old @started_at and @target == old @target and @ending == old @ending
+  claim @extra == old @extra and @extras == old @extras
   claim if (old self).follows(history, offices) { @follows(history, offices) }
   claim if old @miss is not none { @miss == old @miss }
 
@@ -184,7 +196,7 @@ fn Round.pass(edit self, until: Int, duty: Duty, pauses: [Hold]) {
   claim if old @miss is none and @miss is some(miss) {
     @target == miss.target
       and old @now <= miss.at < until
-      and @counted() - (until - miss.at) == miss.target.allowance
+      and @counted() - (until - miss.at) == miss.target.allowance + @extra
   }
 
   is_stopped = not @is_running()
@@ -193,7 +205,7 @@ fn Round.pass(edit self, until: Int, duty: Duty, pauses: [Hold]) {
   is_counted = is_in_hours and pauses.is_empty() and not is_stopped
   if is_counted {
     if @miss is none and @target is some(target) {
-      deadline = @now + target.allowance - @counted()
+      deadline = @now + target.allowance + @extra - @counted()
       if deadline < until {
         @miss = Miss { at: deadline, target, cause: :ran_out, office: duty.office }
       }
@@ -223,17 +235,36 @@ pub fn Round.retarget(edit self, target: Target?) {
     == Reading { ..(old self).reading(), target }.judged(@now, :target_changed, @office)
   claim if old @miss is not none { @miss == old @miss }
   claim if old @miss is none and @miss is some(miss) {
-    miss.at == @now and target == miss.target and @counted() > miss.target.allowance
+    miss.at == @now and target == miss.target and @counted() > miss.target.allowance + @extra
   }
 
   if @miss is none and target is some(next) {
     carried = if next.hours == :office { @while_open } else { @while_open + @while_closed }
-    if carried > next.allowance {
+    if carried > next.allowance + @extra {
       @miss = Miss { at: @now, target: next, cause: :target_changed, office: @office }
     }
   }
 
   @target = target
+}
+
+// Gives just enough extra time to leave `least`. A missed round gets none, since no later pause may
+// undo a miss.
+pub fn Round.top_up(edit self, least: Allowance) {
+  claim @reading() == (old self).reading().topped_up(least)
+  claim @extras
+    == if @extra == old @extra {
+      old @extras
+    } else {
+      old @extras + [Extra { at: @now, length: @extra - old @extra }]
+    }
+
+  target = @target else return
+  length = least - (target.allowance + @extra - @counted())
+  if @miss is none and length > 0 {
+    @extra += length
+    @extras.push(Extra { at: @now, length })
+  }
 }
 
 pub fn Round.move_to(edit self, office: OfficeId) { @office = office }
@@ -256,7 +287,7 @@ pub fn Round.deadline(self, office: Calendar) -> Int? {
   claim if @miss is some(miss) {
     result == miss.at
   } else if @target is some(target) {
-    allowed = target.allowance - @counted()
+    allowed = target.allowance + @extra - @counted()
     match result {
       some(due) if target.hours == :office =>
         @now <= due and office.is_open(due) and office.open_minutes(@now, due) == allowed
@@ -269,11 +300,11 @@ pub fn Round.deadline(self, office: Calendar) -> Int? {
 
   if @miss is some(miss) { return miss.at }
   target = try @target
-  var at = @now, left = target.allowance - @counted()
+  var at = @now, left = target.allowance + @extra - @counted()
   if target.hours == :around_the_clock { return at + left }
   while at < @now + minutes.year {
     invariant @now <= at and 0 <= left
-    invariant office.open_minutes(@now, at) + left == target.allowance - @counted()
+    invariant office.open_minutes(@now, at) + left == target.allowance + @extra - @counted()
 
     spell = office.spell_at(at)
     prove every end in at..=spell.until {

@@ -23,12 +23,23 @@ pub data SlowRound {
   all: Int = 0,
   in_hours: Int = 0,
   is_paused: Bool = false,
+  // When each minute of extra time was given.
+  spare_minutes: List<Int> = [],
   // How each minute was treated as it passed, and whether the office was open.
   diary: List<(Minute, Bool)> = [],
 }
 
 pub fn SlowRound.counted(self) -> Int {
   if @target?.hours == :office { @in_hours } else { @all }
+}
+
+pub fn SlowRound.allowed(self) -> Int? { (try @target).allowance + @spare_minutes.size }
+
+fn SlowRound.resume(edit self, at: Int, terms: Promise) {
+  least = terms.least_after_pause else return
+  while @miss is none and @allowed() is some(allowed) and allowed - @counted() < least {
+    @spare_minutes.push(at)
+  }
 }
 
 pub fn SlowRound.verdict(self) -> Verdict {
@@ -49,7 +60,9 @@ pub fn SlowRound.minutes(self) -> List<Minute> {
 }
 
 fn SlowRound.judge(edit self, at: Int, cause: Cause) {
-  if @miss is none and @target is some(target) and @counted() > target.allowance {
+  if @miss is none
+      and @target is some(target)
+      and @counted() > target.allowance + @spare_minutes.size {
     @miss = Miss { at, target, cause, office: @office }
   }
 }
@@ -83,7 +96,7 @@ pub fn SlowRound.deadline(self, offices: Calendars, limit: Int) -> Int? {
   var count = @counted()
   for minute in @started_at + @diary.size..limit {
     if target.hours != :office or why_shut(offices[@office], minute) is none { count += 1 }
-    if count > target.allowance { return minute }
+    if count > (try @allowed()) { return minute }
   }
 
   none
@@ -210,6 +223,7 @@ pub fn slow_replay(
     while history.events.get(next) is some(event) and event.at == minute {
       next += 1
       trigger = state.hear(event.change) else continue
+      waiting = if pauses.is_empty() { none } else { rounds.find_where(it => it.ending is none) }
       react(
         edit rounds,
         terms,
@@ -220,6 +234,9 @@ pub fn slow_replay(
         owners,
       )
       pauses = Hold.all.filter(it => state.holds.has(it) and terms.pauses_while.has(it))
+      if waiting is some(i) and rounds[i].ending is none and pauses.is_empty() {
+        rounds[i].resume(minute, terms)
+      }
     }
 
     owners[minute] = state.office

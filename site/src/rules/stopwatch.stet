@@ -35,7 +35,7 @@ pub spec fn as_begins(
 
   if minute <= history.opened_at {
     return Stopwatch { urgency: history.urgency, office: history.office }.react(
-      terms, history.plan, :opened, history.opened_at,
+      terms, history.plan, :opened, history.opened_at, false,
     )
   }
 
@@ -74,11 +74,11 @@ pub spec fn Stopwatch.hear(self, terms: Promise, plan: Str, event: Event) -> Sto
         :urgency_lowered
       }
 
-      Stopwatch { ..self, urgency }.react(terms, plan, trigger, event.at)
+      Stopwatch { ..self, urgency }.react(terms, plan, trigger, event.at, false)
     }
     :handed_over(next) => {
       if next == @office { return self }
-      Stopwatch { ..self, office: next }.react(terms, plan, :handed_over, event.at)
+      Stopwatch { ..self, office: next }.react(terms, plan, :handed_over, event.at, false)
     }
     :did(action) => {
       if action == :reopened and not @holds.has(:solved) { return self }
@@ -87,7 +87,9 @@ pub spec fn Stopwatch.hear(self, terms: Promise, plan: Str, event: Event) -> Sto
       holds = Hold.all.filter(
         hold => action == hold.beginning() or (@holds.has(hold) and not hold.is_ended_by(action))
       )
-      Stopwatch { ..self, holds }.react(terms, plan, :did(action), event.at)
+      changed = Stopwatch { ..self, holds }
+      ends_pause = @is_paused(terms) and not changed.is_paused(terms)
+      changed.react(terms, plan, :did(action), event.at, ends_pause)
     }
   }
 }
@@ -98,6 +100,7 @@ pub spec fn Stopwatch.react(
   plan: Str,
   trigger: Trigger,
   minute: Int,
+  ends_pause: Bool,
 ) -> Stopwatch {
   fresh = Reading { started_at: minute, target: terms.target_for(plan, @urgency), office: @office }
   latest = @readings.last()
@@ -116,9 +119,16 @@ pub spec fn Stopwatch.react(
     if not terms.carries_on { return @with_next(fresh) }
   }
 
-  running = Reading { ..latest, ending: none, office: @office }
-  if not terms.follows_urgency { return @with_latest(running) }
-  @with_latest(Reading { ..running, target: fresh.target }.judged(minute, :target_changed, @office))
+  var running = Reading { ..latest, ending: none, office: @office }
+  if terms.follows_urgency {
+    running = Reading { ..running, target: fresh.target }.judged(minute, :target_changed, @office)
+  }
+
+  if ends_pause and latest.ending is none and terms.least_after_pause is some(least) {
+    running = running.topped_up(least)
+  }
+
+  @with_latest(running)
 }
 
 spec fn Stopwatch.with_latest(self, latest: Reading) -> Stopwatch {
