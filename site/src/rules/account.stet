@@ -49,7 +49,7 @@ pub fn account_of(ticket: Ticket, promise: Promise, offices: Calendars, until: I
 
   // The deadline that's shown is the round's own, and the pauses that are named are those in force.
   claim every tally in result.tallies {
-    tally.deadline == tally.round.deadline(calendar.of(offices, tally.round.office))
+    tally.has_its_deadline(promise, offices)
       and (tally.round.ending is not none
         or tally.pauses == promise.pauses_among(replayed.standing.holds))
   }
@@ -60,7 +60,7 @@ pub fn account_of(ticket: Ticket, promise: Promise, offices: Calendars, until: I
     invariant tallies.size == i
     invariant every tally in tallies { tally.is_faithful(ticket, offices) }
     invariant every tally in tallies {
-      tally.deadline == tally.round.deadline(calendar.of(offices, tally.round.office))
+      tally.has_its_deadline(promise, offices)
         and (tally.round.ending is not none
           or tally.pauses == promise.pauses_among(clock.standing.holds))
     }
@@ -72,11 +72,13 @@ pub fn account_of(ticket: Ticket, promise: Promise, offices: Calendars, until: I
           == (tally.round.ending is none and clock.watch().is_paused(promise))
     }
 
+    pauses = if round.is_running() { promise.pauses_among(clock.standing.holds) } else { [] }
+    least = if pauses.is_empty() { none } else { promise.least_after_pause }
     tallies.push(Tally {
       number: i + 1,
       round,
-      pauses: if round.is_running() { promise.pauses_among(clock.standing.holds) } else { [] },
-      deadline: round.deadline(calendar.of(offices, round.office)),
+      pauses,
+      deadline: round.deadline(calendar.of(offices, round.office), least: least),
       lines: ledger.lines_of(round),
     })
   }
@@ -90,6 +92,12 @@ pub spec fn Account.shows(self, watch: Stopwatch, terms: Promise) -> Bool {
     tally.round.reading() == watch.readings[i]
       and (tally.pauses.size > 0) == (tally.round.ending is none and watch.is_paused(terms))
   }
+}
+
+// Only a paused round's deadline allows for extra time that's still to come.
+spec fn Tally.has_its_deadline(self, terms: Promise, offices: Calendars) -> Bool {
+  least = if @pauses.size > 0 { terms.least_after_pause } else { none }
+  @deadline == @round.deadline(calendar.of(offices, @round.office), least: least)
 }
 
 pub spec fn Tally.is_faithful(self, history: Ticket, offices: Calendars) -> Bool {
@@ -151,7 +159,7 @@ pub fn Account.verdict(self) -> Verdict {
 // Such as "3h 30m of 4h".
 pub fn Tally.count_text(self) -> Text {
   target = @round.target else return "{length_text(@round.counted())} counted"
-  "{length_text(@round.counted())} of {length_text(target.allowance)}"
+  "{length_text(@round.counted())} of {length_text(target.allowance + @round.extra)}"
 }
 
 // A paused clock's deadline isn't fixed until it resumes.
@@ -183,7 +191,13 @@ pub fn Tally.story(self, wall: WallClock, offices: [Office]) -> Text {
   // Without this, the times and the lengths would seem not to agree.
   has_shifted = wall.format("%z", @round.started_at) != wall.format("%z", @round.now)
   aside = if has_shifted { " Daylight saving began or ended in between." } else { "" }
-  "{start}, and {end}.{aside} {@finding(wall, offices)}{@shares_text(offices)}"
+  "{start}, and {end}.{aside}{@extras_text(wall)} {@finding(wall, offices)}{@shares_text(offices)}"
+}
+
+fn Tally.extras_text(self, wall: WallClock) -> Text {
+  @round.extras
+    .map(it => " After a pause, an extra {length_text(it.length)} was given on {wall.text(it.at)}.")
+    .join("")
 }
 
 fn Tally.shares_text(self, offices: [Office]) -> Text {
@@ -195,10 +209,10 @@ fn Tally.shares_text(self, offices: [Office]) -> Text {
 
 fn Tally.finding(self, wall: WallClock, offices: [Office]) -> Text {
   if @round.miss is some(miss) {
+    missed = miss.target.text_with(@round.extra)
     cause = match miss.cause {
-      :ran_out => "its {miss.target.text()} ran out"
-      :target_changed =>
-        "its target became {miss.target.text()}, and more than that had already counted"
+      :ran_out => "its {missed} ran out"
+      :target_changed => "its target became {missed}, and more than that had already counted"
     }
 
     was_paused_later = @lines.any(line => line.kind == :paused and line.until > miss.at)
@@ -217,9 +231,9 @@ fn Tally.finding(self, wall: WallClock, offices: [Office]) -> Text {
   target = @round.target else return "No clause fits this plan and urgency, so there's no target."
   left = length_text(target.allowance + @round.extra - @round.counted())
   outcome = if @verdict() == :kept {
-    "The promise of {target.text()} was kept, with {left} to spare."
+    "The promise of {target.text_with(@round.extra)} was kept, with {left} to spare."
   } else {
-    "Of its {target.text()}, {left} was left."
+    "Of its {target.text_with(@round.extra)}, {left} was left."
   }
 
   due = wall.text(@fixed_deadline() else return outcome)

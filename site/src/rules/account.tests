@@ -1,6 +1,6 @@
 import ./disputes
 import ./helpers { march, three_offices, ticket_with, utc, utc_wall }
-import ./promise { Clause, Target }
+import ./promise { Allowance, Clause, Target }
 import ./review { Review }
 import ./slow_model
 import ./ticket { Change }
@@ -9,7 +9,7 @@ import ./verdict_csv
 const offices: List<Office> =
   List.filled_by(3, id => Office { id, name: "Desk {id}", zone_name: "UTC", shifts: [] })
 
-fn at_noon(history: [(Str, Change)]) -> Account {
+fn at_noon(history: [(Str, Change)], least_after_pause: Allowance? = none) -> Account {
   reply = Promise {
     id: 1,
     name: "Reply",
@@ -17,6 +17,7 @@ fn at_noon(history: [(Str, Change)]) -> Account {
     pauses_while: [:supplier],
     stops_on: [:did(:agent_replied)],
     restarts_on: [:did(:customer_wrote)],
+    least_after_pause,
     clauses: [
       Clause { id: 1, urgencies: [:normal], target: Target { allowance: 60, hours: :office } },
       Clause { id: 2, urgencies: [:high], target: Target { allowance: 10, hours: :office } },
@@ -89,6 +90,53 @@ test "the statement explains a miss that the last count doesn't show" {
     "- Mon 2 Mar 11:40 to Mon 2 Mar 12:00: 20m, counted late. Toward 1h of office hours.",
     "In all: 45m of 1h.",
   ]
+}
+
+// With 10m left at 10:50, and again at 11:20.
+const paused_twice: List<(Str, Change)> = [
+  ("02 10:00", :did(:assigned)),
+  ("02 10:50", :did(:sent_to_supplier)),
+  ("02 11:00", :did(:supplier_answered)),
+  ("02 11:20", :did(:sent_to_supplier)),
+  ("02 11:20", :did(:supplier_answered)),
+]
+
+test "the statement gives each extra, and each line has the target of its own minutes" {
+  found = at_noon(paused_twice, least_after_pause: 30)
+  expect found.statement(ticket_with([]), offices[..1]).lines()[3..] == [
+    "The clock started on Mon 2 Mar 10:00 (assigned), and hadn't stopped by Mon 2 Mar 12:00. "
+      + "After a pause, an extra 20m was given on Mon 2 Mar 11:00. "
+      + "After a pause, an extra 20m was given on Mon 2 Mar 11:20. "
+      + "The promise was broken on Mon 2 Mar 11:50, when its 1h 40m of office hours ran out.",
+    "- Mon 2 Mar 10:00 to Mon 2 Mar 10:50: 50m, counted. Toward 1h of office hours.",
+    "- Mon 2 Mar 10:50 to Mon 2 Mar 11:00: 10m, paused. Waiting for a supplier.",
+    "- Mon 2 Mar 11:00 to Mon 2 Mar 11:20: 20m, counted. Toward 1h 20m of office hours.",
+    "- Mon 2 Mar 11:20 to Mon 2 Mar 11:50: 30m, counted. Toward 1h 40m of office hours.",
+    "- Mon 2 Mar 11:50 to Mon 2 Mar 12:00: 10m, counted late. Toward 1h 40m of office hours.",
+    "In all: 1h 50m of 1h 40m.",
+  ]
+}
+
+test "a new target that's overrun is given with the extra time on top" {
+  found = at_noon(paused_twice + [("02 11:30", :set_urgency(:high))], least_after_pause: 30)
+  expect found.tallies[0].story(utc_wall(), offices[..1]).ends_with(
+    "when its target became 50m of office hours, and more than that had already counted."
+  )
+}
+
+test "extra time can take a target past the longest that a clause may have" {
+  tally = at_noon(paused_twice, least_after_pause: 60_000).tallies[0]
+  expect tally.count_text() == "1h 50m of 1001h 10m"
+  expect tally.story(utc_wall(), offices[..1])
+    .contains("Of its 1001h 10m of office hours, 999h 20m")
+}
+
+test "the deadline that a paused round is shown is the one that it has on resuming" {
+  least = each(1, 10, 11, 600)
+  paused = at_noon(paused_twice[..2], least_after_pause: least).tallies[0]
+  resumed =
+    at_noon(paused_twice[..2] + [("02 12:00", :did(:supplier_answered))], least_after_pause: least)
+  expect paused.count_text() == "50m of 1h" and paused.deadline == resumed.tallies[0].deadline
 }
 
 test "a round's story, and the copy, give just the deadline that the download has" (seed: u64) {

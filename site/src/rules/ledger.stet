@@ -143,7 +143,7 @@ fn explain(stretch: Stretch, last_target: Target?) -> (Kind, Text) {
     return (:set_aside, "Closed hours, which the later office-hours target doesn't count")
   }
 
-  (:counted, "Toward {target.text()}")
+  (:counted, "Toward {target.text_with(stretch.extra)}")
 }
 
 pub fn pause_reason(pauses: [Hold]) -> Text {

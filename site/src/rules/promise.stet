@@ -13,8 +13,11 @@ pub type Allowance = Int where 1 <= it <= 1000 * minutes.hour
 
 pub data Target { allowance: Allowance, hours: Hours }
 
-pub fn Target.text(self) -> Text {
-  length = minutes.length_text(@allowance)
+pub fn Target.text(self) -> Text { @text_with(0) }
+
+// As it stands in a round that has been given this much extra time.
+pub fn Target.text_with(self, extra: Int) -> Text {
+  length = minutes.length_text(@allowance + extra)
   match @hours {
     :office => "{length} of office hours"
     :around_the_clock => "{length} around the clock"

@@ -124,7 +124,7 @@ fn expect_agreement(history: Ticket, terms: Promise, hours: Calendars, until: In
     expect round.extras.flat_map(it => List.filled(it.length, it.at)) == slow.spare_minutes
     limit = round.now + 3 * minutes.day
     deadline = found.tallies[i].deadline
-    expect slow.deadline(hours, limit)
+    expect slow.deadline(terms, hours, limit)
       == if (deadline else limit) < limit { deadline } else { none }
 
     diary = slow.minutes()

@@ -18,6 +18,7 @@ pub data Stretch {
   pauses: List<Hold>,
   is_stopped: Bool,
   target: Target?,
+  extra: Int,
   is_counted: Bool,
 }
 
@@ -223,6 +224,7 @@ fn Round.pass(edit self, until: Int, duty: Duty, pauses: [Hold]) {
     pauses,
     is_stopped,
     target: @target,
+    extra: @extra,
     is_counted,
   })
 
@@ -282,12 +284,12 @@ pub fn Round.carry_on(edit self, hours: Rota, at: Int) {
 
 // The last moment at which a stop is on time, supposing that the clock runs on in this office with
 // no pause. It's none if there's no target, or the office won't be open for long enough within a
-// year.
-pub fn Round.deadline(self, office: Calendar) -> Int? {
+// year. `least` is what a paused round would be left with on resuming, if it has less.
+pub fn Round.deadline(self, office: Calendar, least: Allowance? = none) -> Int? {
   claim if @miss is some(miss) {
     result == miss.at
   } else if @target is some(target) {
-    allowed = target.allowance + @extra - @counted()
+    allowed = max(target.allowance + @extra - @counted(), least else 0)
     match result {
       some(due) if target.hours == :office =>
         @now <= due and office.is_open(due) and office.open_minutes(@now, due) == allowed
@@ -300,11 +302,12 @@ pub fn Round.deadline(self, office: Calendar) -> Int? {
 
   if @miss is some(miss) { return miss.at }
   target = try @target
-  var at = @now, left = target.allowance + @extra - @counted()
+  to_count = max(target.allowance + @extra - @counted(), least else 0)
+  var at = @now, left = to_count
   if target.hours == :around_the_clock { return at + left }
   while at < @now + minutes.year {
     invariant @now <= at and 0 <= left
-    invariant office.open_minutes(@now, at) + left == target.allowance + @extra - @counted()
+    invariant office.open_minutes(@now, at) + left == to_count
 
     spell = office.spell_at(at)
     prove every end in at..=spell.until {

@@ -89,14 +89,15 @@ fn SlowRound.spend(edit self, minute: Int, pauses: [Hold], offices: Calendars) {
 }
 
 // The first minute that would count past the target, if the ticket stayed where it was from `now`.
-// This looks no further than `limit`.
-pub fn SlowRound.deadline(self, offices: Calendars, limit: Int) -> Int? {
+// A paused round resumes first. This looks no further than `limit`.
+pub fn SlowRound.deadline(self, terms: Promise, offices: Calendars, limit: Int) -> Int? {
   if @miss is some(miss) { return miss.at }
   target = try @target
-  var count = @counted()
+  var count = @counted(), resumed = self
+  if @verdict() == :paused { resumed.resume(@started_at + @diary.size, terms) }
   for minute in @started_at + @diary.size..limit {
     if target.hours != :office or why_shut(offices[@office], minute) is none { count += 1 }
-    if count > (try @allowed()) { return minute }
+    if count > (try resumed.allowed()) { return minute }
   }
 
   none

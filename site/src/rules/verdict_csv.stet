@@ -28,6 +28,6 @@ fn cells_of(tally: Tally, wall: WallClock) -> List<Text> {
     wall.format(pattern, tally.round.started_at),
     tally.fixed_deadline().map(at => wall.format(pattern, at)) else "",
     "{tally.round.counted()}",
-    tally.round.target?.text() else "",
+    tally.round.target?.text_with(tally.round.extra) else "",
   ]
 }
