@@ -93,8 +93,15 @@ const rule_fields: List<(Text, List<Text>)> = [
   (
     "Add a promise",
     [
-      "Name", "Starts when", "Pauses while", "Stops when", "Restarts from zero when",
-      "Plans of clause 1", "Urgencies of clause 1", "Target of clause 1",
+      "Name",
+      "Starts when",
+      "Pauses while",
+      "After a pause, leave at least",
+      "Stops when",
+      "Restarts from zero when",
+      "Plans of clause 1",
+      "Urgencies of clause 1",
+      "Target of clause 1",
     ],
   ),
   (

@@ -5,8 +5,9 @@ import extra/data_table
 import extra/sortable { Sortable }
 import ../desk
 import ../rules/minutes { length_text }
-import ../rules/promise { Allowance, Clause, Hours, Promise }
+import ../rules/promise { Clause, Hours, Promise }
 import ../rules/ticket { Urgency }
+import ./allowance_field { AllowanceField }
 import ./picker { Picker }
 import ./remove_button { RemoveButton }
 
@@ -87,23 +88,6 @@ view ClauseEditor(terms: Promise, clause: Clause) {
 }
 
 fn labels_of(urgencies: [Urgency]) -> List<Text> { urgencies.map(urgency => Text(urgency.label)) }
-
-view AllowanceField(label: Str, allowance: Allowance, on.change: Allowance) {
-  var refused: Text? = none
-
-  fn enter(typed: Str) {
-    @refused = typed
-    on.change(Allowance.of(minutes.parse_length(typed) else return) else return)
-    @refused = none
-  }
-
-  <input aria-label={label} value={length_text(allowance)} on.change={enter(value)}/>
-  if @refused is some(typed) {
-    <small class="danger" role="alert">
-      "“{typed}” wasn't used. Write it like 4h or 1h 30m, from 1m to 1000h."
-    </small>
-  }
-}
 
 data PlanRow { plan: Text }
 pub PlanRow is fields.Fields

@@ -314,4 +314,6 @@ test "work from before there were several offices opens with one, and the same v
     ]
   tab.click("Office hours")
   expect tab.value("Office's name") == "Main office" and not tab.is_visible("Office to edit")
+  for step in ["Promises", "Edit Resolution"] { tab.click(step) }
+  expect tab.value("After a pause, leave at least") == ""
 }

@@ -2,8 +2,10 @@
 import icons { Icon }
 import locale
 import ../desk
+import ../rules/minutes { length_text }
 import ../rules/promise { Promise }
 import ../rules/ticket { Hold, Trigger }
+import ./allowance_field { AllowanceField }
 import ./clauses { Clauses }
 import ./picker { Picker }
 
@@ -44,6 +46,9 @@ view Summary(terms: Promise) {
   <dl class="conditions">
     <Condition verb="Starts" joint="when" phrases={phrases_of(terms.starts_on)}/>
     <Condition verb="Pauses" joint="while" phrases={hold_phrases(terms.pauses_while)}/>
+    if terms.least_after_pause is some(least) {
+      <dt>"Leaves"</dt><dd>"at least {length_text(least)} after a pause"</dd>
+    }
     <Condition verb="Stops" joint="when" phrases={phrases_of(terms.stops_on)}/>
     <Condition verb="Restarts" joint="when" phrases={phrases_of(terms.restarts_on)}/>
     if terms.carries_on { <dt>"Keeps"</dt><dd>"its count when it's started again"</dd> }
@@ -91,6 +96,17 @@ view Editor(terms: Promise) {
       when_empty="Never"
       on.change={set_pauses(value)}
     />
+  </div>
+  <div class="field">
+    <span>"After a pause, leave at least"</span>
+    <AllowanceField
+      label="After a pause, leave at least"
+      allowance={terms.least_after_pause}
+      is_optional={true}
+      on.change={desk.change_promise(terms.id, it => it.least_after_pause = value)}
+      on.clear={desk.change_promise(terms.id, it => it.least_after_pause = none)}
+    />
+    <small class="muted">"Such as 1h. Leave it blank to give no extra time."</small>
   </div>
   <Triggers
     label="Stops when"

@@ -17,6 +17,7 @@ pub view SmallPrint() {
   <p>
     "A promise is broken once more than its target has counted. "
     "No later pause, restart or change of urgency undoes that (#1038). "
+    "Extra time after a pause adds to the target, but a round that's already missed gets none. "
     "If a new target has already been overrun, it's broken at the change, and not before (#1046)."
   </p>
   if desk.has_several_offices {
