@@ -12,6 +12,6 @@
   align-items: center;
   gap: 0.35rem;
 }
-.target > small { grid-area: 2 / 1 / 3 / -1 }
-.target > input, .target > select { width: 100%; min-width: 0 }
+.target > :global(small) { grid-area: 2 / 1 / 3 / -1 }
+.target > :global(input), .target > select { width: 100%; min-width: 0 }
 .coverage :global(:is(td, th)) { padding-inline: 0.3rem; font-size: 0.8rem }

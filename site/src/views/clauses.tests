@@ -27,6 +27,15 @@ test "a target that can't be read is turned down" {
   expect tab.is_disabled("Undo")
 }
 
+test "the reason goes below the target's row, and doesn't squeeze it" {
+  tab = edit_first_reply()
+  tab.type("Target of clause 1", "soon")
+  tab.press("enter")
+  field = tab.bounding_boxes(css(".target > input"))[0]
+  reason = tab.bounding_boxes(css(".target > [role=alert]"))[0]
+  expect reason.x == field.x and reason.y >= field.y + field.height
+}
+
 test "a new clause is out of reach until it's moved up" {
   tab = edit_first_reply()
   tab.click("Add a clause")
