@@ -47,6 +47,8 @@ pub proof fn a_handover_changes_nothing_before_it(
   prove hindsight.agree_before(history, handed, handover.at)
 
   hindsight.never_looks_ahead(history, handed, terms, offices, min(until, handover.at))
+
+  // The two also agree as the handover's own minute begins.
   hindsight.never_looks_ahead(history, handed, terms, offices, handover.at)
   if miss.at < handover.at {
     hindsight.has_the_same_earlier_misses(history, handed, terms, offices, until, number, miss)

@@ -160,6 +160,7 @@ pub fn Round.run(edit self, hours: Rota, until: Int, pauses: [Hold]) {
   claim @reading() == start.after(history, offices, old @now, @now, pauses.size > 0)
 
   while @now < until {
+    // The steps so far come to the same as their minutes, one at a time.
     invariant @reading() == start.after(history, offices, old @now, @now, pauses.size > 0)
 
     // With no pause, every open minute so far has counted, and around the clock so has every other.
@@ -314,6 +315,7 @@ pub fn Round.deadline(self, office: Calendar, least: Allowance? = none) -> Int? 
       office.open_minutes(@now, end)
         == office.open_minutes(@now, at) + if spell.door is :open { end - at } else { 0 }
     } by {
+      // The door stays as it is all through a spell.
       calendar.open_minutes_grow(office, @now, at, end, spell.door is :open)
     }
 

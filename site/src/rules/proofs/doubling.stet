@@ -119,6 +119,8 @@ proof fn an_idle_event_leaves_no_trace(
     an_idle_event_leaves_no_trace(history, longer, terms, offices, position, idle, minute - 1)
     (head, tail) = (history.events[..position], history.events[position..])
     the_rest_moves_alike(history.office, head, head + [idle], tail, minute - 1)
+
+    // So the minute that has just passed was the same office's.
     prove longer.office_at(minute - 1) == history.office_at(minute - 1)
   }
 

@@ -29,8 +29,6 @@ proof fn a_trigger_keeps_step(
     given.react(terms, plan, trigger, minute, ends_pause),
     plain.react(blank, plan, trigger, minute, ends_pause),
   )
-
-  prove terms.target_for(plan, given.urgency) == blank.target_for(plan, plain.urgency)
 }
 
 proof fn an_event_keeps_step(
