@@ -14,7 +14,7 @@ It runs in the browser with no server, and saves your work there. It's written i
 The first visit shows a London office at Easter, with eight tickets to argue about.
 
 - **Replay** draws a strip for each promise. Press Play or drag the chart to see the verdicts as they stood at any minute. Pick a verdict to read its ledger, or to copy it for the customer, dated by the playhead. Edit the history to ask "what if", or to hand the ticket to another office.
-- **Promises** says when each clock starts, pauses, stops and restarts. Its clauses choose a target by plan and urgency, and the first that fits wins. After each change, the page lists the verdicts that moved. Undo takes it back.
+- **Promises** says when each clock starts, pauses, stops and restarts. Its clauses choose a target by plan and urgency, and the first that fits wins. A promise can also leave some time on the clock after a pause. After each change, the page lists the verdicts that moved. Undo takes it back.
 - **Office hours** adds, renames and removes offices, and has each one's week, holidays and time zone.
 - **All tickets** scores each promise, and lists every ticket's strips, and the office that has it now if there are several.
 - **File** imports histories as CSV ([an example](site/src/rules/sample.csv)), and downloads the verdicts, the histories or a backup. "Remove all tickets" and "Go back to the sample" each ask first, say what will go, and offer a backup, since Undo doesn't outlast a reload.
@@ -31,7 +31,7 @@ A *round* is one run of a clock from zero. These are proved for every promise, a
 
 1. **A minute is counted at most once per clock.** Each minute of a round is in just one line of its ledger, the counted lines add up to its count, and no two rounds share a minute. While any of the holds that the promise names is in force, the count stands still. With none, a running clock counts every minute that its target allows. (round.stet, replay.stet, ledger.stet)
 2. **Closed hours never count toward an office-hours target,** in the count or in the ledger, even after a change of target. Closed means outside the shifts, or on a holiday, of the office that had the ticket in that minute. Finding the time zone's offsets is only tested. (calendar.stet, rota.stet, round.stet, ledger.stet)
-3. **A later pause never erases a missed deadline.** A count that's over its target is a miss, and one missed round makes the verdict Missed for its promise, its ticket and the score (account.stet, review.stet). Under the same promise and office hours, a fresh replay has the same miss, at the same time (hindsight.stet):
+3. **A later pause never erases a missed deadline.** A count that's over its target and its extra time is a miss, and one missed round makes the verdict Missed for its promise, its ticket and the score (account.stet, review.stet). Under the same promise and office hours, a fresh replay has the same miss, at the same time (hindsight.stet):
    - at any later minute of the playhead, or any later "As of" time;
    - after an event is saved that's later than the miss, on any ticket, whether it's new or was already later;
    - however the events after the miss's minute are added, moved or removed, if the ticket is still judged after that minute;
@@ -39,14 +39,17 @@ A *round* is one run of a clock from zero. These are proved for every promise, a
 4. **Each minute belongs to one office, and the shares add up.** Each ledger line has the office that had the ticket in every one of its minutes. An office's share is its counted lines, and the shares add up to the round's count. (rota.stet, ledger.stet)
 5. **A handover changes no count or miss from before it.** With it and without it, the verdicts, counts and misses are the same at every earlier place of the playhead. However late the ticket is judged, the misses of earlier minutes are the same, with the same office. (handovers.stet)
 6. **Changing an office changes no verdict, count or miss of a ticket that was never there,** whether it's a change of its name, week, holidays or zone (handovers.stet). That adding or removing an office moves no verdict is only tested.
+7. **With the length blank, no round has extra time,** and no deadline allows for any (extra_time.stet). So the other rules come to what they were. That the verdicts and deadlines are those of the older page is only tested.
+8. **Extra time changes no round's count.** With the length and with it blank, there are as many rounds, with the same counts. Nor is a round missed that wouldn't have been without it. (extra_time.stet)
+9. **Extra time is given only as a pause ends, and only enough to leave the promise's length.** The event has to end the last pause of a round that runs on through it, has a target and isn't missed. Such a round is then left with exactly the length, or had that much and gets nothing. No other event, and no passing of time, changes a round's extra time, and a new round has none. (extra_time.stet)
 
 These are proved too:
 
-- **Every replay agrees with a stopwatch that goes one minute at a time** (stopwatch.stet, reading.stet). That covers when a clock starts, pauses, stops and restarts, which holds are in force, each count, each miss and its office, and the office in which a round ended. The stopwatch restates the rules below, so it would share a mistake in them.
+- **Every replay agrees with a stopwatch that goes one minute at a time** (stopwatch.stet, reading.stet). That covers when a clock starts, pauses, stops and restarts, which holds are in force, each count, each round's extra time, each miss and its office, and the office in which a round ended. The stopwatch restates the rules below, so it would share a mistake in them.
 - A round is Kept just when it has a target and was stopped with no miss. So a restarted one never is.
 - Recording the start or the end of an agreed hold a second time changes no verdict, count or miss, at any one time of judging. Nor does a handover to the office that has the ticket (doubling.stet).
 - The first clause that fits chooses the target. Matching a plan's name is only tested.
-- A round's deadline that's still ahead, and within a year, is the minute at which its target would run out with no pause, in the office that has the ticket at the playhead. An ended round's is worked out in the same way, from its end and in the office where it ended.
+- A round's deadline that's still ahead, and within a year, is the minute at which its target and its extra time would run out with no pause, in the office that has the ticket at the playhead. A paused round's leaves at least the promise's length. An ended round's is worked out in the same way, from its end and in the office where it ended.
 - The verdicts at the playhead's end are those in the list of tickets, and a score counts its kept, missed and open tickets rightly. It's under 100% if one was missed, and 100% if all that are decided were kept.
 - Every edit of the tickets, importing CSV and reading a backup all leave histories in order. Only the casebook's methods can change a ticket, and a new one has to prove this too.
 - No edit, import or backup leaves a ticket naming an office that isn't there. Removing an office is refused just when it's the main one, or a ticket names it.
@@ -54,7 +57,7 @@ These are proved too:
 - A refused edit of a ticket or an event changes nothing. That a fair edit is accepted is proved only for a new event, and otherwise tested.
 - Saving a ticket keeps its events, and overwrites no details but those that its editor saw. Removing an event takes no other with it. An import that keeps the other tickets drops no reference, though which history each then has is only tested.
 
-The proofs stop at the values that the views are given. **Only tested:** that the views pass the right ticket, promise and time, all that the page draws and does, the words of each reason and statement, which kind of uncounted time a line is, which counted minutes are called late, that a line ends at a handover that's taken back in the same minute, the rules for offices' names, which zone the copy uses, that older work still opens, what CSV reads and writes, that the File menu asks before it removes tickets, which instant a typed time means, and that two years is long enough for a replay. A slow model (slow_model.tests) checks the verdicts, the shares, the deadlines up to three days ahead, and each minute's office, kind and pauses, on generated promises, offices and histories. It calls none of the code that it checks.
+The proofs stop at the values that the views are given. **Only tested:** that the views pass the right ticket, promise and time, all that the page draws and does, the words of each reason and statement, which kind of uncounted time a line is, which counted minutes are called late, that each target which is shown includes its extra time, the time and the size that are given for each extra, that a line ends at a handover that's taken back in the same minute, the rules for offices' names, which zone the copy uses, that older work still opens, what CSV reads and writes, that the File menu asks before it removes tickets, which instant a typed time means, and that two years is long enough for a replay. A slow model (slow_model.tests) checks the verdicts, the shares, each extra, the deadlines up to three days ahead, and each minute's office, kind and pauses, on generated promises, offices and histories. It calls none of the code that it checks.
 
 **Checked at run time:** that a replay never steps back in time, that it's given the hours of each office that it needs, and the limits on times, shifts and targets. It isn't proved that the code never panics, or that it always ends.
 
@@ -105,7 +108,7 @@ And in detail:
 - When a ticket's `opened` row is the last of its rows, and its times never rise from one row to the next, its rows with equal times are read from the bottom up. Otherwise they're read as listed. Each ticket is decided by itself, even where tickets' rows are mixed.
 - That can't tell a file that was sorted newest first with its ties left oldest first, as a spreadsheet's sort leaves them. Nor does it see that a ticket is newest first if one row is out of place, or is below `opened` in the same minute. Then a pause's start and end can be swapped, so export the seconds if you can.
 - A reply or a pause in the deadline's own minute is in time, even if an import's seconds put it up to 59 seconds later.
-- A promise breaks only when more than its target has counted, so a target that's used up exactly at closing time is due when the office next opens.
+- A promise breaks only when more than its target, with any extra time, has counted, so a target that's used up exactly at closing time is due when the office next opens.
 - If a change of urgency brings a target that's already overrun, the promise breaks at the change, and not before.
 - If a ticket moves from an around-the-clock target to an office-hours one, the closed hours that had counted are set aside. They count again if it moves back.
 - Times are shown and typed in the main office's zone. One that the clocks skip is refused. One that they repeat stays on the same side of their change as the time that it's typed over. In a CSV, a repeated hour with no offset is the first, so rows in that hour need offsets to keep their order.
@@ -116,7 +119,7 @@ And in detail:
 - An import that replaces all the tickets moves the present to their last event, even an earlier one, so an open ticket's miss may no longer show.
 - When saving an event or a ticket, or an import that keeps the other tickets, moves the present forward, the page gives the new time. Undo puts it back, and so does "As of" once the late date has been mended or removed.
 - A ticket's events have to fall within 366 days of its opening. A target is from 1 minute to 1,000 hours.
-- A replay ends at two years from the opening. A ticket whose deadline is later stays Running, and only its own page says why. That takes an office that's open for no more than the target in a whole year.
+- A replay ends at two years from the opening. A ticket whose deadline is later stays Running, and only its own page says why. That takes an office that's open for no more than the target and its extra time in a whole year.
 - Plans are matched without regard to case, to spaces at their ends, or to how an accent was typed. One bad row refuses a whole import.
 - If saved work can't be read, the page shows the sample and a warning. For as long as the browser holds that work, the File menu offers it as a download, exactly as it was stored. If that has happened more than once, each has an item.
 - Unreadable work can't be discarded, so that it can't be lost. If it's over half of what the browser allows, it can't be set aside, and no change is saved until the site's data is cleared.
