@@ -27,39 +27,50 @@ The browser has room for about 5 MB of work. With seven rows to a ticket, 8,000 
 
 ## The rules, and what's proved
 
-A *round* is one run of a clock from zero. These are proved for every promise, any offices and every history that's in order of time, whenever the replay returns. The files named are in site/src/rules.
+A *round* is one run of a clock from zero. A *hold* is a state that can pause a clock, such as waiting for the customer. *The length* is a promise's "After a pause, leave at least".
 
-1. **A minute is counted at most once per clock.** Each minute of a round is in just one line of its ledger, the counted lines add up to its count, and no two rounds share a minute. While any of the holds that the promise names is in force, the count stands still. With none, a running clock counts every minute that its target allows. (round.stet, replay.stet, ledger.stet)
-2. **Closed hours never count toward an office-hours target,** in the count or in the ledger, even after a change of target. Closed means outside the shifts, or on a holiday, of the office that had the ticket in that minute. Finding the time zone's offsets is only tested. (calendar.stet, rota.stet, round.stet, ledger.stet)
-3. **A later pause never erases a missed deadline.** A count that's over its target and its extra time is a miss, and one missed round makes the verdict Missed for its promise, its ticket and the score (account.stet, review.stet). Under the same promise and office hours, a fresh replay has the same miss, at the same time (hindsight.stet):
-   - at any later minute of the playhead, or any later "As of" time;
-   - after an event is saved that's later than the miss, on any ticket, whether it's new or was already later;
+These rules are proved for every promise, any offices and every history that's in order of time. The proofs cover the working out, and not what's read in or shown: see "Only tested" below. The files named are in site/src/rules.
+
+1. **A minute is counted at most once per clock.** Each minute of a round is in just one line of its ledger, the counted lines add up to its count, and no two rounds share a minute. No minute counts during a hold that the promise pauses for. Otherwise, a running clock counts every minute that its target allows. A change of target can still move the count, or break the promise, during a pause. (round.stet, replay.stet, ledger.stet)
+2. **Closed hours never count toward an office-hours target,** in the count or in the ledger, even after a change of target. Closed means outside the shifts, or on a holiday, of the office that had the ticket in that minute. (calendar.stet, rota.stet, round.stet, ledger.stet)
+3. **A later pause never erases a missed deadline.** A count that's over its target plus its extra time is a miss, and one missed round makes the verdict Missed for its promise, its ticket and the score (account.stet, review.stet). While the promise and the office hours stay the same, the miss stays, at the same time (hindsight.stet):
+   - when the playhead or the "As of" time moves on;
+   - when an event that's later than the miss is saved, on any ticket, whether it's new or was already later;
    - however the events after the miss's minute are added, moved or removed, if the ticket is still judged after that minute;
-   - after any edit or import of other tickets that leaves this one as it was, since none turns the present back. A new kind of edit would need that claim too.
+   - when other tickets are edited, removed or imported. The exception is an import that replaces all the tickets: it can turn "As of" back, and so hide an open ticket's miss.
 4. **Each minute belongs to one office, and the shares add up.** Each ledger line has the office that had the ticket in every one of its minutes. An office's share is its counted lines, and the shares add up to the round's count. (rota.stet, ledger.stet)
 5. **A handover changes no count or miss from before it.** With it and without it, the verdicts, counts and misses are the same at every earlier place of the playhead. However late the ticket is judged, the misses of earlier minutes are the same, with the same office. (handovers.stet)
 6. **Changing an office changes no verdict, count or miss of a ticket that was never there,** whether it's a change of its name, week, holidays or zone (handovers.stet). That adding or removing an office moves no verdict is only tested.
-7. **With the length blank, no round has extra time,** and no deadline allows for any (extra_time.stet). So the other rules come to what they were. That the verdicts and deadlines are those of the older page is only tested.
-8. **Extra time changes no round's count.** With the length and with it blank, there are as many rounds, with the same counts. Nor is a round missed that wouldn't have been without it. (extra_time.stet)
-9. **Extra time is given only as a pause ends, and only enough to leave the promise's length.** The event has to end the last pause of a round that runs on through it, has a target and isn't missed. Such a round is then left with exactly the length, or had that much and gets nothing. No other event, and no passing of time, changes a round's extra time, and a new round has none. (extra_time.stet)
+7. **With the length blank, no round has extra time,** and no deadline allows for any (extra_time.stet). That the verdicts and deadlines are then the same as before the page had extra time is only tested.
+8. **Extra time changes no round's count,** or the number of rounds, and never causes a miss. (extra_time.stet)
+9. **Extra time is given only as a pause ends, and only enough to leave the promise's length.** It has to be the last pause in force, and the round has to have a target, not be missed, and keep running. The round is then left with exactly the length, or had at least that much and gets nothing. Nothing else changes a round's extra time, and a new round has none. (extra_time.stet)
 
 These are proved too:
 
 - **Every replay agrees with a stopwatch that goes one minute at a time** (stopwatch.stet, reading.stet). That covers when a clock starts, pauses, stops and restarts, which holds are in force, each count, each round's extra time, each miss and its office, and the office in which a round ended. The stopwatch restates the rules below, so it would share a mistake in them.
 - A round is Kept just when it has a target and was stopped with no miss. So a restarted one never is.
-- Recording the start or the end of an agreed hold a second time changes no verdict, count or miss, at any one time of judging. Nor does a handover to the office that has the ticket (doubling.stet).
+- Recording the start or the end of an agreed hold twice changes no verdict, count or miss as of a given time, unless the ticket was solved or reopened in between. Nor does a handover to the office that has the ticket (doubling.stet).
 - The first clause that fits chooses the target. Matching a plan's name is only tested.
-- A round's deadline that's still ahead, and within a year, is the minute at which its target and its extra time would run out with no pause, in the office that has the ticket at the playhead. A paused round's leaves at least the promise's length. An ended round's is worked out in the same way, from its end and in the office where it ended.
-- The verdicts at the playhead's end are those in the list of tickets, and a score counts its kept, missed and open tickets rightly. It's under 100% if one was missed, and 100% if all that are decided were kept.
-- Every edit of the tickets, importing CSV and reading a backup all leave histories in order. Only the casebook's methods can change a ticket, and a new one has to prove this too.
+- A deadline within the next year is the minute at which the target and its extra time would run out with no more pauses, in the office that has the ticket at the playhead. For a paused round, it leaves at least the promise's length. For an ended round, it's worked out from the end, in the office where it ended.
+- Each promise's verdict at the playhead's end is the one in the list of tickets.
+- A score has the right numbers of kept, missed and open tickets. It's under 100% if one was missed, and 100% if all that are decided were kept. The exact percentage below 100 is only tested.
+- Every edit of the tickets, CSV import and backup leaves the histories in order of time.
 - No edit, import or backup leaves a ticket naming an office that isn't there. Removing an office is refused just when it's the main one, or a ticket names it.
-- A ticket's rows give the same events whether they're oldest first, from `opened` on, or exactly in reverse. Reading the rows from the file is only tested.
-- A refused edit of a ticket or an event changes nothing. That a fair edit is accepted is proved only for a new event, and otherwise tested.
-- Saving a ticket keeps its events, and overwrites no details but those that its editor saw. Removing an event takes no other with it. An import that keeps the other tickets drops no reference, though which history each then has is only tested.
+- A ticket's rows give the same events whether they're oldest first, from `opened` on, or exactly in reverse.
+- A refused edit of a ticket or an event changes nothing. That a valid edit is accepted is proved only for a new event, and otherwise tested.
+- Saving a ticket keeps its events, and overwrites no details but those that its form was opened with. Removing an event takes no other with it. An import that keeps the other tickets drops no ticket, though which history each then has is only tested.
 
-The proofs stop at the values that the views are given. **Only tested:** that the views pass the right ticket, promise and time, all that the page draws and does, the words of each reason and statement, which kind of uncounted time a line is, which counted minutes are called late, that each target which is shown includes its extra time, the time and the size that are given for each extra, that a line ends at a handover that's taken back in the same minute, the rules for offices' names, which zone the copy uses, that older work still opens, what CSV reads and writes, that the File menu asks before it removes tickets, which instant a typed time means, and that two years is long enough for a replay. A slow model (slow_model.tests) checks the verdicts, the shares, each extra, the deadlines up to three days ahead, and each minute's office, kind and pauses, on generated promises, offices and histories. It calls none of the code that it checks.
+**Only tested:**
 
-**Checked at run time:** that a replay never steps back in time, that it's given the hours of each office that it needs, and the limits on times, shifts and targets. It isn't proved that the code never panics, or that it always ends.
+- *What's read in:* CSV, older work, typed times, lengths and hours, and the rules for offices' names. So is turning an office's week, holidays and time zone into the calendar that the proofs rely on.
+- *What's kept:* saving in the browser, Undo, working in two tabs, and asking before tickets are removed. The proofs about edits don't cover these, and [REVIEWS.md](REVIEWS.md) has cases where work is lost.
+- *What's shown:* all that the page draws, copies and downloads, and that it's for the right ticket, promise, time and zone. That includes the list of moved verdicts, a ticket's overall verdict when it isn't Missed, that a target is shown with its extra time, and the time and size given for each extra.
+- *In the ledger:* each line's reason, which kind of uncounted time it is, which counted minutes are called late, and that a line ends at a handover that's taken back in the same minute.
+- That two years is long enough for a replay.
+
+A slow model (slow_model.tests) checks the verdicts, the shares, each extra, the deadlines up to three days ahead, and each minute's office, kind and pauses, on generated promises, offices and histories. It calls none of the code that it checks.
+
+**Checked at run time:** that a replay never steps back in time, that it's given the hours of each office that it needs, and the limits on times, shifts and targets. It isn't proved that a replay always finishes: it could panic, hang or run out of memory.
 
 ## Offices and handovers
 
