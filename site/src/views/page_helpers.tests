@@ -64,3 +64,10 @@ pub fn rename_office(tab: BrowserTab, name: Str) {
   tab.type("Office's name", name)
   tab.press("enter")
 }
+
+// `time` is such as "2027-01-08T12:00".
+pub fn set_present(tab: BrowserTab, time: Str) {
+  tab.click("Set the present")
+  tab.type("Replay open tickets up to", time)
+  tab.click("Save")
+}

@@ -1,5 +1,5 @@
 import test_tabs { css, open_tab, role, wait }
-import ./page_helpers { cards, open_with_new_york, paste_and_import, rename_office }
+import ./page_helpers { cards, open_with_new_york, paste_and_import, rename_office, set_present }
 
 with test_tabs
 
@@ -65,4 +65,25 @@ test "tickets are listed and filtered by the office that has them now, whatever 
   expect tab.texts(css("tbody .link")) == ["#7"] and tab.texts(offices) == ["Americas, 100%"]
   tab.click("Reset")
   expect tab.count(offices) == 10
+}
+
+// The tickets' clocks run in office hours or around the clock, have no target, or are paused.
+test "a ticket that isn't on the screen takes no more room as its clocks run on" {
+  set_time_limit(120s)
+  var rows = "ticket,time,event,urgency,plan\n"
+  for i in 0..200 {
+    rows.add("T{i},2026-04-07 09:00,opened,urgent,{["Business", "Enterprise", "Free"][i % 3]}\n")
+    rows.add("T{i},2026-04-07 10:00,{["customer_wrote", "hold_began"][i % 2]},,\n")
+  }
+
+  tab = open_tab("/")
+  paste_and_import(tab, rows)
+  var sizes = List<Int>()
+  for present in ["2026-04-14T12:00", "2028-06-01T12:00"] {
+    set_present(tab, present)
+    tab.reload()
+    sizes.push(tab.memory())
+  }
+
+  expect tab.is_visible("All tickets (208)") and sizes[1] - sizes[0] < 1_000_000
 }
