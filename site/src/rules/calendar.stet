@@ -1,6 +1,6 @@
 // Says when an office is open.
 import time
-import ./minutes { day }
+import ./minutes { day, week }
 import ./office { OfficeId }
 
 // Monday is 0.
@@ -75,17 +75,28 @@ pub fn Calendar.spell_at(self, minute: Int) -> Spell {
   claim result.until > minute
   claim every other in minute..result.until { @is_open(other) == (result.door is :open) }
 
-  era = @eras.first_where(era => minute < era.until) else Era { until: minute + day, offset: 0 }
+  era = @era_at(minute)
   on_wall = @wall_spell_at(minute + era.offset)
   Spell { door: on_wall.door, until: min(on_wall.until - era.offset, era.until) }
 }
 
+fn Calendar.era_at(self, minute: Int) -> Era {
+  @eras.first_where(era => minute < era.until) else Era { until: Int.max_value(), offset: 0 }
+}
+
 fn Calendar.wall_spell_at(self, wall: Int) -> Spell {
+  date = wall.floor_div(day)
+  if @holidays.first_where(holiday => holiday.date.day_number() == date) is some(found) {
+    return Spell { door: :holiday(found.name), until: date * day + day }
+  }
+
+  @shift_spell_at(wall)
+}
+
+// This goes by the week alone, as if there were no holidays.
+fn Calendar.shift_spell_at(self, wall: Int) -> Spell {
   (date, time_of_day) = (wall.floor_div(day), wall.floor_mod(day))
   midnight = date * day
-  if @holidays.first_where(holiday => holiday.date.day_number() == date) is some(found) {
-    return Spell { door: :holiday(found.name), until: midnight + day }
-  }
 
   // The first day of 1970 was a Thursday.
   weekday = (date + 3).floor_mod(7)
@@ -97,4 +108,48 @@ fn Calendar.wall_spell_at(self, wall: Int) -> Spell {
   }
 
   Spell { door: :closed, until: midnight + next_opening }
+}
+
+// This takes a step for each holiday and each change of the clocks, and not one for each day.
+pub fn Calendar.count_open(self, from: Int, until: Int) -> Int {
+  var at = from, count = 0
+  while at < until {
+    era = @era_at(at)
+    next = min(era.until, until)
+    count += @count_on_wall(at + era.offset, next + era.offset)
+    at = next
+  }
+
+  count
+}
+
+fn Calendar.count_on_wall(self, from: Int, until: Int) -> Int {
+  midnights = @holidays.map(holiday => holiday.date.day_number() * day)
+    .filter(midnight => from - day < midnight < until)
+    .sorted()
+  var at = from, count = 0
+  for midnight in midnights {
+    count += @count_by_weeks(at, max(at, midnight))
+    at = min(midnight + day, until)
+  }
+
+  count + @count_by_weeks(at, until)
+}
+
+fn Calendar.count_by_weeks(self, from: Int, until: Int) -> Int {
+  weeks = (until - from) / week
+  in_whole_weeks = if weeks == 0 { 0 } else { weeks * @count_by_shifts(from, from + week) }
+  in_whole_weeks + @count_by_shifts(from + weeks * week, until)
+}
+
+fn Calendar.count_by_shifts(self, from: Int, until: Int) -> Int {
+  var at = from, count = 0
+  while at < until {
+    spell = @shift_spell_at(at)
+    next = min(spell.until, until)
+    if spell.door is :open { count += next - at }
+    at = next
+  }
+
+  count
 }

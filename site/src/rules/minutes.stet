@@ -3,6 +3,7 @@
 
 pub const hour = 60
 pub const day = 24 * hour
+pub const week = 7 * day
 pub const year = 366 * day
 
 pub const start_of_2000 = 10_957 * day

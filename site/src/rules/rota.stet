@@ -76,6 +76,19 @@ pub fn Rota.new(history: Ticket, offices: Calendars) -> Rota {
   Rota { history, offices, handovers }
 }
 
+// An office's time with the ticket, from some minute on until the next handover.
+data Turn { office: OfficeId, until: Int, begins_with_handover: Bool }
+
+fn Rota.turn_at(self, minute: Int) -> Turn {
+  next = @handovers.partition_point(it => it.at <= minute)
+  latest = @handovers[..next].last()
+  Turn {
+    office: latest?.to else @history.office,
+    until: @handovers.get(next)?.at else Int.max_value(),
+    begins_with_handover: latest?.at == minute,
+  }
+}
+
 // Who has the ticket from some minute on, and how their door stands, until at least `until`.
 pub data Duty { office: OfficeId, door: Door, until: Int, begins_with_handover: Bool }
 
@@ -86,14 +99,37 @@ pub fn Rota.duty_at(self, minute: Int) -> Duty {
       and is_open(@history, @offices, other) == (result.door is :open)
   }
 
-  next = @handovers.partition_point(it => it.at <= minute)
-  latest = @handovers[..next].last()
-  office = latest?.to else @history.office
-  spell = calendar.of(@offices, office).spell_at(minute)
+  turn = @turn_at(minute)
+  spell = calendar.of(@offices, turn.office).spell_at(minute)
   Duty {
-    office,
+    office: turn.office,
     door: spell.door,
-    until: min(spell.until, @handovers.get(next)?.at else spell.until),
-    begins_with_handover: latest?.at == minute,
+    until: min(spell.until, turn.until),
+    begins_with_handover: turn.begins_with_handover,
   }
+}
+
+pub fn Rota.count_open(self, from: Int, until: Int) -> Int {
+  var at = from, count = 0
+  while at < until {
+    turn = @turn_at(at)
+    next = min(turn.until, until)
+    count += calendar.of(@offices, turn.office).count_open(at, next)
+    at = next
+  }
+
+  count
+}
+
+// The open minute that has `count` others before it, among those from `from` to `until`. There have
+// to be more than `count` of them.
+pub fn Rota.open_minute_after(self, count: Int, from: Int, until: Int) -> Int {
+  var low = from, high = until, left = count
+  while high - low > 1 {
+    middle = low + (high - low) / 2
+    passed = @count_open(low, middle)
+    if passed > left { high = middle } else { (low, left) = (middle, left - passed) }
+  }
+
+  low
 }
