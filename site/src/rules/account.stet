@@ -5,6 +5,7 @@ import ./minutes { length_text }
 import ./office { Office, WallClock, shown_name, with_id }
 import ./promise { Promise }
 import ./replay { replay }
+import ./rota { Rota }
 import ./round { Round }
 import ./stopwatch { Stopwatch }
 import ./ticket { Hold, Ticket }
@@ -20,13 +21,7 @@ pub table Verdict | label: Str {
 }
 
 // One round, as it's shown. `pauses` are those that hold it now.
-pub data Tally {
-  key number: Int,
-  round: Round,
-  pauses: List<Hold>,
-  deadline: Int?,
-  lines: List<Line>,
-}
+pub data Tally { key number: Int, round: Round, pauses: List<Hold>, deadline: Int? }
 
 // It takes in nothing after the minute `until`.
 pub data Account { key promise_id: Int, name: Text, until: Int, tallies: List<Tally> }
@@ -43,9 +38,8 @@ pub fn account_of(ticket: Ticket, promise: Promise, offices: Calendars, until: I
     result.shows(stopwatch.at(ticket, promise, offices, until), promise)
   }
 
-  // The ledger, from which the strip is drawn, has each minute once and under the right office, and
-  // counts no closed one toward an office-hours target.
-  claim every tally in result.tallies { tally.is_faithful(ticket, offices) }
+  // So Tally.lines gives a faithful ledger for each of them.
+  claim every tally in result.tallies { tally.round.follows(ticket, offices) }
 
   // The deadline that's shown is the round's own, and the pauses that are named are those in force.
   claim every tally in result.tallies {
@@ -58,7 +52,7 @@ pub fn account_of(ticket: Ticket, promise: Promise, offices: Calendars, until: I
   var tallies = List<Tally>()
   for i, round in clock.rounds {
     invariant tallies.size == i
-    invariant every tally in tallies { tally.is_faithful(ticket, offices) }
+    invariant every tally in tallies { tally.round.follows(ticket, offices) }
     invariant every tally in tallies {
       tally.has_its_deadline(promise, offices)
         and (tally.round.ending is not none
@@ -79,7 +73,6 @@ pub fn account_of(ticket: Ticket, promise: Promise, offices: Calendars, until: I
       round,
       pauses,
       deadline: round.deadline(calendar.of(offices, round.office), least: least),
-      lines: ledger.lines_of(round),
     })
   }
 
@@ -100,12 +93,21 @@ spec fn Tally.has_its_deadline(self, terms: Promise, offices: Calendars) -> Bool
   @deadline == @round.deadline(calendar.of(offices, @round.office), least: least)
 }
 
-pub spec fn Tally.is_faithful(self, history: Ticket, offices: Calendars) -> Bool {
-  ledger.fill(@lines, @round.started_at, @round.now)
-    and ledger.add_up_to(@lines, @round.counted())
-    and ledger.name_their_offices(@lines, history)
-    and (@round.target?.hours != :office
-      or ledger.count_only_open_minutes(@lines, history, offices))
+// The round's ledger, from which its strip is drawn. It isn't kept, since it grows with each day.
+pub fn Tally.lines(self, history: Ticket, offices: Calendars) -> List<Line> {
+  // It has each minute once and under the right office, and counts no closed one toward an
+  // office-hours target.
+  claim ledger.fill(result, @round.started_at, @round.now)
+  claim if @round.follows(history, offices) { ledger.add_up_to(result, @round.counted()) }
+  claim ledger.name_their_offices(result, history)
+  claim @round.target?.hours != :office or ledger.count_only_open_minutes(result, history, offices)
+
+  ledger.lines_of(@round, Rota(history, offices))
+}
+
+// The ledgers of all the rounds, one after another.
+pub fn Account.lines(self, history: Ticket, offices: Calendars) -> List<Line> {
+  @tallies.flat_map(tally => tally.lines(history, offices))
 }
 
 pub fn Tally.verdict(self) -> Verdict {
@@ -178,7 +180,7 @@ pub fn Tally.deadline_text(self, wall: WallClock) -> Text {
   }
 }
 
-pub fn Tally.story(self, wall: WallClock, offices: [Office]) -> Text {
+pub fn Tally.story(self, lines: [Line], wall: WallClock, offices: [Office]) -> Text {
   start = "The clock started on {wall.text(@round.started_at)} ({@round.started_by.label()})"
   now = wall.text(@round.now)
   end = match @round.ending {
@@ -191,7 +193,8 @@ pub fn Tally.story(self, wall: WallClock, offices: [Office]) -> Text {
   // Without this, the times and the lengths would seem not to agree.
   has_shifted = wall.format("%z", @round.started_at) != wall.format("%z", @round.now)
   aside = if has_shifted { " Daylight saving began or ended in between." } else { "" }
-  "{start}, and {end}.{aside}{@extras_text(wall)} {@finding(wall, offices)}{@shares_text(offices)}"
+  finding = @finding(lines, wall, offices)
+  "{start}, and {end}.{aside}{@extras_text(wall)} {finding}{shares_text(lines, offices)}"
 }
 
 fn Tally.extras_text(self, wall: WallClock) -> Text {
@@ -200,14 +203,14 @@ fn Tally.extras_text(self, wall: WallClock) -> Text {
     .join("")
 }
 
-fn Tally.shares_text(self, offices: [Office]) -> Text {
-  if offices.size == 1 or @lines.is_empty() { return "" }
-  shares = ledger.counts_by_office(@lines)
+fn shares_text(lines: [Line], offices: [Office]) -> Text {
+  if offices.size == 1 or lines.is_empty() { return "" }
+  shares = ledger.counts_by_office(lines)
     .map((id, count) => "{length_text(count)} in {with_id(offices, id).name}")
   " Counted by office: {shares.join(", ")}."
 }
 
-fn Tally.finding(self, wall: WallClock, offices: [Office]) -> Text {
+fn Tally.finding(self, lines: [Line], wall: WallClock, offices: [Office]) -> Text {
   if @round.miss is some(miss) {
     missed = miss.target.text_with(@round.extra)
     cause = match miss.cause {
@@ -215,7 +218,7 @@ fn Tally.finding(self, wall: WallClock, offices: [Office]) -> Text {
       :target_changed => "its target became {missed}, and more than that had already counted"
     }
 
-    was_paused_later = @lines.any(line => line.kind == :paused and line.until > miss.at)
+    was_paused_later = lines.any(line => line.kind == :paused and line.until > miss.at)
     aside = if was_paused_later {
       " The later pause doesn't undo that."
     } else if @round.target != miss.target {
@@ -243,14 +246,15 @@ fn Tally.finding(self, wall: WallClock, offices: [Office]) -> Text {
 // The whole account as plain text, to paste into a reply to the customer. It's dated, because a
 // verdict at the playhead may not be the final one. Its times are those of the office where the
 // ticket opened, which is likely to be the customer's.
-pub fn Account.statement(self, ticket: Ticket, offices: [Office]) -> Text {
+pub fn Account.statement(self, ticket: Ticket, offices: [Office], hours: Calendars) -> Text {
   wall = with_id(offices, ticket.office).wall_clock()
   as_of = wall.format("%a %-d %b %Y, %H:%M", @until)
   var text = "Ticket {ticket.reference}, {@name}: {@verdict().label}, as of {as_of}\n"
   text.add("Times are in {wall.zone_name}.\n")
   for tally in @tallies {
-    text.add("\n{tally.story(wall, offices)}\n")
-    for line in tally.lines {
+    lines = tally.lines(ticket, hours)
+    text.add("\n{tally.story(lines, wall, offices)}\n")
+    for line in lines {
       place = shown_name(offices, line.office).map(name => ", with {name}") else ""
       span = "{wall.text(line.from)} to {wall.text(line.until)}{place}"
       text.add(

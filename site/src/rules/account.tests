@@ -33,6 +33,15 @@ fn headline(history: [(Str, Change)]) -> Text {
   "{found.verdict().label}, {tally.count_text()}. {tally.deadline_text(utc_wall())}"
 }
 
+// These two are for a ticket that stays in the only office.
+fn statement_of(found: Account) -> Text {
+  found.statement(ticket_with([]), offices[..1], three_offices)
+}
+
+fn story_of(tally: Tally) -> Text {
+  tally.story(tally.lines(ticket_with([]), three_offices), utc_wall(), offices[..1])
+}
+
 const assigned: (Str, Change) = ("02 11:15", :did(:assigned))
 
 expect headline([]) == "Not started"
@@ -72,13 +81,13 @@ test "a restart neither keeps a promise nor undoes a miss" {
   (restarted_at, verdict) = each(("02 11:00", Verdict.restarted), ("02 11:01", Verdict.missed))
   found = at_noon([("02 10:00", :did(:assigned)), (restarted_at, :did(:customer_wrote))])
   expect found.tallies.map(tally => tally.verdict()) == [verdict, :running]
-  expect not found.statement(ticket_with([]), offices[..1]).contains("kept")
+  expect not statement_of(found).contains("kept")
 }
 
 test "the statement explains a miss that the last count doesn't show" {
   found =
     at_noon([assigned, ("02 11:30", :set_urgency(:high)), ("02 11:40", :set_urgency(:normal))])
-  expect found.statement(ticket_with([]), offices[..1]).lines() == [
+  expect statement_of(found).lines() == [
     "Ticket 1, Reply: Missed, as of Mon 2 Mar 2026, 12:00",
     "Times are in UTC.",
     "",
@@ -103,7 +112,7 @@ const paused_twice: List<(Str, Change)> = [
 
 test "the statement gives each extra, and each line has the target of its own minutes" {
   found = at_noon(paused_twice, least_after_pause: 30)
-  expect found.statement(ticket_with([]), offices[..1]).lines()[3..] == [
+  expect statement_of(found).lines()[3..] == [
     "The clock started on Mon 2 Mar 10:00 (assigned), and hadn't stopped by Mon 2 Mar 12:00. "
       + "After a pause, an extra 20m was given on Mon 2 Mar 11:00. "
       + "After a pause, an extra 20m was given on Mon 2 Mar 11:20. "
@@ -119,7 +128,7 @@ test "the statement gives each extra, and each line has the target of its own mi
 
 test "a new target that's overrun is given with the extra time on top" {
   found = at_noon(paused_twice + [("02 11:30", :set_urgency(:high))], least_after_pause: 30)
-  expect found.tallies[0].story(utc_wall(), offices[..1]).ends_with(
+  expect story_of(found.tallies[0]).ends_with(
     "when its target became 50m of office hours, and more than that had already counted."
   )
 }
@@ -127,8 +136,7 @@ test "a new target that's overrun is given with the extra time on top" {
 test "extra time can take a target past the longest that a clause may have" {
   tally = at_noon(paused_twice, least_after_pause: 60_000).tallies[0]
   expect tally.count_text() == "1h 50m of 1001h 10m"
-  expect tally.story(utc_wall(), offices[..1])
-    .contains("Of its 1001h 10m of office hours, 999h 20m")
+  expect story_of(tally).contains("Of its 1001h 10m of office hours, 999h 20m")
 }
 
 test "the deadline that a paused round is shown is the one that it has on resuming" {
@@ -147,7 +155,7 @@ test "a round's story, and the copy, give just the deadline that the download ha
   rows = verdict_csv.write([reviewed], wall).lines()
   for tally in found.tallies {
     cell = rows[tally.number].split(',').list()[5]
-    story = tally.story(wall, offices)
+    story = tally.story(tally.lines(drawn.history, drawn.hours), wall, offices)
     wording = if tally.verdict() == :missed { "broken on " } else { "due on " }
     if cell.is_empty() {
       expect not story.contains(wording)
@@ -155,7 +163,7 @@ test "a round's story, and the copy, give just the deadline that the download ha
       expect story.contains("{wording}{wall.text(utc(cell))}")
     }
 
-    expect found.statement(drawn.history, offices).contains(story)
+    expect found.statement(drawn.history, offices, drawn.hours).contains(story)
   }
 }
 
@@ -174,7 +182,7 @@ test "the offices' shares add up to the count, and each is the minutes that it c
       }
     }
 
-    shares = ledger.counts_by_office(found.tallies[i].lines)
+    shares = ledger.counts_by_office(found.tallies[i].lines(drawn.history, drawn.hours))
     expect shares == expected and shares.values().sum() == found.tallies[i].round.counted()
   }
 }

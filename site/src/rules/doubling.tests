@@ -14,7 +14,9 @@ test "a second record of a hold's start or end, up to the next event, changes no
     at = min(event.at + wait, events.get(i + 1)?.at else Int.max_value())
     doubled.events.insert(i + 1, Event { ..event, at })
     twice = account_of(doubled, drawn.terms, drawn.hours, drawn.until)
-    expect twice.tallies.map(it => (it.verdict(), it.round.counted(), it.deadline, it.lines))
-      == once.tallies.map(it => (it.verdict(), it.round.counted(), it.deadline, it.lines))
+    expect twice.tallies.map(it => (it.verdict(), it.round.counted(), it.deadline))
+      == once.tallies.map(it => (it.verdict(), it.round.counted(), it.deadline))
+    expect twice.tallies.map(it => it.lines(doubled, drawn.hours))
+      == once.tallies.map(it => it.lines(drawn.history, drawn.hours))
   }
 }

@@ -4,8 +4,7 @@ import ./calendar { Calendar }
 import ./disputes
 import ./ledger { Line }
 
-fn counted_before(found: Account, minute: Int) -> List<Int> {
-  lines: List<Line> = found.tallies.flat_map(it => it.lines)
+fn counted_before(lines: [Line], minute: Int) -> List<Int> {
   lines
     .filter(it => it.from < minute and it.kind is :counted | :late | :set_aside)
     .flat_map(it => [it.from, min(it.until, minute), Int(it.office)])
@@ -20,7 +19,8 @@ test "a handover leaves every minute and miss before it as it was" (seed: u64, w
 
   before = account_of(drawn.history, drawn.terms, drawn.hours, at)
   after = account_of(handed, drawn.terms, drawn.hours, at)
-  expect counted_before(after, at) == counted_before(before, at)
+  expect counted_before(after.lines(handed, drawn.hours), at)
+    == counted_before(before.lines(drawn.history, drawn.hours), at)
 
   in_the_end = account_of(handed, drawn.terms, drawn.hours, drawn.until)
   for i, tally in before.tallies {
@@ -37,6 +37,6 @@ test "closing an office changes nothing for a ticket that was never there" (seed
 
   before = account_of(drawn.history, drawn.terms, drawn.hours, drawn.until)
   after = account_of(drawn.history, drawn.terms, hours, drawn.until)
-  expect after.tallies.map(it => (it.verdict(), it.deadline, it.lines))
-    == before.tallies.map(it => (it.verdict(), it.deadline, it.lines))
+  expect after.tallies.map(it => (it.verdict(), it.deadline, it.lines(drawn.history, hours)))
+    == before.tallies.map(it => (it.verdict(), it.deadline, it.lines(drawn.history, drawn.hours)))
 }

@@ -1,9 +1,9 @@
 // Sets a round's minutes out in lines that a person can check, each with its reason.
 import fields
-import ./calendar { Calendars }
+import ./calendar { Calendars, Door }
 import ./office { OfficeId }
 import ./promise { Target }
-import ./rota
+import ./rota { Rota }
 import ./round { Round, Stretch, counted_length }
 import ./ticket { Hold, Ticket }
 
@@ -55,60 +55,53 @@ pub spec fn count_only_open_minutes(lines: [Line], history: Ticket, offices: Cal
   }
 }
 
-pub fn lines_of(round: Round) -> List<Line> {
+// A long round has lines for each of its days, so call this only for one that's being shown.
+pub fn lines_of(round: Round, hours: Rota) -> List<Line> {
   claim fill(result, round.started_at, round.now)
-  claim add_up_to(result, round.counted())
-  claim every history: Ticket {
-    every offices: Calendars {
-      if round.follows(history, offices) {
-        name_their_offices(result, history)
-          and (round.target?.hours != :office or count_only_open_minutes(result, history, offices))
-      }
-    }
-  }
+  claim if round.follows(hours.history, hours.offices) { add_up_to(result, round.counted()) }
+  claim name_their_offices(result, hours.history)
+  claim round.target?.hours != :office
+    or count_only_open_minutes(result, hours.history, hours.offices)
 
   var lines = List<Line>()
-  for i, stretch in round.stretches {
-    spec done = round.stretches[..i]
-
-    invariant fill(lines, round.started_at, done.last()?.until else round.started_at)
-    invariant add_up_to(
-      lines,
-      done.sum(it => counted_length(it, true))
-        + if round.target?.hours == :office {
-          0
-        } else {
-          done.sum(it => counted_length(it, false))
-        },
-    )
-    invariant every history: Ticket {
-      every offices: Calendars {
-        if round.follows(history, offices) {
-          name_their_offices(lines, history)
-            and (round.target?.hours != :office or count_only_open_minutes(lines, history, offices))
-        }
-      }
-    }
-
-    (kind, reason) = explain(stretch, round.target)
-    late_from = if kind == :counted and round.miss is some(miss) {
-      miss.at.clamp(stretch.from, stretch.until)
-    } else {
-      stretch.until
-    }
-
-    add_line(edit lines, stretch, stretch.from, late_from, kind, reason)
-    add_line(edit lines, stretch, late_from, stretch.until, :late, reason)
-  }
+  for stretch in round.stretches { add_stretch(edit lines, stretch, round, hours) }
 
   lines
+}
+
+fn add_stretch(edit lines: List<Line>, stretch: Stretch, round: Round, hours: Rota) {
+  var at = stretch.from
+  while at < stretch.until {
+    duty = hours.duty_at(at)
+    next = min(duty.until, stretch.until)
+    (kind, reason) = explain(stretch, duty.door, round.target)
+    late_from = if kind == :counted and round.miss is some(miss) {
+      miss.at.clamp(at, next)
+    } else {
+      next
+    }
+
+    is_handed_over = duty.begins_with_handover
+    add_line(edit lines, duty.office, is_handed_over, at, late_from, kind, reason)
+    add_line(
+      edit lines,
+      duty.office,
+      is_handed_over and late_from == at,
+      late_from,
+      next,
+      :late,
+      reason,
+    )
+    at = next
+  }
 }
 
 // A line that says the same as the one before it is joined to that, as a night is over midnight,
 // unless there's a handover between them.
 fn add_line(
   edit lines: List<Line>,
-  stretch: Stretch,
+  office: OfficeId,
+  is_handed_over: Bool,
   from: Int,
   until: Int,
   kind: Kind,
@@ -116,30 +109,29 @@ fn add_line(
 ) {
   if from == until { return }
   total = (lines.last()?.total else 0) + if kind.counts { until - from } else { 0 }
-  is_handed_over = from == stretch.from and stretch.begins_with_handover
   if not is_handed_over
       and edit lines.last() is some(last)
-      and (last.office, last.kind) == (stretch.office, kind)
+      and (last.office, last.kind) == (office, kind)
       and last.reason == reason {
     (last.until, last.total) = (until, total)
   } else {
-    lines.push(Line { from, until, office: stretch.office, kind, reason, total })
+    lines.push(Line { from, until, office, kind, reason, total })
   }
 }
 
-fn explain(stretch: Stretch, last_target: Target?) -> (Kind, Text) {
+fn explain(stretch: Stretch, door: Door, last_target: Target?) -> (Kind, Text) {
   if stretch.is_stopped {
     return (:stopped, "The clock was stopped, and carried on later")
   }
 
   if not stretch.pauses.is_empty() { return (:paused, pause_reason(stretch.pauses)) }
   target = stretch.target else return (:no_target, "No clause fits the plan and urgency")
-  if not stretch.is_counted {
-    if stretch.door is :holiday(name) { return (:holiday, name) }
+  if door != :open and target.hours == :office {
+    if door is :holiday(name) { return (:holiday, name) }
     return (:closed, "Outside office hours")
   }
 
-  if stretch.door != :open and last_target?.hours == :office {
+  if door != :open and last_target?.hours == :office {
     return (:set_aside, "Closed hours, which the later office-hours target doesn't count")
   }
 

@@ -75,68 +75,13 @@ pub spec fn Reading.after(
     .tick(last, history.office_at(last), rota.is_open(history, offices, last), is_paused)
 }
 
-// The minutes from `from` to `until` all pass at once, while the office and its door stay the same.
-pub spec fn Reading.leap(
-  self,
-  from: Int,
-  until: Int,
-  office: OfficeId,
-  is_open: Bool,
-  is_paused: Bool,
-) -> Reading {
-  require Int.min_value() <= from <= until <= Int.max_value()
-
-  target = @target else return self
-  if is_paused or @ending is not none or (target.hours == :office and not is_open) { return self }
-  due = from + target.allowance + @extra - @counted()
-  Reading {
-    ..self,
-    miss: if @miss is none and from <= due < until {
-      Miss { at: due, target, cause: :ran_out, office }
-    } else {
-      @miss
-    },
-    while_open: @while_open + if is_open { until - from } else { 0 },
-    while_closed: @while_closed + if is_open { 0 } else { until - from },
-  }
-}
-
-pub proof fn a_leap_is_its_ticks(
-  start: Reading,
+// How many of these minutes the target lets count.
+pub spec fn allowed_minutes(
+  target: Target,
   history: Ticket,
   offices: Calendars,
   from: Int,
-  middle: Int,
   until: Int,
-  office: OfficeId,
-  is_open: Bool,
-  is_paused: Bool,
-) {
-  spec midway = start.after(history, offices, from, middle, is_paused)
-
-  require Int.min_value() <= from <= middle <= until <= Int.max_value()
-  require every minute in middle..until {
-    history.office_at(minute) == office and rota.is_open(history, offices, minute) == is_open
-  }
-
-  require midway.judged(middle, :ran_out, office) == midway
-
-  claim start.after(history, offices, from, until, is_paused)
-    == midway.leap(middle, until, office, is_open, is_paused)
-
-  decreases until - middle
-
-  if middle < until {
-    a_leap_is_its_ticks(
-      start,
-      history,
-      offices,
-      from,
-      middle,
-      until - 1,
-      office,
-      is_open,
-      is_paused,
-    )
-  }
+) -> Int {
+  if target.hours == :office { rota.open_minutes(history, offices, from, until) } else { until - from }
 }

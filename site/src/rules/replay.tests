@@ -128,8 +128,9 @@ fn expect_agreement(history: Ticket, terms: Promise, hours: Calendars, until: In
       == if (deadline else limit) < limit { deadline } else { none }
 
     diary = slow.minutes()
-    expect found.tallies[i].lines.sum(line => line.length()) == diary.size
-    for line in found.tallies[i].lines {
+    lines = found.tallies[i].lines(history, hours)
+    expect lines.sum(line => line.length()) == diary.size
+    for line in lines {
       alike = diary[line.from - slow.started_at..line.until - slow.started_at]
       expect (line.kind, line.office) == (alike[0].kind, alike[0].office)
         and alike.all(minute => minute == alike[0])
@@ -161,7 +162,7 @@ test "the drawn disputes reach every verdict, every kind of minute and every pau
     verdicts.add(found.verdict())
     for tally in found.tallies {
       verdicts.add(tally.verdict())
-      for line in tally.lines { kinds.add(line.kind) }
+      for line in tally.lines(drawn.history, drawn.hours) { kinds.add(line.kind) }
       for hold in tally.pauses { pauses.add(hold) }
     }
   }

@@ -1,28 +1,24 @@
 // One round of a clock, from zero until it's stopped or restarted. This is the only code that
 // counts a minute, gives extra time or records a miss, and its claims are the page's three rules.
-import ./calendar { Calendar, Calendars, Door }
+import ./calendar { Calendar, Calendars }
 import ./minutes { Instant }
 import ./office { OfficeId }
 import ./promise { Allowance, Target }
 import ./reading { Reading }
-import ./rota { Duty, Rota }
+import ./rota { Rota }
 import ./ticket { Hold, Ticket, Trigger }
 
-// Minutes in a row that were all treated alike. The minute `until` isn't one of them.
+// The minutes from one event to the next, however many days that is. The minute `until` isn't one
+// of them. In `open` of them, the office that had the ticket was open.
 pub data Stretch {
   from: Int,
   until: Int,
-  office: OfficeId,
-  begins_with_handover: Bool,
-  door: Door,
+  open: Int,
   pauses: List<Hold>,
   is_stopped: Bool,
   target: Target?,
   extra: Int,
-  is_counted: Bool,
 }
-
-pub fn Stretch.length(self) -> Int { @until - @from }
 
 pub type Cause = ran_out | target_changed
 
@@ -63,8 +59,7 @@ pub type Round {
     stretch.from == if i == 0 { @started_at } else { @stretches[i - 1].until }
   }
   claim @now == (@stretches.last()?.until else @started_at)
-  // The count is the length of the stretches that should count, each taken once.
-  claim every stretch in @stretches { stretch.is_counted == should_count(stretch) }
+  // The count is those minutes of the stretches that should count, each taken once.
   claim @while_open == @stretches.sum(stretch => counted_length(stretch, true))
   claim @while_closed == @stretches.sum(stretch => counted_length(stretch, false))
   claim @while_open >= 0 and @while_closed >= 0
@@ -77,29 +72,19 @@ pub type Round {
       <= target.allowance + @extra
   }
 
-spec fn should_count(stretch: Stretch) -> Bool {
-  target = stretch.target else return false
-  if stretch.is_stopped or stretch.pauses.size > 0 { return false }
-  stretch.door is :open or target.hours != :office
-}
-
+// How many of the stretch's open minutes count, or how many of its closed ones.
 pub spec fn counted_length(stretch: Stretch, is_open: Bool) -> Int {
-  if stretch.is_counted and (stretch.door is :open) == is_open {
-    stretch.until - stretch.from
-  } else {
-    0
-  }
+  target = stretch.target else return 0
+  if stretch.is_stopped or stretch.pauses.size > 0 { return 0 }
+  if is_open { return stretch.open }
+  if target.hours == :office { 0 } else { stretch.until - stretch.from - stretch.open }
 }
 
-// For every one of its minutes, the round is right about which office had the ticket, and whether
-// that was open.
+// The round is right about how long the ticket was in an open office, in each of its stretches.
 pub spec fn Round.follows(self, history: Ticket, offices: Calendars) -> Bool {
   @while_open <= rota.open_minutes(history, offices, @started_at, @now)
     and every stretch in @stretches {
-      every minute in stretch.from..stretch.until {
-        history.office_at(minute) == stretch.office
-          and rota.is_open(history, offices, minute) == (stretch.door is :open)
-      }
+      stretch.open == rota.open_minutes(history, offices, stretch.from, stretch.until)
     }
 }
 
@@ -159,76 +144,35 @@ pub fn Round.run(edit self, hours: Rota, until: Int, pauses: [Hold]) {
   spec start = (old self).reading()
   claim @reading() == start.after(history, offices, old @now, @now, pauses.size > 0)
 
-  while @now < until {
-    // The steps so far come to the same as their minutes, one at a time.
-    invariant @reading() == start.after(history, offices, old @now, @now, pauses.size > 0)
-
-    // With no pause, every open minute so far has counted, and around the clock so has every other.
-    invariant if pauses.size == 0 and @ending is none and @target is some(target) {
-      @while_open - old @while_open == rota.open_minutes(history, offices, old @now, @now)
-        and (target.hours == :office
-          or @while_open + @while_closed - old @while_open - old @while_closed == @now - old @now)
-    }
-
-    duty = hours.duty_at(@now)
-    next = min(duty.until, until)
-    proof rota.open_minutes_grow(history, offices, old @now, @now, next, duty.door is :open)
-    proof reading.a_leap_is_its_ticks(
-      start,
-      history,
-      offices,
-      old @now,
-      @now,
-      next,
-      duty.office,
-      duty.door is :open,
-      pauses.size > 0,
-    )
-    @pass(next, duty, pauses)
-  }
-}
-
-fn Round.pass(edit self, until: Int, duty: Duty, pauses: [Hold]) {
-  require until > @now
-
-  claim @reading()
-    == (old self).reading().leap(old @now, until, duty.office, duty.door is :open, pauses.size > 0)
-
   // Nobody is blamed early: a new miss is at the very moment when the allowance was used up.
   claim if old @miss is none and @miss is some(miss) {
     @target == miss.target
       and old @now <= miss.at < until
-      and @counted() - (until - miss.at) == miss.target.allowance + @extra
+      and miss.target.allowance + @extra - (old self).counted()
+        == reading.allowed_minutes(miss.target, history, offices, old @now, miss.at)
   }
 
-  is_stopped = not @is_running()
-  is_in_hours =
-    @target is some(target) and (duty.door is :open or target.hours == :around_the_clock)
-  is_counted = is_in_hours and pauses.is_empty() and not is_stopped
-  if is_counted {
-    if @miss is none and @target is some(target) {
-      deadline = @now + target.allowance + @extra - @counted()
-      if deadline < until {
-        @miss = Miss { at: deadline, target, cause: :ran_out, office: duty.office }
+  if until <= @now { return }
+  (from, is_stopped) = (@now, not @is_running())
+  open = hours.count_open(from, until)
+  if @target is some(target) and pauses.is_empty() and not is_stopped {
+    closed = if target.hours == :office { 0 } else { until - from - open }
+    left = target.allowance + @extra - @counted()
+    if @miss is none and open + closed > left {
+      at = if target.hours == :office {
+        hours.open_minute_after(left, from, until)
+      } else {
+        from + left
       }
+
+      @miss = Miss { at, target, cause: :ran_out, office: hours.duty_at(at).office }
     }
 
-    if duty.door is :open { @while_open += until - @now } else { @while_closed += until - @now }
+    @while_open += open
+    @while_closed += closed
   }
 
-  @stretches.push(Stretch {
-    from: @now,
-    until,
-    office: duty.office,
-    begins_with_handover: duty.begins_with_handover,
-    door: duty.door,
-    pauses,
-    is_stopped,
-    target: @target,
-    extra: @extra,
-    is_counted,
-  })
-
+  @stretches.push(Stretch { from, until, open, pauses, is_stopped, target: @target, extra: @extra })
   @now = until
 }
 
@@ -274,7 +218,7 @@ pub fn Round.move_to(edit self, office: OfficeId) { @office = office }
 
 pub fn Round.end(edit self, ending: Ending) { @ending = ending }
 
-// Starts a stopped round again. The time in between becomes stretches that don't count.
+// Starts a stopped round again. The time in between becomes a stretch that doesn't count.
 pub fn Round.carry_on(edit self, hours: Rota, at: Int) {
   proved require @ending is not none
   claim @reading() == Reading { ..(old self).reading(), ending: none }

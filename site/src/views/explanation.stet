@@ -13,10 +13,12 @@ import ./strip { Swatch }
 import ./verdicts { Badge }
 
 pub view Explanation(history: Ticket, clock: Account, shown: Tally, on.choose_round: Int) {
+  live lines = shown.lines(history, desk.hours)
+
   action copy_statement() {
     skip if running
 
-    if await Clipboard.write(clock.statement(history, desk.offices)) {
+    if await Clipboard.write(clock.statement(history, desk.offices, desk.hours)) {
       toasts.show("Copied, ready to paste into a reply.", kind: :success)
     } else {
       toasts.show("This browser wouldn't copy it.", kind: :error)
@@ -42,13 +44,13 @@ pub view Explanation(history: Ticket, clock: Account, shown: Tally, on.choose_ro
       }
     </div>
   }
-  <TwoSides tally={shown}/>
-  <p class="story">{shown.story(desk.wall, desk.offices)}</p>
-  <Ledger lines={shown.lines}/>
+  <TwoSides tally={shown} lines={@lines}/>
+  <p class="story">{shown.story(@lines, desk.wall, desk.offices)}</p>
+  <Ledger lines={@lines}/>
 }
 
-view TwoSides(tally: Tally) {
-  live shares = ledger.shares_of(tally.lines)
+view TwoSides(tally: Tally, lines: [Line]) {
+  live shares = ledger.shares_of(lines)
 
   <dl class="sides">
     <div>

@@ -6,6 +6,7 @@ import ../desk
 import ../rules/account { Account, Tally }
 import ../rules/ledger { Kind, Line }
 import ../rules/minutes { length_text }
+import ../rules/ticket { Ticket }
 
 // A letter of a label needs about this much of the chart's width, in percent.
 pub live letter_width = if viewport.width <= 760 { 2.1 } else { 0.95 }
@@ -31,18 +32,18 @@ pub view Span<T: Owned + Copy>(scale: Axis, band: Band<T>, tip: Str, label: Str 
   </div>
 }
 
-pub view Strip(scale: Axis, clock: Account, has_labels: Bool = true, ...div) {
+pub view Strip(scale: Axis, history: Ticket, clock: Account, has_labels: Bool = true, ...div) {
+  live lines = clock.lines(history, desk.hours)
+
   <div class="strip" ...>
-    for tally in clock.tallies {
-      for line in tally.lines {
-        <Span
-          class="kind-{line.kind.name}"
-          scale={scale}
-          band={Band { from: line.from, until: line.until, value: line.kind }}
-          tip="{line.kind.label}: {line.reason}"
-          label={if has_labels { label_of(line) } else { "" }}
-        />
-      }
+    for line in @lines {
+      <Span
+        class="kind-{line.kind.name}"
+        scale={scale}
+        band={Band { from: line.from, until: line.until, value: line.kind }}
+        tip="{line.kind.label}: {line.reason}"
+        label={if has_labels { label_of(line) } else { "" }}
+      />
     }
   </div>
 }

@@ -142,7 +142,7 @@ view Clocks(reviewed: Review) {
       tally = clock.deciding() else continue
       <span class="name muted">{clock.name}</span>
       <div class="track">
-        <Strip scale={@scale} clock={clock} has_labels={false}/>
+        <Strip scale={@scale} history={reviewed.ticket} clock={clock} has_labels={false}/>
         <Deadlines scale={@scale} clock={clock} has_labels={false}/>
       </div>
       <span class="tally" class.danger={clock.verdict() == :missed}>{tally.count_text()}</span>

@@ -59,9 +59,15 @@ pub view Timeline(review: Review, so_far: [Account], deck: player, close_up: Clo
         for i, clock in so_far {
           <Lane class="clock" name={clock.name}>
             if deck.is_rewound and review.accounts.get(i) is some(whole) {
-              <Strip class="to-come" scale={@scale} clock={whole} has_labels={false}/>
+              <Strip
+                class="to-come"
+                scale={@scale}
+                history={review.ticket}
+                clock={whole}
+                has_labels={false}
+              />
             }
-            <Strip scale={@scale} clock={clock}/>
+            <Strip scale={@scale} history={review.ticket} clock={clock}/>
             <Deadlines scale={@scale} clock={clock}/>
           </Lane>
         }
@@ -171,7 +177,7 @@ view TicketLanes(scale: Axis, history: Ticket, until: Int) {
 }
 
 view Legend(review: Review, is_to_scale: Bool) {
-  live lines = review.accounts.flat_map(it => it.tallies.flat_map(tally => tally.lines))
+  live lines = review.accounts.flat_map(it => it.lines(review.ticket, desk.hours))
 
   <ul class="legend">
     for kind in Kind.all {
