@@ -116,6 +116,22 @@ async function openTab(send, url, folder) {
       await until("the page", async () => (await tab.texts("h1")).length > 0);
       await drawn();
     },
+    // The red, green and blue of each pixel along the middle of an element, as it's on the screen.
+    async pixels(css) {
+      const clip = await run((css) => {
+        document.querySelector(css).scrollIntoView({ block: "center" });
+        const box = document.querySelector(css).getBoundingClientRect();
+        const [x, y] = [Math.round(box.x), Math.round(box.y + box.height / 2)];
+        return { x, y, width: Math.round(box.right) - x, height: 1, scale: 1 };
+      }, css);
+      const { data } = await call("Page.captureScreenshot", { clip });
+      return run(async (data) => {
+        const image = await createImageBitmap(new Blob([Uint8Array.from(atob(data), (it) => it.charCodeAt())]));
+        const canvas = new OffscreenCanvas(image.width, 1).getContext("2d");
+        canvas.drawImage(image, 0, 0);
+        return Array.from({ length: image.width }, (_, x) => [...canvas.getImageData(x, 0, 1, 1).data].slice(0, 3));
+      }, data);
+    },
     async importText(text) {
       fs.writeFileSync(`${folder}/import.csv`, text);
       await tab.click("File", "Import…");
