@@ -116,12 +116,12 @@ async function openTab(send, url, folder) {
       await until("the page", async () => (await tab.texts("h1")).length > 0);
       await drawn();
     },
-    // The red, green and blue of each pixel along the middle of an element, as it's on the screen.
+    // The red, green and blue of each pixel across an element, above any label, as it's on the screen.
     async pixels(css) {
       const clip = await run((css) => {
         document.querySelector(css).scrollIntoView({ block: "center" });
         const box = document.querySelector(css).getBoundingClientRect();
-        const [x, y] = [Math.round(box.x), Math.round(box.y + box.height / 2)];
+        const [x, y] = [Math.round(box.x), Math.round(box.y + box.height / 5)];
         return { x, y, width: Math.round(box.right) - x, height: 1, scale: 1 };
       }, css);
       const { data } = await call("Page.captureScreenshot", { clip });
