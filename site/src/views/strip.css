@@ -1,4 +1,4 @@
-.strip { position: absolute; inset: 0; border-radius: 5px; overflow: hidden }
+.strip { position: absolute; inset: 0; border-radius: 5px; overflow: hidden; isolation: isolate }
 
 .span {
   position: absolute;
@@ -8,11 +8,24 @@
   flex-wrap: wrap;
   align-items: center;
   overflow: hidden;
-  box-shadow: inset -1px 0 var(--card);
   font-size: 0.72rem;
   font-weight: 600;
   text-align: center;
 }
+
+/* A hairline parts a span from the next, unless it would leave too little of the span to see. */
+.span::after {
+  content: "";
+  position: absolute;
+  inset: 0 0 0 auto;
+  width: clamp(0px, 100% - 2px, 1px);
+  background: var(--card);
+}
+
+/* Where several spans share a pixel, it shows the one that matters most. */
+.span:is(.kind-closed, .kind-holiday) { z-index: -1 }
+.span.kind-counted { z-index: 1 }
+.span.kind-late { z-index: 2 }
 
 /* A label that turns out not to fit wraps out of sight. Only a holiday's is cut short instead. */
 .span::before { content: ""; height: 100% }

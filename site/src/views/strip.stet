@@ -1,6 +1,7 @@
 // A clock's counted and uncounted time, drawn along an axis.
 import viewport
 import ../chart/axis { Axis }
+import ../chart/grain { coarsened }
 import ../chart/lanes { Band }
 import ../desk
 import ../rules/account { Account, Tally }
@@ -32,8 +33,9 @@ pub view Span<T: Owned + Copy>(scale: Axis, band: Band<T>, tip: Str, label: Str 
   </div>
 }
 
-pub view Strip(scale: Axis, history: Ticket, clock: Account, has_labels: Bool = true, ...div) {
-  live lines = clock.lines(history, desk.hours)
+// Closed hours are drawn only if they're at least `grain` percent wide.
+pub view Strip(scale: Axis, history: Ticket, clock: Account, has_labels: Bool = true, grain: F64 = 0.0, ...div) {
+  live lines = coarsened(clock.lines(history, desk.hours), scale, grain)
 
   <div class="strip" ...>
     for line in @lines {

@@ -129,6 +129,9 @@ view Scores() {
   </dl>
 }
 
+// About half a pixel of a strip here, in percent.
+const finest_grain = 0.25
+
 view Clocks(reviewed: Review) {
   live scale = Axis.squeezed(
     Rota(reviewed.ticket, desk.hours),
@@ -142,7 +145,7 @@ view Clocks(reviewed: Review) {
       tally = clock.deciding() else continue
       <span class="name muted">{clock.name}</span>
       <div class="track">
-        <Strip scale={@scale} history={reviewed.ticket} clock={clock} has_labels={false}/>
+        <Strip scale={@scale} history={reviewed.ticket} clock={clock} has_labels={false} grain={finest_grain}/>
         <Deadlines scale={@scale} clock={clock} has_labels={false}/>
       </div>
       <span class="tally" class.danger={clock.verdict() == :missed}>{tally.count_text()}</span>

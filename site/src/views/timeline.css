@@ -41,12 +41,14 @@
 .pins .lane-name { align-self: end }
 .pin { position: absolute; z-index: 1; translate: -50% }
 
+.office .track { isolation: isolate }
 .open { background: light-dark(#d3ebe4, #1d4039) }
 .shade-0 { background: light-dark(#e3e6c9, #3c4024) }
 .shade-1 { background: light-dark(#f3d5e0, #552c3c) }
 .shade-2 { background: light-dark(#cfe8f2, #1f4350) }
 .shade-3 { background: light-dark(#f5dcc4, #533a22) }
-.held { inset-block: 0.3rem; border-radius: 1rem; background: var(--paused); box-shadow: none }
+.held { inset-block: 0.3rem; border-radius: 1rem; background: var(--paused) }
+.held::after { display: none }
 .urgency-low { background: light-dark(#edf0f4, #262c35) }
 .urgency-normal { background: light-dark(#dde7f5, #25354d) }
 .urgency-high { background: light-dark(#a9c4ea, #2f538a) }
