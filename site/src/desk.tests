@@ -1,0 +1,48 @@
+import test_tabs { BrowserTab, css, open_tab }
+import ./views/page_helpers { paste_and_import }
+
+with test_tabs
+
+fn import_ticket(tab: BrowserTab, reference: Str) {
+  paste_and_import(
+    tab,
+    "ticket,time,event,urgency,plan\n{reference},2026-04-07 09:00,opened,low,Free",
+  )
+}
+
+fn import_without_room(tab: BrowserTab, reference: Str) {
+  tab.set_storage_full(true)
+  import_ticket(tab, reference)
+  tab.set_storage_full(false)
+}
+
+fn backup_of(tab: BrowserTab) -> Text {
+  page_helpers.choose(tab, "Download a backup (JSON)")
+  tab.downloads().last()?.text() else panic("a backup is always offered")
+}
+
+fn has_ticket(saved: Str?, reference: Str) -> Bool {
+  (saved else "").contains("\"reference\":\"{reference}\"")
+}
+
+test "after a failed save, Undo leaves another tab's ticket, and the backup has what wasn't saved" {
+  first = open_tab("/")
+  import_without_room(first, "unsaved")
+  second = open_tab("/")
+  for step in ["New ticket", "Save"] { second.click(step) }
+  expect has_ticket(backup_of(first), "unsaved")
+  first.click("Undo")
+  for tab in [second, open_tab("/")] { expect has_ticket(backup_of(tab), "1049") }
+  expect has_ticket(backup_of(first), "unsaved")
+}
+
+test "with no other tab, Undo after a failed save takes the change back, and saving goes on" {
+  tab = open_tab("/")
+  if each(false, true) { import_ticket(tab, "earlier") }
+  before = backup_of(tab)
+  import_without_room(tab, "unsaved")
+  tab.click("Undo")
+  expect backup_of(tab) == before and tab.stored(:local, "casebook") == before
+  tab.click("Redo")
+  expect has_ticket(tab.stored(:local, "casebook"), "unsaved")
+}
