@@ -46,3 +46,47 @@ test "with no other tab, Undo after a failed save takes the change back, and sav
   tab.click("Redo")
   expect has_ticket(tab.stored(:local, "casebook"), "unsaved")
 }
+
+type Deed = edit_it | edit_without_room | undo_it | redo_it
+
+fn carry_out(tab: BrowserTab, deed: Deed) {
+  tab.set_storage_full(deed == :edit_without_room)
+  match deed {
+    :edit_it | :edit_without_room => tab.click("Remove event 2")
+    :undo_it => if tab.is_enabled("Undo") { tab.click("Undo") }
+    :redo_it => if tab.is_enabled("Redo") { tab.click("Redo") }
+  }
+
+  tab.set_storage_full(false)
+}
+
+// A tab that's frozen, or is in the Back button's cache, doesn't hear of another's save.
+test "whatever a tab has done or does next, another tab's save stays, heard of or not" {
+  set_time_limit(120s)
+  earlier: List<Deed> = each([:edit_it, :edit_it], [:edit_it, :edit_without_room])
+  later: List<Deed> = each(
+    [:undo_it, :undo_it, :edit_it, :undo_it, :redo_it],
+    [:redo_it, :edit_without_room, :undo_it, :undo_it],
+    [:edit_it, :undo_it, :undo_it],
+    [:edit_without_room, :undo_it, :undo_it, :edit_it],
+  )
+  tab = open_tab("/")
+  for deed in earlier + [:edit_without_room] { carry_out(tab, deed) }
+
+  // This leaves something to redo, and saves only if there was room for all that came before.
+  tab.set_storage_full(earlier.has(:edit_without_room))
+  tab.click("Undo")
+  tab.set_storage_full(false)
+
+  saved = tab.stored(:local, "casebook") else panic("the first edit was saved")
+  tab.store(
+    :local,
+    "casebook",
+    saved.replace("\"1048\"", "\"theirs\""),
+    is_heard: each(true, false),
+  )
+  for deed in later {
+    carry_out(tab, deed)
+    expect has_ticket(tab.stored(:local, "casebook"), "theirs")
+  }
+}
