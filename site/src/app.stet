@@ -125,6 +125,13 @@ view Workspace() {
         "The File menu offers your work as a download, now or later."
       </p>
     }
+    if desk.is_cut_off {
+      <p class="alert warning" role="alert">
+        "This tab couldn't save, and another has saved since. So as not to erase that, "
+        "nothing more is saved here, and earlier changes can't be undone. "
+        "To keep this tab's work, download a backup from the File menu. Then reload."
+      </p>
+    }
     <tabs.Tabs
       id="screens"
       aria-label="Screens"

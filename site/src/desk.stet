@@ -12,12 +12,21 @@ const storage_key = "casebook"
 var history = undo.History<Casebook>.new(max_steps: 100)
 var verdicts_before: review.Verdicts? = none
 
+// What the browser held when this tab's saves began to fail.
+var stored_at_failure: Text? = none
+
+// Another tab has saved since then. Each tab has work that the other lacks, so this one can't save.
+pub var is_cut_off = false
+
 live store = storage.slot(
   storage_key,
   sample.easter(),
   from_text: casebook.read_json,
   on.outside_change: forget_changes(),
 )
+
+// The slot says nothing of other tabs while it has work that it couldn't save.
+live other_tabs = storage.watch(storage_key, on.outside_change: catch_up())
 
 pub live book = @store.value
 pub live is_unreadable = @store.is_unreadable
@@ -47,9 +56,10 @@ pub live can_redo = @history.can_redo()
 
 // Every change goes through here, so each is saved and can be undone.
 pub fn change<E>(make_change: pure fn(edit Casebook) fails E) fails E {
+  catch_up()
   before = copy @book
   verdicts = review.verdicts_of(@reviews)
-  @store.change(make_change)
+  save(make_change)
   if @book == before { return }
   @history.record(before)
   @verdicts_before = verdicts
@@ -78,15 +88,32 @@ pub fn change_hours(id: OfficeId, make_change: pure fn(edit Office)) {
 }
 
 pub fn undo_change() {
+  catch_up()
   var restored = copy @book
-  if @history.undo(edit restored) { @store.set(restored) }
+  if @history.undo(edit restored) { save(it => it = copy restored) }
   @verdicts_before = none
 }
 
 pub fn redo_change() {
+  catch_up()
   var restored = copy @book
-  if @history.redo(edit restored) { @store.set(restored) }
+  if @history.redo(edit restored) { save(it => it = copy restored) }
   @verdicts_before = none
+}
+
+// The slot's `set` would write over another tab's work even when this tab is cut off.
+fn save<E>(make_change: pure fn(edit Casebook) fails E) fails E {
+  had_failed = copy @store.has_failed
+  @store.change(make_change)
+  if @store.has_failed and not had_failed { @stored_at_failure = Storage.get(:local, storage_key) }
+}
+
+// A tab that has been frozen may not have heard of another's save, so it looks before each change.
+fn catch_up() {
+  @store.read_again()
+  was_cut_off = copy @is_cut_off
+  @is_cut_off = @store.has_failed and Storage.get(:local, storage_key) != @stored_at_failure
+  if @is_cut_off and not was_cut_off { forget_changes() }
 }
 
 // Undoing past another tab's change would erase that tab's work.

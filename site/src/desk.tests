@@ -31,9 +31,22 @@ test "after a failed save, Undo leaves another tab's ticket, and the backup has 
   second = open_tab("/")
   for step in ["New ticket", "Save"] { second.click(step) }
   expect has_ticket(backup_of(first), "unsaved")
-  first.click("Undo")
+  expect first.is_disabled("Undo") and first.has_text(css(".alert"), "another has saved since")
+  first.press("control+z")
   for tab in [second, open_tab("/")] { expect has_ticket(backup_of(tab), "1049") }
   expect has_ticket(backup_of(first), "unsaved")
+}
+
+test "a tab that's cut off can undo its later edits, and has the other's work after a reload" {
+  first = open_tab("/")
+  import_without_room(first, "unsaved")
+  expect not first.is_visible(css(".alert"))
+  import_ticket(open_tab("/"), "theirs")
+  page_helpers.choose(first, "Remove all tickets")
+  for step in ["Remove them", "Undo"] { first.click(step) }
+  expect has_ticket(backup_of(first), "unsaved")
+  first.reload()
+  expect has_ticket(backup_of(first), "theirs") and not first.is_visible(css(".alert"))
 }
 
 test "with no other tab, Undo after a failed save takes the change back, and saving goes on" {
