@@ -317,3 +317,29 @@ test "work from before there were several offices opens with one, and the same v
   for step in ["Promises", "Edit Resolution"] { tab.click(step) }
   expect tab.value("After a pause, leave at least") == ""
 }
+
+test "a note that holds a pasted log is imported, and so is the page's own download of it" {
+  (separator, line) =
+    each((",", "\tat app.Main.run(Main.java:1)"), (",", "1;12.50;EUR"), (";", "1,2,3"))
+  note = "It crashes:" + "\n{line}".repeat(6)
+  rows = """
+    ticket,time,event,urgency,plan,note
+    7,2026-04-07 09:00,opened,high,Business,
+    7,2026-04-07 09:30,customer_wrote,,,"NOTE"
+    7,2026-04-07 10:00,agent_replied,,,
+    7,2026-04-07 15:00,solved,,,
+    """
+  var text = rows.replace(",", separator).replace("NOTE", note)
+  tab = open_tab("/")
+  for _ in 0..2 {
+    choose(tab, "Remove all tickets")
+    tab.click("Remove them")
+    paste_and_import(tab, text)
+    expect tab.texts(css(".problem")).is_empty()
+    tab.click("#7")
+    expect cards(tab).map(card => card.cut_text(" of ").0) == ["Kept, 1h", "Kept, 30m", "Kept, 6h"]
+    choose(tab, "Download the histories (CSV)")
+    text = tab.downloads().last()?.text() else ""
+    expect text.contains("\"{note}\"")
+  }
+}
