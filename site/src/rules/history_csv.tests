@@ -140,3 +140,44 @@ test "an unknown office, or a handover to none, refuses the file" {
 }
 
 expect problem_with(opening + "1,2026-03-02 10:00,handed_over,,") == "Row 3: the office is missing."
+
+expect problem_with("ticket,when,event\n7,2026-04-07 09:00,opened\n")
+  == "The first row has to name the columns ticket, time and event."
+
+test "a file that's malformed is called that, whatever its separator" {
+  header = each("ticket,time,event", "ticket;time;event", "\"ticket\"\t\"time\"\t\"event\"")
+  expect problem_with(header + each("\r1\r", "\n\"1")).starts_with("That isn't well-formed CSV")
+}
+
+table Piece | text: Str {
+  word      | "a"
+  comma     | ","
+  semicolon | ";"
+  tab       | "\t"
+  bar       | "|"
+  quote     | "\""
+  formula   | "=1"
+  space     | " "
+  line_feed | "\n"
+  crlf      | "\r\n"
+  header    | "ticket;time;event"
+}
+
+fn text_of(pieces: [Piece]) -> Text { pieces.map(it => it.text).join("") }
+
+// A log repeats its line. The last column's name is in quotes too.
+test "what's inside a quoted cell never decides how a file is split" (
+  line: List<Piece>,
+  count: u8,
+) {
+  separator = each(",", ";", "\t", "|")
+  note = "Log:" + "\n{text_of(line)}".repeat(count % 30) + "."
+  quoted = "\"{note.replace("\"", "\"\"")}\""
+  rows: List<List<Text>> = [
+    ["ticket", "time", "event", "urgency", "plan", "note", quoted],
+    ["1", "2026-03-02 09:00", "opened", "normal", "Team", quoted, ""],
+  ]
+
+  text = rows.map(row => row.join(separator)).join("\n")
+  expect parse(text, utc_wall(), offices()) == [Ticket { ..ticket_with([]), subject: note }]
+}
