@@ -37,9 +37,9 @@ pub fn parse(text: Str, wall: WallClock, offices: [Office]) -> List<Ticket> {
 fn parse_rows(text: Str, wall: WallClock, offices: [Office]) -> List<Ticket> {
   claim if succeeds { casebook.are_in_order(result) }
 
-  var rows = csv.named_reader(text, csv.guess_separator(text))
-  rows.rename_columns(name => name.trim().lower_ascii())
-  if not columns[..3].all(name => rows.names.has(name)) {
+  var rows = csv.named_reader(text, separator_of(text))
+  rows.rename_columns(column_name)
+  if not names_the_columns(rows.names) {
     fail Refusal { message: "The first row has to name the columns ticket, time and event." }
   }
 
@@ -76,6 +76,29 @@ fn parse_rows(text: Str, wall: WallClock, offices: [Office]) -> List<Ticket> {
 
   tickets.values()
 }
+
+const separators: List<csv.Separator> = [',', ';', '\t', '|']
+
+// Only the first row decides, since a note may hold anything. If no separator gives it the columns,
+// one by which it can at least be read leads to the more helpful refusal.
+fn separator_of(text: Str) -> csv.Separator {
+  separators.first_where(it => first_row(text, it) is some(row) and names_the_columns(row))
+    else separators.first_where(it => first_row(text, it) is not none)
+    else ','
+}
+
+// Gives none if the row isn't well formed with this separator.
+fn first_row(text: Str, separator: csv.Separator) -> List<Text>? {
+  var rows = csv.reader(text, separator)
+  _ = rows.next() catch csv.ParseError(_) { return none }
+  rows.row
+}
+
+fn names_the_columns(row: [Text]) -> Bool {
+  columns[..3].all(needed => row.any(heading => column_name(heading) == needed))
+}
+
+fn column_name(heading: Str) -> Text { heading.trim().lower_ascii() }
 
 // Rows with equal times are read as listed, or from the bottom up if the ticket's are newest first.
 fn events_in(rows: [Row]) -> List<Event> {
