@@ -1,5 +1,6 @@
+import csv
 import test_tabs { BrowserTab, css, open_blank_tab, open_tab }
-import ./page_helpers { cards }
+import ./page_helpers { cards, choose }
 
 with test_tabs
 
@@ -173,4 +174,42 @@ test "a dialog gives the focus back, and says so if its ticket has gone" {
   second.click("Remove the ticket")
   first.click("Save")
   expect first.is_visible("That ticket has been removed.")
+}
+
+// Imports ticket 7 from a file, with these words as its subject, its customer and its event's note.
+fn open_with_words(words: Str) -> BrowserTab {
+  tab = open_tab("/")
+  choose(tab, "Import…")
+  text = "ticket,time,event,urgency,plan,customer,note\n"
+    + "7,2026-04-07 09:00,opened,high,Business,\"{words}\",\"{words}\"\n"
+    + "7,2026-04-07 09:30,customer_wrote,,,,\"{words}\"\n"
+  tab.add_file("7.csv", "text/csv", text.bytes)
+  tab.drop_files(css("textarea"), ["7.csv"])
+  tab.click("Import")
+  tab.click(css("tbody tr:first-child .link"))
+  tab
+}
+
+fn add_full_stop(tab: BrowserTab, field: Str) {
+  tab.press_in(field, "control+end")
+  tab.press(".")
+}
+
+// Ticket 7's subject, customer and note, as the histories' download has them.
+fn downloaded_words(tab: BrowserTab) -> List<Text> {
+  choose(tab, "Download the histories (CSV)")
+  rows = csv.rows(tab.downloads().last()?.text() else "", ',').filter(row => row[0] == "7")
+  [rows[0][6], rows[0][5], rows[1][6]].map(cell => csv.unescape_formula(cell))
+}
+
+test "adding a full stop to a note or a subject of three lines leaves it three lines" {
+  words = "Please refund these orders:\n1042\n1043"
+  tab = open_with_words(words)
+  for (form, field) in [("Edit event 2", "Note"), ("Edit the ticket", "Subject")] {
+    tab.click(form)
+    add_full_stop(tab, field)
+    tab.click("Save")
+  }
+
+  expect downloaded_words(tab) == ["{words}.", words, "{words}."]
 }
