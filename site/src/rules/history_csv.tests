@@ -181,3 +181,20 @@ test "what's inside a quoted cell never decides how a file is split" (
   text = rows.map(row => row.join(separator)).join("\n")
   expect parse(text, utc_wall(), offices()) == [Ticket { ..ticket_with([]), subject: note }]
 }
+
+test "words of several lines come back whole from a download" (
+  first: List<Piece>,
+  rest: List<Piece>,
+) {
+  words = "{text_of(first)}\n{text_of(rest)}"
+  written = Ticket {
+    ..ticket_with([]),
+    subject: words,
+    customer: words,
+    events: [Event { at: utc("2026-03-02 10:00"), change: :did(:customer_wrote), note: words }],
+  }
+
+  if not words.is_blank() {
+    expect parse(write([written], london(), offices()), london(), offices()) == [written]
+  }
+}

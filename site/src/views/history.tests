@@ -213,3 +213,21 @@ test "adding a full stop to a note or a subject of three lines leaves it three l
 
   expect downloaded_words(tab) == ["{words}.", words, "{words}."]
 }
+
+test "every field for the customer's words shows their lines, and changes only what's typed" {
+  set_time_limit(120s)
+  words = each("a\r\n\r\nb", "\tat Main\n\tat run\n", "\n  =1, 2; 3 \n-- \nAnn ", "a\rb")
+  tab = open_with_words(words)
+  var expected: List<Text> = [words, words, words]
+  fields = [
+    ("Edit the ticket", "Subject"), ("Edit the ticket", "Customer"), ("Edit event 2", "Note"),
+  ]
+  for i, (form, field) in fields {
+    tab.click(form)
+    expect tab.value(field) == words.replace("\r\n", "\n").replace("\r", "\n")
+    add_full_stop(tab, field)
+    tab.click("Save")
+    expected[i].add(".")
+    expect downloaded_words(tab) == expected
+  }
+}
