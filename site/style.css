@@ -75,6 +75,7 @@ body { background: var(--paper) }
   align-items: start;
   gap: 1rem;
 }
+.words { field-sizing: content; min-height: 0; max-height: 14rem }
 .csv { min-height: 8rem; max-height: 14rem; font: 0.8rem / 1.5 ui-monospace, monospace }
 .screen { padding-top: 0.85rem }
 .replay, .sheet {

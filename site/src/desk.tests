@@ -32,7 +32,7 @@ test "after a failed save, Undo leaves another tab's ticket, and the backup has 
   for step in ["New ticket", "Save"] { second.click(step) }
   expect has_ticket(backup_of(first), "unsaved")
   expect first.is_disabled("Undo") and first.has_text(css(".alert"), "another has saved since")
-  first.press("control+z")
+  first.press("ctrl+z")
   for tab in [second, open_tab("/")] { expect has_ticket(backup_of(tab), "1049") }
   expect has_ticket(backup_of(first), "unsaved")
 }

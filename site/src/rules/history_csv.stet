@@ -6,6 +6,7 @@ import ./casebook { Refusal }
 import ./minutes { Instant }
 import ./office { Office, OfficeId, WallClock, main_office }
 import ./ticket { Action, Change, Event, Ticket, Urgency }
+import ./wording
 
 const columns: List<Text> = [
   "ticket", "time", "event", "urgency", "plan", "customer", "note", "office",
@@ -53,7 +54,11 @@ fn parse_rows(text: Str, wall: WallClock, offices: [Office]) -> List<Ticket> {
     stamp = time_in(rows, wall)
     var event: Event? = none
     if not is_opening {
-      event = Event { at: stamp.minute, change: change_in(rows, offices), note: cell(rows, "note") }
+      event = Event {
+        at: stamp.minute,
+        change: change_in(rows, offices),
+        note: words(rows, "note"),
+      }
     } else if tickets.has(reference) {
       fail refusal(rows, "ticket {reference} is opened twice")
     } else {
@@ -123,8 +128,8 @@ pub proof fn reversing_changes_nothing(rows: [Row]) {
 fn opening_in(row: csv.Reader, opened_at: Instant, offices: [Office]) -> Ticket {
   Ticket {
     reference: cell(row, "ticket"),
-    subject: cell(row, "note"),
-    customer: cell(row, "customer"),
+    subject: words(row, "note"),
+    customer: words(row, "customer"),
     plan: required(row, "plan"),
     urgency: urgency_in(row),
     office: if cell(row, "office").is_empty() { main_office } else { office_in(row, offices) },
@@ -168,6 +173,10 @@ fn event_name(row: csv.Reader) -> Text { required(row, "event").lower_ascii().re
 
 fn cell(row: csv.Reader, name: Str) -> Text {
   unicode.trim(csv.unescape_formula(row.get(name) else ""))
+}
+
+fn words(row: csv.Reader, name: Str) -> Text {
+  wording.tidied(csv.unescape_formula(row.get(name) else ""))
 }
 
 fn required(row: csv.Reader, name: Str) -> Text {

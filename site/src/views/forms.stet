@@ -10,6 +10,7 @@ import ../rules/casebook { Casebook, Listed, Refusal }
 import ../rules/minutes { Instant }
 import ../rules/office { OfficeId, main_office }
 import ../rules/ticket { Change, Event, Ticket, Urgency }
+import ../rules/wording
 
 // Each holds the ticket or the event as it was when the dialog opened.
 pub type Form = new_ticket(Ticket) | details(Ticket) | event(Ticket, Listed?)
@@ -65,6 +66,21 @@ pub view TimeField(label: Str, edit local: LocalTime?) {
   </label>
 }
 
+// For the customer's words, since an <input> would drop their line breaks. While there's only one
+// line, Enter saves the form, as it does in the other fields.
+view WordsField(label: Str, edit text: Text, on.enter) {
+  fn press_enter(key: KeyEvent) {
+    if wording.has_several_lines(@text) { return }
+    key.prevent_default()
+    on.enter()
+  }
+
+  <label>
+    {label}
+    <textarea class="words" rows={@text.lines().size.clamp(1, 10)} value={edit @text} on.keydown.enter={press_enter(event)}></textarea>
+  </label>
+}
+
 pub fn instant_of(entered: LocalTime?, before: Instant) -> Instant {
   local = entered else fail Refusal { message: "Enter a date and a time." }
   desk.wall.retyped(local, before) else fail Refusal {
@@ -117,18 +133,22 @@ view EventDialog(history: Ticket, replacing: Listed?, on.close) {
     entered = Event {
       at: instant_of(@local, @first.at),
       change: if @kind == handover_kind { :handed_over(@receiver) } else { ticket.changes[@kind] },
-      note: @note.trim(),
+      note: wording.tidied(wording.retyped(@note, @first.note)),
     }
 
     save_and_warn(book => book.save_event(reference, entered, listed))
     on.close()
   }
 
+  fn submit() {
+    save(history.reference, replacing) catch refusal { @problem = refusal.message }
+  }
+
   <FormDialog
     title={if replacing is none { "New event" } else { "Edit the event" }}
     accept="Save"
     problem={@problem}
-    on.submit={save(history.reference, replacing) catch refusal { @problem = refusal.message }}
+    on.submit={submit()}
     on.close={on.close()}
   >
     <label>
@@ -142,7 +162,7 @@ view EventDialog(history: Ticket, replacing: Listed?, on.close) {
     </label>
     if @kind == handover_kind { <OfficeField label="To" id={edit @receiver}/> }
     <TimeField label="When" local={edit @local}/>
-    <label>"Note" <input value={edit @note}/></label>
+    <WordsField label="Note" text={edit @note} on.enter={submit()}/>
   </FormDialog>
 }
 
@@ -155,6 +175,8 @@ view TicketDialog(start: Ticket, is_new: Bool, on.close) {
     details = Ticket {
       ..@draft,
       reference: unicode.trim(@draft.reference),
+      subject: wording.retyped(@draft.subject, start.subject),
+      customer: wording.retyped(@draft.customer, start.customer),
       plan: unicode.trim(@draft.plan),
       opened_at: instant_of(@local, start.opened_at),
     }
@@ -169,17 +191,19 @@ view TicketDialog(start: Ticket, is_new: Bool, on.close) {
     desk.choose(details.reference)
   }
 
+  fn submit() { save() catch refusal { @problem = refusal.message } }
+
   <FormDialog
     title={if is_new { "New ticket" } else { "Edit the ticket" }}
     accept="Save"
     problem={@problem}
-    on.submit={save() catch refusal { @problem = refusal.message }}
+    on.submit={submit()}
     on.close={on.close()}
   >
-    <label>"Subject" <input value={edit @draft.subject}/></label>
+    <WordsField label="Subject" text={edit @draft.subject} on.enter={submit()}/>
     <div class="pair">
       <label>"Reference" <input value={edit @draft.reference}/></label>
-      <label>"Customer" <input value={edit @draft.customer}/></label>
+      <WordsField label="Customer" text={edit @draft.customer} on.enter={submit()}/>
       <PlanField plan={edit @draft.plan}/>
       <label>
         "Urgency at opening"

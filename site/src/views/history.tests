@@ -191,7 +191,7 @@ fn open_with_words(words: Str) -> BrowserTab {
 }
 
 fn add_full_stop(tab: BrowserTab, field: Str) {
-  tab.press_in(field, "control+end")
+  tab.press_in(field, "ctrl+end")
   tab.press(".")
 }
 
@@ -230,4 +230,16 @@ test "every field for the customer's words shows their lines, and changes only w
     expected[i].add(".")
     expect downloaded_words(tab) == expected
   }
+}
+
+test "Enter saves a note of one line, and adds a line to one of several" {
+  tab = open_with_words("a")
+  tab.click("Edit event 2")
+  add_full_stop(tab, "Note")
+  tab.press("enter")
+  tab.click("Edit event 2")
+  tab.press_in("Note", "end")
+  for key in ["shift+enter", "b", "enter", "c"] { tab.press(key) }
+  tab.click("Save")
+  expect downloaded_words(tab)[2] == "a.\nb\nc"
 }
