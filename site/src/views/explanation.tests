@@ -105,3 +105,20 @@ test "a paused round gives no deadline" {
     expect text.contains("stood paused") and not text.contains("due")
   }
 }
+
+test "the two times at 01:30, as the clocks go back, have their offsets in the download and the copy" {
+  tab = open_tab("/")
+  page_helpers.paste_and_import(tab, """
+    ticket,time,event,urgency,plan
+    7,2026-10-25 01:30+01:00,opened,urgent,Enterprise
+    7,2026-10-25 01:45+00:00,agent_replied,,
+    """)
+  expect page_helpers.rounds(tab, "7,First reply")
+    == ["Missed, 2026-10-25 01:30+0100, 2026-10-25 01:30+0000, 75"]
+  expect page_helpers.rounds(tab, "7,Resolution")
+    == ["Running, 2026-10-25 01:30+0100, 2026-10-26 00:30, 75"]
+  for step in ["#7", "Copy for the customer"] { tab.click(step) }
+  expect (tab.copied() else "").contains(
+    "Sun 25 Oct 01:30+0100 to Sun 25 Oct 01:30+0000: 1h, counted."
+  )
+}
