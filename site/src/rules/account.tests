@@ -3,7 +3,7 @@ import ./helpers { march, three_offices, ticket_with, utc, utc_wall }
 import ./promise { Allowance, Clause, Target }
 import ./review { Review }
 import ./slow_model
-import ./ticket { Change }
+import ./ticket { Action, Change, Event }
 import ./verdict_csv
 
 const offices: List<Office> =
@@ -185,4 +185,60 @@ test "the offices' shares add up to the count, and each is the minutes that it c
     shares = ledger.counts_by_office(found.tallies[i].lines(drawn.history, drawn.hours))
     expect shares == expected and shares.values().sum() == found.tallies[i].round.counted()
   }
+}
+
+// The clocks go back by half an hour on Lord Howe, by two in Troll, and across midnight in Sao
+// Paulo.
+test "a time that's sent out has its offset just when another minute reads the same" (
+  number: u8,
+  lead: u8,
+  gaps: (u8, u8, u8),
+) {
+  set_time_limit(120s)
+  zone_name = each("Europe/London", "America/Sao_Paulo", "Australia/Lord_Howe", "Antarctica/Troll")
+  place = Office { zone_name, shifts: [] }
+  (wall, hours) = (place.wall_clock(), office.calendars_of([place]))
+  change = hours[0].eras[number % 30].until
+  var history = Ticket { ..ticket_with([]), opened_at: change - lead }
+  for (gap, action) in [(gaps.0, Action.sent_to_supplier), (gaps.1, Action.supplier_answered)] {
+    history.events.push(Event { at: history.last_event_at() + gap % 90, change: :did(action) })
+  }
+
+  terms = Promise {
+    id: 1,
+    name: "Reply",
+    starts_on: [:opened],
+    pauses_while: [:supplier],
+    least_after_pause: 60,
+    clauses: [Clause { id: 1, target: Target { allowance: 60, hours: :around_the_clock } }],
+  }
+
+  until = history.last_event_at() + gaps.2 % 90
+  found = account_of(history, terms, hours, until)
+  (tally, copied) = (found.tallies[0], found.statement(history, [place], hours))
+  expect copied.contains("as of {unambiguous(wall, "%a %-d %b %Y, %H:%M", until)}\n")
+
+  // Once each time is struck out as it should be written, no time and no offset is left.
+  var rest: Text = copied.cut('\n').1 else ""
+  times = tally.lines(history, hours).map(it => it.from)
+    + tally.round.extras.map(it => it.at)
+    + [until, tally.deadline else until]
+  for minute in times {
+    rest = rest.replace(unambiguous(wall, "%a %-d %b %H:%M", minute), "@")
+  }
+
+  expect rest.split('@').list()[1..].all(after => after[0] is ' ' | ',' | '.' | ':')
+  expect rest.split(':').list()[1..].all(after => after[0] == ' ')
+
+  download = verdict_csv.write([Review { ticket: history, until, accounts: [found] }], wall)
+  expect download.lines()[1].split(',').list()[4..6].join(",")
+    == [history.opened_at, tally.deadline else until]
+      .map(it => unambiguous(wall, "%F %H:%M", it))
+      .join(",")
+}
+
+fn unambiguous(wall: WallClock, pattern: Str, minute: Int) -> Text {
+  plain = wall.format(pattern, minute)
+  has_twin = [-120, -60, -30, 30, 60, 120].any(gap => wall.format(pattern, minute + gap) == plain)
+  if has_twin { plain + wall.format("%z", minute) } else { plain }
 }
