@@ -247,8 +247,8 @@ fn Tally.finding(self, lines: [Line], wall: WallClock, offices: [Office]) -> Tex
 // verdict at the playhead may not be the final one. Its times are those of the office where the
 // ticket opened, which is likely to be the customer's.
 pub fn Account.statement(self, ticket: Ticket, offices: [Office], hours: Calendars) -> Text {
-  wall = with_id(offices, ticket.office).wall_clock()
-  as_of = wall.format("%a %-d %b %Y, %H:%M", @until)
+  wall = with_id(offices, ticket.office).wall_clock().marking_repeats()
+  as_of = wall.text(@until, pattern: "%a %-d %b %Y, %H:%M")
   var text = "Ticket {ticket.reference}, {@name}: {@verdict().label}, as of {as_of}\n"
   text.add("Times are in {wall.zone_name}.\n")
   for tally in @tallies {

@@ -92,7 +92,7 @@ pub fn calendars_of(offices: [Office]) -> Calendars {
   calendars
 }
 
-pub type WallClock { pub readonly zone_name: Text, zone: zone.Zone }
+pub type WallClock { pub readonly zone_name: Text, zone: zone.Zone, marks_repeats: Bool = false }
 
 // The eras go well past the last Instant, since a replay looks a year ahead for a deadline.
 fn WallClock.eras(self) -> List<Era> {
@@ -140,7 +140,15 @@ pub fn WallClock.format(self, pattern: Str, minute: Int) -> Text {
   @zone.format(pattern, to_moment(minute))
 }
 
-pub fn WallClock.text(self, minute: Int) -> Text { @format("%a %-d %b %H:%M", minute) }
+// For times that are read away from the chart, where nothing else tells two 01:30s apart.
+pub fn WallClock.marking_repeats(self) -> WallClock { WallClock { ..self, marks_repeats: true } }
+
+// `pattern` ends with the time of day. If this clock marks repeats, a time that it shows twice is
+// followed by its offset from UTC.
+pub fn WallClock.text(self, minute: Int, pattern: Str = "%a %-d %b %H:%M") -> Text {
+  is_marked = @marks_repeats and @zone.to_moment(@local(minute)) is :ambiguous(_, _)
+  if is_marked { @format("{pattern}%z", minute) } else { @format(pattern, minute) }
+}
 
 pub fn from_moment(moment: Moment) -> Int { moment.ms().floor_div(60_000) }
 

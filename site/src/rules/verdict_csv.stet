@@ -5,6 +5,7 @@ import ./office { WallClock }
 import ./review { Review }
 
 pub fn write(reviews: [Review], wall: WallClock) -> Text {
+  marking = wall.marking_repeats()
   var out = csv.Writer.for_people(',')
   out.write_row([
     "ticket", "promise", "round", "verdict", "started", "deadline", "minutes_counted", "target",
@@ -12,7 +13,7 @@ pub fn write(reviews: [Review], wall: WallClock) -> Text {
   for reviewed in reviews {
     for clock in reviewed.accounts {
       for tally in clock.tallies {
-        out.write_row([reviewed.ticket.reference, clock.name] + cells_of(tally, wall))
+        out.write_row([reviewed.ticket.reference, clock.name] + cells_of(tally, marking))
       }
     }
   }
@@ -25,8 +26,8 @@ fn cells_of(tally: Tally, wall: WallClock) -> List<Text> {
   [
     "{tally.number}",
     tally.verdict().label,
-    wall.format(pattern, tally.round.started_at),
-    tally.fixed_deadline().map(at => wall.format(pattern, at)) else "",
+    wall.text(tally.round.started_at, pattern: pattern),
+    tally.fixed_deadline().map(at => wall.text(at, pattern: pattern)) else "",
     "{tally.round.counted()}",
     tally.round.target?.text_with(tally.round.extra) else "",
   ]
