@@ -3,6 +3,8 @@ import time
 import ./minutes { day, week }
 import ./office { OfficeId }
 
+part proofs/calendar
+
 // Monday is 0.
 pub type Weekday = Int where 0 <= it < 7
 
@@ -95,6 +97,10 @@ fn Calendar.wall_spell_at(self, wall: Int) -> Spell {
 
 // This goes by the week alone, as if there were no holidays.
 fn Calendar.shift_spell_at(self, wall: Int) -> Spell {
+  claim result.until > wall
+  claim every other in wall..result.until { @is_in_shift(other) == (result.door is :open) }
+  claim result.until <= wall.floor_div(day) * day + day
+
   (date, time_of_day) = (wall.floor_div(day), wall.floor_mod(day))
   midnight = date * day
 
@@ -112,10 +118,17 @@ fn Calendar.shift_spell_at(self, wall: Int) -> Spell {
 
 // This takes a step for each holiday and each change of the clocks, and not one for each day.
 pub fn Calendar.count_open(self, from: Int, until: Int) -> Int {
+  proved require from <= until
+  claim result == @open_minutes(from, until)
+
   var at = from, count = 0
   while at < until {
+    invariant from <= at <= until and count == @open_minutes(from, at)
+
     era = @era_at(at)
     next = min(era.until, until)
+    proof counts_agree(at, next, era.offset, it => @is_open(it), it => @is_open_on_wall(it))
+    proof counts_add_up(from, at, next, it => @is_open(it))
     count += @count_on_wall(at + era.offset, next + era.offset)
     at = next
   }
@@ -124,29 +137,66 @@ pub fn Calendar.count_open(self, from: Int, until: Int) -> Int {
 }
 
 fn Calendar.count_on_wall(self, from: Int, until: Int) -> Int {
-  midnights = @holidays.map(holiday => holiday.date.day_number() * day)
-    .filter(midnight => from - day < midnight < until)
-    .sorted()
+  proved require from <= until
+  claim result == @wall_minutes(from, until)
+
+  midnights = @holidays_between(from, until)
   var at = from, count = 0
-  for midnight in midnights {
-    count += @count_by_weeks(at, max(at, midnight))
-    at = min(midnight + day, until)
+  for i, midnight in midnights {
+    invariant at == if i == 0 { from } else { min(midnights[i - 1] + day, until) }
+    invariant from <= at <= until and count == @wall_minutes(from, at)
+
+    (begins, ends) = (max(at, midnight), min(midnight + day, until))
+    proof counts_agree(at, begins, 0, it => @is_open_on_wall(it), it => @is_in_shift(it))
+    proof counts_add_up(from, at, begins, it => @is_open_on_wall(it))
+    proof counts_add_up(from, begins, ends, it => @is_open_on_wall(it))
+    count += @count_by_weeks(at, begins)
+    at = ends
   }
 
+  proof counts_agree(at, until, 0, it => @is_open_on_wall(it), it => @is_in_shift(it))
+  proof counts_add_up(from, at, until, it => @is_open_on_wall(it))
   count + @count_by_weeks(at, until)
 }
 
+// The midnight that begins each holiday which has some of these minutes, in order.
+fn Calendar.holidays_between(self, from: Int, until: Int) -> List<Int> {
+  claim every later, midnight in result {
+    from - day < midnight < until and every earlier in result[..later] { earlier <= midnight }
+  }
+
+  claim every wall in from..until {
+    @is_holiday(wall) == any midnight in result { midnight <= wall < midnight + day }
+  }
+
+  @holidays
+    .map(holiday => holiday.date.day_number() * day)
+    .filter(midnight => from - day < midnight < until)
+    .sorted()
+}
+
 fn Calendar.count_by_weeks(self, from: Int, until: Int) -> Int {
+  proved require from <= until
+  claim result == @shift_minutes(from, until)
+
   weeks = (until - from) / week
+  proof weeks_are_alike(self, from, weeks)
+  proof counts_add_up(from, from + weeks * week, until, it => @is_in_shift(it))
   in_whole_weeks = if weeks == 0 { 0 } else { weeks * @count_by_shifts(from, from + week) }
   in_whole_weeks + @count_by_shifts(from + weeks * week, until)
 }
 
 fn Calendar.count_by_shifts(self, from: Int, until: Int) -> Int {
+  proved require from <= until
+  claim result == @shift_minutes(from, until)
+
   var at = from, count = 0
   while at < until {
+    invariant from <= at <= until and count == @shift_minutes(from, at)
+
     spell = @shift_spell_at(at)
     next = min(spell.until, until)
+    proof counts_add_up(from, at, next, it => @is_in_shift(it))
     if spell.door is :open { count += next - at }
     at = next
   }

@@ -64,16 +64,67 @@ pub fn lines_of(round: Round, hours: Rota) -> List<Line> {
     or count_only_open_minutes(result, hours.history, hours.offices)
 
   var lines = List<Line>()
-  for stretch in round.stretches { add_stretch(edit lines, stretch, round, hours) }
+  for i, stretch in round.stretches {
+    spec done = round.stretches[..i]
+
+    invariant fill(lines, round.started_at, done.last()?.until else round.started_at)
+    invariant are_true(lines, round, hours)
+    invariant if round.follows(hours.history, hours.offices) {
+      add_up_to(
+        lines,
+        done.sum(it => counted_length(it, true))
+          + if round.target?.hours == :office {
+            0
+          } else {
+            done.sum(it => counted_length(it, false))
+          },
+      )
+    }
+
+    add_stretch(edit lines, stretch, round, hours)
+  }
 
   lines
 }
 
+spec fn are_true(lines: [Line], round: Round, hours: Rota) -> Bool {
+  name_their_offices(lines, hours.history)
+    and (round.target?.hours != :office
+      or count_only_open_minutes(lines, hours.history, hours.offices))
+}
+
+// What the stretch's minutes before `until` add to the round's count.
+spec fn counted_until(until: Int, stretch: Stretch, round: Round, hours: Rota) -> Int {
+  target = stretch.target else return 0
+  if stretch.is_stopped or stretch.pauses.size > 0 { return 0 }
+  if target.hours == :office or round.target?.hours == :office {
+    rota.open_minutes(hours.history, hours.offices, stretch.from, until)
+  } else {
+    until - stretch.from
+  }
+}
+
 fn add_stretch(edit lines: List<Line>, stretch: Stretch, round: Round, hours: Rota) {
+  proved require stretch.from < stretch.until
+  proved require fill(lines, round.started_at, stretch.from) and are_true(lines, round, hours)
+  claim fill(lines, round.started_at, stretch.until) and are_true(lines, round, hours)
+
+  spec before = (old lines).last()?.total else 0
+  claim if add_up_to(old lines, before) {
+    add_up_to(lines, before + counted_until(stretch.until, stretch, round, hours))
+  }
+
   var at = stretch.from
   while at < stretch.until {
+    invariant stretch.from <= at <= stretch.until
+    invariant fill(lines, round.started_at, at) and are_true(lines, round, hours)
+    invariant if add_up_to(old lines, before) {
+      add_up_to(lines, before + counted_until(at, stretch, round, hours))
+    }
+
     duty = hours.duty_at(at)
     next = min(duty.until, stretch.until)
+    proof rota.open_minutes_add_up(hours.history, hours.offices, stretch.from, at, next)
     (kind, reason) = explain(stretch, duty.door, round.target)
     late_from = if kind == :counted and round.miss is some(miss) {
       miss.at.clamp(at, next)

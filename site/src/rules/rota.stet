@@ -12,26 +12,18 @@ pub spec fn open_minutes(history: Ticket, offices: Calendars, from: Int, until: 
   range_list(from, until).count(minute => is_open(history, offices, minute))
 }
 
-pub proof fn open_minutes_grow(
+pub proof fn open_minutes_add_up(
   history: Ticket,
   offices: Calendars,
   from: Int,
   middle: Int,
   until: Int,
-  are_open: Bool,
 ) {
   require from <= middle <= until
-  require every minute in middle..until { is_open(history, offices, minute) == are_open }
-
-  spec added = if are_open { until - middle } else { 0 }
   claim open_minutes(history, offices, from, until)
-    == open_minutes(history, offices, from, middle) + added
+    == open_minutes(history, offices, from, middle) + open_minutes(history, offices, middle, until)
 
-  decreases until - middle
-
-  if middle < until {
-    open_minutes_grow(history, offices, from, middle, until - 1, are_open)
-  }
+  calendar.counts_add_up(from, middle, until, it => is_open(history, offices, it))
 }
 
 data Handover { at: Int, to: OfficeId }
@@ -80,6 +72,9 @@ pub fn Rota.new(history: Ticket, offices: Calendars) -> Rota {
 data Turn { office: OfficeId, until: Int, begins_with_handover: Bool }
 
 fn Rota.turn_at(self, minute: Int) -> Turn {
+  claim minute == Int.max_value() or result.until > minute
+  claim every other in minute..result.until { @history.office_at(other) == result.office }
+
   next = @handovers.partition_point(it => it.at <= minute)
   latest = @handovers[..next].last()
   Turn {
@@ -110,23 +105,46 @@ pub fn Rota.duty_at(self, minute: Int) -> Duty {
 }
 
 pub fn Rota.count_open(self, from: Int, until: Int) -> Int {
+  proved require from <= until
+  claim result == open_minutes(@history, @offices, from, until)
+
   var at = from, count = 0
   while at < until {
+    invariant from <= at <= until and count == open_minutes(@history, @offices, from, at)
+
     turn = @turn_at(at)
     next = min(turn.until, until)
-    count += calendar.of(@offices, turn.office).count_open(at, next)
+    hours = calendar.of(@offices, turn.office)
+    proof calendar.counts_agree(
+      at,
+      next,
+      0,
+      it => is_open(@history, @offices, it),
+      it => hours.is_open(it),
+    )
+    proof open_minutes_add_up(@history, @offices, from, at, next)
+    count += hours.count_open(at, next)
     at = next
   }
 
   count
 }
 
-// The open minute that has `count` others before it, among those from `from` to `until`. There have
-// to be more than `count` of them.
+// The open minute that has `count` others before it, among those from `from` to `until`.
 pub fn Rota.open_minute_after(self, count: Int, from: Int, until: Int) -> Int {
+  proved require 0 <= count < open_minutes(@history, @offices, from, until)
+  claim from <= result < until and is_open(@history, @offices, result)
+  claim open_minutes(@history, @offices, from, result) == count
+
   var low = from, high = until, left = count
   while high - low > 1 {
+    invariant from <= low < high <= until
+    invariant open_minutes(@history, @offices, from, low) + left == count
+    invariant 0 <= left < open_minutes(@history, @offices, low, high)
+
     middle = low + (high - low) / 2
+    proof open_minutes_add_up(@history, @offices, from, low, middle)
+    proof open_minutes_add_up(@history, @offices, low, middle, high)
     passed = @count_open(low, middle)
     if passed > left { high = middle } else { (low, left) = (middle, left - passed) }
   }

@@ -172,6 +172,16 @@ pub fn Round.run(edit self, hours: Rota, until: Int, pauses: [Hold]) {
     @while_closed += closed
   }
 
+  proof rota.open_minutes_add_up(history, offices, @started_at, from, until)
+  proof reading.a_leap_is_its_ticks(
+    start,
+    history,
+    offices,
+    from,
+    until,
+    pauses.size > 0,
+    if old @miss is none { @miss?.at else until } else { until },
+  )
   @stretches.push(Stretch { from, until, open, pauses, is_stopped, target: @target, extra: @extra })
   @now = until
 }

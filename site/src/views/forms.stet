@@ -77,7 +77,12 @@ view WordsField(label: Str, edit text: Text, on.enter) {
 
   <label>
     {label}
-    <textarea class="words" rows={@text.lines().size.clamp(1, 10)} value={edit @text} on.keydown.enter={press_enter(event)}></textarea>
+    <textarea
+      class="words"
+      rows={@text.lines().size.clamp(1, 10)}
+      value={edit @text}
+      on.keydown.enter={press_enter(event)}
+    ></textarea>
   </label>
 }
 
@@ -191,7 +196,9 @@ view TicketDialog(start: Ticket, is_new: Bool, on.close) {
     desk.choose(details.reference)
   }
 
-  fn submit() { save() catch refusal { @problem = refusal.message } }
+  fn submit() {
+    save() catch refusal { @problem = refusal.message }
+  }
 
   <FormDialog
     title={if is_new { "New ticket" } else { "Edit the ticket" }}

@@ -34,7 +34,14 @@ pub view Span<T: Owned + Copy>(scale: Axis, band: Band<T>, tip: Str, label: Str 
 }
 
 // Closed hours are drawn only if they're at least `grain` percent wide.
-pub view Strip(scale: Axis, history: Ticket, clock: Account, has_labels: Bool = true, grain: F64 = 0.0, ...div) {
+pub view Strip(
+  scale: Axis,
+  history: Ticket,
+  clock: Account,
+  has_labels: Bool = true,
+  grain: F64 = 0.0,
+  ...div,
+) {
   live lines = coarsened(clock.lines(history, desk.hours), scale, grain)
 
   <div class="strip" ...>

@@ -145,7 +145,13 @@ view Clocks(reviewed: Review) {
       tally = clock.deciding() else continue
       <span class="name muted">{clock.name}</span>
       <div class="track">
-        <Strip scale={@scale} history={reviewed.ticket} clock={clock} has_labels={false} grain={finest_grain}/>
+        <Strip
+          scale={@scale}
+          history={reviewed.ticket}
+          clock={clock}
+          has_labels={false}
+          grain={finest_grain}
+        />
         <Deadlines scale={@scale} clock={clock} has_labels={false}/>
       </div>
       <span class="tally" class.danger={clock.verdict() == :missed}>{tally.count_text()}</span>
