@@ -128,7 +128,6 @@ pub fn Calendar.count_open(self, from: Int, until: Int) -> Int {
     era = @era_at(at)
     next = min(era.until, until)
     proof counts_agree(at, next, era.offset, it => @is_open(it), it => @is_open_on_wall(it))
-    proof counts_add_up(from, at, next, it => @is_open(it))
     count += @count_on_wall(at + era.offset, next + era.offset)
     at = next
   }
@@ -146,16 +145,16 @@ fn Calendar.count_on_wall(self, from: Int, until: Int) -> Int {
     invariant at == if i == 0 { from } else { min(midnights[i - 1] + day, until) }
     invariant from <= at <= until and count == @wall_minutes(from, at)
 
+    // Up to the holiday, only the shifts matter, and the holiday itself adds nothing.
     (begins, ends) = (max(at, midnight), min(midnight + day, until))
     proof counts_agree(at, begins, 0, it => @is_open_on_wall(it), it => @is_in_shift(it))
-    proof counts_add_up(from, at, begins, it => @is_open_on_wall(it))
-    proof counts_add_up(from, begins, ends, it => @is_open_on_wall(it))
+    proof wall_minutes_add_up(self, from, at, begins)
+    proof wall_minutes_add_up(self, from, begins, ends)
     count += @count_by_weeks(at, begins)
     at = ends
   }
 
   proof counts_agree(at, until, 0, it => @is_open_on_wall(it), it => @is_in_shift(it))
-  proof counts_add_up(from, at, until, it => @is_open_on_wall(it))
   count + @count_by_weeks(at, until)
 }
 
@@ -181,7 +180,6 @@ fn Calendar.count_by_weeks(self, from: Int, until: Int) -> Int {
 
   weeks = (until - from) / week
   proof weeks_are_alike(self, from, weeks)
-  proof counts_add_up(from, from + weeks * week, until, it => @is_in_shift(it))
   in_whole_weeks = if weeks == 0 { 0 } else { weeks * @count_by_shifts(from, from + week) }
   in_whole_weeks + @count_by_shifts(from + weeks * week, until)
 }
@@ -196,7 +194,6 @@ fn Calendar.count_by_shifts(self, from: Int, until: Int) -> Int {
 
     spell = @shift_spell_at(at)
     next = min(spell.until, until)
-    proof counts_add_up(from, at, next, it => @is_in_shift(it))
     if spell.door is :open { count += next - at }
     at = next
   }

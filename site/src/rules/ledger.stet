@@ -87,6 +87,7 @@ pub fn lines_of(round: Round, hours: Rota) -> List<Line> {
   lines
 }
 
+// The lines are right about the offices and their hours.
 spec fn are_true(lines: [Line], round: Round, hours: Rota) -> Bool {
   name_their_offices(lines, hours.history)
     and (round.target?.hours != :office

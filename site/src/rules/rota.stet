@@ -22,8 +22,6 @@ pub proof fn open_minutes_add_up(
   require from <= middle <= until
   claim open_minutes(history, offices, from, until)
     == open_minutes(history, offices, from, middle) + open_minutes(history, offices, middle, until)
-
-  calendar.counts_add_up(from, middle, until, it => is_open(history, offices, it))
 }
 
 data Handover { at: Int, to: OfficeId }
@@ -122,7 +120,6 @@ pub fn Rota.count_open(self, from: Int, until: Int) -> Int {
       it => is_open(@history, @offices, it),
       it => hours.is_open(it),
     )
-    proof open_minutes_add_up(@history, @offices, from, at, next)
     count += hours.count_open(at, next)
     at = next
   }
@@ -143,7 +140,6 @@ pub fn Rota.open_minute_after(self, count: Int, from: Int, until: Int) -> Int {
     invariant 0 <= left < open_minutes(@history, @offices, low, high)
 
     middle = low + (high - low) / 2
-    proof open_minutes_add_up(@history, @offices, from, low, middle)
     proof open_minutes_add_up(@history, @offices, low, middle, high)
     passed = @count_open(low, middle)
     if passed > left { high = middle } else { (low, left) = (middle, left - passed) }

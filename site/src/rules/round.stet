@@ -172,6 +172,7 @@ pub fn Round.run(edit self, hours: Rota, until: Int, pauses: [Hold]) {
     @while_closed += closed
   }
 
+  // Crossing all this time at one step comes to the same as its minutes, one at a time.
   proof rota.open_minutes_add_up(history, offices, @started_at, from, until)
   proof reading.a_leap_is_its_ticks(
     start,

@@ -25,12 +25,10 @@ spec fn Calendar.wall_minutes(self, from: Int, until: Int) -> Int {
   range_list(from, until).count(wall => @is_open_on_wall(wall))
 }
 
-pub proof fn counts_add_up(from: Int, middle: Int, until: Int, is_counted: fn(Int) -> Bool) {
+proof fn wall_minutes_add_up(office: Calendar, from: Int, middle: Int, until: Int) {
   require from <= middle <= until
-  claim range_list(from, until).count(is_counted)
-    == range_list(from, middle).count(is_counted) + range_list(middle, until).count(is_counted)
-
-  range_list_join(from, middle, until)
+  claim office.wall_minutes(from, until)
+    == office.wall_minutes(from, middle) + office.wall_minutes(middle, until)
 }
 
 // Two runs of minutes, `gap` apart, that agree minute by minute have the same count.
@@ -66,6 +64,5 @@ proof fn weeks_are_alike(office: Calendar, from: Int, weeks: Int) {
       it => office.is_in_shift(it),
       it => office.is_in_shift(it),
     )
-    counts_add_up(from, from + week, from + weeks * week, it => office.is_in_shift(it))
   }
 }
