@@ -6,6 +6,7 @@ It runs in the browser with no server, and saves your work there. It's written i
 
     stet run --watch    # serves it, and prints its address
     stet test           # runs the tests, some of them in Chromium
+    stet test --scripts # also drives the built site, for real times, pixels and storage
     stet prove          # proves the claims
     stet release        # writes the site to site/dist
 
@@ -21,9 +22,7 @@ The first visit shows a London office at Easter, with eight tickets to argue abo
 
 The browser has room for about 5 MB of work. With seven rows to a ticket, 8,000 tickets were saved, and 12,000 weren't, and long notes leave room for fewer. The page says when it can't save, and a backup can still be downloaded.
 
-## Open questions
-
-- **Does a round that's already missed get extra time when a pause ends?** No. Read to the letter, it would get some "every time" and then be Kept, but a later pause never erases a missed deadline. So it stays Missed, against the target that it had. Giving it the time and leaving it Missed would change only the target that's shown, as in "Missed, 9h of 9h 30m".
+Importing 8,000 tickets takes about 3 seconds, and opening the page or editing a promise about 1, even if all their clocks have run for two years. Holidays add to that: opening took 3 seconds with 60 of them, and 10 with 365.
 
 ## The rules, and what's proved
 
@@ -63,10 +62,10 @@ These are proved too:
 **Only tested:**
 
 - *What's read in:* CSV, older work, typed times, lengths and hours, and the rules for offices' names. So is turning an office's week, holidays and time zone into the calendar that the proofs rely on.
-- *What's kept:* saving in the browser, Undo, working in two tabs, and asking before tickets are removed. The proofs about edits don't cover these, and [REVIEWS.md](REVIEWS.md) has cases where work is lost.
-- *What's shown:* all that the page draws, copies and downloads, and that it's for the right ticket, promise, time and zone. That includes the list of moved verdicts, a ticket's overall verdict when it isn't Missed, that a target is shown with its extra time, and the time and size given for each extra.
+- *What's kept:* saving in the browser, Undo, working in two tabs, and asking before tickets are removed. The proofs about edits don't cover these, or that the forms and the CSV keep a text's lines.
+- *What's shown:* all that the page draws, copies and downloads, and that it's for the right ticket, promise, time and zone. That includes the list of moved verdicts, a ticket's overall verdict when it isn't Missed, that a target is shown with its extra time, the time and size given for each extra, the offsets in a repeated hour, and that thin days can be seen.
 - *In the ledger:* each line's reason, which kind of uncounted time it is, which counted minutes are called late, and that a line ends at a handover that's taken back in the same minute.
-- That two years is long enough for a replay.
+- That two years is long enough for a replay, and how much time and memory the page takes.
 
 A slow model (slow_model.tests) checks the verdicts, the shares, each extra, the deadlines up to three days ahead, and each minute's office, kind and pauses, on generated promises, offices and histories. It calls none of the code that it checks.
 
@@ -106,15 +105,32 @@ And in detail:
 
 - A promise may have a length, "After a pause, leave at least", which is typed and limited as a target's is. It's blank in the sample, in a new promise, and in work and backups from before there was one.
 - When a round's last pause ends with less than that left, the round gets just enough extra time to leave that much. That happens every time, even if the pause began in the same minute.
-- None is given if the same event stops or restarts the clock, if the round has no target, or if it's already missed. Starting a stopped clock again isn't the end of a pause.
+- A round that's already missed gets no extra time. It stays Missed, against the target that it had.
+- None is given if the same event stops or restarts the clock, or if the round has no target. Starting a stopped clock again isn't the end of a pause.
 - A round is judged against its target plus all its extra time, which together may be over 1,000 hours. Extra time counts as the target does, in office hours or around the clock.
 - Extra time stays with its round, on top of any new target, and through a stop after which the clock carries on. A new round begins with none.
 - Wherever a round's target is shown, it includes the extra time given by then. So a ledger line has the target of its own minutes.
 - A paused round's "if resumed now" allows for the extra time that it would get, supposing that the event which resumes it neither stops nor restarts it.
 - The explanation and the copy for the customer say when each extra was given, and how much.
 
+## Keeping your work
+
+These must always hold:
+
+- No tab silently erases what another has saved, even after a save has failed.
+- A note or subject keeps every line that you didn't change, through an edit, a download and an import.
+
+And in detail:
+
+- When another tab saves, this one takes in that work, and its own earlier changes can no longer be undone or redone. A browser has no lock on its storage, so of two saves within a few milliseconds, one can still be lost.
+- A tab that couldn't save keeps its work, offers it as a backup, and tries again at each change. If another tab saves meanwhile, it says so, and saves nothing more until it's reloaded. Its later edits can still be undone.
+- A note, a subject and a customer may have several lines. In their fields, Enter saves a text of one line, and adds a line to a longer one. Shift+Enter always adds one.
+- An edited text keeps its kind of line break, and one that mixed several kinds gets just one. The spaces around a text of one line are dropped by an import, and by saving a note.
+
 ## Smaller rules
 
+- A CSV may be separated by commas, semicolons, tabs or bars. Its first row alone decides which, and nothing inside a quoted cell does.
+- An import reads an urgency only from `opened` and `urgency_changed` rows, and ignores one on any other row.
 - Time is in whole minutes, from 2000 to 2099, and events in the same minute happen in the order listed. An import lists them by their seconds, and then drops the seconds.
 - When a ticket's `opened` row is the last of its rows, and its times never rise from one row to the next, its rows with equal times are read from the bottom up. Otherwise they're read as listed. Each ticket is decided by itself, even where tickets' rows are mixed.
 - That can't tell a file that was sorted newest first with its ties left oldest first, as a spreadsheet's sort leaves them. Nor does it see that a ticket is newest first if one row is out of place, or is below `opened` in the same minute. Then a pause's start and end can be swapped, so export the seconds if you can.
@@ -123,6 +139,8 @@ And in detail:
 - If a change of urgency brings a target that's already overrun, the promise breaks at the change, and not before.
 - If a ticket moves from an around-the-clock target to an office-hours one, the closed hours that had counted are set aside. They count again if it moves back.
 - Times are shown and typed in the main office's zone. One that the clocks skip is refused. One that they repeat stays on the same side of their change as the time that it's typed over. In a CSV, a repeated hour with no offset is the first, so rows in that hour need offsets to keep their order.
+- In the verdicts' download and the copy for the customer, a time that the clocks repeat has its offset from UTC, as in "01:30+0100". No other time there has one, and nor do those on the page.
+- Where several spans of a strip share a pixel, it shows late time before counted time, and either before closed hours. In All tickets, days are drawn as one span where the closed hours between them are too thin to see. A ticket's own chart and ledger have every line.
 - An event does one thing to a clock at most: a stop comes before a restart, and that before a start. A restart needs a running clock, though a reopening also restarts a stopped one. Reopening a ticket that isn't solved does nothing.
 - An agreed hold that ends when none is in force, or begins when one already is, does nothing to any clock, though it stays in the history. Messages and the other events count each time, but for an urgency that's set to what it was.
 - Solving a ticket ends its other holds. Time doesn't count while no clause fits.
@@ -141,6 +159,8 @@ And in detail:
 
 ## The code
 
-In site/src, rules/ has the clocks and chart/ has the axis, both without any state. rules/proofs/ has the lemmas. desk.stet holds what's saved, and views/ draws it.
+In site/src, rules/ has the clocks and chart/ has the axis, both without any state. rules/proofs/ has the lemmas. desk.stet holds what's saved, and views/ draws it. The scripts in test/ drive the built site.
+
+Every ticket is replayed at each change, so a replay takes a step for each event, and not for each day. Only the tickets on the screen have their ledgers worked out.
 
 The page uses Stet's look, data_table, sortable, panes, undo, uploads and icons, and its dialogs, toasts, tabs, menus, tooltips, shortcuts and comboboxes. Its questions use the dialog and not `confirm`, which has no room for a backup's button. It leaves out extra/zoomable, which enlarges a picture in both directions and pans on a drag. The chart has to stretch only its time, and a drag there moves the playhead.

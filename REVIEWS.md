@@ -1,5 +1,7 @@
 # Reviews
 
+Of the bugs below, 4 and 5 are still open, and the others are fixed. On all sixteen questions, the owner has decided that the page stays as it is.
+
 ## 8 January 2027, of a23b434
 
 Three bugs, each seen in the built page in Chromium, starting from the sample. No verdict, count or deadline was wrong for the history that the page had read.
