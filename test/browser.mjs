@@ -23,14 +23,15 @@ export async function withBrowser(use, site = process.env.SITE) {
   const chromium = spawn(
     process.env.CHROME_PATH || process.env.CHROME || "chromium",
     ["--headless", "--no-sandbox", "--remote-debugging-pipe", `--user-data-dir=${folder}/profile`],
-    { stdio: ["ignore", "ignore", "ignore", "pipe", "pipe"] },
+    { detached: true, stdio: ["ignore", "ignore", "ignore", "pipe", "pipe"] },
   );
   const send = connect(chromium);
   try {
     await send("Browser.setDownloadBehavior", { behavior: "allow", downloadPath: folder });
     await use(() => openTab(send, `http://127.0.0.1:${server.address().port}/`, folder));
   } finally {
-    chromium.kill();
+    // Its helpers go too, or one could still be writing to the folder as that's removed.
+    process.kill(-chromium.pid, "SIGKILL");
     await once(chromium, "close");
     server.close();
     fs.rmSync(folder, { recursive: true, force: true, maxRetries: 10 });
