@@ -1,5 +1,5 @@
 import test_tabs { BrowserTab, css, open_tab }
-import ./views/page_helpers { paste_and_import }
+import ./views/page_helpers { backup_of, paste_and_import }
 
 with test_tabs
 
@@ -14,11 +14,6 @@ fn import_without_room(tab: BrowserTab, reference: Str) {
   tab.set_storage_full(true)
   import_ticket(tab, reference)
   tab.set_storage_full(false)
-}
-
-fn backup_of(tab: BrowserTab) -> Text {
-  page_helpers.choose(tab, "Download a backup (JSON)")
-  tab.downloads().last()?.text() else panic("a backup is always offered")
 }
 
 fn has_ticket(saved: Str?, reference: Str) -> Bool {

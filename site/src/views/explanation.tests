@@ -1,5 +1,5 @@
 import test_tabs { css, open_tab }
-import ./page_helpers { card, cards, ledger_column }
+import ./page_helpers { card, cards, copied, ledger_column, story }
 
 with test_tabs
 
@@ -41,9 +41,8 @@ test "an earlier round can be looked at, and the copy has them all" {
   expect tab.texts(css(".sides dd")) == ["21h 15m", "5h 15m"]
   tab.click("Round 1 Kept")
   expect tab.texts(css(".sides dd")) == ["71h 10m", "1h 40m"]
-  tab.click("Copy for the customer")
-  copied = tab.copied() else ""
-  expect copied.contains("In all: 1h 40m of 6h.") and copied.contains("In all: 5h 15m of 6h.")
+  text = copied(tab)
+  expect text.contains("In all: 1h 40m of 6h.") and text.contains("In all: 5h 15m of 6h.")
 }
 
 test "a change of the office's clocks is pointed out" {
@@ -65,9 +64,7 @@ test "a copy that's made while rewound doesn't pass for the final verdict" {
   tab.click(card("Resolution"))
   expect cards(tab)[2].starts_with("Missed")
   tab.click(css(".history .link", text: "Wed 8 Apr 14:00"))
-  tab.click("Copy for the customer")
-  expect (tab.copied() else "").lines()[0]
-    == "Ticket 1044, Resolution: Kept, as of Wed 8 Apr 2026, 14:00"
+  expect copied(tab).lines()[0] == "Ticket 1044, Resolution: Kept, as of Wed 8 Apr 2026, 14:00"
 }
 
 test "every copy gives the verdict that's shown, and the minute that it's for" {
@@ -76,8 +73,7 @@ test "every copy gives the verdict that's shown, and the minute that it's for" {
   for _ in 0..each(0..8) { tab.click("Next ticket") }
   tab.click(card("Resolution"))
   loop {
-    tab.click("Copy for the customer")
-    heading = (tab.copied() else "").lines()[0]
+    heading = copied(tab).lines()[0]
     (verdict, moment) = (tab.texts(css(".verdict-card .badge"))[2], tab.texts(css(".moment"))[0])
     expect heading.replace(" 2026,", "").ends_with("Resolution: {verdict}, as of {moment}")
     if tab.is_disabled("Previous event") { break }
@@ -92,16 +88,14 @@ test "each kept round says when it was due, in its explanation and in the copy" 
   expect tab.has_text(css(".story"), second)
   tab.click("Round 1 Kept")
   expect tab.has_text(css(".story"), first) and not tab.has_text(css(".story"), second)
-  tab.click("Copy for the customer")
-  copied = tab.copied() else ""
-  expect copied.contains(first) and copied.contains(second)
+  text = copied(tab)
+  expect text.contains(first) and text.contains(second)
 }
 
 test "a paused round gives no deadline" {
   tab = page_helpers.open_ticket("#1047 Move our data to the EU region")
   tab.click(card("Resolution"))
-  tab.click("Copy for the customer")
-  for text in [tab.texts(css(".story"))[0], tab.copied() else ""] {
+  for text in [story(tab), copied(tab)] {
     expect text.contains("stood paused") and not text.contains("due")
   }
 }
@@ -117,8 +111,6 @@ test "the two times at 01:30, as the clocks go back, have their offsets in the d
     == ["Missed, 2026-10-25 01:30+0100, 2026-10-25 01:30+0000, 75"]
   expect page_helpers.rounds(tab, "7,Resolution")
     == ["Running, 2026-10-25 01:30+0100, 2026-10-26 00:30, 75"]
-  for step in ["#7", "Copy for the customer"] { tab.click(step) }
-  expect (tab.copied() else "").contains(
-    "Sun 25 Oct 01:30+0100 to Sun 25 Oct 01:30+0000: 1h, counted."
-  )
+  tab.click("#7")
+  expect copied(tab).contains("Sun 25 Oct 01:30+0100 to Sun 25 Oct 01:30+0000: 1h, counted.")
 }

@@ -1,7 +1,8 @@
 // Ticket 7, under a Resolution that leaves at least 1h after a pause. Times are London's, in 2026.
 import test_tabs { BrowserTab, css, open_tab }
 import ./page_helpers {
-  card, cards, choose, ledger_column, open_with_new_york, paste_and_import, pick, rounds,
+  backup_of, card, cards, choose, copied, ledger_column, open_with_new_york, paste_and_import, pick,
+  replaying, rounds, story, ticket_7, verdicts_of,
 }
 
 with test_tabs
@@ -13,32 +14,21 @@ fn set_length(tab: BrowserTab, typed: Str) {
   tab.press("enter")
 }
 
-// Each row is a time such as "04-07 16:50", and an event.
-fn replaying(rows: [(Str, Str)], has_new_york: Bool = false) -> BrowserTab {
+// Each row is a time such as "04-07 16:50", and an event. A handover is to New York.
+fn resolution_after(rows: [(Str, Str)], has_new_york: Bool = false) -> BrowserTab {
   tab = if has_new_york { open_with_new_york() } else { open_tab("/") }
   choose(tab, "Remove all tickets")
   for step in ["Remove them", "Promises", "Edit Resolution"] { tab.click(step) }
   set_length(tab, "1h")
-  lines = rows.map(((time, event)) => "7,2026-{time},{event},normal,,New York")
-  paste_and_import(
-    tab,
-    "ticket,time,event,urgency,plan,office\n7,2026-04-07 09:00,opened,high,Business,\n"
-      + lines.join("\n"),
-  )
-  for step in ["#7", card("Resolution")] { tab.click(step) }
+  events = rows.map(((time, event)) => (time, event, "New York"))
+  replaying(tab, ticket_7([("04-07 09:00", "opened", "")] + events, urgency: "high"))
+    .click(card("Resolution"))
   tab
 }
-
-fn story(tab: BrowserTab) -> Text { tab.texts(css(".story"))[0] }
 
 // What a text says of each extra, such as "50m was given on Thu 9 Apr 10:00".
 fn extras_in(text: Str) -> List<Text> {
   text.split_text("After a pause, an extra ").list()[1..].map(rest => copy rest.cut('.').0)
-}
-
-fn copied(tab: BrowserTab) -> Text {
-  tab.click("Copy for the customer")
-  tab.copied() else ""
 }
 
 const asked: (Str, Str) = ("04-07 16:50", "asked_customer")
@@ -48,7 +38,7 @@ const kept = "Kept, 8h 35m of 8h 50m, Was due Thu 9 Apr 11:00"
 const missed = "Missed, 8h 35m of 8h, Broken Thu 9 Apr 10:10"
 
 test "a customer's answer leaves an hour, and the card, chart, ledger, copy and download say so" {
-  tab = replaying([asked, wrote, solved])
+  tab = resolution_after([asked, wrote, solved])
   expect cards(tab)[2] == kept
   for text in [story(tab), copied(tab)] {
     expect extras_in(text) == ["50m was given on Thu 9 Apr 10:00"]
@@ -61,22 +51,20 @@ test "a customer's answer leaves an hour, and the card, chart, ledger, copy and 
     "Counted: Toward 8h 50m of office hours",
   ]
   expect tab.texts(css(".clock .deadline")).last() == "Was due Thu 9 Apr 11:00"
-  choose(tab, "Download the verdicts (CSV)")
-  expect tab.downloads()[0]
-    .text()
+  expect verdicts_of(tab)
     .lines()
     .has("7,Resolution,1,Kept,2026-04-07 09:00,2026-04-09 11:00,515,8h 50m of office hours")
 }
 
 test "a paused round's deadline allows for the extra time that it would get" {
-  tab = replaying([asked, ("04-08 12:00", "assigned"), wrote, solved])
+  tab = resolution_after([asked, ("04-08 12:00", "assigned"), wrote, solved])
   tab.click(css(".history .link", text: "Wed 8 Apr 12:00"))
   expect cards(tab)[2] == "Paused, 7h 50m of 8h, Due Wed 8 Apr 13:00 if resumed now"
   expect extras_in(story(tab)).is_empty()
 }
 
 test "blanking the length moves the verdict and the score, and Undo puts them back" {
-  tab = replaying([asked, wrote, solved])
+  tab = resolution_after([asked, wrote, solved])
   set_length(tab, each("", " "))
   expect cards(tab)[2] == missed and tab.texts(css(".impact .link")) == ["#7 Resolution"]
   expect rounds(tab, "7,Resolution") == ["Missed, 2026-04-07 09:00, 2026-04-09 10:10, 515"]
@@ -93,17 +81,17 @@ test "the last minute of the extra time is in time, and the next isn't" {
     ("04-09 11:00", "Kept, 2026-04-07 09:00, 2026-04-09 11:00, 530"),
     ("04-09 11:01", "Missed, 2026-04-07 09:00, 2026-04-09 11:00, 531"),
   )
-  expect rounds(replaying([asked, wrote, (time, "solved")]), "7,Resolution") == [expected]
+  expect rounds(resolution_after([asked, wrote, (time, "solved")]), "7,Resolution") == [expected]
 }
 
 test "a round that has enough left gets no extra time" {
-  tab = replaying([("04-07 15:30", "asked_customer"), wrote, solved])
+  tab = resolution_after([("04-07 15:30", "asked_customer"), wrote, solved])
   expect cards(tab)[2] == "Kept, 7h 15m of 8h, Was due Thu 9 Apr 11:30"
   expect extras_in(story(tab)).is_empty()
 }
 
 test "pauses that overlap give extra time once, as the last ends" {
-  tab = replaying([
+  tab = resolution_after([
     asked,
     ("04-08 09:00", "sent_to_supplier"),
     wrote,
@@ -115,7 +103,7 @@ test "pauses that overlap give extra time once, as the last ends" {
 }
 
 test "a second pause gives extra time again" {
-  tab = replaying([
+  tab = resolution_after([
     asked,
     wrote,
     ("04-09 10:40", "asked_customer"),
@@ -128,17 +116,17 @@ test "a second pause gives extra time again" {
 }
 
 test "extra time goes on top of a new target" {
-  tab = replaying([asked, wrote, ("04-09 10:30", "urgency_changed"), solved])
+  tab = resolution_after([asked, wrote, ("04-09 10:30", "urgency_changed"), solved])
   expect cards(tab)[2] == "Kept, 8h 35m of 16h 50m, Was due Fri 10 Apr 11:00"
 }
 
 test "a stop that ends the pause gives none, and nor does the reopening" {
-  tab = replaying([asked, ("04-08 10:00", "solved"), ("04-09 10:00", "reopened"), solved])
+  tab = resolution_after([asked, ("04-08 10:00", "solved"), ("04-09 10:00", "reopened"), solved])
   expect cards(tab)[2] == missed and extras_in(story(tab)).is_empty()
 }
 
 test "extra time counts in the hours of the office that has the ticket" {
-  tab = replaying(
+  tab = resolution_after(
     [asked, ("04-08 12:00", "handed_over"), wrote, ("04-09 14:45", "solved")],
     has_new_york: true,
   )
@@ -147,13 +135,13 @@ test "extra time counts in the hours of the office that has the ticket" {
 }
 
 test "a round that a handover stops was due by the office that gave the ticket up" {
-  tab = replaying([("04-07 16:00", "handed_over")], has_new_york: true)
+  tab = resolution_after([("04-07 16:00", "handed_over")], has_new_york: true)
   pick(tab, "Stops when", "it's handed over")
   expect rounds(tab, "7,Resolution") == ["Kept, 2026-04-07 09:00, 2026-04-08 09:00, 420"]
 }
 
 test "a length that can't be used is refused, and changes nothing" {
-  tab = replaying([asked, wrote, solved])
+  tab = resolution_after([asked, wrote, solved])
   before = tab.stored(:local, "casebook")
   for typed in ["0m", "1001h", "soon"] {
     set_length(tab, typed)
@@ -166,11 +154,11 @@ test "a length that can't be used is refused, and changes nothing" {
 }
 
 test "the length outlasts a reload, and comes back with a backup" {
-  tab = replaying([asked, wrote, solved])
+  tab = resolution_after([asked, wrote, solved])
   if each(true, false) {
-    choose(tab, "Download a backup (JSON)")
+    backup = backup_of(tab)
     set_length(tab, "")
-    paste_and_import(tab, tab.downloads()[0].text())
+    paste_and_import(tab, backup)
   }
 
   tab.reload()

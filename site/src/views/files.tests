@@ -1,5 +1,5 @@
 import test_tabs { css, open_tab, role }
-import ./page_helpers { cards, choose, paste_and_import, rounds }
+import ./page_helpers { cards, choose, histories_of, paste_and_import, rounds, verdicts_of }
 
 with test_tabs
 
@@ -31,8 +31,7 @@ test "one bad row imports nothing" {
 
 test "the verdicts are downloaded as they're shown" {
   tab = open_tab("/")
-  choose(tab, "Download the verdicts (CSV)")
-  rows = tab.downloads()[0].text().lines()
+  rows = verdicts_of(tab).lines()
   expect rows[4]
     == "1042,Resolution,1,Missed,2026-04-02 15:10,2026-04-08 14:30,570,8h of office hours"
   expect rows.has("1047,Resolution,1,Paused,2026-04-09 09:15,,135,16h of office hours")
@@ -338,8 +337,7 @@ test "a note that holds a pasted log is imported, and so is the page's own downl
     expect tab.texts(css(".problem")).is_empty()
     tab.click("#7")
     expect cards(tab).map(card => card.cut_text(" of ").0) == ["Kept, 1h", "Kept, 30m", "Kept, 6h"]
-    choose(tab, "Download the histories (CSV)")
-    text = tab.downloads().last()?.text() else ""
+    text = histories_of(tab)
     expect text.contains("\"{note}\"")
   }
 }

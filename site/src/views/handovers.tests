@@ -1,27 +1,11 @@
 // Ticket 7, between the sample's office and one in New York. Times are London's, in 2026.
 import test_tabs { BrowserTab, css, open_tab }
 import ./page_helpers {
-  card, cards, choose, ledger_column, open_with_new_york, paste_and_import, pick, rename_office,
-  rounds,
+  card, cards, copied, download, ledger_column, open_with_new_york, paste_and_import, pick,
+  rename_office, replaying, rounds, story, ticket_7, verdicts_of,
 }
 
 with test_tabs
-
-// Each row is a time such as "04-07 15:00", an event and an office.
-fn ticket_7(rows: [(Str, Str, Str)], plan: Str = "Business", urgency: Str = "normal") -> Text {
-  lines = rows.map(((time, event, office)) => {
-    "7,2026-{time},{event},{if event == "opened" { urgency } else { "normal" }},{plan},{office}"
-  })
-
-  "ticket,time,event,urgency,plan,office\n{lines.join("\n")}"
-}
-
-fn replaying(text: Str) -> BrowserTab {
-  tab = open_with_new_york()
-  paste_and_import(tab, text)
-  tab.click("#7")
-  tab
-}
 
 fn hand_over(tab: BrowserTab, time: Str, office: Str) {
   tab.click("Add an event")
@@ -29,13 +13,6 @@ fn hand_over(tab: BrowserTab, time: Str, office: Str) {
   tab.type("To", office)
   tab.type("When", time)
   tab.click("Save")
-}
-
-fn story(tab: BrowserTab) -> Text { tab.texts(css(".story"))[0] }
-
-fn copied(tab: BrowserTab) -> List<Text> {
-  tab.click("Copy for the customer")
-  (tab.copied() else "").lines().map(line => copy line)
 }
 
 fn labels(tab: BrowserTab) -> List<Text> { tab.texts(css(".history li b")) }
@@ -55,7 +32,7 @@ test "Easter Monday counts in New York, and not in the main office" {
   expect labels(tab) == ["Opened as normal in New York", "Agent replied"]
   expect rounds(tab, "7,First reply") == ["Missed, 2026-04-06 15:00, 2026-04-06 19:00, 300"]
   expect cards(tab)[0] == "Missed, 5h of 4h, Broken Mon 6 Apr 19:00, while New York had it"
-  expect copied(tab) == [
+  expect copied(tab).lines() == [
     "Ticket 7, First reply: Missed, as of Fri 10 Apr 2026, 07:00",
     "Times are in America/New_York.",
     "",
@@ -77,10 +54,10 @@ test "New York opens an hour sooner by London's clock while only its own has gon
     ("03-16", "Missed, 2026-03-16 12:00, 2026-03-16 17:00, 270"),
     ("03-30", "Kept, 2026-03-30 12:00, 2026-03-30 18:00, 210"),
   )
-  tab = replaying(ticket_7([
-    ("{day} 12:00", "opened", "New York"),
-    ("{day} 17:30", "agent_replied", ""),
-  ]))
+  tab = replaying(
+    open_with_new_york(),
+    ticket_7([("{day} 12:00", "opened", "New York"), ("{day} 17:30", "agent_replied", "")]),
+  )
   expect rounds(tab, "7,First reply") == [expected]
 }
 
@@ -92,12 +69,12 @@ const there_and_back: List<(Str, Str, Str)> = [
 ]
 
 test "a deadline goes by the office that has the ticket at the playhead, or had it at the end" {
-  tab = replaying(ticket_7(there_and_back))
+  tab = replaying(open_with_new_york(), ticket_7(there_and_back))
   expect cards(tab)[0] == "Kept, 3h 30m of 4h, Was due Tue 7 Apr 19:00"
   expect story(tab).ends_with("Counted by office: 1h in Main office, 2h 30m in New York.")
   expect ledger_column(tab, 2) == ["Main office", "New York"]
   expect ledger_column(tab, 4) == ["1h", "2h 30m"]
-  expect copied(tab)[1] == "Times are in Europe/London."
+  expect copied(tab).lines()[1] == "Times are in Europe/London."
   tab.press_in("Replay time", "home")
   for _ in 0..30 { tab.press("right") }
   expect cards(tab)[0] == "Running, 30m of 4h, Due Wed 8 Apr 11:00"
@@ -108,7 +85,10 @@ test "a deadline goes by the office that has the ticket at the playhead, or had 
 }
 
 test "a handover to an open office breaks a promise that was used up at closing time" {
-  tab = replaying(ticket_7([("04-07 13:00", "opened", ""), ("04-07 17:40", "agent_replied", "")]))
+  tab = replaying(
+    open_with_new_york(),
+    ticket_7([("04-07 13:00", "opened", ""), ("04-07 17:40", "agent_replied", "")]),
+  )
   expect cards(tab)[0] == "Kept, 4h of 4h, Was due Wed 8 Apr 09:00"
   hand_over(tab, "2026-04-07T17:30", "New York")
   expect labels(tab)[1] == "Handed over to New York"
@@ -123,11 +103,14 @@ test "a handover to an open office breaks a promise that was used up at closing 
 }
 
 test "a handover to a closed office doesn't undo a miss" {
-  tab = replaying(ticket_7([
-    ("04-07 17:00", "opened", "New York"),
-    ("04-07 21:30", "handed_over", "Main office"),
-    ("04-08 09:00", "agent_replied", ""),
-  ]))
+  tab = replaying(
+    open_with_new_york(),
+    ticket_7([
+      ("04-07 17:00", "opened", "New York"),
+      ("04-07 21:30", "handed_over", "Main office"),
+      ("04-08 09:00", "agent_replied", ""),
+    ]),
+  )
   expect rounds(tab, "7,First reply") == ["Missed, 2026-04-07 17:00, 2026-04-07 21:00, 270"]
   expect story(tab).contains("broken on Tue 7 Apr 21:00, while New York had the ticket")
   expect story(tab).ends_with("4h 30m in New York, 0m in Main office.")
@@ -141,7 +124,7 @@ test "the minutes that are set aside are those when the office that had the tick
     ("04-08 15:00", "solved", ""),
   ]
 
-  tab = replaying(ticket_7(rows, plan: "Enterprise", urgency: "urgent"))
+  tab = replaying(open_with_new_york(), ticket_7(rows, plan: "Enterprise", urgency: "urgent"))
   expect story(tab).contains("broken on Tue 7 Apr 17:00, while Main office had the ticket")
   tab.click(card("Resolution"))
   expect cards(tab)[2].starts_with("Kept, 4h of 16h")
@@ -162,7 +145,7 @@ const handed_twice: List<(Str, Str, Str)> = [
 ]
 
 test "a handover starts a clock, and a second to the same office doesn't restart it" {
-  tab = replaying(ticket_7(handed_twice))
+  tab = replaying(open_with_new_york(), ticket_7(handed_twice))
   for step in ["Promises", "Add a promise"] { tab.click(step) }
   tab.type("Name", "Pick-up")
   tab.press_in("Starts when", "backspace")
@@ -175,16 +158,9 @@ test "a handover starts a clock, and a second to the same office doesn't restart
   expect labels(tab)[2..4] == ["Handed over to New York", "Handed over to New York"]
 }
 
-fn download(tab: BrowserTab, item: Str) -> Text {
-  choose(tab, item)
-  tab.downloads().last()?.text() else ""
-}
-
-fn verdicts(tab: BrowserTab) -> Text { download(tab, "Download the verdicts (CSV)") }
-
 test "an office that a ticket names stays, and either download follows its new name" {
-  tab = replaying(ticket_7(handed_twice))
-  before = verdicts(tab)
+  tab = replaying(open_with_new_york(), ticket_7(handed_twice))
+  before = verdicts_of(tab)
   tab.click("Remove New York")
   expect tab.is_visible("This office can't be removed, since 1 ticket names it.")
   rename_office(tab, "Americas")
@@ -192,7 +168,7 @@ test "an office that a ticket names stays, and either download follows its new n
   expect saved.contains("Americas") and labels(tab)[2] == "Handed over to Americas"
   tab.click("Remove the ticket")
   paste_and_import(tab, saved)
-  expect verdicts(tab) == before
+  expect verdicts_of(tab) == before
 }
 
 test "a handover to an unknown office, or to none, imports nothing" {
@@ -205,14 +181,20 @@ test "a handover to an unknown office, or to none, imports nothing" {
 }
 
 test "closing an office moves the verdicts of its own tickets, and no others" {
-  tab = replaying(ticket_7([("04-07 15:00", "opened", "New York"), ("04-07 20:00", "solved", "")]))
-  before = verdicts(tab).lines()
+  tab = replaying(
+    open_with_new_york(),
+    ticket_7([("04-07 15:00", "opened", "New York"), ("04-07 20:00", "solved", "")]),
+  )
+  before = verdicts_of(tab).lines()
   for day in ["Monday", "Wednesday", "Thursday", "Friday", "Tuesday"] { tab.type(day, "") }
   tab.press("enter")
   expect tab.texts(css(".impact .link")) == ["#7 First reply"]
-  expect verdicts(tab).lines().filter(row => not before.has(row)).all(row => row.starts_with("7,"))
+  expect verdicts_of(tab)
+    .lines()
+    .filter(row => not before.has(row))
+    .all(row => row.starts_with("7,"))
   for _ in 0..5 { tab.click("Undo") }
-  expect verdicts(tab).lines() == before
+  expect verdicts_of(tab).lines() == before
 }
 
 test "a ticket can't be given to an office that another tab has removed meanwhile" {
@@ -234,14 +216,13 @@ test "a ticket can't be given to an office that another tab has removed meanwhil
 
 test "with one office, neither a ticket nor its forms name it" {
   tab = open_tab("/")
-  expect not tab.screen().contains("Main office")
-    and not copied(tab).join(" ").contains("Main office")
+  expect not tab.screen().contains("Main office") and not copied(tab).contains("Main office")
   tab.click(each("Add an event", "New ticket"))
   expect not tab.screen().contains("Handed over") and not tab.is_visible("Opens in")
 }
 
 test "the chart shows which office had the ticket when, and that office's hours" {
-  tab = replaying(ticket_7(handed_twice))
+  tab = replaying(open_with_new_york(), ticket_7(handed_twice))
   expect tab.texts(css(".holder .span")) == ["Main office", "New York"]
   expect tab.attribute(css(".holder .span:first-child"), "data-tip")
     == "With Main office · Tue 7 Apr 09:00 to Tue 7 Apr 11:00 · 2h"

@@ -1,6 +1,6 @@
 import csv
 import test_tabs { BrowserTab, css, open_blank_tab, open_tab }
-import ./page_helpers { cards, choose }
+import ./page_helpers { cards, choose, histories_of, replaying, verdicts_of }
 
 with test_tabs
 
@@ -45,11 +45,9 @@ test "a missed promise that's now paused is missed wherever it's shown" {
   tab.click("All tickets (8)")
   expect tab.texts(css("tbody .badge"))[1] == "Missed"
   expect tab.texts(css(".scores .muted"))[2] == "3 kept · 3 missed · 1 still open"
-  for step in ["File", "Download the verdicts (CSV)"] { tab.click(step) }
-  rows = tab.downloads()[0].text().lines()
-  expect rows.has(
-    "1038,Resolution,1,Missed,2026-03-30 09:20,2026-03-31 09:20,580,8h of office hours"
-  )
+  expect verdicts_of(tab)
+    .lines()
+    .has("1038,Resolution,1,Missed,2026-03-30 09:20,2026-03-31 09:20,580,8h of office hours")
 }
 
 test "a time that can't be is refused, and a canceled form leaves nothing behind" {
@@ -107,15 +105,12 @@ test "an edit doesn't land on another event if the history has changed meanwhile
 }
 
 test "saving an event as it is changes nothing, even in the hour that's repeated" {
-  tab = open_tab("/")
-  tab.click("File")
-  tab.click("Import…")
-  tab.paste(css("textarea"), """
+  tab = replaying(open_tab("/"), """
     ticket,time,event,urgency,plan,note
     7,2026-10-25T00:45Z,opened,urgent,Enterprise,
     7,2026-10-25T01:30Z,solved,,,Mended.
     """)
-  for step in ["Import", "#7", "Edit event 2", "Save"] { tab.click(step) }
+  for step in ["Edit event 2", "Save"] { tab.click(step) }
   expect not tab.is_visible("Save") and tab.is_visible("Mended.")
   expect cards(tab)[2].starts_with("Kept, 45m of 24h")
 }
@@ -129,14 +124,12 @@ test "a no-break space doesn't make a reference a new one" {
 }
 
 test "making a late reply a minute later, in the hour that's repeated, leaves it late" {
-  tab = open_tab("/")
-  for step in ["File", "Import…"] { tab.click(step) }
-  tab.paste(css("textarea"), """
+  tab = replaying(open_tab("/"), """
     ticket,time,event,urgency,plan
     7,2026-10-25T00:10Z,opened,urgent,Enterprise
     7,2026-10-25T01:30Z,agent_replied,,
     """)
-  for step in ["Import", "#7", "Edit event 2"] { tab.click(step) }
+  tab.click("Edit event 2")
   tab.type("When", "2026-10-25T01:31")
   tab.click("Save")
   expect cards(tab)[0] == "Missed, 1h 21m of 1h, Broken Sun 25 Oct 01:10"
@@ -197,8 +190,7 @@ fn add_full_stop(tab: BrowserTab, field: Str) {
 
 // Ticket 7's subject, customer and note, as the histories' download has them.
 fn downloaded_words(tab: BrowserTab) -> List<Text> {
-  choose(tab, "Download the histories (CSV)")
-  rows = csv.rows(tab.downloads().last()?.text() else "", ',').filter(row => row[0] == "7")
+  rows = csv.rows(histories_of(tab), ',').filter(row => row[0] == "7")
   [rows[0][6], rows[0][5], rows[1][6]].map(cell => csv.unescape_formula(cell))
 }
 

@@ -13,6 +13,13 @@ pub fn ledger_column(tab: BrowserTab, column: Int) -> List<Text> {
   tab.texts(css(".ledger tbody td:nth-child({column})"))
 }
 
+pub fn story(tab: BrowserTab) -> Text { tab.texts(css(".story"))[0] }
+
+pub fn copied(tab: BrowserTab) -> Text {
+  tab.click("Copy for the customer")
+  tab.copied() else panic("nothing was copied")
+}
+
 pub fn open_ticket(title: Str) -> BrowserTab {
   tab = open_tab("/")
   tab.click("All tickets (8)")
@@ -37,11 +44,39 @@ pub fn paste_and_import(tab: BrowserTab, text: Str) {
   tab.click(css("dialog .primary"))
 }
 
+// Each row is a time such as "04-07 15:00", an event and an office.
+pub fn ticket_7(rows: [(Str, Str, Str)], plan: Str = "Business", urgency: Str = "normal") -> Text {
+  lines = rows.map(((time, event, office)) => {
+    "7,2026-{time},{event},{if event == "opened" { urgency } else { "normal" }},{plan},{office}"
+  })
+
+  "ticket,time,event,urgency,plan,office\n{lines.join("\n")}"
+}
+
+// Imports a CSV, and opens its ticket 7.
+pub fn replaying(tab: BrowserTab, text: Str) -> BrowserTab {
+  paste_and_import(tab, text)
+  tab.click("#7")
+  tab
+}
+
+// What this item of the File menu downloads.
+pub fn download(tab: BrowserTab, item: Str) -> Text {
+  before = tab.downloads().size
+  choose(tab, item)
+  tab.downloads()[before].text()
+}
+
+pub fn backup_of(tab: BrowserTab) -> Text { download(tab, "Download a backup (JSON)") }
+
+pub fn histories_of(tab: BrowserTab) -> Text { download(tab, "Download the histories (CSV)") }
+
+pub fn verdicts_of(tab: BrowserTab) -> Text { download(tab, "Download the verdicts (CSV)") }
+
 // Downloads the verdicts. For each round of a clock such as "7,Resolution", this gives its verdict,
 // start, deadline and count.
 pub fn rounds(tab: BrowserTab, clock: Str) -> List<Text> {
-  choose(tab, "Download the verdicts (CSV)")
-  rows = (tab.downloads().last()?.text() else "").lines().filter(row => row.starts_with("{clock},"))
+  rows = verdicts_of(tab).lines().filter(row => row.starts_with("{clock},"))
   rows.map(row => row.split(',').list()[3..7].join(", "))
 }
 

@@ -1,13 +1,11 @@
 import test_tabs { css, open_tab, wait }
-import ./page_helpers { cards, open_ticket, paste_and_import }
+import ./page_helpers { cards, open_ticket, paste_and_import, replaying, set_present }
 
 with test_tabs
 
 test "an open ticket is judged at the present, which can't be before the latest event" {
   tab = open_ticket("#1048 How do I change my logo?")
-  tab.click("Set the present")
-  tab.type("Replay open tickets up to", "2026-04-09T09:00")
-  tab.click("Save")
+  set_present(tab, "2026-04-09T09:00")
   expect tab.has_text(css(".problem"), "before the latest event, on Thu 9 Apr 16:00")
   tab.type("Replay open tickets up to", "2026-04-11T09:00")
   tab.click("Save")
@@ -18,9 +16,7 @@ test "an open ticket is judged at the present, which can't be before the latest 
 test "the page says so when a replay is cut off after two years" {
   tab = open_ticket("#1048 How do I change my logo?")
   expect not tab.is_visible(css(".cut-off"))
-  tab.click("Set the present")
-  tab.type("Replay open tickets up to", "2099-01-01T09:00")
-  tab.click("Save")
+  set_present(tab, "2099-01-01T09:00")
   expect tab.is_visible(css(".cut-off"))
 }
 
@@ -41,22 +37,17 @@ test "a present that a mistyped event moved on can be put back" {
   tab.type("When", "2026-05-14T09:30")
   for step in ["Save", "Remove event 10"] { tab.click(step) }
   expect tab.is_visible("As of 14 May 2026, 09:30")
-  tab.click("Set the present")
-  tab.type("Replay open tickets up to", "2026-04-10T12:00")
-  tab.click("Save")
+  set_present(tab, "2026-04-10T12:00")
   expect tab.is_visible("As of 10 Apr 2026, 12:00")
 }
 
 test "a deadline that falls just after a ticket's first year is missed like any other" {
-  tab = open_tab("/")
-  for step in ["File", "Import…"] { tab.click(step) }
-  tab.paste(css("textarea"), """
+  tab = replaying(open_tab("/"), """
     ticket,time,event,urgency,plan
     7,2025-01-07 09:30,opened,normal,Business
     7,2025-01-07 10:00,asked_customer,,
     7,2026-01-07 14:00,customer_wrote,,
     """)
-  for step in ["Import", "#7"] { tab.click(step) }
   expect cards(tab)[2].starts_with("Missed") and cards(tab)[2].ends_with("Broken Fri 9 Jan 13:30")
 }
 
