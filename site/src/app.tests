@@ -134,7 +134,7 @@ test "typing goes on in every field of the rules while the layout changes, eithe
 }
 
 // No handler hears of a date until it's whole.
-test "half a holiday's date survives too, even once the focus has left the rules" {
+test "half a holiday's date survives a change of layout, even once the focus has left the rules" {
   tab = open_tab("/")
   tab.resize(1400, 900)
   tab.click("Office hours")

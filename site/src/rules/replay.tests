@@ -147,7 +147,9 @@ test "a replay agrees with counting one minute at a time" (steps: List<Step>, op
   expect_agreement(history, promise_from(options), hours, history.last_event_at() + 300)
 }
 
-test "so does that of any promise in any office, at any place of the playhead" (seed: u64) {
+test "a replay of any promise in any office, up to any minute, agrees with the slow model" (
+  seed: u64,
+) {
   set_time_limit(120s)
   drawn = disputes.draw(seed)
   expect_agreement(drawn.history, drawn.terms, drawn.hours, drawn.until)
@@ -273,7 +275,7 @@ test "a replay with many pauses agrees with counting one minute at a time" (seed
   expect_agreement(drawn.history, drawn.terms, drawn.hours, drawn.until)
 }
 
-test "those disputes often give extra time, more than once and to rounds of every verdict" {
+test "disputes drawn with pauses often give extra time, repeatedly and to rounds of every verdict" {
   var verdicts = Set<account.Verdict>(), repeats = 0
   for seed in 0..300 {
     drawn = disputes.draw_with_pauses(u64(seed))

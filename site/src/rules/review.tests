@@ -49,7 +49,7 @@ test "ending a replay early changes no verdict, however late in its year the eve
     == expected.tallies.map(it => (it.verdict(), it.round.miss))
 }
 
-test "the sample's verdicts are downloaded just so" {
+test "the download of the sample's verdicts has exactly the expected rows" {
   book = sample.easter()
   reviews = review_all(book, office.calendars_of(book.offices()))
   expect verdict_csv.write(reviews, book.office.wall_clock()).replace("\r\n", "\n") == """

@@ -27,7 +27,7 @@ test "a target that can't be read is turned down" {
   expect tab.is_disabled("Undo")
 }
 
-test "the reason goes below the target's row, and doesn't squeeze it" {
+test "the reason for refusing a target goes below its row, and doesn't squeeze it" {
   tab = edit_first_reply()
   tab.type("Target of clause 1", "soon")
   tab.press("enter")

@@ -53,7 +53,7 @@ test "a change of the office's clocks is pointed out" {
     and tab.texts(css(".sides dd")) == ["45m", "45m"]
 }
 
-test "the bar's parts are in proportion to their hours" {
+test "the parts of an explanation's bar are in proportion to their hours" {
   parts = open_tab("/").bounding_boxes(css(".share-bar > span"))
   whole = parts[0].width + parts[1].width + parts[2].width
   expect parts.map(part => (115.5 * part.width / whole).to_fixed(1)) == ["3.5", "64.0", "48.0"]

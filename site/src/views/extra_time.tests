@@ -63,7 +63,7 @@ test "a paused round's deadline allows for the extra time that it would get" {
   expect extras_in(story(tab)).is_empty()
 }
 
-test "blanking the length moves the verdict and the score, and Undo puts them back" {
+test "blanking the length left after a pause moves the verdict and score, and Undo puts them back" {
   tab = resolution_after([asked, wrote, solved])
   set_length(tab, each("", " "))
   expect cards(tab)[2] == missed and tab.texts(css(".impact .link")) == ["#7 Resolution"]
@@ -102,7 +102,7 @@ test "pauses that overlap give extra time once, as the last ends" {
   expect rounds(tab, "7,Resolution") == ["Kept, 2026-04-07 09:00, 2026-04-10 09:30, 515"]
 }
 
-test "a second pause gives extra time again" {
+test "a round's second pause gives it extra time again" {
   tab = resolution_after([
     asked,
     wrote,
@@ -120,7 +120,7 @@ test "extra time goes on top of a new target" {
   expect cards(tab)[2] == "Kept, 8h 35m of 16h 50m, Was due Fri 10 Apr 11:00"
 }
 
-test "a stop that ends the pause gives none, and nor does the reopening" {
+test "a stop that ends a pause gives no extra time, and nor does the reopening" {
   tab = resolution_after([asked, ("04-08 10:00", "solved"), ("04-09 10:00", "reopened"), solved])
   expect cards(tab)[2] == missed and extras_in(story(tab)).is_empty()
 }
@@ -140,7 +140,7 @@ test "a round that a handover stops was due by the office that gave the ticket u
   expect rounds(tab, "7,Resolution") == ["Kept, 2026-04-07 09:00, 2026-04-08 09:00, 420"]
 }
 
-test "a length that can't be used is refused, and changes nothing" {
+test "an unusable length to leave after a pause is refused, and changes nothing" {
   tab = resolution_after([asked, wrote, solved])
   before = tab.stored(:local, "casebook")
   for typed in ["0m", "1001h", "soon"] {
@@ -153,7 +153,7 @@ test "a length that can't be used is refused, and changes nothing" {
   expect not tab.is_visible(css(".promise [role=alert]"))
 }
 
-test "the length outlasts a reload, and comes back with a backup" {
+test "the length to leave after a pause outlasts a reload, and comes back with a backup" {
   tab = resolution_after([asked, wrote, solved])
   if each(true, false) {
     backup = backup_of(tab)
@@ -166,7 +166,7 @@ test "the length outlasts a reload, and comes back with a backup" {
   expect rounds(tab, "7,Resolution") == ["Kept, 2026-04-07 09:00, 2026-04-09 11:00, 515"]
 }
 
-test "the sample's promises have no length, and nor does a new one" {
+test "the sample's promises leave no length after a pause, and nor does a new one" {
   tab = open_tab("/")
   expect not tab.screen().contains("after a pause")
   for step in ["Edit First reply", "Edit Next reply", "Edit Resolution", "Add a promise"] {

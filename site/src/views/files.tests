@@ -37,7 +37,7 @@ test "the verdicts are downloaded as they're shown" {
   expect rows.has("1047,Resolution,1,Paused,2026-04-09 09:15,,135,16h of office hours")
 }
 
-test "either download brings back the tickets that were removed" {
+test "the histories' download or a backup brings back the tickets that were removed" {
   tab = open_tab("/")
   before = cards(tab)
   choose(tab, each("Download the histories (CSV)", "Download a backup (JSON)"))
@@ -115,7 +115,7 @@ test "an export that's newest first, with no seconds, doesn't hide a miss" {
   expect rounds(tab, "7,Next reply") == ["Missed, 2026-04-07 10:00, 2026-04-07 16:00, 1320"]
 }
 
-test "nor does it invent one, where the question came second" {
+test "an export that's newest first, with no seconds, invents no miss where the question came second" {
   tab = open_tab("/")
   paste_and_import(tab, """
     ticket,time,event,urgency,plan
@@ -166,7 +166,7 @@ test "removing all the tickets asks first, and its backup brings them back from 
   expect tab.is_visible("All tickets (9)")
 }
 
-test "Escape changes nothing, and Undo takes back what was agreed to" {
+test "a question about removing work changes nothing on Escape, and Undo takes back a yes" {
   (item, left) = each(("Remove all tickets", 0), ("Go back to the sample", 8))
   tab = open_tab("/")
   tab.click("Remove the ticket")
@@ -181,7 +181,7 @@ test "Escape changes nothing, and Undo takes back what was agreed to" {
   expect tab.stored(:local, "casebook") == saved
 }
 
-test "the question counts a ticket that another tab adds while it's being asked" {
+test "the question about removing all tickets counts one that another tab adds meanwhile" {
   (first, second) = (open_tab("/"), open_tab("/"))
   choose(first, "Remove all tickets")
   for step in ["New ticket", "Save"] { second.click(step) }

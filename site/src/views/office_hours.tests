@@ -45,7 +45,7 @@ test "a holiday is removed, added back, and renamed by adding it again" {
   expect ledger_column(tab, 2)[2] == "Holiday: Spring fair"
 }
 
-test "in New York, the same ticket came in the morning" {
+test "moving the office to New York's zone makes the sample's first reply late" {
   tab = open_hours()
   pick(tab, "Time zone", "America/New_York")
   expect cards(tab)[0] == "Missed, 6h 50m of 4h, Broken Thu 2 Apr 14:10"
@@ -66,7 +66,7 @@ test "each office has its own week, holidays and zone, which outlast a reload" {
   expect tab.texts(css(".holidays small")) == ["Fri 3 Jul 2026"]
 }
 
-test "a blank or repeated name is turned down" {
+test "a blank or repeated name for an office is turned down" {
   (name, problem) = each(
     (" ", "An office needs a name."),
     ("main office", "There's already an office called Main office."),

@@ -98,7 +98,7 @@ test "a second end of an agreed hold doesn't restart the clock" {
   expect tab.texts(css(".history b")).count(label => label == "Agreed hold ended") == 2
 }
 
-test "nor does a second start of one" {
+test "a second start of an agreed hold doesn't restart the clock" {
   tab = open_tab("/")
   tab.click("Edit First reply")
   pick(tab, "Restarts from zero when", "an agreed hold begins")
