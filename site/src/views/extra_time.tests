@@ -174,3 +174,25 @@ test "the sample's promises leave no length after a pause, and nor does a new on
     expect tab.value(field) == ""
   }
 }
+
+test "a round of five months, with a handover during its pause, is missed after its extra time" {
+  tab = open_with_new_york()
+  for step in ["Promises", "Edit Resolution"] { tab.click(step) }
+  tab.type("Target of clause 2", "500h")
+  tab.press("enter")
+  set_length(tab, "200h")
+  rows: List<(Str, Str, Str)> = [
+    ("02-02 09:00", "opened", ""),
+    ("04-14 09:00", "asked_customer", ""),
+    ("05-01 09:00", "handed_over", "New York"),
+    ("06-01 09:00", "customer_wrote", ""),
+    ("07-07 15:00", "solved", ""),
+  ]
+
+  replaying(tab, ticket_7(rows, urgency: "high")).click(card("Resolution"))
+  expect cards(tab)[2] == "Missed, 601h of 592h, Broken Mon 6 Jul 14:00, while New York had it"
+  expect extras_in(story(tab)) == ["92h was given on Mon 1 Jun 09:00"]
+  expect story(tab).ends_with("392h in Main office, 209h in New York.")
+  expect tab.texts(css(".shares li"))
+    == ["Counted 592h", "Counted late 9h", "Paused 1152h", "Closed 1924h", "Holiday 48h"]
+}

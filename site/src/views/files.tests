@@ -341,3 +341,20 @@ test "a note that holds a pasted log is imported, and so is the page's own downl
     expect text.contains("\"{note}\"")
   }
 }
+
+test "a file that isn't UTF-8, a false backup and a blank reference each leave nothing to undo" {
+  tab = open_tab("/")
+  choose(tab, "Import…")
+  tab.add_file("latin.csv", "text/csv", [116, 233, 10])
+  tab.drop_files(css("textarea"), ["latin.csv"])
+  expect tab.is_visible("That file isn't UTF-8 text.")
+  tab.paste(css("textarea"), "\{}")
+  tab.click("Replace everything")
+  expect tab.is_visible("That isn't a backup from this page.")
+  for step in ["Cancel", "New ticket"] { tab.click(step) }
+  tab.type("Reference", " ")
+  tab.click("Save")
+  expect tab.is_visible("A ticket needs a reference and a plan.")
+  tab.click("Cancel")
+  expect tab.is_disabled("Undo")
+}

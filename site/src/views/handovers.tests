@@ -233,3 +233,65 @@ test "the chart shows which office had the ticket when, and that office's hours"
       "New York: Open · Tue 7 Apr 14:00 to Tue 7 Apr 22:00 · 8h",
     ]
 }
+
+const handed_and_late: List<(Str, Str, Str)> = [
+  ("04-07 09:00", "opened", ""),
+  ("04-07 10:00", "handed_over", "New York"),
+  ("04-07 15:30", "agent_replied", ""),
+]
+
+const broken_in_new_york = "Missed, 2h 30m of 2h, Broken Tue 7 Apr 15:00, while New York had it"
+
+// Each line's office, kind and length.
+fn ledger_of(tab: BrowserTab) -> List<Text> {
+  (names, kinds, lengths) = (ledger_column(tab, 2), ledger_column(tab, 3), ledger_column(tab, 4))
+  List.filled_by(names.size, i => "{names[i]}, {kinds[i].cut(':').0}, {lengths[i]}")
+}
+
+test "a ledger on the screen follows a change of its office's hours, and Undo" {
+  tab = replaying(open_with_new_york(), ticket_7(handed_and_late, urgency: "high"))
+  usual: List<Text> = [
+    "Main office, Counted, 1h",
+    "New York, Closed, 4h",
+    "New York, Counted, 1h",
+    "New York, Counted late, 30m",
+  ]
+
+  expect cards(tab)[0] == broken_in_new_york and ledger_of(tab) == usual
+  tab.type("Tuesday", "6-17")
+  tab.press("enter")
+  expect cards(tab)[0] == "Missed, 5h 30m of 2h, Broken Tue 7 Apr 12:00, while New York had it"
+  expect ledger_of(tab) == [
+    "Main office, Counted, 1h",
+    "New York, Closed, 1h",
+    "New York, Counted, 1h",
+    "New York, Counted late, 3h 30m",
+  ]
+  tab.click("Undo")
+  expect cards(tab)[0] == broken_in_new_york and ledger_of(tab) == usual
+}
+
+test "a handover can be edited into another event and back, and then offers the other office" {
+  tab = replaying(open_with_new_york(), ticket_7(handed_and_late, urgency: "high"))
+  tab.click("Edit event 2")
+  tab.type("What happened", "Assigned")
+  expect not tab.is_visible("To")
+  tab.click("Save")
+  expect cards(tab)[0] == "Missed, 6h 30m of 2h, Broken Tue 7 Apr 11:00, while Main office had it"
+  tab.click("Edit event 2")
+  tab.type("What happened", "Handed over")
+  expect tab.texts(css("dialog option:checked")) == ["Handed over", "New York"]
+  tab.click("Save")
+  expect cards(tab)[0] == broken_in_new_york
+}
+
+test "New York's repeated hour has offsets in the copy, and none in London's download" {
+  rows: List<(Str, Str, Str)> = [
+    ("11-01 01:30-04:00", "opened", "New York"),
+    ("11-01 01:45-05:00", "agent_replied", ""),
+  ]
+  tab = replaying(open_with_new_york(), ticket_7(rows, plan: "Enterprise", urgency: "urgent"))
+  expect copied(tab)
+    .contains("Sun 1 Nov 01:30-0400 to Sun 1 Nov 01:30-0500, with New York: 1h, counted.")
+  expect rounds(tab, "7,First reply") == ["Missed, 2026-11-01 05:30, 2026-11-01 06:30, 75"]
+}

@@ -114,3 +114,15 @@ test "a second start of an agreed hold doesn't restart the clock" {
     "Missed, 2026-04-07 09:30, 2026-04-07 13:30, 330",
   ]
 }
+
+test "a promise warns of an event that both stops and restarts it, and of having no clause" {
+  both = "The same event both stops and restarts this clock. A running clock will stop."
+  tab = open_tab("/")
+  for step in ["All tickets (8)", "Edit Resolution"] { tab.click(step) }
+  pick(tab, "Restarts from zero when", "it's solved")
+  expect tab.is_visible(both) and tab.is_visible("Your last change moved no verdict.")
+  for number in [3, 2, 1] { tab.click("Remove clause {number}") }
+  expect tab.is_visible(both) and tab.is_visible("There's no clause, so no ticket has a target.")
+  expect tab.texts(css(".scores .percent"))[2] == "None decided"
+  expect tab.texts(css(".scores .muted"))[2] == "0 kept · 0 missed · 0 still open"
+}
