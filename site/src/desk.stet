@@ -42,11 +42,11 @@ pub fn unreadable_texts() -> List<Text> {
 pub live offices = @book.offices()
 pub live has_several_offices = @offices.size > 1
 live place = @book.office
-pub live hours = office.calendars_of(@offices)
+pub live calendars = office.calendars_of(@offices)
 pub live wall = @place.wall_clock()
 pub live present_text = @wall.format("%-d %b %Y, %H:%M", @book.present())
 pub live plans = @book.plans()
-pub live reviews = review.review_all(@book, @hours)
+pub live reviews = review.review_all(@book, @calendars)
 
 // The verdicts that the last change moved. It's none before any change, and after Undo or Redo.
 pub live moves = @verdicts_before.map(before => review.moves_since(before, @reviews))

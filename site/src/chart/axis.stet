@@ -16,12 +16,12 @@ pub fn Axis.to_scale(from: Int, until: Int) -> Axis {
 }
 
 // Draws office hours to scale up to `until`, and squeezes closed hours and what follows.
-pub fn Axis.squeezed(hours: Rota, from: Int, until: Int, end: Int) -> Axis {
+pub fn Axis.squeezed(rota: Rota, from: Int, until: Int, end: Int) -> Axis {
   if until <= from { return Axis.to_scale(from, end) }
   var knots: List<Knot> = [Knot { minute: from, distance: 0.0 }]
-  knots.extend(knots_between(hours, from, until))
+  knots.extend(knots_between(rota, from, until))
   body = knots[knots.size - 1].distance
-  tail = knots_between(hours, until, end)
+  tail = knots_between(rota, until, end)
   if tail.last() is some(last) {
     scale = min(1.0, body * tail_share / (1.0 - tail_share) / last.distance)
     for knot in tail {
@@ -32,9 +32,9 @@ pub fn Axis.squeezed(hours: Rota, from: Int, until: Int, end: Int) -> Axis {
   Axis { knots }
 }
 
-fn knots_between(hours: Rota, from: Int, until: Int) -> List<Knot> {
+fn knots_between(rota: Rota, from: Int, until: Int) -> List<Knot> {
   var knots = List<Knot>(), distance = 0.0
-  for band in lanes.doors(hours, from, until) {
+  for band in lanes.doors(rota, from, until) {
     length = F64(band.until - band.from)
 
     // By the square root, a night is as wide as an hour and a half, and a weekend as three hours.

@@ -16,10 +16,10 @@ fn add_band<T: Equal + Owned>(edit bands: List<Band<T>>, from: Int, until: Int, 
 }
 
 // The office that has the ticket, and how its door stands.
-pub fn doors(hours: Rota, from: Int, until: Int) -> List<Band<(OfficeId, Door)>> {
+pub fn doors(rota: Rota, from: Int, until: Int) -> List<Band<(OfficeId, Door)>> {
   var bands = List<Band<(OfficeId, Door)>>(), at = from
   while at < until {
-    duty = hours.duty_at(at)
+    duty = rota.duty_at(at)
     add_band(edit bands, at, min(duty.until, until), (duty.office, duty.door))
     at = duty.until
   }

@@ -26,35 +26,35 @@ pub data Tally { key number: Int, round: Round, pauses: List<Hold>, deadline: In
 // It takes in nothing after the minute `until`.
 pub data Account { key promise_id: Int, name: Text, until: Int, tallies: List<Tally> }
 
-pub fn account_of(ticket: Ticket, promise: Promise, offices: Calendars, until: Int) -> Account {
+pub fn account_of(ticket: Ticket, promise: Promise, calendars: Calendars, until: Int) -> Account {
   // Every round gets a tally, however it stands, so no miss can be lost on the way.
-  spec replayed = replay(ticket, promise, offices, until)
+  spec replayed = replay(ticket, promise, calendars, until)
   claim result.promise_id == promise.id and result.tallies.size == replayed.rounds.size
   claim every i, tally in result.tallies {
     tally.number == i + 1 and tally.round == replayed.rounds[i]
   }
 
   claim if ticket.is_in_order() {
-    result.shows(stopwatch.at(ticket, promise, offices, until), promise)
+    result.shows(stopwatch.at(ticket, promise, calendars, until), promise)
   }
 
   // So Tally.lines gives a faithful ledger for each of them.
-  claim every tally in result.tallies { tally.round.follows(ticket, offices) }
+  claim every tally in result.tallies { tally.round.follows(ticket, calendars) }
 
   // The deadline that's shown is the round's own, and the pauses that are named are those in force.
   claim every tally in result.tallies {
-    tally.has_its_deadline(promise, offices)
+    tally.has_its_deadline(promise, calendars)
       and (tally.round.ending is not none
         or tally.pauses == promise.pauses_among(replayed.standing.holds))
   }
 
-  clock = replay(ticket, promise, offices, until)
+  clock = replay(ticket, promise, calendars, until)
   var tallies = List<Tally>()
   for i, round in clock.rounds {
     invariant tallies.size == i
-    invariant every tally in tallies { tally.round.follows(ticket, offices) }
+    invariant every tally in tallies { tally.round.follows(ticket, calendars) }
     invariant every tally in tallies {
-      tally.has_its_deadline(promise, offices)
+      tally.has_its_deadline(promise, calendars)
         and (tally.round.ending is not none
           or tally.pauses == promise.pauses_among(clock.standing.holds))
     }
@@ -72,7 +72,7 @@ pub fn account_of(ticket: Ticket, promise: Promise, offices: Calendars, until: I
       number: i + 1,
       round,
       pauses,
-      deadline: round.deadline(calendar.of(offices, round.office), least: least),
+      deadline: round.deadline(calendar.of(calendars, round.office), least: least),
     })
   }
 
@@ -88,26 +88,27 @@ pub spec fn Account.shows(self, watch: Stopwatch, terms: Promise) -> Bool {
 }
 
 // Only a paused round's deadline allows for extra time that's still to come.
-spec fn Tally.has_its_deadline(self, terms: Promise, offices: Calendars) -> Bool {
+spec fn Tally.has_its_deadline(self, terms: Promise, calendars: Calendars) -> Bool {
   least = if @pauses.size > 0 { terms.least_after_pause } else { none }
-  @deadline == @round.deadline(calendar.of(offices, @round.office), least: least)
+  @deadline == @round.deadline(calendar.of(calendars, @round.office), least: least)
 }
 
 // The round's ledger, from which its strip is drawn. It isn't kept, since it grows with each day.
-pub fn Tally.lines(self, history: Ticket, offices: Calendars) -> List<Line> {
+pub fn Tally.lines(self, history: Ticket, calendars: Calendars) -> List<Line> {
   // It has each minute once and under the right office, and counts no closed one toward an
   // office-hours target.
   claim ledger.fill(result, @round.started_at, @round.now)
-  claim if @round.follows(history, offices) { ledger.add_up_to(result, @round.counted()) }
+  claim if @round.follows(history, calendars) { ledger.add_up_to(result, @round.counted()) }
   claim ledger.name_their_offices(result, history)
-  claim @round.target?.hours != :office or ledger.count_only_open_minutes(result, history, offices)
+  claim @round.target?.hours != :office
+    or ledger.count_only_open_minutes(result, history, calendars)
 
-  ledger.lines_of(@round, Rota(history, offices))
+  ledger.lines_of(@round, Rota(history, calendars))
 }
 
 // The ledgers of all the rounds, one after another.
-pub fn Account.lines(self, history: Ticket, offices: Calendars) -> List<Line> {
-  @tallies.flat_map(tally => tally.lines(history, offices))
+pub fn Account.lines(self, history: Ticket, calendars: Calendars) -> List<Line> {
+  @tallies.flat_map(tally => tally.lines(history, calendars))
 }
 
 pub fn Tally.verdict(self) -> Verdict {
@@ -246,13 +247,13 @@ fn Tally.finding(self, lines: [Line], wall: WallClock, offices: [Office]) -> Tex
 // The whole account as plain text, to paste into a reply to the customer. It's dated, because a
 // verdict at the playhead may not be the final one. Its times are those of the office where the
 // ticket opened, which is likely to be the customer's.
-pub fn Account.statement(self, ticket: Ticket, offices: [Office], hours: Calendars) -> Text {
+pub fn Account.statement(self, ticket: Ticket, offices: [Office], calendars: Calendars) -> Text {
   wall = with_id(offices, ticket.office).wall_clock().marking_repeats()
   as_of = wall.text(@until, pattern: "%a %-d %b %Y, %H:%M")
   var text = "Ticket {ticket.reference}, {@name}: {@verdict().label}, as of {as_of}\n"
   text.add("Times are in {wall.zone_name}.\n")
   for tally in @tallies {
-    lines = tally.lines(ticket, hours)
+    lines = tally.lines(ticket, calendars)
     text.add("\n{tally.story(lines, wall, offices)}\n")
     for line in lines {
       place = shown_name(offices, line.office).map(name => ", with {name}") else ""

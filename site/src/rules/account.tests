@@ -1,5 +1,5 @@
 import ./disputes
-import ./helpers { march, three_offices, ticket_with, utc, utc_wall }
+import ./helpers { march, three_calendars, ticket_with, utc, utc_wall }
 import ./promise { Allowance, Clause, Target }
 import ./review { Review }
 import ./slow_model
@@ -24,7 +24,7 @@ fn at_noon(history: [(Str, Change)], least_after_pause: Allowance? = none) -> Ac
     ],
   }
 
-  account_of(ticket_with(history), reply, three_offices, march("02 12:00"))
+  account_of(ticket_with(history), reply, three_calendars, march("02 12:00"))
 }
 
 fn headline(history: [(Str, Change)]) -> Text {
@@ -35,11 +35,11 @@ fn headline(history: [(Str, Change)]) -> Text {
 
 // These two are for a ticket that stays in the only office.
 fn statement_of(found: Account) -> Text {
-  found.statement(ticket_with([]), offices[..1], three_offices)
+  found.statement(ticket_with([]), offices[..1], three_calendars)
 }
 
 fn story_of(tally: Tally) -> Text {
-  tally.story(tally.lines(ticket_with([]), three_offices), utc_wall(), offices[..1])
+  tally.story(tally.lines(ticket_with([]), three_calendars), utc_wall(), offices[..1])
 }
 
 const assigned: (Str, Change) = ("02 11:15", :did(:assigned))
@@ -150,12 +150,12 @@ test "the deadline that a paused round is shown is the one that it has on resumi
 test "a round's story, and the copy, give just the deadline that the download has" (seed: u64) {
   drawn = disputes.draw(seed)
   wall = utc_wall()
-  found = account_of(drawn.history, drawn.terms, drawn.hours, drawn.until)
+  found = account_of(drawn.history, drawn.terms, drawn.calendars, drawn.until)
   reviewed = Review { ticket: drawn.history, until: drawn.until, accounts: [found] }
   rows = verdict_csv.write([reviewed], wall).lines()
   for tally in found.tallies {
     cell = rows[tally.number].split(',').list()[5]
-    story = tally.story(tally.lines(drawn.history, drawn.hours), wall, offices)
+    story = tally.story(tally.lines(drawn.history, drawn.calendars), wall, offices)
     wording = if tally.verdict() == :missed { "broken on " } else { "due on " }
     if cell.is_empty() {
       expect not story.contains(wording)
@@ -163,7 +163,7 @@ test "a round's story, and the copy, give just the deadline that the download ha
       expect story.contains("{wording}{wall.text(utc(cell))}")
     }
 
-    expect found.statement(drawn.history, offices, drawn.hours).contains(story)
+    expect found.statement(drawn.history, offices, drawn.calendars).contains(story)
   }
 }
 
@@ -171,8 +171,8 @@ test "the offices' shares add up to the count, and each is the minutes that it c
   seed: u64,
 ) {
   drawn = disputes.draw(seed)
-  found = account_of(drawn.history, drawn.terms, drawn.hours, drawn.until)
-  for i, slow in slow_model.slow_replay(drawn.history, drawn.terms, drawn.hours, drawn.until) {
+  found = account_of(drawn.history, drawn.terms, drawn.calendars, drawn.until)
+  for i, slow in slow_model.slow_replay(drawn.history, drawn.terms, drawn.calendars, drawn.until) {
     var expected = Map<Size, Int>()
     for minute in slow.minutes() {
       expected.get_or_insert(minute.office, 0) += if minute.kind is :counted | :late {
@@ -182,7 +182,7 @@ test "the offices' shares add up to the count, and each is the minutes that it c
       }
     }
 
-    shares = ledger.counts_by_office(found.tallies[i].lines(drawn.history, drawn.hours))
+    shares = ledger.counts_by_office(found.tallies[i].lines(drawn.history, drawn.calendars))
     expect shares == expected and shares.values().sum() == found.tallies[i].round.counted()
   }
 }
@@ -197,8 +197,8 @@ test "a time that's sent out has its offset just when another minute reads the s
   set_time_limit(120s)
   zone_name = each("Europe/London", "America/Sao_Paulo", "Australia/Lord_Howe", "Antarctica/Troll")
   place = Office { zone_name, shifts: [] }
-  (wall, hours) = (place.wall_clock(), office.calendars_of([place]))
-  change = hours[0].eras[number % 30].until
+  (wall, calendars) = (place.wall_clock(), office.calendars_of([place]))
+  change = calendars[0].eras[number % 30].until
   var history = Ticket { ..ticket_with([]), opened_at: change - lead }
   for (gap, action) in [(gaps.0, Action.sent_to_supplier), (gaps.1, Action.supplier_answered)] {
     history.events.push(Event { at: history.last_event_at() + gap % 90, change: :did(action) })
@@ -214,13 +214,13 @@ test "a time that's sent out has its offset just when another minute reads the s
   }
 
   until = history.last_event_at() + gaps.2 % 90
-  found = account_of(history, terms, hours, until)
-  (tally, copied) = (found.tallies[0], found.statement(history, [place], hours))
+  found = account_of(history, terms, calendars, until)
+  (tally, copied) = (found.tallies[0], found.statement(history, [place], calendars))
   expect copied.contains("as of {unambiguous(wall, "%a %-d %b %Y, %H:%M", until)}\n")
 
   // Once each time is struck out as it should be written, no time and no offset is left.
   var rest: Text = copied.cut('\n').1 else ""
-  times = tally.lines(history, hours).map(it => it.from)
+  times = tally.lines(history, calendars).map(it => it.from)
     + tally.round.extras.map(it => it.at)
     + [until, tally.deadline else until]
   for minute in times {

@@ -23,8 +23,8 @@ pub data Calendar { shifts: List<Shift>, holidays: List<Holiday> = [], eras: Lis
 
 pub type Calendars = Map<OfficeId, Calendar>
 
-pub fn of(offices: Calendars, office: OfficeId) -> read Calendar {
-  offices.get(office) else panic("a ticket names only offices that exist")
+pub fn of(calendars: Calendars, office: OfficeId) -> read Calendar {
+  calendars.get(office) else panic("a ticket names only offices that exist")
 }
 
 pub type Door = open | closed | holiday(name: Text)
@@ -55,21 +55,23 @@ pub spec fn Calendar.open_minutes(self, from: Int, until: Int) -> Int {
 }
 
 pub proof fn open_minutes_grow(
-  office: Calendar,
+  calendar: Calendar,
   from: Int,
   middle: Int,
   until: Int,
   is_open: Bool,
 ) {
   require from <= middle <= until
-  require every minute in middle..until { office.is_open(minute) == is_open }
+  require every minute in middle..until { calendar.is_open(minute) == is_open }
 
   spec added = if is_open { until - middle } else { 0 }
-  claim office.open_minutes(from, until) == office.open_minutes(from, middle) + added
+  claim calendar.open_minutes(from, until) == calendar.open_minutes(from, middle) + added
 
   decreases until - middle
 
-  if middle < until { open_minutes_grow(office, from, middle, until - 1, is_open) }
+  if middle < until {
+    open_minutes_grow(calendar, from, middle, until - 1, is_open)
+  }
 }
 
 // Lets a replay cross hours at a time, and still be right about each minute.

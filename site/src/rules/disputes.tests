@@ -7,7 +7,7 @@ import ./helpers { march }
 import ./promise { Clause, Hours, Promise, Target }
 import ./ticket { Change, Event, Hold, Ticket, Urgency }
 
-pub data Dispute { history: Ticket, terms: Promise, hours: Calendars, until: Int }
+pub data Dispute { history: Ticket, terms: Promise, calendars: Calendars, until: Int }
 
 type Dice { rng: random.Rng }
 
@@ -23,9 +23,9 @@ pub fn draw(seed: u64) -> Dispute {
     end
   }
 
-  var hours: Calendars = Map()
-  for office in 0..3 { hours[office] = dice.hours(history.opened_at) }
-  Dispute { history, terms: dice.terms(), hours, until }
+  var calendars: Calendars = Map()
+  for office in 0..3 { calendars[office] = dice.calendar(history.opened_at) }
+  Dispute { history, terms: dice.terms(), calendars, until }
 }
 
 // The promise has long rounds that pause for the customer, and a length to leave afterward. Most of
@@ -94,11 +94,11 @@ fn Dice.terms(edit self) -> Promise {
 }
 
 // Shifts may overlap, and the clocks change within three days of `from`.
-fn Dice.hours(edit self, from: Int) -> Calendar {
-  var hours = Calendar { shifts: [] }
+fn Dice.calendar(edit self, from: Int) -> Calendar {
+  var calendar = Calendar { shifts: [] }
   for _ in 0..@rng.below(16) {
     opens = @length(36)
-    hours.shifts.push(Shift {
+    calendar.shifts.push(Shift {
       weekday: @rng.below(7),
       opens,
       closes: min(opens + 30 + @length(24), 1440),
@@ -106,11 +106,11 @@ fn Dice.hours(edit self, from: Int) -> Calendar {
   }
 
   date = time.Date.from_day_number(from / 1440 + @rng.below(6))
-  hours.holidays.push(Holiday { date, name: "Fair" })
+  calendar.holidays.push(Holiday { date, name: "Fair" })
   offset = @one_of([0, -300, 345, 780])
-  hours.eras.push(Era { until: from + @length(3 * 48), offset })
-  hours.eras.push(Era { until: Int.max_value(), offset: offset + @one_of([60, -60]) })
-  hours
+  calendar.eras.push(Era { until: from + @length(3 * 48), offset })
+  calendar.eras.push(Era { until: Int.max_value(), offset: offset + @one_of([60, -60]) })
+  calendar
 }
 
 fn Dice.length(edit self, most_half_hours: Int) -> Int {

@@ -42,7 +42,7 @@ pub proof fn a_doubled_hold_changes_no_verdict_or_count(
   history: Ticket,
   doubled: Ticket,
   terms: Promise,
-  offices: Calendars,
+  calendars: Calendars,
   until: Int,
   first: Size,
   position: Size,
@@ -51,20 +51,20 @@ pub proof fn a_doubled_hold_changes_no_verdict_or_count(
   require history.is_in_order(), doubled.is_in_order(), history.opened_at <= until
   require repeats(history.events, first, position, again),
     is_with(doubled, history, position, again)
-  claim if account_of(history, terms, offices, until) returns once
-      and account_of(doubled, terms, offices, until) returns twice {
+  claim if account_of(history, terms, calendars, until) returns once
+      and account_of(doubled, terms, calendars, until) returns twice {
     are_alike(once, twice)
   }
 
-  a_repeat_is_idle(history, doubled, terms, offices, first, position, again)
-  an_idle_event_leaves_no_trace(history, doubled, terms, offices, position, again, until)
+  a_repeat_is_idle(history, doubled, terms, calendars, first, position, again)
+  an_idle_event_leaves_no_trace(history, doubled, terms, calendars, position, again, until)
 }
 
 pub proof fn a_handover_to_the_same_office_does_nothing(
   history: Ticket,
   doubled: Ticket,
   terms: Promise,
-  offices: Calendars,
+  calendars: Calendars,
   until: Int,
   position: Size,
   again: Event,
@@ -73,12 +73,12 @@ pub proof fn a_handover_to_the_same_office_does_nothing(
   require is_with(doubled, history, position, again)
   require again.change
     == :handed_over(office_after(history.office, history.events[..position], again.at))
-  claim if account_of(history, terms, offices, until) returns once
-      and account_of(doubled, terms, offices, until) returns twice {
+  claim if account_of(history, terms, calendars, until) returns once
+      and account_of(doubled, terms, calendars, until) returns twice {
     are_alike(once, twice)
   }
 
-  the_office_is_followed(history, terms, offices, again.at, position)
+  the_office_is_followed(history, terms, calendars, again.at, position)
   prove every other: Int {
     office_after(history.office, history.events[..position] + [again], other)
       == office_after(history.office, history.events[..position], other)
@@ -88,5 +88,5 @@ pub proof fn a_handover_to_the_same_office_does_nothing(
     }
   }
 
-  an_idle_event_leaves_no_trace(history, doubled, terms, offices, position, again, until)
+  an_idle_event_leaves_no_trace(history, doubled, terms, calendars, position, again, until)
 }

@@ -12,18 +12,18 @@ part proofs/extra_time
 pub proof fn a_blank_length_gives_no_extra_time(
   history: Ticket,
   terms: Promise,
-  offices: Calendars,
+  calendars: Calendars,
   until: Int,
 ) {
   require history.is_in_order(), terms.least_after_pause is none
-  claim if account_of(history, terms, offices, until) returns found {
+  claim if account_of(history, terms, calendars, until) returns found {
     every tally in found.tallies {
       tally.round.extra == 0
-        and tally.deadline == tally.round.deadline(calendar.of(offices, tally.round.office))
+        and tally.deadline == tally.round.deadline(calendar.of(calendars, tally.round.office))
     }
   }
 
-  the_two_keep_step(history, terms, terms, offices, until)
+  the_two_keep_step(history, terms, terms, calendars, until)
 }
 
 pub spec fn is_blanked(blank: Promise, terms: Promise) -> Bool {
@@ -34,12 +34,12 @@ pub proof fn extra_time_changes_no_count(
   history: Ticket,
   terms: Promise,
   blank: Promise,
-  offices: Calendars,
+  calendars: Calendars,
   until: Int,
 ) {
   require history.is_in_order(), is_blanked(blank, terms)
-  claim if account_of(history, blank, offices, until) returns without
-      and account_of(history, terms, offices, until) returns found {
+  claim if account_of(history, blank, calendars, until) returns without
+      and account_of(history, terms, calendars, until) returns found {
     found.tallies.size == without.tallies.size and every i, tally in found.tallies {
       tally.round.counted() == without.tallies[i].round.counted()
         // Nor does it break a promise that would have been kept.
@@ -47,7 +47,7 @@ pub proof fn extra_time_changes_no_count(
     }
   }
 
-  the_two_keep_step(history, terms, blank, offices, until)
+  the_two_keep_step(history, terms, blank, calendars, until)
 }
 
 // A round that hasn't begun has none.
@@ -60,12 +60,12 @@ pub proof fn time_gives_no_extra_time(
   watch: Stopwatch,
   history: Ticket,
   terms: Promise,
-  offices: Calendars,
+  calendars: Calendars,
   from: Int,
   until: Int,
   position: Size,
 ) {
-  claim extra_of(watch.after(history, terms, offices, from, until), position)
+  claim extra_of(watch.after(history, terms, calendars, from, until), position)
     == extra_of(watch, position)
 }
 

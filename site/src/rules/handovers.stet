@@ -18,7 +18,7 @@ pub proof fn a_handover_changes_nothing_before_it(
   history: Ticket,
   handed: Ticket,
   terms: Promise,
-  offices: Calendars,
+  calendars: Calendars,
   until: Int,
   position: Size,
   handover: Event,
@@ -29,29 +29,29 @@ pub proof fn a_handover_changes_nothing_before_it(
   require is_with(handed, history, position, handover), handover.change is :handed_over(_)
 
   // Every count is the same, right up to the start of the handover's minute.
-  claim stopwatch.as_begins(handed, terms, offices, handover.at)
-    == stopwatch.as_begins(history, terms, offices, handover.at)
-  claim if account_of(history, terms, offices, until) returns before
-      and account_of(handed, terms, offices, until) returns after
+  claim stopwatch.as_begins(handed, terms, calendars, handover.at)
+    == stopwatch.as_begins(history, terms, calendars, handover.at)
+  claim if account_of(history, terms, calendars, until) returns before
+      and account_of(handed, terms, calendars, until) returns after
       and until < handover.at {
     are_alike(before, after)
   }
 
   // However much later the ticket is judged, no earlier miss has come, gone or changed its office.
-  claim if account_of(history, terms, offices, until) returns before
-      and account_of(handed, terms, offices, until) returns after
+  claim if account_of(history, terms, calendars, until) returns before
+      and account_of(handed, terms, calendars, until) returns after
       and miss.at < handover.at {
     shows_miss(after, number, miss) == shows_miss(before, number, miss)
   }
 
   prove hindsight.agree_before(history, handed, handover.at)
 
-  hindsight.never_looks_ahead(history, handed, terms, offices, min(until, handover.at))
+  hindsight.never_looks_ahead(history, handed, terms, calendars, min(until, handover.at))
 
   // The two also agree as the handover's own minute begins.
-  hindsight.never_looks_ahead(history, handed, terms, offices, handover.at)
+  hindsight.never_looks_ahead(history, handed, terms, calendars, handover.at)
   if miss.at < handover.at {
-    hindsight.has_the_same_earlier_misses(history, handed, terms, offices, until, number, miss)
+    hindsight.has_the_same_earlier_misses(history, handed, terms, calendars, until, number, miss)
   }
 }
 
@@ -60,17 +60,17 @@ pub proof fn a_handover_changes_nothing_before_it(
 pub proof fn a_running_round_goes_by_the_present_office(
   history: Ticket,
   terms: Promise,
-  offices: Calendars,
+  calendars: Calendars,
   until: Int,
 ) {
   require history.is_in_order(), history.opened_at <= until
-  claim if account_of(history, terms, offices, until) returns found {
+  claim if account_of(history, terms, calendars, until) returns found {
     every tally in found.tallies {
       if tally.round.ending is none { tally.round.office == history.office_at(until) }
     }
   }
 
-  the_stopwatch_keeps_up(history, terms, offices, until)
+  the_stopwatch_keeps_up(history, terms, calendars, until)
 }
 
 // Setting an office's hours and renaming it both claim to change nothing else.
@@ -84,21 +84,21 @@ pub proof fn changing_an_office_leaves_other_tickets_alone(
   require changed.differs_only_in_office(book, id)
   require row < book.tickets.size, column < book.promises.size
   require book.tickets[row].is_in_order(), not book.tickets[row].names(id)
-  claim if calendars_of(book.offices()) returns hours
-      and calendars_of(changed.offices()) returns new_hours
-      and review_all(book, hours) returns before
-      and review_all(changed, new_hours) returns after {
+  claim if calendars_of(book.offices()) returns calendars
+      and calendars_of(changed.offices()) returns new_calendars
+      and review_all(book, calendars) returns before
+      and review_all(changed, new_calendars) returns after {
     are_alike(before[row].accounts[column], after[row].accounts[column])
   }
 
-  if calendars_of(book.offices()) returns hours
-      and calendars_of(changed.offices()) returns new_hours
-      and review_all(book, hours) returns before
-      and review_all(changed, new_hours) returns after {
+  if calendars_of(book.offices()) returns calendars
+      and calendars_of(changed.offices()) returns new_calendars
+      and review_all(book, calendars) returns before
+      and review_all(changed, new_calendars) returns after {
     (history, terms) = (book.tickets[row], book.promises[column])
     until = review.judged_at(history, book.present())
-    other_hours_are_unseen(history, terms, hours, new_hours, id, until)
-    watch = stopwatch.at(history, terms, hours, until)
+    other_hours_are_unseen(history, terms, calendars, new_calendars, id, until)
+    watch = stopwatch.at(history, terms, calendars, until)
     show_alike(before[row].accounts[column], after[row].accounts[column], watch, terms)
   }
 }

@@ -17,12 +17,12 @@ test "a handover leaves every minute and miss before it as it was" (seed: u64, w
   position = handed.events.count(it => it.at <= at)
   handed.events.insert(position, Event { at, change: :handed_over(to % 3) })
 
-  before = account_of(drawn.history, drawn.terms, drawn.hours, at)
-  after = account_of(handed, drawn.terms, drawn.hours, at)
-  expect counted_before(after.lines(handed, drawn.hours), at)
-    == counted_before(before.lines(drawn.history, drawn.hours), at)
+  before = account_of(drawn.history, drawn.terms, drawn.calendars, at)
+  after = account_of(handed, drawn.terms, drawn.calendars, at)
+  expect counted_before(after.lines(handed, drawn.calendars), at)
+    == counted_before(before.lines(drawn.history, drawn.calendars), at)
 
-  in_the_end = account_of(handed, drawn.terms, drawn.hours, drawn.until)
+  in_the_end = account_of(handed, drawn.terms, drawn.calendars, drawn.until)
   for i, tally in before.tallies {
     expect tally.round.miss is none or in_the_end.tallies[i].round.miss == tally.round.miss
   }
@@ -30,13 +30,15 @@ test "a handover leaves every minute and miss before it as it was" (seed: u64, w
 
 test "closing an office changes nothing for a ticket that was never there" (seed: u64) {
   drawn = disputes.draw(seed)
-  var hours = copy drawn.hours
+  var calendars = copy drawn.calendars
   for id in 0..3 {
-    if not drawn.history.names(id) { hours[id] = Calendar { shifts: [] } }
+    if not drawn.history.names(id) { calendars[id] = Calendar { shifts: [] } }
   }
 
-  before = account_of(drawn.history, drawn.terms, drawn.hours, drawn.until)
-  after = account_of(drawn.history, drawn.terms, hours, drawn.until)
-  expect after.tallies.map(it => (it.verdict(), it.deadline, it.lines(drawn.history, hours)))
-    == before.tallies.map(it => (it.verdict(), it.deadline, it.lines(drawn.history, drawn.hours)))
+  before = account_of(drawn.history, drawn.terms, drawn.calendars, drawn.until)
+  after = account_of(drawn.history, drawn.terms, calendars, drawn.until)
+  expect after.tallies.map(it => (it.verdict(), it.deadline, it.lines(drawn.history, calendars)))
+    == before.tallies.map(
+      it => (it.verdict(), it.deadline, it.lines(drawn.history, drawn.calendars))
+    )
 }

@@ -37,17 +37,17 @@ pub spec fn agree_before(first: Ticket, second: Ticket, minute: Int) -> Bool {
 pub proof fn time_erases_no_miss(
   history: Ticket,
   terms: Promise,
-  offices: Calendars,
+  calendars: Calendars,
   until: Int,
   later: Int,
 ) {
   require history.is_in_order(), history.opened_at <= until <= later
-  claim if account_of(history, terms, offices, until) returns before
-      and account_of(history, terms, offices, later) returns after {
+  claim if account_of(history, terms, calendars, until) returns before
+      and account_of(history, terms, calendars, later) returns after {
     keeps_misses(before, after)
   }
 
-  what_comes_next_erases_no_miss(history, history, terms, offices, until, later, [])
+  what_comes_next_erases_no_miss(history, history, terms, calendars, until, later, [])
 }
 
 // `longer` has all that the first replay took in, and then anything at all, even in the same
@@ -56,7 +56,7 @@ pub proof fn what_comes_next_erases_no_miss(
   history: Ticket,
   longer: Ticket,
   terms: Promise,
-  offices: Calendars,
+  calendars: Calendars,
   until: Int,
   later: Int,
   added: [Event],
@@ -64,12 +64,12 @@ pub proof fn what_comes_next_erases_no_miss(
   require history.is_in_order(), longer.is_in_order(), history.opened_at <= until <= later
   require agree_before(history, longer, until)
   require longer.events_at(until) == history.events_at(until) + added
-  claim if account_of(history, terms, offices, until) returns before
-      and account_of(longer, terms, offices, later) returns after {
+  claim if account_of(history, terms, calendars, until) returns before
+      and account_of(longer, terms, calendars, later) returns after {
     keeps_misses(before, after)
   }
 
-  misses_stay(history, longer, terms, offices, until, later, added)
+  misses_stay(history, longer, terms, calendars, until, later, added)
 }
 
 // Events after a miss can be added, moved or removed, even those that the first replay took in.
@@ -77,7 +77,7 @@ pub proof fn no_edit_after_a_miss_erases_it(
   history: Ticket,
   edited: Ticket,
   terms: Promise,
-  offices: Calendars,
+  calendars: Calendars,
   until: Int,
   other_until: Int,
   position: Int,
@@ -85,14 +85,14 @@ pub proof fn no_edit_after_a_miss_erases_it(
 ) {
   require history.is_in_order(), edited.is_in_order(), history.opened_at <= until
   require agree_before(history, edited, miss.at + 1), miss.at < other_until
-  claim if account_of(history, terms, offices, until) returns before
-      and account_of(edited, terms, offices, other_until) returns after
+  claim if account_of(history, terms, calendars, until) returns before
+      and account_of(edited, terms, calendars, other_until) returns after
       and shows_miss(before, position, miss) {
     shows_miss(after, position, miss)
   }
 
-  if has_miss(stopwatch.at(history, terms, offices, until), position, miss) {
-    a_miss_is_settled(history, edited, terms, offices, until, other_until, position, miss)
+  if has_miss(stopwatch.at(history, terms, calendars, until), position, miss) {
+    a_miss_is_settled(history, edited, terms, calendars, until, other_until, position, miss)
   }
 }
 
@@ -105,7 +105,7 @@ fn after_saving(take book: Casebook, reference: Str, event: Event, replacing: Li
 // of any promise on any ticket.
 pub proof fn saving_a_later_event_erases_no_miss(
   book: Casebook,
-  offices: Calendars,
+  calendars: Calendars,
   reference: Str,
   event: Event,
   replacing: Listed?,
@@ -117,24 +117,24 @@ pub proof fn saving_a_later_event_erases_no_miss(
   require casebook.are_in_order(book.tickets), row < book.tickets.size, column < book.promises.size
   require miss.at < event.at, miss.at < (replacing?.event.at else event.at)
   claim if after_saving(book, reference, event, replacing) returns saved
-      and review_all(book, offices) returns before
-      and review_all(saved, offices) returns after
+      and review_all(book, calendars) returns before
+      and review_all(saved, calendars) returns after
       and shows_miss(before[row].accounts[column], position, miss) {
     shows_miss(after[row].accounts[column], position, miss)
   }
 
   if after_saving(book, reference, event, replacing) returns saved
-      and review_all(book, offices) returns before
-      and review_all(saved, offices) returns after {
+      and review_all(book, calendars) returns before
+      and review_all(saved, calendars) returns after {
     (history, edited, terms) = (book.tickets[row], saved.tickets[row], book.promises[column])
     until = review.judged_at(history, book.present())
     later = review.judged_at(edited, saved.present())
-    first = stopwatch.at(history, terms, offices, until)
-    second = stopwatch.at(edited, terms, offices, later)
+    first = stopwatch.at(history, terms, calendars, until)
+    second = stopwatch.at(edited, terms, calendars, later)
     shows_its_misses(before[row].accounts[column], first, terms, position, miss)
     shows_its_misses(after[row].accounts[column], second, terms, position, miss)
     if has_miss(first, position, miss) {
-      a_miss_is_settled(history, edited, terms, offices, until, later, position, miss)
+      a_miss_is_settled(history, edited, terms, calendars, until, later, position, miss)
     }
   }
 }
@@ -143,7 +143,7 @@ pub proof fn saving_a_later_event_erases_no_miss(
 pub proof fn editing_other_tickets_erases_no_miss(
   book: Casebook,
   edited: Casebook,
-  offices: Calendars,
+  calendars: Calendars,
   row: Size,
   new_row: Size,
   column: Size,
@@ -153,20 +153,20 @@ pub proof fn editing_other_tickets_erases_no_miss(
   require edited.keeps_time_with(book), edited.promises == book.promises
   require row < book.tickets.size, new_row < edited.tickets.size, column < book.promises.size
   require book.tickets[row].is_in_order(), edited.tickets[new_row] == book.tickets[row]
-  claim if review_all(book, offices) returns before
-      and review_all(edited, offices) returns after
+  claim if review_all(book, calendars) returns before
+      and review_all(edited, calendars) returns after
       and shows_miss(before[row].accounts[column], position, miss) {
     shows_miss(after[new_row].accounts[column], position, miss)
   }
 
-  if review_all(book, offices) returns before and review_all(edited, offices) returns after {
+  if review_all(book, calendars) returns before and review_all(edited, calendars) returns after {
     (history, terms) = (book.tickets[row], book.promises[column])
     until = review.judged_at(history, book.present())
     later = review.judged_at(history, edited.present())
-    first = stopwatch.at(history, terms, offices, until)
-    second = stopwatch.at(history, terms, offices, later)
+    first = stopwatch.at(history, terms, calendars, until)
+    second = stopwatch.at(history, terms, calendars, later)
     shows_its_misses(before[row].accounts[column], first, terms, position, miss)
     shows_its_misses(after[new_row].accounts[column], second, terms, position, miss)
-    time_keeps(history, terms, offices, until, later)
+    time_keeps(history, terms, calendars, until, later)
   }
 }

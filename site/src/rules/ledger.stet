@@ -3,7 +3,7 @@ import fields
 import ./calendar { Calendars, Door }
 import ./office { OfficeId }
 import ./promise { Target }
-import ./rota { Rota }
+import ./rota { Rota, is_open, open_minutes, open_minutes_add_up }
 import ./round { Round, Stretch, counted_length }
 import ./ticket { Hold, Ticket }
 
@@ -47,29 +47,29 @@ pub spec fn name_their_offices(lines: [Line], history: Ticket) -> Bool {
   }
 }
 
-pub spec fn count_only_open_minutes(lines: [Line], history: Ticket, offices: Calendars) -> Bool {
+pub spec fn count_only_open_minutes(lines: [Line], history: Ticket, calendars: Calendars) -> Bool {
   every line in lines {
     if line.kind is :counted | :late {
-      every minute in line.from..line.until { rota.is_open(history, offices, minute) }
+      every minute in line.from..line.until { is_open(history, calendars, minute) }
     }
   }
 }
 
 // A long round has lines for each of its days, so call this only for one that's being shown.
-pub fn lines_of(round: Round, hours: Rota) -> List<Line> {
+pub fn lines_of(round: Round, rota: Rota) -> List<Line> {
   claim fill(result, round.started_at, round.now)
-  claim if round.follows(hours.history, hours.offices) { add_up_to(result, round.counted()) }
-  claim name_their_offices(result, hours.history)
+  claim if round.follows(rota.history, rota.calendars) { add_up_to(result, round.counted()) }
+  claim name_their_offices(result, rota.history)
   claim round.target?.hours != :office
-    or count_only_open_minutes(result, hours.history, hours.offices)
+    or count_only_open_minutes(result, rota.history, rota.calendars)
 
   var lines = List<Line>()
   for i, stretch in round.stretches {
     spec done = round.stretches[..i]
 
     invariant fill(lines, round.started_at, done.last()?.until else round.started_at)
-    invariant are_true(lines, round, hours)
-    invariant if round.follows(hours.history, hours.offices) {
+    invariant are_true(lines, round, rota)
+    invariant if round.follows(rota.history, rota.calendars) {
       add_up_to(
         lines,
         done.sum(it => counted_length(it, true))
@@ -81,51 +81,51 @@ pub fn lines_of(round: Round, hours: Rota) -> List<Line> {
       )
     }
 
-    add_stretch(edit lines, stretch, round, hours)
+    add_stretch(edit lines, stretch, round, rota)
   }
 
   lines
 }
 
 // The lines are right about the offices and their hours.
-spec fn are_true(lines: [Line], round: Round, hours: Rota) -> Bool {
-  name_their_offices(lines, hours.history)
+spec fn are_true(lines: [Line], round: Round, rota: Rota) -> Bool {
+  name_their_offices(lines, rota.history)
     and (round.target?.hours != :office
-      or count_only_open_minutes(lines, hours.history, hours.offices))
+      or count_only_open_minutes(lines, rota.history, rota.calendars))
 }
 
 // What the stretch's minutes before `until` add to the round's count.
-spec fn counted_until(until: Int, stretch: Stretch, round: Round, hours: Rota) -> Int {
+spec fn counted_until(until: Int, stretch: Stretch, round: Round, rota: Rota) -> Int {
   target = stretch.target else return 0
   if stretch.is_stopped or stretch.pauses.size > 0 { return 0 }
   if target.hours == :office or round.target?.hours == :office {
-    rota.open_minutes(hours.history, hours.offices, stretch.from, until)
+    open_minutes(rota.history, rota.calendars, stretch.from, until)
   } else {
     until - stretch.from
   }
 }
 
-fn add_stretch(edit lines: List<Line>, stretch: Stretch, round: Round, hours: Rota) {
+fn add_stretch(edit lines: List<Line>, stretch: Stretch, round: Round, rota: Rota) {
   proved require stretch.from < stretch.until
-  proved require fill(lines, round.started_at, stretch.from) and are_true(lines, round, hours)
-  claim fill(lines, round.started_at, stretch.until) and are_true(lines, round, hours)
+  proved require fill(lines, round.started_at, stretch.from) and are_true(lines, round, rota)
+  claim fill(lines, round.started_at, stretch.until) and are_true(lines, round, rota)
 
   spec before = (old lines).last()?.total else 0
   claim if add_up_to(old lines, before) {
-    add_up_to(lines, before + counted_until(stretch.until, stretch, round, hours))
+    add_up_to(lines, before + counted_until(stretch.until, stretch, round, rota))
   }
 
   var at = stretch.from
   while at < stretch.until {
     invariant stretch.from <= at <= stretch.until
-    invariant fill(lines, round.started_at, at) and are_true(lines, round, hours)
+    invariant fill(lines, round.started_at, at) and are_true(lines, round, rota)
     invariant if add_up_to(old lines, before) {
-      add_up_to(lines, before + counted_until(at, stretch, round, hours))
+      add_up_to(lines, before + counted_until(at, stretch, round, rota))
     }
 
-    duty = hours.duty_at(at)
+    duty = rota.duty_at(at)
     next = min(duty.until, stretch.until)
-    proof rota.open_minutes_add_up(hours.history, hours.offices, stretch.from, at, next)
+    proof open_minutes_add_up(rota.history, rota.calendars, stretch.from, at, next)
     (kind, reason) = explain(stretch, duty.door, round.target)
     late_from = if kind == :counted and round.miss is some(miss) {
       miss.at.clamp(at, next)

@@ -55,8 +55,8 @@ test "a line ends at each handover, even one that's taken back at once, but not 
   ])
   var round =
     Round(:opened, march("02 14:00"), Target { allowance: 600, hours: :office }, main_office)
-  hours = Rota(history, helpers.three_offices)
-  round.run(hours, march("02 18:00"), [])
-  expect lines_of(round, hours).map(it => "{it.kind.name} {it.length()} in {it.office}")
+  rota = Rota(history, helpers.three_calendars)
+  round.run(rota, march("02 18:00"), [])
+  expect lines_of(round, rota).map(it => "{it.kind.name} {it.length()} in {it.office}")
     == ["counted 90 in 0", "counted 30 in 1", "counted 120 in 1"]
 }

@@ -7,10 +7,10 @@ fn london() -> Office {
 }
 
 test "the office opens at nine on its own clock, before and after the clocks go forward" {
-  hours = london().calendar()
-  expect hours.spell_at(utc("2026-03-27 08:00"))
+  calendar = london().calendar()
+  expect calendar.spell_at(utc("2026-03-27 08:00"))
     == Spell { door: :closed, until: utc("2026-03-27 09:00") }
-  expect hours.spell_at(utc("2026-03-30 08:00"))
+  expect calendar.spell_at(utc("2026-03-30 08:00"))
     == Spell { door: :open, until: utc("2026-03-30 16:00") }
 }
 
@@ -42,9 +42,9 @@ test "the calendar agrees with the time that's shown" (minute: Instant) {
 
 test "a night shift is an hour shorter when the clocks go forward, and longer when they go back" {
   (saturday, length) = each(("2026-03-21", 120), ("2026-03-28", 60), ("2026-10-24", 180))
-  hours = Office { ..london(), shifts: [Shift { weekday: 6, opens: 0, closes: 120 }] }.calendar()
+  calendar = Office { ..london(), shifts: [Shift { weekday: 6, opens: 0, closes: 120 }] }.calendar()
   noon = utc("{saturday} 12:00")
-  expect List.filled_by(minutes.day, i => hours.spell_at(noon + i).door).count(it => it == :open)
+  expect List.filled_by(minutes.day, i => calendar.spell_at(noon + i).door).count(it => it == :open)
     == length
 }
 

@@ -59,7 +59,7 @@ pub spec fn Reading.tick(
 pub spec fn Reading.after(
   self,
   history: Ticket,
-  offices: Calendars,
+  calendars: Calendars,
   from: Int,
   until: Int,
   is_paused: Bool,
@@ -71,20 +71,20 @@ pub spec fn Reading.after(
 
   if until <= from { return self }
   last = until - 1
-  @after(history, offices, from, last, is_paused)
-    .tick(last, history.office_at(last), rota.is_open(history, offices, last), is_paused)
+  @after(history, calendars, from, last, is_paused)
+    .tick(last, history.office_at(last), rota.is_open(history, calendars, last), is_paused)
 }
 
 // How many of these minutes the target lets count.
 pub spec fn allowed_minutes(
   target: Target,
   history: Ticket,
-  offices: Calendars,
+  calendars: Calendars,
   from: Int,
   until: Int,
 ) -> Int {
   if target.hours == :office {
-    rota.open_minutes(history, offices, from, until)
+    rota.open_minutes(history, calendars, from, until)
   } else {
     until - from
   }
@@ -94,7 +94,7 @@ pub spec fn allowed_minutes(
 pub spec fn Reading.leap(
   self,
   history: Ticket,
-  offices: Calendars,
+  calendars: Calendars,
   from: Int,
   until: Int,
   is_paused: Bool,
@@ -104,7 +104,7 @@ pub spec fn Reading.leap(
 
   target = @target else return self
   if is_paused or @ending is not none { return self }
-  open = rota.open_minutes(history, offices, from, until)
+  open = rota.open_minutes(history, calendars, from, until)
   Reading {
     ..self,
     miss: if @miss is none and due < until {
@@ -120,7 +120,7 @@ pub spec fn Reading.leap(
 pub proof fn a_leap_is_its_ticks(
   start: Reading,
   history: Ticket,
-  offices: Calendars,
+  calendars: Calendars,
   from: Int,
   until: Int,
   is_paused: Bool,
@@ -136,19 +136,19 @@ pub proof fn a_leap_is_its_ticks(
       and not is_paused {
     left = target.allowance + start.extra - start.counted()
     if due < until {
-      allowed_minutes(target, history, offices, from, due) == left
-        and (target.hours != :office or rota.is_open(history, offices, due))
+      allowed_minutes(target, history, calendars, from, due) == left
+        and (target.hours != :office or rota.is_open(history, calendars, due))
     } else {
-      allowed_minutes(target, history, offices, from, until) <= left
+      allowed_minutes(target, history, calendars, from, until) <= left
     }
   }
 
-  claim start.after(history, offices, from, until, is_paused)
-    == start.leap(history, offices, from, until, is_paused, due)
+  claim start.after(history, calendars, from, until, is_paused)
+    == start.leap(history, calendars, from, until, is_paused, due)
 
   decreases until - from
 
   if from < until {
-    a_leap_is_its_ticks(start, history, offices, from, until - 1, is_paused, due)
+    a_leap_is_its_ticks(start, history, calendars, from, until - 1, is_paused, due)
   }
 }

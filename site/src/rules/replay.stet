@@ -2,7 +2,7 @@
 import ./calendar { Calendars }
 import ./minutes { Instant }
 import ./promise { Promise }
-import ./rota { Rota }
+import ./rota { Rota, open_minutes }
 import ./round { Round }
 import ./stopwatch { Stopwatch }
 import ./ticket { Event, Hold, Standing, Ticket, Trigger, in_minute }
@@ -23,36 +23,36 @@ pub type Replay {
   }
 
 // What stays the same all through a replay.
-type Terms { promise: read Promise, plan: Str, hours: Rota }
+type Terms { promise: read Promise, plan: Str, rota: Rota }
 
 // Takes in the events up to and including the minute `until`.
-pub fn replay(ticket: Ticket, promise: Promise, offices: Calendars, until: Int) -> Replay {
-  claim result.follows(ticket, offices)
+pub fn replay(ticket: Ticket, promise: Promise, calendars: Calendars, until: Int) -> Replay {
+  claim result.follows(ticket, calendars)
 
   // The counts and the misses are those that come of going one minute at a time.
   claim if ticket.is_in_order() {
-    result.watch() == stopwatch.at(ticket, promise, offices, until)
+    result.watch() == stopwatch.at(ticket, promise, calendars, until)
   }
 
   // Nobody is charged with more office hours than the ticket spent in an open office.
   claim every round in result.rounds {
     if round.target?.hours == :office {
-      round.counted() <= rota.open_minutes(ticket, offices, round.started_at, round.now)
+      round.counted() <= open_minutes(ticket, calendars, round.started_at, round.now)
     }
   }
 
-  terms = Terms { promise, plan: ticket.plan, hours: Rota(ticket, offices) }
+  terms = Terms { promise, plan: ticket.plan, rota: Rota(ticket, calendars) }
   var clock = Replay { now: ticket.opened_at, standing: ticket.opening() }
   clock.react(terms, :opened, ticket.opened_at)
   clock.play(terms, until)
   clock
 }
 
-pub spec fn Replay.follows(self, history: Ticket, offices: Calendars) -> Bool {
-  every round in @rounds { round.follows(history, offices) }
+pub spec fn Replay.follows(self, history: Ticket, calendars: Calendars) -> Bool {
+  every round in @rounds { round.follows(history, calendars) }
 }
 
-spec fn Replay.keeps_to(self, hours: Rota) -> Bool { @follows(hours.history, hours.offices) }
+spec fn Replay.keeps_to(self, rota: Rota) -> Bool { @follows(rota.history, rota.calendars) }
 
 pub spec fn Replay.watch(self) -> Stopwatch {
   Stopwatch {
@@ -70,32 +70,32 @@ spec fn Replay.keeps_misses_of(self, earlier: Replay) -> Bool {
 }
 
 fn Replay.play(edit self, terms: Terms, until: Int) {
-  spec history = terms.hours.history
-  spec offices = terms.hours.offices
+  spec history = terms.rota.history
+  spec calendars = terms.rota.calendars
 
   // Whatever happens later, each miss keeps its time and its target.
   claim @keeps_misses_of(old self)
-  claim if (old self).keeps_to(terms.hours) { @keeps_to(terms.hours) }
+  claim if (old self).keeps_to(terms.rota) { @keeps_to(terms.rota) }
 
   claim if history.is_in_order() and (old self).has_heard(terms, 0) {
-    @watch() == stopwatch.at(history, terms.promise, offices, until)
+    @watch() == stopwatch.at(history, terms.promise, calendars, until)
   }
 
   spec is_sound = history.is_in_order() and @has_heard(terms, 0)
   spec var heard = 0
-  for i, event in terms.hours.history.events {
+  for i, event in terms.rota.history.events {
     // No miss is lost along the way.
     invariant heard == i and @keeps_misses_of(old self)
 
     // Nor does a round go wrong about the offices.
-    invariant if (old self).keeps_to(terms.hours) { @keeps_to(terms.hours) }
+    invariant if (old self).keeps_to(terms.rota) { @keeps_to(terms.rota) }
 
     // The replay is where the stopwatch is after as many events.
     invariant if is_sound { @has_heard(terms, i) }
 
     if event.at > until { break }
     proof if is_sound {
-      stopwatch.reaches_next_event(@watch(), history, terms.promise, offices, @now, i)
+      stopwatch.reaches_next_event(@watch(), history, terms.promise, calendars, @now, i)
     }
 
     @run(terms, event.at)
@@ -104,21 +104,21 @@ fn Replay.play(edit self, terms: Terms, until: Int) {
   }
 
   proof if is_sound and @now <= until {
-    stopwatch.reaches_end(@watch(), history, terms.promise, offices, @now, heard, until)
+    stopwatch.reaches_end(@watch(), history, terms.promise, calendars, @now, heard, until)
   }
 
   @run(terms, until)
 }
 
 spec fn Replay.has_heard(self, terms: Terms, count: Int) -> Bool {
-  terms.plan == terms.hours.history.plan
-    and @watch().has_heard(terms.hours.history, terms.promise, terms.hours.offices, @now, count)
+  terms.plan == terms.rota.history.plan
+    and @watch().has_heard(terms.rota.history, terms.promise, terms.rota.calendars, @now, count)
 }
 
 fn Replay.hear(edit self, terms: Terms, event: Event) {
   require event.at == @now
   claim @keeps_misses_of(old self)
-  claim if (old self).keeps_to(terms.hours) { @keeps_to(terms.hours) }
+  claim if (old self).keeps_to(terms.rota) { @keeps_to(terms.rota) }
   claim @watch() == (old self).watch().hear(terms.promise, terms.plan, event)
 
   was_paused = terms.promise.is_paused_by(@standing.holds)
@@ -130,13 +130,13 @@ fn Replay.hear(edit self, terms: Terms, event: Event) {
 fn Replay.run(edit self, terms: Terms, until: Int) {
   require until >= @now
   claim @keeps_misses_of(old self)
-  claim if (old self).keeps_to(terms.hours) { @keeps_to(terms.hours) }
+  claim if (old self).keeps_to(terms.rota) { @keeps_to(terms.rota) }
   claim @watch() == (old self).watch()
-    .after(terms.hours.history, terms.promise, terms.hours.offices, old @now, until)
+    .after(terms.rota.history, terms.promise, terms.rota.calendars, old @now, until)
 
   pauses = terms.promise.pauses_among(@standing.holds)
   if edit @rounds.last() is some(round) and round.is_running() {
-    round.run(terms.hours, until, pauses)
+    round.run(terms.rota, until, pauses)
   }
 
   @now = until
@@ -172,7 +172,7 @@ fn Replay.react(edit self, terms: Terms, trigger: Trigger, at: Instant, ends_pau
   } else if (restarts and trigger == :did(:reopened)) or (starts and not promise.carries_on) {
     @rounds.push(Round(trigger, at, target, @standing.office))
   } else if starts {
-    round.carry_on(terms.hours, at)
+    round.carry_on(terms.rota, at)
     round.move_to(@standing.office)
     if promise.follows_urgency { round.retarget(target) }
   }

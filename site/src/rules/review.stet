@@ -13,31 +13,38 @@ pub const longest_replay = 2 * minutes.year
 // `until` is where the replay ends: at the last event, or at the present if a clock is still going.
 pub data Review { ticket: Ticket, until: Int, accounts: List<Account> }
 
-pub fn review_all(book: Casebook, hours: Calendars) -> List<Review> {
+pub fn review_all(book: Casebook, calendars: Calendars) -> List<Review> {
   claim result.size == book.tickets.size
   claim every i, it in book.tickets {
-    if it.is_in_order() { result[i].judges(it, book.promises, hours, book.present()) }
+    if it.is_in_order() {
+      result[i].judges(it, book.promises, calendars, book.present())
+    }
   }
 
   present = book.present()
-  book.tickets.map(it => review_of(it, book.promises, hours, present))
+  book.tickets.map(it => review_of(it, book.promises, calendars, present))
 }
 
-pub fn review_of(ticket: Ticket, promises: [Promise], hours: Calendars, present: Int) -> Review {
-  claim if ticket.is_in_order() { result.judges(ticket, promises, hours, present) }
+pub fn review_of(
+  ticket: Ticket,
+  promises: [Promise],
+  calendars: Calendars,
+  present: Int,
+) -> Review {
+  claim if ticket.is_in_order() { result.judges(ticket, promises, calendars, present) }
 
   // The playhead ends at `until`, so the cards there agree with the list of tickets.
-  claim if ticket.is_in_order() { result.judges(ticket, promises, hours, result.until) }
+  claim if ticket.is_in_order() { result.judges(ticket, promises, calendars, result.until) }
 
   limit = present.clamp(ticket.opened_at, ticket.opened_at + longest_replay)
-  accounts = promises.map(it => account_of(ticket, it, hours, limit))
+  accounts = promises.map(it => account_of(ticket, it, calendars, limit))
   is_going = accounts.any(it => it.tallies.any(tally => tally.round.is_running()))
   proof if ticket.is_in_order() and not is_going and ticket.last_event_at() < limit {
     prove every it in promises {
-      stopwatch.at(ticket, it, hours, ticket.last_event_at())
-        == stopwatch.at(ticket, it, hours, limit)
+      stopwatch.at(ticket, it, calendars, ticket.last_event_at())
+        == stopwatch.at(ticket, it, calendars, limit)
     } by {
-      stopwatch.stays_stopped(ticket, it, hours, ticket.last_event_at(), limit)
+      stopwatch.stays_stopped(ticket, it, calendars, ticket.last_event_at(), limit)
     }
   }
 
@@ -58,13 +65,13 @@ pub spec fn Review.judges(
   self,
   history: Ticket,
   promises: [Promise],
-  hours: Calendars,
+  calendars: Calendars,
   present: Int,
 ) -> Bool {
   limit = judged_at(history, present)
   @ticket == history and @accounts.size == promises.size and every i, it in promises {
     @accounts[i].promise_id == it.id
-      and @accounts[i].shows(stopwatch.at(history, it, hours, limit), it)
+      and @accounts[i].shows(stopwatch.at(history, it, calendars, limit), it)
   }
 }
 

@@ -43,8 +43,8 @@ test "ending a replay early changes no verdict, however late in its year the eve
   for edit event in history.events { event.at += delay }
 
   present = history.opened_at + 3 * minutes.year
-  found = review_of(history, [drawn.terms], drawn.hours, present).accounts[0]
-  expected = account_of(history, drawn.terms, drawn.hours, present)
+  found = review_of(history, [drawn.terms], drawn.calendars, present).accounts[0]
+  expected = account_of(history, drawn.terms, drawn.calendars, present)
   expect found.tallies.map(it => (it.verdict(), it.round.miss))
     == expected.tallies.map(it => (it.verdict(), it.round.miss))
 }

@@ -4,24 +4,25 @@ import ./office { OfficeId }
 import ./ticket { Ticket }
 
 // This is what "open" means for a ticket in every claim: the office that has it then is open.
-pub spec fn is_open(history: Ticket, offices: Calendars, minute: Int) -> Bool {
-  offices.get(history.office_at(minute)) is some(hours) and hours.is_open(minute)
+pub spec fn is_open(history: Ticket, calendars: Calendars, minute: Int) -> Bool {
+  calendars.get(history.office_at(minute)) is some(its_calendar) and its_calendar.is_open(minute)
 }
 
-pub spec fn open_minutes(history: Ticket, offices: Calendars, from: Int, until: Int) -> Int {
-  range_list(from, until).count(minute => is_open(history, offices, minute))
+pub spec fn open_minutes(history: Ticket, calendars: Calendars, from: Int, until: Int) -> Int {
+  range_list(from, until).count(minute => is_open(history, calendars, minute))
 }
 
 pub proof fn open_minutes_add_up(
   history: Ticket,
-  offices: Calendars,
+  calendars: Calendars,
   from: Int,
   middle: Int,
   until: Int,
 ) {
   require from <= middle <= until
-  claim open_minutes(history, offices, from, until)
-    == open_minutes(history, offices, from, middle) + open_minutes(history, offices, middle, until)
+  claim open_minutes(history, calendars, from, until)
+    == open_minutes(history, calendars, from, middle)
+      + open_minutes(history, calendars, middle, until)
 }
 
 data Handover { at: Int, to: OfficeId }
@@ -29,7 +30,7 @@ data Handover { at: Int, to: OfficeId }
 // `handovers` leaves out those to the office that had the ticket already.
 pub type Rota {
   pub readonly history: read Ticket,
-  pub readonly offices: read Calendars,
+  pub readonly calendars: read Calendars,
   handovers: List<Handover>,
 }
   claim are_in_order(@handovers)
@@ -47,7 +48,7 @@ spec fn holder(first: OfficeId, handovers: [Handover], minute: Int) -> OfficeId 
   handovers.last_where(it => it.at <= minute)?.to else first
 }
 
-pub fn Rota.new(history: Ticket, offices: Calendars) -> Rota {
+pub fn Rota.new(history: Ticket, calendars: Calendars) -> Rota {
   var handovers = List<Handover>()
   for i, event in history.events {
     // Leaving out an idle handover gives no minute to another office.
@@ -63,7 +64,7 @@ pub fn Rota.new(history: Ticket, offices: Calendars) -> Rota {
     }
   }
 
-  Rota { history, offices, handovers }
+  Rota { history, calendars, handovers }
 }
 
 // An office's time with the ticket, from some minute on until the next handover.
@@ -89,11 +90,11 @@ pub fn Rota.duty_at(self, minute: Int) -> Duty {
   claim result.until > minute
   claim every other in minute..result.until {
     @history.office_at(other) == result.office
-      and is_open(@history, @offices, other) == (result.door is :open)
+      and is_open(@history, @calendars, other) == (result.door is :open)
   }
 
   turn = @turn_at(minute)
-  spell = calendar.of(@offices, turn.office).spell_at(minute)
+  spell = calendar.of(@calendars, turn.office).spell_at(minute)
   Duty {
     office: turn.office,
     door: spell.door,
@@ -104,23 +105,23 @@ pub fn Rota.duty_at(self, minute: Int) -> Duty {
 
 pub fn Rota.count_open(self, from: Int, until: Int) -> Int {
   proved require from <= until
-  claim result == open_minutes(@history, @offices, from, until)
+  claim result == open_minutes(@history, @calendars, from, until)
 
   var at = from, count = 0
   while at < until {
-    invariant from <= at <= until and count == open_minutes(@history, @offices, from, at)
+    invariant from <= at <= until and count == open_minutes(@history, @calendars, from, at)
 
     turn = @turn_at(at)
     next = min(turn.until, until)
-    hours = calendar.of(@offices, turn.office)
+    its_calendar = calendar.of(@calendars, turn.office)
     proof calendar.counts_agree(
       at,
       next,
       0,
-      it => is_open(@history, @offices, it),
-      it => hours.is_open(it),
+      it => is_open(@history, @calendars, it),
+      it => its_calendar.is_open(it),
     )
-    count += hours.count_open(at, next)
+    count += its_calendar.count_open(at, next)
     at = next
   }
 
@@ -129,18 +130,18 @@ pub fn Rota.count_open(self, from: Int, until: Int) -> Int {
 
 // The open minute that has `count` others before it, among those from `from` to `until`.
 pub fn Rota.open_minute_after(self, count: Int, from: Int, until: Int) -> Int {
-  proved require 0 <= count < open_minutes(@history, @offices, from, until)
-  claim from <= result < until and is_open(@history, @offices, result)
-  claim open_minutes(@history, @offices, from, result) == count
+  proved require 0 <= count < open_minutes(@history, @calendars, from, until)
+  claim from <= result < until and is_open(@history, @calendars, result)
+  claim open_minutes(@history, @calendars, from, result) == count
 
   var low = from, high = until, left = count
   while high - low > 1 {
     invariant from <= low < high <= until
-    invariant open_minutes(@history, @offices, from, low) + left == count
-    invariant 0 <= left < open_minutes(@history, @offices, low, high)
+    invariant open_minutes(@history, @calendars, from, low) + left == count
+    invariant 0 <= left < open_minutes(@history, @calendars, low, high)
 
     middle = low + (high - low) / 2
-    proof open_minutes_add_up(@history, @offices, low, middle, high)
+    proof open_minutes_add_up(@history, @calendars, low, middle, high)
     passed = @count_open(low, middle)
     if passed > left { high = middle } else { (low, left) = (middle, left - passed) }
   }

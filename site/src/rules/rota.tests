@@ -9,28 +9,28 @@ test "leaping over months finds the open minutes that going from door to door do
   var drawn = disputes.draw(seed), rng = random.new(seed)
   from = drawn.history.opened_at + rng.below(3 * day)
   until = from + rng.below(120 * day)
-  for _, edit hours in drawn.hours {
+  for _, edit calendar in drawn.calendars {
     for _ in 0..rng.below(40) {
       date = time.Date.from_day_number(from / day - 2 + rng.below(124))
-      hours.holidays.push(Holiday { date, name: "Fair" })
+      calendar.holidays.push(Holiday { date, name: "Fair" })
     }
 
-    hours.eras.insert(1, Era { until: from + rng.below(120 * day), offset: 30 * rng.below(9) })
+    calendar.eras.insert(1, Era { until: from + rng.below(120 * day), offset: 30 * rng.below(9) })
   }
 
-  hours = Rota(drawn.history, drawn.hours)
+  rota = Rota(drawn.history, drawn.calendars)
   var at = from, spells = List<(Int, Int)>()
   while at < until {
-    duty = hours.duty_at(at)
+    duty = rota.duty_at(at)
     if duty.door == :open { spells.push((at, min(duty.until, until))) }
     at = duty.until
   }
 
-  expect hours.count_open(from, until) == spells.sum(((opens, closes)) => closes - opens)
+  expect rota.count_open(from, until) == spells.sum(((opens, closes)) => closes - opens)
   var passed = 0
   for (opens, closes) in spells[..min(spells.size, 10)] {
-    expect hours.open_minute_after(passed, from, until) == opens
+    expect rota.open_minute_after(passed, from, until) == opens
     passed += closes - opens
-    expect hours.open_minute_after(passed - 1, from, until) == closes - 1
+    expect rota.open_minute_after(passed - 1, from, until) == closes - 1
   }
 }

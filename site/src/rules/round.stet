@@ -1,11 +1,11 @@
 // One round of a clock, from zero until it's stopped or restarted. This is the only code that
 // counts a minute, gives extra time or records a miss, and its claims are the page's three rules.
-import ./calendar { Calendar, Calendars }
+import ./calendar { Calendar, Calendars, open_minutes_grow }
 import ./minutes { Instant }
 import ./office { OfficeId }
 import ./promise { Allowance, Target }
 import ./reading { Reading }
-import ./rota { Rota }
+import ./rota { Rota, open_minutes, open_minutes_add_up }
 import ./ticket { Hold, Ticket, Trigger }
 
 // The minutes from one event to the next, however many days that is. The minute `until` isn't one
@@ -81,10 +81,10 @@ pub spec fn counted_length(stretch: Stretch, is_open: Bool) -> Int {
 }
 
 // The round is right about how long the ticket was in an open office, in each of its stretches.
-pub spec fn Round.follows(self, history: Ticket, offices: Calendars) -> Bool {
-  @while_open <= rota.open_minutes(history, offices, @started_at, @now)
+pub spec fn Round.follows(self, history: Ticket, calendars: Calendars) -> Bool {
+  @while_open <= open_minutes(history, calendars, @started_at, @now)
     and every stretch in @stretches {
-      stretch.open == rota.open_minutes(history, offices, stretch.from, stretch.until)
+      stretch.open == open_minutes(history, calendars, stretch.from, stretch.until)
     }
 }
 
@@ -118,13 +118,13 @@ pub fn Round.counted(self) -> Int {
 }
 
 // Lets time pass, with these pauses in force.
-pub fn Round.run(edit self, hours: Rota, until: Int, pauses: [Hold]) {
-  spec history = hours.history
-  spec offices = hours.offices
+pub fn Round.run(edit self, rota: Rota, until: Int, pauses: [Hold]) {
+  spec history = rota.history
+  spec calendars = rota.calendars
   claim @now == max(old @now, until)
   claim @started_at == old @started_at and @target == old @target and @ending == old @ending
   claim @extra == old @extra and @extras == old @extras
-  claim if (old self).follows(history, offices) { @follows(history, offices) }
+  claim if (old self).follows(history, calendars) { @follows(history, calendars) }
   claim if old @miss is not none { @miss == old @miss }
 
   // However many pauses overlap, they neither add to the count nor take from it.
@@ -134,7 +134,7 @@ pub fn Round.run(edit self, hours: Rota, until: Int, pauses: [Hold]) {
   claim if pauses.size == 0 and @ending is none and @target is some(target) {
     @counted() - (old self).counted()
       == if target.hours == :office {
-        rota.open_minutes(history, offices, old @now, @now)
+        open_minutes(history, calendars, old @now, @now)
       } else {
         @now - old @now
       }
@@ -142,30 +142,30 @@ pub fn Round.run(edit self, hours: Rota, until: Int, pauses: [Hold]) {
 
   // It makes no difference where the time is cut into steps.
   spec start = (old self).reading()
-  claim @reading() == start.after(history, offices, old @now, @now, pauses.size > 0)
+  claim @reading() == start.after(history, calendars, old @now, @now, pauses.size > 0)
 
   // Nobody is blamed early: a new miss is at the very moment when the allowance was used up.
   claim if old @miss is none and @miss is some(miss) {
     @target == miss.target
       and old @now <= miss.at < until
       and miss.target.allowance + @extra - (old self).counted()
-        == reading.allowed_minutes(miss.target, history, offices, old @now, miss.at)
+        == reading.allowed_minutes(miss.target, history, calendars, old @now, miss.at)
   }
 
   if until <= @now { return }
   (from, is_stopped) = (@now, not @is_running())
-  open = hours.count_open(from, until)
+  open = rota.count_open(from, until)
   if @target is some(target) and pauses.is_empty() and not is_stopped {
     closed = if target.hours == :office { 0 } else { until - from - open }
     left = target.allowance + @extra - @counted()
     if @miss is none and open + closed > left {
       at = if target.hours == :office {
-        hours.open_minute_after(left, from, until)
+        rota.open_minute_after(left, from, until)
       } else {
         from + left
       }
 
-      @miss = Miss { at, target, cause: :ran_out, office: hours.duty_at(at).office }
+      @miss = Miss { at, target, cause: :ran_out, office: rota.duty_at(at).office }
     }
 
     @while_open += open
@@ -173,11 +173,11 @@ pub fn Round.run(edit self, hours: Rota, until: Int, pauses: [Hold]) {
   }
 
   // Crossing all this time at one step comes to the same as its minutes, one at a time.
-  proof rota.open_minutes_add_up(history, offices, @started_at, from, until)
+  proof open_minutes_add_up(history, calendars, @started_at, from, until)
   proof reading.a_leap_is_its_ticks(
     start,
     history,
-    offices,
+    calendars,
     from,
     until,
     pauses.size > 0,
@@ -230,27 +230,28 @@ pub fn Round.move_to(edit self, office: OfficeId) { @office = office }
 pub fn Round.end(edit self, ending: Ending) { @ending = ending }
 
 // Starts a stopped round again. The time in between becomes a stretch that doesn't count.
-pub fn Round.carry_on(edit self, hours: Rota, at: Int) {
+pub fn Round.carry_on(edit self, rota: Rota, at: Int) {
   proved require @ending is not none
   claim @reading() == Reading { ..(old self).reading(), ending: none }
 
-  @run(hours, at, [])
+  @run(rota, at, [])
   @ending = none
 }
 
 // The last moment at which a stop is on time, supposing that the clock runs on in this office with
 // no pause. It's none if there's no target, or the office won't be open for long enough within a
 // year. `least` is what a paused round would be left with on resuming, if it has less.
-pub fn Round.deadline(self, office: Calendar, least: Allowance? = none) -> Int? {
+pub fn Round.deadline(self, calendar: Calendar, least: Allowance? = none) -> Int? {
   claim if @miss is some(miss) {
     result == miss.at
   } else if @target is some(target) {
     allowed = max(target.allowance + @extra - @counted(), least else 0)
     match result {
       some(due) if target.hours == :office =>
-        @now <= due and office.is_open(due) and office.open_minutes(@now, due) == allowed
+        @now <= due and calendar.is_open(due) and calendar.open_minutes(@now, due) == allowed
       some(due) => due == @now + allowed
-      none => target.hours == :office and office.open_minutes(@now, @now + minutes.year) <= allowed
+      none =>
+        target.hours == :office and calendar.open_minutes(@now, @now + minutes.year) <= allowed
     }
   } else {
     result is none
@@ -263,15 +264,15 @@ pub fn Round.deadline(self, office: Calendar, least: Allowance? = none) -> Int? 
   if target.hours == :around_the_clock { return at + left }
   while at < @now + minutes.year {
     invariant @now <= at and 0 <= left
-    invariant office.open_minutes(@now, at) + left == to_count
+    invariant calendar.open_minutes(@now, at) + left == to_count
 
-    spell = office.spell_at(at)
+    spell = calendar.spell_at(at)
     prove every end in at..=spell.until {
-      office.open_minutes(@now, end)
-        == office.open_minutes(@now, at) + if spell.door is :open { end - at } else { 0 }
+      calendar.open_minutes(@now, end)
+        == calendar.open_minutes(@now, at) + if spell.door is :open { end - at } else { 0 }
     } by {
       // The door stays as it is all through a spell.
-      calendar.open_minutes_grow(office, @now, at, end, spell.door is :open)
+      open_minutes_grow(calendar, @now, at, end, spell.door is :open)
     }
 
     if spell.door is :open {

@@ -67,8 +67,8 @@ fn SlowRound.judge(edit self, at: Int, cause: Cause) {
   }
 }
 
-fn SlowRound.spend(edit self, minute: Int, pauses: [Hold], offices: Calendars) {
-  shut = why_shut(offices[@office], minute)
+fn SlowRound.spend(edit self, minute: Int, pauses: [Hold], calendars: Calendars) {
+  shut = why_shut(calendars[@office], minute)
   var kind = Kind.paused
   if pauses.is_empty() {
     kind = match @target?.hours {
@@ -90,28 +90,28 @@ fn SlowRound.spend(edit self, minute: Int, pauses: [Hold], offices: Calendars) {
 
 // The first minute that would count past the target, if the ticket stayed where it was from `now`.
 // A paused round resumes first. This looks no further than `limit`.
-pub fn SlowRound.deadline(self, terms: Promise, offices: Calendars, limit: Int) -> Int? {
+pub fn SlowRound.deadline(self, terms: Promise, calendars: Calendars, limit: Int) -> Int? {
   if @miss is some(miss) { return miss.at }
   target = try @target
   var count = @counted(), resumed = self
   if @verdict() == :paused { resumed.resume(@started_at + @diary.size, terms) }
   for minute in @started_at + @diary.size..limit {
-    if target.hours != :office or why_shut(offices[@office], minute) is none { count += 1 }
+    if target.hours != :office or why_shut(calendars[@office], minute) is none { count += 1 }
     if count > (try resumed.allowed()) { return minute }
   }
 
   none
 }
 
-fn why_shut(hours: Calendar, minute: Int) -> Kind? {
+fn why_shut(calendar: Calendar, minute: Int) -> Kind? {
   var wall = minute
-  for era in reverse hours.eras {
+  for era in reverse calendar.eras {
     if minute < era.until { wall = minute + era.offset }
   }
 
-  if hours.holidays.any(it => it.date.day_number() == wall / 1440) { return :holiday }
+  if calendar.holidays.any(it => it.date.day_number() == wall / 1440) { return :holiday }
   since_monday = (wall - a_monday).floor_mod(7 * 1440)
-  is_open = hours.shifts.any(it => it.opens <= since_monday - 1440 * it.weekday < it.closes)
+  is_open = calendar.shifts.any(it => it.opens <= since_monday - 1440 * it.weekday < it.closes)
   if is_open { none } else { :closed }
 }
 
@@ -205,7 +205,7 @@ fn react(
 pub fn slow_replay(
   history: Ticket,
   terms: Promise,
-  hours: Calendars,
+  calendars: Calendars,
   until: Int,
 ) -> List<SlowRound> {
   var rounds = List<SlowRound>()
@@ -243,7 +243,7 @@ pub fn slow_replay(
     owners[minute] = state.office
     if edit rounds.last() is some(last) and last.ending is none {
       last.is_paused = not pauses.is_empty()
-      if minute < until { last.spend(minute, pauses, hours) }
+      if minute < until { last.spend(minute, pauses, calendars) }
     }
   }
 

@@ -17,10 +17,10 @@ pub spec data Stopwatch {
 }
 
 // As it stands once the events of this minute have happened.
-pub spec fn at(history: Ticket, terms: Promise, offices: Calendars, minute: Int) -> Stopwatch {
+pub spec fn at(history: Ticket, terms: Promise, calendars: Calendars, minute: Int) -> Stopwatch {
   decreases (minute - history.opened_at, 1)
 
-  as_begins(history, terms, offices, minute)
+  as_begins(history, terms, calendars, minute)
     .hear_all(terms, history.plan, history.events_at(minute))
 }
 
@@ -28,7 +28,7 @@ pub spec fn at(history: Ticket, terms: Promise, offices: Calendars, minute: Int)
 pub spec fn as_begins(
   history: Ticket,
   terms: Promise,
-  offices: Calendars,
+  calendars: Calendars,
   minute: Int,
 ) -> Stopwatch {
   decreases (minute - history.opened_at, 0)
@@ -39,7 +39,7 @@ pub spec fn as_begins(
     )
   }
 
-  at(history, terms, offices, minute - 1).after(history, terms, offices, minute - 1, minute)
+  at(history, terms, calendars, minute - 1).after(history, terms, calendars, minute - 1, minute)
 }
 
 pub spec fn Stopwatch.is_paused(self, terms: Promise) -> Bool {
@@ -51,12 +51,12 @@ pub spec fn Stopwatch.after(
   self,
   history: Ticket,
   terms: Promise,
-  offices: Calendars,
+  calendars: Calendars,
   from: Int,
   until: Int,
 ) -> Stopwatch {
   latest = @readings.last() else return self
-  @with_latest(latest.after(history, offices, from, until, @is_paused(terms)))
+  @with_latest(latest.after(history, calendars, from, until, @is_paused(terms)))
 }
 
 pub spec fn Stopwatch.hear_all(self, terms: Promise, plan: Str, events: [Event]) -> Stopwatch {
@@ -148,7 +148,7 @@ pub spec fn Stopwatch.has_heard(
   self,
   history: Ticket,
   terms: Promise,
-  offices: Calendars,
+  calendars: Calendars,
   now: Int,
   count: Int,
 ) -> Bool {
@@ -157,6 +157,6 @@ pub spec fn Stopwatch.has_heard(
     and (every i, event in history.events {
       if i < count { event.at <= now } else { now <= event.at }
     })
-    and self == as_begins(history, terms, offices, now)
+    and self == as_begins(history, terms, calendars, now)
       .hear_all(terms, history.plan, ticket.in_minute(history.events[..count], now))
 }

@@ -13,12 +13,12 @@ import ./strip { Swatch }
 import ./verdicts { Badge }
 
 pub view Explanation(history: Ticket, clock: Account, shown: Tally, on.choose_round: Int) {
-  live lines = shown.lines(history, desk.hours)
+  live lines = shown.lines(history, desk.calendars)
 
   action copy_statement() {
     skip if running
 
-    if await Clipboard.write(clock.statement(history, desk.offices, desk.hours)) {
+    if await Clipboard.write(clock.statement(history, desk.offices, desk.calendars)) {
       toasts.show("Copied, ready to paste into a reply.", kind: :success)
     } else {
       toasts.show("This browser wouldn't copy it.", kind: :error)

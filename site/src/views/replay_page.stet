@@ -27,7 +27,7 @@ view Findings(review: Review) {
 
   live deck = player(review)
   live accounts =
-    desk.book.promises.map(it => account_of(review.ticket, it, desk.hours, @deck.moment))
+    desk.book.promises.map(it => account_of(review.ticket, it, desk.calendars, @deck.moment))
   live clock = @accounts.first_where(it => it.promise_id == @promise_id) else @accounts.first()
   live tally = @clock?.round_or_deciding(@round_number)
 

@@ -42,7 +42,7 @@ pub view Strip(
   grain: F64 = 0.0,
   ...div,
 ) {
-  live lines = coarsened(clock.lines(history, desk.hours), scale, grain)
+  live lines = coarsened(clock.lines(history, desk.calendars), scale, grain)
 
   <div class="strip" ...>
     for line in @lines {

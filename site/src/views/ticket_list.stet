@@ -134,7 +134,7 @@ const finest_grain = 0.25
 
 view Clocks(reviewed: Review) {
   live scale = Axis.squeezed(
-    Rota(reviewed.ticket, desk.hours),
+    Rota(reviewed.ticket, desk.calendars),
     reviewed.ticket.opened_at,
     reviewed.until,
     reviewed.horizon(),

@@ -31,7 +31,7 @@ pub view Timeline(review: Review, so_far: [Account], deck: player, close_up: Clo
     if @is_to_scale {
       Axis.to_scale(from, end)
     } else {
-      Axis.squeezed(Rota(review.ticket, desk.hours), from, until, end)
+      Axis.squeezed(Rota(review.ticket, desk.calendars), from, until, end)
     }
   }
 
@@ -143,7 +143,7 @@ fn shade_of(id: OfficeId) -> Int { id.floor_mod(4) }
 
 view OfficeLane(scale: Axis, history: Ticket) {
   <Lane class="office" name={if desk.has_several_offices { "Its hours" } else { "Office" }}>
-    for band in lanes.doors(Rota(history, desk.hours), scale.from(), scale.until()) {
+    for band in lanes.doors(Rota(history, desk.calendars), scale.from(), scale.until()) {
       (id, door) = band.value
       tip = shown_name(desk.offices, id).map(name => "{name}: {door.label()}") else door.label()
       <Span class={class_of(door)} scale={scale} band={band} tip={tip} label={door.label()}/>
@@ -177,7 +177,7 @@ view TicketLanes(scale: Axis, history: Ticket, until: Int) {
 }
 
 view Legend(review: Review, is_to_scale: Bool) {
-  live lines = review.accounts.flat_map(it => it.lines(review.ticket, desk.hours))
+  live lines = review.accounts.flat_map(it => it.lines(review.ticket, desk.calendars))
 
   <ul class="legend">
     for kind in Kind.all {

@@ -25,10 +25,10 @@ spec fn Calendar.wall_minutes(self, from: Int, until: Int) -> Int {
   range_list(from, until).count(wall => @is_open_on_wall(wall))
 }
 
-proof fn wall_minutes_add_up(office: Calendar, from: Int, middle: Int, until: Int) {
+proof fn wall_minutes_add_up(calendar: Calendar, from: Int, middle: Int, until: Int) {
   require from <= middle <= until
-  claim office.wall_minutes(from, until)
-    == office.wall_minutes(from, middle) + office.wall_minutes(middle, until)
+  claim calendar.wall_minutes(from, until)
+    == calendar.wall_minutes(from, middle) + calendar.wall_minutes(middle, until)
 }
 
 // Two runs of minutes, `gap` apart, that agree minute by minute have the same count.
@@ -48,21 +48,21 @@ pub proof fn counts_agree(
   if from < until { counts_agree(from, until - 1, gap, one, other) }
 }
 
-proof fn weeks_are_alike(office: Calendar, from: Int, weeks: Int) {
+proof fn weeks_are_alike(calendar: Calendar, from: Int, weeks: Int) {
   require weeks >= 0
-  claim office.shift_minutes(from, from + weeks * week)
-    == weeks * office.shift_minutes(from, from + week)
+  claim calendar.shift_minutes(from, from + weeks * week)
+    == weeks * calendar.shift_minutes(from, from + week)
 
   decreases weeks
 
   if weeks > 0 {
-    weeks_are_alike(office, from, weeks - 1)
+    weeks_are_alike(calendar, from, weeks - 1)
     counts_agree(
       from,
       from + (weeks - 1) * week,
       week,
-      it => office.is_in_shift(it),
-      it => office.is_in_shift(it),
+      it => calendar.is_in_shift(it),
+      it => calendar.is_in_shift(it),
     )
   }
 }

@@ -5,36 +5,36 @@ part of doubling
 spec fn partway(
   history: Ticket,
   terms: Promise,
-  offices: Calendars,
+  calendars: Calendars,
   now: Int,
   count: Int,
 ) -> Stopwatch {
   require 0 <= count <= history.events.size
 
-  stopwatch.as_begins(history, terms, offices, now)
+  stopwatch.as_begins(history, terms, calendars, now)
     .hear_all(terms, history.plan, in_minute(history.events[..count], now))
 }
 
 proof fn the_hold_stays(
   history: Ticket,
   terms: Promise,
-  offices: Calendars,
+  calendars: Calendars,
   first: Int,
   position: Int,
   again: Event,
 ) {
   require history.is_in_order(), repeats(history.events, first, position, again)
-  claim partway(history, terms, offices, history.events[position - 1].at, position).holds
+  claim partway(history, terms, calendars, history.events[position - 1].at, position).holds
       .has(:agreed)
     == (again.change == :did(:hold_began))
 
   decreases position
 
   if first < position - 1 {
-    the_hold_stays(history, terms, offices, first, position - 1, again)
+    the_hold_stays(history, terms, calendars, first, position - 1, again)
     now = history.events[position - 2].at
-    watch = partway(history, terms, offices, now, position - 1)
-    stopwatch.reaches_next_event(watch, history, terms, offices, now, position - 1)
+    watch = partway(history, terms, calendars, now, position - 1)
+    stopwatch.reaches_next_event(watch, history, terms, calendars, now, position - 1)
   }
 }
 
@@ -42,7 +42,7 @@ proof fn a_repeat_is_idle(
   history: Ticket,
   doubled: Ticket,
   terms: Promise,
-  offices: Calendars,
+  calendars: Calendars,
   first: Int,
   position: Int,
   again: Event,
@@ -51,13 +51,13 @@ proof fn a_repeat_is_idle(
   require repeats(history.events, first, position, again),
     is_with(doubled, history, position, again)
 
-  spec before = partway(history, terms, offices, again.at, position)
+  spec before = partway(history, terms, calendars, again.at, position)
   claim before.hear(terms, history.plan, again) == before
 
-  the_hold_stays(history, terms, offices, first, position, again)
+  the_hold_stays(history, terms, calendars, first, position, again)
   now = history.events[position - 1].at
-  watch = partway(history, terms, offices, now, position)
-  stopwatch.waits(watch, history, terms, offices, now, position, again.at)
+  watch = partway(history, terms, calendars, now, position)
+  stopwatch.waits(watch, history, terms, calendars, now, position, again.at)
 }
 
 proof fn the_rest_is_heard_alike(
@@ -95,14 +95,14 @@ proof fn an_idle_event_leaves_no_trace(
   history: Ticket,
   longer: Ticket,
   terms: Promise,
-  offices: Calendars,
+  calendars: Calendars,
   position: Int,
   idle: Event,
   minute: Int,
 ) {
   require is_with(longer, history, position, idle)
 
-  spec before = partway(history, terms, offices, idle.at, position)
+  spec before = partway(history, terms, calendars, idle.at, position)
 
   require before.hear(terms, history.plan, idle) == before
   require every other: Int {
@@ -110,13 +110,13 @@ proof fn an_idle_event_leaves_no_trace(
       == office_after(history.office, history.events[..position], other)
   }
 
-  claim stopwatch.at(longer, terms, offices, minute)
-    == stopwatch.at(history, terms, offices, minute)
+  claim stopwatch.at(longer, terms, calendars, minute)
+    == stopwatch.at(history, terms, calendars, minute)
 
   decreases minute - history.opened_at
 
   if minute > history.opened_at {
-    an_idle_event_leaves_no_trace(history, longer, terms, offices, position, idle, minute - 1)
+    an_idle_event_leaves_no_trace(history, longer, terms, calendars, position, idle, minute - 1)
     (head, tail) = (history.events[..position], history.events[position..])
     the_rest_moves_alike(history.office, head, head + [idle], tail, minute - 1)
 
@@ -124,10 +124,10 @@ proof fn an_idle_event_leaves_no_trace(
     prove longer.office_at(minute - 1) == history.office_at(minute - 1)
   }
 
-  prove stopwatch.as_begins(longer, terms, offices, minute)
-    == stopwatch.as_begins(history, terms, offices, minute)
+  prove stopwatch.as_begins(longer, terms, calendars, minute)
+    == stopwatch.as_begins(history, terms, calendars, minute)
   if minute == idle.at {
-    begun = stopwatch.as_begins(history, terms, offices, minute)
+    begun = stopwatch.as_begins(history, terms, calendars, minute)
     earlier = in_minute(history.events[..position], minute)
     later = in_minute(history.events[position..], minute)
     the_rest_is_heard_alike(begun, terms, history.plan, earlier, earlier + [idle], later)
@@ -139,7 +139,7 @@ proof fn an_idle_event_leaves_no_trace(
 pub proof fn the_office_is_followed(
   history: Ticket,
   terms: Promise,
-  offices: Calendars,
+  calendars: Calendars,
   now: Int,
   count: Int,
 ) {
@@ -148,30 +148,30 @@ pub proof fn the_office_is_followed(
     if i < count { event.at <= now } else { now <= event.at }
   }
 
-  claim partway(history, terms, offices, now, count).office
+  claim partway(history, terms, calendars, now, count).office
     == office_after(history.office, history.events[..count], now)
 
   decreases count
 
   if count == 0 {
-    start = partway(history, terms, offices, history.opened_at, 0)
-    stopwatch.waits(start, history, terms, offices, history.opened_at, 0, now)
+    start = partway(history, terms, calendars, history.opened_at, 0)
+    stopwatch.waits(start, history, terms, calendars, history.opened_at, 0, now)
   } else {
     at = history.events[count - 1].at
-    the_office_is_followed(history, terms, offices, at, count - 1)
+    the_office_is_followed(history, terms, calendars, at, count - 1)
     stopwatch.reaches_next_event(
-      partway(history, terms, offices, at, count - 1),
+      partway(history, terms, calendars, at, count - 1),
       history,
       terms,
-      offices,
+      calendars,
       at,
       count - 1,
     )
     stopwatch.waits(
-      partway(history, terms, offices, at, count),
+      partway(history, terms, calendars, at, count),
       history,
       terms,
-      offices,
+      calendars,
       at,
       count,
       now,

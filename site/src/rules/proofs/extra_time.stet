@@ -86,24 +86,24 @@ proof fn the_two_keep_step(
   history: Ticket,
   terms: Promise,
   blank: Promise,
-  offices: Calendars,
+  calendars: Calendars,
   minute: Int,
 ) {
   require is_blanked(blank, terms)
   claim are_in_step(
-    stopwatch.at(history, terms, offices, minute),
-    stopwatch.at(history, blank, offices, minute),
+    stopwatch.at(history, terms, calendars, minute),
+    stopwatch.at(history, blank, calendars, minute),
   )
 
   decreases minute - history.opened_at
 
   if minute > history.opened_at {
-    the_two_keep_step(history, terms, blank, offices, minute - 1)
+    the_two_keep_step(history, terms, blank, calendars, minute - 1)
   }
 
   events_keep_step(
-    stopwatch.as_begins(history, terms, offices, minute),
-    stopwatch.as_begins(history, blank, offices, minute),
+    stopwatch.as_begins(history, terms, calendars, minute),
+    stopwatch.as_begins(history, blank, calendars, minute),
     terms,
     blank,
     history.plan,

@@ -30,8 +30,13 @@ proof fn events_keep_up(watch: Stopwatch, terms: Promise, plan: Str, events: [Ev
   }
 }
 
-proof fn the_stopwatch_keeps_up(history: Ticket, terms: Promise, offices: Calendars, minute: Int) {
-  spec watch = stopwatch.at(history, terms, offices, minute)
+proof fn the_stopwatch_keeps_up(
+  history: Ticket,
+  terms: Promise,
+  calendars: Calendars,
+  minute: Int,
+) {
+  spec watch = stopwatch.at(history, terms, calendars, minute)
 
   require history.is_in_order(), history.opened_at <= minute
 
@@ -39,9 +44,12 @@ proof fn the_stopwatch_keeps_up(history: Ticket, terms: Promise, offices: Calend
 
   decreases minute - history.opened_at
 
-  if minute > history.opened_at { the_stopwatch_keeps_up(history, terms, offices, minute - 1) }
+  if minute > history.opened_at {
+    the_stopwatch_keeps_up(history, terms, calendars, minute - 1)
+  }
+
   ticket.office_by_minute(history, minute)
-  begun = stopwatch.as_begins(history, terms, offices, minute)
+  begun = stopwatch.as_begins(history, terms, calendars, minute)
   events_keep_up(begun, terms, history.plan, history.events_at(minute), minute)
 }
 
@@ -53,20 +61,23 @@ proof fn is_never_there(first: OfficeId, events: [Event], id: OfficeId, minute: 
 proof fn other_hours_are_unseen(
   history: Ticket,
   terms: Promise,
-  hours: Calendars,
-  new_hours: Calendars,
+  calendars: Calendars,
+  new_calendars: Calendars,
   id: OfficeId,
   minute: Int,
 ) {
   require not history.names(id)
-  require every other: OfficeId { other == id or hours.get(other) == new_hours.get(other) }
-  claim stopwatch.at(history, terms, hours, minute)
-    == stopwatch.at(history, terms, new_hours, minute)
+  require every other: OfficeId {
+    other == id or calendars.get(other) == new_calendars.get(other)
+  }
+
+  claim stopwatch.at(history, terms, calendars, minute)
+    == stopwatch.at(history, terms, new_calendars, minute)
 
   decreases minute - history.opened_at
 
   if minute > history.opened_at {
-    other_hours_are_unseen(history, terms, hours, new_hours, id, minute - 1)
+    other_hours_are_unseen(history, terms, calendars, new_calendars, id, minute - 1)
     is_never_there(history.office, history.events, id, minute - 1)
   }
 }

@@ -70,32 +70,32 @@ proof fn more_events_keep(
   }
 }
 
-proof fn a_minute_is_two_steps(history: Ticket, terms: Promise, offices: Calendars, minute: Int) {
-  spec watch = stopwatch.at(history, terms, offices, minute)
-  spec begun = stopwatch.as_begins(history, terms, offices, minute)
+proof fn a_minute_is_two_steps(history: Ticket, terms: Promise, calendars: Calendars, minute: Int) {
+  spec watch = stopwatch.at(history, terms, calendars, minute)
+  spec begun = stopwatch.as_begins(history, terms, calendars, minute)
 
   require history.opened_at <= minute
 
   claim is_step(begun, watch, minute)
   claim if minute > history.opened_at {
-    is_step(stopwatch.at(history, terms, offices, minute - 1), begun, minute - 1)
+    is_step(stopwatch.at(history, terms, calendars, minute - 1), begun, minute - 1)
   }
 
   events_are_a_step(begun, terms, history.plan, history.events_at(minute), minute)
 }
 
-proof fn time_keeps(history: Ticket, terms: Promise, offices: Calendars, from: Int, until: Int) {
+proof fn time_keeps(history: Ticket, terms: Promise, calendars: Calendars, from: Int, until: Int) {
   require history.opened_at <= from <= until
   claim keeps(
-    stopwatch.at(history, terms, offices, from),
-    stopwatch.at(history, terms, offices, until),
+    stopwatch.at(history, terms, calendars, from),
+    stopwatch.at(history, terms, calendars, until),
   )
 
   decreases until - from
 
   if from < until {
-    time_keeps(history, terms, offices, from, until - 1)
-    a_minute_is_two_steps(history, terms, offices, until)
+    time_keeps(history, terms, calendars, from, until - 1)
+    a_minute_is_two_steps(history, terms, calendars, until)
   }
 }
 
@@ -118,24 +118,26 @@ pub proof fn never_looks_ahead(
   first: Ticket,
   second: Ticket,
   terms: Promise,
-  offices: Calendars,
+  calendars: Calendars,
   minute: Int,
 ) {
   require first.is_in_order(), second.is_in_order(), agree_before(first, second, minute)
-  claim stopwatch.as_begins(first, terms, offices, minute)
-    == stopwatch.as_begins(second, terms, offices, minute)
+  claim stopwatch.as_begins(first, terms, calendars, minute)
+    == stopwatch.as_begins(second, terms, calendars, minute)
 
   decreases minute - first.opened_at
 
   offices_agree(first, second, minute)
-  if minute > first.opened_at { never_looks_ahead(first, second, terms, offices, minute - 1) }
+  if minute > first.opened_at {
+    never_looks_ahead(first, second, terms, calendars, minute - 1)
+  }
 }
 
 proof fn misses_stay(
   history: Ticket,
   longer: Ticket,
   terms: Promise,
-  offices: Calendars,
+  calendars: Calendars,
   until: Int,
   later: Int,
   added: [Event],
@@ -144,12 +146,12 @@ proof fn misses_stay(
   require history.opened_at <= until <= later, agree_before(history, longer, until)
   require longer.events_at(until) == history.events_at(until) + added
   claim keeps(
-    stopwatch.at(history, terms, offices, until),
-    stopwatch.at(longer, terms, offices, later),
+    stopwatch.at(history, terms, calendars, until),
+    stopwatch.at(longer, terms, calendars, later),
   )
 
-  never_looks_ahead(history, longer, terms, offices, until)
-  begun = stopwatch.as_begins(history, terms, offices, until)
+  never_looks_ahead(history, longer, terms, calendars, until)
+  begun = stopwatch.as_begins(history, terms, calendars, until)
   more_events_keep(
     begun,
     terms,
@@ -157,31 +159,31 @@ proof fn misses_stay(
     longer.events_at(until),
     history.events_at(until).size,
   )
-  time_keeps(longer, terms, offices, until, later)
+  time_keeps(longer, terms, calendars, until, later)
 }
 
 // A miss is never backdated: it's there as soon as its minute is over.
 proof fn a_miss_shows_at_once(
   history: Ticket,
   terms: Promise,
-  offices: Calendars,
+  calendars: Calendars,
   until: Int,
   position: Int,
   miss: Miss,
 ) {
   require history.opened_at <= until
-  require has_miss(stopwatch.at(history, terms, offices, until), position, miss)
+  require has_miss(stopwatch.at(history, terms, calendars, until), position, miss)
   claim history.opened_at <= miss.at <= until
   claim if miss.at < until {
-    has_miss(stopwatch.as_begins(history, terms, offices, miss.at + 1), position, miss)
+    has_miss(stopwatch.as_begins(history, terms, calendars, miss.at + 1), position, miss)
   }
 
   decreases until - history.opened_at
 
-  a_minute_is_two_steps(history, terms, offices, until)
+  a_minute_is_two_steps(history, terms, calendars, until)
   if until > history.opened_at
-      and has_miss(stopwatch.at(history, terms, offices, until - 1), position, miss) {
-    a_miss_shows_at_once(history, terms, offices, until - 1, position, miss)
+      and has_miss(stopwatch.at(history, terms, calendars, until - 1), position, miss) {
+    a_miss_shows_at_once(history, terms, calendars, until - 1, position, miss)
   }
 }
 
@@ -189,7 +191,7 @@ proof fn a_miss_is_settled(
   history: Ticket,
   edited: Ticket,
   terms: Promise,
-  offices: Calendars,
+  calendars: Calendars,
   until: Int,
   other_until: Int,
   position: Int,
@@ -198,16 +200,16 @@ proof fn a_miss_is_settled(
   require history.is_in_order(), edited.is_in_order()
   require history.opened_at <= until, miss.at < other_until or until <= other_until
   require agree_before(history, edited, miss.at + 1)
-  require has_miss(stopwatch.at(history, terms, offices, until), position, miss)
-  claim has_miss(stopwatch.at(edited, terms, offices, other_until), position, miss)
+  require has_miss(stopwatch.at(history, terms, calendars, until), position, miss)
+  claim has_miss(stopwatch.at(edited, terms, calendars, other_until), position, miss)
 
-  a_miss_shows_at_once(history, terms, offices, until, position, miss)
+  a_miss_shows_at_once(history, terms, calendars, until, position, miss)
   if miss.at == until {
-    misses_stay(history, edited, terms, offices, until, other_until, [])
+    misses_stay(history, edited, terms, calendars, until, other_until, [])
   } else {
-    never_looks_ahead(history, edited, terms, offices, miss.at + 1)
-    a_minute_is_two_steps(edited, terms, offices, miss.at + 1)
-    time_keeps(edited, terms, offices, miss.at + 1, other_until)
+    never_looks_ahead(history, edited, terms, calendars, miss.at + 1)
+    a_minute_is_two_steps(edited, terms, calendars, miss.at + 1)
+    time_keeps(edited, terms, calendars, miss.at + 1, other_until)
   }
 }
 
@@ -215,23 +217,23 @@ pub proof fn has_the_same_earlier_misses(
   history: Ticket,
   edited: Ticket,
   terms: Promise,
-  offices: Calendars,
+  calendars: Calendars,
   until: Int,
   position: Int,
   miss: Miss,
 ) {
   require history.is_in_order(), edited.is_in_order(), history.opened_at <= until
   require agree_before(history, edited, miss.at + 1)
-  claim if account_of(history, terms, offices, until) returns before
-      and account_of(edited, terms, offices, until) returns after {
+  claim if account_of(history, terms, calendars, until) returns before
+      and account_of(edited, terms, calendars, until) returns after {
     shows_miss(after, position, miss) == shows_miss(before, position, miss)
   }
 
-  if has_miss(stopwatch.at(history, terms, offices, until), position, miss) {
-    a_miss_is_settled(history, edited, terms, offices, until, until, position, miss)
+  if has_miss(stopwatch.at(history, terms, calendars, until), position, miss) {
+    a_miss_is_settled(history, edited, terms, calendars, until, until, position, miss)
   }
 
-  if has_miss(stopwatch.at(edited, terms, offices, until), position, miss) {
-    a_miss_is_settled(edited, history, terms, offices, until, until, position, miss)
+  if has_miss(stopwatch.at(edited, terms, calendars, until), position, miss) {
+    a_miss_is_settled(edited, history, terms, calendars, until, until, position, miss)
   }
 }
