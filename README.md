@@ -64,7 +64,7 @@ These are proved too:
 - *What's read in:* CSV, older work, typed times, lengths and hours, and the rules for offices' names. So is turning an office's week, holidays and time zone into the calendar that the proofs rely on.
 - *What's kept:* saving in the browser, Undo, working in two tabs, and asking before tickets are removed. The proofs about edits don't cover these, or that the forms and the CSV keep a text's lines.
 - *What's shown:* all that the page draws, copies and downloads, and that it's for the right ticket, promise, time and zone. That includes the list of moved verdicts, a ticket's overall verdict when it isn't Missed, that a target is shown with its extra time, the time and size given for each extra, the offsets in a repeated hour, and that thin days can be seen.
-- *In the ledger:* that the page works it out from the same ticket and hours as its round, each line's reason, which kind of uncounted time it is, which counted minutes are called late, and that a line ends at a handover that's taken back in the same minute.
+- *In the ledger:* each line's reason, which kind of uncounted time it is, which counted minutes are called late, and that a line ends at a handover that's taken back in the same minute.
 - That two years is long enough for a replay, and how much time and memory the page takes.
 
 A slow model (slow_model.tests) checks the verdicts, the shares, each extra, the deadlines up to three days ahead, and each minute's office, kind and pauses, on generated promises, offices and histories. It calls none of the code that it checks.

@@ -130,7 +130,7 @@ var chosen_reference = ""
 
 // The ticket that's being replayed. It's none only if there are no tickets.
 pub live chosen =
-  @reviews.first_where(it => it.ticket.reference == @chosen_reference) else @reviews.first()
+  @reviews.first_where(it => it.ticket().reference == @chosen_reference) else @reviews.first()
 
 pub fn show(next: Screen) { @screen = next }
 

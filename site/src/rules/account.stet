@@ -8,7 +8,7 @@ import ./replay { replay }
 import ./rota { Rota }
 import ./round { Round }
 import ./stopwatch { Stopwatch }
-import ./ticket { Hold, Ticket }
+import ./ticket { Hold }
 
 pub table Verdict | label: Str {
   missed          | "Missed"
@@ -23,38 +23,53 @@ pub table Verdict | label: Str {
 // One round, as it's shown. `pauses` are those that hold it now.
 pub data Tally { key number: Int, round: Round, pauses: List<Hold>, deadline: Int? }
 
-// It takes in nothing after the minute `until`.
-pub data Account { key promise_id: Int, name: Text, until: Int, tallies: List<Tally> }
+// It takes in nothing after the minute `until`. It keeps the rota that was replayed, so its ledgers
+// can't be worked out from another ticket or other calendars.
+pub type Account {
+  pub readonly key promise_id: Int,
+  pub readonly name: Text,
+  pub readonly until: Int,
+  pub readonly tallies: List<Tally>,
+  pub readonly rota: Rota,
+}
+  claim every i, tally in @tallies {
+    tally.number == i + 1 and tally.round.follows(@rota.history, @rota.calendars)
+  }
 
-pub fn account_of(ticket: Ticket, promise: Promise, calendars: Calendars, until: Int) -> Account {
+// A round with its own lines, which have each of its minutes once and add up to its count.
+pub type Ledger { pub readonly tally: Tally, pub readonly lines: List<Line> }
+  claim ledger.fill(@lines, @tally.round.started_at, @tally.round.now)
+  claim ledger.add_up_to(@lines, @tally.round.counted())
+
+pub fn account_of(rota: Rota, promise: Promise, until: Int) -> Account {
   // Every round gets a tally, however it stands, so no miss can be lost on the way.
-  spec replayed = replay(ticket, promise, calendars, until)
+  spec replayed = replay(rota, promise, until)
   claim result.promise_id == promise.id and result.tallies.size == replayed.rounds.size
   claim every i, tally in result.tallies {
     tally.number == i + 1 and tally.round == replayed.rounds[i]
   }
 
-  claim if ticket.is_in_order() {
-    result.shows(stopwatch.at(ticket, promise, calendars, until), promise)
+  claim if rota.history.is_in_order() {
+    result.shows(stopwatch.at(rota.history, promise, rota.calendars, until), promise)
   }
 
-  // So Tally.lines gives a faithful ledger for each of them.
-  claim every tally in result.tallies { tally.round.follows(ticket, calendars) }
+  // So its ledgers are for this ticket and these calendars.
+  claim identical(result.rota, rota)
 
   // The deadline that's shown is the round's own, and the pauses that are named are those in force.
   claim every tally in result.tallies {
-    tally.has_its_deadline(promise, calendars)
+    tally.has_its_deadline(promise, rota.calendars)
       and (tally.round.ending is not none
         or tally.pauses == promise.pauses_among(replayed.standing.holds))
   }
 
-  clock = replay(ticket, promise, calendars, until)
+  clock = replay(rota, promise, until)
   var tallies = List<Tally>()
   for i, round in clock.rounds {
     invariant tallies.size == i
-    invariant every tally in tallies { tally.round.follows(ticket, calendars) }
+    invariant every tally in tallies { tally.round.follows(rota.history, rota.calendars) }
     invariant every tally in tallies {
-      tally.has_its_deadline(promise, calendars)
+      tally.has_its_deadline(promise, rota.calendars)
         and (tally.round.ending is not none
           or tally.pauses == promise.pauses_among(clock.standing.holds))
     }
@@ -72,11 +87,11 @@ pub fn account_of(ticket: Ticket, promise: Promise, calendars: Calendars, until:
       number: i + 1,
       round,
       pauses,
-      deadline: round.deadline(calendar.of(calendars, round.office), least: least),
+      deadline: round.deadline(calendar.of(rota.calendars, round.office), least: least),
     })
   }
 
-  Account { promise_id: promise.id, name: promise.name, until, tallies }
+  Account { promise_id: promise.id, name: promise.name, until, tallies, rota }
 }
 
 // The account has the stopwatch's rounds, and is paused just when that is.
@@ -93,23 +108,24 @@ spec fn Tally.has_its_deadline(self, terms: Promise, calendars: Calendars) -> Bo
   @deadline == @round.deadline(calendar.of(calendars, @round.office), least: least)
 }
 
-// The round's ledger, from which its strip is drawn. It isn't kept, since it grows with each day.
-pub fn Tally.lines(self, history: Ticket, calendars: Calendars) -> List<Line> {
-  // It has each minute once and under the right office, and counts no closed one toward an
-  // office-hours target.
-  claim ledger.fill(result, @round.started_at, @round.now)
-  claim if @round.follows(history, calendars) { ledger.add_up_to(result, @round.counted()) }
-  claim ledger.name_their_offices(result, history)
-  claim @round.target?.hours != :office
-    or ledger.count_only_open_minutes(result, history, calendars)
+// The ledger of the round with this number. It isn't kept, since it grows with each day.
+pub fn Account.ledger(self, number: Int) -> Ledger {
+  require 1 <= number <= @tallies.size
+  claim result.tally == @tallies[number - 1]
 
-  ledger.lines_of(@round, Rota(history, calendars))
+  // Each minute is under the right office, and no closed one counts toward an office-hours target.
+  claim ledger.name_their_offices(result.lines, @rota.history)
+  claim result.tally.round.target?.hours != :office
+    or ledger.count_only_open_minutes(result.lines, @rota.history, @rota.calendars)
+
+  tally = @tallies[number - 1]
+  Ledger { tally, lines: ledger.lines_of(tally.round, @rota) }
 }
 
-// The ledgers of all the rounds, one after another.
-pub fn Account.lines(self, history: Ticket, calendars: Calendars) -> List<Line> {
-  @tallies.flat_map(tally => tally.lines(history, calendars))
-}
+pub fn Account.ledgers(self) -> List<Ledger> { @tallies.map(tally => @ledger(tally.number)) }
+
+// The lines of all the rounds, one after another, from which a strip is drawn.
+pub fn Account.lines(self) -> List<Line> { @tallies.flat_map(tally => @ledger(tally.number).lines) }
 
 pub fn Tally.verdict(self) -> Verdict {
   spec is_in_time = @round.miss is none and @round.target is not none
@@ -181,7 +197,11 @@ pub fn Tally.deadline_text(self, wall: WallClock) -> Text {
   }
 }
 
-pub fn Tally.story(self, lines: [Line], wall: WallClock, offices: [Office]) -> Text {
+pub fn Ledger.story(self, wall: WallClock, offices: [Office]) -> Text {
+  @tally.story(@lines, wall, offices)
+}
+
+fn Tally.story(self, lines: [Line], wall: WallClock, offices: [Office]) -> Text {
   start = "The clock started on {wall.text(@round.started_at)} ({@round.started_by.label()})"
   now = wall.text(@round.now)
   end = match @round.ending {
@@ -247,15 +267,14 @@ fn Tally.finding(self, lines: [Line], wall: WallClock, offices: [Office]) -> Tex
 // The whole account as plain text, to paste into a reply to the customer. It's dated, because a
 // verdict at the playhead may not be the final one. Its times are those of the office where the
 // ticket opened, which is likely to be the customer's.
-pub fn Account.statement(self, ticket: Ticket, offices: [Office], calendars: Calendars) -> Text {
-  wall = with_id(offices, ticket.office).wall_clock().marking_repeats()
+pub fn Account.statement(self, offices: [Office]) -> Text {
+  wall = with_id(offices, @rota.history.office).wall_clock().marking_repeats()
   as_of = wall.text(@until, pattern: "%a %-d %b %Y, %H:%M")
-  var text = "Ticket {ticket.reference}, {@name}: {@verdict().label}, as of {as_of}\n"
+  var text = "Ticket {@rota.history.reference}, {@name}: {@verdict().label}, as of {as_of}\n"
   text.add("Times are in {wall.zone_name}.\n")
-  for tally in @tallies {
-    lines = tally.lines(ticket, calendars)
-    text.add("\n{tally.story(lines, wall, offices)}\n")
-    for line in lines {
+  for it in @ledgers() {
+    text.add("\n{it.story(wall, offices)}\n")
+    for line in it.lines {
       place = shown_name(offices, line.office).map(name => ", with {name}") else ""
       span = "{wall.text(line.from)} to {wall.text(line.until)}{place}"
       text.add(
@@ -263,7 +282,7 @@ pub fn Account.statement(self, ticket: Ticket, offices: [Office], calendars: Cal
       )
     }
 
-    text.add("In all: {tally.count_text()}.\n")
+    text.add("In all: {it.tally.count_text()}.\n")
   }
 
   text

@@ -3,7 +3,7 @@ import ./helpers { march, three_calendars, ticket_with, utc, utc_wall }
 import ./promise { Allowance, Clause, Target }
 import ./review { Review }
 import ./slow_model
-import ./ticket { Action, Change, Event }
+import ./ticket { Action, Change, Event, Ticket }
 import ./verdict_csv
 
 const offices: List<Office> =
@@ -24,7 +24,7 @@ fn at_noon(history: [(Str, Change)], least_after_pause: Allowance? = none) -> Ac
     ],
   }
 
-  account_of(ticket_with(history), reply, three_calendars, march("02 12:00"))
+  account_of(Rota(ticket_with(history), three_calendars), reply, march("02 12:00"))
 }
 
 fn headline(history: [(Str, Change)]) -> Text {
@@ -34,13 +34,8 @@ fn headline(history: [(Str, Change)]) -> Text {
 }
 
 // These two are for a ticket that stays in the only office.
-fn statement_of(found: Account) -> Text {
-  found.statement(ticket_with([]), offices[..1], three_calendars)
-}
-
-fn story_of(tally: Tally) -> Text {
-  tally.story(tally.lines(ticket_with([]), three_calendars), utc_wall(), offices[..1])
-}
+fn statement_of(found: Account) -> Text { found.statement(offices[..1]) }
+fn story_of(found: Account) -> Text { found.ledger(1).story(utc_wall(), offices[..1]) }
 
 const assigned: (Str, Change) = ("02 11:15", :did(:assigned))
 
@@ -128,15 +123,15 @@ test "the statement gives each extra, and each line has the target of its own mi
 
 test "a new target that's overrun is given with the extra time on top" {
   found = at_noon(paused_twice + [("02 11:30", :set_urgency(:high))], least_after_pause: 30)
-  expect story_of(found.tallies[0]).ends_with(
+  expect story_of(found).ends_with(
     "when its target became 50m of office hours, and more than that had already counted."
   )
 }
 
 test "extra time can take a target past the longest that a clause may have" {
-  tally = at_noon(paused_twice, least_after_pause: 60_000).tallies[0]
-  expect tally.count_text() == "1h 50m of 1001h 10m"
-  expect story_of(tally).contains("Of its 1001h 10m of office hours, 999h 20m")
+  found = at_noon(paused_twice, least_after_pause: 60_000)
+  expect found.tallies[0].count_text() == "1h 50m of 1001h 10m"
+  expect story_of(found).contains("Of its 1001h 10m of office hours, 999h 20m")
 }
 
 test "the deadline that a paused round is shown is the one that it has on resuming" {
@@ -150,12 +145,12 @@ test "the deadline that a paused round is shown is the one that it has on resumi
 test "a round's story, and the copy, give just the deadline that the download has" (seed: u64) {
   drawn = disputes.draw(seed)
   wall = utc_wall()
-  found = account_of(drawn.history, drawn.terms, drawn.calendars, drawn.until)
-  reviewed = Review { ticket: drawn.history, until: drawn.until, accounts: [found] }
+  found = account_of(drawn.rota(), drawn.terms, drawn.until)
+  reviewed = Review { rota: found.rota, until: drawn.until, accounts: [found] }
   rows = verdict_csv.write([reviewed], wall).lines()
   for tally in found.tallies {
     cell = rows[tally.number].split(',').list()[5]
-    story = tally.story(tally.lines(drawn.history, drawn.calendars), wall, offices)
+    story = found.ledger(tally.number).story(wall, offices)
     wording = if tally.verdict() == :missed { "broken on " } else { "due on " }
     if cell.is_empty() {
       expect not story.contains(wording)
@@ -163,7 +158,7 @@ test "a round's story, and the copy, give just the deadline that the download ha
       expect story.contains("{wording}{wall.text(utc(cell))}")
     }
 
-    expect found.statement(drawn.history, offices, drawn.calendars).contains(story)
+    expect found.statement(offices).contains(story)
   }
 }
 
@@ -171,7 +166,7 @@ test "the offices' shares add up to the count, and each is the minutes that it c
   seed: u64,
 ) {
   drawn = disputes.draw(seed)
-  found = account_of(drawn.history, drawn.terms, drawn.calendars, drawn.until)
+  found = account_of(drawn.rota(), drawn.terms, drawn.until)
   for i, slow in slow_model.slow_replay(drawn.history, drawn.terms, drawn.calendars, drawn.until) {
     var expected = Map<Size, Int>()
     for minute in slow.minutes() {
@@ -182,7 +177,7 @@ test "the offices' shares add up to the count, and each is the minutes that it c
       }
     }
 
-    shares = ledger.counts_by_office(found.tallies[i].lines(drawn.history, drawn.calendars))
+    shares = ledger.counts_by_office(found.ledger(i + 1).lines)
     expect shares == expected and shares.values().sum() == found.tallies[i].round.counted()
   }
 }
@@ -214,13 +209,13 @@ test "a time that's sent out has its offset just when another minute reads the s
   }
 
   until = history.last_event_at() + gaps.2 % 90
-  found = account_of(history, terms, calendars, until)
-  (tally, copied) = (found.tallies[0], found.statement(history, [place], calendars))
+  found = account_of(Rota(history, calendars), terms, until)
+  (tally, copied) = (found.tallies[0], found.statement([place]))
   expect copied.contains("as of {unambiguous(wall, "%a %-d %b %Y, %H:%M", until)}\n")
 
   // Once each time is struck out as it should be written, no time and no offset is left.
   var rest: Text = copied.cut('\n').1 else ""
-  times = tally.lines(history, calendars).map(it => it.from)
+  times = found.ledger(1).lines.map(it => it.from)
     + tally.round.extras.map(it => it.at)
     + [until, tally.deadline else until]
   for minute in times {
@@ -230,7 +225,7 @@ test "a time that's sent out has its offset just when another minute reads the s
   expect rest.split('@').list()[1..].all(after => after[0] is ' ' | ',' | '.' | ':')
   expect rest.split(':').list()[1..].all(after => after[0] == ' ')
 
-  download = verdict_csv.write([Review { ticket: history, until, accounts: [found] }], wall)
+  download = verdict_csv.write([Review { rota: found.rota, until, accounts: [found] }], wall)
   expect download.lines()[1].split(',').list()[4..6].join(",")
     == [history.opened_at, tally.deadline else until]
       .map(it => unambiguous(wall, "%F %H:%M", it))

@@ -21,7 +21,8 @@ pub data Era { until: Int, offset: Int }
 
 pub data Calendar { shifts: List<Shift>, holidays: List<Holiday> = [], eras: List<Era> = [] }
 
-pub type Calendars = Map<OfficeId, Calendar>
+// Every ticket's rota has these, so they're shared and not copied.
+pub type Calendars = Frozen<Map<OfficeId, Calendar>>
 
 pub fn of(calendars: Calendars, office: OfficeId) -> read Calendar {
   calendars.get(office) else panic("a ticket names only offices that exist")

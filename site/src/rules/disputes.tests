@@ -4,10 +4,14 @@ import random
 import time
 import ./calendar { Calendar, Calendars, Era, Holiday, Shift }
 import ./helpers { march }
+import ./office { OfficeId }
+import ./rota { Rota }
 import ./promise { Clause, Hours, Promise, Target }
 import ./ticket { Change, Event, Hold, Ticket, Urgency }
 
 pub data Dispute { history: Ticket, terms: Promise, calendars: Calendars, until: Int }
+
+pub fn Dispute.rota(self) -> Rota { Rota(@history, @calendars) }
 
 type Dice { rng: random.Rng }
 
@@ -23,9 +27,9 @@ pub fn draw(seed: u64) -> Dispute {
     end
   }
 
-  var calendars: Calendars = Map()
+  var calendars = Map<OfficeId, Calendar>()
   for office in 0..3 { calendars[office] = dice.calendar(history.opened_at) }
-  Dispute { history, terms: dice.terms(), calendars, until }
+  Dispute { history, terms: dice.terms(), calendars: Frozen.of(calendars), until }
 }
 
 // The promise has long rounds that pause for the customer, and a length to leave afterward. Most of

@@ -4,6 +4,7 @@ import ./account { Account, account_of }
 import ./calendar { Calendars }
 import ./office { OfficeId }
 import ./promise { Promise }
+import ./rota { Rota }
 import ./stopwatch { Stopwatch }
 import ./ticket { Event, Ticket, in_minute, office_after }
 
@@ -51,8 +52,10 @@ pub proof fn a_doubled_hold_changes_no_verdict_or_count(
   require history.is_in_order(), doubled.is_in_order(), history.opened_at <= until
   require repeats(history.events, first, position, again),
     is_with(doubled, history, position, again)
-  claim if account_of(history, terms, calendars, until) returns once
-      and account_of(doubled, terms, calendars, until) returns twice {
+  claim if Rota(history, calendars) returns rota
+      and account_of(rota, terms, until) returns once
+      and Rota(doubled, calendars) returns doubled_rota
+      and account_of(doubled_rota, terms, until) returns twice {
     are_alike(once, twice)
   }
 
@@ -73,8 +76,10 @@ pub proof fn a_handover_to_the_same_office_does_nothing(
   require is_with(doubled, history, position, again)
   require again.change
     == :handed_over(office_after(history.office, history.events[..position], again.at))
-  claim if account_of(history, terms, calendars, until) returns once
-      and account_of(doubled, terms, calendars, until) returns twice {
+  claim if Rota(history, calendars) returns rota
+      and account_of(rota, terms, until) returns once
+      and Rota(doubled, calendars) returns doubled_rota
+      and account_of(doubled_rota, terms, until) returns twice {
     are_alike(once, twice)
   }
 

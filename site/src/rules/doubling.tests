@@ -7,16 +7,15 @@ test "a second record of a hold's start or end, up to the next event, changes no
 ) {
   drawn = disputes.draw(seed)
   events = drawn.history.events
-  once = account_of(drawn.history, drawn.terms, drawn.calendars, drawn.until)
+  once = account_of(drawn.rota(), drawn.terms, drawn.until)
   for i, event in events {
     if event.change is not :did(:hold_began | :hold_ended) { continue }
     var doubled = copy drawn.history
     at = min(event.at + wait, events.get(i + 1)?.at else Int.max_value())
     doubled.events.insert(i + 1, Event { ..event, at })
-    twice = account_of(doubled, drawn.terms, drawn.calendars, drawn.until)
+    twice = account_of(Rota(doubled, drawn.calendars), drawn.terms, drawn.until)
     expect twice.tallies.map(it => (it.verdict(), it.round.counted(), it.deadline))
       == once.tallies.map(it => (it.verdict(), it.round.counted(), it.deadline))
-    expect twice.tallies.map(it => it.lines(doubled, drawn.calendars))
-      == once.tallies.map(it => it.lines(drawn.history, drawn.calendars))
+    expect twice.ledgers().map(it => it.lines) == once.ledgers().map(it => it.lines)
   }
 }

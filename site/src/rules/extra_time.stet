@@ -3,6 +3,7 @@ import ./account { account_of }
 import ./calendar { Calendars }
 import ./promise { Promise }
 import ./reading { Reading }
+import ./rota { Rota }
 import ./stopwatch { Stopwatch }
 import ./ticket { Event, Ticket, Trigger }
 
@@ -16,7 +17,7 @@ pub proof fn a_blank_length_gives_no_extra_time(
   until: Int,
 ) {
   require history.is_in_order(), terms.least_after_pause is none
-  claim if account_of(history, terms, calendars, until) returns found {
+  claim if Rota(history, calendars) returns rota and account_of(rota, terms, until) returns found {
     every tally in found.tallies {
       tally.round.extra == 0
         and tally.deadline == tally.round.deadline(calendar.of(calendars, tally.round.office))
@@ -38,8 +39,9 @@ pub proof fn extra_time_changes_no_count(
   until: Int,
 ) {
   require history.is_in_order(), is_blanked(blank, terms)
-  claim if account_of(history, blank, calendars, until) returns without
-      and account_of(history, terms, calendars, until) returns found {
+  claim if Rota(history, calendars) returns rota
+      and account_of(rota, blank, until) returns without
+      and account_of(rota, terms, until) returns found {
     found.tallies.size == without.tallies.size and every i, tally in found.tallies {
       tally.round.counted() == without.tallies[i].round.counted()
         // Nor does it break a promise that would have been kept.

@@ -6,8 +6,8 @@ test "extra time changes no round's count, breaks no promise, and brings no dead
 ) {
   drawn = disputes.draw_with_pauses(seed)
   blank = Promise { ..drawn.terms, least_after_pause: none }
-  found = account_of(drawn.history, drawn.terms, drawn.calendars, drawn.until)
-  without = account_of(drawn.history, blank, drawn.calendars, drawn.until)
+  found = account_of(drawn.rota(), drawn.terms, drawn.until)
+  without = account_of(drawn.rota(), blank, drawn.until)
   expect found.tallies.map(it => it.round.counted())
     == without.tallies.map(it => it.round.counted())
   for i, plain in without.tallies {

@@ -7,6 +7,7 @@ import ./hindsight { shows_miss }
 import ./office { OfficeId, calendars_of }
 import ./promise { Promise }
 import ./review { review_all }
+import ./rota { Rota }
 import ./round { Miss }
 import ./stopwatch { Stopwatch }
 import ./ticket { Event, Ticket }
@@ -31,15 +32,19 @@ pub proof fn a_handover_changes_nothing_before_it(
   // Every count is the same, right up to the start of the handover's minute.
   claim stopwatch.as_begins(handed, terms, calendars, handover.at)
     == stopwatch.as_begins(history, terms, calendars, handover.at)
-  claim if account_of(history, terms, calendars, until) returns before
-      and account_of(handed, terms, calendars, until) returns after
+  claim if Rota(history, calendars) returns rota
+      and account_of(rota, terms, until) returns before
+      and Rota(handed, calendars) returns handed_rota
+      and account_of(handed_rota, terms, until) returns after
       and until < handover.at {
     are_alike(before, after)
   }
 
   // However much later the ticket is judged, no earlier miss has come, gone or changed its office.
-  claim if account_of(history, terms, calendars, until) returns before
-      and account_of(handed, terms, calendars, until) returns after
+  claim if Rota(history, calendars) returns rota
+      and account_of(rota, terms, until) returns before
+      and Rota(handed, calendars) returns handed_rota
+      and account_of(handed_rota, terms, until) returns after
       and miss.at < handover.at {
     shows_miss(after, number, miss) == shows_miss(before, number, miss)
   }
@@ -64,7 +69,7 @@ pub proof fn a_running_round_goes_by_the_present_office(
   until: Int,
 ) {
   require history.is_in_order(), history.opened_at <= until
-  claim if account_of(history, terms, calendars, until) returns found {
+  claim if Rota(history, calendars) returns rota and account_of(rota, terms, until) returns found {
     every tally in found.tallies {
       if tally.round.ending is none { tally.round.office == history.office_at(until) }
     }

@@ -17,12 +17,11 @@ test "a handover leaves every minute and miss before it as it was" (seed: u64, w
   position = handed.events.count(it => it.at <= at)
   handed.events.insert(position, Event { at, change: :handed_over(to % 3) })
 
-  before = account_of(drawn.history, drawn.terms, drawn.calendars, at)
-  after = account_of(handed, drawn.terms, drawn.calendars, at)
-  expect counted_before(after.lines(handed, drawn.calendars), at)
-    == counted_before(before.lines(drawn.history, drawn.calendars), at)
+  before = account_of(drawn.rota(), drawn.terms, at)
+  after = account_of(Rota(handed, drawn.calendars), drawn.terms, at)
+  expect counted_before(after.lines(), at) == counted_before(before.lines(), at)
 
-  in_the_end = account_of(handed, drawn.terms, drawn.calendars, drawn.until)
+  in_the_end = account_of(Rota(handed, drawn.calendars), drawn.terms, drawn.until)
   for i, tally in before.tallies {
     expect tally.round.miss is none or in_the_end.tallies[i].round.miss == tally.round.miss
   }
@@ -30,15 +29,13 @@ test "a handover leaves every minute and miss before it as it was" (seed: u64, w
 
 test "closing an office changes nothing for a ticket that was never there" (seed: u64) {
   drawn = disputes.draw(seed)
-  var calendars = copy drawn.calendars
+  var calendars = copy drawn.calendars.value
   for id in 0..3 {
     if not drawn.history.names(id) { calendars[id] = Calendar { shifts: [] } }
   }
 
-  before = account_of(drawn.history, drawn.terms, drawn.calendars, drawn.until)
-  after = account_of(drawn.history, drawn.terms, calendars, drawn.until)
-  expect after.tallies.map(it => (it.verdict(), it.deadline, it.lines(drawn.history, calendars)))
-    == before.tallies.map(
-      it => (it.verdict(), it.deadline, it.lines(drawn.history, drawn.calendars))
-    )
+  before = account_of(drawn.rota(), drawn.terms, drawn.until)
+  after = account_of(Rota(drawn.history, Frozen.of(calendars)), drawn.terms, drawn.until)
+  expect after.ledgers().map(it => (it.tally.verdict(), it.tally.deadline, it.lines))
+    == before.ledgers().map(it => (it.tally.verdict(), it.tally.deadline, it.lines))
 }

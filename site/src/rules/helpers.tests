@@ -19,14 +19,12 @@ pub fn march(text: Str) -> Instant { utc("2026-03-{text}") }
 pub fn weekdays() -> Calendar { Calendar { shifts: office.nine_to_five() } }
 
 // The main office keeps `weekdays`, and each of the next two is five hours further west.
-pub const three_calendars: Calendars = Map.of([0, 1, 2], id => {
+pub const three_calendars: Calendars = Frozen.of(Map.of([0, 1, 2], id => {
   (id, Calendar { ..weekdays(), eras: [Era { until: Int.max_value(), offset: -300 * id }] })
-})
-
-const staying: Ticket = ticket_with([])
+}))
 
 // The rota of a ticket that never leaves the main office.
-pub fn at_home() -> Rota { Rota(staying, three_calendars) }
+pub fn at_home() -> Rota { Rota(ticket_with([]), three_calendars) }
 
 // A ticket that was opened at nine on Monday 2 March. The events' times are as for `march`.
 pub fn ticket_with(history: [(Str, Change)], urgency: Urgency = :normal) -> Ticket {

@@ -5,6 +5,7 @@ import ./calendar { Calendars }
 import ./casebook { Casebook, Listed }
 import ./promise { Promise }
 import ./review { review_all }
+import ./rota { Rota }
 import ./round { Miss }
 import ./stopwatch { Stopwatch }
 import ./ticket { Event, Ticket }
@@ -42,8 +43,9 @@ pub proof fn time_erases_no_miss(
   later: Int,
 ) {
   require history.is_in_order(), history.opened_at <= until <= later
-  claim if account_of(history, terms, calendars, until) returns before
-      and account_of(history, terms, calendars, later) returns after {
+  claim if Rota(history, calendars) returns rota
+      and account_of(rota, terms, until) returns before
+      and account_of(rota, terms, later) returns after {
     keeps_misses(before, after)
   }
 
@@ -64,8 +66,10 @@ pub proof fn what_comes_next_erases_no_miss(
   require history.is_in_order(), longer.is_in_order(), history.opened_at <= until <= later
   require agree_before(history, longer, until)
   require longer.events_at(until) == history.events_at(until) + added
-  claim if account_of(history, terms, calendars, until) returns before
-      and account_of(longer, terms, calendars, later) returns after {
+  claim if Rota(history, calendars) returns rota
+      and account_of(rota, terms, until) returns before
+      and Rota(longer, calendars) returns longer_rota
+      and account_of(longer_rota, terms, later) returns after {
     keeps_misses(before, after)
   }
 
@@ -85,8 +89,10 @@ pub proof fn no_edit_after_a_miss_erases_it(
 ) {
   require history.is_in_order(), edited.is_in_order(), history.opened_at <= until
   require agree_before(history, edited, miss.at + 1), miss.at < other_until
-  claim if account_of(history, terms, calendars, until) returns before
-      and account_of(edited, terms, calendars, other_until) returns after
+  claim if Rota(history, calendars) returns rota
+      and account_of(rota, terms, until) returns before
+      and Rota(edited, calendars) returns edited_rota
+      and account_of(edited_rota, terms, other_until) returns after
       and shows_miss(before, position, miss) {
     shows_miss(after, position, miss)
   }

@@ -11,7 +11,7 @@ test "a miss shows from the next minute on, whatever follows it" (
   wait: u8,
 ) {
   drawn = disputes.draw(seed)
-  for i, tally in account_of(drawn.history, drawn.terms, drawn.calendars, drawn.until).tallies {
+  for i, tally in account_of(drawn.rota(), drawn.terms, drawn.until).tallies {
     miss = tally.round.miss else continue
     var edited = copy drawn.history
     edited.events.retain(event => event.at <= miss.at)
@@ -19,7 +19,7 @@ test "a miss shows from the next minute on, whatever follows it" (
       edited.events.push(Event { at: miss.at + 1 + step, change: in_three_offices(change) })
     }
 
-    found = account_of(edited, drawn.terms, drawn.calendars, miss.at + 1 + wait)
+    found = account_of(Rota(edited, drawn.calendars), drawn.terms, miss.at + 1 + wait)
     expect found.tallies[i].round.miss == miss and found.verdict() == :missed
   }
 }

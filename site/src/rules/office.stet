@@ -86,10 +86,10 @@ spec fn are_calendars_of(calendars: Calendars, offices: [Office]) -> Bool {
 pub fn calendars_of(offices: [Office]) -> Calendars {
   claim are_calendars_of(result, offices)
 
-  var calendars: Calendars = Map()
+  var calendars = Map<OfficeId, Calendar>()
   for place in offices { calendars[place.id] = place.calendar() }
 
-  calendars
+  Frozen.of(calendars)
 }
 
 pub type WallClock { pub readonly zone_name: Text, zone: zone.Zone, marks_repeats: Bool = false }

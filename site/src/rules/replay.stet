@@ -23,25 +23,28 @@ pub type Replay {
   }
 
 // What stays the same all through a replay.
-type Terms { promise: read Promise, plan: Str, rota: Rota }
+type Terms { promise: read Promise, plan: Str, rota: read Rota }
 
 // Takes in the events up to and including the minute `until`.
-pub fn replay(ticket: Ticket, promise: Promise, calendars: Calendars, until: Int) -> Replay {
-  claim result.follows(ticket, calendars)
+pub fn replay(rota: Rota, promise: Promise, until: Int) -> Replay {
+  spec history = rota.history
+  spec calendars = rota.calendars
+  claim result.follows(history, calendars)
 
   // The counts and the misses are those that come of going one minute at a time.
-  claim if ticket.is_in_order() {
-    result.watch() == stopwatch.at(ticket, promise, calendars, until)
+  claim if history.is_in_order() {
+    result.watch() == stopwatch.at(history, promise, calendars, until)
   }
 
   // Nobody is charged with more office hours than the ticket spent in an open office.
   claim every round in result.rounds {
     if round.target?.hours == :office {
-      round.counted() <= open_minutes(ticket, calendars, round.started_at, round.now)
+      round.counted() <= open_minutes(history, calendars, round.started_at, round.now)
     }
   }
 
-  terms = Terms { promise, plan: ticket.plan, rota: Rota(ticket, calendars) }
+  ticket = rota.history
+  terms = Terms { promise, plan: ticket.plan, rota }
   var clock = Replay { now: ticket.opened_at, standing: ticket.opening() }
   clock.react(terms, :opened, ticket.opened_at)
   clock.play(terms, until)

@@ -29,7 +29,7 @@ fn resolution() -> Promise {
 
 // The count of each round at the end of the Monday.
 fn counts(history: [(Str, Change)], terms: Promise) -> List<Int> {
-  replay(ticket_with(history), terms, three_calendars, march("02 17:00")).rounds
+  replay(Rota(ticket_with(history), three_calendars), terms, march("02 17:00")).rounds
     .map(it => it.counted())
 }
 
@@ -113,7 +113,7 @@ fn promise_from(options: Options) -> Promise {
 // Compares all that the page shows of a clock: its rounds, their verdicts and deadlines, and each
 // minute's office and reason.
 fn expect_agreement(history: Ticket, terms: Promise, calendars: Calendars, until: Int) {
-  found = account.account_of(history, terms, calendars, until)
+  found = account.account_of(Rota(history, calendars), terms, until)
   expected = slow_model.slow_replay(history, terms, calendars, until)
   expect found.tallies.map(it => it.verdict()) == expected.map(it => it.verdict())
   for i, slow in expected {
@@ -128,7 +128,7 @@ fn expect_agreement(history: Ticket, terms: Promise, calendars: Calendars, until
       == if (deadline else limit) < limit { deadline } else { none }
 
     diary = slow.minutes()
-    lines = found.tallies[i].lines(history, calendars)
+    lines = found.ledger(i + 1).lines
     expect lines.sum(line => line.length()) == diary.size
     for line in lines {
       alike = diary[line.from - slow.started_at..line.until - slow.started_at]
@@ -142,9 +142,14 @@ fn expect_agreement(history: Ticket, terms: Promise, calendars: Calendars, until
 test "a replay agrees with counting one minute at a time" (steps: List<Step>, options: Options) {
   set_time_limit(120s)
   history = ticket_from(steps)
-  var calendars = three_calendars
+  var calendars = copy three_calendars.value
   calendars[0].holidays.push(Holiday { date: date("2026-03-04"), name: "Fair" })
-  expect_agreement(history, promise_from(options), calendars, history.last_event_at() + 300)
+  expect_agreement(
+    history,
+    promise_from(options),
+    Frozen.of(calendars),
+    history.last_event_at() + 300,
+  )
 }
 
 test "a replay of any promise in any office, up to any minute, agrees with the slow model" (
@@ -160,11 +165,11 @@ test "the drawn disputes reach every verdict, every kind of minute and every pau
   var verdicts = Set<account.Verdict>(), kinds = Set<ledger.Kind>(), pauses = Set<Hold>()
   for seed in 0..1000 {
     drawn = disputes.draw(u64(seed))
-    found = account.account_of(drawn.history, drawn.terms, drawn.calendars, drawn.until)
+    found = account.account_of(drawn.rota(), drawn.terms, drawn.until)
     verdicts.add(found.verdict())
     for tally in found.tallies {
       verdicts.add(tally.verdict())
-      for line in tally.lines(drawn.history, drawn.calendars) { kinds.add(line.kind) }
+      for line in found.ledger(tally.number).lines { kinds.add(line.kind) }
       for hold in tally.pauses { pauses.add(hold) }
     }
   }
@@ -179,8 +184,8 @@ test "a miss in part of a history is in the whole of it" (
   options: Options,
 ) {
   (part, whole) = (ticket_from(before), ticket_from(before + after))
-  earlier = replay(part, promise_from(options), three_calendars, part.last_event_at())
-  later = replay(whole, promise_from(options), three_calendars, whole.last_event_at())
+  earlier = replay(Rota(part, three_calendars), promise_from(options), part.last_event_at())
+  later = replay(Rota(whole, three_calendars), promise_from(options), whole.last_event_at())
   for i, round in earlier.rounds {
     expect round.miss is none or later.rounds[i].miss == round.miss
   }
@@ -192,7 +197,7 @@ test "a round that a handover ends was due by the hours of the office that gave 
     Promise { ..resolution(), starts_on: [:did(:assigned)], restarts_on: [:handed_over] },
   )
   history = ticket_with([("02 15:00", :did(:assigned)), ("02 16:00", :handed_over(1))])
-  found = account.account_of(history, terms, three_calendars, march("02 16:30"))
+  found = account.account_of(Rota(history, three_calendars), terms, march("02 16:30"))
   expect found.tallies[0].deadline == march("03 11:00")
 }
 
@@ -200,7 +205,7 @@ test "a miss by a change of target is the office's that had the ticket at that e
   raised: (Str, Change) = ("02 11:00", :set_urgency(:high))
   handed: (Str, Change) = ("02 11:00", :handed_over(1))
   (history, office) = each(([raised, handed], 0), ([handed, raised], 1))
-  found = replay(ticket_with(history), resolution(), three_calendars, march("02 12:00"))
+  found = replay(Rota(ticket_with(history), three_calendars), resolution(), march("02 12:00"))
   expect found.rounds[0].miss?.office == office
 }
 
@@ -212,7 +217,8 @@ fn leaving_an_hour() -> Promise { Promise { ..resolution(), least_after_pause: 6
 
 // The extra time of each round at the end of the Monday.
 fn extras(history: [(Str, Change)], terms: Promise = leaving_an_hour()) -> List<Int> {
-  replay(ticket_with(history), terms, three_calendars, march("02 17:00")).rounds.map(it => it.extra)
+  replay(Rota(ticket_with(history), three_calendars), terms, march("02 17:00")).rounds
+    .map(it => it.extra)
 }
 
 test "a pause's end leaves just the promise's length, however short the pause" {
@@ -223,7 +229,7 @@ test "a pause's end leaves just the promise's length, however short the pause" {
 test "a round that's already missed gets no extra time, and stays missed" {
   history =
     ticket_with([("02 13:01", :did(:asked_customer)), answered, ("02 14:10", :did(:solved))])
-  round = replay(history, leaving_an_hour(), three_calendars, march("02 17:00")).rounds[0]
+  round = replay(Rota(history, three_calendars), leaving_an_hour(), march("02 17:00")).rounds[0]
   expect round.extras.is_empty() and round.miss?.at == march("02 13:00")
 }
 
@@ -264,7 +270,7 @@ test "a tighter target is overrun only once the extra time on top of it is too" 
     ("02 11:20", :did(:customer_wrote)),
     (time, :set_urgency(:high)),
   ])
-  miss = replay(history, terms, three_calendars, march("02 20:00")).rounds[0].miss
+  miss = replay(Rota(history, three_calendars), terms, march("02 20:00")).rounds[0].miss
   expect miss?.at == march(time) and miss?.cause == cause
 }
 
@@ -279,9 +285,7 @@ test "disputes drawn with pauses often give extra time, repeatedly and to rounds
   var verdicts = Set<account.Verdict>(), repeats = 0
   for seed in 0..300 {
     drawn = disputes.draw_with_pauses(u64(seed))
-    for tally in account.account_of(
-      drawn.history, drawn.terms, drawn.calendars, drawn.until,
-    ).tallies {
+    for tally in account.account_of(drawn.rota(), drawn.terms, drawn.until).tallies {
       if tally.round.extra > 0 { verdicts.add(tally.verdict()) }
       if tally.round.extras.size > 1 { repeats += 1 }
     }

@@ -4,6 +4,7 @@ import ./calendar { Calendars }
 import ./casebook { Casebook }
 import ./minutes
 import ./promise { Promise }
+import ./rota { Rota }
 import ./stopwatch
 import ./ticket { Ticket }
 
@@ -11,7 +12,9 @@ import ./ticket { Ticket }
 pub const longest_replay = 2 * minutes.year
 
 // `until` is where the replay ends: at the last event, or at the present if a clock is still going.
-pub data Review { ticket: Ticket, until: Int, accounts: List<Account> }
+pub data Review { rota: Rota, until: Int, accounts: List<Account> }
+
+pub fn Review.ticket(self) -> read Ticket { @rota.history }
 
 pub fn review_all(book: Casebook, calendars: Calendars) -> List<Review> {
   claim result.size == book.tickets.size
@@ -36,8 +39,13 @@ pub fn review_of(
   // The playhead ends at `until`, so the cards there agree with the list of tickets.
   claim if ticket.is_in_order() { result.judges(ticket, promises, calendars, result.until) }
 
+  // Its ledgers are all for this ticket and these calendars.
+  claim identical(result.rota.calendars, calendars)
+  claim every it in result.accounts { identical(it.rota, result.rota) }
+
   limit = present.clamp(ticket.opened_at, ticket.opened_at + longest_replay)
-  accounts = promises.map(it => account_of(ticket, it, calendars, limit))
+  rota = Rota(ticket, calendars)
+  accounts = promises.map(it => account_of(rota, it, limit))
   is_going = accounts.any(it => it.tallies.any(tally => tally.round.is_running()))
   proof if ticket.is_in_order() and not is_going and ticket.last_event_at() < limit {
     prove every it in promises {
@@ -49,7 +57,7 @@ pub fn review_of(
   }
 
   Review {
-    ticket,
+    rota,
     until: if is_going { limit } else { min(limit, ticket.last_event_at()) },
     accounts,
   }
@@ -69,7 +77,7 @@ pub spec fn Review.judges(
   present: Int,
 ) -> Bool {
   limit = judged_at(history, present)
-  @ticket == history and @accounts.size == promises.size and every i, it in promises {
+  @ticket() == history and @accounts.size == promises.size and every i, it in promises {
     @accounts[i].promise_id == it.id
       and @accounts[i].shows(stopwatch.at(history, it, calendars, limit), it)
   }
@@ -133,7 +141,7 @@ pub fn verdicts_of(reviews: [Review]) -> Verdicts {
   var verdicts: Verdicts = Map()
   for it in reviews {
     for clock in it.accounts {
-      verdicts[(it.ticket.reference, clock.promise_id)] = clock.verdict()
+      verdicts[(it.ticket().reference, clock.promise_id)] = clock.verdict()
     }
   }
 
@@ -147,10 +155,10 @@ pub fn moves_since(earlier: Verdicts, reviews: [Review]) -> List<Move> {
   var moves = List<Move>()
   for it in reviews {
     for clock in it.accounts {
-      before = earlier.get((it.ticket.reference, clock.promise_id)) else continue
+      before = earlier.get((it.ticket().reference, clock.promise_id)) else continue
       after = clock.verdict()
       if before != after {
-        moves.push(Move { reference: it.ticket.reference, name: clock.name, before, after })
+        moves.push(Move { reference: it.ticket().reference, name: clock.name, before, after })
       }
     }
   }

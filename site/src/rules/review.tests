@@ -11,7 +11,7 @@ fn summary(found: Account) -> Text {
 test "the sample's verdicts are those worked out by hand" {
   book = sample.easter()
   reviews = review_all(book, office.calendars_of(book.offices()))
-  expect reviews.map(it => "{it.ticket.reference}: {it.accounts.map(summary).join(", ")}") == [
+  expect reviews.map(it => "{it.ticket().reference}: {it.accounts.map(summary).join(", ")}") == [
     "1042: Kept 3h 30m of 4h, Kept 5h 15m of 6h, Missed 9h 30m of 8h",
     "1035: Kept 45m of 1h, -, Kept 4h 30m of 24h",
     "1038: Kept 45m of 2h, Kept 1h of 6h, Missed 10h 40m of 8h",
@@ -30,7 +30,7 @@ test "an open ticket is replayed for two years at most" {
   var book = sample.easter()
   book.as_of = minutes.start_of_2100 - 1
   open = review_all(book, office.calendars_of(book.offices()))[7]
-  expect open.until == open.ticket.opened_at + 2 * minutes.year
+  expect open.until == open.ticket().opened_at + 2 * minutes.year
 }
 
 test "ending a replay early changes no verdict, however late in its year the events are" (
@@ -44,7 +44,7 @@ test "ending a replay early changes no verdict, however late in its year the eve
 
   present = history.opened_at + 3 * minutes.year
   found = review_of(history, [drawn.terms], drawn.calendars, present).accounts[0]
-  expected = account_of(history, drawn.terms, drawn.calendars, present)
+  expected = account_of(Rota(history, drawn.calendars), drawn.terms, present)
   expect found.tallies.map(it => (it.verdict(), it.round.miss))
     == expected.tallies.map(it => (it.verdict(), it.round.miss))
 }

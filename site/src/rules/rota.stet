@@ -27,10 +27,11 @@ pub proof fn open_minutes_add_up(
 
 data Handover { at: Int, to: OfficeId }
 
-// `handovers` leaves out those to the office that had the ticket already.
+// A ticket with the calendars that it's judged by. A copy shares both, so each account can keep
+// one. `handovers` leaves out those to the office that had the ticket already.
 pub type Rota {
-  pub readonly history: read Ticket,
-  pub readonly calendars: read Calendars,
+  pub readonly history: Frozen<Ticket>,
+  pub readonly calendars: Calendars,
   handovers: List<Handover>,
 }
   claim are_in_order(@handovers)
@@ -64,7 +65,7 @@ pub fn Rota.new(history: Ticket, calendars: Calendars) -> Rota {
     }
   }
 
-  Rota { history, calendars, handovers }
+  Rota { history: Frozen.of(history), calendars, handovers }
 }
 
 // An office's time with the ticket, from some minute on until the next handover.

@@ -6,10 +6,11 @@ import ./minutes { day }
 
 // The holidays are in no order, and may be doubled or in a row. The clocks change at any minute.
 test "leaping over months finds the open minutes that going from door to door does" (seed: u64) {
-  var drawn = disputes.draw(seed), rng = random.new(seed)
+  drawn = disputes.draw(seed)
+  var calendars = copy drawn.calendars.value, rng = random.new(seed)
   from = drawn.history.opened_at + rng.below(3 * day)
   until = from + rng.below(120 * day)
-  for _, edit calendar in drawn.calendars {
+  for _, edit calendar in calendars {
     for _ in 0..rng.below(40) {
       date = time.Date.from_day_number(from / day - 2 + rng.below(124))
       calendar.holidays.push(Holiday { date, name: "Fair" })
@@ -18,7 +19,7 @@ test "leaping over months finds the open minutes that going from door to door do
     calendar.eras.insert(1, Era { until: from + rng.below(120 * day), offset: 30 * rng.below(9) })
   }
 
-  rota = Rota(drawn.history, drawn.calendars)
+  rota = Rota(drawn.history, Frozen.of(calendars))
   var at = from, spells = List<(Int, Int)>()
   while at < until {
     duty = rota.duty_at(at)

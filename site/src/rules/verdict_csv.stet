@@ -13,7 +13,7 @@ pub fn write(reviews: [Review], wall: WallClock) -> Text {
   for reviewed in reviews {
     for clock in reviewed.accounts {
       for tally in clock.tallies {
-        out.write_row([reviewed.ticket.reference, clock.name] + cells_of(tally, marking))
+        out.write_row([reviewed.ticket().reference, clock.name] + cells_of(tally, marking))
       }
     }
   }

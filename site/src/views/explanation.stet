@@ -4,21 +4,20 @@ import icons { Icon }
 import extra/data_table
 import widgets/toasts
 import ../desk
-import ../rules/account { Account, Tally }
+import ../rules/account { Account, Ledger }
 import ../rules/ledger { Line }
 import ../rules/minutes { length_text }
 import ../rules/office { with_id }
-import ../rules/ticket { Ticket }
 import ./strip { Swatch }
 import ./verdicts { Badge }
 
-pub view Explanation(history: Ticket, clock: Account, shown: Tally, on.choose_round: Int) {
-  live lines = shown.lines(history, desk.calendars)
+pub view Explanation(clock: Account, round_number: Int, on.choose_round: Int) {
+  live shown = clock.ledger(round_number)
 
   action copy_statement() {
     skip if running
 
-    if await Clipboard.write(clock.statement(history, desk.offices, desk.calendars)) {
+    if await Clipboard.write(clock.statement(desk.offices)) {
       toasts.show("Copied, ready to paste into a reply.", kind: :success)
     } else {
       toasts.show("This browser wouldn't copy it.", kind: :error)
@@ -36,7 +35,7 @@ pub view Explanation(history: Ticket, clock: Account, shown: Tally, on.choose_ro
       for tally in clock.tallies {
         <button
           class="small"
-          aria-pressed={tally.number == shown.number}
+          aria-pressed={tally.number == round_number}
           on.click={on.choose_round(tally.number)}
         >
           "Round {tally.number} " <Badge verdict={tally.verdict()}/>
@@ -44,20 +43,22 @@ pub view Explanation(history: Ticket, clock: Account, shown: Tally, on.choose_ro
       }
     </div>
   }
-  <TwoSides tally={shown} lines={@lines}/>
-  <p class="story">{shown.story(@lines, desk.wall, desk.offices)}</p>
-  <Ledger lines={@lines}/>
+  <TwoSides shown={@shown}/>
+  <p class="story">{@shown.story(desk.wall, desk.offices)}</p>
+  <LedgerTable lines={@shown.lines}/>
 }
 
-view TwoSides(tally: Tally, lines: [Line]) {
-  live shares = ledger.shares_of(lines)
+view TwoSides(shown: Ledger) {
+  live shares = ledger.shares_of(shown.lines)
+
+  round = shown.tally.round
 
   <dl class="sides">
     <div>
       <dt>"On the customer's watch"</dt>
-      <dd>{length_text(tally.round.now - tally.round.started_at)}</dd>
+      <dd>{length_text(round.now - round.started_at)}</dd>
     </div>
-    <div><dt>"On the promise's clock"</dt><dd>{length_text(tally.round.counted())}</dd></div>
+    <div><dt>"On the promise's clock"</dt><dd>{length_text(round.counted())}</dd></div>
   </dl>
   <div class="share-bar" aria-hidden="true">
     for share in @shares {
@@ -71,7 +72,7 @@ view TwoSides(tally: Tally, lines: [Line]) {
   </ul>
 }
 
-view Ledger(lines: List<Line>) {
+view LedgerTable(lines: List<Line>) {
   live columns = [
     data_table.column("start", "From", width: 124, has_data: false),
     data_table.column("holder", "Office", width: 104, cell_class: "wrap", has_data: false),

@@ -10,7 +10,7 @@ pub helper player(review: Review) {
   var rewound_to: Int? = none
   pub var is_playing = false
 
-  pub live start: Int = review.ticket.opened_at
+  pub live start: Int = review.ticket().opened_at
   pub live end = review.until
   pub live moment = (@rewound_to else @end).clamp(@start, @end)
   pub live is_rewound = @moment < @end
@@ -30,11 +30,11 @@ pub helper player(review: Review) {
   }
 
   pub fn step_back() {
-    seek(review.ticket.events.last_where(it => it.at < @moment)?.at else @start)
+    seek(review.ticket().events.last_where(it => it.at < @moment)?.at else @start)
   }
 
   pub fn step_on() {
-    seek(review.ticket.events.first_where(it => it.at > @moment)?.at else @end)
+    seek(review.ticket().events.first_where(it => it.at > @moment)?.at else @end)
   }
 }
 

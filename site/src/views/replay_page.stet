@@ -13,11 +13,11 @@ import ./verdicts { VerdictCard }
 
 pub view ReplayPage(review: Review) {
   <article class="replay">
-    <Heading history={review.ticket}/>
-    if review.until - review.ticket.opened_at >= longest_replay {
+    <Heading history={review.ticket()}/>
+    if review.until - review.ticket().opened_at >= longest_replay {
       <p class="alert warning cut-off">"Only this ticket's first two years are replayed."</p>
     }
-    <Findings key={review.ticket.reference} review={review}/>
+    <Findings key={review.ticket().reference} review={review}/>
   </article>
 }
 
@@ -26,8 +26,7 @@ view Findings(review: Review) {
   var round_number: Int? = none
 
   live deck = player(review)
-  live accounts =
-    desk.book.promises.map(it => account_of(review.ticket, it, desk.calendars, @deck.moment))
+  live accounts = desk.book.promises.map(it => account_of(review.rota, it, @deck.moment))
   live clock = @accounts.first_where(it => it.promise_id == @promise_id) else @accounts.first()
   live tally = @clock?.round_or_deciding(@round_number)
 
@@ -58,9 +57,8 @@ view Findings(review: Review) {
       <tabs.Panel id="clocks" class="sheet explanation">
         if @tally is some(tally) {
           <Explanation
-            history={review.ticket}
             clock={clock}
-            shown={tally}
+            round_number={tally.number}
             on.choose_round={@round_number = value}
           />
         } else {
@@ -72,7 +70,7 @@ view Findings(review: Review) {
         "There are no promises yet. Add one, and its clock appears here."
       </p>
     }
-    <History history={review.ticket} deck={@deck}/>
+    <History history={review.ticket()} deck={@deck}/>
   </div>
 }
 

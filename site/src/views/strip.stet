@@ -7,7 +7,6 @@ import ../desk
 import ../rules/account { Account, Tally }
 import ../rules/ledger { Kind, Line }
 import ../rules/minutes { length_text }
-import ../rules/ticket { Ticket }
 
 // A letter of a label needs about this much of the chart's width, in percent.
 pub live letter_width = if viewport.width <= 760 { 2.1 } else { 0.95 }
@@ -34,15 +33,8 @@ pub view Span<T: Owned + Copy>(scale: Axis, band: Band<T>, tip: Str, label: Str 
 }
 
 // Closed hours are drawn only if they're at least `grain` percent wide.
-pub view Strip(
-  scale: Axis,
-  history: Ticket,
-  clock: Account,
-  has_labels: Bool = true,
-  grain: F64 = 0.0,
-  ...div,
-) {
-  live lines = coarsened(clock.lines(history, desk.calendars), scale, grain)
+pub view Strip(scale: Axis, clock: Account, has_labels: Bool = true, grain: F64 = 0.0, ...div) {
+  live lines = coarsened(clock.lines(), scale, grain)
 
   <div class="strip" ...>
     for line in @lines {

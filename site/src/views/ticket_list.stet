@@ -6,7 +6,6 @@ import ../desk
 import ../rules/account { Verdict }
 import ../rules/office { OfficeId }
 import ../rules/review { Review }
-import ../rules/rota { Rota }
 import ../rules/ticket { Urgency }
 import ./strip { Deadlines, Strip }
 import ./verdicts { Badge }
@@ -25,7 +24,7 @@ data Row {
 pub Row is fields.Fields
 
 fn row_of(position: Int, reviewed: Review) -> Row {
-  history = reviewed.ticket
+  history = reviewed.ticket()
   Row {
     position,
     reference: history.reference,
@@ -133,25 +132,15 @@ view Scores() {
 const finest_grain = 0.25
 
 view Clocks(reviewed: Review) {
-  live scale = Axis.squeezed(
-    Rota(reviewed.ticket, desk.calendars),
-    reviewed.ticket.opened_at,
-    reviewed.until,
-    reviewed.horizon(),
-  )
+  live scale =
+    Axis.squeezed(reviewed.rota, reviewed.ticket().opened_at, reviewed.until, reviewed.horizon())
 
   <div class="clocks" class.narrow={desk.has_several_offices}>
     for clock in reviewed.accounts {
       tally = clock.deciding() else continue
       <span class="name muted">{clock.name}</span>
       <div class="track">
-        <Strip
-          scale={@scale}
-          history={reviewed.ticket}
-          clock={clock}
-          has_labels={false}
-          grain={finest_grain}
-        />
+        <Strip scale={@scale} clock={clock} has_labels={false} grain={finest_grain}/>
         <Deadlines scale={@scale} clock={clock} has_labels={false}/>
       </div>
       <span class="tally" class.danger={clock.verdict() == :missed}>{tally.count_text()}</span>

@@ -24,14 +24,14 @@ pub view Timeline(review: Review, so_far: [Account], deck: player, close_up: Clo
   live scale = if @is_zoomed and close_up is some(part) {
     axis_over(part.from, part.until, max(part.until, part.deadline else part.until))
   } else {
-    axis_over(review.ticket.opened_at, review.until, review.horizon())
+    axis_over(review.ticket().opened_at, review.until, review.horizon())
   }
 
   fn axis_over(from: Int, until: Int, end: Int) -> Axis {
     if @is_to_scale {
       Axis.to_scale(from, end)
     } else {
-      Axis.squeezed(Rota(review.ticket, desk.calendars), from, until, end)
+      Axis.squeezed(review.rota, from, until, end)
     }
   }
 
@@ -52,22 +52,16 @@ pub view Timeline(review: Review, so_far: [Account], deck: player, close_up: Clo
     <div class="scroller">
       <Scrubber class="chart" deck={deck} scale={@scale}>
         <Days scale={@scale}/>
-        <Pins scale={@scale} history={review.ticket}/>
-        if desk.has_several_offices { <HolderLane scale={@scale} history={review.ticket}/> }
-        <OfficeLane scale={@scale} history={review.ticket}/>
-        <TicketLanes scale={@scale} history={review.ticket} until={review.until}/>
+        <Pins scale={@scale} history={review.ticket()}/>
+        if desk.has_several_offices { <HolderLane scale={@scale} history={review.ticket()}/> }
+        <OfficeLane scale={@scale} rota={review.rota}/>
+        <TicketLanes scale={@scale} history={review.ticket()} until={review.until}/>
         for i, clock in so_far {
           <Lane class="clock" name={clock.name}>
             if deck.is_rewound and review.accounts.get(i) is some(whole) {
-              <Strip
-                class="to-come"
-                scale={@scale}
-                history={review.ticket}
-                clock={whole}
-                has_labels={false}
-              />
+              <Strip class="to-come" scale={@scale} clock={whole} has_labels={false}/>
             }
-            <Strip scale={@scale} history={review.ticket} clock={clock}/>
+            <Strip scale={@scale} clock={clock}/>
             <Deadlines scale={@scale} clock={clock}/>
           </Lane>
         }
@@ -141,9 +135,9 @@ view HolderLane(scale: Axis, history: Ticket) {
 
 fn shade_of(id: OfficeId) -> Int { id.floor_mod(4) }
 
-view OfficeLane(scale: Axis, history: Ticket) {
+view OfficeLane(scale: Axis, rota: Rota) {
   <Lane class="office" name={if desk.has_several_offices { "Its hours" } else { "Office" }}>
-    for band in lanes.doors(Rota(history, desk.calendars), scale.from(), scale.until()) {
+    for band in lanes.doors(rota, scale.from(), scale.until()) {
       (id, door) = band.value
       tip = shown_name(desk.offices, id).map(name => "{name}: {door.label()}") else door.label()
       <Span class={class_of(door)} scale={scale} band={band} tip={tip} label={door.label()}/>
@@ -177,14 +171,14 @@ view TicketLanes(scale: Axis, history: Ticket, until: Int) {
 }
 
 view Legend(review: Review, is_to_scale: Bool) {
-  live lines = review.accounts.flat_map(it => it.lines(review.ticket, desk.calendars))
+  live lines = review.accounts.flat_map(it => it.lines())
 
   <ul class="legend">
     for kind in Kind.all {
       if @lines.any(line => line.kind == kind) { <li><Swatch kind={kind}/>{kind.label}</li> }
     }
     for place in desk.offices {
-      if desk.has_several_offices and review.ticket.names(place.id) {
+      if desk.has_several_offices and review.ticket().names(place.id) {
         <li><span class="key shade-{shade_of(place.id)}"></span>{place.name}</li>
       }
     }

@@ -224,8 +224,10 @@ pub proof fn has_the_same_earlier_misses(
 ) {
   require history.is_in_order(), edited.is_in_order(), history.opened_at <= until
   require agree_before(history, edited, miss.at + 1)
-  claim if account_of(history, terms, calendars, until) returns before
-      and account_of(edited, terms, calendars, until) returns after {
+  claim if Rota(history, calendars) returns rota
+      and account_of(rota, terms, until) returns before
+      and Rota(edited, calendars) returns edited_rota
+      and account_of(edited_rota, terms, until) returns after {
     shows_miss(after, position, miss) == shows_miss(before, position, miss)
   }
 
