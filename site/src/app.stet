@@ -6,7 +6,9 @@ import widgets/shortcuts { Command }
 import widgets/tabs
 import widgets/toasts
 import widgets/tooltips
-import ./desk { Screen }
+import ./desk
+import ./navigation { Screen }
+import ./saved_work { Direction }
 import ./views/files { FileMenu }
 import ./views/forms { OpenForm }
 import ./views/present { PresentButton }
@@ -14,11 +16,9 @@ import ./views/replay_page { ReplayPage }
 import ./views/rulebook { Rulebook }
 import ./views/ticket_list { TicketList }
 
-type Shortcut = undo | redo
-
 const commands = [
-  Command { id: Shortcut.undo, label: "Undo", keys: "mod+z" },
-  Command { id: Shortcut.redo, label: "Redo", keys: "mod+shift+z" },
+  Command { id: Direction.back, label: "Undo", keys: "mod+z" },
+  Command { id: Direction.forward, label: "Redo", keys: "mod+shift+z" },
 ]
 
 const wide_layout = [
@@ -36,7 +36,7 @@ var pane_sizes = List<Int>()
 var beside_rules = Screen.replay
 
 live screens = Screen.all.filter(screen => screen != :rules or not @is_wide)
-live shown = if @screens.has(desk.screen) { desk.screen } else { @beside_rules }
+live shown = if @screens.has(navigation.screen) { navigation.screen } else { @beside_rules }
 
 // A field that's hidden loses the focus, and perhaps its text. So the layout changes only here,
 // along with whatever keeps a rule that's being typed in sight.
@@ -46,7 +46,9 @@ task follow_width {
   if @is_wide and not @has_room {
     @beside_rules = @shown
     @pane_sizes = []  // The rulebook may have been shut.
-    if Window.find(".rulebook input", "").any(((_, has_focus)) => has_focus) { desk.show(:rules) }
+    if Window.find(".rulebook input", "").any(((_, has_focus)) => has_focus) {
+      navigation.show(:rules)
+    }
   }
 
   @is_wide = @has_room
@@ -55,12 +57,7 @@ task follow_width {
 view Page() {
   var listener = shortcuts.Listener()
 
-  fn press(key: KeyEvent) {
-    match @listener.press(key, commands) else return {
-      :undo => desk.undo_change()
-      :redo => desk.redo_change()
-    }
-  }
+  fn press(key: KeyEvent) { desk.step(@listener.press(key, commands) else return) }
 
   <div class="app" on.keydown={press(event)}>
     <TopBar/>
@@ -96,7 +93,7 @@ view TopBar() {
         aria-label="Undo"
         data-tip="Undo"
         disabled={not desk.can_undo}
-        on.click={desk.undo_change()}
+        on.click={desk.step(:back)}
       >
         <Icon name={icons.undo_2}/>
       </button>
@@ -105,7 +102,7 @@ view TopBar() {
         aria-label="Redo"
         data-tip="Redo"
         disabled={not desk.can_redo}
-        on.click={desk.redo_change()}
+        on.click={desk.step(:forward)}
       >
         <Icon name={icons.redo_2}/>
       </button>
@@ -137,7 +134,7 @@ view Workspace() {
       aria-label="Screens"
       items={@screens}
       selected={@shown}
-      on.select={desk.show(value)}
+      on.select={navigation.show(value)}
     >
       view label(screen) {
         match screen {
@@ -155,7 +152,7 @@ view Workspace() {
       match @shown {
         :rules => {}  // The rulebook comes next, in FirstPane.
         :tickets => <TicketList/>
-        :replay => if desk.chosen is some(review) {
+        :replay => if navigation.chosen is some(review) {
           <ReplayPage review={review}/>
         } else {
           <p class="empty">

@@ -6,6 +6,7 @@ import uploads
 import widgets/menus { Menu, MenuItem }
 import widgets/toasts
 import ../desk
+import ../navigation
 import ../rules/casebook { Refusal }
 import ../rules/history_csv
 import ../rules/sample
@@ -178,7 +179,7 @@ fn import_histories(text: Str, keeps_others: Bool) {
     desk.change(book => book.replace_tickets(tickets))
   }
 
-  desk.show(:tickets)
+  navigation.show(:tickets)
   toasts.show("Imported {tickets.size.with_noun("ticket", "tickets")}.", kind: :success)
 }
 

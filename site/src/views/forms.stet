@@ -6,6 +6,7 @@ import widgets/combobox { Combobox }
 import widgets/dialog
 import widgets/toasts
 import ../desk
+import ../navigation
 import ../rules/casebook { Casebook, Listed, Refusal }
 import ../rules/minutes { Instant }
 import ../rules/office { OfficeId, main_office }
@@ -193,7 +194,7 @@ view TicketDialog(start: Ticket, is_new: Bool, on.close) {
     replacing: Ticket? = if is_new { none } else { start }
     save_and_warn(book => book.save_ticket(details, replacing))
     on.close()
-    desk.choose(details.reference)
+    navigation.choose(details.reference)
   }
 
   fn submit() {

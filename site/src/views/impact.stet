@@ -1,5 +1,6 @@
 // Says which verdicts the last change moved, so that a rule isn't bent for one ticket unawares.
 import ../desk
+import ../navigation
 import ./verdicts { Badge }
 
 const most_listed = 30
@@ -17,7 +18,7 @@ pub view Impact() {
       <ul>
         for i, move in moves[..min(moves.size, most_listed)] key i {
           <li>
-            <button class="link" on.click={desk.choose(move.reference)}>
+            <button class="link" on.click={navigation.choose(move.reference)}>
               "#{move.reference} {move.name}"
             </button>
             <Badge verdict={move.before}/>"→"<Badge verdict={move.after}/>

@@ -2,6 +2,7 @@
 import icons { Icon }
 import widgets/tabs
 import ../desk
+import ../navigation
 import ../rules/account { account_of }
 import ../rules/review { Review, longest_replay }
 import ../rules/ticket { Ticket }
@@ -106,7 +107,9 @@ view Pager(reference: Str) {
   live position = desk.book.tickets.find_where(it => it.reference == reference) else 0
 
   fn turn(step: Int) {
-    desk.choose(desk.book.tickets[(@position + step).floor_mod(desk.book.tickets.size)].reference)
+    navigation.choose(
+      desk.book.tickets[(@position + step).floor_mod(desk.book.tickets.size)].reference
+    )
   }
 
   <div class="row end">

@@ -3,6 +3,7 @@ import fields
 import extra/data_table { FilterOption, Query }
 import ../chart/axis { Axis }
 import ../desk
+import ../navigation
 import ../rules/account { Verdict }
 import ../rules/office { OfficeId }
 import ../rules/review { Review }
@@ -95,7 +96,7 @@ pub view TicketList() {
         view cell(row, field) {
           match field {
             "title" => <div class="title">
-              <button class="link" on.click={desk.choose(row.reference)}>{row.title}</button>
+              <button class="link" on.click={navigation.choose(row.reference)}>{row.title}</button>
               <small class="muted">{row.customer}</small>
             </div>
             "plan" => "{row.plan}"

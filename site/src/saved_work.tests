@@ -1,5 +1,5 @@
 import test_tabs { BrowserTab, css, open_tab }
-import ./views/page_helpers { backup_of, paste_and_import }
+import ./views/page_helpers { backup_of, choose, paste_and_import }
 
 with test_tabs
 
@@ -37,7 +37,7 @@ test "a tab that's cut off can undo its later edits, and has the other's work af
   import_without_room(first, "unsaved")
   expect not first.is_visible(css(".alert"))
   import_ticket(open_tab("/"), "theirs")
-  page_helpers.choose(first, "Remove all tickets")
+  choose(first, "Remove all tickets")
   for step in ["Remove them", "Undo"] { first.click(step) }
   expect has_ticket(backup_of(first), "unsaved")
   first.reload()
