@@ -177,8 +177,8 @@ pub fn Account.verdict(self) -> Verdict {
 
 // Such as "3h 30m of 4h".
 pub fn Tally.count_text(self) -> Text {
-  target = @round.target else return "{length_text(@round.counted())} counted"
-  "{length_text(@round.counted())} of {length_text(target.allowance + @round.extra)}"
+  budget = @round.budget() else return "{length_text(@round.counted())} counted"
+  "{length_text(@round.counted())} of {length_text(budget.length)}"
 }
 
 // A paused clock's deadline isn't fixed until it resumes.
@@ -232,11 +232,10 @@ fn shares_text(lines: [Line], offices: [Office]) -> Text {
 }
 
 fn Tally.finding(self, lines: [Line], wall: WallClock, offices: [Office]) -> Text {
-  if @round.miss is some(miss) {
-    missed = miss.target.text_with(@round.extra)
+  if @round.miss is some(miss) and @round.missed_budget() is some(missed) {
     cause = match miss.cause {
-      :ran_out => "its {missed} ran out"
-      :target_changed => "its target became {missed}, and more than that had already counted"
+      :ran_out => "its {missed.text()} ran out"
+      :target_changed => "its target became {missed.text()}, and more than that had already counted"
     }
 
     was_paused_later = lines.any(line => line.kind == :paused and line.until > miss.at)
@@ -252,12 +251,12 @@ fn Tally.finding(self, lines: [Line], wall: WallClock, offices: [Office]) -> Tex
     return "The promise was broken on {wall.text(miss.at)}{holder}, when {cause}.{aside}"
   }
 
-  target = @round.target else return "No clause fits this plan and urgency, so there's no target."
-  left = length_text(target.allowance + @round.extra - @round.counted())
+  (some(budget), some(left)) = (@round.budget(), @round.left())
+    else return "No clause fits this plan and urgency, so there's no target."
   outcome = if @verdict() == :kept {
-    "The promise of {target.text_with(@round.extra)} was kept, with {left} to spare."
+    "The promise of {budget.text()} was kept, with {length_text(left)} to spare."
   } else {
-    "Of its {target.text_with(@round.extra)}, {left} was left."
+    "Of its {budget.text()}, {length_text(left)} was left."
   }
 
   due = wall.text(@fixed_deadline() else return outcome)

@@ -96,9 +96,9 @@ spec fn are_true(lines: [Line], round: Round, rota: Rota) -> Bool {
 
 // What the stretch's minutes before `until` add to the round's count.
 spec fn counted_until(until: Int, stretch: Stretch, round: Round, rota: Rota) -> Int {
-  target = stretch.target else return 0
+  budget = stretch.budget else return 0
   if stretch.is_stopped or stretch.pauses.size > 0 { return 0 }
-  if target.hours == :office or round.target?.hours == :office {
+  if budget.hours == :office or round.target?.hours == :office {
     open_minutes(rota.history, rota.calendars, stretch.from, until)
   } else {
     until - stretch.from
@@ -177,8 +177,8 @@ fn explain(stretch: Stretch, door: Door, last_target: Target?) -> (Kind, Text) {
   }
 
   if not stretch.pauses.is_empty() { return (:paused, pause_reason(stretch.pauses)) }
-  target = stretch.target else return (:no_target, "No clause fits the plan and urgency")
-  if door != :open and target.hours == :office {
+  budget = stretch.budget else return (:no_target, "No clause fits the plan and urgency")
+  if door != :open and budget.hours == :office {
     if door is :holiday(name) { return (:holiday, name) }
     return (:closed, "Outside office hours")
   }
@@ -187,7 +187,7 @@ fn explain(stretch: Stretch, door: Door, last_target: Target?) -> (Kind, Text) {
     return (:set_aside, "Closed hours, which the later office-hours target doesn't count")
   }
 
-  (:counted, "Toward {target.text_with(stretch.extra)}")
+  (:counted, "Toward {budget.text()}")
 }
 
 pub fn pause_reason(pauses: [Hold]) -> Text {

@@ -1,7 +1,7 @@
 // A promise, such as "First reply", has the conditions that drive its clock, and the clauses that
 // choose its target.
 import unicode
-import ./minutes
+import ./minutes { length_text }
 import ./ticket { Hold, Trigger, Urgency }
 
 pub table Hours    | label: Str {
@@ -13,16 +13,15 @@ pub type Allowance = Int where 1 <= it <= 1000 * minutes.hour
 
 pub data Target { allowance: Allowance, hours: Hours }
 
-pub fn Target.text(self) -> Text { @text_with(0) }
-
-// As it stands in a round that has been given this much extra time.
-pub fn Target.text_with(self, extra: Int) -> Text {
-  length = minutes.length_text(@allowance + extra)
-  match @hours {
-    :office => "{length} of office hours"
-    :around_the_clock => "{length} around the clock"
+// Such as "4h of office hours".
+pub fn Hours.text_of(self, length: Int) -> Text {
+  match self {
+    :office => "{length_text(length)} of office hours"
+    :around_the_clock => "{length_text(length)} around the clock"
   }
 }
+
+pub fn Target.text(self) -> Text { @hours.text_of(@allowance) }
 
 // An empty list of plans or of urgencies stands for all of them.
 pub data Clause {

@@ -3,10 +3,16 @@
 import ./calendar { Calendar, Calendars, open_minutes_grow }
 import ./minutes { Instant }
 import ./office { OfficeId }
-import ./promise { Allowance, Target }
+import ./promise { Allowance, Hours, Target }
 import ./reading { Reading }
 import ./rota { Rota, open_minutes, open_minutes_add_up }
 import ./ticket { Hold, Ticket, Trigger }
+
+// What a round is allowed: a target, with the extra time so far on top. Together they may be longer
+// than any target can be.
+pub data Budget { length: Int, hours: Hours }
+
+pub fn Budget.text(self) -> Text { @hours.text_of(@length) }
 
 // The minutes from one event to the next, however many days that is. The minute `until` isn't one
 // of them. In `open` of them, the office that had the ticket was open.
@@ -16,8 +22,7 @@ pub data Stretch {
   open: Int,
   pauses: List<Hold>,
   is_stopped: Bool,
-  target: Target?,
-  extra: Int,
+  budget: Budget?,
 }
 
 pub type Cause = ran_out | target_changed
@@ -35,7 +40,7 @@ pub type Round {
   pub readonly started_by: Trigger,
   pub readonly started_at: Instant,
   pub readonly now: Int,
-  // This is the clause's target. The round is judged against that plus `extra`.
+  // This is the clause's target. The round is judged against its `budget`, which adds `extra`.
   pub readonly target: Target?,
   pub readonly extra: Int = 0,
   pub readonly extras: List<Extra> = [],
@@ -74,10 +79,10 @@ pub type Round {
 
 // How many of the stretch's open minutes count, or how many of its closed ones.
 pub spec fn counted_length(stretch: Stretch, is_open: Bool) -> Int {
-  target = stretch.target else return 0
+  budget = stretch.budget else return 0
   if stretch.is_stopped or stretch.pauses.size > 0 { return 0 }
   if is_open { return stretch.open }
-  if target.hours == :office { 0 } else { stretch.until - stretch.from - stretch.open }
+  if budget.hours == :office { 0 } else { stretch.until - stretch.from - stretch.open }
 }
 
 // The round is right about how long the ticket was in an open office, in each of its stretches.
@@ -114,8 +119,29 @@ pub fn Round.counted(self) -> Int {
   claim result == if @target?.hours == :office { in_hours } else { in_hours + out_of_hours }
   claim 0 <= result <= @now - @started_at
 
-  if @target?.hours == :office { @while_open } else { @while_open + @while_closed }
+  @counted_toward(@target)
 }
+
+fn Round.counted_toward(self, target: Target?) -> Int {
+  if target?.hours == :office { @while_open } else { @while_open + @while_closed }
+}
+
+// What the round is allowed under this target.
+fn Round.budget_under(self, target: Target) -> Budget {
+  Budget { length: target.allowance + @extra, hours: target.hours }
+}
+
+// What it has left of that, which is negative once it's overrun.
+fn Round.left_under(self, target: Target) -> Int {
+  @budget_under(target).length - @counted_toward(target)
+}
+
+// These two are none while no clause fits.
+pub fn Round.budget(self) -> Budget? { @budget_under(try @target) }
+pub fn Round.left(self) -> Int? { @left_under(try @target) }
+
+// What the round was allowed as it was missed. Its target may have changed since.
+pub fn Round.missed_budget(self) -> Budget? { @budget_under((try @miss).target) }
 
 // Lets time pass, with these pauses in force.
 pub fn Round.run(edit self, rota: Rota, until: Int, pauses: [Hold]) {
@@ -153,11 +179,11 @@ pub fn Round.run(edit self, rota: Rota, until: Int, pauses: [Hold]) {
   }
 
   if until <= @now { return }
-  (from, is_stopped) = (@now, not @is_running())
+  (from, is_stopped, budget) = (@now, not @is_running(), @budget())
   open = rota.count_open(from, until)
   if @target is some(target) and pauses.is_empty() and not is_stopped {
     closed = if target.hours == :office { 0 } else { until - from - open }
-    left = target.allowance + @extra - @counted()
+    left = @left_under(target)
     if @miss is none and open + closed > left {
       at = if target.hours == :office {
         rota.open_minute_after(left, from, until)
@@ -183,7 +209,7 @@ pub fn Round.run(edit self, rota: Rota, until: Int, pauses: [Hold]) {
     pauses.size > 0,
     if old @miss is none { @miss?.at else until } else { until },
   )
-  @stretches.push(Stretch { from, until, open, pauses, is_stopped, target: @target, extra: @extra })
+  @stretches.push(Stretch { from, until, open, pauses, is_stopped, budget })
   @now = until
 }
 
@@ -196,11 +222,8 @@ pub fn Round.retarget(edit self, target: Target?) {
     miss.at == @now and target == miss.target and @counted() > miss.target.allowance + @extra
   }
 
-  if @miss is none and target is some(next) {
-    carried = if next.hours == :office { @while_open } else { @while_open + @while_closed }
-    if carried > next.allowance + @extra {
-      @miss = Miss { at: @now, target: next, cause: :target_changed, office: @office }
-    }
+  if @miss is none and target is some(next) and @left_under(next) < 0 {
+    @miss = Miss { at: @now, target: next, cause: :target_changed, office: @office }
   }
 
   @target = target
@@ -217,8 +240,8 @@ pub fn Round.top_up(edit self, least: Allowance) {
       old @extras + [Extra { at: @now, length: @extra - old @extra }]
     }
 
-  target = @target else return
-  length = least - (target.allowance + @extra - @counted())
+  left = @left() else return
+  length = least - left
   if @miss is none and length > 0 {
     @extra += length
     @extras.push(Extra { at: @now, length })
@@ -259,7 +282,7 @@ pub fn Round.deadline(self, calendar: Calendar, least: Allowance? = none) -> Int
 
   if @miss is some(miss) { return miss.at }
   target = try @target
-  to_count = max(target.allowance + @extra - @counted(), least else 0)
+  to_count = max(@left_under(target), least else 0)
   var at = @now, left = to_count
   if target.hours == :around_the_clock { return at + left }
   while at < @now + minutes.year {

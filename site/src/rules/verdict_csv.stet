@@ -29,6 +29,6 @@ fn cells_of(tally: Tally, wall: WallClock) -> List<Text> {
     wall.text(tally.round.started_at, pattern: pattern),
     tally.fixed_deadline().map(at => wall.text(at, pattern: pattern)) else "",
     "{tally.round.counted()}",
-    tally.round.target?.text_with(tally.round.extra) else "",
+    tally.round.budget()?.text() else "",
   ]
 }
