@@ -32,9 +32,9 @@ pub fn ticket_with(history: [(Str, Change)], urgency: Urgency = :normal) -> Tick
   Ticket { reference: "1", plan: "Team", urgency, opened_at: march("02 09:00"), events }
 }
 
-pub fn utc_wall() -> office.WallClock {
-  office.Office { zone_name: "UTC", shifts: [] }.wall_clock()
-}
+pub const utc_office = office.Office { zone_name: "UTC", shifts: [] }
+
+pub fn utc_wall() -> office.WallClock { utc_office.wall_clock() }
 
 // A generated handover may name any office, and a casebook refuses one that it doesn't have.
 pub fn in_three_offices(change: Change) -> Change {

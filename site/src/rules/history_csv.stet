@@ -6,7 +6,7 @@ import ./casebook { Refusal }
 import ./minutes { Instant }
 import ./office { Office, OfficeId, WallClock, main_office }
 import ./ticket { Action, Change, Event, Ticket, Urgency }
-import ./wording
+import ./line_breaks
 
 const columns: List<Text> = [
   "ticket", "time", "event", "urgency", "plan", "customer", "note", "office",
@@ -176,7 +176,7 @@ fn cell(row: csv.Reader, name: Str) -> Text {
 }
 
 fn words(row: csv.Reader, name: Str) -> Text {
-  wording.tidied(csv.unescape_formula(row.get(name) else ""))
+  line_breaks.tidied(csv.unescape_formula(row.get(name) else ""))
 }
 
 fn required(row: csv.Reader, name: Str) -> Text {

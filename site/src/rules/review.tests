@@ -2,10 +2,11 @@ import ./disputes
 import ./office
 import ./sample
 import ./verdict_csv
+import ./wording
 
 fn summary(found: Account) -> Text {
   tally = found.deciding() else return "-"
-  "{found.verdict().label} {tally.count_text()}"
+  "{found.verdict().label} {wording.count_text(tally)}"
 }
 
 test "the sample's verdicts are those worked out by hand" {

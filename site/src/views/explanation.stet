@@ -8,6 +8,7 @@ import ../rules/account { Account, Ledger }
 import ../rules/ledger { Line }
 import ../rules/minutes { length_text }
 import ../rules/office { with_id }
+import ../rules/wording
 import ./strip { Swatch }
 import ./verdicts { Badge }
 
@@ -17,7 +18,7 @@ pub view Explanation(clock: Account, round_number: Int, on.choose_round: Int) {
   action copy_statement() {
     skip if running
 
-    if await Clipboard.write(clock.statement(desk.offices)) {
+    if await Clipboard.write(wording.statement(clock, desk.offices)) {
       toasts.show("Copied, ready to paste into a reply.", kind: :success)
     } else {
       toasts.show("This browser wouldn't copy it.", kind: :error)
@@ -44,7 +45,7 @@ pub view Explanation(clock: Account, round_number: Int, on.choose_round: Int) {
     </div>
   }
   <TwoSides shown={@shown}/>
-  <p class="story">{@shown.story(desk.wall, desk.offices)}</p>
+  <p class="story">{wording.story(@shown, desk.wall, desk.offices)}</p>
   <LedgerTable lines={@shown.lines}/>
 }
 

@@ -11,7 +11,7 @@ import ../rules/casebook { Casebook, Listed, Refusal }
 import ../rules/minutes { Instant }
 import ../rules/office { OfficeId, main_office }
 import ../rules/ticket { Change, Event, Ticket, Urgency }
-import ../rules/wording
+import ../rules/line_breaks
 
 // Each holds the ticket or the event as it was when the dialog opened.
 pub type Form = new_ticket(Ticket) | details(Ticket) | event(Ticket, Listed?)
@@ -71,7 +71,7 @@ pub view TimeField(label: Str, edit local: LocalTime?) {
 // line, Enter saves the form, as it does in the other fields.
 view WordsField(label: Str, edit text: Text, on.enter) {
   fn press_enter(key: KeyEvent) {
-    if wording.has_several_lines(@text) { return }
+    if line_breaks.has_several_lines(@text) { return }
     key.prevent_default()
     on.enter()
   }
@@ -139,7 +139,7 @@ view EventDialog(history: Ticket, replacing: Listed?, on.close) {
     entered = Event {
       at: instant_of(@local, @first.at),
       change: if @kind == handover_kind { :handed_over(@receiver) } else { ticket.changes[@kind] },
-      note: wording.tidied(wording.retyped(@note, @first.note)),
+      note: line_breaks.tidied(line_breaks.retyped(@note, @first.note)),
     }
 
     save_and_warn(book => book.save_event(reference, entered, listed))
@@ -181,8 +181,8 @@ view TicketDialog(start: Ticket, is_new: Bool, on.close) {
     details = Ticket {
       ..@draft,
       reference: unicode.trim(@draft.reference),
-      subject: wording.retyped(@draft.subject, start.subject),
-      customer: wording.retyped(@draft.customer, start.customer),
+      subject: line_breaks.retyped(@draft.subject, start.subject),
+      customer: line_breaks.retyped(@draft.customer, start.customer),
       plan: unicode.trim(@draft.plan),
       opened_at: instant_of(@local, start.opened_at),
     }

@@ -7,6 +7,7 @@ import ../desk
 import ../rules/account { Account, Tally }
 import ../rules/ledger { Kind, Line }
 import ../rules/minutes { length_text }
+import ../rules/wording
 
 // A letter of a label needs about this much of the chart's width, in percent.
 pub live letter_width = if viewport.width <= 760 { 2.1 } else { 0.95 }
@@ -71,7 +72,7 @@ view Deadline(scale: Axis, tally: Tally, has_label: Bool) {
   if not has_label and not scale.has(at) { return }
 
   percent = scale.percent_at(at)
-  text = tally.deadline_text(desk.wall)
+  text = wording.deadline_text(tally, desk.wall)
 
   <div
     class="deadline"

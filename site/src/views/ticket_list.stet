@@ -8,6 +8,7 @@ import ../rules/account { Verdict }
 import ../rules/office { OfficeId }
 import ../rules/review { Review }
 import ../rules/ticket { Urgency }
+import ../rules/wording
 import ./strip { Deadlines, Strip }
 import ./verdicts { Badge }
 
@@ -144,7 +145,9 @@ view Clocks(reviewed: Review) {
         <Strip scale={@scale} clock={clock} has_labels={false} grain={finest_grain}/>
         <Deadlines scale={@scale} clock={clock} has_labels={false}/>
       </div>
-      <span class="tally" class.danger={clock.verdict() == :missed}>{tally.count_text()}</span>
+      <span class="tally" class.danger={clock.verdict() == :missed}>
+        {wording.count_text(tally)}
+      </span>
     }
   </div>
 }

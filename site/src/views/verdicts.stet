@@ -3,6 +3,7 @@ import icons { Icon }
 import ../desk
 import ../rules/account { Account, Verdict }
 import ../rules/office { shown_name }
+import ../rules/wording
 
 pub view Badge(verdict: Verdict) {
   <span class="badge {tone_of(verdict)}">
@@ -29,9 +30,9 @@ pub view VerdictCard(clock: Account) {
   <span class="verdict-card">
     <span class="row"><b>{clock.name}</b><Badge verdict={clock.verdict()}/></span>
     if clock.deciding() is some(tally) {
-      <span class="count">{tally.count_text()}</span>
+      <span class="count">{wording.count_text(tally)}</span>
       <small>
-        {tally.deadline_text(desk.wall)}
+        {wording.deadline_text(tally, desk.wall)}
         if tally.round.miss is some(miss) and shown_name(desk.offices, miss.office) is some(name) {
           ", while {name} had it"
         }
