@@ -11,7 +11,8 @@ import ../rules/casebook { Refusal }
 import ../rules/history_csv
 import ../rules/sample
 import ../rules/verdict_csv
-import ./forms { FormDialog }
+import ./form_parts { FormDialog }
+import ./present { save_and_warn }
 
 // These lose work, and Undo doesn't outlast a reload, so each is asked about first.
 table Wipe | question: Str            | accept: Str {
@@ -174,7 +175,7 @@ view FormatHelp() {
 fn import_histories(text: Str, keeps_others: Bool) {
   tickets = history_csv.parse(text, desk.wall, desk.offices)
   if keeps_others {
-    forms.save_and_warn(book => book.merge_tickets(tickets))
+    save_and_warn(book => book.merge_tickets(tickets))
   } else {
     desk.change(book => book.replace_tickets(tickets))
   }

@@ -3,15 +3,14 @@ import text_search
 import unicode
 import zone { LocalTime }
 import widgets/combobox { Combobox }
-import widgets/dialog
-import widgets/toasts
 import ../desk
 import ../navigation
-import ../rules/casebook { Casebook, Listed, Refusal }
-import ../rules/minutes { Instant }
+import ../rules/casebook { Listed, Refusal }
+import ../rules/line_breaks
 import ../rules/office { OfficeId, main_office }
 import ../rules/ticket { Change, Event, Ticket, Urgency }
-import ../rules/line_breaks
+import ./form_parts { FormDialog, TimeField, instant_of }
+import ./present { save_and_warn }
 
 // Each holds the ticket or the event as it was when the dialog opened.
 pub type Form = new_ticket(Ticket) | details(Ticket) | event(Ticket, Listed?)
@@ -37,36 +36,6 @@ pub view OpenForm() {
   }
 }
 
-// A stray click outside doesn't close this, so it can't lose what has been typed.
-pub view FormDialog(
-  title: Str,
-  accept: Str,
-  problem: Text?,
-  children: view(),
-  on.submit,
-  on.close,
-) {
-  <dialog.AlertDialog class="form-dialog" aria-label={title} on.close={on.close()}>
-    <form on.submit={on.submit()}>
-      <h2>{title}</h2>
-      children()
-      if problem is some(message) { <p class="alert danger problem" role="alert">{message}</p> }
-      <footer>
-        <button type="button" on.click={on.close()}>"Cancel"</button>
-        <button class="primary">{accept}</button>
-      </footer>
-    </form>
-  </dialog.AlertDialog>
-}
-
-pub view TimeField(label: Str, edit local: LocalTime?) {
-  <label>
-    {label}
-    <input type="datetime-local" aria-label={label} required value={edit @local}/>
-    <small>"In {desk.wall.zone_name}"</small>
-  </label>
-}
-
 // For the customer's words, since an <input> would drop their line breaks. While there's only one
 // line, Enter saves the form, as it does in the other fields.
 view WordsField(label: Str, edit text: Text, on.enter) {
@@ -85,26 +54,6 @@ view WordsField(label: Str, edit text: Text, on.enter) {
       on.keydown.enter={press_enter(event)}
     ></textarea>
   </label>
-}
-
-pub fn instant_of(entered: LocalTime?, before: Instant) -> Instant {
-  local = entered else fail Refusal { message: "Enter a date and a time." }
-  desk.wall.retyped(local, before) else fail Refusal {
-    message: "The time has to be from 2000 to 2099, and not one that the clocks skip.",
-  }
-}
-
-// A mistyped date can move the present, which then stays there even if the date is mended.
-pub fn save_and_warn<E>(make_change: pure fn(edit Casebook) fails E) fails E {
-  before = desk.book.present()
-  desk.change(make_change)
-  if desk.book.present() > before {
-    toasts.show(
-      "The present has moved to {desk.present_text}. Undo or “As of” puts it back.",
-      kind: :warning,
-      duration: 15s,
-    )
-  }
 }
 
 // A handover is listed after the other changes.

@@ -2,10 +2,24 @@
 // exported history isn't blamed for what has happened since.
 import icons { Icon }
 import zone { LocalTime }
+import widgets/toasts
 import ../desk
-import ../rules/casebook { Refusal }
+import ../rules/casebook { Casebook, Refusal }
 import ../rules/office
-import ./forms { FormDialog, TimeField }
+import ./form_parts { FormDialog, TimeField, instant_of }
+
+// A mistyped date can move the present, which then stays there even if the date is mended.
+pub fn save_and_warn<E>(make_change: pure fn(edit Casebook) fails E) fails E {
+  before = desk.book.present()
+  desk.change(make_change)
+  if desk.book.present() > before {
+    toasts.show(
+      "The present has moved to {desk.present_text}. Undo or “As of” puts it back.",
+      kind: :warning,
+      duration: 15s,
+    )
+  }
+}
 
 pub view PresentButton() {
   var is_editing = false
@@ -27,7 +41,7 @@ view PresentDialog(on.close) {
   var problem: Text? = none
 
   fn save() {
-    as_of = forms.instant_of(@local, desk.book.present())
+    as_of = instant_of(@local, desk.book.present())
     if desk.book.last_event_at() is some(last) and as_of < last {
       fail Refusal {
         message: "That's before the latest event, on {desk.wall.text(last)}. To look back, rewind a ticket.",
