@@ -15,6 +15,7 @@ pub fn Dispute.rota(self) -> Rota { Rota(@history, @calendars) }
 
 type Dice { rng: random.Rng }
 
+const other_changes: List<Change> = ticket.changes(0).filter(it => it is not :handed_over(_))
 const plans: List<Text> = ["Team", "TEAM", "Gold"]
 
 pub fn draw(seed: u64) -> Dispute {
@@ -57,7 +58,7 @@ fn Dice.history(edit self) -> Ticket {
     longest = @one_of([1, 4, 4, 30])
     at += @length(longest)
     is_handover = is_shared and @is_one_in(3)
-    change: Change = if is_handover { :handed_over(@rng.below(3)) } else { @one_of(ticket.changes) }
+    change: Change = if is_handover { :handed_over(@rng.below(3)) } else { @one_of(other_changes) }
     events.push(Event { at, change })
   }
 

@@ -35,9 +35,12 @@ pub table Action    | label: Str                 | phrase: Str {
 
 pub type Change = did(Action) | set_urgency(Urgency) | handed_over(OfficeId)
 
-// Every change but the handovers, which depend on the offices.
-pub const changes: List<Change> = Action.all.map(action => Change.did(action))
-  + Urgency.all.map(urgency => Change.set_urgency(urgency))
+// Every kind of change, with the handover going to `receiver`.
+pub fn changes(receiver: OfficeId) -> List<Change> {
+  Action.all.map(action => Change.did(action))
+    + Urgency.all.map(urgency => Change.set_urgency(urgency))
+    + [Change.handed_over(receiver)]
+}
 
 pub fn Change.label(self) -> Text {
   match self {

@@ -56,9 +56,6 @@ view WordsField(label: Str, edit text: Text, on.enter) {
   </label>
 }
 
-// A handover is listed after the other changes.
-const handover_kind = ticket.changes.size
-
 // A new handover starts out as one that would move the ticket.
 fn receiver_in(history: Ticket, change: Change) -> OfficeId {
   if change is :handed_over(id) { return id }
@@ -78,16 +75,20 @@ view OfficeField(label: Str, edit id: OfficeId) {
 view EventDialog(history: Ticket, replacing: Listed?, on.close) {
   var first = replacing?.event
     else Event { at: history.last_event_at(), change: :did(:agent_replied) }
-  var kind: Int = ticket.changes.find(@first.change) else handover_kind
   var receiver = receiver_in(history, @first.change)
+  var position: Int =
+    ticket.changes(@receiver).find(@first.change) else panic("every change is listed")
   var local: LocalTime? = desk.wall.local(@first.at)
   var note = @first.note
   var problem: Text? = none
 
+  live choices = ticket.changes(@receiver)
+  live change = @choices[@position]
+
   fn save(reference: Str, listed: Listed?) {
     entered = Event {
       at: instant_of(@local, @first.at),
-      change: if @kind == handover_kind { :handed_over(@receiver) } else { ticket.changes[@kind] },
+      change: @change,
       note: line_breaks.tidied(line_breaks.retyped(@note, @first.note)),
     }
 
@@ -108,14 +109,15 @@ view EventDialog(history: Ticket, replacing: Listed?, on.close) {
   >
     <label>
       "What happened"
-      <select value={edit @kind}>
-        for i, change in ticket.changes key i { <option value="{i}">{change.label()}</option> }
-        if desk.has_several_offices or @kind == handover_kind {
-          <option value="{handover_kind}">{Change.handed_over(@receiver).label()}</option>
+      <select value={edit @position}>
+        for i, choice in @choices key i {
+          if choice is not :handed_over(_) or desk.has_several_offices or i == @position {
+            <option value="{i}">{choice.label()}</option>
+          }
         }
       </select>
     </label>
-    if @kind == handover_kind { <OfficeField label="To" id={edit @receiver}/> }
+    if @change is :handed_over(_) { <OfficeField label="To" id={edit @receiver}/> }
     <TimeField label="When" local={edit @local}/>
     <WordsField label="Note" text={edit @note} on.enter={submit()}/>
   </FormDialog>
