@@ -55,27 +55,7 @@ pub spec fn Calendar.open_minutes(self, from: Int, until: Int) -> Int {
   range_list(from, until).count(minute => @is_open(minute))
 }
 
-pub proof fn open_minutes_grow(
-  calendar: Calendar,
-  from: Int,
-  middle: Int,
-  until: Int,
-  is_open: Bool,
-) {
-  require from <= middle <= until
-  require every minute in middle..until { calendar.is_open(minute) == is_open }
-
-  spec added = if is_open { until - middle } else { 0 }
-  claim calendar.open_minutes(from, until) == calendar.open_minutes(from, middle) + added
-
-  decreases until - middle
-
-  if middle < until {
-    open_minutes_grow(calendar, from, middle, until - 1, is_open)
-  }
-}
-
-// Lets a replay cross hours at a time, and still be right about each minute.
+// Ledgers, charts and the search for a deadline use this to go from one spell to the next.
 pub fn Calendar.spell_at(self, minute: Int) -> Spell {
   claim result.until > minute
   claim every other in minute..result.until { @is_open(other) == (result.door is :open) }

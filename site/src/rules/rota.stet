@@ -3,6 +3,8 @@ import ./calendar { Calendars, Door }
 import ./office { OfficeId }
 import ./ticket { Ticket }
 
+part proofs/rota
+
 // This is what "open" means for a ticket in every claim: the office that has it then is open.
 pub spec fn is_open(history: Ticket, calendars: Calendars, minute: Int) -> Bool {
   calendars.get(history.office_at(minute)) is some(its_calendar) and its_calendar.is_open(minute)
@@ -10,19 +12,6 @@ pub spec fn is_open(history: Ticket, calendars: Calendars, minute: Int) -> Bool 
 
 pub spec fn open_minutes(history: Ticket, calendars: Calendars, from: Int, until: Int) -> Int {
   range_list(from, until).count(minute => is_open(history, calendars, minute))
-}
-
-pub proof fn open_minutes_add_up(
-  history: Ticket,
-  calendars: Calendars,
-  from: Int,
-  middle: Int,
-  until: Int,
-) {
-  require from <= middle <= until
-  claim open_minutes(history, calendars, from, until)
-    == open_minutes(history, calendars, from, middle)
-      + open_minutes(history, calendars, middle, until)
 }
 
 data Handover { at: Int, to: OfficeId }

@@ -1,5 +1,7 @@
 // One round of a clock, from zero until it's stopped or restarted. This is the only code that
-// counts a minute, gives extra time or records a miss, and its claims are the page's three rules.
+// counts a minute, gives extra time or records a miss. Its claims say that a minute counts at most
+// once, and that no closed one counts toward an office-hours target. That a miss outlasts a later
+// edit is proved in hindsight.stet.
 import ./calendar { Calendar, Calendars, open_minutes_grow }
 import ./minutes { Instant }
 import ./office { OfficeId }
@@ -264,6 +266,9 @@ pub fn Round.carry_on(edit self, rota: Rota, at: Int) {
 // The last moment at which a stop is on time, supposing that the clock runs on in this office with
 // no pause. It's none if there's no target, or the office won't be open for long enough within a
 // year. `least` is what a paused round would be left with on resuming, if it has less.
+//
+// This goes shift by shift, since most deadlines are only a few shifts away. `run` halves because
+// its stretch may be years long, but here that would mean halving a whole year for every round.
 pub fn Round.deadline(self, calendar: Calendar, least: Allowance? = none) -> Int? {
   claim if @miss is some(miss) {
     result == miss.at

@@ -1,5 +1,25 @@
-// Why open minutes may be counted a week at a time, between the holidays.
+// Why open minutes may be counted a spell at a time, or a week at a time between the holidays.
 part of calendar
+
+pub proof fn open_minutes_grow(
+  calendar: Calendar,
+  from: Int,
+  middle: Int,
+  until: Int,
+  is_open: Bool,
+) {
+  require from <= middle <= until
+  require every minute in middle..until { calendar.is_open(minute) == is_open }
+
+  spec added = if is_open { until - middle } else { 0 }
+  claim calendar.open_minutes(from, until) == calendar.open_minutes(from, middle) + added
+
+  decreases until - middle
+
+  if middle < until {
+    open_minutes_grow(calendar, from, middle, until - 1, is_open)
+  }
+}
 
 // These go by the wall clock, whose minutes are numbered as instants are.
 spec fn Calendar.is_in_shift(self, wall: Int) -> Bool {
