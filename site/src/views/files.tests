@@ -1,5 +1,7 @@
 import test_tabs { css, open_tab, role }
-import ./page_helpers { cards, choose, histories_of, paste_and_import, rounds, verdicts_of }
+import ./page_helpers {
+  cards, choose, copied, histories_of, paste_and_import, replaying, rounds, verdicts_of,
+}
 
 with test_tabs
 
@@ -9,6 +11,28 @@ test "the example that the dialog shows can be imported, and twice is the same a
   expect tab.is_visible("All tickets (9)")
   tab.click("#7")
   expect cards(tab)[0] == "Missed, 2h 15m of 2h, Broken Tue 7 Apr 11:30"
+}
+
+test "README.md's example gives the verdict and the copy that it shows" {
+  tab = replaying(open_tab("/"), """
+    ticket,time,event,urgency,plan
+    7,2026-04-07 16:00,opened,high,Business
+    7,2026-04-08 10:30,agent_replied,,
+    7,2026-04-08 12:00,solved,,
+    """)
+  expect cards(tab)[0] == "Missed, 2h 30m of 2h, Broken Wed 8 Apr 10:00"
+  expect copied(tab) == """
+    Ticket 7, First reply: Missed, as of Wed 8 Apr 2026, 12:00
+    Times are in Europe/London.
+
+    The clock started on Tue 7 Apr 16:00 (ticket opened), and stopped on Wed 8 Apr 10:30 (agent replied). The promise was broken on Wed 8 Apr 10:00, when its 2h of office hours ran out.
+    - Tue 7 Apr 16:00 to Tue 7 Apr 17:00: 1h, counted. Toward 2h of office hours.
+    - Tue 7 Apr 17:00 to Wed 8 Apr 09:00: 16h, closed. Outside office hours.
+    - Wed 8 Apr 09:00 to Wed 8 Apr 10:00: 1h, counted. Toward 2h of office hours.
+    - Wed 8 Apr 10:00 to Wed 8 Apr 10:30: 30m, counted late. Toward 2h of office hours.
+    In all: 2h 30m of 2h.
+
+    """
 }
 
 test "a dropped file can take the place of all the tickets" {
